@@ -1,0 +1,30 @@
+import ./catalog
+
+const seed = fnv.hash_64("heat")
+
+// These come from the formula in README.md, worked out in Python.
+expect value_at(seed, 0) == 1832589508 and value_at(seed, (1 << 60) - 1) == -1456907135
+
+test "any span of a strided part has the array's values" {
+  array = catalog.parse_array("heat:20x30x10:8x8x6")
+  edge = read(array, [2, 1, 1])
+  expect edge.region.size == 4 * 8 * 4
+
+  var wanted = List<i32>()
+  for x in [17, 19] {
+    for y in [9, 12, 15] {
+      for z in [7, 8] { wanted.push(value_at(seed, x * 300 + y * 10 + z)) }
+    }
+  }
+
+  part = Region.new([Range.between(17, 20, 2), Range.between(9, 16, 3), Range.between(7, 9, 1)])
+  from = each(0..12)
+  to = each(from + 1..=12)
+  expect edge.pick(part, Span { from, to }) == wanted[from..to]
+}
+
+test "the last element of the largest array" {
+  array = catalog.parse_array("heat:2147483648x536870912:2x2")
+  last = read(array, [(1 << 30) - 1, (1 << 28) - 1])
+  expect last.pick(last.region, Span { from: 3, to: 4 }) == [value_at(seed, (1 << 60) - 1)]
+}

@@ -41,6 +41,10 @@ pub fn Region.whole(shape: Shape) -> Region {
   Region.new(ranges)
 }
 
+pub spec fn contains(ranges: [Range], point: [Int]) -> Bool {
+  point.size == ranges.size and every axis, range in ranges { range.has(point[axis]) }
+}
+
 // The numbers from `from` up to but not including `to`.
 pub data Span { from: Int, to: Int } where 0 <= from < to <= max_volume
 

@@ -35,6 +35,73 @@ pub fn Shape.of(sides: [Extent]) -> Shape? {
   Shape { sides, volume }
 }
 
+pub spec fn is_inside(sides: [Extent], point: [Int]) -> Bool {
+  point.size == sides.size and every axis in 0..sides.size { 0 <= point[axis] < sides[axis] }
+}
+
+pub spec fn row_major(sides: [Extent], point: [Int]) -> Int {
+  claim if is_inside(sides, point) { 0 <= result < product(sides) }
+
+  if sides.size == 0 or point.size != sides.size { return 0 }
+  axis = sides.size - 1
+  row_major(sides[..axis], point[..axis]) * sides[axis] + point[axis]
+}
+
+pub fn Shape.number_of(self, point: [Int]) -> Int {
+  proved require is_inside(@sides, point)
+  claim result == row_major(@sides, point)
+
+  var number = 0
+  for axis, side in @sides {
+    invariant number == row_major(@sides[..axis], point[..axis])
+
+    proof prefix_is_smaller(@sides, axis + 1)
+    prove row_major(@sides[..axis + 1], point[..axis + 1]) == number * side + point[axis]
+    number = number * side + point[axis]
+  }
+
+  number
+}
+
+pub fn Shape.point_at(self, number: Int) -> List<Int> {
+  require 0 <= number < @volume
+  claim is_inside(@sides, result) and row_major(@sides, result) == number
+
+  digits(@sides, number)
+}
+
+// allow(deep-input): it recurses once for each axis, and there are at most `max_rank`.
+fn digits(sides: [Extent], number: Int) -> List<Int> {
+  proved require 0 <= number < product(sides)
+  claim is_inside(sides, result) and row_major(sides, result) == number
+  claim terminates
+
+  last = sides.last() else return []
+  var point = digits(sides[..sides.size - 1], number / last)
+  point.push(number % last)
+  point
+}
+
+// No two points have the same number.
+pub proof fn numbers_differ(sides: [Extent], a: [Int], b: [Int]) {
+  require is_inside(sides, a), is_inside(sides, b), row_major(sides, a) == row_major(sides, b)
+  claim a == b
+
+  if sides.size > 0 {
+    axis = sides.size - 1
+    index_splits(row_major(sides[..axis], a[..axis]), a[axis], sides[axis])
+    index_splits(row_major(sides[..axis], b[..axis]), b[axis], sides[axis])
+    numbers_differ(sides[..axis], a[..axis], b[..axis])
+  }
+}
+
+proof fn prefix_is_smaller(sides: [Extent], rank: Int) {
+  require 0 <= rank <= sides.size
+  claim product(sides[..rank]) <= product(sides)
+
+  if rank < sides.size { prefix_is_smaller(sides[..sides.size - 1], rank) }
+}
+
 // Reads a shape such as "100x64x64".
 pub fn Shape.parse(text: Str) -> Shape? {
   var sides = List<Extent>()
@@ -48,3 +115,5 @@ expect Shape.parse("2x3x4")?.volume == 24
 expect Shape.parse(each("", "2x", "0x3", "-1", "2147483649", "1x1x1x1x1x1x1x1x1")) is none
 expect Shape.parse("2147483648x536870912")?.volume == max_volume
 expect Shape.parse(each("2147483648x536870913", "2147483648x2147483648x2147483648")) is none
+expect Shape.parse("2x3x4")?.point_at(23) == [1, 2, 3]
+expect Shape.parse("2x3x4")?.number_of([1, 0, 2]) == 14

@@ -1,0 +1,182 @@
+// Works out which chunks a call needs, without ever listing them.
+//
+// A call's results come in *blocks*. For a slice, a block is what one chunk has of it. For a sum,
+// it's what one line of chunks along the summed axis adds up to, and each of those is a *layer*.
+// A slice's blocks have just one layer.
+import ./axis { Axis, Index, Range, index_is_in_one_run }
+import ./catalog { Array, max_chunk_volume }
+import ./region { Region, contains }
+import ./shape { Extent, Shape, is_inside, row_major }
+
+// `array` is a position in the catalog, and `place` has the chunk's number along each axis.
+pub data ChunkId { array: Int, place: List<Index> }
+
+// What one chunk is to one call.
+pub data Spot { block: Int, layer: Int }
+
+// Python's start:stop:step, before it has been checked against an array.
+pub data Selector { start: Int = 0, stop: Int? = none, step: Int = 1 }
+
+pub data Query { array: Text, selectors: List<Selector>, summed: Int? = none }
+
+pub type BadQuery = no_such_array | wrong_rank | bad_range | no_such_axis
+
+pub type Plan {
+  pub readonly array: Int,
+  pub readonly axes: List<Axis>,
+  pub readonly summed: Size?,
+  pub readonly blocks: Shape,
+  chunk: Shape,
+}
+  where blocks.sides.size == axes.size,
+    chunk.sides.size == axes.size,
+    chunk.volume <= max_chunk_volume,
+    summed is not some(index) or index < axes.size
+  claim every d, axis in @axes {
+    axis.side == @chunk.sides[d]
+      and @blocks.sides[d] == if @summed == d { 1 } else { axis.run_count() }
+  }
+
+pub fn Plan.new(arrays: [Array], query: Query) -> Plan fails BadQuery {
+  claim if succeeds {
+    arrays.get(result.array) is some(array)
+      and array.name == query.array
+      and result.summed == query.summed
+      and result.axes.size == query.selectors.size
+      and every d, axis in result.axes {
+        query.selectors[d].range(array.shape.sides[d]) == axis.range
+      }
+  }
+
+  index = arrays.find_where(array => array.name == query.array) else fail :no_such_array
+  Array { shape, chunk, .. } = arrays[index]
+  rank = shape.sides.size
+  if query.selectors.size != rank { fail :wrong_rank }
+  if query.summed is some(d) and not 0 <= d < rank { fail :no_such_axis }
+
+  axes = List.filled_by(rank, d => Axis {
+    range: query.selectors[d].range(shape.sides[d]) else fail BadQuery.bad_range,
+    side: chunk.sides[d],
+  })
+
+  counts: List<Extent> =
+    List.filled_by(rank, d => if query.summed == d { 1 } else { axes[d].run_count() })
+  blocks = Shape.of(counts) else panic("a call has no more blocks than its array has elements")
+  Plan { array: index, axes, summed: query.summed, blocks, chunk }
+}
+
+// Returns none unless it selects something, and stays inside the axis.
+fn Selector.range(self, extent: Extent) -> Range? {
+  claim if result is some(range) {
+    every index: Int {
+      range.has(index) == (@start <= index < (@stop else extent) and (index - @start) % @step == 0)
+    }
+  }
+
+  stop = @stop else extent
+  if not 0 <= @start < stop <= extent { return none }
+  Range.between(@start, stop, try Extent.of(@step))
+}
+
+pub fn Plan.layer_count(self) -> Extent { @axes[@summed else return 1].run_count() }
+
+pub spec fn Plan.has(self, spot: Spot) -> Bool {
+  0 <= spot.block < @blocks.volume and 0 <= spot.layer < @layer_count()
+}
+
+// Returns none if the call selects nothing in this chunk.
+pub fn Plan.locate(self, chunk: ChunkId) -> Spot? {
+  claim (result is not none)
+    == (chunk.array == @array
+      and chunk.place.size == @axes.size
+      and every d, axis in @axes { axis.run_in(chunk.place[d]) is not none })
+  claim if result is some(spot) {
+    @has(spot) and every d, axis in @axes { axis.run_in(chunk.place[d]) == @runs(spot)[d] }
+  }
+
+  if chunk.array != @array or chunk.place.size != @axes.size { return none }
+
+  // The scheduler asks this of many calls, so most are ruled out before anything is allocated.
+  for d, axis in @axes {
+    if axis.run_in(chunk.place[d]) is none { return none }
+  }
+
+  var point = List<Int>(), layer = 0
+  for d, axis in @axes {
+    invariant is_inside(@blocks.sides[..d], point) and 0 <= layer < @layer_count()
+    invariant every e in 0..d {
+      @axes[e].run_in(chunk.place[e]) == if @summed == e { layer } else { point[e] }
+    }
+
+    invariant @summed is not none or layer == 0
+
+    run = try axis.run_in(chunk.place[d])
+    if @summed == d { layer = run }
+    point.push(if @summed == d { 0 } else { run })
+  }
+
+  block = @blocks.number_of(point)
+  proof shape.numbers_differ(@blocks.sides, point, @blocks.point_at(block))
+  Spot { block, layer }
+}
+
+pub fn Plan.chunk_at(self, spot: Spot) -> ChunkId {
+  proved require @has(spot)
+
+  runs = @runs(spot)
+  ChunkId { array: @array, place: List.filled_by(@axes.size, d => @axes[d].chunk_of(runs[d])) }
+}
+
+// The selected elements that are in this spot's chunk.
+pub fn Plan.part(self, spot: Spot) -> Region {
+  proved require @has(spot)
+  claim result.size <= max_chunk_volume and result.ranges.size == @axes.size
+  claim every d, axis in @axes { result.ranges[d] == axis.run(@runs(spot)[d]) }
+
+  runs = @runs(spot)
+  ranges = List.filled_by(@axes.size, d => @axes[d].run(runs[d]))
+  proof region.size_by_sides(ranges, @chunk.sides)
+  Region.new(ranges)
+}
+
+// The spot's run along each axis.
+fn Plan.runs(self, spot: Spot) -> List<Int> {
+  proved require @has(spot)
+  claim result.size == @axes.size and every d, run in result { 0 <= run < @axes[d].run_count() }
+
+  var runs = @blocks.point_at(spot.block)
+  if @summed is some(d) { runs[d] = spot.layer }
+  runs
+}
+
+pub spec fn Plan.selects(self, point: [Int]) -> Bool {
+  point.size == @axes.size and every d, axis in @axes { axis.range.has(point[d]) }
+}
+
+// A selected element isn't missed: it's in the part for the chunk that it lies in.
+pub proof fn selected_element_is_in_a_part(plan: Plan, point: [Int], chunk: ChunkId) {
+  require plan.selects(point), chunk.array == plan.array, chunk.place.size == point.size
+  require every d, axis in plan.axes { chunk.place[d] == point[d] / axis.side }
+  claim plan.locate(chunk) is some(spot) and contains(plan.part(spot).ranges, point)
+
+  prove every d, axis in plan.axes {
+    axis.run_in(chunk.place[d]) is some(run) and axis.run(run).has(point[d])
+  } by {
+    index_is_in_one_run(axis, point[d])
+  }
+}
+
+// A part has only selected elements, and shares none with another part.
+pub proof fn parts_do_not_overlap(plan: Plan, a: Spot, b: Spot, point: [Int]) {
+  require plan.has(a), plan.has(b)
+  require contains(plan.part(a).ranges, point), contains(plan.part(b).ranges, point)
+  claim plan.selects(point) and a == b
+
+  prove every d, axis in plan.axes {
+    axis.range.has(point[d]) and plan.runs(a)[d] == plan.runs(b)[d]
+  } by {
+    index_is_in_one_run(axis, point[d])
+  }
+
+  prove plan.blocks.point_at(a.block) == plan.blocks.point_at(b.block)
+}

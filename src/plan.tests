@@ -1,0 +1,47 @@
+import ./catalog
+
+fn plan_for(selectors: List<Selector>, summed: Int? = none) -> Plan {
+  arrays = catalog.parse(["line:9:2", "heat:20x30x10:4x8x5"])
+  Plan.new(arrays, Query { array: "heat", selectors, summed })
+}
+
+test "a plan has a spot for just the chunks in which something is selected" {
+  selectors: List<Selector> = [
+    Selector { start: 3, step: 9 },
+    Selector { start: 7, stop: 25, step: 3 },
+    Selector { start: 6, stop: 7 },
+  ]
+
+  plan = plan_for(selectors, each(none, some(0), some(1), some(2)))
+  var places = List<List<Index>>(), size = 0
+  for block in 0..plan.blocks.volume {
+    for layer in 0..plan.layer_count() {
+      spot = Spot { block, layer }
+      expect plan.locate(plan.chunk_at(spot)) == spot
+      places.push(plan.chunk_at(spot).place)
+      size += plan.part(spot).size
+    }
+  }
+
+  expect places.sorted() == [[0, 0, 1], [0, 1, 1], [0, 2, 1], [3, 0, 1], [3, 1, 1], [3, 2, 1]]
+  expect size == 2 * 6 * 1
+  expect plan.locate(ChunkId { array: 1, place: [1, 0, 1] }) is none
+  expect plan.locate(ChunkId { array: 1, place: [0, 3, 1] }) is none
+  expect plan.locate(ChunkId { array: 0, place: [0, 0, 1] }) is none
+}
+
+test "a query has to fit its array" {
+  all = Selector {}
+  expect Plan.new([], Query { array: "heat", selectors: [all] }) fails :no_such_array
+  expect plan_for([all, all]) fails :wrong_rank
+  expect plan_for([all, all, all], each(-1, 3)) fails :no_such_axis
+
+  bad = each(
+    Selector { start: -1 },
+    Selector { start: 10 },
+    Selector { stop: 11 },
+    Selector { start: 4, stop: 4 },
+    Selector { step: 0 },
+  )
+  expect plan_for([all, all, bad]) fails :bad_range
+}

@@ -44,6 +44,20 @@ pub fn read(array: Array, place: [Index]) -> Chunk {
   Chunk { seed, whole, region: part, values: found.map(at => value_at(seed, at)) }
 }
 
+pub fn Chunk.covers(self, part: Region) -> Bool {
+  claim result == encloses(@region.ranges, part.ranges)
+
+  if part.ranges.size != @region.ranges.size { return false }
+  for d, range in part.ranges {
+    around = @region.ranges[d]
+    if around.step != 1 or range.start < around.start or range.last() > around.last() {
+      return false
+    }
+  }
+
+  true
+}
+
 // Returns a span of the elements of `part`.
 pub fn Chunk.pick(self, part: Region, span: Span) -> List<i32> {
   proved require encloses(@region.ranges, part.ranges), span.to <= part.size

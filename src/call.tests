@@ -1,0 +1,45 @@
+import ./model { Cell }
+import ./samples { Sample }
+
+type Step = grant(u8) | offer(x: u8, y: u8, z: u8) | offer_next
+
+fn Call.offer(edit self, id: ChunkId) -> Bool { @serve(id, samples.read(id), min_room) }
+
+test "any order of chunks and credit gives each result once" (sample: Sample, steps: List<Step>) {
+  var call = Call.new(sample.plan(), 0), granted = 0, received = List<Cell>()
+  for step in steps {
+    match step {
+      :grant(amount) => {
+        expect call.grant(amount % 30)
+        granted += amount % 30
+      }
+      :offer(x, y, z) => _ = call.offer(ChunkId { array: 0, place: [x % 5, y % 3, z % 3] })
+      :offer_next => if call.next_chunk() is some(id) { _ = call.offer(id) }
+    }
+
+    received.append(samples.cells(call.take_pieces()))
+    expect received.size <= granted
+  }
+
+  // Exactly enough credit is enough.
+  expect call.grant(max(sample.expected().size - granted, 0))
+  while call.next_chunk() is some(id) { expect call.offer(id) }
+  received.append(samples.cells(call.take_pieces()))
+  expect call.is_finished() and received.sorted() == sample.expected()
+}
+
+test "a call stops partway through a chunk when its credit runs out" {
+  var call = Call.new(samples.everything.plan(), 5)
+  first = ChunkId { array: 0, place: [0, 0, 0] }
+  expect call.offer(first) and not call.offer(first)
+  expect call.take_pieces().map(piece => (piece.offset, piece.values.size)) == [(0, 5)]
+  expect call.held_bytes() == 0 and not call.is_ready(max_held)
+
+  expect call.grant(100) and call.offer(first) and not call.offer(first)
+  expect call.take_pieces().map(piece => (piece.offset, piece.values.size)) == [(5, 19)]
+}
+
+test "credit can't pass its limit" {
+  var call = Call.new(samples.everything.plan(), max_credit - 1)
+  expect call.grant(1) and not call.grant(1) and call.credit == max_credit
+}

@@ -1,0 +1,41 @@
+// What a client should be sent, worked out from README.md's words with no thought of chunks.
+import fnv
+import splitmix
+
+// The indexes along each axis.
+pub type Selection = List<List<Int>>
+
+// A value and its coordinates.
+pub type Cell = (List<Int>, Int)
+
+pub fn indexes(start: Int, stop: Int, step: Int = 1) -> List<Int> {
+  List
+    .filled_by(stop, index => index)
+    .filter(index => index >= start and (index - start) % step == 0)
+}
+
+// Every combination, in row-major order.
+pub fn points(selection: [List<Int>]) -> List<List<Int>> {
+  var found: List<List<Int>> = [[]]
+  for along in selection {
+    found = found.flat_map(point => along.map(index => point + [index]))
+  }
+
+  found
+}
+
+pub fn element(name: Str, extents: [Int], point: [Int]) -> Int {
+  var at = 0
+  for d, index in point { at = at * extents[d] + index }
+  i32.wrap(splitmix.mix(fnv.hash_64(name) +% u64(at)))
+}
+
+pub fn slice(name: Str, extents: [Int], selection: Selection) -> List<Cell> {
+  points(selection).map(point => (point, element(name, extents, point)))
+}
+
+// Gives a piece's values their coordinates.
+pub fn cells(label: Selection, offset: Int, values: [Int]) -> List<Cell> {
+  all = points(label)
+  List.filled_by(values.size, i => (all[offset + i], values[i]))
+}

@@ -1,0 +1,60 @@
+// Small arrays and calls that several modules' tests share.
+import ./axis { Range }
+import ./call { Piece }
+import ./catalog { Array }
+import ./chunk { Chunk }
+import ./model { Cell }
+import ./plan { ChunkId, Plan, Query, Selector }
+
+pub const extents: List<Int> = [9, 7, 10]
+
+pub fn heat() -> Array {
+  catalog.parse_array("heat:9x7x10:2x3x4") catch _ { panic("it's valid") }
+}
+
+pub fn read(id: ChunkId) -> Chunk { chunk.read(heat(), id.place) }
+
+type Small = Int where 0 <= it < 10
+
+// Any range that fits one axis can be made from these.
+pub data Cut { a: Small, b: Small, step: Small }
+
+// A call on `heat`.
+pub data Sample { x: Cut, y: Cut, z: Cut }
+
+pub const everything = Sample {
+  x: Cut { a: 0, b: 8, step: 0 },
+  y: Cut { a: 0, b: 6, step: 0 },
+  z: Cut { a: 0, b: 9, step: 0 },
+}
+
+fn Sample.ranges(self) -> List<(Int, Int, Int)> {
+  List.filled_by(3, d => {
+    cut = [@x, @y, @z][d]
+    (a, b) = (cut.a % extents[d], cut.b % extents[d])
+    (min(a, b), max(a, b) + 1, cut.step + 1)
+  })
+}
+
+pub fn Sample.plan(self) -> Plan {
+  selectors = @ranges().map(((start, stop, step)) => Selector { start, stop, step })
+  Plan.new([heat()], Query { array: "heat", selectors }) catch _ { panic("it fits") }
+}
+
+pub fn Sample.expected(self) -> List<Cell> {
+  model.slice(
+    "heat",
+    extents,
+    @ranges().map(((start, stop, step)) => model.indexes(start, stop, step)),
+  )
+}
+
+fn indexes(range: Range) -> List<Int> {
+  List.filled_by(range.count, i => range.start + i * range.step)
+}
+
+pub fn cells(pieces: [Piece]) -> List<Cell> {
+  pieces.flat_map(
+    piece => model.cells(piece.label.map(indexes), piece.offset, piece.values.map(n => Int(n)))
+  )
+}

@@ -90,7 +90,7 @@ pub fn Call.serve(edit self, id: ChunkId, chunk: Chunk, room: Int) -> Bool {
   if not @is_ready(room) { return false }
   spot = @spot_for(id) else return false
   part = @plan.part(spot)
-  if not chunk.covers(part) {
+  if not chunk.covers(part.ranges) {
     panic("a chunk and a plan with the same id are for the same array")
   }
 

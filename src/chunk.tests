@@ -28,3 +28,12 @@ test "the last element of the largest array" {
   last = read(array, [(1 << 30) - 1, (1 << 28) - 1])
   expect last.pick(last.region, Span { from: 3, to: 4 }) == [value_at(seed, (1 << 60) - 1)]
 }
+
+test "a chunk adds up a strided part along each axis" {
+  chunk = read(catalog.parse_array("heat:4x6:4x6"), [0, 0])
+  part: List<Range> = [Range.between(1, 4, 2), Range.between(0, 6, 2)]
+  at = List.filled_by(24, i => Int(value_at(seed, i)))
+  expect chunk.sums(part, 0, Span { from: 1, to: 3 }) == [at[8] + at[20], at[10] + at[22]]
+  expect chunk.sums(part, 1, Span { from: 0, to: 2 })
+    == [at[6] + at[8] + at[10], at[18] + at[20] + at[22]]
+}

@@ -1,5 +1,5 @@
 // A strided box of an array. Its elements are numbered from 0 in row-major order.
-import ./axis { Range }
+import ./axis { Index, Range }
 import ./shape { Shape, max_rank, max_volume }
 
 pub spec fn size_of(ranges: [Range]) -> Int {
@@ -61,6 +61,8 @@ pub spec fn encloses(outer: [Range], inner: [Range]) -> Bool {
 
 // The number in `outer` of the element whose number in `inner` is `element`.
 pub spec fn position(outer: [Range], inner: [Range], element: Int) -> Int {
+  claim if encloses(outer, inner) and element >= 0 { 0 <= result < size_of(outer) }
+
   if outer.size == 0 or inner.size == 0 { return 0 }
   around = outer[outer.size - 1]
   range = inner[inner.size - 1]
@@ -105,6 +107,49 @@ pub fn positions(outer: [Range], inner: [Range], span: Span) -> List<Int> {
   found
 }
 
+// How far apart two neighbors along this axis are.
+pub fn Region.stride(self, axis: Int) -> Int {
+  require 0 <= axis < @ranges.size
+  claim result == size_of(@ranges[axis + 1..]) and 1 <= result <= @size
+
+  proof suffix_is_smaller(@ranges, axis + 1)
+  Region.new(@ranges[axis + 1..]).size
+}
+
+// The same ranges, but with just one index along this axis.
+pub spec fn plane(ranges: [Range], axis: Int, index: Index) -> [Range] {
+  if 0 <= axis < ranges.size {
+    ranges.with_item_at(axis, Range { start: index, step: 1, count: 1 })
+  } else {
+    ranges
+  }
+}
+
+// Two planes have their elements at the same positions, but for a multiple of the stride.
+pub proof fn planes_are_parallel(
+  outer: [Range],
+  inner: [Range],
+  axis: Int,
+  a: Index,
+  b: Index,
+  element: Int,
+) {
+  require outer.size == inner.size, 0 <= axis < inner.size
+  claim size_of(plane(inner, axis, a)) == size_of(plane(inner, axis, b))
+  claim position(outer, plane(inner, axis, b), element)
+    == position(outer, plane(inner, axis, a), element) + (b - a) * size_of(outer[axis + 1..])
+
+  last = inner.size - 1
+  if axis < last {
+    planes_are_parallel(outer[..last], inner[..last], axis, a, b, element / inner[last].count)
+    prove plane(inner, axis, a)[..last] == plane(inner[..last], axis, a)
+    prove plane(inner, axis, b)[..last] == plane(inner[..last], axis, b)
+    prove size_of(outer[axis + 1..]) == size_of(outer[..last][axis + 1..]) * outer[last].count
+  } else {
+    prove plane(inner, axis, a)[..last] == plane(inner, axis, b)[..last]
+  }
+}
+
 // Finding an element in a region, and then finding that place in a larger one, finds the element.
 pub proof fn positions_compose(outer: [Range], middle: [Range], inner: [Range], element: Int) {
   require encloses(outer, middle), encloses(middle, inner), element >= 0
@@ -140,4 +185,11 @@ proof fn prefix_is_smaller(ranges: [Range], rank: Int) {
   claim size_of(ranges[..rank]) <= size_of(ranges)
 
   if rank < ranges.size { prefix_is_smaller(ranges[..ranges.size - 1], rank) }
+}
+
+proof fn suffix_is_smaller(ranges: [Range], from: Int) {
+  require 0 <= from <= ranges.size
+  claim size_of(ranges[from..]) <= size_of(ranges)
+
+  if from < ranges.size { suffix_is_smaller(ranges[..ranges.size - 1], from) }
 }

@@ -57,6 +57,7 @@ pub fn Axis.run_in(self, chunk: Index) -> Index? {
 // The selected indexes that are in this run's chunk.
 pub fn Axis.run(self, run: Int) -> Range {
   require 0 <= run < @run_count()
+  claim result.count <= @side
   claim every index: Index {
     result.has(index) == (@range.has(index) and index / @side == @chunk_of(run))
   }

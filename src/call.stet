@@ -1,11 +1,14 @@
 // One call: its credit, what it's still owed, and the pieces that are waiting to be sent.
 //
 // A call never keeps a chunk. It copies out what its credit and its room allow, and remembers only
-// how far it got, so the chunk can be dropped and read again later.
+// how far it got, so the chunk can be dropped and read again later. Running sums have to be kept
+// from one chunk to the next, so a call only starts as many as it already has credit to send.
 import ./axis { Range }
 import ./chunk { Chunk }
 import ./plan { ChunkId, Plan, Spot }
 import ./progress { Progress }
+import ./region
+import ./tally { Tally }
 
 pub const max_credit = 1 << 60
 
@@ -19,25 +22,46 @@ pub const max_held = 1 << 30
 // What a piece costs beside its values, whether it's in a queue or has been encoded.
 pub const piece_overhead = 512
 
-// The values are a run of `label`'s elements, in row-major order from `offset`.
-pub data Piece { label: List<Range>, offset: Int, values: List<i32> }
+pub type Values = elements(List<i32>) | sums(List<Int>)
 
-pub spec fn Piece.bytes(self) -> Int { piece_overhead + 4 * @values.size }
+pub fn Values.size(self) -> Size {
+  match self {
+    :elements(elements) => elements.size
+    :sums(sums) => sums.size
+  }
+}
+
+// The values are a run of `label`'s elements, in row-major order from `offset`.
+pub data Piece { label: List<Range>, offset: Int, values: Values }
+
+pub fn Piece.bytes(self) -> Int {
+  piece_overhead + @values.size() * if @values is :sums(_) { 8 } else { 4 }
+}
 
 pub type Call {
   pub readonly plan: Plan,
   pub readonly credit: Credit,
   pub readonly progress: Progress,
+  pub readonly tally: Tally? = none,
   pub readonly pieces: List<Piece> = [],
   pub readonly queued_bytes: Int = 0,
 } where 0 <= queued_bytes <= max_held
   claim @queued_bytes == @pieces.sum(piece => piece.bytes())
+  claim @held_bytes() <= max_held
   claim every block: Int {
     if @progress.has_block(block) { 0 <= block < @plan.blocks.volume }
   }
-  claim if @progress.partial is some(partial) {
-    partial.taken < @plan.part(Spot { block: partial.block, layer: 0 }).size
+  claim if @progress.partial is some(partial) { partial.taken < @plan.label(partial.block).size }
+  claim if @tally is some(tally) {
+    @plan.summed is some(d)
+      and tally.axis == @plan.axes[d]
+      and 0 <= tally.block < @plan.blocks.volume
+      and tally.span.to <= @plan.label(tally.block).size
+      and not tally.layers.is_empty()
   }
+
+  // Running sums never have to wait for credit.
+  claim if @tally is some(tally) { tally.sums.size <= @credit }
 
 pub fn Call.new(take plan: Plan, credit: Credit) -> Call {
   claim result.held_bytes() == 0 and result.credit == credit
@@ -45,14 +69,16 @@ pub fn Call.new(take plan: Plan, credit: Credit) -> Call {
   Call { progress: Progress.new(plan.blocks.volume), plan, credit }
 }
 
-pub fn Call.held_bytes(self) -> Int { @queued_bytes }
+pub fn Call.held_bytes(self) -> Size {
+  @queued_bytes + if @tally is some(tally) { piece_overhead + 8 * tally.sums.size } else { 0 }
+}
 
 // Whether the last piece has been made.
-pub fn Call.is_finished(self) -> Bool { @progress.next_block() is none }
+pub fn Call.is_finished(self) -> Bool { @tally is none and @progress.next_block() is none }
 
 // Whether it could use a chunk now, if it may hold `room` more bytes.
 pub fn Call.is_ready(self, room: Int) -> Bool {
-  @credit > 0 and room >= min_room and not @is_finished()
+  @tally is not none or (@credit > 0 and room >= min_room and not @is_finished())
 }
 
 // Returns false, and changes nothing, if the total would be over `max_credit`.
@@ -68,13 +94,26 @@ pub fn Call.grant(edit self, more: Credit) -> Bool {
 
 // Returns the chunk's spot if a ready call would use it now.
 pub fn Call.spot_for(self, chunk: ChunkId) -> Spot? {
+  claim if result is some(spot) { @plan.has(spot) and @can_use(spot) }
+
   spot = try @plan.locate(chunk)
-  if @progress.can_take_from(spot.block) { spot } else { none }
+  if @can_use(spot) { spot } else { none }
+}
+
+fn Call.can_use(self, spot: Spot) -> Bool {
+  tally = @tally else return @progress.can_take_from(spot.block)
+  tally.block == spot.block and tally.layers.can_remove(spot.layer)
 }
 
 // The chunk that it's sure to use next.
 pub fn Call.next_chunk(self) -> ChunkId? {
-  @plan.chunk_at(Spot { block: try @progress.next_block(), layer: 0 })
+  @plan.chunk_at(
+    if @tally is some(tally) {
+      Spot { block: tally.block, layer: try tally.layers.first() }
+    } else {
+      Spot { block: try @progress.next_block(), layer: 0 }
+    }
+  )
 }
 
 // Uses what it can of a chunk, and returns whether that was anything.
@@ -84,21 +123,52 @@ pub fn Call.serve(edit self, id: ChunkId, chunk: Chunk, room: Int) -> Bool {
   claim (old self).held_bytes() <= @held_bytes() <= (old self).held_bytes() + room
 
   // Every value that's queued is paid for with credit.
-  claim @credit + @pieces.sum(piece => piece.values.size)
-    == old @credit + (old @pieces).sum(piece => piece.values.size)
+  claim @credit + @pieces.sum(piece => piece.values.size())
+    == old @credit + (old @pieces).sum(piece => piece.values.size())
 
   if not @is_ready(room) { return false }
   spot = @spot_for(id) else return false
-  part = @plan.part(spot)
-  if not chunk.covers(part.ranges) {
+  part = @plan.part(spot).ranges
+  if not chunk.covers(part) {
     panic("a chunk and a plan with the same id are for the same array")
   }
 
-  span = @progress.take_from(spot.block, part.size, min(@credit, (room - piece_overhead) / 4))
-  @credit -= span.size()
-  @queued_bytes += piece_overhead + 4 * span.size()
-  @pieces.push(Piece { label: part.ranges, offset: span.from, values: chunk.pick(part, span) })
+  label = @plan.label(spot.block)
+
+  d = @plan.summed else {
+    prove label.ranges == part
+    span = @progress.take_from(spot.block, label.size, min(@credit, (room - piece_overhead) / 4))
+    values = chunk.pick(label, span)
+    @queue(Piece { label: label.ranges, offset: span.from, values: :elements(values) })
+    return true
+  }
+
+  var tally = @tally.take() else {
+    span = @progress.take_from(spot.block, label.size, min(@credit, (room - piece_overhead) / 8))
+    Tally.new(spot.block, span, @plan.axes[d])
+  }
+
+  prove label.ranges == region.plane(part, d, 0)
+  tally.add(spot.layer, chunk.sums(part, d, tally.span))
+  if tally.layers.is_empty() {
+    var kept = copy label.ranges
+    _ = kept.remove(d)
+    @queue(Piece { label: kept, offset: tally.span.from, values: :sums(tally.sums) })
+  } else {
+    @tally = tally
+  }
+
   true
+}
+
+inline fn Call.queue(edit self, take piece: Piece) {
+  proved require @tally is none,
+    piece.values.size() <= @credit,
+    @queued_bytes + piece.bytes() <= max_held
+
+  @credit -= piece.values.size()
+  @queued_bytes += piece.bytes()
+  @pieces.push(piece)
 }
 
 pub fn Call.take_pieces(edit self) -> List<Piece> {
@@ -106,4 +176,12 @@ pub fn Call.take_pieces(edit self) -> List<Piece> {
 
   @queued_bytes = 0
   replace(edit @pieces, [])
+}
+
+// Once its last pieces have been taken for sending, a call with no credit holds nothing. Nor does
+// it cause any reads, however much room there is.
+pub proof fn no_credit_pins_nothing(call: Call, room: Int) {
+  require call.credit == 0
+  claim not call.is_ready(room)
+  claim if call.pieces.is_empty() { call.held_bytes() == 0 }
 }

@@ -32,14 +32,30 @@ test "a call stops partway through a chunk when its credit runs out" {
   var call = Call.new(samples.everything.plan(), 5)
   first = ChunkId { array: 0, place: [0, 0, 0] }
   expect call.offer(first) and not call.offer(first)
-  expect call.take_pieces().map(piece => (piece.offset, piece.values.size)) == [(0, 5)]
+  expect call.take_pieces().map(piece => (piece.offset, piece.values.size())) == [(0, 5)]
   expect call.held_bytes() == 0 and not call.is_ready(max_held)
 
   expect call.grant(100) and call.offer(first) and not call.offer(first)
-  expect call.take_pieces().map(piece => (piece.offset, piece.values.size)) == [(5, 19)]
+  expect call.take_pieces().map(piece => (piece.offset, piece.values.size())) == [(5, 19)]
 }
 
 test "credit can't pass its limit" {
   var call = Call.new(samples.everything.plan(), max_credit - 1)
   expect call.grant(1) and not call.grant(1) and call.credit == max_credit
+}
+
+test "a sum starts only as many totals as it has credit for, and then holds nothing" {
+  sample = Sample { ..samples.everything, summed: 0 }
+  var call = Call.new(sample.plan(), 5)
+  for x in [3, 0, 4, 2] { expect call.offer(ChunkId { array: 0, place: [x, 1, 2] }) }
+  expect call.held_bytes() == piece_overhead + 5 * 8 and call.pieces.is_empty()
+
+  // Neither a layer that it has had nor another block is of use.
+  expect not call.offer(ChunkId { array: 0, place: [3, 1, 2] })
+  expect not call.offer(ChunkId { array: 0, place: [1, 0, 0] })
+
+  expect call.offer(ChunkId { array: 0, place: [1, 1, 2] })
+  cells = samples.cells(call.take_pieces())
+  expect cells.size == 5 and cells.all(cell => sample.expected().has(cell))
+  expect call.held_bytes() == 0 and not call.is_ready(max_held)
 }

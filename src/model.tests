@@ -34,6 +34,15 @@ pub fn slice(name: Str, extents: [Int], selection: Selection) -> List<Cell> {
   points(selection).map(point => (point, element(name, extents, point)))
 }
 
+pub fn sum(name: Str, extents: [Int], selection: Selection, axis: Int) -> List<Cell> {
+  points(selection[..axis] + selection[axis + 1..]).map(
+    point => (
+      point,
+      selection[axis].sum(index => element(name, extents, point[..axis] + [index] + point[axis..])),
+    )
+  )
+}
+
 // Gives a piece's values their coordinates.
 pub fn cells(label: Selection, offset: Int, values: [Int]) -> List<Cell> {
   all = points(label)

@@ -14,7 +14,11 @@ pub spec fn Pending.has(self, number: Int) -> Bool {
   any span in @spans { span.from <= number < span.to }
 }
 
-pub spec fn Pending.count(self) -> Int { @spans.sum(span => span.to - span.from) }
+pub spec fn Pending.count(self) -> Int {
+  claim result >= 0
+
+  @spans.sum(span => span.to - span.from)
+}
 
 pub fn Pending.below(limit: Int) -> Pending {
   require 1 <= limit <= max_volume

@@ -132,9 +132,31 @@ pub fn Plan.part(self, spot: Spot) -> Region {
   proved require @has(spot)
   claim result.size <= max_chunk_volume and result.ranges.size == @axes.size
   claim every d, axis in @axes { result.ranges[d] == axis.run(@runs(spot)[d]) }
+  claim every d, axis in @axes { result.ranges[d].count <= axis.side }
 
   runs = @runs(spot)
   ranges = List.filled_by(@axes.size, d => @axes[d].run(runs[d]))
+  proof region.size_by_sides(ranges, @chunk.sides)
+  Region.new(ranges)
+}
+
+// The coordinates of a block's results. For a sum, the summed axis has just the index 0.
+pub fn Plan.label(self, block: Int) -> Region {
+  proved require 0 <= block < @blocks.volume
+  claim result.size <= max_chunk_volume and result.ranges.size == @axes.size
+  claim every d, axis in @axes {
+    result.ranges[d]
+      == if @summed == d {
+        Range { start: 0, step: 1, count: 1 }
+      } else {
+        axis.run(@blocks.point_at(block)[d])
+      }
+  }
+
+  part = @part(Spot { block, layer: 0 })
+  d = @summed else return part
+  var ranges = copy part.ranges
+  ranges[d] = Range { start: 0, step: 1, count: 1 }
   proof region.size_by_sides(ranges, @chunk.sides)
   Region.new(ranges)
 }

@@ -14,13 +14,14 @@ pub fn heat() -> Array {
 
 pub fn read(id: ChunkId) -> Chunk { chunk.read(heat(), id.place) }
 
+type AxisNumber = Int where 0 <= it < 3
 type Small = Int where 0 <= it < 10
 
 // Any range that fits one axis can be made from these.
 pub data Cut { a: Small, b: Small, step: Small }
 
 // A call on `heat`.
-pub data Sample { x: Cut, y: Cut, z: Cut }
+pub data Sample { x: Cut, y: Cut, z: Cut, summed: AxisNumber? = none }
 
 pub const everything = Sample {
   x: Cut { a: 0, b: 8, step: 0 },
@@ -38,15 +39,14 @@ fn Sample.ranges(self) -> List<(Int, Int, Int)> {
 
 pub fn Sample.plan(self) -> Plan {
   selectors = @ranges().map(((start, stop, step)) => Selector { start, stop, step })
-  Plan.new([heat()], Query { array: "heat", selectors }) catch _ { panic("it fits") }
+  Plan.new([heat()], Query { array: "heat", selectors, summed: @summed }) catch _ {
+    panic("it fits")
+  }
 }
 
 pub fn Sample.expected(self) -> List<Cell> {
-  model.slice(
-    "heat",
-    extents,
-    @ranges().map(((start, stop, step)) => model.indexes(start, stop, step)),
-  )
+  selection = @ranges().map(((start, stop, step)) => model.indexes(start, stop, step))
+  model.sum("heat", extents, selection, @summed else return model.slice("heat", extents, selection))
 }
 
 fn indexes(range: Range) -> List<Int> {
@@ -54,7 +54,12 @@ fn indexes(range: Range) -> List<Int> {
 }
 
 pub fn cells(pieces: [Piece]) -> List<Cell> {
-  pieces.flat_map(
-    piece => model.cells(piece.label.map(indexes), piece.offset, piece.values.map(n => Int(n)))
-  )
+  pieces.flat_map(piece => {
+    values = match piece.values {
+      :elements(elements) => elements.map(element => Int(element))
+      :sums(sums) => sums
+    }
+
+    model.cells(piece.label.map(indexes), piece.offset, values)
+  })
 }

@@ -116,6 +116,36 @@ pub fn Call.next_chunk(self) -> ChunkId? {
   )
 }
 
+// The first few chunks that it will need, as far ahead as its credit and its room reach.
+pub fn Call.upcoming_chunks(self, room: Size, limit: Size) -> List<ChunkId> {
+  var chunks = List<ChunkId>(), credit: Int = @credit
+  if @tally is some(tally) {
+    for layer in tally.layers.first_few(limit) {
+      chunks.push(@plan.chunk_at(Spot { block: tally.block, layer }))
+    }
+
+    credit -= tally.sums.size
+  }
+
+  var reach = min(credit, room / 4)
+  for block in @progress.next_blocks(limit) {
+    if reach <= 0 or chunks.size >= limit { break }
+    for layer in 0..min(@plan.layer_count(), limit - chunks.size) {
+      chunks.push(@plan.chunk_at(Spot { block, layer }))
+    }
+
+    taken = if @progress.partial is some(partial) and partial.block == block {
+      partial.taken
+    } else {
+      0
+    }
+
+    reach -= @plan.label(block).size - taken
+  }
+
+  chunks
+}
+
 // Uses what it can of a chunk, and returns whether that was anything.
 pub fn Call.serve(edit self, id: ChunkId, chunk: Chunk, room: Int) -> Bool {
   require 0 <= room <= max_held - @held_bytes()

@@ -1,0 +1,76 @@
+// Chooses the next chunk to read.
+//
+// A call may need billions of chunks, so they can't all be compared. Instead each ready call
+// nominates the first one that it lacks, and the nominees are scored against every ready call. That
+// includes calls that would only have come to that chunk later, so a newcomer joins a scan that's
+// under way, and goes back afterward for what it missed.
+//
+// This only proposes. A call decides for itself whether to use a chunk, so no choice here can lose
+// or repeat a result.
+import ./call { Call }
+import ./plan { ChunkId }
+
+// How many chunks ahead one call can keep the readers busy.
+const max_read_ahead = 8
+
+// Scoring takes a pass over the ready calls, so only this many nominees are scored.
+const max_finalists = 16
+
+// A call that could use a chunk now.
+pub data Ready { call: read Call, room: Size, waiting_since: Int }
+
+pub type Priority = most_wanted | longest_waiting
+
+// Popular chunks could keep a lone call waiting forever, so every fourth read goes by waiting time.
+pub fn priority_of(read_number: Size) -> Priority {
+  if read_number % 4 == 3 { :longest_waiting } else { :most_wanted }
+}
+
+data Nominee { chunk: ChunkId, votes: Int, waiting_since: Int }
+
+// `is_on_hand` says whether a chunk is in the cache or is being read.
+pub fn choose(ready: [Ready], priority: Priority, is_on_hand: fn(ChunkId) -> Bool) -> ChunkId? {
+  var nominees = nominate(ready, is_on_hand)
+  match priority {
+    :longest_waiting => nominees.min_by(nominee => nominee.waiting_since)?.chunk
+    :most_wanted => {
+      nominees.sort_by(nominee => (-nominee.votes, nominee.waiting_since))
+      most_wanted(nominees.first_items(max_finalists).map(nominee => nominee.chunk), ready)
+    }
+  }
+}
+
+fn nominate(ready: [Ready], is_on_hand: fn(ChunkId) -> Bool) -> List<Nominee> {
+  var nominees = Map<ChunkId, Nominee>()
+  for each in ready {
+    chunk = first_lacking(each, is_on_hand) else continue
+    edit nominee =
+      nominees.get_or_insert(chunk, Nominee { chunk, votes: 0, waiting_since: each.waiting_since })
+    nominee.votes += 1
+    nominee.waiting_since = min(nominee.waiting_since, each.waiting_since)
+  }
+
+  nominees.values()
+}
+
+fn first_lacking(ready: Ready, is_on_hand: fn(ChunkId) -> Bool) -> ChunkId? {
+  next = try ready.call.next_chunk()
+  if not is_on_hand(next) { return next }
+  ready.call.upcoming_chunks(ready.room, max_read_ahead).first_where(chunk => not is_on_hand(chunk))
+}
+
+// The first of the chunks that would serve the most calls.
+fn most_wanted(chunks: [ChunkId], ready: [Ready]) -> ChunkId? {
+  claim (result is none) == chunks.is_empty()
+  claim if result is some(best) {
+    chunks.has(best)
+      and every chunk in chunks { calls_served(chunk, ready) <= calls_served(best, ready) }
+  }
+
+  scores = chunks.map(chunk => calls_served(chunk, ready))
+  chunks[try scores.find_max_by(score => score)]
+}
+
+fn calls_served(chunk: ChunkId, ready: [Ready]) -> Int {
+  ready.count(each => each.call.spot_for(chunk) is not none)
+}

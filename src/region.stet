@@ -72,6 +72,7 @@ pub spec fn position(outer: [Range], inner: [Range], element: Int) -> Int {
 
 // Finds a span of `inner`'s elements in `outer`. The work depends only on the span's size, so a
 // small piece of a large chunk is cheap.
+// allow(deep-input): it recurses once for each axis, and there are at most `max_rank`.
 pub fn positions(outer: [Range], inner: [Range], span: Span) -> List<Int> {
   proved require encloses(outer, inner), size_of(outer) <= max_volume, span.to <= size_of(inner)
   claim result.size == span.size()

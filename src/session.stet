@@ -83,6 +83,12 @@ pub fn Session.turn_order(self) -> List<CallId> {
   List.filled_by(count, i => @streams.key_at((@turn + i) % count))
 }
 
+// The chunk that this call would use next, if it's ready for one.
+pub fn Session.next_chunk(self, id: CallId) -> ChunkId? {
+  call = (try @streams.get(id)).call
+  if call.is_ready(@room_for(call)) { call.next_chunk() } else { none }
+}
+
 // Offers a chunk to one call, and returns whether it used any.
 pub fn Session.serve(edit self, id: CallId, chunk_id: ChunkId, chunk: Chunk, now: Int) -> Bool {
   claim every other: CallId {

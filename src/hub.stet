@@ -1,0 +1,168 @@
+// The state that connections and readers share: every session, and a cache of chunks.
+//
+// A chunk is only ever used within one call of a method here, so nothing pins it, and the cache
+// may drop any chunk at any time. The cache only saves reads. Every call would finish without it.
+import lru { Lru }
+import tasks
+import ./call { Credit }
+import ./chunk { Chunk }
+import ./plan { ChunkId, Plan }
+import ./schedule { Ready }
+import ./session { CallId, Delivery, OpenError, PoolSize, Session }
+
+// Readers wait on this for a chunk to be wanted.
+pub const demand_changed = tasks.Notify.new()
+const news = tasks.Notify.new()
+
+// A connection waits on this for `has_news`.
+pub fn news_for(seat: SeatId) -> tasks.Notify { news.derive(seat) }
+
+// What a cached chunk costs beside its values.
+const chunk_overhead = 1 << 10
+
+pub shared port Shared = Hub {
+  join,
+  leave,
+  open,
+  grant,
+  cancel,
+  has_news,
+  collect,
+  start_read,
+  store,
+  seats,
+  offer,
+  end_read,
+  stats,
+}
+
+pub type SeatId = Int
+
+// `has_news` is set whenever `collect` might have something to do.
+type Seat { session: Session, has_news: Bool = false }
+
+pub data Stats { reads: Int, calls: Int, held_bytes: Int, cached_bytes: Int }
+
+pub type Hub {
+  pool: PoolSize,
+  cache: Lru<ChunkId, Frozen<Chunk>>,
+  seated: Map<SeatId, Seat> = Map(),
+  reading: Set<ChunkId> = Set(),
+  read_count: Size = 0,
+  now: Int = 0,  // counts events, to tell who has waited longest
+}
+
+pub fn Hub.new(pool: PoolSize, cache_bytes: Size) -> Hub {
+  Hub { pool, cache: Lru.new(cache_bytes / chunk_overhead, cache_bytes) }
+}
+
+pub fn Hub.join(edit self) -> SeatId {
+  @now += 1
+  @seated[@now] = Seat { session: Session.new(@pool) }
+  @now
+}
+
+// Drops all of a connection's calls. After this, its seat is ignored.
+pub fn Hub.leave(edit self, seat: SeatId) { @seated.swap_remove(seat) }
+
+pub fn Hub.open(edit self, seat: SeatId, id: CallId, take plan: Plan, credit: Credit)
+    fails OpenError {
+  @now += 1
+  edit found = @seated.get(seat) else return
+  found.session.open(id, plan, credit, @now)
+  found.has_news = true
+}
+
+// Returns false if the call would have too much credit.
+pub fn Hub.grant(edit self, seat: SeatId, id: CallId, more: Credit) -> Bool {
+  edit found = @seated.get(seat) else return true
+  found.has_news = true
+  found.session.grant(id, more)
+}
+
+// Returns whether the call was open.
+pub fn Hub.cancel(edit self, seat: SeatId, id: CallId) -> Bool {
+  edit found = @seated.get(seat) else return false
+  found.has_news = true
+  found.session.cancel(id)
+}
+
+pub fn Hub.has_news(self, seat: SeatId) -> Bool { @seated.get(seat)?.has_news == true }
+
+// Serves each ready call whose next chunk is in the cache, and takes all that's ready to send.
+pub fn Hub.collect(edit self, seat: SeatId) -> List<Delivery> {
+  @now += 1
+  edit found = @seated.get(seat) else return []
+  var has_served = false
+  for id in found.session.turn_order() {
+    chunk_id = found.session.next_chunk(id) else continue
+    chunk = @cache.get(chunk_id) else continue
+    if found.session.serve(id, chunk_id, chunk.value, @now) { has_served = true }
+  }
+
+  deliveries = found.session.drain()
+  found.has_news = has_served or not deliveries.is_empty()
+  demand_changed.wake_all()
+  deliveries
+}
+
+// Chooses a chunk to read, if any is wanted. It isn't chosen again before `end_read`.
+pub fn Hub.start_read(edit self) -> ChunkId? {
+  var ready = List<Ready>()
+  for _, seat in @seated {
+    for _, stream in seat.session.streams {
+      room = seat.session.room_for(stream.call)
+      if stream.call.is_ready(room) {
+        ready.push(Ready { call: stream.call, room, waiting_since: stream.waiting_since })
+      }
+    }
+  }
+
+  priority = schedule.priority_of(@read_count)
+  id = try schedule.choose(
+    ready,
+    priority,
+    id => @reading.has(id) or @cache.peek_index(id) is not none,
+  )
+  @reading.add(id)
+  @read_count += 1
+  id
+}
+
+pub fn Hub.store(edit self, id: ChunkId, take chunk: Frozen<Chunk>) {
+  weight = chunk_overhead + 4 * chunk.region.size
+  _ = @cache.put(id, chunk, weight)
+}
+
+pub fn Hub.seats(self) -> List<SeatId> { @seated.keys() }
+
+// Offers a chunk that has just been read to each of one connection's calls.
+pub fn Hub.offer(edit self, seat: SeatId, chunk_id: ChunkId, chunk: Frozen<Chunk>) {
+  @now += 1
+  edit found = @seated.get(seat) else return
+  for id in found.session.turn_order() {
+    if found.session.serve(id, chunk_id, chunk.value, @now) { found.has_news = true }
+  }
+
+  if found.has_news { news_for(seat).wake_all() }
+}
+
+pub fn Hub.end_read(edit self, id: ChunkId) {
+  @reading.swap_remove(id)
+  demand_changed.wake_all()
+}
+
+pub fn Hub.stats(self) -> Stats {
+  var calls = 0, held_bytes = 0
+  for _, seat in @seated {
+    calls += seat.session.streams.size
+    held_bytes += seat.session.held_bytes()
+  }
+
+  Stats {
+    reads: @read_count,
+    calls,
+    held_bytes,
+    cached_bytes: @cache.max_weight - @cache.free_weight,
+  }
+}

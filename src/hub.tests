@@ -1,0 +1,181 @@
+import ./model { Cell }
+import ./samples { Cut, Sample }
+
+// A hub, with clients and readers that only act when a test tells them to.
+type Bench { hub: Hub, seats: List<SeatId>, clients: List<Client> = [], reads: List<ChunkId> = [] }
+
+// One call. Its id is its position in `clients`.
+data Client {
+  seat: SeatId,
+  sample: Sample,
+  granted: Int,
+  cells: List<Cell> = [],
+  is_over: Bool = false,
+}
+
+fn Bench.new(pool: PoolSize, cache_bytes: Size) -> Bench {
+  var hub = Hub.new(pool, cache_bytes)
+  seats = List.filled_by(3, _ => hub.join())
+  Bench { hub, seats }
+}
+
+fn Bench.open(edit self, seat: Int, sample: Sample, credit: Credit) {
+  @hub.open(@seats[seat], u32(@clients.size), sample.plan(), credit)
+  @clients.push(Client { seat: @seats[seat], sample, granted: credit })
+}
+
+fn Bench.grant(edit self, id: Int, more: Credit) {
+  @clients[id].granted += more
+  if not @hub.grant(@clients[id].seat, u32(id), more) { panic("too much credit") }
+}
+
+// As a connection does, this only collects when it's told that there's news.
+fn Bench.collect(edit self, seat: Int) -> Bool {
+  if not @hub.has_news(@seats[seat]) { return false }
+  for delivery in @hub.collect(@seats[seat]) {
+    edit client = @clients[delivery.id]
+    if client.is_over or client.seat != @seats[seat] { panic("a stray delivery") }
+    client.cells.append(samples.cells(delivery.pieces))
+    client.is_over = delivery.is_last
+    if client.cells.size > client.granted { panic("more was sent than was granted") }
+  }
+
+  true
+}
+
+fn Bench.start_read(edit self) -> Bool {
+  @reads.push(@hub.start_read() else return false)
+  true
+}
+
+fn Bench.finish_read(edit self, at: Int) {
+  id = @reads.remove(at)
+  chunk = Frozen.of(samples.read(id))
+  @hub.store(id, chunk)
+  for seat in @hub.seats() { @hub.offer(seat, id, chunk) }
+  @hub.end_read(id)
+}
+
+// Runs until nothing is left to do. Only the connections in `reading` take what's sent to them.
+fn Bench.settle(edit self, reading: [Int] = [0, 1, 2]) {
+  loop {
+    while not @reads.is_empty() { @finish_read(0) }
+    for seat in reading {
+      while @collect(seat) {}
+    }
+
+    if not @start_read() { return }
+  }
+}
+
+fn Client.is_complete(self) -> Bool { @is_over and @cells.sorted() == @sample.expected() }
+
+type Step =
+  | open(seat: u8, sample: Sample, credit: u8)
+  | grant(call: u8, more: u8)
+  | cancel(call: u8)
+  | collect(seat: u8)
+  | start_read
+  | finish_read(u8)
+
+test "whatever happens, a call with enough credit finishes, and is right" (
+  steps: List<Step>,
+  has_pool: Bool,
+  cached: u8,
+) {
+  pool = if has_pool { 16 << 10 } else { 0 }
+  var bench = Bench.new(pool, Int(cached % 8) * 1200), canceled = Set<Int>()
+  for step in steps {
+    count = bench.clients.size
+    match step {
+      :open(seat, sample, credit) => bench.open(seat % 3, sample, credit % 40)
+      :grant(call, more) => if count > 0 { bench.grant(Int(call) % count, more % 40) }
+      :cancel(call) => if count > 0 {
+        id = Int(call) % count
+        edit client = bench.clients[id]
+        expect bench.hub.cancel(client.seat, u32(id)) == not client.is_over
+        if not client.is_over { canceled.add(id) }
+        client.is_over = true
+      }
+      :collect(seat) => _ = bench.collect(seat % 3)
+      :start_read => _ = bench.start_read()
+      :finish_read(at) => if bench.reads.size > 0 { bench.finish_read(Int(at) % bench.reads.size) }
+    }
+  }
+
+  // Every other call gets just the credit that it lacks. The rest stall, and so does connection 2.
+  wanted = List.filled_by(bench.clients.size, id => id).filter(id => not canceled.has(id))
+  for id in wanted.filter(id => id % 2 == 0) { bench.grant(id, bench.clients[id].lacking()) }
+  bench.settle([0, 1])
+  for id in wanted.filter(id => id % 2 == 0 and bench.clients[id].seat != bench.seats[2]) {
+    expect bench.clients[id].is_complete()
+  }
+
+  // The stalled calls have used all of their credit, and hold nothing.
+  bench.settle()
+  expect bench.hub.stats().held_bytes == 0
+  for id in wanted {
+    expect bench.clients[id].is_over or bench.clients[id].cells.size == bench.clients[id].granted
+  }
+
+  for id in wanted { bench.grant(id, bench.clients[id].lacking()) }
+  bench.settle()
+  for id in wanted { expect bench.clients[id].is_complete() }
+  expect bench.hub.stats().calls == 0
+}
+
+fn Client.lacking(self) -> Int { max(@sample.expected().size - @granted, 0) }
+
+const chunk_count = 5 * 3 * 3
+
+test "calls on different connections share each read, even with no cache" {
+  var bench = Bench.new(0, 0)
+  summed = each(none, some(0), some(2))
+  for seat in 0..3 {
+    bench.open(seat, Sample { ..samples.everything, summed }, 1000)
+  }
+
+  bench.settle()
+  expect bench.clients.all(client => client.is_complete())
+    and bench.hub.stats().reads == chunk_count
+}
+
+test "a newcomer joins a scan that's under way, and then goes back for what it missed" {
+  var bench = Bench.new(0, 0)
+  bench.open(0, samples.everything, 1000)
+  for _ in 0..10 {
+    expect bench.start_read()
+    bench.finish_read(0)
+    expect bench.collect(0)
+  }
+
+  bench.open(1, samples.everything, 1000)
+  bench.settle()
+  expect bench.clients.all(client => client.is_complete())
+  expect bench.hub.stats().reads == chunk_count + 10
+}
+
+test "credit that comes one value at a time is served from the cache" {
+  var bench = Bench.new(0, 1 << 20)
+  bench.open(0, Sample { ..samples.everything, summed: each(none, some(1)) }, 0)
+  while not bench.clients[0].is_over {
+    bench.grant(0, 1)
+    bench.settle()
+  }
+
+  expect bench.clients[0].is_complete() and bench.hub.stats().reads == chunk_count
+}
+
+test "a lone call isn't kept waiting by popular ones" {
+  var bench = Bench.new(0, 0)
+  for _ in 0..5 { bench.open(0, samples.everything, 1000) }
+  last = Cut { a: 8, b: 8, step: 0 }
+  bench.open(1, Sample { x: last, y: last, z: last }, 1)
+  for _ in 0..4 {
+    expect bench.start_read()
+    bench.finish_read(0)
+    for seat in 0..2 { _ = bench.collect(seat) }
+  }
+
+  expect bench.clients[5].is_complete()
+}

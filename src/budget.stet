@@ -1,0 +1,53 @@
+// Divides the memory budget once, at the start, so that no part can grow at another's expense.
+import ./call { min_room }
+import ./catalog { max_chunk_volume }
+import ./session { PoolSize, max_calls, max_pool }
+
+pub type Mebibytes = Int where 1 <= it <= 1 << 20
+pub type ConnectionCount = Int where 1 <= it <= 1024
+pub type ReaderCount = Int where 1 <= it <= 64
+pub type ChunkVolume = Int where 1 <= it <= max_chunk_volume
+
+// These four are generous estimates, which test/load.py checks against the real process.
+const runtime_bytes = 16 << 20
+const bookkeeping_per_call = 2 << 10
+const buffers_per_connection = 256 << 10
+const working_bytes_per_element = 32  // to generate a chunk, or to pick from one
+
+pub data Load { connections: ConnectionCount, readers: ReaderCount, largest_chunk: ChunkVolume }
+
+// Each connection gets a `pool` of its own.
+pub data Budget { pool: PoolSize, cache_bytes: Size }
+
+pub data TooSmall { needed: Int }  // in mebibytes
+
+// The most that one connection can hold. While one batch of pieces is being written, its calls may
+// fill their room again.
+pub fn bytes_per_connection(pool: PoolSize) -> Size {
+  2 * (pool + max_calls * min_room) + max_calls * bookkeeping_per_call + buffers_per_connection
+}
+
+// All but the cache. One connection at a time needs its share again, to encode a batch.
+fn Load.bytes(self, pool: PoolSize) -> Size {
+  runtime_bytes
+    + (@readers + 1) * @largest_chunk * working_bytes_per_element
+    + (@connections + 1) * bytes_per_connection(pool)
+}
+
+// After the fixed costs, up to half goes to the pools, and the rest to the cache.
+pub fn divide(memory: Mebibytes, load: Load) -> Budget fails TooSmall {
+  claim fails == (load.bytes(0) > memory << 20)
+  claim if succeeds { load.bytes(result.pool) + result.cache_bytes == memory << 20 }
+
+  spare = (memory << 20) - load.bytes(0)
+  if spare < 0 { fail TooSmall { needed: load.bytes(0).ceil_div(1 << 20) } }
+  pool = min(spare / 2 / (2 * (load.connections + 1)), max_pool)
+  Budget { pool, cache_bytes: (memory << 20) - load.bytes(pool) }
+}
+
+test "the usual budget leaves room for several chunks in each pool" {
+  load = Load { connections: 32, readers: 4, largest_chunk: 1 << 16 }
+  budget = divide(512, load)
+  expect budget.pool >= 2 << 20 and budget.cache_bytes >= 190 << 20
+  expect divide(116, load) fails TooSmall { needed: 117 }
+}

@@ -26,6 +26,8 @@ pub shared port Shared = Hub {
   open,
   grant,
   cancel,
+  is_open,
+  has_calls,
   has_news,
   collect,
   start_read,
@@ -85,6 +87,14 @@ pub fn Hub.cancel(edit self, seat: SeatId, id: CallId) -> Bool {
   edit found = @seated.get(seat) else return false
   found.has_news = true
   found.session.cancel(id)
+}
+
+pub fn Hub.is_open(self, seat: SeatId, id: CallId) -> Bool {
+  @seated.get(seat) is some(found) and found.session.streams.has(id)
+}
+
+pub fn Hub.has_calls(self, seat: SeatId) -> Bool {
+  @seated.get(seat) is some(found) and not found.session.streams.is_empty()
 }
 
 pub fn Hub.has_news(self, seat: SeatId) -> Bool { @seated.get(seat)?.has_news == true }

@@ -1,5 +1,9 @@
 // These tests run the real main on a simulated network and clock.
 import server/scenarios { checkpoint, send_sigterm, write_bytes }
+import ./model { indexes }
+import ./transcript { Transcript }
+
+const extents: List<Int> = [20, 30, 10]
 
 fn with_server(settings: [Str], scenario: fn()) {
   usual: List<Str> = ["--listen", "127.0.0.1:8090", "--array", "heat:20x30x10:4x8x5"]
@@ -9,6 +13,20 @@ fn with_server(settings: [Str], scenario: fn()) {
 // Sends text on the named connection, which stays open, and returns what arrives within a second.
 fn send(connection: Str, text: Str) -> Text {
   write_bytes(connection, text, 1s).bytes().utf8_lossy()
+}
+
+fn call(connection: Str, text: Str) -> Transcript {
+  transcript.parse(write_bytes(connection, text, 1s).bytes())
+}
+
+test "a slice and a sum run on one connection" with scenarios {
+  with_server([], () => {
+    sent = call("a", "slice 1 9999 heat 3:19:5 ::9 4\nsum 2 9999 heat 1 :6 2: 1::4\n")
+    expect sent.lines[..2] == ["open 1 3:19:5 0:28:9 4:5:1", "open 2 0:6:1 1:10:4"]
+    expect sent.lines[2..].sorted() == ["done 1", "done 2"]
+    expect sent.of(1) == model.slice("heat", extents, [[3, 8, 13, 18], [0, 9, 18, 27], [4]])
+    expect sent.of(2) == model.sum("heat", extents, [indexes(0, 6), indexes(2, 30), [1, 5, 9]], 1)
+  })
 }
 
 test "a client lists the arrays" with scenarios {

@@ -1,22 +1,96 @@
-// Handles one connection.
+// Handles one connection: it carries out commands, and writes its calls' pieces as they're made.
 import net
 import server/listener
+import ./budget { ConnectionCount }
+import ./call { Credit }
 import ./catalog { Array }
-import ./wire
+import ./hub { SeatId, Shared }
+import ./plan { Plan, Query }
+import ./session { CallId, PoolSize }
+import ./wire { Command }
 
-pub const options: listener.Options = listener.Options { files_per_connection: 0 }
+pub fn options(connections: ConnectionCount, pool: PoolSize) -> listener.Options {
+  listener.Options {
+    max_connections: connections,
+    files_per_connection: 0,
+    memory_per_connection: budget.bytes_per_connection(pool),
+
+    // A notebook may be silent for hours, while it waits for a sum or its owner thinks. It only
+    // loses its place if it has no calls open, and another needs it.
+    idle_timeout: forever,
+    read_timeout: 60s,
+    evict_when_full: :any_idle,
+  }
+}
+
+// However the connection ends, its calls are dropped.
+unique type Member { seat: SeatId } cleanup Shared.leave(seat)
 
 pub fn handle_connection(edit connection: listener.Connection, arrays: [Array]) {
+  member = Member { seat: Shared.join() }
   loop {
+    // Commands that arrived together are all taken first, so that their calls can share reads.
+    if not connection.buffered().has('\n') { send_pieces(edit connection, member.seat) }
     connection.mark_idle()
-    line = connection.read_line(wire.max_line_size)
+    line = next_line(edit connection, member.seat) else continue
 
     // A bad line closes the connection, since the client may be speaking some other protocol.
     command = wire.parse_command(line) else return connection.send("bye bad_command\n")
-    match command {
-      :list => connection.send(wire.arrays_message(arrays))
+    reply = run_command(command, member.seat, arrays) catch _ {
+      return connection.send("bye id_in_use\n")
     }
+
+    connection.send(reply)
   }
+}
+
+// While this waits for a slow client, it holds only that client's own bytes, and no chunk.
+fn send_pieces(edit connection: listener.Connection, seat: SeatId) {
+  if not Shared.has_news(seat) { return }
+  batch = wire.encode(Shared.collect(seat))
+  connection.send(batch)
+  connection.flush()
+}
+
+// Returns none if there's news first.
+fn next_line(edit connection: listener.Connection, seat: SeatId) -> List<u8>? {
+  if not Shared.has_calls(seat) { return connection.read_line(wire.max_line_size) }
+  connection.read_line_or(wire.max_line_size, hub.news_for(seat), () => Shared.has_news(seat))
+}
+
+// An error for such an id would read as the end of the call that's using it.
+data IdInUse {}
+
+// Returns the reply, which is empty if there's none.
+fn run_command(command: Command, seat: SeatId, arrays: [Array]) -> Text fails IdInUse {
+  match command {
+    :list => wire.arrays_message(arrays)
+    :stats => wire.stats_message(Shared.stats())
+    :open(id, credit, query) => open(seat, id, credit, query, arrays)
+    :grant(id, more) => if Shared.grant(seat, id, more) {
+      ""
+    } else {
+      stop(seat, id, "too_much_credit")
+    }
+    :cancel(id) => stop(seat, id, "canceled")
+  }
+}
+
+fn open(seat: SeatId, id: CallId, credit: Credit, query: Query, arrays: [Array]) -> Text
+    fails IdInUse {
+  if Shared.is_open(seat, id) { fail IdInUse {} }
+  planned = Plan.new(arrays, query) catch problem { return wire.error_message(id, problem.name) }
+  reply = wire.open_message(id, planned)
+  Shared.open(seat, id, planned, credit) catch problem {
+    return wire.error_message(id, problem.name)
+  }
+
+  reply
+}
+
+// A call that has already ended isn't ended again.
+fn stop(seat: SeatId, id: CallId, reason: Str) -> Text {
+  if Shared.cancel(seat, id) { wire.error_message(id, reason) } else { "" }
 }
 
 // The listener calls this whenever a connection ends, unless handle_connection returned normally.

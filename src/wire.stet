@@ -1,15 +1,66 @@
 // The protocol's commands and messages, which README.md describes.
+import ./axis { Range }
+import ./call { Credit, Piece }
 import ./catalog { Array }
+import ./hub { Stats }
+import ./plan { Plan, Query, Selector }
+import ./session { CallId, Delivery }
 
 pub const max_line_size = 1024
 
-pub type Command = list
+pub type Command =
+  | list
+  | stats
+  | open(id: CallId, credit: Credit, query: Query)
+  | grant(id: CallId, more: Credit)
+  | cancel(id: CallId)
 
 pub fn parse_command(line: [u8]) -> Command? {
-  match (try line.utf8()).words().list() {
+  words = (try line.utf8()).words().list()
+  match words {
     ["list"] => :list
+    ["stats"] => :stats
+    ["slice", id, credit, array, ..] => {
+      query = Query { array, selectors: try parse_selectors(words[4..]) }
+      :open(try parse_id(id), try parse_credit(credit), query)
+    }
+    ["sum", id, credit, array, axis, ..] => {
+      query = Query { array, selectors: try parse_selectors(words[5..]), summed: try axis.to_int() }
+      :open(try parse_id(id), try parse_credit(credit), query)
+    }
+    ["credit", id, more] => :grant(try parse_id(id), try parse_credit(more))
+    ["cancel", id] => :cancel(try parse_id(id))
     else => none
   }
+}
+
+fn parse_id(word: Str) -> CallId? { u32.of(try word.parse_digits(10)) }
+
+fn parse_credit(word: Str) -> Credit? { Credit.of(try word.parse_digits(10)) }
+
+fn parse_selectors(words: [Str]) -> List<Selector>? {
+  var selectors = List<Selector>()
+  for word in words { selectors.push(try parse_selector(word)) }
+  selectors
+}
+
+// Negative numbers are read, so that they cost the client only its call, and not its connection.
+fn parse_selector(word: Str) -> Selector? {
+  (start, stop, step) = match word.split(':').list() {
+    [index] => {
+      start = try index.to_int()
+      return Selector { start, stop: try start.checked_add(1) }
+    }
+    [start, stop] => (start, stop, "")
+    [start, stop, step] => (start, stop, step)
+    else => return none
+  }
+
+  var selector = Selector {}
+  if start != "" { selector.start = try start.to_int() }
+  if stop != "" { selector.stop = try stop.to_int() }
+  if step != "" { selector.step = try step.to_int() }
+  selector
 }
 
 pub fn arrays_message(arrays: [Array]) -> Text {
@@ -19,4 +70,45 @@ pub fn arrays_message(arrays: [Array]) -> Text {
   }
 
   line + "\n"
+}
+
+pub fn stats_message(stats: Stats) -> Text {
+  "stats reads={stats.reads} calls={stats.calls} held={stats.held_bytes} cached={stats.cached_bytes}\n"
+}
+
+// Gives the coordinates of the whole result.
+pub fn open_message(id: CallId, plan: Plan) -> Text {
+  var ranges = plan.axes.map(axis => axis.range)
+  if plan.summed is some(d) { _ = ranges.remove(d) }
+  "open {id}{ranges_text(ranges)}\n"
+}
+
+pub fn error_message(id: CallId, reason: Str) -> Text { "error {id} {reason}\n" }
+
+pub fn encode(deliveries: [Delivery]) -> List<u8> {
+  var out = List<u8>()
+
+  // Growing by steps could take twice what the budget allows for.
+  out.reserve(deliveries.sum(delivery => delivery.pieces.sum(piece => piece.bytes())))
+  for delivery in deliveries {
+    for piece in delivery.pieces { put_piece(edit out, delivery.id, piece) }
+    if delivery.is_last { out.extend("done {delivery.id}\n") }
+  }
+
+  out
+}
+
+fn put_piece(edit out: List<u8>, id: CallId, piece: Piece) {
+  kind = if piece.values is :sums(_) { "i64" } else { "i32" }
+  out.extend("piece {id} {kind} {piece.values.size()} {piece.offset}{ranges_text(piece.label)}\n")
+  match piece.values {
+    :elements(elements) => for element in elements { out.put_le32(u32.wrap(element)) }
+    :sums(sums) => for sum in sums { out.put_le64(u64.wrap(sum)) }
+  }
+}
+
+fn ranges_text(ranges: [Range]) -> Text {
+  var text = ""
+  for range in ranges { text.add(" {range.start}:{range.last() + 1}:{range.step}") }
+  text
 }

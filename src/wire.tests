@@ -1,0 +1,31 @@
+expect parse_selector(each(":", "::")) == Selector {}
+expect parse_selector("5") == Selector { start: 5, stop: 6 }
+expect parse_selector("2:9:3") == Selector { start: 2, stop: 9, step: 3 }
+expect parse_selector("::4") == Selector { step: 4 }
+expect parse_selector(each("a", "1:2:3:4", "1.5", "9223372036854775807")) is none
+
+expect parse_command("sum 1 50 heat 2 :")
+  == :open(1, 50, Query { array: "heat", selectors: [Selector {}], summed: 2 })
+
+expect parse_command("credit 4294967295 1152921504606846976") == :grant(4294967295, 1 << 60)
+
+expect parse_command(
+  each("", "cancel 4294967296", "credit 1 -1", "credit 1 1152921504606846977", "slice 1 heat :")
+) is none
+
+test "a piece is a line and then little-endian values" {
+  label: List<Range> = [Range.between(4, 12, 3), Range.between(0, 2, 1)]
+  elements = Piece { label, offset: 3, values: :elements([1, -2]) }
+  expect encode([Delivery { id: 7, pieces: [elements], is_last: false }])
+    == concat(["piece 7 i32 2 3 4:11:3 0:2:1\n", [1, 0, 0, 0, 254, 255, 255, 255]])
+
+  total = Piece { label: [], offset: 0, values: :sums([-(1 << 40)]) }
+  expect encode([Delivery { id: 8, pieces: [total], is_last: true }])
+    == concat(["piece 8 i64 1 0\n", [0, 0, 0, 0, 0, 255, 255, 255], "done 8\n"])
+}
+
+test "the longest lines fit in what the budget allows a piece" {
+  label = List.filled(8, Range { start: 1_000_000_000, step: 1_000_000_000, count: 2 })
+  piece = Piece { label, offset: 1 << 20, values: :sums([0]) }
+  expect encode([Delivery { id: 4294967295, pieces: [piece], is_last: true }]).size <= piece.bytes()
+}

@@ -1,5 +1,6 @@
 // These tests run the real main on a simulated network and clock.
-import server/scenarios { checkpoint, send_sigterm, write_bytes }
+import tasks
+import server/scenarios { checkpoint, close, send_sigterm, wait, write_bytes, write_bytes_until }
 import ./model { indexes }
 import ./transcript { Transcript }
 
@@ -26,6 +27,141 @@ test "a slice and a sum run on one connection" with scenarios {
     expect sent.lines[2..].sorted() == ["done 1", "done 2"]
     expect sent.of(1) == model.slice("heat", extents, [[3, 8, 13, 18], [0, 9, 18, 27], [4]])
     expect sent.of(2) == model.sum("heat", extents, [indexes(0, 6), indexes(2, 30), [1, 5, 9]], 1)
+  })
+}
+
+fn counter(name: Str) -> Int {
+  words = send("watcher", "stats\n").words().map(word => copy word)
+  words.filter_map(word => word.strip_prefix("{name}=")?.to_int()).first() else panic("no {name}")
+}
+
+test "each call keeps its own credit" with scenarios {
+  with_server([], () => {
+    first = call("a", "slice 1 7 heat : 0 0\nsum 2 0 heat 0 : : 0\nslice 3 30 heat 0 : 0\n")
+    expect first.of(1).size == 7 and first.of(2).size == 0 and first.lines.last() == "done 3"
+    expect counter("calls") == 2 and counter("held") == 0
+
+    wait(2h)
+    second = call("a", "credit 1 13\ncredit 2 29\n")
+    expect second.lines == ["done 1"] and second.of(2).size == 29
+    expect (first.of(1) + second.of(1)).sorted()
+      == model.slice("heat", extents, [indexes(0, 20), [0], [0]])
+    expect call("a", "credit 2 1\n").lines == ["done 2"]
+  })
+}
+
+test "clients that ask at once share reads, and each gets the right answer" with scenarios {
+  with_server(["--read-delay", "10ms"], () => {
+    commands = [
+      "slice 1 999 heat :8 :16 2\n",
+      "sum 1 999 heat 0 :8 :16 :5\n",
+      "slice 1 999 heat 1:8:3 5:11 4\n",
+    ]
+    sent = simulate(only: [], () => tasks.map_index(3, i => {
+      reply = write_bytes_until(
+        "client-{i}",
+        commands[i],
+        1m,
+        so_far => so_far.bytes().ends_with("done 1\n"),
+      )
+      transcript.parse(reply.bytes()).of(1)
+    }))
+
+    expect sent[0] == model.slice("heat", extents, [indexes(0, 8), indexes(0, 16), [2]])
+    expect sent[1] == model.sum("heat", extents, [indexes(0, 8), indexes(0, 16), indexes(0, 5)], 0)
+    expect sent[2] == model.slice("heat", extents, [[1, 4, 7], indexes(5, 11), [4]])
+    expect counter("reads") == 4
+  })
+}
+
+test "a client that stops reading holds up nobody, and causes no more reads" with scenarios {
+  small: List<Str> = ["--connections", "3", "--memory", "30", "--read-delay", "200ms"]
+  with_server(small + ["--array", "wide:100000x8192:1x8192"], () => {
+    // The delay lets this return before the first piece, and it reads nothing afterward.
+    expect send("slow", "slice 1 999999999 wide : :\n").starts_with("open 1")
+    wait(5s)
+    reads = counter("reads")
+    wait(10s)
+    expect counter("reads") == reads and reads < 100
+
+    _ = send("a", "slice 1 9 wide 5000 :9\n")
+    expect call("a", "").of(1) == model.slice("wide", [100000, 8192], [[5000], indexes(0, 9)])
+
+    // In the end it's disconnected.
+    wait(2m)
+    expect counter("calls") == 0 and counter("held") == 0
+  })
+}
+
+test "a canceled call ends once, and its id can be used again" with scenarios {
+  with_server(["--read-delay", "1m"], () => {
+    expect send("a", "sum 1 9 heat 0 : 0 0\n") == "open 1 0:1:1 0:1:1\n"
+    expect send("a", "cancel 1\ncancel 1\ncredit 1 5\n") == "error 1 canceled\n"
+    _ = send("a", "slice 1 9 heat 19 29 9\n")
+    wait(3m)
+    sent = call("a", "")
+    expect sent.lines == ["done 1"]
+      and sent.of(1) == model.slice("heat", extents, [[19], [29], [9]])
+  })
+}
+
+test "a client that leaves takes its calls with it" with scenarios {
+  with_server(["--array", "long:2000000000:4", "--read-delay", "100ms"], () => {
+    expect send("a", "sum 1 1 long 0 :\n") == "open 1\n"
+    expect counter("held") > 0
+    close("a")
+    wait(1s)
+    reads = counter("reads")
+    wait(5s)
+    expect counter("calls") == 0 and counter("held") == 0 and counter("reads") == reads
+  })
+}
+
+test "a bad call costs only that call" with scenarios {
+  with_server([], () => {
+    expect send("a", "slice 1 0 cold : : :\n") == "error 1 no_such_array\n"
+    expect send("a", "slice 1 0 heat : :\n") == "error 1 wrong_rank\n"
+    expect send("a", "slice 1 0 heat :21 : :\n") == "error 1 bad_range\n"
+    expect send("a", "slice 1 0 heat -1 : :\n") == "error 1 bad_range\n"
+    expect send("a", "sum 1 0 heat 3 : : :\n") == "error 1 no_such_axis\n"
+
+    greedy = call("a", "slice 1 1 heat : : :\ncredit 1 {1 << 60}\n")
+    expect greedy.lines[1..] == ["error 1 too_much_credit"]
+
+    many = call("a", List.filled_by(257, id => "slice {id} 0 heat 0 0 0\n").join(""))
+    expect many.lines.size == 257 and many.lines[256] == "error 256 too_many_calls"
+  })
+}
+
+test "an id that's in use closes the connection" with scenarios {
+  with_server([], () => {
+    _ = send("a", "slice 1 0 heat : : :\n")
+    reply = write_bytes("a", "slice 1 0 {each("heat", "cold")} : : :\n", 1s)
+    expect reply.bytes() == "bye id_in_use\n" and reply.is_closed()
+  })
+}
+
+test "a full server gives up a connection only if it has no calls" with scenarios {
+  with_server(["--connections", "2"], () => {
+    _ = send("paused", "slice 1 0 heat 0 0 0\n")
+    _ = send("idle", "list\n")
+    wait(1m)
+    expect send("new", "slice 1 0 heat 0 0 0\n").starts_with("open 1")
+    expect send("idle", "") == "bye timed_out\n"
+
+    wait(1m)
+    expect write_bytes("late", "list\n", 10s).bytes() == "bye full\n"
+    expect call("paused", "credit 1 1\n").lines == ["done 1"]
+  })
+}
+
+test "a shutdown tells a client that its calls won't finish" with scenarios {
+  with_server(["--read-delay", "1h"], () => {
+    _ = send("a", "slice 1 9 heat : : :\n")
+    since = checkpoint()
+    send_sigterm()
+    expect since.exit_codes() == [0] and checkpoint().at - since.at < 3000
+    expect send("a", "") == "bye shutting_down\n"
   })
 }
 

@@ -16,10 +16,9 @@ pub fn options(connections: ConnectionCount, pool: PoolSize) -> listener.Options
     memory_per_connection: budget.bytes_per_connection(pool),
 
     // A notebook may be silent for hours, while it waits for a sum or its owner thinks. It only
-    // loses its place if it has no calls open, and another needs it.
+    // loses its place if it has no calls open, and another needs it (see `next_line`).
     idle_timeout: forever,
     read_timeout: 60s,
-    evict_when_full: :any_idle,
   }
 }
 
@@ -54,7 +53,7 @@ fn send_pieces(edit connection: listener.Connection, seat: SeatId) {
 
 // Returns none if there's news first.
 fn next_line(edit connection: listener.Connection, seat: SeatId) -> List<u8>? {
-  if not Shared.has_calls(seat) { return connection.read_line(wire.max_line_size) }
+  connection.evict_when_full = if Shared.has_calls(seat) { :never } else { :any_idle }
   connection.read_line_or(wire.max_line_size, hub.news_for(seat), () => Shared.has_news(seat))
 }
 

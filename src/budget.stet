@@ -34,20 +34,33 @@ fn Load.bytes(self, pool: PoolSize) -> Size {
     + (@connections + 1) * bytes_per_connection(pool)
 }
 
+// The allocator rounds sizes up, and keeps blocks that have been freed. A third is left for that.
+fn usable_bytes(memory: Mebibytes) -> Size { (memory << 20) * 2 / 3 }
+
 // After the fixed costs, up to half goes to the pools, and the rest to the cache.
 pub fn divide(memory: Mebibytes, load: Load) -> Budget fails TooSmall {
-  claim fails == (load.bytes(0) > memory << 20)
-  claim if succeeds { load.bytes(result.pool) + result.cache_bytes == memory << 20 }
+  claim fails == (load.bytes(0) > usable_bytes(memory))
+  claim if succeeds {
+    load.bytes(result.pool) + result.cache_bytes <= (memory << 20) * 2 / 3
+  }
 
-  spare = (memory << 20) - load.bytes(0)
-  if spare < 0 { fail TooSmall { needed: load.bytes(0).ceil_div(1 << 20) } }
+  spare = usable_bytes(memory) - load.bytes(0)
+  if spare < 0 {
+    fail TooSmall { needed: (load.bytes(0) * 3).ceil_div(2 << 20) }
+  }
+
   pool = min(spare / 2 / (2 * (load.connections + 1)), max_pool)
-  Budget { pool, cache_bytes: (memory << 20) - load.bytes(pool) }
+  Budget { pool, cache_bytes: usable_bytes(memory) - load.bytes(pool) }
 }
 
-test "the usual budget leaves room for several chunks in each pool" {
-  load = Load { connections: 32, readers: 4, largest_chunk: 1 << 16 }
-  budget = divide(512, load)
-  expect budget.pool >= 2 << 20 and budget.cache_bytes >= 190 << 20
-  expect divide(116, load) fails TooSmall { needed: 117 }
+const usual = Load { connections: 32, readers: 4, largest_chunk: 1 << 16 }
+
+test "the usual budget leaves room for many chunks in each pool" {
+  budget = divide(1024, usual)
+  expect budget.pool >= 4 << 20 and budget.cache_bytes >= 280 << 20
+}
+
+test "a budget that's too small says what would do" {
+  expect divide(175, usual) fails TooSmall { needed: 176 }
+  expect divide(176, usual).pool == 4633
 }

@@ -43,7 +43,7 @@ pub type SeatId = Int
 // `has_news` is set whenever `collect` might have something to do.
 type Seat { session: Session, has_news: Bool = false }
 
-pub data Stats { reads: Int, calls: Int, held_bytes: Int, cached_bytes: Int }
+pub data Stats { reads: Int, calls: Int, held_bytes: Int, cached_chunks: Int }
 
 pub type Hub {
   pool: PoolSize,
@@ -169,10 +169,5 @@ pub fn Hub.stats(self) -> Stats {
     held_bytes += seat.session.held_bytes()
   }
 
-  Stats {
-    reads: @read_count,
-    calls,
-    held_bytes,
-    cached_bytes: @cache.max_weight - @cache.free_weight,
-  }
+  Stats { reads: @read_count, calls, held_bytes, cached_chunks: @cache.size() }
 }

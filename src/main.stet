@@ -1,3 +1,5 @@
+must only panic explicitly
+
 import cli
 import net
 import tasks
@@ -12,7 +14,7 @@ import ./talk
 data Options is cli.Cli {
   listen: net.Address,  // where clients connect
   array: List<Text>,  // an array to serve, as NAME:SHAPE:CHUNK, such as heat:1000x512x512:16x64x64
-  memory: Mebibytes = 512,  // the memory budget, in MiB
+  memory: Mebibytes = 1024,  // the memory budget, in MiB
   connections: ConnectionCount = 32,  // how many clients may be connected at once
   readers: ReaderCount = 4,  // how many chunks may be read at once
   read_delay: Duration = 0s,  // extra time for each read, to stand in for slow storage

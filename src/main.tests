@@ -75,7 +75,7 @@ test "clients that ask at once share reads, and each gets the right answer" with
 }
 
 test "a client that stops reading holds up nobody, and causes no more reads" with scenarios {
-  small: List<Str> = ["--connections", "3", "--memory", "30", "--read-delay", "200ms"]
+  small: List<Str> = ["--connections", "3", "--memory", "45", "--read-delay", "200ms"]
   with_server(small + ["--array", "wide:100000x8192:1x8192"], () => {
     // The delay lets this return before the first piece, and it reads nothing afterward.
     expect send("slow", "slice 1 999999999 wide : :\n").starts_with("open 1")

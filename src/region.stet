@@ -80,6 +80,8 @@ pub fn positions(outer: [Range], inner: [Range], span: Span) -> List<Int> {
     at == position(outer, inner, span.from + i) and 0 <= at < size_of(outer)
   }
 
+  claim terminates
+
   if inner.is_empty() { return [0] }
   axis = inner.size - 1
   around = outer[axis]

@@ -26,7 +26,7 @@ pub fn priority_of(read_number: Size) -> Priority {
   if read_number % 4 == 3 { :longest_waiting } else { :most_wanted }
 }
 
-data Nominee { chunk: ChunkId, votes: Int, waiting_since: Int }
+data Nominee { chunk: ChunkId, votes: Size, waiting_since: Int }
 
 // `is_on_hand` says whether a chunk is in the cache or is being read.
 pub fn choose(ready: [Ready], priority: Priority, is_on_hand: fn(ChunkId) -> Bool) -> ChunkId? {

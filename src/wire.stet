@@ -73,7 +73,7 @@ pub fn arrays_message(arrays: [Array]) -> Text {
 }
 
 pub fn stats_message(stats: Stats) -> Text {
-  "stats reads={stats.reads} calls={stats.calls} held={stats.held_bytes} cached={stats.cached_bytes}\n"
+  "stats reads={stats.reads} calls={stats.calls} held={stats.held_bytes} cached={stats.cached_chunks}\n"
 }
 
 // Gives the coordinates of the whole result.
@@ -86,10 +86,16 @@ pub fn open_message(id: CallId, plan: Plan) -> Text {
 pub fn error_message(id: CallId, reason: Str) -> Text { "error {id} {reason}\n" }
 
 pub fn encode(deliveries: [Delivery]) -> List<u8> {
-  var out = List<u8>()
+  var size = 0
+  for delivery in deliveries {
+    for piece in delivery.pieces {
+      size = size.checked_add(piece.bytes()) else panic("a batch fits in memory")
+    }
+  }
 
   // Growing by steps could take twice what the budget allows for.
-  out.reserve(deliveries.sum(delivery => delivery.pieces.sum(piece => piece.bytes())))
+  var out = List<u8>()
+  out.reserve(size)
   for delivery in deliveries {
     for piece in delivery.pieces { put_piece(edit out, delivery.id, piece) }
     if delivery.is_last { out.extend("done {delivery.id}\n") }

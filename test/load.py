@@ -1,0 +1,81 @@
+#!/usr/bin/env python3
+"""Fills every connection with the largest calls, and checks progress and the real peak memory."""
+import os
+import sys
+import time
+
+here = os.path.dirname(os.path.abspath(__file__))
+sys.path[:0] = [os.path.join(here, "../client"), os.path.join(here, "support")]
+from server import Server
+
+MAX_CALLS = 256
+PLENTY = 2**59
+
+
+def peak_mebibytes(server):
+    with open(f"/proc/{server.process.pid}/status") as status:
+        return next(int(line.split()[1]) for line in status if line.startswith("VmHWM:")) / 1024
+
+
+def wait_until_still(client):
+    """Returns the server's counters once they've stopped changing."""
+    deadline = time.monotonic() + 50
+    before = None
+    while (now := client.stats()) != before:
+        assert time.monotonic() < deadline, "the server keeps working for clients that have stalled"
+        before = now
+        time.sleep(1)
+    return now
+
+
+def check(memory, connections, chunk):
+    rows, columns = chunk[0], chunk[1]
+    array = f"--array=big:1000000x1000000x1:{rows}x{columns}x1"  # the short last axis is the costliest
+    with Server(array, f"--memory={memory}", f"--connections={connections}") as server:
+        live = server.connect()
+
+        # These run out of credit partway through a chunk or a block, and must then hold nothing.
+        for i in range(MAX_CALLS - 2):
+            ranges = f"{i % 8 * rows}:{(i % 8 + 2) * rows}", ":", ":"
+            live.slice("big", *ranges, window=100) if i % 2 else live.sum("big", 0, *ranges, window=100)
+        stats = wait_until_still(live)
+        assert stats["calls"] == MAX_CALLS - 2 and stats["held"] == 0, stats
+
+        # These get endless credit, but never read their sockets. The server takes no commands
+        # while it waits to write, so the calls are all opened before any is given credit.
+        for n in range(connections - 1):
+            deaf = server.connect()
+            for i in range(MAX_CALLS):
+                first = (n * 8 + i % 8) * rows
+                ranges = f"{first}:{first + 2 * rows}", ":", ":"
+                deaf.slice("big", *ranges, window=0) if i % 2 else deaf.sum("big", 0, *ranges, window=0)
+            deaf.socket.sendall(b"".join(b"credit %d %d\n" % (id, PLENTY) for id in deaf.calls))
+        stats = wait_until_still(live)
+        assert stats["calls"] == connections * MAX_CALLS - 2, stats
+
+        # Now they read in fits and starts, so that batches of every size come and go.
+        for _ in range(3):
+            for deaf in server.clients[1:]:
+                assert len(deaf.input.read(3 << 20)) == 3 << 20
+
+        # A call beside all of those streams more than the whole budget.
+        height = memory * 2**20 // 4 // 100000 + 1
+        stream = live.slice("big", f":{height}", ":100000", ":")
+        assert sum(len(piece.values) for piece in stream.pieces()) == height * 100000
+        assert len(live.sum("big", 0, ":5000", ":5000", ":").result()) == 5000
+
+        peak = peak_mebibytes(server)
+        print(f"chunks of {rows}x{columns}: the peak was {peak:.0f} MiB, of {memory}")
+        assert peak <= memory
+
+
+if not os.path.exists("/proc/self/status"):
+    with open(os.environ["SKIP_FILE"], "w") as reason:
+        reason.write("peak memory is read from /proc")
+    sys.exit()
+
+# Chunks just over a power of two waste the most in the allocator.
+check(memory=512, connections=32, chunk=(257, 256))
+check(memory=512, connections=2, chunk=(91, 91))
+check(memory=384, connections=4, chunk=(1024, 1024))  # the largest chunks
+check(memory=44, connections=3, chunk=(65, 64))  # nearly the smallest budget

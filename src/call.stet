@@ -4,7 +4,7 @@
 // how far it got, so the chunk can be dropped and read again later. Running sums have to be kept
 // from one chunk to the next, so a call only starts as many as it already has credit to send.
 import ./axis { Range }
-import ./chunk { Chunk }
+import ./chunk { Chunk, element_of }
 import ./plan { ChunkId, Plan, Spot }
 import ./progress { Progress }
 import ./region
@@ -38,6 +38,29 @@ pub fn Piece.bytes(self) -> Int {
   piece_overhead + @values.size() * if @values is :sums(_) { 8 } else { 4 }
 }
 
+spec fn Piece.is_from(self, chunk: Chunk) -> Bool {
+  @values is :elements(values) and values.size > 0 and every i, value in values {
+    value == element_of(chunk.seed, chunk.whole.ranges, @label, @offset + i)
+  }
+}
+
+// Whether the piece's results, out of a block of `size`, are the only change to what's owed.
+spec fn is_settled(before: Progress, after: Progress, block: Int, piece: Piece, size: Int) -> Bool {
+  end = piece.offset + piece.values.size()
+  0 <= piece.offset
+    and end <= size
+    and (every element in 0..size {
+      if piece.offset <= element < end {
+        before.owes(block, element) and not after.owes(block, element)
+      } else {
+        after.owes(block, element) == before.owes(block, element)
+      }
+    })
+    and every other: Int, element: Int {
+      other == block or after.owes(other, element) == before.owes(other, element)
+    }
+}
+
 pub type Call {
   pub readonly plan: Plan,
   pub readonly credit: Credit,
@@ -65,6 +88,9 @@ pub type Call {
 
 pub fn Call.new(take plan: Plan, credit: Credit) -> Call {
   claim result.held_bytes() == 0 and result.credit == credit
+  claim every block: Int, element: Int {
+    result.progress.owes(block, element) == (0 <= block < result.plan.blocks.volume)
+  }
 
   Call { progress: Progress.new(plan.blocks.volume), plan, credit }
 }
@@ -74,7 +100,13 @@ pub fn Call.held_bytes(self) -> Size {
 }
 
 // Whether the last piece has been made.
-pub fn Call.is_finished(self) -> Bool { @tally is none and @progress.next_block() is none }
+pub fn Call.is_finished(self) -> Bool {
+  claim if result {
+    every block: Int, element: Int { not @progress.owes(block, element) }
+  }
+
+  @tally is none and @progress.next_block() is none
+}
 
 // Whether it could use a chunk now, if it may hold `room` more bytes.
 pub fn Call.is_ready(self, room: Int) -> Bool {
@@ -107,13 +139,17 @@ fn Call.can_use(self, spot: Spot) -> Bool {
 
 // The chunk that it's sure to use next.
 pub fn Call.next_chunk(self) -> ChunkId? {
-  @plan.chunk_at(
-    if @tally is some(tally) {
-      Spot { block: tally.block, layer: try tally.layers.first() }
-    } else {
-      Spot { block: try @progress.next_block(), layer: 0 }
-    }
-  )
+  claim (result is none) == @is_finished()
+  claim if result is some(chunk) { @spot_for(chunk) is not none }
+
+  spot = if @tally is some(tally) {
+    Spot { block: tally.block, layer: try tally.layers.first() }
+  } else {
+    Spot { block: try @progress.next_block(), layer: 0 }
+  }
+
+  proof plan.chunk_is_recognized(@plan, spot)
+  @plan.chunk_at(spot)
 }
 
 // The first few chunks that it will need, as far ahead as its credit and its room reach.
@@ -155,6 +191,19 @@ pub fn Call.serve(edit self, id: ChunkId, chunk: Chunk, room: Int) -> Bool {
   // Every value that's queued is paid for with credit.
   claim @credit + @pieces.sum(piece => piece.values.size())
     == old @credit + (old @pieces).sum(piece => piece.values.size())
+
+  claim if not result { identical(self, old self) }
+
+  // A slice gets one more piece. It has the array's values at its label, and they are just the
+  // results that were owed and no longer are.
+  claim if result and @plan.summed is none {
+    (old self).spot_for(id) is some(spot)
+      and @pieces.last() is some(piece)
+      and @pieces == old @pieces + [piece]
+      and piece.label == @plan.part(spot).ranges
+      and piece.is_from(chunk)
+      and is_settled(old @progress, @progress, spot.block, piece, @plan.label(spot.block).size)
+  }
 
   if not @is_ready(room) { return false }
   spot = @spot_for(id) else return false

@@ -122,6 +122,8 @@ pub fn Plan.locate(self, chunk: ChunkId) -> Spot? {
 
 pub fn Plan.chunk_at(self, spot: Spot) -> ChunkId {
   proved require @has(spot)
+  claim result.array == @array and result.place.size == @axes.size
+  claim every d, axis in @axes { result.place[d] == axis.chunk_of(@runs(spot)[d]) }
 
   runs = @runs(spot)
   ChunkId { array: @array, place: List.filled_by(@axes.size, d => @axes[d].chunk_of(runs[d])) }
@@ -173,6 +175,21 @@ fn Plan.runs(self, spot: Spot) -> List<Int> {
 
 pub spec fn Plan.selects(self, point: [Int]) -> Bool {
   point.size == @axes.size and every d, axis in @axes { axis.range.has(point[d]) }
+}
+
+// A call recognizes the chunk that it asked for.
+pub proof fn chunk_is_recognized(plan: Plan, spot: Spot) {
+  require plan.has(spot)
+  claim plan.locate(plan.chunk_at(spot)) == spot
+
+  prove every d, axis in plan.axes {
+    axis.run_in(plan.chunk_at(spot).place[d]) == plan.runs(spot)[d]
+  }
+
+  if plan.locate(plan.chunk_at(spot)) is some(found) {
+    prove plan.runs(found) == plan.runs(spot)
+    prove plan.blocks.point_at(found.block) == plan.blocks.point_at(spot.block)
+  }
 }
 
 // A selected element isn't missed: it's in the part for the chunk that it lies in.

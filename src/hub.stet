@@ -1,7 +1,9 @@
 // The state that connections and readers share: every session, and a cache of chunks.
 //
-// A chunk is only ever used within one call of a method here, so nothing pins it, and the cache
-// may drop any chunk at any time. The cache only saves reads. Every call would finish without it.
+// No call keeps a chunk, so the cache may drop any chunk at any time. It only saves reads, and
+// every call would finish without it.
+//
+// Everyone else waits while a method runs, so none serves more than one call from one chunk.
 import lru { Lru }
 import tasks
 import ./call { Credit }
@@ -29,10 +31,12 @@ pub shared port Shared = Hub {
   is_open,
   has_calls,
   has_news,
-  collect,
+  start_round,
+  serve_from_cache,
+  end_round,
   start_read,
   store,
-  seats,
+  takers,
   offer,
   end_read,
   stats,
@@ -40,7 +44,7 @@ pub shared port Shared = Hub {
 
 pub type SeatId = Int
 
-// `has_news` is set whenever `collect` might have something to do.
+// `has_news` is set whenever a round might have something to do.
 type Seat { session: Session, has_news: Bool = false }
 
 pub data Stats { reads: Int, calls: Int, held_bytes: Int, cached_chunks: Int }
@@ -99,19 +103,26 @@ pub fn Hub.has_calls(self, seat: SeatId) -> Bool {
 
 pub fn Hub.has_news(self, seat: SeatId) -> Bool { @seated.get(seat)?.has_news == true }
 
-// Serves each ready call whose next chunk is in the cache, and takes all that's ready to send.
-pub fn Hub.collect(edit self, seat: SeatId) -> List<Delivery> {
-  @now += 1
+// Begins a connection's round, and returns its ready calls whose next chunk is in the cache.
+pub fn Hub.start_round(edit self, seat: SeatId) -> List<CallId> {
   edit found = @seated.get(seat) else return []
-  var has_served = false
-  for id in found.session.turn_order() {
-    chunk_id = found.session.next_chunk(id) else continue
-    chunk = @cache.get(chunk_id) else continue
-    if found.session.serve(id, chunk_id, chunk.value, @now) { has_served = true }
-  }
+  found.has_news = false
+  found.session.turn_order().filter(id => {
+    found.session.next_chunk(id) is some(chunk_id) and @cache.peek_index(chunk_id) is not none
+  })
+}
 
+pub fn Hub.serve_from_cache(edit self, seat: SeatId, id: CallId) {
+  chunk_id = @seated.get(seat)?.session.next_chunk(id) else return
+  chunk = @cache.get(chunk_id) else return
+  @offer(seat, id, chunk_id, chunk)
+}
+
+// Ends a round, and takes all that's ready to send.
+pub fn Hub.end_round(edit self, seat: SeatId) -> List<Delivery> {
+  edit found = @seated.get(seat) else return []
   deliveries = found.session.drain()
-  found.has_news = has_served or not deliveries.is_empty()
+  if not deliveries.is_empty() { found.has_news = true }  // Calls may have room again.
   demand_changed.wake_all()
   deliveries
 }
@@ -144,17 +155,27 @@ pub fn Hub.store(edit self, id: ChunkId, take chunk: Frozen<Chunk>) {
   _ = @cache.put(id, chunk, weight)
 }
 
-pub fn Hub.seats(self) -> List<SeatId> { @seated.keys() }
-
-// Offers a chunk that has just been read to each of one connection's calls.
-pub fn Hub.offer(edit self, seat: SeatId, chunk_id: ChunkId, chunk: Frozen<Chunk>) {
-  @now += 1
-  edit found = @seated.get(seat) else return
-  for id in found.session.turn_order() {
-    if found.session.serve(id, chunk_id, chunk.value, @now) { found.has_news = true }
+// The calls to offer this chunk to.
+pub fn Hub.takers(self, chunk_id: ChunkId) -> List<(SeatId, CallId)> {
+  var takers = List<(SeatId, CallId)>()
+  for seat, found in @seated {
+    for id in found.session.turn_order() {
+      if found.session.streams.get(id)?.call.spot_for(chunk_id) is not none {
+        takers.push((seat, id))
+      }
+    }
   }
 
-  if found.has_news { news_for(seat).wake_all() }
+  takers
+}
+
+pub fn Hub.offer(edit self, seat: SeatId, id: CallId, chunk_id: ChunkId, chunk: Frozen<Chunk>) {
+  @now += 1
+  edit found = @seated.get(seat) else return
+  if found.session.serve(id, chunk_id, chunk.value, @now) {
+    found.has_news = true
+    news_for(seat).wake_all()
+  }
 }
 
 pub fn Hub.end_read(edit self, id: ChunkId) {

@@ -32,7 +32,8 @@ fn Bench.grant(edit self, id: Int, more: Credit) {
 // As a connection does, this only collects when it's told that there's news.
 fn Bench.collect(edit self, seat: Int) -> Bool {
   if not @hub.has_news(@seats[seat]) { return false }
-  for delivery in @hub.collect(@seats[seat]) {
+  for id in @hub.start_round(@seats[seat]) { @hub.serve_from_cache(@seats[seat], id) }
+  for delivery in @hub.end_round(@seats[seat]) {
     edit client = @clients[delivery.id]
     if client.is_over or client.seat != @seats[seat] { panic("a stray delivery") }
     client.cells.append(samples.cells(delivery.pieces))
@@ -52,7 +53,7 @@ fn Bench.finish_read(edit self, at: Int) {
   id = @reads.remove(at)
   chunk = Frozen.of(samples.read(id))
   @hub.store(id, chunk)
-  for seat in @hub.seats() { @hub.offer(seat, id, chunk) }
+  for (seat, call_id) in @hub.takers(id) { @hub.offer(seat, call_id, id, chunk) }
   @hub.end_read(id)
 }
 

@@ -25,9 +25,9 @@ fn read_and_offer(arrays: [Array], reading: Reading, delay: Duration) {
   loaded = cores.compute(() => Frozen.of(chunk.read(array, id.place))) else return
   Shared.store(id, loaded)
 
-  // Thousands of calls may want it, so other tasks get to run between connections.
-  for seat in Shared.seats() {
-    Shared.offer(seat, id, loaded)
+  // Thousands of calls may want it, so other tasks get to run between them.
+  for (seat, call_id) in Shared.takers(id) {
+    Shared.offer(seat, call_id, id, loaded)
     if not tasks.yield_now() { return }
   }
 }

@@ -1,5 +1,6 @@
 // Handles one connection: it carries out commands, and writes its calls' pieces as they're made.
 import net
+import tasks
 import server/listener
 import ./budget { ConnectionCount }
 import ./call { Credit }
@@ -46,7 +47,12 @@ pub fn handle_connection(edit connection: listener.Connection, arrays: [Array]) 
 // While this waits for a slow client, it holds only that client's own bytes, and no chunk.
 fn send_pieces(edit connection: listener.Connection, seat: SeatId) {
   if not Shared.has_news(seat) { return }
-  batch = wire.encode(Shared.collect(seat))
+  for id in Shared.start_round(seat) {
+    Shared.serve_from_cache(seat, id)
+    if not tasks.yield_now() { fail listener.EndReason.draining }
+  }
+
+  batch = wire.encode(Shared.end_round(seat))
   connection.send(batch)
   connection.flush()
 }
@@ -54,6 +60,14 @@ fn send_pieces(edit connection: listener.Connection, seat: SeatId) {
 // Returns none if there's news first.
 fn next_line(edit connection: listener.Connection, seat: SeatId) -> List<u8>? {
   connection.evict_when_full = if Shared.has_calls(seat) { :never } else { :any_idle }
+
+  // While there's news, `read_line_or` returns without looking at the socket. Sums over cached
+  // chunks can keep that up for minutes, so this takes in any commands that have arrived.
+  if Shared.has_news(seat) and not connection.buffered().has('\n') {
+    event = connection.wait_for(hub.news_for(seat), 0s, () => false)
+    if event is :peer_closed { fail listener.EndReason.closed }
+  }
+
   connection.read_line_or(wire.max_line_size, hub.news_for(seat), () => Shared.has_news(seat))
 }
 

@@ -69,10 +69,27 @@ def check(memory, connections, chunk):
         assert peak <= memory
 
 
+def check_busy_connection():
+    """Sums over cached chunks never have to wait, but mustn't shut out commands or other clients."""
+    with Server("--array=line:100000:1") as server:
+        busy, other = server.connect(), server.connect()
+        total = busy.sum("line", 0, ":").result()
+        calls = [busy.sum("line", 0, ":") for _ in range(MAX_CALLS)]
+        busy.stats()
+        assert len(other.slice("line", ":10").result()) == 10
+        for call in calls[1:]:
+            call.cancel()
+        assert calls[0].result() == total
+        assert all(call.error == "canceled" for call in calls[1:])
+        assert other.stats()["reads"] == 100000
+
+
 if not os.path.exists("/proc/self/status"):
     with open(os.environ["SKIP_FILE"], "w") as reason:
         reason.write("peak memory is read from /proc")
     sys.exit()
+
+check_busy_connection()
 
 # Chunks just over a power of two waste the most in the allocator.
 check(memory=512, connections=32, chunk=(257, 256))

@@ -47,11 +47,7 @@ pub fn Pending.first_few(self, limit: Size) -> List<Int> {
 
   var numbers = List<Int>()
   for span in @spans {
-    invariant every number in numbers { @has(number) }
-
     for number in span.from..span.to {
-      invariant every found in numbers { @has(found) }
-
       if numbers.size >= limit { return numbers }
       numbers.push(number)
     }

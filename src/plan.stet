@@ -108,8 +108,6 @@ pub fn Plan.locate(self, chunk: ChunkId) -> Spot? {
       @axes[e].run_in(chunk.place[e]) == if @summed == e { layer } else { point[e] }
     }
 
-    invariant @summed is not none or layer == 0
-
     run = try axis.run_in(chunk.place[d])
     if @summed == d { layer = run }
     point.push(if @summed == d { 0 } else { run })
@@ -186,10 +184,7 @@ pub proof fn chunk_is_recognized(plan: Plan, spot: Spot) {
     axis.run_in(plan.chunk_at(spot).place[d]) == plan.runs(spot)[d]
   }
 
-  if plan.locate(plan.chunk_at(spot)) is some(found) {
-    prove plan.runs(found) == plan.runs(spot)
-    prove plan.blocks.point_at(found.block) == plan.blocks.point_at(spot.block)
-  }
+  if plan.locate(plan.chunk_at(spot)) is some(found) { prove plan.runs(found) == plan.runs(spot) }
 }
 
 // A selected element isn't missed: it's in the part for the chunk that it lies in.

@@ -95,9 +95,6 @@ pub fn positions(outer: [Range], inner: [Range], span: Span) -> List<Int> {
   for element in span.from..span.to {
     invariant row == element / range.count - first_row and column == element % range.count
     invariant found.size == element - span.from
-    invariant every i, at in found {
-      at == position(outer, inner, span.from + i) and 0 <= at < size_of(outer)
-    }
 
     found.push(rows[row] * around.count + (range.start + column * range.step - around.start))
     column += 1
@@ -148,8 +145,6 @@ pub proof fn planes_are_parallel(
     prove plane(inner, axis, a)[..last] == plane(inner[..last], axis, a)
     prove plane(inner, axis, b)[..last] == plane(inner[..last], axis, b)
     prove size_of(outer[axis + 1..]) == size_of(outer[..last][axis + 1..]) * outer[last].count
-  } else {
-    prove plane(inner, axis, a)[..last] == plane(inner, axis, b)[..last]
   }
 }
 

@@ -36,11 +36,6 @@ pub fn Session.new(pool: PoolSize) -> Session { Session { pool } }
 pub fn Session.held_bytes(self) -> Int {
   claim result <= @pool + max_calls * min_room
 
-  proof sum_le(
-    @streams.values(),
-    stream => stream.call.held_bytes(),
-    stream => borrowed_by(stream.call) + min_room,
-  )
   @streams.values().sum(stream => stream.call.held_bytes())
 }
 

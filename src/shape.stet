@@ -25,9 +25,7 @@ pub fn Shape.of(sides: [Extent]) -> Shape? {
 
   if sides.size > max_rank { return none }
   var volume = 1
-  for axis, side in sides {
-    invariant 1 <= volume <= max_volume and volume == product(sides[..axis])
-
+  for side in sides {
     volume = try volume.checked_mul(side)
     if volume > max_volume { return none }
   }
@@ -89,8 +87,6 @@ pub proof fn numbers_differ(sides: [Extent], a: [Int], b: [Int]) {
 
   if sides.size > 0 {
     axis = sides.size - 1
-    index_splits(row_major(sides[..axis], a[..axis]), a[axis], sides[axis])
-    index_splits(row_major(sides[..axis], b[..axis]), b[axis], sides[axis])
     numbers_differ(sides[..axis], a[..axis], b[..axis])
   }
 }

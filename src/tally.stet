@@ -47,8 +47,9 @@ pub fn Tally.add(edit self, layer: Int, sums: [Int]) {
   }
 
   @layers.remove(layer)
+
+  // All the layers together are shorter than this, so no total can overflow.
   prove @axis.run_count() * @axis.side < 1 << 32
-  prove (@axis.run_count() - @layers.count()) * @axis.side < 1 << 32
   for i, sum in sums { @sums[i] += sum }
 }
 

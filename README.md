@@ -85,7 +85,7 @@ axis, and each of its values is a finished total.
 
 On four cores, the array above gives about 4,000 chunks a second, which is 1 GB/s of sums, or 0.5
 GB/s of slices to the Python client. Choosing a chunk takes a pass over the ready calls, so with
-8,000 of them on different chunks that falls to about 600 a second.
+8,000 of them on different chunks that falls to about 500 a second.
 
 ## What's proved
 
@@ -105,13 +105,15 @@ These hold for every input, in calls that return.
   is ready whatever the others hold, and can use the chunk that it asks for.
 - **Memory.** The values that a connection's calls hold fit in its pool and their own 4 KiB each,
   and the budget's shares add up to no more than two thirds of `--memory`.
-- **Choice.** Outside the turn of the longest waiting call, no finalist would have served more ready
-  calls than the chunk that's picked from them. Finding the finalists is only tested.
+- **Choice.** Outside the turn of the longest waiting call, none of the 16 finalists would have
+  served more ready calls than the one that's picked. Finding the ready calls and the finalists is
+  only tested.
 - **No overflow or bad index** in this program's code, apart from counters that go up by one.
 
 ## What's only tested, or checked as it runs
 
-- The protocol's parsing and encoding, and that queued pieces reach the right client.
+- The protocol's parsing and encoding, that a call is given chunks of the array that it named, and
+  that queued pieces reach the right client.
 - That calls do finish: the hub, the cache, the wake-ups and the longest waiting call's turn. They're
   run against a plain model with random orders of reads, credit, cancels and stalls, and as a whole
   server on a simulated network.

@@ -2,6 +2,7 @@
 import tasks
 import server/scenarios { checkpoint, close, send_sigterm, wait, write_bytes, write_bytes_until }
 import ./model { indexes }
+import ./notebook { Notebook }
 import ./transcript { Transcript }
 
 const extents: List<Int> = [20, 30, 10]
@@ -87,8 +88,11 @@ test "a client that stops reading holds up nobody, and causes no more reads" wit
     _ = send("a", "slice 1 9 wide 5000 :9\n")
     expect call("a", "").of(1) == model.slice("wide", [100000, 8192], [[5000], indexes(0, 9)])
 
-    // In the end it's disconnected.
+    // Its call lasts until it closes.
     wait(2m)
+    expect counter("calls") == 1
+    close("slow")
+    wait(1s)
     expect counter("calls") == 0 and counter("held") == 0
   })
 }
@@ -187,5 +191,118 @@ test "a shutdown doesn't wait for an idle client" with scenarios {
     expect since.exit_codes() == [0]
     expect checkpoint().at - since.at < 1000
     expect send("a", "") == "bye shutting_down\n"
+  })
+}
+
+fn with_huge_array(settings: [Str], scenario: fn()) {
+  usual: List<Str> = ["--listen", "127.0.0.1:8090", "--array", "heat:100000x4096x4096:16x64x64"]
+  scenarios.run(main, settings: usual + settings, scenario)
+}
+
+const side = 4096
+const whole_plane = "slice 1 16777216 heat 0 : :\n"
+const small_sum = "sum 2 2 heat 0 :1000 5 0:2\n"
+const small_sum_cells: List<model.Cell> = [([5, 0], -12345415964), ([5, 1], -5548273331)]
+
+// Reads call 1, which is part of heat[0], and checks that each value is right and comes only once.
+// Returns how many came, and the line that followed them.
+fn read_plane(edit notebook: Notebook) -> (Int, Text) {
+  var seen = List.filled(side * side, false), count = 0
+  while notebook.next_message() is some(message) {
+    match message {
+      :line(line) => if not line.starts_with("open 1 ") { return (count, line) }
+      :piece(piece) => for i, value in piece.values {
+        (at, width) = (piece.offset + i, piece.label[2].size)
+        (y, x) = (piece.label[1][at / width], piece.label[2][at % width])
+        if value != model.element("heat", [100000, side, side], [0, y, x]) {
+          panic("a wrong value")
+        }
+
+        if replace(edit seen[y * side + x], true) { panic("a value came twice") }
+        count += 1
+      }
+    }
+  }
+
+  (count, "")
+}
+
+test "a notebook that's away for 70 seconds gets its slice" with scenarios {
+  with_huge_array([], () => {
+    var away = Notebook("slice 1 1048576 heat 0 :512 :512\n")
+    wait(70s)
+    sent = away.catch_up()
+    expect sent.lines.last() == "done 1"
+    values = sent.of(1).map(cell => cell.1)
+    expect values.size == 262_144 and values.sum() == 24385898969
+    expect values.first() == 1832589508 and values.last() == -1277985456
+  })
+}
+
+test "a slice that's forgotten while away doesn't cost a later sum" with scenarios {
+  with_huge_array([], () => {
+    var away = Notebook("slice 1 1048576 heat 0 : :\n")
+    wait(70s)
+    away.send(small_sum)
+    expect away.catch_up().of(2) == small_sum_cells
+  })
+}
+
+test "a notebook that's away for hours holds up nobody, and then gets everything" with scenarios {
+  with_huge_array([], () => {
+    var away = Notebook(whole_plane)
+    wait(1m)
+    expect call("other", small_sum).of(2) == small_sum_cells
+    reads = counter("reads")
+    wait(2h)
+    expect counter("reads") == reads
+    expect read_plane(edit away) == (side * side, "done 1")
+  })
+}
+
+test "a notebook that's away keeps its place in a full server" with scenarios {
+  with_huge_array(["--connections", "2"], () => {
+    var away = Notebook(whole_plane)
+    _ = send("paused", "slice 1 0 heat 0 0 0\n")
+    wait(5m)
+    expect write_bytes("late", "list\n", 10s).bytes() == "bye full\n"
+    expect read_plane(edit away) == (side * side, "done 1")
+  })
+}
+
+test "commands that were sent while away are carried out in order" with scenarios {
+  with_huge_array([], () => {
+    var away = Notebook(whole_plane)
+    wait(5m)
+    away.send("cancel 1\n{small_sum}")
+    wait(5m)
+    expect read_plane(edit away).1 == "error 1 canceled"
+    rest = away.catch_up()
+    expect rest.lines == ["open 2 5:6:1 0:2:1", "done 2"]
+    expect rest.of(1).is_empty() and rest.of(2) == small_sum_cells
+  })
+}
+
+test "a notebook that closes while away frees its calls, memory and place" with scenarios {
+  is_half_close = each(false, true)
+  with_huge_array(["--connections", "2"], () => {
+    away = Notebook(whole_plane)
+    wait(5m)
+    expect counter("calls") == 1
+    if is_half_close { Net.shutdown(away.socket) } else { Net.close(away.socket) }
+    wait(2s)
+    expect counter("calls") == 0 and counter("held") == 0
+    expect send("new", "list\n").starts_with("arrays") and send("watcher", "") == ""
+  })
+}
+
+test "a shutdown doesn't wait long for a notebook that's away" with scenarios {
+  with_huge_array([], () => {
+    _away = Notebook(whole_plane)
+    wait(5m)
+    expect counter("calls") == 1
+    since = checkpoint()
+    send_sigterm()
+    expect since.exit_codes() == [0] and checkpoint().at - since.at < 3000
   })
 }

@@ -306,3 +306,100 @@ test "a shutdown doesn't wait long for a notebook that's away" with scenarios {
     expect since.exit_codes() == [0] and checkpoint().at - since.at < 3000
   })
 }
+
+// On the simulated network a client's system takes 32 KiB, and the server's holds 32 KiB more. So
+// the end of a backlog may be in the server's system, in a write that's waiting, or not made yet.
+type Kibibytes = Int where 33 <= it <= 100
+
+// What a notebook leaves unread. Call 1 has no credit, and call 2 has plenty.
+type Backlog = pieces | pieces_beside_paused_call | replies_beside_paused_call
+
+type Meanwhile = nothing | grants | cancels | asks | sends_half_a_line | newcomer_knocks
+type Absence = List<Meanwhile> where it.size <= 4
+
+const long_array: List<Str> = ["--array", "long:100000:8192"]
+
+// Each reply is 44 bytes.
+fn lists(kibibytes: Int) -> Text { "list\n".repeat(kibibytes * 24) }
+
+fn knock() -> Text { write_bytes("newcomer", "list\n", 10s).bytes().utf8_lossy() }
+
+fn check_absence(backlog: Backlog, size: Kibibytes, absence: Absence) {
+  with_server(long_array + ["--connections", "1"], () => {
+    (paused, flowing) = ("slice 1 0 long :3\n", "slice 2 999999 long :{size * 256}\n")
+    var away = Notebook(match backlog {
+      :pieces => flowing
+      :pieces_beside_paused_call => paused + flowing
+      :replies_beside_paused_call => paused + lists(size)
+    })
+
+    var unsent = ""
+    for event in absence + [:newcomer_knocks] {
+      wait(70s)
+      match event {
+        :nothing => {}
+        :grants => away.send(replace(edit unsent, "") + "credit 1 3\n")
+        :cancels => away.send(replace(edit unsent, "") + "cancel 1\n")
+        :asks => away.send(replace(edit unsent, "") + lists(40))
+        :sends_half_a_line => away.send(replace(edit unsent, "st\n") + "li")
+        :newcomer_knocks => expect knock() == "bye full\n"
+      }
+    }
+
+    away.send(unsent + "credit 1 3\n")
+    sent = away.catch_up()
+    if backlog is not :replies_beside_paused_call {
+      expect sent.lines.count(line => line == "done 2") == 1
+      expect sent.of(2) == model.slice("long", [100000], [indexes(0, size * 256)])
+    }
+
+    if backlog is not :pieces {
+      ends = sent.lines.filter(line => line == "done 1" or line.starts_with("error"))
+      expect (ends == ["error 1 canceled"] and absence.has(:cancels))
+        or (ends == ["done 1"] and sent.of(1) == model.slice("long", [100000], [[0, 1, 2]]))
+    }
+  })
+}
+
+test "a notebook that's owed anything gets it, whatever happens while it's away" (
+  backlog: Backlog,
+  size: Kibibytes,
+  absence: Absence,
+) with scenarios {
+  check_absence(backlog, size, absence)
+}
+
+test "a call's end is kept wherever it's waiting" with scenarios {
+  check_absence(each(Backlog.all), each(48, 70), [each(Meanwhile.all)])
+}
+
+type Past = no_calls | read_at_once | read_late | canceled
+type Present = silent | half_a_line | ignores_replies | ignores_refusals
+
+test "a connection that's owed nothing can't keep a newcomer out" with scenarios {
+  (past, present) = (each(Past.all), each(Present.all))
+  with_server(long_array + ["--connections", "1"], () => {
+    (commands, end) = match past {
+      :no_calls => ("stats\n", "stats")
+      :read_at_once | :read_late => ("slice 1 12000 long :12000\n", "done 1")
+      :canceled => ("slice 1 0 long :\ncancel 1\n", "error 1 canceled")
+    }
+
+    var idler = Notebook(commands)
+    if past is :read_late { wait(5m) } else { idler.read_through(end) }
+    idler.send(match present {
+      :silent => ""
+      :half_a_line => "li"
+      :ignores_replies => lists(200)
+      :ignores_refusals => "slice 1 0 x\n".repeat(5000)
+    })
+
+    if past is :read_late {
+      wait(5m)
+      idler.read_through(end)
+    }
+
+    wait(70s)
+    expect knock().starts_with("arrays")
+  })
+}

@@ -35,3 +35,11 @@ pub fn Notebook.catch_up(edit self) -> Transcript {
   while @receive() {}
   transcript.parse(@received)
 }
+
+// Reads until a line that begins with `start` has come.
+pub fn Notebook.read_through(edit self, start: Str) {
+  loop {
+    message = @next_message() else panic("the line never came")
+    if message is :line(line) and line.starts_with(start) { return }
+  }
+}

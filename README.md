@@ -34,6 +34,10 @@ For a large result, loop over `call.pieces()`. With NumPy, a piece goes into its
 | `--readers N` | 4 | How many chunks are read at once |
 | `--read-delay TIME` | 0s | Extra time for each read, such as `5ms`, to stand in for slow storage |
 
+**Paused clients can fill the server.** A client whose calls are out of credit, or that isn't reading
+its results, keeps its place until it closes, and newcomers are told `bye full`. So set
+`--connections` for all the notebooks that may be left open.
+
 An element is the low 32 bits, signed, of `mix(seed + position)`. There `seed` is the 64-bit FNV-1a
 hash of the array's name, `position` is the element's row-major number, and `mix` is SplitMix64's
 output function. test/answers.py has that in Python.
@@ -68,6 +72,16 @@ The server sends lines too, and a piece's line is followed by its values.
 
 Pieces come in any order, and those of different calls are mixed. A sum's ranges leave out the summed
 axis, and each of its values is a finished total.
+
+### A client that's away
+
+A client is *owed* something while it has a call open, and then until its own system has received
+that call's last piece and its `done` or `error`. Such a client may stop reading for any length of
+time, and keeps its place. When it reads again its calls go on, and the commands that it sent
+meanwhile are carried out in order. If it closes, its calls end within seconds.
+
+A client that's owed nothing is cut off if it leaves a line unfinished, or keeps a reply from being
+written, for 60 s. If it's idle, it also makes way for a newcomer to a full server.
 
 ## How it works
 

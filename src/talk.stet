@@ -6,6 +6,7 @@ import ./budget { ConnectionCount }
 import ./call { Credit }
 import ./catalog { Array }
 import ./hub { SeatId, Shared }
+import ./outbox { Kind, Outbox }
 import ./plan { Plan, Query }
 import ./session { CallId, PoolSize }
 import ./wire { Command }
@@ -17,9 +18,10 @@ pub fn options(connections: ConnectionCount, pool: PoolSize) -> listener.Options
     memory_per_connection: budget.bytes_per_connection(pool),
 
     // A notebook may be silent for hours, while it waits for a sum or its owner thinks. It only
-    // loses its place if it has no calls open, and another needs it (see `next_line`).
+    // loses its place if it's owed nothing, and another needs it (see `next_line`).
     idle_timeout: forever,
-    read_timeout: 60s,
+    read_timeout: outbox.patience,
+    write_timeout: outbox.patience,
   }
 }
 
@@ -28,24 +30,30 @@ unique type Member { seat: SeatId } cleanup Shared.leave(seat)
 
 pub fn handle_connection(edit connection: listener.Connection, arrays: [Array]) {
   member = Member { seat: Shared.join() }
+  var output = Outbox(member.seat, connection.socket)
   loop {
     // Commands that arrived together are all taken first, so that their calls can share reads.
-    if not connection.buffered().has('\n') { send_pieces(edit connection, member.seat) }
+    if not connection.buffered().has('\n') {
+      send_pieces(edit connection, edit output)
+      output.flush(edit connection)
+    }
+
     connection.mark_idle()
-    line = next_line(edit connection, member.seat) else continue
+    line = next_line(edit connection, output) else continue
 
     // A bad line closes the connection, since the client may be speaking some other protocol.
     command = wire.parse_command(line) else return connection.send("bye bad_command\n")
-    reply = run_command(command, member.seat, arrays) catch _ {
+    (kind, answer) = run_command(command, member.seat, arrays) catch _ {
       return connection.send("bye id_in_use\n")
     }
 
-    connection.send(reply)
+    output.send(edit connection, kind, answer)
   }
 }
 
 // While this waits for a slow client, it holds only that client's own bytes, and no chunk.
-fn send_pieces(edit connection: listener.Connection, seat: SeatId) {
+fn send_pieces(edit connection: listener.Connection, edit output: Outbox) {
+  seat = output.seat
   if not Shared.has_news(seat) { return }
   for id in Shared.start_round(seat) {
     Shared.serve_from_cache(seat, id)
@@ -53,35 +61,48 @@ fn send_pieces(edit connection: listener.Connection, seat: SeatId) {
   }
 
   batch = wire.encode(Shared.end_round(seat))
-  connection.send(batch)
-  connection.flush()
+  output.send(edit connection, :owed, batch)
 }
 
-// Returns none if there's news first.
-fn next_line(edit connection: listener.Connection, seat: SeatId) -> List<u8>? {
-  connection.evict_when_full = if Shared.has_calls(seat) { :never } else { :any_idle }
+// Returns none if there's news first, or if the client stops being owed anything.
+fn next_line(edit connection: listener.Connection, output: Outbox) -> List<u8>? {
+  seat = output.seat
+  news = hub.news_for(seat)
+  is_owed = output.owes()
+  connection.evict_when_full = if is_owed { :never } else { :any_idle }
+  connection.read_timeout = if is_owed { forever } else { outbox.patience }
 
   // While there's news, `read_line_or` returns without looking at the socket. Sums over cached
   // chunks can keep that up for minutes, so this takes in any commands that have arrived.
   if Shared.has_news(seat) and not connection.buffered().has('\n') {
-    event = connection.wait_for(hub.news_for(seat), 0s, () => false)
+    event = connection.wait_for(news, 0s, () => false)
     if event is :peer_closed { fail listener.EndReason.closed }
   }
 
-  connection.read_line_or(wire.max_line_size, hub.news_for(seat), () => Shared.has_news(seat))
+  if Shared.has_calls(seat) or not is_owed {
+    return connection.read_line_or(wire.max_line_size, news, () => Shared.has_news(seat))
+  }
+
+  // All that's owed is on its way, and nothing else would say when it has arrived.
+  tasks.cancel_when(
+    () => connection.read_line_or(wire.max_line_size, news, () => not output.owes()),
+    () => {
+      while tasks.sleep(outbox.poll_interval) is :woke { news.wake_all() }
+    },
+  )
 }
 
 // An error for such an id would read as the end of the call that's using it.
 data IdInUse {}
 
-// Returns the reply, which is empty if there's none.
-fn run_command(command: Command, seat: SeatId, arrays: [Array]) -> Text fails IdInUse {
+// Returns the answer, which is empty if there's none.
+fn run_command(command: Command, seat: SeatId, arrays: [Array]) -> (Kind, Text) fails IdInUse {
   match command {
-    :list => wire.arrays_message(arrays)
-    :stats => wire.stats_message(Shared.stats())
-    :open(id, credit, query) => open(seat, id, credit, query, arrays)
+    :list => (:reply, wire.arrays_message(arrays))
+    :stats => (:reply, wire.stats_message(Shared.stats()))
+    :open(id, credit, query) => (:reply, open(seat, id, credit, query, arrays))
     :grant(id, more) => if Shared.grant(seat, id, more) {
-      ""
+      (:reply, "")
     } else {
       stop(seat, id, "too_much_credit")
     }
@@ -102,8 +123,8 @@ fn open(seat: SeatId, id: CallId, credit: Credit, query: Query, arrays: [Array])
 }
 
 // A call that has already ended isn't ended again.
-fn stop(seat: SeatId, id: CallId, reason: Str) -> Text {
-  if Shared.cancel(seat, id) { wire.error_message(id, reason) } else { "" }
+fn stop(seat: SeatId, id: CallId, reason: Str) -> (Kind, Text) {
+  if Shared.cancel(seat, id) { (:owed, wire.error_message(id, reason)) } else { (:reply, "") }
 }
 
 // The listener calls this whenever a connection ends, unless handle_connection returned normally.

@@ -403,3 +403,22 @@ test "a connection that's owed nothing can't keep a newcomer out" with scenarios
     expect knock().starts_with("arrays")
   })
 }
+
+test "a notebook that's away soon causes no more reads, whatever its calls are" with scenarios {
+  // Each of these takes many reads for few values, so it's slow to run out of room.
+  command = each("sum 1 1 fine 0 :", "sum 1 9999 tall 0 : :", "slice 1 9999 fine :")
+  backlog = if each(true, false) { "slice 2 20000 long :20000\n" } else { lists(70) }
+  arrays: List<Str> = ["--array", "fine:1000:1", "--array", "tall:250x4:1x1"]
+  with_server(long_array + arrays + ["--read-delay", "200ms"], () => {
+    var away = Notebook("{command}\n{backlog}")
+    wait(10s)
+    reads = counter("reads")
+    wait(2m)
+    expect counter("reads") == reads
+
+    // Reading is enough to make them go on.
+    _ = away.catch_up()
+    wait(1m)
+    expect away.catch_up().lines.has("done 1")
+  })
+}

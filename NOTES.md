@@ -19,6 +19,7 @@ These are decisions that the owner may want to change.
    first, but no ready call waits forever.
 7. However long I'm away, I get every piece and the end of every call, while the server and my
    connection stay up.
+8. A notebook that's away holds up no other connection's calls, and soon causes no more reads.
 
 ## Other rules that a user would notice
 - A single index keeps its axis, with a length of 1. Only a sum drops an axis.

@@ -80,6 +80,9 @@ that call's last piece and its `done` or `error`. Such a client may stop reading
 time, and keeps its place. When it reads again its calls go on, and the commands that it sent
 meanwhile are carried out in order. If it closes, its calls end within seconds.
 
+The server sees that a client is away when both systems' socket buffers are full, and a write of up
+to 256 KiB has waited for 5 s. From then on no chunk is read for it, even for a sum that has begun.
+
 A client that's owed nothing is cut off if it leaves a line unfinished, or keeps a reply from being
 written, for 60 s. If it's idle, it also makes way for a newcomer to a full server.
 

@@ -25,6 +25,7 @@ const chunk_overhead = 1 << 10
 pub shared port Shared = Hub {
   join,
   leave,
+  set_away,
   open,
   grant,
   cancel,
@@ -45,7 +46,7 @@ pub shared port Shared = Hub {
 pub type SeatId = Int
 
 // `has_news` is set whenever a round might have something to do.
-type Seat { session: Session, has_news: Bool = false }
+type Seat { session: Session, has_news: Bool = false, is_away: Bool = false }
 
 pub data Stats { reads: Int, calls: Int, held_bytes: Int, cached_chunks: Int }
 
@@ -70,6 +71,13 @@ pub fn Hub.join(edit self) -> SeatId {
 
 // Drops all of a connection's calls. After this, its seat is ignored.
 pub fn Hub.leave(edit self, seat: SeatId) { @seated.swap_remove(seat) }
+
+// Nothing is read for a client that's away, though its calls may use what's read for others.
+pub fn Hub.set_away(edit self, seat: SeatId, is_away: Bool) {
+  edit found = @seated.get(seat) else return
+  found.is_away = is_away
+  demand_changed.wake_all()
+}
 
 pub fn Hub.open(edit self, seat: SeatId, id: CallId, take plan: Plan, credit: Credit)
     fails OpenError {
@@ -131,6 +139,7 @@ pub fn Hub.end_round(edit self, seat: SeatId) -> List<Delivery> {
 pub fn Hub.start_read(edit self) -> ChunkId? {
   var ready = List<Ready>()
   for _, seat in @seated {
+    if seat.is_away { continue }
     for _, stream in seat.session.streams {
       room = seat.session.room_for(stream.call)
       if stream.call.is_ready(room) {

@@ -76,6 +76,7 @@ type Step =
   | grant(call: u8, more: u8)
   | cancel(call: u8)
   | collect(seat: u8)
+  | set_away(seat: u8, is_away: Bool)
   | start_read
   | finish_read(u8)
 
@@ -99,6 +100,7 @@ test "whatever happens, a call with enough credit finishes, and is right" (
         client.is_over = true
       }
       :collect(seat) => _ = bench.collect(seat % 3)
+      :set_away(seat, is_away) => bench.hub.set_away(bench.seats[seat % 3], is_away)
       :start_read => _ = bench.start_read()
       :finish_read(at) => if bench.reads.size > 0 { bench.finish_read(Int(at) % bench.reads.size) }
     }
@@ -107,12 +109,14 @@ test "whatever happens, a call with enough credit finishes, and is right" (
   // Every other call gets just the credit that it lacks. The rest stall, and so does connection 2.
   wanted = List.filled_by(bench.clients.size, id => id).filter(id => not canceled.has(id))
   for id in wanted.filter(id => id % 2 == 0) { bench.grant(id, bench.clients[id].lacking()) }
+  for seat in 0..2 { bench.hub.set_away(bench.seats[seat], false) }
   bench.settle([0, 1])
   for id in wanted.filter(id => id % 2 == 0 and bench.clients[id].seat != bench.seats[2]) {
     expect bench.clients[id].is_complete()
   }
 
   // The stalled calls have used all of their credit, and hold nothing.
+  bench.hub.set_away(bench.seats[2], false)
   bench.settle()
   expect bench.hub.stats().held_bytes == 0
   for id in wanted {

@@ -67,11 +67,16 @@ fn Outbox.wait_for_client(
   connection.write_timeout = patience
 }
 
+// However the write ends, its client's calls can cause reads again.
+unique type Absence { seat: SeatId } cleanup Shared.set_away(seat, false)
+
 // Runs beside a write that has no time limit, and returns if it should be given up.
 fn Outbox.watch(self, written: Int) {
   require written >= 0
 
   if tasks.sleep(away_after) is not :woke { return }
+  _absence = Absence { seat: @seat }
+  Shared.set_away(@seat, true)
 
   // The write itself wouldn't notice a client that has closed only its sending side.
   while @owes_after(written) {

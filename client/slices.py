@@ -10,6 +10,7 @@ pause, so a call that you never look at costs neither side much.
 """
 import array
 import collections
+import contextlib
 import itertools
 import math
 import socket
@@ -34,22 +35,22 @@ class Piece(collections.namedtuple("Piece", "label offset values")):
 
 
 class Call:
-    def __init__(self, client, id):
-        self.client, self.id = client, id
+    def __init__(self, client, id, window):
+        self.client, self.id, self.window = client, id, window
+        self.taken = 0  # values whose credit hasn't been given back
         self.ranges = None  # the coordinates of the whole result, once the server has said
         self.waiting = collections.deque()
         self.is_over = False
         self.error = None
 
     def pieces(self):
-        """Yields pieces as they come, and gives credit back for each."""
+        """Yields pieces as they come, and gives their credit back."""
         while self.waiting or not self.is_over:
             if not self.waiting:
                 self.client.receive()
                 continue
             piece = self.waiting.popleft()
-            if not self.is_over:
-                self.client.send("credit", self.id, len(piece.values))
+            self.give_back(len(piece.values))
             yield piece
         if self.error:
             raise CallError(self.error)
@@ -63,6 +64,17 @@ class Call:
 
     def cancel(self):
         self.client.send("cancel", self.id)
+
+    def give_back(self, count):
+        # The server reads nothing while it waits to write, so a line for each piece could fill the
+        # socket, and leave each side waiting for the other.
+        self.taken += count
+        if self.is_over or 2 * self.taken < self.window:
+            return
+        # The rest may have arrived before the server closed. If it hasn't, `receive` will say so.
+        with contextlib.suppress(ConnectionError):
+            self.client.send("credit", self.id, self.taken)
+        self.taken = 0
 
 
 class Client:
@@ -89,10 +101,10 @@ class Client:
         self.input.close()
         self.socket.close()
 
-    def open(self, command, *words):
-        call = Call(self, next(self.ids))
+    def open(self, command, window, *words):
+        call = Call(self, next(self.ids), window)
         self.calls[call.id] = call
-        self.send(command, call.id, *words)
+        self.send(command, call.id, window, *words)
         return call
 
     def ask(self, command):

@@ -81,7 +81,8 @@ time, and keeps its place. When it reads again its calls go on, and the commands
 meanwhile are carried out in order. If it closes, its calls end within seconds.
 
 The server sees that a client is away when both systems' socket buffers are full, and a write of up
-to 256 KiB has waited for 5 s. From then on no chunk is read for it, even for a sum that has begun.
+to 256 KiB has waited for 5 s. Until it reads again, its calls don't count as ready, so no chunk is
+read for them, even for a sum that has begun.
 
 A client that's owed nothing is cut off if it leaves a line unfinished, or keeps a reply from being
 written, for 60 s. If it's idle, it also makes way for a newcomer to a full server.
@@ -134,6 +135,9 @@ These hold for every input, in calls that return.
 - That calls do finish: the hub, the cache, the wake-ups and the longest waiting call's turn. They're
   run against a plain model with random orders of reads, credit, cancels and stalls, and as a whole
   server on a simulated network.
+- That a client that's away keeps its calls and its place and stops causing reads, and that one
+  that's owed nothing makes way. Absences are drawn at random on the simulated network, and
+  test/away.py and slow/lunch.py try real sockets.
 - The process's real memory. test/load.py fills every connection with stalled calls, and compares
   the peak with `--memory`. The kernel's socket buffers aren't counted.
 - That a chunk covers the part that a call takes from it is checked each time. Only a bug could

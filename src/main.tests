@@ -422,3 +422,22 @@ test "a notebook that's away soon causes no more reads, whatever its calls are" 
     expect away.catch_up().lines.has("done 1")
   })
 }
+
+test "a client that reads its results late, and ignores the replies after them, makes way"
+    with scenarios {
+  (count, replies) = (each(8300, 12000), each(0..16) * 2 + 1)
+  with_server(long_array + ["--connections", "1"], () => {
+    var idler = Notebook("slice 1 {count} long :{count}\n")
+    for commands in [lists(replies), lists(200)] {
+      wait(1s)
+      idler.send(commands)
+    }
+
+    wait(2m)
+    expect knock() == "bye full\n"
+    expect idler.receive(4 * count + 100)
+    idler.read_through("done 1")
+    wait(70s)
+    expect knock().starts_with("arrays")
+  })
+}

@@ -46,6 +46,9 @@ pub fn Outbox.send(edit self, edit connection: Connection, kind: Kind, bytes: [u
     if kind is :owed { @owed_until = @sent }
     @wait_for_client(edit connection, open => open.send(part))
   }
+
+  // A large write of held-back replies would hide from `watch` that the last end has arrived.
+  if not Shared.has_calls(@seat) and @owes() { @flush(edit connection) }
 }
 
 // Call this before a read that may wait. That would flush too, but whatever is owed, it would give

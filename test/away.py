@@ -14,9 +14,13 @@ HEAT = "--array=heat:100000x4096x4096:16x64x64"
 
 def check_full_server():
     """The smallest results reach the client's system, and the largest wait to be written."""
-    sides = [128, 200, 256, 512]
+    sides = [100, 220, 256, 512]
     with Server(HEAT, f"--connections={len(sides)}") as server:
-        calls = [server.connect().slice("heat", "0", f":{side}", f":{side}") for side in sides]
+        calls = []
+        for side in sides:
+            client = server.connect()
+            client.socket.setsockopt(socket.SOL_SOCKET, socket.SO_RCVBUF, 1 << 16)
+            calls.append(client.slice("heat", "0", f":{side}", f":{side}", window=side * side))
         time.sleep(12)  # long enough to count as idle
 
         # Only the first is owed nothing, so only one newcomer gets in.

@@ -23,6 +23,7 @@ These are decisions that the owner may want to change.
 
 ## Other rules that a user would notice
 - A single index keeps its axis, with a length of 1. Only a sum drops an axis.
+- A step over 2^31 selects just its start, and labels give it as 2^31.
 - Credit or a cancel for a call that isn't open is ignored, since it may have crossed with `done`.
 - A canceled call's pieces that haven't been taken for sending are dropped.
 - Closing either side of a connection ends its calls, so keep it open until `done`.

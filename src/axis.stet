@@ -31,6 +31,8 @@ pub data Axis { range: Range, side: Extent }
 fn Axis.is_sparse(self) -> Bool { @range.step >= @side }
 
 pub fn Axis.run_count(self) -> Extent {
+  claim result <= @range.last() + 1
+
   if @is_sparse() { @range.count } else { @range.last() / @side - @range.start / @side + 1 }
 }
 

@@ -6,7 +6,7 @@
 import ./axis { Axis, Index, Range, index_is_in_one_run }
 import ./catalog { Array, max_chunk_volume }
 import ./region { Region, contains }
-import ./shape { Extent, Shape, is_inside, row_major }
+import ./shape { Extent, Shape, is_inside, max_extent, row_major }
 
 // `array` is a position in the catalog, and `place` has the chunk's number along each axis.
 pub data ChunkId { array: Int, place: List<Index> }
@@ -37,7 +37,28 @@ pub type Plan {
       and @blocks.sides[d] == if @summed == d { 1 } else { axis.run_count() }
   }
 
+// Whether it stays inside the axis and selects something, which is all that README.md asks.
+spec fn Selector.fits(self, extent: Int) -> Bool {
+  0 <= @start < (@stop else extent) <= extent and @step >= 1
+}
+
+// The first thing that's wrong with a query for an array that has these extents.
+spec fn Query.problem(self, extents: [Extent]) -> BadQuery? {
+  if @selectors.size != extents.size { return :wrong_rank }
+  if @summed is some(d) and not 0 <= d < extents.size { return :no_such_axis }
+  if every d, selector in @selectors { selector.fits(extents[d]) } { none } else { :bad_range }
+}
+
 pub fn Plan.new(arrays: [Array], query: Query) -> Plan fails BadQuery {
+  // A query is refused only for what's wrong with it.
+  claim match arrays.first_where(array => array.name == query.array) {
+    none => fails :no_such_array
+    some(array) => match query.problem(array.shape.sides) {
+      none => succeeds
+      some(problem) => fails problem
+    }
+  }
+
   claim if succeeds {
     arrays.get(result.array) is some(array)
       and array.name == query.array
@@ -45,6 +66,7 @@ pub fn Plan.new(arrays: [Array], query: Query) -> Plan fails BadQuery {
       and result.axes.size == query.selectors.size
       and every d, axis in result.axes {
         query.selectors[d].range(array.shape.sides[d]) == axis.range
+          and axis.side == array.chunk.sides[d]
       }
   }
 
@@ -61,12 +83,12 @@ pub fn Plan.new(arrays: [Array], query: Query) -> Plan fails BadQuery {
 
   counts: List<Extent> =
     List.filled_by(rank, d => if query.summed == d { 1 } else { axes[d].run_count() })
-  blocks = Shape.of(counts) else panic("a call has no more blocks than its array has elements")
-  Plan { array: index, axes, summed: query.summed, blocks, chunk }
+  Plan { array: index, axes, summed: query.summed, blocks: shape.shrunk_to(counts), chunk }
 }
 
-// Returns none unless it selects something, and stays inside the axis.
 fn Selector.range(self, extent: Extent) -> Range? {
+  claim (result is not none) == @fits(extent)
+  claim if result is some(range) { range.last() < extent }
   claim if result is some(range) {
     every index: Int {
       range.has(index) == (@start <= index < (@stop else extent) and (index - @start) % @step == 0)
@@ -74,8 +96,10 @@ fn Selector.range(self, extent: Extent) -> Range? {
   }
 
   stop = @stop else extent
-  if not 0 <= @start < stop <= extent { return none }
-  Range.between(@start, stop, try Extent.of(@step))
+  if not 0 <= @start < stop <= extent or @step < 1 { return none }
+
+  // Any step from `max_extent` up selects just the start.
+  Range.between(@start, stop, min(@step, max_extent))
 }
 
 pub fn Plan.layer_count(self) -> Extent { @axes[@summed else return 1].run_count() }

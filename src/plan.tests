@@ -45,3 +45,9 @@ test "a query has to fit its array" {
   )
   expect plan_for([all, all, bad]) fails :bad_range
 }
+
+test "a step that's longer than any axis selects just its start" {
+  step = each(1 << 31, (1 << 31) + 1, Int.max_value())
+  range = plan_for([Selector { start: 3, step }, Selector {}, Selector {}]).axes[0].range
+  expect range.start == 3 and range.count == 1
+}

@@ -21,16 +21,37 @@ pub type Shape { pub readonly sides: List<Extent>, pub readonly volume: Int }
 
 // Returns none if there are too many axes or too many points.
 pub fn Shape.of(sides: [Extent]) -> Shape? {
+  claim (result is not none) == (sides.size <= max_rank and product(sides) <= max_volume)
   claim if result is some(shape) { shape.sides == sides }
 
   if sides.size > max_rank { return none }
   var volume = 1
-  for side in sides {
+  for axis, side in sides {
+    invariant volume == product(sides[..axis]) and volume <= max_volume
+
+    proof prefix_is_smaller(sides, axis + 1)
     volume = try volume.checked_mul(side)
     if volume > max_volume { return none }
   }
 
   Shape { sides, volume }
+}
+
+pub fn Shape.shrunk_to(self, sides: [Extent]) -> Shape {
+  proved require sides.size == @sides.size, every axis, side in sides { side <= @sides[axis] }
+  claim result.sides == sides
+
+  proof product_grows(sides, @sides)
+  Shape.of(sides) else never
+}
+
+proof fn product_grows(small: [Extent], large: [Extent]) {
+  require small.size == large.size, every axis, side in small { side <= large[axis] }
+  claim product(small) <= product(large)
+
+  if small.size > 0 {
+    product_grows(small[..small.size - 1], large[..large.size - 1])
+  }
 }
 
 pub spec fn is_inside(sides: [Extent], point: [Int]) -> Bool {

@@ -38,6 +38,7 @@ pub fn Axis.run_count(self) -> Extent {
 
 pub fn Axis.chunk_of(self, run: Int) -> Index {
   require 0 <= run < @run_count()
+  claim result * @side <= @range.last()
 
   if @is_sparse() { (@range.start + run * @range.step) / @side } else { @range.start / @side + run }
 }
@@ -59,7 +60,8 @@ pub fn Axis.run_in(self, chunk: Index) -> Index? {
 // The selected indexes that are in this run's chunk.
 pub fn Axis.run(self, run: Int) -> Range {
   require 0 <= run < @run_count()
-  claim result.count <= @side
+  claim result.count <= @side and result.last() <= @range.last()
+  claim @chunk_of(run) * @side <= result.start and result.last() < @chunk_of(run) * @side + @side
   claim every index: Index {
     result.has(index) == (@range.has(index) and index / @side == @chunk_of(run))
   }

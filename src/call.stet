@@ -4,8 +4,8 @@
 // how far it got, so the chunk can be dropped and read again later. Running sums have to be kept
 // from one chunk to the next, so a call only starts as many as it already has credit to send.
 import ./axis { Range }
-import ./chunk { Chunk, element_of }
-import ./plan { ChunkId, Plan, Spot }
+import ./chunk { Chunk, ChunkId, element_of }
+import ./plan { Plan, Spot }
 import ./progress { Progress }
 import ./region
 import ./tally { Tally }
@@ -40,7 +40,7 @@ pub fn Piece.bytes(self) -> Int {
 
 spec fn Piece.is_from(self, chunk: Chunk) -> Bool {
   @values is :elements(values) and values.size > 0 and every i, value in values {
-    value == element_of(chunk.seed, chunk.whole.ranges, @label, @offset + i)
+    value == element_of(chunk.id.array.value, @label, @offset + i)
   }
 }
 
@@ -183,9 +183,9 @@ pub fn Call.upcoming_chunks(self, room: Size, limit: Size) -> List<ChunkId> {
 }
 
 // Uses what it can of a chunk, and returns whether that was anything.
-pub fn Call.serve(edit self, id: ChunkId, chunk: Chunk, room: Int) -> Bool {
+pub fn Call.serve(edit self, chunk: Chunk, room: Int) -> Bool {
   require 0 <= room <= max_held - @held_bytes()
-  claim result == ((old self).is_ready(room) and (old self).spot_for(id) is not none)
+  claim result == ((old self).is_ready(room) and (old self).spot_for(chunk.id) is not none)
   claim (old self).held_bytes() <= @held_bytes() <= (old self).held_bytes() + room
 
   // Every value that's queued is paid for with credit.
@@ -197,7 +197,7 @@ pub fn Call.serve(edit self, id: ChunkId, chunk: Chunk, room: Int) -> Bool {
   // A slice gets one more piece. It has the array's values at its label, and they are just the
   // results that were owed and no longer are.
   claim if result and @plan.summed is none {
-    (old self).spot_for(id) is some(spot)
+    (old self).spot_for(chunk.id) is some(spot)
       and @pieces.last() is some(piece)
       and @pieces == old @pieces + [piece]
       and piece.label == @plan.part(spot).ranges
@@ -206,12 +206,9 @@ pub fn Call.serve(edit self, id: ChunkId, chunk: Chunk, room: Int) -> Bool {
   }
 
   if not @is_ready(room) { return false }
-  spot = @spot_for(id) else return false
+  spot = @spot_for(chunk.id) else return false
   part = @plan.part(spot).ranges
-  if not chunk.covers(part) {
-    panic("a chunk and a plan with the same id are for the same array")
-  }
-
+  proof plan.chunk_covers_part(@plan, chunk, spot)
   label = @plan.label(spot.block)
 
   d = @plan.summed else {

@@ -3,7 +3,7 @@ import ./samples { Sample }
 
 type Step = grant(u8) | offer(x: u8, y: u8, z: u8) | offer_next
 
-fn Call.offer(edit self, id: ChunkId) -> Bool { @serve(id, samples.read(id), min_room) }
+fn Call.offer(edit self, id: ChunkId) -> Bool { @serve(chunk.read(id), min_room) }
 
 test "any order of chunks and credit gives each result once" (sample: Sample, steps: List<Step>) {
   var call = Call.new(sample.plan(), 0), granted = 0, received = List<Cell>()
@@ -13,7 +13,7 @@ test "any order of chunks and credit gives each result once" (sample: Sample, st
         expect call.grant(amount % 30)
         granted += amount % 30
       }
-      :offer(x, y, z) => _ = call.offer(ChunkId { array: 0, place: [x % 5, y % 3, z % 3] })
+      :offer(x, y, z) => _ = call.offer(samples.chunk_at([x % 5, y % 3, z % 3]))
       :offer_next => if call.next_chunk() is some(id) { _ = call.offer(id) }
     }
 
@@ -30,7 +30,7 @@ test "any order of chunks and credit gives each result once" (sample: Sample, st
 
 test "a call stops partway through a chunk when its credit runs out" {
   var call = Call.new(samples.everything.plan(), 5)
-  first = ChunkId { array: 0, place: [0, 0, 0] }
+  first = samples.chunk_at([0, 0, 0])
   expect call.offer(first) and not call.offer(first)
   expect call.take_pieces().map(piece => (piece.offset, piece.values.size())) == [(0, 5)]
   expect call.held_bytes() == 0 and not call.is_ready(max_held)
@@ -47,14 +47,14 @@ test "credit can't pass its limit" {
 test "a sum starts only as many totals as it has credit for, and then holds nothing" {
   sample = Sample { ..samples.everything, summed: 0 }
   var call = Call.new(sample.plan(), 5)
-  for x in [3, 0, 4, 2] { expect call.offer(ChunkId { array: 0, place: [x, 1, 2] }) }
+  for x in [3, 0, 4, 2] { expect call.offer(samples.chunk_at([x, 1, 2])) }
   expect call.held_bytes() == piece_overhead + 5 * 8 and call.pieces.is_empty()
 
   // Neither a layer that it has had nor another block is of use.
-  expect not call.offer(ChunkId { array: 0, place: [3, 1, 2] })
-  expect not call.offer(ChunkId { array: 0, place: [1, 0, 0] })
+  expect not call.offer(samples.chunk_at([3, 1, 2]))
+  expect not call.offer(samples.chunk_at([1, 0, 0]))
 
-  expect call.offer(ChunkId { array: 0, place: [1, 1, 2] })
+  expect call.offer(samples.chunk_at([1, 1, 2]))
   cells = samples.cells(call.take_pieces())
   expect cells.size == 5 and cells.all(cell => sample.expected().has(cell))
   expect call.held_bytes() == 0 and not call.is_ready(max_held)

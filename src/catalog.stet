@@ -17,12 +17,12 @@ pub table Problem.explanation(self) -> Literal {
 }
 
 // Reads descriptions such as "heat:1000x512x512:16x64x64".
-pub fn parse(descriptions: [Text]) -> List<Array> fails Problem {
-  var arrays = List<Array>()
+pub fn parse(descriptions: [Text]) -> List<Frozen<Array>> fails Problem {
+  var arrays = List<Frozen<Array>>()
   for description in descriptions {
     array = parse_array(description)
     if arrays.any(other => other.name == array.name) { fail :repeated_name }
-    arrays.push(array)
+    arrays.push(Frozen.of(array))
   }
 
   arrays

@@ -3,59 +3,67 @@ import fnv
 import splitmix
 import ./axis { Index, Range }
 import ./catalog { Array, max_chunk_volume }
-import ./region { Region, Span, encloses, plane, position, positions, size_of }
+import ./region { Region, Span, all_of, encloses, plane, position, positions, size_of }
 import ./shape { max_volume }
 
 // The value at a row-major position of the array whose name has the hash `seed`.
 pub fn value_at(seed: u64, at: Int) -> i32 { i32.wrap(splitmix.mix(seed +% u64.wrap(at))) }
 
 // The array's value at the coordinates of one element of `part`.
-pub spec fn element_of(seed: u64, whole: [Range], part: [Range], element: Int) -> Int {
-  at = position(whole, part, element)
-  if 0 <= at < max_volume { value_at(seed, at) } else { 0 }
+pub spec fn element_of(array: Array, part: [Range], element: Int) -> Int {
+  at = position(all_of(array.shape), part, element)
+  if 0 <= at < max_volume { value_at(fnv.hash_64(array.name), at) } else { 0 }
 }
 
-// A chunk at the array's edge is cut short there.
-pub type Chunk {
-  pub readonly seed: u64,
-  pub readonly whole: Region,
-  pub readonly region: Region,
-  values: List<i32>,
-} where values.size == region.size, region.size <= max_chunk_volume
-  claim encloses(@whole.ranges, @region.ranges)
-  claim every i, value in @values { value == element_of(@seed, @whole.ranges, @region.ranges, i) }
+// `place` has the chunk's number along each axis. An id holds its array, and not a position in the
+// catalog, so that a reader and a call can't disagree about what it names.
+pub type ChunkId { pub readonly array: Frozen<Array>, pub readonly place: List<Index> }
+  claim has_place(@array.value, @place)
 
-// Generates the chunk whose number along each axis is in `place`.
-pub fn read(array: Array, place: [Index]) -> Chunk {
-  sides = array.chunk.sides
-  extents = array.shape.sides
-  if place.size != sides.size { panic("a place has a number for each axis") }
+pub spec fn has_place(array: Array, place: [Index]) -> Bool {
+  place.size == array.shape.sides.size
+    and every d, number in place { number * array.chunk.sides[d] < array.shape.sides[d] }
+}
+
+pub fn ChunkId.new(take array: Frozen<Array>, take place: List<Index>) -> ChunkId {
+  proved require has_place(array.value, place)
+
+  ChunkId { array, place }
+}
+
+// Whether these are just the chunk's elements. A chunk at the array's edge is cut short there.
+pub spec fn ChunkId.spans(self, ranges: [Range]) -> Bool {
+  ranges.size == @place.size and every d, range in ranges {
+    side = @array.chunk.sides[d]
+    range.start == @place[d] * side
+      and range.step == 1
+      and range.count == min(side, @array.shape.sides[d] - range.start)
+  }
+}
+
+pub type Chunk { pub readonly id: ChunkId, pub readonly region: Region, values: List<i32> }
+  where values.size == region.size, region.size <= max_chunk_volume
+  claim @id.spans(@region.ranges)
+  claim encloses(all_of(@id.array.shape), @region.ranges)
+  claim every i, value in @values { value == element_of(@id.array.value, @region.ranges, i) }
+
+// Generates a chunk.
+pub fn read(id: ChunkId) -> Chunk {
+  claim result.id == id
+
+  sides = id.array.chunk.sides
+  extents = id.array.shape.sides
   ranges = List.filled_by(sides.size, axis => {
-    start = place[axis] * sides[axis]
-    if start >= extents[axis] { panic("only chunks inside the array are read") }
+    start = id.place[axis] * sides[axis]
     Range { start, step: 1, count: min(sides[axis], extents[axis] - start) }
   })
 
   proof region.size_by_sides(ranges, sides)
   part = Region.new(ranges)
-  whole = Region.whole(array.shape)
-  seed = fnv.hash_64(array.name)
+  whole = Region.whole(id.array.shape)
+  seed = fnv.hash_64(id.array.name)
   found = positions(whole.ranges, part.ranges, Span { from: 0, to: part.size })
-  Chunk { seed, whole, region: part, values: found.map(at => value_at(seed, at)) }
-}
-
-pub fn Chunk.covers(self, part: [Range]) -> Bool {
-  claim result == encloses(@region.ranges, part)
-
-  if part.size != @region.ranges.size { return false }
-  for d, range in part {
-    around = @region.ranges[d]
-    if around.step != 1 or range.start < around.start or range.last() > around.last() {
-      return false
-    }
-  }
-
-  true
+  Chunk { id, region: part, values: found.map(at => value_at(seed, at)) }
 }
 
 // Returns a span of the elements of `part`.
@@ -65,14 +73,15 @@ pub fn Chunk.pick(self, part: Region, span: Span) -> List<i32> {
   // They're the array's values at those coordinates, however the array is divided into chunks.
   claim result.size == span.size()
   claim every i, value in result {
-    value == element_of(@seed, @whole.ranges, part.ranges, span.from + i)
+    value == element_of(@id.array.value, part.ranges, span.from + i)
   }
 
+  spec whole = all_of(@id.array.shape)
   prove every element in span.from..span.to {
-    position(@whole.ranges, @region.ranges, position(@region.ranges, part.ranges, element))
-      == position(@whole.ranges, part.ranges, element)
+    position(whole, @region.ranges, position(@region.ranges, part.ranges, element))
+      == position(whole, part.ranges, element)
   } by {
-    region.positions_compose(@whole.ranges, @region.ranges, part.ranges, element)
+    region.positions_compose(whole, @region.ranges, part.ranges, element)
   }
 
   positions(@region.ranges, part.ranges, span).map(at => @values[at])
@@ -82,18 +91,11 @@ pub fn Chunk.pick(self, part: Region, span: Span) -> List<i32> {
 pub const max_magnitude = 1 << 31
 
 // The sum of the first `count` values along `axis`, for one element of the planes across it.
-pub spec fn sum_of(
-  seed: u64,
-  whole: [Range],
-  part: [Range],
-  axis: Int,
-  element: Int,
-  count: Int,
-) -> Int {
+pub spec fn sum_of(array: Array, part: [Range], axis: Int, element: Int, count: Int) -> Int {
   if count <= 0 or not 0 <= axis < part.size { return 0 }
   index = Index.of(part[axis].start + (count - 1) * part[axis].step) else return 0
-  sum_of(seed, whole, part, axis, element, count - 1)
-    + element_of(seed, whole, plane(part, axis, index), element)
+  sum_of(array, part, axis, element, count - 1)
+    + element_of(array, plane(part, axis, index), element)
 }
 
 // Adds up `part` along one axis, and returns a span of those sums, in row-major order.
@@ -102,10 +104,11 @@ pub fn Chunk.sums(self, part: [Range], axis: Int, span: Span) -> List<Int> {
   proved require encloses(@region.ranges, part), span.to <= size_of(plane(part, axis, 0))
   claim result.size == span.size()
   claim every i, sum in result {
-    sum == sum_of(@seed, @whole.ranges, part, axis, span.from + i, part[axis].count)
+    sum == sum_of(@id.array.value, part, axis, span.from + i, part[axis].count)
       and sum.abs() <= part[axis].count * max_magnitude
   }
 
+  spec whole = all_of(@id.array.shape)
   along = part[axis]
   var first = copy part
   first[axis] = Range { start: along.start, step: 1, count: 1 }
@@ -117,7 +120,7 @@ pub fn Chunk.sums(self, part: [Range], axis: Int, span: Span) -> List<Int> {
   for k in 0..along.count {
     invariant sums.size == starts.size
     invariant every i, sum in sums {
-      sum == sum_of(@seed, @whole.ranges, part, axis, span.from + i, k)
+      sum == sum_of(@id.array.value, part, axis, span.from + i, k)
         and sum.abs() <= k * max_magnitude
     }
 
@@ -126,15 +129,10 @@ pub fn Chunk.sums(self, part: [Range], axis: Int, span: Span) -> List<Int> {
     prove every i, start in starts {
       0 <= start + shift < @values.size
         and @values[start + shift]
-          == element_of(@seed, @whole.ranges, plane(part, axis, index), span.from + i)
+          == element_of(@id.array.value, plane(part, axis, index), span.from + i)
     } by {
       region.planes_are_parallel(@region.ranges, part, axis, along.start, index, span.from + i)
-      region.positions_compose(
-        @whole.ranges,
-        @region.ranges,
-        plane(part, axis, index),
-        span.from + i,
-      )
+      region.positions_compose(whole, @region.ranges, plane(part, axis, index), span.from + i)
     }
 
     add_plane(edit sums, @values, starts, shift)

@@ -2,12 +2,15 @@ import ./catalog
 
 const seed = fnv.hash_64("heat")
 
+fn read_from(description: Str, place: [Index]) -> Chunk {
+  read(ChunkId(Frozen.of(catalog.parse_array(description)), place))
+}
+
 // These come from the formula in README.md, worked out in Python.
 expect value_at(seed, 0) == 1832589508 and value_at(seed, (1 << 60) - 1) == -1456907135
 
 test "any span of a strided part has the array's values" {
-  array = catalog.parse_array("heat:20x30x10:8x8x6")
-  edge = read(array, [2, 1, 1])
+  edge = read_from("heat:20x30x10:8x8x6", [2, 1, 1])
   expect edge.region.size == 4 * 8 * 4
 
   var wanted = List<i32>()
@@ -24,13 +27,12 @@ test "any span of a strided part has the array's values" {
 }
 
 test "the last element of the largest array" {
-  array = catalog.parse_array("heat:2147483648x536870912:2x2")
-  last = read(array, [(1 << 30) - 1, (1 << 28) - 1])
+  last = read_from("heat:2147483648x536870912:2x2", [(1 << 30) - 1, (1 << 28) - 1])
   expect last.pick(last.region, Span { from: 3, to: 4 }) == [value_at(seed, (1 << 60) - 1)]
 }
 
 test "a chunk adds up a strided part along each axis" {
-  chunk = read(catalog.parse_array("heat:4x6:4x6"), [0, 0])
+  chunk = read_from("heat:4x6:4x6", [0, 0])
   part: List<Range> = [Range.between(1, 4, 2), Range.between(0, 6, 2)]
   at = List.filled_by(24, i => Int(value_at(seed, i)))
   expect chunk.sums(part, 0, Span { from: 1, to: 3 }) == [at[8] + at[20], at[10] + at[22]]

@@ -7,8 +7,8 @@
 import lru { Lru }
 import tasks
 import ./call { Credit }
-import ./chunk { Chunk }
-import ./plan { ChunkId, Plan }
+import ./chunk { Chunk, ChunkId }
+import ./plan { Plan }
 import ./schedule { Ready }
 import ./session { CallId, Delivery, OpenError, PoolSize, Session }
 
@@ -48,13 +48,16 @@ pub type SeatId = Int
 // `has_news` is set whenever a round might have something to do.
 type Seat { session: Session, has_news: Bool = false, is_away: Bool = false }
 
+// Reads are numbered from 0, in the order that they start.
+pub data Read { number: Size, chunk: ChunkId }
+
 pub data Stats { reads: Int, calls: Int, held_bytes: Int, cached_chunks: Int }
 
 pub type Hub {
   pool: PoolSize,
   cache: Lru<ChunkId, Frozen<Chunk>>,
   seated: Map<SeatId, Seat> = Map(),
-  reading: Set<ChunkId> = Set(),
+  reading: Map<ChunkId, Size> = Map(),  // each with its read's number
   read_count: Size = 0,
   now: Int = 0,  // counts events, to tell who has waited longest
 }
@@ -123,7 +126,7 @@ pub fn Hub.start_round(edit self, seat: SeatId) -> List<CallId> {
 pub fn Hub.serve_from_cache(edit self, seat: SeatId, id: CallId) {
   chunk_id = @seated.get(seat)?.session.next_chunk(id) else return
   chunk = @cache.get(chunk_id) else return
-  @offer(seat, id, chunk_id, chunk)
+  @offer(seat, id, chunk)
 }
 
 // Ends a round, and takes all that's ready to send.
@@ -136,7 +139,7 @@ pub fn Hub.end_round(edit self, seat: SeatId) -> List<Delivery> {
 }
 
 // Chooses a chunk to read, if any is wanted. It isn't chosen again before `end_read`.
-pub fn Hub.start_read(edit self) -> ChunkId? {
+pub fn Hub.start_read(edit self) -> Read? {
   var ready = List<Ready>()
   for _, seat in @seated {
     if seat.is_away { continue }
@@ -154,14 +157,15 @@ pub fn Hub.start_read(edit self) -> ChunkId? {
     priority,
     id => @reading.has(id) or @cache.peek_index(id) is not none,
   )
-  @reading.add(id)
+  number = @read_count
+  @reading[id] = number
   @read_count += 1
-  id
+  Read { number, chunk: id }
 }
 
-pub fn Hub.store(edit self, id: ChunkId, take chunk: Frozen<Chunk>) {
+pub fn Hub.store(edit self, chunk: Frozen<Chunk>) {
   weight = chunk_overhead + 4 * chunk.region.size
-  _ = @cache.put(id, chunk, weight)
+  _ = @cache.put(chunk.id, copy chunk, weight)
 }
 
 // The calls to offer this chunk to.
@@ -178,17 +182,17 @@ pub fn Hub.takers(self, chunk_id: ChunkId) -> List<(SeatId, CallId)> {
   takers
 }
 
-pub fn Hub.offer(edit self, seat: SeatId, id: CallId, chunk_id: ChunkId, chunk: Frozen<Chunk>) {
+pub fn Hub.offer(edit self, seat: SeatId, id: CallId, chunk: Frozen<Chunk>) {
   @now += 1
   edit found = @seated.get(seat) else return
-  if found.session.serve(id, chunk_id, chunk.value, @now) {
+  if found.session.serve(id, chunk.value, @now) {
     found.has_news = true
     news_for(seat).wake_all()
   }
 }
 
-pub fn Hub.end_read(edit self, id: ChunkId) {
-  @reading.swap_remove(id)
+pub fn Hub.end_read(edit self, number: Size) {
+  @reading.retain((_, other) => other != number)
   demand_changed.wake_all()
 }
 

@@ -2,7 +2,7 @@ import ./model { Cell }
 import ./samples { Cut, Sample }
 
 // A hub, with clients and readers that only act when a test tells them to.
-type Bench { hub: Hub, seats: List<SeatId>, clients: List<Client> = [], reads: List<ChunkId> = [] }
+type Bench { hub: Hub, seats: List<SeatId>, clients: List<Client> = [], reads: List<Read> = [] }
 
 // One call. Its id is its position in `clients`.
 data Client {
@@ -50,11 +50,11 @@ fn Bench.start_read(edit self) -> Bool {
 }
 
 fn Bench.finish_read(edit self, at: Int) {
-  id = @reads.remove(at)
-  chunk = Frozen.of(samples.read(id))
-  @hub.store(id, chunk)
-  for (seat, call_id) in @hub.takers(id) { @hub.offer(seat, call_id, id, chunk) }
-  @hub.end_read(id)
+  Read { number, chunk: id } = @reads.remove(at)
+  loaded = Frozen.of(chunk.read(id))
+  @hub.store(loaded)
+  for (seat, call_id) in @hub.takers(id) { @hub.offer(seat, call_id, loaded) }
+  @hub.end_read(number)
 }
 
 // Runs until nothing is left to do. Only the connections in `reading` take what's sent to them.

@@ -20,11 +20,11 @@ data Options is cli.Cli {
   read_delay: Duration = 0s,  // extra time for each read, to stand in for slow storage
 }
 
-fn Options.arrays(self) -> List<Array> {
+fn Options.arrays(self) -> List<Frozen<Array>> {
   catalog.parse(@array) catch problem { fail cli.invalid("slices", "{problem.explanation()}") }
 }
 
-fn Options.budget(self, arrays: [Array]) -> Budget {
+fn Options.budget(self, arrays: [Frozen<Array>]) -> Budget {
   largest =
     arrays.max_by(array => array.chunk.volume) else fail cli.invalid("slices", "--array is needed")
   load = Load { connections: @connections, readers: @readers, largest_chunk: largest.chunk.volume }
@@ -50,7 +50,7 @@ fn main() {
       port => Console.line("listening on {address.line_with_port(port)}"),
       connection => talk.handle_connection(edit connection, arrays),
       talk.send_goodbye,
-      background: () => readers.run(arrays, options.readers, options.read_delay),
+      background: () => readers.run(options.readers, options.read_delay),
     )
     if not has_listened { tasks.quit(1) }
   }

@@ -31,6 +31,19 @@ test "a slice and a sum run on one connection" with scenarios {
   })
 }
 
+test "arrays of the same shape don't share chunks, even in the cache" with scenarios {
+  with_server(["--array", "cold:20x30x10:4x8x5"], () => {
+    selection: model.Selection = [indexes(0, 20), [3], [4]]
+    for _ in 0..2 {
+      sent = call("a", "slice 1 99 heat : 3 4\nslice 2 99 cold : 3 4\nsum 3 1 cold 0 : 3 4\n")
+      expect sent.of(1) == model.slice("heat", extents, selection)
+      expect sent.of(2) == model.slice("cold", extents, selection)
+      expect sent.of(3) == model.sum("cold", extents, selection, 0)
+      expect counter("reads") == 10
+    }
+  })
+}
+
 fn counter(name: Str) -> Int {
   words = send("watcher", "stats\n").words().map(word => copy word)
   words.filter_map(word => word.strip_prefix("{name}=")?.to_int()).first() else panic("no {name}")

@@ -5,11 +5,9 @@
 // A slice's blocks have just one layer.
 import ./axis { Axis, Index, Range, index_is_in_one_run }
 import ./catalog { Array, max_chunk_volume }
-import ./region { Region, contains }
+import ./chunk { Chunk, ChunkId }
+import ./region { Region, contains, encloses }
 import ./shape { Extent, Shape, is_inside, max_extent, row_major }
-
-// `array` is a position in the catalog, and `place` has the chunk's number along each axis.
-pub data ChunkId { array: Int, place: List<Index> }
 
 // What one chunk is to one call.
 pub data Spot { block: Int, layer: Int }
@@ -22,18 +20,17 @@ pub data Query { array: Text, selectors: List<Selector>, summed: Int? = none }
 pub type BadQuery = no_such_array | wrong_rank | bad_range | no_such_axis
 
 pub type Plan {
-  pub readonly array: Int,
+  pub readonly array: Frozen<Array>,
   pub readonly axes: List<Axis>,
   pub readonly summed: Size?,
   pub readonly blocks: Shape,
-  chunk: Shape,
 }
   where blocks.sides.size == axes.size,
-    chunk.sides.size == axes.size,
-    chunk.volume <= max_chunk_volume,
+    array.chunk.sides.size == axes.size,
     summed is not some(index) or index < axes.size
   claim every d, axis in @axes {
-    axis.side == @chunk.sides[d]
+    axis.side == @array.chunk.sides[d]
+      and axis.range.last() < @array.shape.sides[d]
       and @blocks.sides[d] == if @summed == d { 1 } else { axis.run_count() }
   }
 
@@ -49,7 +46,7 @@ spec fn Query.problem(self, extents: [Extent]) -> BadQuery? {
   if every d, selector in @selectors { selector.fits(extents[d]) } { none } else { :bad_range }
 }
 
-pub fn Plan.new(arrays: [Array], query: Query) -> Plan fails BadQuery {
+pub fn Plan.new(arrays: [Frozen<Array>], query: Query) -> Plan fails BadQuery {
   // A query is refused only for what's wrong with it.
   claim match arrays.first_where(array => array.name == query.array) {
     none => fails :no_such_array
@@ -60,7 +57,8 @@ pub fn Plan.new(arrays: [Array], query: Query) -> Plan fails BadQuery {
   }
 
   claim if succeeds {
-    arrays.get(result.array) is some(array)
+    array = result.array
+    arrays.has(array)
       and array.name == query.array
       and result.summed == query.summed
       and result.axes.size == query.selectors.size
@@ -70,8 +68,8 @@ pub fn Plan.new(arrays: [Array], query: Query) -> Plan fails BadQuery {
       }
   }
 
-  index = arrays.find_where(array => array.name == query.array) else fail :no_such_array
-  Array { shape, chunk, .. } = arrays[index]
+  array = arrays.first_where(array => array.name == query.array) else fail :no_such_array
+  Array { shape, chunk, .. } = array.value
   rank = shape.sides.size
   if query.selectors.size != rank { fail :wrong_rank }
   if query.summed is some(d) and not 0 <= d < rank { fail :no_such_axis }
@@ -83,7 +81,7 @@ pub fn Plan.new(arrays: [Array], query: Query) -> Plan fails BadQuery {
 
   counts: List<Extent> =
     List.filled_by(rank, d => if query.summed == d { 1 } else { axes[d].run_count() })
-  Plan { array: index, axes, summed: query.summed, blocks: shape.shrunk_to(counts), chunk }
+  Plan { array, axes, summed: query.summed, blocks: shape.shrunk_to(counts) }
 }
 
 fn Selector.range(self, extent: Extent) -> Range? {
@@ -118,12 +116,14 @@ pub fn Plan.locate(self, chunk: ChunkId) -> Spot? {
     @has(spot) and every d, axis in @axes { axis.run_in(chunk.place[d]) == @runs(spot)[d] }
   }
 
-  if chunk.array != @array or chunk.place.size != @axes.size { return none }
+  if chunk.place.size != @axes.size { return none }
 
   // The scheduler asks this of many calls, so most are ruled out before anything is allocated.
   for d, axis in @axes {
     if axis.run_in(chunk.place[d]) is none { return none }
   }
+
+  if chunk.array != @array { return none }
 
   var point = List<Int>(), layer = 0
   for d, axis in @axes {
@@ -148,7 +148,7 @@ pub fn Plan.chunk_at(self, spot: Spot) -> ChunkId {
   claim every d, axis in @axes { result.place[d] == axis.chunk_of(@runs(spot)[d]) }
 
   runs = @runs(spot)
-  ChunkId { array: @array, place: List.filled_by(@axes.size, d => @axes[d].chunk_of(runs[d])) }
+  ChunkId(@array, List.filled_by(@axes.size, d => @axes[d].chunk_of(runs[d])))
 }
 
 // The selected elements that are in this spot's chunk.
@@ -160,7 +160,7 @@ pub fn Plan.part(self, spot: Spot) -> Region {
 
   runs = @runs(spot)
   ranges = List.filled_by(@axes.size, d => @axes[d].run(runs[d]))
-  proof region.size_by_sides(ranges, @chunk.sides)
+  proof region.size_by_sides(ranges, @array.chunk.sides)
   Region.new(ranges)
 }
 
@@ -181,7 +181,7 @@ pub fn Plan.label(self, block: Int) -> Region {
   d = @summed else return part
   var ranges = copy part.ranges
   ranges[d] = Range { start: 0, step: 1, count: 1 }
-  proof region.size_by_sides(ranges, @chunk.sides)
+  proof region.size_by_sides(ranges, @array.chunk.sides)
   Region.new(ranges)
 }
 
@@ -209,6 +209,12 @@ pub proof fn chunk_is_recognized(plan: Plan, spot: Spot) {
   }
 
   if plan.locate(plan.chunk_at(spot)) is some(found) { prove plan.runs(found) == plan.runs(spot) }
+}
+
+// A chunk has all of the part that a call takes from it.
+pub proof fn chunk_covers_part(plan: Plan, chunk: Chunk, spot: Spot) {
+  require plan.locate(chunk.id) == spot
+  claim encloses(chunk.region.ranges, plan.part(spot).ranges)
 }
 
 // A selected element isn't missed: it's in the part for the chunk that it lies in.

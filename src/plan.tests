@@ -25,9 +25,10 @@ test "a plan has a spot for just the chunks in which something is selected" {
 
   expect places.sorted() == [[0, 0, 1], [0, 1, 1], [0, 2, 1], [3, 0, 1], [3, 1, 1], [3, 2, 1]]
   expect size == 2 * 6 * 1
-  expect plan.locate(ChunkId { array: 1, place: [1, 0, 1] }) is none
-  expect plan.locate(ChunkId { array: 1, place: [0, 3, 1] }) is none
-  expect plan.locate(ChunkId { array: 0, place: [0, 0, 1] }) is none
+  expect plan.locate(ChunkId(plan.array, [1, 0, 1])) is none
+  expect plan.locate(ChunkId(plan.array, [0, 3, 1])) is none
+  twin = Frozen.of(catalog.parse_array("cold:20x30x10:4x8x5"))
+  expect plan.locate(ChunkId(twin, [0, 0, 1])) is none
 }
 
 test "a query has to fit its array" {

@@ -30,11 +30,12 @@ pub fn Region.new(take ranges: List<Range>) -> Region {
 }
 
 // All of an array that has this shape.
+pub spec fn all_of(shape: Shape) -> [Range] {
+  shape.sides.map(side => Range { start: 0, step: 1, count: side })
+}
+
 pub fn Region.whole(shape: Shape) -> Region {
-  claim result.size == shape.volume and result.ranges.size == shape.sides.size
-  claim every axis, range in result.ranges {
-    range == Range { start: 0, step: 1, count: shape.sides[axis] }
-  }
+  claim result.size == shape.volume and result.ranges == all_of(shape)
 
   ranges = shape.sides.map(side => Range { start: 0, step: 1, count: side })
   proof size_by_sides(ranges, shape.sides)

@@ -1,18 +1,18 @@
 // Small arrays and calls that several modules' tests share.
-import ./axis { Range }
+import ./axis { Index, Range }
 import ./call { Piece }
 import ./catalog { Array }
-import ./chunk { Chunk }
+import ./chunk { ChunkId }
 import ./model { Cell }
-import ./plan { ChunkId, Plan, Query, Selector }
+import ./plan { Plan, Query, Selector }
 
 pub const extents: List<Int> = [9, 7, 10]
 
-pub fn heat() -> Array {
-  catalog.parse_array("heat:9x7x10:2x3x4") catch _ { panic("it's valid") }
+pub fn heat() -> Frozen<Array> {
+  Frozen.of(catalog.parse_array("heat:9x7x10:2x3x4")) catch _ { panic("it's valid") }
 }
 
-pub fn read(id: ChunkId) -> Chunk { chunk.read(heat(), id.place) }
+pub fn chunk_at(place: [Index]) -> ChunkId { ChunkId(heat(), place) }
 
 type AxisNumber = Int where 0 <= it < 3
 type Small = Int where 0 <= it < 10

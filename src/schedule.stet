@@ -8,7 +8,7 @@
 // This only proposes. A call decides for itself whether to use a chunk, so no choice here can lose
 // or repeat a result.
 import ./call { Call }
-import ./plan { ChunkId }
+import ./chunk { ChunkId }
 
 // How many chunks ahead one call can keep the readers busy.
 const max_read_ahead = 8

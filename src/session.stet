@@ -4,8 +4,8 @@
 // So a call never waits for another's memory: an empty pool only makes its pieces smaller. Nothing
 // here is shared between connections.
 import ./call { Call, Credit, Piece, min_room }
-import ./chunk { Chunk }
-import ./plan { ChunkId, Plan }
+import ./chunk { Chunk, ChunkId }
+import ./plan { Plan }
 
 pub const max_calls = 256
 pub const max_pool = 16 << 20
@@ -85,7 +85,7 @@ pub fn Session.next_chunk(self, id: CallId) -> ChunkId? {
 }
 
 // Offers a chunk to one call, and returns whether it used any.
-pub fn Session.serve(edit self, id: CallId, chunk_id: ChunkId, chunk: Chunk, now: Int) -> Bool {
+pub fn Session.serve(edit self, id: CallId, chunk: Chunk, now: Int) -> Bool {
   claim every other: CallId {
     other == id or identical(@streams.get(other), (old @streams).get(other))
   }
@@ -93,7 +93,7 @@ pub fn Session.serve(edit self, id: CallId, chunk_id: ChunkId, chunk: Chunk, now
   room = @room_for((@streams.get(id) else return false).call)
   edit stream = @streams[id]
   others = @borrowed - borrowed_by(stream.call)
-  is_served = stream.call.serve(chunk_id, chunk, room)
+  is_served = stream.call.serve(chunk, room)
   if is_served { stream.waiting_since = now }
   @borrowed = others + borrowed_by(stream.call)
   is_served

@@ -3,17 +3,17 @@ import ./chunk
 import ./plan { Query, Selector }
 
 // Its one chunk is much larger than a call's own room.
-const arrays: List<catalog.Array> = catalog.parse(["big:2x20000:1x20000"]) catch _ {
-  panic("it's valid")
+fn big() -> Frozen<catalog.Array> {
+  Frozen.of(catalog.parse_array("big:2x20000:1x20000")) catch _ { panic("it's valid") }
 }
 
 fn Session.open_all(edit self, id: CallId, credit: Credit, summed: Int? = none) {
   query = Query { array: "big", selectors: [Selector {}, Selector {}], summed }
-  @open(id, Plan.new(arrays, query), credit, 0)
+  @open(id, Plan.new([big()], query), credit, 0)
 }
 
 fn Session.offer(edit self, id: CallId, row: Int) -> Bool {
-  @serve(id, ChunkId { array: 0, place: [row, 0] }, chunk.read(arrays[0], [row, 0]), 1)
+  @serve(id, chunk.read(ChunkId(big(), [row, 0])), 1)
 }
 
 test "a call goes on in small pieces while sums have emptied the pool" {

@@ -28,7 +28,7 @@ pub fn options(connections: ConnectionCount, pool: PoolSize) -> listener.Options
 // However the connection ends, its calls are dropped.
 unique type Member { seat: SeatId } cleanup Shared.leave(seat)
 
-pub fn handle_connection(edit connection: listener.Connection, arrays: [Array]) {
+pub fn handle_connection(edit connection: listener.Connection, arrays: [Frozen<Array>]) {
   member = Member { seat: Shared.join() }
   var output = Outbox(member.seat, connection.socket)
   loop {
@@ -96,7 +96,8 @@ fn next_line(edit connection: listener.Connection, output: Outbox) -> List<u8>? 
 data IdInUse {}
 
 // Returns the answer, which is empty if there's none.
-fn run_command(command: Command, seat: SeatId, arrays: [Array]) -> (Kind, Text) fails IdInUse {
+fn run_command(command: Command, seat: SeatId, arrays: [Frozen<Array>]) -> (Kind, Text)
+    fails IdInUse {
   match command {
     :list => (:reply, wire.arrays_message(arrays))
     :stats => (:reply, wire.stats_message(Shared.stats()))
@@ -110,7 +111,7 @@ fn run_command(command: Command, seat: SeatId, arrays: [Array]) -> (Kind, Text) 
   }
 }
 
-fn open(seat: SeatId, id: CallId, credit: Credit, query: Query, arrays: [Array]) -> Text
+fn open(seat: SeatId, id: CallId, credit: Credit, query: Query, arrays: [Frozen<Array>]) -> Text
     fails IdInUse {
   if Shared.is_open(seat, id) { fail IdInUse {} }
   planned = Plan.new(arrays, query) catch problem { return wire.error_message(id, problem.name) }

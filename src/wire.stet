@@ -63,7 +63,7 @@ fn parse_selector(word: Str) -> Selector? {
   selector
 }
 
-pub fn arrays_message(arrays: [Array]) -> Text {
+pub fn arrays_message(arrays: [Frozen<Array>]) -> Text {
   var line = "arrays"
   for array in arrays {
     line.add(" {array.name}:{array.shape.text()}:{array.chunk.text()}")

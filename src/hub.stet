@@ -3,7 +3,8 @@
 // No call keeps a chunk, so the cache may drop any chunk at any time. It only saves reads, and
 // every call would finish without it.
 //
-// Everyone else waits while a method runs, so none serves more than one call from one chunk.
+// Everyone else waits while a method runs, so none serves more than one call from one chunk. A
+// panic in a method that edits would end the server, so each of those claims that it has none.
 import lru { Lru }
 import tasks
 import ./call { Credit }
@@ -59,7 +60,7 @@ pub type Hub {
   seated: Map<SeatId, Seat> = Map(),
   reading: Map<ChunkId, Size> = Map(),  // each with its read's number
   read_count: Size = 0,
-  now: Int = 0,  // counts events, to tell who has waited longest
+  now: Size = 0,  // counts events, to tell who has waited longest
 }
 
 pub fn Hub.new(pool: PoolSize, cache_bytes: Size) -> Hub {
@@ -67,16 +68,24 @@ pub fn Hub.new(pool: PoolSize, cache_bytes: Size) -> Hub {
 }
 
 pub fn Hub.join(edit self) -> SeatId {
-  @now += 1
+  claim never panics except [next]
+
+  @now = next(@now)
   @seated[@now] = Seat { session: Session.new(@pool) }
   @now
 }
 
 // Drops all of a connection's calls. After this, its seat is ignored.
-pub fn Hub.leave(edit self, seat: SeatId) { @seated.swap_remove(seat) }
+pub fn Hub.leave(edit self, seat: SeatId) {
+  claim never panics
+
+  @seated.swap_remove(seat)
+}
 
 // Nothing is read for a client that's away, though its calls may use what's read for others.
 pub fn Hub.set_away(edit self, seat: SeatId, is_away: Bool) {
+  claim never panics
+
   edit found = @seated.get(seat) else return
   found.is_away = is_away
   demand_changed.wake_all()
@@ -84,7 +93,9 @@ pub fn Hub.set_away(edit self, seat: SeatId, is_away: Bool) {
 
 pub fn Hub.open(edit self, seat: SeatId, id: CallId, take plan: Plan, credit: Credit)
     fails OpenError {
-  @now += 1
+  claim never panics except [next]
+
+  @now = next(@now)
   edit found = @seated.get(seat) else return
   found.session.open(id, plan, credit, @now)
   found.has_news = true
@@ -92,6 +103,8 @@ pub fn Hub.open(edit self, seat: SeatId, id: CallId, take plan: Plan, credit: Cr
 
 // Returns false if the call would have too much credit.
 pub fn Hub.grant(edit self, seat: SeatId, id: CallId, more: Credit) -> Bool {
+  claim never panics
+
   edit found = @seated.get(seat) else return true
   found.has_news = true
   found.session.grant(id, more)
@@ -99,6 +112,8 @@ pub fn Hub.grant(edit self, seat: SeatId, id: CallId, more: Credit) -> Bool {
 
 // Returns whether the call was open.
 pub fn Hub.cancel(edit self, seat: SeatId, id: CallId) -> Bool {
+  claim never panics
+
   edit found = @seated.get(seat) else return false
   found.has_news = true
   found.session.cancel(id)
@@ -116,6 +131,8 @@ pub fn Hub.has_news(self, seat: SeatId) -> Bool { @seated.get(seat)?.has_news ==
 
 // Begins a connection's round, and returns its ready calls whose next chunk is in the cache.
 pub fn Hub.start_round(edit self, seat: SeatId) -> List<CallId> {
+  claim never panics except ["deep recursion"]
+
   edit found = @seated.get(seat) else return []
   found.has_news = false
   found.session.turn_order().filter(id => {
@@ -124,6 +141,8 @@ pub fn Hub.start_round(edit self, seat: SeatId) -> List<CallId> {
 }
 
 pub fn Hub.serve_from_cache(edit self, seat: SeatId, id: CallId) {
+  claim never panics except [next, "deep recursion"]
+
   chunk_id = @seated.get(seat)?.session.next_chunk(id) else return
   chunk = @cache.get(chunk_id) else return
   @offer(seat, id, chunk)
@@ -131,6 +150,8 @@ pub fn Hub.serve_from_cache(edit self, seat: SeatId, id: CallId) {
 
 // Ends a round, and takes all that's ready to send.
 pub fn Hub.end_round(edit self, seat: SeatId) -> List<Delivery> {
+  claim never panics
+
   edit found = @seated.get(seat) else return []
   deliveries = found.session.drain()
   if not deliveries.is_empty() { found.has_news = true }  // Calls may have room again.
@@ -140,6 +161,8 @@ pub fn Hub.end_round(edit self, seat: SeatId) -> List<Delivery> {
 
 // Chooses a chunk to read, if any is wanted. It isn't chosen again before `end_read`.
 pub fn Hub.start_read(edit self) -> Read? {
+  claim never panics except [next, "deep recursion"]
+
   var ready = List<Ready>()
   for _, seat in @seated {
     if seat.is_away { continue }
@@ -159,11 +182,13 @@ pub fn Hub.start_read(edit self) -> Read? {
   )
   number = @read_count
   @reading[id] = number
-  @read_count += 1
+  @read_count = next(number)
   Read { number, chunk: id }
 }
 
 pub fn Hub.store(edit self, chunk: Frozen<Chunk>) {
+  claim never panics
+
   weight = chunk_overhead + 4 * chunk.region.size
   _ = @cache.put(chunk.id, copy chunk, weight)
 }
@@ -183,7 +208,9 @@ pub fn Hub.takers(self, chunk_id: ChunkId) -> List<(SeatId, CallId)> {
 }
 
 pub fn Hub.offer(edit self, seat: SeatId, id: CallId, chunk: Frozen<Chunk>) {
-  @now += 1
+  claim never panics except [next, "deep recursion"]
+
+  @now = next(@now)
   edit found = @seated.get(seat) else return
   if found.session.serve(id, chunk.value, @now) {
     found.has_news = true
@@ -192,6 +219,8 @@ pub fn Hub.offer(edit self, seat: SeatId, id: CallId, chunk: Frozen<Chunk>) {
 }
 
 pub fn Hub.end_read(edit self, number: Size) {
+  claim never panics
+
   @reading.retain((_, other) => other != number)
   demand_changed.wake_all()
 }
@@ -205,3 +234,5 @@ pub fn Hub.stats(self) -> Stats {
 
   Stats { reads: @read_count, calls, held_bytes, cached_chunks: @cache.size() }
 }
+
+fn next(count: Size) -> Size { Size.of(count + 1) else panic("nothing happens 2^56 times") }

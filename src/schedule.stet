@@ -42,7 +42,9 @@ pub fn choose(ready: [Ready], priority: Priority, is_on_hand: fn(ChunkId) -> Boo
 
 fn nominate(ready: [Ready], is_on_hand: fn(ChunkId) -> Bool) -> List<Nominee> {
   var nominees = Map<ChunkId, Nominee>()
-  for each in ready {
+  for i, each in ready {
+    invariant every _, nominee in nominees { nominee.votes <= i }
+
     chunk = first_lacking(each, is_on_hand) else continue
     edit nominee =
       nominees.get_or_insert(chunk, Nominee { chunk, votes: 0, waiting_since: each.waiting_since })

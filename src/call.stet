@@ -3,9 +3,11 @@
 // A call never keeps a chunk. It copies out what its credit and its room allow, and remembers only
 // how far it got, so the chunk can be dropped and read again later. Running sums have to be kept
 // from one chunk to the next, so a call only starts as many as it already has credit to send.
+import ./answer { answer_at }
 import ./axis { Range }
-import ./chunk { Chunk, ChunkId, element_of }
+import ./chunk { Chunk, ChunkId }
 import ./plan { Plan, Spot }
+import ./points { point_of }
 import ./progress { Progress }
 import ./region
 import ./tally { Tally }
@@ -38,9 +40,15 @@ pub fn Piece.bytes(self) -> Int {
   piece_overhead + @values.size() * if @values is :sums(_) { 8 } else { 4 }
 }
 
-spec fn Piece.is_from(self, chunk: Chunk) -> Bool {
-  @values is :elements(values) and values.size > 0 and every i, value in values {
-    value == element_of(chunk.id.array.value, @label, @offset + i)
+// Whether each value is the right result for the coordinates that a client will give it.
+pub spec fn Piece.is_right(self, plan: Plan) -> Bool {
+  opaque
+
+  @values.size() > 0 and match @values {
+    :elements(elements) => plan.summed is none
+      and every i, element in elements { element == answer_at(plan, point_of(@label, @offset + i)) }
+    :sums(sums) => plan.summed is not none
+      and every i, sum in sums { sum == answer_at(plan, point_of(@label, @offset + i)) }
   }
 }
 
@@ -201,7 +209,7 @@ pub fn Call.serve(edit self, chunk: Chunk, room: Int) -> Bool {
       and @pieces.last() is some(piece)
       and @pieces == old @pieces + [piece]
       and piece.label == @plan.part(spot).ranges
-      and piece.is_from(chunk)
+      and piece.is_right(@plan)
       and is_settled(old @progress, @progress, spot.block, piece, @plan.label(spot.block).size)
   }
 
@@ -215,6 +223,10 @@ pub fn Call.serve(edit self, chunk: Chunk, room: Int) -> Bool {
     prove label.ranges == part
     span = @progress.take_from(spot.block, label.size, min(@credit, (room - piece_overhead) / 4))
     values = chunk.pick(label, span)
+    prove every i, value in values { value == answer_at(@plan, point_of(part, span.from + i)) } by {
+      answer.element_is_value(@plan.array.value, part, span.from + i)
+    }
+
     @queue(Piece { label: label.ranges, offset: span.from, values: :elements(values) })
     return true
   }

@@ -84,3 +84,19 @@ pub proof fn index_is_in_one_run(axis: Axis, index: Index) {
   claim axis.run_in(index / axis.side) is some(found)
     and every run in 0..axis.run_count() { axis.run(run).has(index) == (run == found) }
 }
+
+// How many of the selected indexes are in earlier runs.
+pub spec fn Axis.count_before(self, run: Int) -> Int {
+  if run <= 0 { return 0 }
+  if run >= @run_count() { @range.count } else { @count_below(@chunk_of(run) * @side) }
+}
+
+// Each run takes up the selected indexes where the one before it left off.
+pub proof fn runs_follow_on(axis: Axis, run: Int) {
+  require 0 <= run < axis.run_count()
+  claim axis.count_before(run) >= 0 and axis.run(run).step == axis.range.step
+  claim axis.run(run).start == axis.range.start + axis.count_before(run) * axis.range.step
+  claim axis.run(run).count == axis.count_before(run + 1) - axis.count_before(run)
+
+  cases axis.is_sparse(), run == 0, run + 1 == axis.run_count()
+}

@@ -9,8 +9,9 @@ import ./chunk { Chunk, ChunkId }
 import ./plan { Plan, Spot }
 import ./points { point_of }
 import ./progress { Progress }
-import ./region
+import ./region { size_of }
 import ./tally { Tally }
+import ./totals
 
 pub const max_credit = 1 << 60
 
@@ -82,14 +83,18 @@ pub type Call {
   claim every block: Int {
     if @progress.has_block(block) { 0 <= block < @plan.blocks.volume }
   }
-  claim if @progress.partial is some(partial) { partial.taken < @plan.label(partial.block).size }
+  claim if @progress.partial is some(partial) { partial.taken < size_of(@plan.box(partial.block)) }
   claim if @tally is some(tally) {
     @plan.summed is some(d)
       and tally.axis == @plan.axes[d]
       and 0 <= tally.block < @plan.blocks.volume
-      and tally.span.to <= @plan.label(tally.block).size
+      and tally.span.to <= size_of(@plan.box(tally.block))
       and not tally.layers.is_empty()
+      and totals.is_on_track(@plan, tally)
   }
+
+  // Every element and every sum is right, whichever chunks it was offered, and in whatever order.
+  claim every piece in @pieces { piece.is_right(@plan) }
 
   // Running sums never have to wait for credit.
   claim if @tally is some(tally) { tally.sums.size <= @credit }
@@ -233,12 +238,17 @@ pub fn Call.serve(edit self, chunk: Chunk, room: Int) -> Bool {
 
   var tally = @tally.take() else {
     span = @progress.take_from(spot.block, label.size, min(@credit, (room - piece_overhead) / 8))
-    Tally.new(spot.block, span, @plan.axes[d])
+    fresh = Tally.new(spot.block, span, @plan.axes[d])
+    proof totals.starts_on_track(@plan, fresh)
+    fresh
   }
 
   prove label.ranges == region.plane(part, d, 0)
+  spec before = tally
   tally.add(spot.layer, chunk.sums(part, d, tally.span))
+  proof totals.stays_on_track(@plan, before, tally, spot.layer, part)
   if tally.layers.is_empty() {
+    proof totals.ends_with_answers(@plan, tally)
     var kept = copy label.ranges
     _ = kept.remove(d)
     @queue(Piece { label: kept, offset: tally.span.from, values: :sums(tally.sums) })
@@ -251,6 +261,7 @@ pub fn Call.serve(edit self, chunk: Chunk, room: Int) -> Bool {
 
 inline fn Call.queue(edit self, take piece: Piece) {
   proved require @tally is none,
+    piece.is_right(@plan),
     piece.values.size() <= @credit,
     @queued_bytes + piece.bytes() <= max_held
 

@@ -165,8 +165,26 @@ pub fn Plan.part(self, spot: Spot) -> Region {
 }
 
 // The coordinates of a block's results. For a sum, the summed axis has just the index 0.
+pub spec fn Plan.box(self, block: Int) -> [Range] {
+  opaque
+
+  claim result.size == @axes.size
+
+  runs = shape.point_numbered(@blocks.sides, block)
+  range_list(0, @axes.size).map(d => {
+    is_kept = @summed != d and 0 <= runs[d] < @axes[d].run_count()
+    if is_kept { @axes[d].run(runs[d]) } else { Range { start: 0, step: 1, count: 1 } }
+  })
+}
+
+// A client is never shown the summed axis.
+pub spec fn Plan.shown(self, ranges: [Range]) -> [Range] {
+  if @summed is some(d) and d < ranges.size { ranges.without(d) } else { ranges }
+}
+
 pub fn Plan.label(self, block: Int) -> Region {
   proved require 0 <= block < @blocks.volume
+  claim result.ranges == @box(block)
   claim result.size <= max_chunk_volume and result.ranges.size == @axes.size
   claim every d, axis in @axes {
     result.ranges[d]

@@ -82,9 +82,20 @@ pub fn Shape.number_of(self, point: [Int]) -> Int {
   number
 }
 
+pub spec fn point_numbered(sides: [Extent], number: Int) -> [Int] {
+  claim result.size == sides.size
+  claim if 0 <= number < product(sides) {
+    is_inside(sides, result) and row_major(sides, result) == number
+  }
+
+  last = sides.last() else return []
+  point_numbered(sides[..sides.size - 1], number / last) + [number % last]
+}
+
 pub fn Shape.point_at(self, number: Int) -> List<Int> {
   require 0 <= number < @volume
   claim is_inside(@sides, result) and row_major(@sides, result) == number
+  claim result == point_numbered(@sides, number)
 
   digits(@sides, number)
 }
@@ -93,6 +104,7 @@ pub fn Shape.point_at(self, number: Int) -> List<Int> {
 fn digits(sides: [Extent], number: Int) -> List<Int> {
   proved require 0 <= number < product(sides)
   claim is_inside(sides, result) and row_major(sides, result) == number
+  claim result == point_numbered(sides, number)
   claim terminates
 
   last = sides.last() else return []

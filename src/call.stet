@@ -4,12 +4,13 @@
 // how far it got, so the chunk can be dropped and read again later. Running sums have to be kept
 // from one chunk to the next, so a call only starts as many as it already has credit to send.
 import ./answer { answer_at }
-import ./axis { Range }
 import ./chunk { Chunk, ChunkId }
+import ./ledger
+import ./piece { Piece, piece_overhead, times_in }
 import ./plan { Plan, Spot }
 import ./points { point_of }
 import ./progress { Progress }
-import ./region { size_of }
+import ./region { contains, size_of }
 import ./tally { Tally }
 import ./totals
 
@@ -21,37 +22,6 @@ pub type Credit = Int where 0 <= it <= max_credit
 // A call needs this many bytes of room to start a piece.
 pub const min_room = 4 << 10
 pub const max_held = 1 << 30
-
-// What a piece costs beside its values, whether it's in a queue or has been encoded.
-pub const piece_overhead = 512
-
-pub type Values = elements(List<i32>) | sums(List<Int>)
-
-pub fn Values.size(self) -> Size {
-  match self {
-    :elements(elements) => elements.size
-    :sums(sums) => sums.size
-  }
-}
-
-// The values are a run of `label`'s elements, in row-major order from `offset`.
-pub data Piece { label: List<Range>, offset: Int, values: Values }
-
-pub fn Piece.bytes(self) -> Int {
-  piece_overhead + @values.size() * if @values is :sums(_) { 8 } else { 4 }
-}
-
-// Whether each value is the right result for the coordinates that a client will give it.
-pub spec fn Piece.is_right(self, plan: Plan) -> Bool {
-  opaque
-
-  @values.size() > 0 and match @values {
-    :elements(elements) => plan.summed is none
-      and every i, element in elements { element == answer_at(plan, point_of(@label, @offset + i)) }
-    :sums(sums) => plan.summed is not none
-      and every i, sum in sums { sum == answer_at(plan, point_of(@label, @offset + i)) }
-  }
-}
 
 // Whether the piece's results, out of a block of `size`, are the only change to what's owed.
 spec fn is_settled(before: Progress, after: Progress, block: Int, piece: Piece, size: Int) -> Bool {
@@ -70,6 +40,9 @@ spec fn is_settled(before: Progress, after: Progress, block: Int, piece: Piece, 
     }
 }
 
+// All the credit that a call has been given, and all the pieces that have been taken for sending.
+pub spec data History { granted: Int, sent: List<Piece> }
+
 pub type Call {
   pub readonly plan: Plan,
   pub readonly credit: Credit,
@@ -77,6 +50,7 @@ pub type Call {
   pub readonly tally: Tally? = none,
   pub readonly pieces: List<Piece> = [],
   pub readonly queued_bytes: Int = 0,
+  pub readonly history: ProofOnly<History>,
 } where 0 <= queued_bytes <= max_held
   claim @queued_bytes == @pieces.sum(piece => piece.bytes())
   claim @held_bytes() <= max_held
@@ -91,21 +65,33 @@ pub type Call {
       and tally.span.to <= size_of(@plan.box(tally.block))
       and not tally.layers.is_empty()
       and totals.is_on_track(@plan, tally)
+      and every element in tally.span.from..tally.span.to {
+        not @progress.owes(tally.block, element)
+      }
   }
 
   // Every element and every sum is right, whichever chunks it was offered, and in whatever order.
-  claim every piece in @pieces { piece.is_right(@plan) }
+  claim every piece in @history.sent + @pieces { piece.is_right(@plan) }
+
+  // Each result that was asked for is either still owed or in just one piece. No other is in any.
+  claim ledger.is_balanced(@plan, @progress, @tally, @history.sent + @pieces)
+
+  // It has never made more values than it was given credit for.
+  claim (@history.sent + @pieces).sum(piece => piece.values.size()) + @credit == @history.granted
 
   // Running sums never have to wait for credit.
   claim if @tally is some(tally) { tally.sums.size <= @credit }
 
 pub fn Call.new(take plan: Plan, credit: Credit) -> Call {
-  claim result.held_bytes() == 0 and result.credit == credit
+  claim result.held_bytes() == 0 and result.credit == credit and result.plan == old plan
+  claim result.history == History { granted: credit, sent: [] }
   claim every block: Int, element: Int {
     result.progress.owes(block, element) == (0 <= block < result.plan.blocks.volume)
   }
 
-  Call { progress: Progress.new(plan.blocks.volume), plan, credit }
+  progress = Progress.new(plan.blocks.volume)
+  proof ledger.starts_balanced(plan, progress)
+  Call { progress, plan, credit, history: proof_only(History { granted: credit, sent: [] }) }
 }
 
 pub fn Call.held_bytes(self) -> Size {
@@ -128,13 +114,19 @@ pub fn Call.is_ready(self, room: Int) -> Bool {
 
 // Returns false, and changes nothing, if the total would be over `max_credit`.
 pub fn Call.grant(edit self, more: Credit) -> Bool {
-  claim identical(
-    self,
-    if result { Call { ..old self, credit: old @credit + more } } else { old self },
-  )
+  claim result == (old @credit + more <= 1 << 60)
+  claim if result { @is_after_grant(old self, more) } else { identical(self, old self) }
 
   @credit = Credit.of(@credit + more) else return false
+  @history = proof_only(History { ..@history, granted: @history.granted + more })
   true
+}
+
+pub spec fn Call.is_after_grant(self, before: Call, more: Int) -> Bool {
+  @credit == before.credit + more
+    and @history == History { ..before.history, granted: before.history.granted + more }
+    and (@plan, @progress, @tally, @pieces)
+      == (before.plan, before.progress, before.tally, before.pieces)
 }
 
 // Returns the chunk's spot if a ready call would use it now.
@@ -206,6 +198,7 @@ pub fn Call.serve(edit self, chunk: Chunk, room: Int) -> Bool {
     == old @credit + (old @pieces).sum(piece => piece.values.size())
 
   claim if not result { identical(self, old self) }
+  claim @plan == old @plan and @history == old @history
 
   // A slice gets one more piece. It has the array's values at its label, and they are just the
   // results that were owed and no longer are.
@@ -223,6 +216,7 @@ pub fn Call.serve(edit self, chunk: Chunk, room: Int) -> Bool {
   part = @plan.part(spot).ranges
   proof plan.chunk_covers_part(@plan, chunk, spot)
   label = @plan.label(spot.block)
+  spec made = @history.sent + @pieces
 
   d = @plan.summed else {
     prove label.ranges == part
@@ -232,7 +226,9 @@ pub fn Call.serve(edit self, chunk: Chunk, room: Int) -> Bool {
       answer.element_is_value(@plan.array.value, part, span.from + i)
     }
 
-    @queue(Piece { label: label.ranges, offset: span.from, values: :elements(values) })
+    piece = Piece { label: label.ranges, offset: span.from, values: :elements(values) }
+    proof ledger.piece_is_entered(@plan, old @progress, none, @progress, made, piece, spot.block)
+    queue(piece, edit @pieces, edit @queued_bytes, edit @credit)
     return true
   }
 
@@ -249,32 +245,60 @@ pub fn Call.serve(edit self, chunk: Chunk, room: Int) -> Bool {
   proof totals.stays_on_track(@plan, before, tally, spot.layer, part)
   if tally.layers.is_empty() {
     proof totals.ends_with_answers(@plan, tally)
+    proof points.thin_axis_keeps_size(label.ranges, d)
     var kept = copy label.ranges
     _ = kept.remove(d)
-    @queue(Piece { label: kept, offset: tally.span.from, values: :sums(tally.sums) })
+    piece = Piece { label: kept, offset: tally.span.from, values: :sums(tally.sums) }
+    proof ledger.piece_is_entered(
+      @plan,
+      old @progress,
+      old @tally,
+      @progress,
+      made,
+      piece,
+      spot.block,
+    )
+    queue(piece, edit @pieces, edit @queued_bytes, edit @credit)
   } else {
+    proof ledger.nothing_is_entered(@plan, old @progress, old @tally, @progress, tally, made)
     @tally = tally
   }
 
   true
 }
 
-inline fn Call.queue(edit self, take piece: Piece) {
-  proved require @tally is none,
-    piece.is_right(@plan),
-    piece.values.size() <= @credit,
-    @queued_bytes + piece.bytes() <= max_held
+inline fn queue(take piece: Piece, edit pieces: List<Piece>, edit bytes: Int, edit credit: Credit) {
+  proved require piece.values.size() <= credit, bytes + piece.bytes() <= max_held
 
-  @credit -= piece.values.size()
-  @queued_bytes += piece.bytes()
-  @pieces.push(piece)
+  credit -= piece.values.size()
+  bytes += piece.bytes()
+  pieces.push(piece)
 }
 
 pub fn Call.take_pieces(edit self) -> List<Piece> {
-  claim result == old @pieces and identical(self, Call { ..old self, pieces: [], queued_bytes: 0 })
+  claim result == old @pieces and @is_after_sending(old self)
 
+  @history = proof_only(History { ..@history, sent: @history.sent + @pieces })
   @queued_bytes = 0
   replace(edit @pieces, [])
+}
+
+pub spec fn Call.is_after_sending(self, before: Call) -> Bool {
+  @pieces.is_empty()
+    and @history == History { ..before.history, sent: before.history.sent + before.pieces }
+    and (@plan, @progress, @tally, @credit)
+      == (before.plan, before.progress, before.tally, before.credit)
+}
+
+// Over its whole life, a call that has finished made each result once, and made nothing else.
+pub proof fn finished_call_made_each_result_once(call: Call) {
+  require call.is_finished()
+  claim every point: List<Int> {
+    times_in(call.history.sent + call.pieces, point)
+      == if contains(call.plan.result_ranges(), point) { 1 } else { 0 }
+  }
+
+  ledger.ends_with_each_once(call.plan, call.progress, call.history.sent + call.pieces)
 }
 
 // Once its last pieces have been taken for sending, a call with no credit holds nothing. Nor does

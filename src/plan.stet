@@ -217,6 +217,9 @@ pub spec fn Plan.selects(self, point: [Int]) -> Bool {
   point.size == @axes.size and every d, axis in @axes { axis.range.has(point[d]) }
 }
 
+// The coordinates of the whole result.
+pub spec fn Plan.result_ranges(self) -> [Range] { @shown(@axes.map(axis => axis.range)) }
+
 // A call recognizes the chunk that it asked for.
 pub proof fn chunk_is_recognized(plan: Plan, spot: Spot) {
   require plan.has(spot)

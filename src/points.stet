@@ -76,3 +76,14 @@ pub proof fn thin_axis_keeps_order(ranges: [Range], d: Int, element: Int) {
     prove ranges.without(d) == ranges[..last]
   }
 }
+
+pub proof fn thin_axis_keeps_size(ranges: [Range], d: Int) {
+  require 0 <= d < ranges.size, ranges[d].count == 1
+  claim size_of(ranges.without(d)) == size_of(ranges)
+
+  last = ranges.size - 1
+  if d < last {
+    thin_axis_keeps_size(ranges[..last], d)
+    prove ranges.without(d)[..last - 1] == ranges[..last].without(d)
+  }
+}

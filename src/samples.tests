@@ -1,9 +1,9 @@
 // Small arrays and calls that several modules' tests share.
 import ./axis { Index, Range }
-import ./call { Piece }
 import ./catalog { Array }
 import ./chunk { ChunkId }
 import ./model { Cell }
+import ./piece { Piece }
 import ./plan { Plan, Query, Selector }
 
 pub const extents: List<Int> = [9, 7, 10]

@@ -3,8 +3,9 @@
 // Each call has `min_room` bytes of its own, and borrows anything more from the connection's pool.
 // So a call never waits for another's memory: an empty pool only makes its pieces smaller. Nothing
 // here is shared between connections.
-import ./call { Call, Credit, Piece, min_room }
+import ./call { Call, Credit, min_room }
 import ./chunk { Chunk, ChunkId }
+import ./piece { Piece }
 import ./plan { Plan }
 
 pub const max_calls = 256

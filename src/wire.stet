@@ -1,8 +1,9 @@
 // The protocol's commands and messages, which README.md describes.
 import ./axis { Range }
-import ./call { Credit, Piece }
+import ./call { Credit }
 import ./catalog { Array }
 import ./hub { Stats }
+import ./piece { Piece }
 import ./plan { Plan, Query, Selector }
 import ./session { CallId, Delivery }
 

@@ -84,7 +84,7 @@ pub type Call {
 
 pub fn Call.new(take plan: Plan, credit: Credit) -> Call {
   claim result.held_bytes() == 0 and result.credit == credit and result.plan == old plan
-  claim result.history == History { granted: credit, sent: [] }
+  claim result.history == History { granted: credit, sent: [] } and not result.is_finished()
   claim every block: Int, element: Int {
     result.progress.owes(block, element) == (0 <= block < result.plan.blocks.volume)
   }
@@ -198,7 +198,7 @@ pub fn Call.serve(edit self, chunk: Chunk, room: Int) -> Bool {
     == old @credit + (old @pieces).sum(piece => piece.values.size())
 
   claim if not result { identical(self, old self) }
-  claim @plan == old @plan and @history == old @history
+  claim if result { @is_after_serving(old self) }
 
   // A slice gets one more piece. It has the array's values at its label, and they are just the
   // results that were owed and no longer are.
@@ -265,6 +265,22 @@ pub fn Call.serve(edit self, chunk: Chunk, room: Int) -> Bool {
   }
 
   true
+}
+
+// The earlier pieces are kept, and there's either one more or a layer less to go. With the type's
+// claims, that settles what the piece can hold, and what happens to the credit.
+pub spec fn Call.is_after_serving(self, before: Call) -> Bool {
+  @plan == before.plan
+    and @history == before.history
+    and if @tally is some(tally) {
+      @pieces == before.pieces and tally.layers.count() == before.layers_to_go() - 1
+    } else {
+      @pieces.last() is some(piece) and @pieces == before.pieces + [piece]
+    }
+}
+
+spec fn Call.layers_to_go(self) -> Int {
+  if @tally is some(tally) { tally.layers.count() } else { @plan.layer_count() }
 }
 
 inline fn queue(take piece: Piece, edit pieces: List<Piece>, edit bytes: Int, edit credit: Credit) {

@@ -32,6 +32,19 @@ pub type Session {
 } where streams.size <= max_calls, borrowed <= pool
   claim @borrowed == @streams.values().sum(stream => borrowed_by(stream.call))
 
+  // So a call that has finished can't be left without its `done`.
+  claim every _, stream in @streams {
+    if stream.call.is_finished() { stream.call.pieces.size > 0 }
+  }
+
+pub spec fn Session.call(self, id: CallId) -> Call? { @streams.get(id)?.call }
+
+pub spec fn Session.differs_only_in(self, before: Session, id: CallId) -> Bool {
+  @pool == before.pool and every other: CallId {
+    other == id or identical(@streams.get(other), before.streams.get(other))
+  }
+}
+
 pub fn Session.new(pool: PoolSize) -> Session { Session { pool } }
 
 pub fn Session.held_bytes(self) -> Int {
@@ -54,6 +67,21 @@ pub proof fn nobody_waits_for_memory(session: Session, call: Call) {
 
 pub fn Session.open(edit self, id: CallId, take plan: Plan, credit: Credit, now: Int)
     fails OpenError {
+  claim @differs_only_in(old self, id)
+  claim if (old @streams).has(id) {
+    fails :id_in_use
+  } else if old @streams.size == 256 {
+    fails :too_many_calls
+  } else {
+    succeeds
+  }
+
+  claim if fails {
+    identical(self, old self)
+  } else {
+    @streams.get(id) == Stream { call: Call.new(old plan, credit), waiting_since: now }
+  }
+
   if @streams.has(id) { fail :id_in_use }
   if @streams.size >= max_calls { fail :too_many_calls }
   @streams[id] = Stream { call: Call.new(plan, credit), waiting_since: now }
@@ -62,12 +90,24 @@ pub fn Session.open(edit self, id: CallId, take plan: Plan, credit: Credit, now:
 // Returns false if the call would have too much credit. Credit for a call that isn't open is
 // ignored, because it may have crossed with that call's last piece.
 pub fn Session.grant(edit self, id: CallId, more: Credit) -> Bool {
+  claim @differs_only_in(old self, id)
+  claim result == ((old self).call(id) is not some(call) or call.credit + more <= 1 << 60)
+  claim if result and (old @streams).get(id) is some(before) {
+    @streams.get(id) is some(after)
+      and after.call.is_after_grant(before.call, more)
+      and after.waiting_since == before.waiting_since
+  } else {
+    identical(self, old self)
+  }
+
   edit stream = @streams.get(id) else return true
   stream.call.grant(more)
 }
 
 // Returns whether the call was open.
 pub fn Session.cancel(edit self, id: CallId) -> Bool {
+  claim result == (old @streams).has(id) and not @streams.has(id) and @differs_only_in(old self, id)
+
   stream = @streams.swap_remove(id) else return false
   @borrowed -= borrowed_by(stream.call)
   true
@@ -75,8 +115,15 @@ pub fn Session.cancel(edit self, id: CallId) -> Bool {
 
 // The order in which calls get to borrow. It rotates, so that each takes its turn at being first.
 pub fn Session.turn_order(self) -> List<CallId> {
+  claim result.size == @streams.size and every id, _ in @streams { result.has(id) }
+
   count = @streams.size
-  List.filled_by(count, i => @streams.key_at((@turn + i) % count))
+  order = List.filled_by(count, i => @streams.key_at((@turn + i) % count))
+  prove every at in 0..count {
+    order[(at + count - @turn % count) % count] == @streams.key_at(at)
+  }
+
+  order
 }
 
 // The chunk that this call would use next, if it's ready for one.
@@ -85,10 +132,22 @@ pub fn Session.next_chunk(self, id: CallId) -> ChunkId? {
   if call.is_ready(@room_for(call)) { call.next_chunk() } else { none }
 }
 
+// Whether this call is ready, and could use the chunk now.
+pub spec fn Session.wants(self, id: CallId, chunk: ChunkId) -> Bool {
+  @call(id) is some(call) and call.is_ready(@room_for(call)) and call.spot_for(chunk) is not none
+}
+
 // Offers a chunk to one call, and returns whether it used any.
 pub fn Session.serve(edit self, id: CallId, chunk: Chunk, now: Int) -> Bool {
-  claim every other: CallId {
-    other == id or identical(@streams.get(other), (old @streams).get(other))
+  claim @differs_only_in(old self, id)
+  claim result == (old self).wants(id, chunk.id)
+  claim if result {
+    (old self).call(id) is some(before)
+      and @streams.get(id) is some(after)
+      and after.call.is_after_serving(before)
+      and after.waiting_since == now
+  } else {
+    identical(self, old self)
   }
 
   room = @room_for((@streams.get(id) else return false).call)
@@ -100,10 +159,55 @@ pub fn Session.serve(edit self, id: CallId, chunk: Chunk, now: Int) -> Bool {
   is_served
 }
 
+// What there is to send for this call, if anything.
+pub spec fn Session.delivery_for(self, id: CallId) -> Delivery? {
+  call = @call(id) else return none
+  if call.pieces.is_empty() { return none }
+  Delivery { id, pieces: call.pieces, is_last: call.is_finished() }
+}
+
+// Whether these are all that there is to send, each once and under its own call's id.
+pub spec fn Session.is_delivered_by(self, deliveries: [Delivery]) -> Bool {
+  (every delivery in deliveries { @delivery_for(delivery.id) == delivery }) and every id: CallId {
+    deliveries.count(delivery => delivery.id == id) == if @delivery_for(id) is none { 0 } else { 1 }
+  }
+}
+
+// Whether this call was closed if it had finished, and otherwise only gave up its pieces.
+pub spec fn Session.is_drained(self, before: Session, id: CallId) -> Bool {
+  if before.streams.get(id) is some(was) and not was.call.is_finished() {
+    @streams.get(id) is some(stream)
+      and stream.call.is_after_sending(was.call)
+      and stream.waiting_since == was.waiting_since
+  } else {
+    not @streams.has(id)
+  }
+}
+
 // Takes every queued piece, whatever credit is left, and closes the calls that have finished.
 pub fn Session.drain(edit self) -> List<Delivery> {
+  claim (old self).is_delivered_by(result) and @pool == old @pool
+  claim every id: CallId { @is_drained(old self, id) }
+
   var deliveries = List<Delivery>()
-  for id in @streams.keys() {
+  ids = @streams.keys()
+  for at, id in ids {
+    invariant @pool == old @pool
+    invariant every delivery in deliveries { (old self).delivery_for(delivery.id) == delivery }
+    invariant every other: CallId {
+      is_due = ids[..at].has(other) and (old self).delivery_for(other) is not none
+      deliveries.count(delivery => delivery.id == other) == if is_due { 1 } else { 0 }
+    }
+
+    invariant every other: CallId {
+      if ids[..at].has(other) {
+        @is_drained(old self, other)
+      } else {
+        identical(@streams.get(other), (old @streams).get(other))
+      }
+    }
+
+    prove not ids[..at].has(id)
     if @drain_call(id) is some(delivery) { deliveries.push(delivery) }
   }
 
@@ -112,11 +216,14 @@ pub fn Session.drain(edit self) -> List<Delivery> {
 }
 
 fn Session.drain_call(edit self, id: CallId) -> Delivery? {
+  claim result == (old self).delivery_for(id)
+  claim @is_drained(old self, id) and @differs_only_in(old self, id)
+
   edit stream = try @streams.get(id)
   if stream.call.pieces.is_empty() { return none }
   others = @borrowed - borrowed_by(stream.call)
   delivery = Delivery { id, pieces: stream.call.take_pieces(), is_last: stream.call.is_finished() }
   @borrowed = others + borrowed_by(stream.call)
-  if delivery.is_last { _ = @cancel(id) }
+  if delivery.is_last { _ = @streams.swap_remove(id) }
   delivery
 }

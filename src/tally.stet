@@ -24,6 +24,7 @@ pub type Tally {
 pub fn Tally.new(block: Int, span: Span, axis: Axis) -> Tally {
   require span.size() <= 1 << 40
   claim result.block == block and result.span == span and result.axis == axis
+  claim result.layers.count() == axis.run_count()
   claim every sum in result.sums { sum == 0 }
   claim every layer: Int { result.layers.has(layer) == (0 <= layer < axis.run_count()) }
 
@@ -41,6 +42,7 @@ pub fn Tally.add(edit self, layer: Int, sums: [Int]) {
   proved require @layers.can_remove(layer)
   proved require every sum in sums { sum.abs() <= @axis.side * max_magnitude }
   claim @block == old @block and @span == old @span and @axis == old @axis
+  claim @layers.count() == (old @layers).count() - 1
   claim every i, sum in @sums { sum == (old @sums)[i] + sums[i] }
   claim every other: Int {
     @layers.has(other) == ((old @layers).has(other) and other != layer)

@@ -79,6 +79,8 @@ pub fn stats_message(stats: Stats) -> Text {
 
 // Gives the coordinates of the whole result.
 pub fn open_message(id: CallId, plan: Plan) -> Text {
+  claim result == "open {id}" + spelled_ranges(plan.result_ranges()) + "\n"
+
   var ranges = plan.axes.map(axis => axis.range)
   if plan.summed is some(d) { _ = ranges.remove(d) }
   "open {id}{ranges_text(ranges)}\n"
@@ -86,7 +88,47 @@ pub fn open_message(id: CallId, plan: Plan) -> Text {
 
 pub fn error_message(id: CallId, reason: Str) -> Text { "error {id} {reason}\n" }
 
+// These say what README.md's messages are, byte by byte.
+spec fn spelled_ranges(ranges: [Range]) -> [u8] {
+  ranges.flat_map(range => " {range.start}:{stop_of(range)}:{range.step}".bytes)
+}
+
+// With this stop, Python's start:stop:step has just the range's indexes.
+spec fn stop_of(range: Range) -> Int {
+  claim Range.between(range.start, result, range.step) == range
+
+  range.last() + 1
+}
+
+spec fn spelled_i32(value: i32) -> [u8] {
+  claim result.size == 4 and i32.wrap(result.load_le32(0)) == value
+
+  u32.wrap(value).le_bytes()
+}
+
+spec fn spelled_i64(value: Int) -> [u8] {
+  claim result.size == 8 and if -(1 << 63) <= value < 1 << 63 { result.le_i64(0) == value }
+
+  u64.wrap(value).le_bytes()
+}
+
+spec fn spelled_piece(id: CallId, piece: Piece) -> [u8] {
+  place = " {piece.values.size()} {piece.offset}".bytes + spelled_ranges(piece.label) + "\n".bytes
+  match piece.values {
+    :elements(elements) =>
+      "piece {id} i32".bytes + place + elements.flat_map(element => spelled_i32(element))
+    :sums(sums) => "piece {id} i64".bytes + place + sums.flat_map(sum => spelled_i64(sum))
+  }
+}
+
+spec fn spelled_delivery(delivery: Delivery) -> [u8] {
+  pieces = delivery.pieces.flat_map(piece => spelled_piece(delivery.id, piece))
+  if delivery.is_last { pieces + "done {delivery.id}\n".bytes } else { pieces }
+}
+
 pub fn encode(deliveries: [Delivery]) -> List<u8> {
+  claim result == deliveries.flat_map(delivery => spelled_delivery(delivery))
+
   var size = 0
   for delivery in deliveries {
     for piece in delivery.pieces {
@@ -106,15 +148,35 @@ pub fn encode(deliveries: [Delivery]) -> List<u8> {
 }
 
 fn put_piece(edit out: List<u8>, id: CallId, piece: Piece) {
+  claim out == old out + spelled_piece(id, piece)
+
   kind = if piece.values is :sums(_) { "i64" } else { "i32" }
   out.extend("piece {id} {kind} {piece.values.size()} {piece.offset}{ranges_text(piece.label)}\n")
   match piece.values {
-    :elements(elements) => for element in elements { out.put_le32(u32.wrap(element)) }
-    :sums(sums) => for sum in sums { out.put_le64(u64.wrap(sum)) }
+    :elements(elements) => put_elements(edit out, elements)
+    :sums(sums) => put_sums(edit out, sums)
+  }
+}
+
+fn put_elements(edit out: List<u8>, elements: [i32]) {
+  claim out == old out + elements.flat_map(element => spelled_i32(element))
+
+  for element in elements { out.put_le32(u32.wrap(element)) }
+}
+
+fn put_sums(edit out: List<u8>, sums: [Int]) {
+  claim out == old out + sums.flat_map(sum => spelled_i64(sum))
+
+  for at, sum in sums {
+    invariant out == old out + sums[..at].flat_map(each => spelled_i64(each))
+
+    out.put_le64(u64.wrap(sum))
   }
 }
 
 fn ranges_text(ranges: [Range]) -> Text {
+  claim result == spelled_ranges(ranges)
+
   var text = ""
   for range in ranges { text.add(" {range.start}:{range.last() + 1}:{range.step}") }
   text

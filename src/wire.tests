@@ -13,6 +13,37 @@ expect parse_command(
   each("", "cancel 4294967296", "credit 1 -1", "credit 1 1152921504606846977", "slice 1 heat :")
 ) is none
 
+// Each part of a range may be left out.
+data Typed { start: Int?, stop: Int?, step: Int? }
+
+fn Typed.text(self) -> Text {
+  [@start, @stop, @step].map(part => if part is some(n) { "{n}" } else { "" }).join(":")
+}
+
+test "a command means what was typed" (
+  id: CallId,
+  credit: Credit,
+  summed: Int?,
+  ranges: List<Typed>,
+) {
+  words = ranges.map(range => " {range.text()}").join("")
+  line = if summed is some(d) {
+    "sum {id} {credit} heat {d}{words}"
+  } else {
+    "slice {id} {credit} heat{words}"
+  }
+
+  selectors = ranges.map(range => Selector {
+    start: range.start else 0,
+    stop: range.stop,
+    step: range.step else 1,
+  })
+
+  expect parse_command(line) == :open(id, credit, Query { array: "heat", selectors, summed })
+  expect parse_command("credit {id} {credit}") == :grant(id, credit)
+  expect parse_command("cancel {id}") == :cancel(id)
+}
+
 test "a piece is a line and then little-endian values" {
   label: List<Range> = [Range.between(4, 12, 3), Range.between(0, 2, 1)]
   elements = Piece { label, offset: 3, values: :elements([1, -2]) }

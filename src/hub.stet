@@ -7,7 +7,7 @@
 // panic in a method that edits would end the server, so each of those claims that it has none.
 import lru { Lru }
 import tasks
-import ./call { Credit }
+import ./call { Call, Credit }
 import ./chunk { Chunk, ChunkId }
 import ./plan { Plan }
 import ./schedule { Ready }
@@ -62,12 +62,33 @@ pub type Hub {
   read_count: Size = 0,
   now: Size = 0,  // counts events, to tell who has waited longest
 }
+  // So a new seat never replaces one, and a call that's opened or served goes behind all the
+  // others.
+  claim every seat, found in @seated {
+    seat <= @now and every _, stream in found.session.streams { stream.waiting_since <= @now }
+  }
+  claim every _, found in @seated { found.session.pool == @pool }
+
+spec fn Hub.differs_only_in(self, before: Hub, seat: SeatId) -> Bool {
+  every other: SeatId {
+    other == seat or identical(@seated.get(other), before.seated.get(other))
+  }
+}
+
+// Whether nobody came or went, and only this seat's calls and news may have changed.
+spec fn Hub.keeps_seats(self, before: Hub, seat: SeatId) -> Bool {
+  @differs_only_in(before, seat) and @seated.get(seat)?.is_away == before.seated.get(seat)?.is_away
+}
 
 pub fn Hub.new(pool: PoolSize, cache_bytes: Size) -> Hub {
   Hub { pool, cache: Lru.new(cache_bytes / chunk_overhead, cache_bytes) }
 }
 
 pub fn Hub.join(edit self) -> SeatId {
+  claim not (old @seated).has(result) and @differs_only_in(old self, result)
+  claim @seated.get(result) is some(found)
+    and found.session.streams.is_empty()
+    and not found.is_away
   claim never panics except [next]
 
   @now = next(@now)
@@ -77,6 +98,7 @@ pub fn Hub.join(edit self) -> SeatId {
 
 // Drops all of a connection's calls. After this, its seat is ignored.
 pub fn Hub.leave(edit self, seat: SeatId) {
+  claim not @seated.has(seat) and @differs_only_in(old self, seat)
   claim never panics
 
   @seated.swap_remove(seat)
@@ -84,6 +106,13 @@ pub fn Hub.leave(edit self, seat: SeatId) {
 
 // Nothing is read for a client that's away, though its calls may use what's read for others.
 pub fn Hub.set_away(edit self, seat: SeatId, is_away: Bool) {
+  claim @differs_only_in(old self, seat)
+
+  // An absence costs a client none of its calls, pieces or news.
+  claim if (old @seated).get(seat) is some(was) {
+    @seated.get(seat) is some(found) and identical(found, Seat { ..was, is_away })
+  }
+
   claim never panics
 
   edit found = @seated.get(seat) else return
@@ -93,6 +122,16 @@ pub fn Hub.set_away(edit self, seat: SeatId, is_away: Bool) {
 
 pub fn Hub.open(edit self, seat: SeatId, id: CallId, take plan: Plan, credit: Credit)
     fails OpenError {
+  claim @keeps_seats(old self, seat)
+  claim if (old @seated).get(seat) is some(was) and @seated.get(seat) is some(found) {
+    found.session.differs_only_in(was.session, id)
+      and if succeeds {
+        found.session.call(id) == Call.new(old plan, credit) and found.has_news
+      } else {
+        identical(found, was)
+      }
+  }
+
   claim never panics except [next]
 
   @now = next(@now)
@@ -103,6 +142,13 @@ pub fn Hub.open(edit self, seat: SeatId, id: CallId, take plan: Plan, credit: Cr
 
 // Returns false if the call would have too much credit.
 pub fn Hub.grant(edit self, seat: SeatId, id: CallId, more: Credit) -> Bool {
+  claim @keeps_seats(old self, seat)
+  claim if (old @seated).get(seat) is some(was) and @seated.get(seat) is some(found) {
+    result == was.session.can_grant(id, more)
+      and found.session.is_after_grant(was.session, id, more)
+      and found.has_news
+  }
+
   claim never panics
 
   edit found = @seated.get(seat) else return true
@@ -112,6 +158,14 @@ pub fn Hub.grant(edit self, seat: SeatId, id: CallId, more: Credit) -> Bool {
 
 // Returns whether the call was open.
 pub fn Hub.cancel(edit self, seat: SeatId, id: CallId) -> Bool {
+  claim @keeps_seats(old self, seat)
+  claim if (old @seated).get(seat) is some(was) and @seated.get(seat) is some(found) {
+    result == was.session.streams.has(id)
+      and not found.session.streams.has(id)
+      and found.session.differs_only_in(was.session, id)
+      and found.has_news
+  }
+
   claim never panics
 
   edit found = @seated.get(seat) else return false
@@ -131,6 +185,11 @@ pub fn Hub.has_news(self, seat: SeatId) -> Bool { @seated.get(seat)?.has_news ==
 
 // Begins a connection's round, and returns its ready calls whose next chunk is in the cache.
 pub fn Hub.start_round(edit self, seat: SeatId) -> List<CallId> {
+  claim @keeps_seats(old self, seat)
+  claim if (old @seated).get(seat) is some(was) and @seated.get(seat) is some(found) {
+    identical(found.session, was.session)
+  }
+
   claim never panics except ["deep recursion"]
 
   edit found = @seated.get(seat) else return []
@@ -141,6 +200,13 @@ pub fn Hub.start_round(edit self, seat: SeatId) -> List<CallId> {
 }
 
 pub fn Hub.serve_from_cache(edit self, seat: SeatId, id: CallId) {
+  claim @keeps_seats(old self, seat)
+  claim if (old @seated).get(seat) is some(was) and @seated.get(seat) is some(found) {
+    identical(found, was)
+      or (found.has_news
+        and any chunk: ChunkId { found.session.is_after_offer(was.session, id, chunk, @now) })
+  }
+
   claim never panics except [next, "deep recursion"]
 
   chunk_id = @seated.get(seat)?.session.next_chunk(id) else return
@@ -150,6 +216,13 @@ pub fn Hub.serve_from_cache(edit self, seat: SeatId, id: CallId) {
 
 // Ends a round, and takes all that's ready to send.
 pub fn Hub.end_round(edit self, seat: SeatId) -> List<Delivery> {
+  claim @keeps_seats(old self, seat)
+  claim if (old @seated).get(seat) is some(was) and @seated.get(seat) is some(found) {
+    was.session.is_delivered_by(result)
+      and (every id: CallId { found.session.is_drained(was.session, id) })
+      and found.has_news == (was.has_news or not result.is_empty())
+  }
+
   claim never panics
 
   edit found = @seated.get(seat) else return []
@@ -161,6 +234,7 @@ pub fn Hub.end_round(edit self, seat: SeatId) -> List<Delivery> {
 
 // Chooses a chunk to read, if any is wanted. It isn't chosen again before `end_read`.
 pub fn Hub.start_read(edit self) -> Read? {
+  claim identical(@seated, old @seated)
   claim never panics except [next, "deep recursion"]
 
   var ready = List<Ready>()
@@ -187,6 +261,7 @@ pub fn Hub.start_read(edit self) -> Read? {
 }
 
 pub fn Hub.store(edit self, chunk: Frozen<Chunk>) {
+  claim identical(@seated, old @seated)
   claim never panics
 
   weight = chunk_overhead + 4 * chunk.region.size
@@ -195,19 +270,34 @@ pub fn Hub.store(edit self, chunk: Frozen<Chunk>) {
 
 // The calls to offer this chunk to.
 pub fn Hub.takers(self, chunk_id: ChunkId) -> List<(SeatId, CallId)> {
+  // One read serves every call that's ready for it, on every connection.
+  claim every seat, found in @seated {
+    every id, _ in found.session.streams {
+      if found.session.wants(id, chunk_id) { result.has((seat, id)) }
+    }
+  }
+
   var takers = List<(SeatId, CallId)>()
   for seat, found in @seated {
-    for id in found.session.turn_order() {
-      if found.session.streams.get(id)?.call.spot_for(chunk_id) is not none {
-        takers.push((seat, id))
+    invariant every other, done in @seated {
+      _rest.has(other) or every id, _ in done.session.streams {
+        if done.session.wants(id, chunk_id) { takers.has((other, id)) }
       }
     }
+
+    takers.append(found.session.takers(chunk_id).map(id => (seat, id)))
   }
 
   takers
 }
 
 pub fn Hub.offer(edit self, seat: SeatId, id: CallId, chunk: Frozen<Chunk>) {
+  claim @keeps_seats(old self, seat)
+  claim if (old @seated).get(seat) is some(was) and @seated.get(seat) is some(found) {
+    found.session.is_after_offer(was.session, id, chunk.id, old @now + 1)
+      and found.has_news == (was.has_news or was.session.wants(id, chunk.id))
+  }
+
   claim never panics except [next, "deep recursion"]
 
   @now = next(@now)
@@ -219,6 +309,8 @@ pub fn Hub.offer(edit self, seat: SeatId, id: CallId, chunk: Frozen<Chunk>) {
 }
 
 pub fn Hub.end_read(edit self, number: Size) {
+  claim every _, other in @reading { other != number }
+  claim identical(@seated, old @seated)
   claim never panics
 
   @reading.retain((_, other) => other != number)

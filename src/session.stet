@@ -90,18 +90,25 @@ pub fn Session.open(edit self, id: CallId, take plan: Plan, credit: Credit, now:
 // Returns false if the call would have too much credit. Credit for a call that isn't open is
 // ignored, because it may have crossed with that call's last piece.
 pub fn Session.grant(edit self, id: CallId, more: Credit) -> Bool {
-  claim @differs_only_in(old self, id)
-  claim result == ((old self).call(id) is not some(call) or call.credit + more <= 1 << 60)
-  claim if result and (old @streams).get(id) is some(before) {
-    @streams.get(id) is some(after)
-      and after.call.is_after_grant(before.call, more)
-      and after.waiting_since == before.waiting_since
-  } else {
-    identical(self, old self)
-  }
+  claim result == (old self).can_grant(id, more) and @is_after_grant(old self, id, more)
 
   edit stream = @streams.get(id) else return true
   stream.call.grant(more)
+}
+
+pub spec fn Session.can_grant(self, id: CallId, more: Int) -> Bool {
+  @call(id) is not some(call) or call.credit + more <= 1 << 60
+}
+
+pub spec fn Session.is_after_grant(self, before: Session, id: CallId, more: Int) -> Bool {
+  if before.can_grant(id, more) and before.streams.get(id) is some(was) {
+    @differs_only_in(before, id)
+      and @streams.get(id) is some(stream)
+      and stream.call.is_after_grant(was.call, more)
+      and stream.waiting_since == was.waiting_since
+  } else {
+    identical(self, before)
+  }
 }
 
 // Returns whether the call was open.
@@ -128,6 +135,9 @@ pub fn Session.turn_order(self) -> List<CallId> {
 
 // The chunk that this call would use next, if it's ready for one.
 pub fn Session.next_chunk(self, id: CallId) -> ChunkId? {
+  claim (result is not none) == (@call(id) is some(call) and call.is_ready(@room_for(call)))
+  claim if result is some(chunk) { @wants(id, chunk) }
+
   call = (try @streams.get(id)).call
   if call.is_ready(@room_for(call)) { call.next_chunk() } else { none }
 }
@@ -137,18 +147,18 @@ pub spec fn Session.wants(self, id: CallId, chunk: ChunkId) -> Bool {
   @call(id) is some(call) and call.is_ready(@room_for(call)) and call.spot_for(chunk) is not none
 }
 
+// The calls to offer this chunk to.
+pub fn Session.takers(self, chunk: ChunkId) -> List<CallId> {
+  claim every id, _ in @streams {
+    if @wants(id, chunk) { result.has(id) }
+  }
+
+  @turn_order().filter(id => @streams.get(id)?.call.spot_for(chunk) is not none)
+}
+
 // Offers a chunk to one call, and returns whether it used any.
 pub fn Session.serve(edit self, id: CallId, chunk: Chunk, now: Int) -> Bool {
-  claim @differs_only_in(old self, id)
-  claim result == (old self).wants(id, chunk.id)
-  claim if result {
-    (old self).call(id) is some(before)
-      and @streams.get(id) is some(after)
-      and after.call.is_after_serving(before)
-      and after.waiting_since == now
-  } else {
-    identical(self, old self)
-  }
+  claim result == (old self).wants(id, chunk.id) and @is_after_offer(old self, id, chunk.id, now)
 
   room = @room_for((@streams.get(id) else return false).call)
   edit stream = @streams[id]
@@ -157,6 +167,23 @@ pub fn Session.serve(edit self, id: CallId, chunk: Chunk, now: Int) -> Bool {
   if is_served { stream.waiting_since = now }
   @borrowed = others + borrowed_by(stream.call)
   is_served
+}
+
+pub spec fn Session.is_after_offer(
+  self,
+  before: Session,
+  id: CallId,
+  chunk: ChunkId,
+  now: Int,
+) -> Bool {
+  if before.wants(id, chunk) and before.call(id) is some(was) {
+    @differs_only_in(before, id)
+      and @streams.get(id) is some(stream)
+      and stream.call.is_after_serving(was)
+      and stream.waiting_since == now
+  } else {
+    identical(self, before)
+  }
 }
 
 // What there is to send for this call, if anything.

@@ -145,7 +145,7 @@ fn Call.can_use(self, spot: Spot) -> Bool {
 // The chunk that it's sure to use next.
 pub fn Call.next_chunk(self) -> ChunkId? {
   claim (result is none) == @is_finished()
-  claim if result is some(chunk) { @spot_for(chunk) is not none }
+  claim if result is some(chunk) { @spot_for(chunk) is not none and @needs(chunk) }
 
   spot = if @tally is some(tally) {
     Spot { block: tally.block, layer: try tally.layers.first() }
@@ -157,11 +157,21 @@ pub fn Call.next_chunk(self) -> ChunkId? {
   @plan.chunk_at(spot)
 }
 
+// Whether the chunk has something that this call hasn't taken yet.
+pub spec fn Call.needs(self, chunk: ChunkId) -> Bool {
+  spot = @plan.locate(chunk) else return false
+  @progress.has_block(spot.block)
+    or (@tally is some(tally) and tally.block == spot.block and tally.layers.has(spot.layer))
+}
+
 // The first few chunks that it will need, as far ahead as its credit and its room reach.
 pub fn Call.upcoming_chunks(self, room: Size, limit: Size) -> List<ChunkId> {
+  claim every chunk in result { @needs(chunk) }
+
   var chunks = List<ChunkId>(), credit: Int = @credit
   if @tally is some(tally) {
     for layer in tally.layers.first_few(limit) {
+      proof plan.chunk_is_recognized(@plan, Spot { block: tally.block, layer })
       chunks.push(@plan.chunk_at(Spot { block: tally.block, layer }))
     }
 
@@ -172,6 +182,7 @@ pub fn Call.upcoming_chunks(self, room: Size, limit: Size) -> List<ChunkId> {
   for block in @progress.next_blocks(limit) {
     if reach <= 0 or chunks.size >= limit { break }
     for layer in 0..min(@plan.layer_count(), limit - chunks.size) {
+      proof plan.chunk_is_recognized(@plan, Spot { block, layer })
       chunks.push(@plan.chunk_at(Spot { block, layer }))
     }
 

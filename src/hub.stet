@@ -11,7 +11,7 @@ import ./call { Call, Credit }
 import ./chunk { Chunk, ChunkId }
 import ./plan { Plan }
 import ./schedule { Ready }
-import ./session { CallId, Delivery, OpenError, PoolSize, Session }
+import ./session { CallId, Delivery, OpenError, PoolSize, Session, Stream }
 
 // Readers wait on this for a chunk to be wanted.
 pub const demand_changed = tasks.Notify.new()
@@ -232,28 +232,110 @@ pub fn Hub.end_round(edit self, seat: SeatId) -> List<Delivery> {
   deliveries
 }
 
-// Chooses a chunk to read, if any is wanted. It isn't chosen again before `end_read`.
-pub fn Hub.start_read(edit self) -> Read? {
-  claim identical(@seated, old @seated)
-  claim never panics except [next, "deep recursion"]
+// Whether the chunk is in the cache or is being read.
+fn Hub.is_on_hand(self, id: ChunkId) -> Bool {
+  @reading.has(id) or @cache.peek_index(id) is not none
+}
+
+spec fn Seat.can_cause_reads(self, call: Call) -> Bool {
+  not @is_away and call.is_ready(@session.room_for(call))
+}
+
+// Whether a call that has waited since before `time` can't go on until its next chunk is chosen.
+spec fn Hub.has_call_stuck_before(self, time: Int) -> Bool {
+  any _, seat in @seated {
+    any _, stream in seat.session.streams {
+      stream.waiting_since < time
+        and seat.can_cause_reads(stream.call)
+        and stream.call.next_chunk() is some(id)
+        and not @is_on_hand(id)
+    }
+  }
+}
+
+fn Hub.ready_calls(self) -> List<Ready> {
+  claim every each in result {
+    any _, seat in @seated { seat.has_ready(each) }
+  }
+
+  claim every _, seat in @seated { seat.is_covered_by(result) }
 
   var ready = List<Ready>()
   for _, seat in @seated {
-    if seat.is_away { continue }
-    for _, stream in seat.session.streams {
-      room = seat.session.room_for(stream.call)
-      if stream.call.is_ready(room) {
-        ready.push(Ready { call: stream.call, room, waiting_since: stream.waiting_since })
+    invariant every each in ready {
+      any _, other in @seated { other.has_ready(each) }
+    }
+
+    invariant every id, other in @seated { _rest.has(id) or other.is_covered_by(ready) }
+
+    ready.append(seat.ready_calls())
+  }
+
+  ready
+}
+
+fn Seat.ready_calls(self) -> List<Ready> {
+  claim (every each in result { @has_ready(each) }) and @is_covered_by(result)
+
+  if @is_away { return [] }
+  var ready = List<Ready>()
+  for _, stream in @session.streams {
+    room = @session.room_for(stream.call)
+    if stream.call.is_ready(room) {
+      ready.push(Ready { call: stream.call, room, waiting_since: stream.waiting_since })
+    }
+  }
+
+  ready
+}
+
+spec fn stands_for(ready: Ready, stream: Stream) -> Bool {
+  ready.call == stream.call and ready.waiting_since == stream.waiting_since
+}
+
+spec fn Seat.has_ready(self, ready: Ready) -> Bool {
+  any _, stream in @session.streams { @can_cause_reads(stream.call) and stands_for(ready, stream) }
+}
+
+spec fn Seat.is_covered_by(self, ready: [Ready]) -> Bool {
+  every _, stream in @session.streams {
+    if @can_cause_reads(stream.call) {
+      any each in ready { stands_for(each, stream) }
+    }
+  }
+}
+
+// Chooses a chunk to read, if any is wanted. It isn't chosen again before `end_read`.
+pub fn Hub.start_read(edit self) -> Read? {
+  claim if result is some(started) {
+    not (old self).is_on_hand(started.chunk)
+      and @reading.get(started.chunk) == started.number
+      and started.number == old @read_count
+      and @read_count == started.number + 1
+  } else {
+    not (old self).has_call_stuck_before(@now + 1) and identical(self, old self)
+  }
+
+  // Every read is one that a ready call needs, on a connection that isn't away. For one read in
+  // four, no call that's stuck has waited longer than that one.
+  claim if result is some(started) {
+    any _, seat in old @seated {
+      any _, stream in seat.session.streams {
+        seat.can_cause_reads(stream.call)
+          and stream.call.needs(started.chunk)
+          and (started.number % 4 != 3
+            or not (old self).has_call_stuck_before(stream.waiting_since))
+          and stream.call.next_chunk() is some(id)
+          and (started.chunk == id or (old self).is_on_hand(id))
       }
     }
   }
 
+  claim identical(@seated, old @seated)
+  claim never panics except [next, "deep recursion"]
+
   priority = schedule.priority_of(@read_count)
-  id = try schedule.choose(
-    ready,
-    priority,
-    id => @reading.has(id) or @cache.peek_index(id) is not none,
-  )
+  id = try schedule.choose(@ready_calls(), priority, id => @is_on_hand(id))
   number = @read_count
   @reading[id] = number
   @read_count = next(number)

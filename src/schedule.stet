@@ -28,8 +28,34 @@ pub fn priority_of(read_number: Size) -> Priority {
 
 data Nominee { chunk: ChunkId, votes: Size, waiting_since: Int }
 
+// Whether the call can't go on until its next chunk is chosen.
+spec fn Ready.is_stuck(self, is_on_hand: fn(ChunkId) -> Bool) -> Bool {
+  @call.next_chunk() is some(next) and not is_on_hand(next)
+}
+
+spec fn Ready.may_nominate(self, chunk: ChunkId, is_on_hand: fn(ChunkId) -> Bool) -> Bool {
+  @call.needs(chunk)
+    and not is_on_hand(chunk)
+    and (not @is_stuck(is_on_hand) or @call.next_chunk() == chunk)
+}
+
 // `is_on_hand` says whether a chunk is in the cache or is being read.
 pub fn choose(ready: [Ready], priority: Priority, is_on_hand: fn(ChunkId) -> Bool) -> ChunkId? {
+  // No reader is left idle while a call is stuck.
+  claim if result is none {
+    every each in ready { not each.is_stuck(is_on_hand) }
+  }
+
+  // A read is for a ready call. When it goes by waiting time, no stuck call has waited longer.
+  claim if result is some(chunk) {
+    any each in ready {
+      each.may_nominate(chunk, is_on_hand)
+        and (priority is :most_wanted or every other in ready {
+          not other.is_stuck(is_on_hand) or each.waiting_since <= other.waiting_since
+        })
+    }
+  }
+
   var nominees = nominate(ready, is_on_hand)
   match priority {
     :longest_waiting => nominees.min_by(nominee => nominee.waiting_since)?.chunk
@@ -41,9 +67,32 @@ pub fn choose(ready: [Ready], priority: Priority, is_on_hand: fn(ChunkId) -> Boo
 }
 
 fn nominate(ready: [Ready], is_on_hand: fn(ChunkId) -> Bool) -> List<Nominee> {
+  claim every nominee in result {
+    any each in ready {
+      each.may_nominate(nominee.chunk, is_on_hand) and each.waiting_since == nominee.waiting_since
+    }
+  }
+
+  claim every each in ready {
+    if each.is_stuck(is_on_hand) {
+      any nominee in result { nominee.waiting_since <= each.waiting_since }
+    }
+  }
+
   var nominees = Map<ChunkId, Nominee>()
   for i, each in ready {
     invariant every _, nominee in nominees { nominee.votes <= i }
+    invariant every chunk, nominee in nominees {
+      nominee.chunk == chunk and any voter in ready {
+        voter.may_nominate(chunk, is_on_hand) and voter.waiting_since == nominee.waiting_since
+      }
+    }
+
+    invariant every voter in ready[..i] {
+      if voter.is_stuck(is_on_hand) and voter.call.next_chunk() is some(next) {
+        nominees.get(next) is some(nominee) and nominee.waiting_since <= voter.waiting_since
+      }
+    }
 
     chunk = first_lacking(each, is_on_hand) else continue
     edit nominee =
@@ -56,6 +105,12 @@ fn nominate(ready: [Ready], is_on_hand: fn(ChunkId) -> Bool) -> List<Nominee> {
 }
 
 fn first_lacking(ready: Ready, is_on_hand: fn(ChunkId) -> Bool) -> ChunkId? {
+  claim if result is some(chunk) {
+    ready.may_nominate(chunk, is_on_hand)
+  } else {
+    not ready.is_stuck(is_on_hand)
+  }
+
   next = try ready.call.next_chunk()
   if not is_on_hand(next) { return next }
   ready.call.upcoming_chunks(ready.room, max_read_ahead).first_where(chunk => not is_on_hand(chunk))

@@ -1,3 +1,4 @@
+import sim
 import ./model { Cell }
 import ./samples { Cut, Sample }
 
@@ -183,4 +184,58 @@ test "a lone call isn't kept waiting by popular ones" {
   }
 
   expect bench.clients[5].is_complete()
+}
+
+type ReaderCount = Int where 1 <= it <= 8
+type LoneCalls = List<Sample> where 1 <= it.size <= 3
+
+// The crowd keeps to rows 0 to 3 and the lone calls to rows 4 to 8, so they share no chunk.
+const crowd_size = 4
+const popular = Sample { ..samples.everything, x: Cut { a: 0, b: 3, step: 0 } }
+
+fn apart_from_crowd(sample: Sample) -> Sample {
+  Sample { ..sample, x: Cut { ..sample.x, a: 4 + sample.x.a % 5, b: 4 + sample.x.b % 5 } }
+}
+
+// What a call has been sent, and how many layers its running sums lack.
+fn Bench.progress_of(self, id: Int) -> (Int, Int?) {
+  tally = @hub.seated[@clients[id].seat].session.streams.get(u32(id))?.call.tally
+  (@clients[id].cells.size, tally?.layers.first_few(99).size)
+}
+
+test "a crowd that never leaves keeps no call waiting long, however many readers there are" (
+  lone: LoneCalls,
+  readers: ReaderCount,
+  cached: u8,
+  crowd_sums: Bool,
+) {
+  var bench = Bench.new(0, Int(cached % 8) * 1200)
+
+  // This one waits longest of all, but mustn't take the turns.
+  bench.open(2, samples.everything, 1000)
+  bench.hub.set_away(bench.seats[2], true)
+  for sample in lone { bench.open(1, apart_from_crowd(sample), 1000) }
+
+  // Each call that's ahead takes one turn in four, and keeps its place until that read has ended.
+  patience = (crowd_size + lone.size) * (4 + readers)
+  var last_served = Map<Int, ((Int, Int?), Int)>()
+  while bench.clients[1..=lone.size].any(client => not client.is_over) {
+    while bench.hub.seated[bench.seats[0]].session.streams.size < crowd_size {
+      bench.open(0, Sample { ..popular, summed: if crowd_sums { 1 } else { none } }, 1000)
+    }
+
+    while bench.reads.size < readers and bench.start_read() {}
+    while not bench.reads.is_empty() { bench.finish_read(Sim.below(bench.reads.size)) }
+    for seat in 0..2 { _ = bench.collect(seat) }
+
+    reads = bench.hub.stats().reads
+    for id in 1..bench.clients.size {
+      if bench.clients[id].is_over { continue }
+      progress = bench.progress_of(id)
+      if last_served.get(id)?.0 != progress { last_served[id] = (progress, reads) }
+      expect reads - last_served[id].1 <= patience
+    }
+  }
+
+  expect bench.clients[1..=lone.size].all(client => client.is_complete())
 }

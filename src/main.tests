@@ -21,6 +21,12 @@ fn call(connection: Str, text: Str) -> Transcript {
   transcript.parse(write_bytes(connection, text, 1s).bytes())
 }
 
+// Returns what call 1 was sent, once it's done or a minute has passed.
+fn call_until_done(connection: Str, text: Str) -> List<model.Cell> {
+  reply = write_bytes_until(connection, text, 1m, so_far => so_far.bytes().ends_with("done 1\n"))
+  transcript.parse(reply.bytes()).of(1)
+}
+
 test "a slice and a sum run on one connection" with scenarios {
   with_server([], () => {
     sent = call("a", "slice 1 9999 heat 3:19:5 ::9 4\nsum 2 9999 heat 1 :6 2: 1::4\n")
@@ -71,21 +77,35 @@ test "clients that ask at once share reads, and each gets the right answer" with
       "sum 1 999 heat 0 :8 :16 :5\n",
       "slice 1 999 heat 1:8:3 5:11 4\n",
     ]
-    sent = simulate(only: [], () => tasks.map_index(3, i => {
-      reply = write_bytes_until(
-        "client-{i}",
-        commands[i],
-        1m,
-        so_far => so_far.bytes().ends_with("done 1\n"),
-      )
-      transcript.parse(reply.bytes()).of(1)
-    }))
+    sent =
+      simulate(only: [], () => tasks.map_index(3, i => call_until_done("client-{i}", commands[i])))
 
     expect sent[0] == model.slice("heat", extents, [indexes(0, 8), indexes(0, 16), [2]])
     expect sent[1] == model.sum("heat", extents, [indexes(0, 8), indexes(0, 16), indexes(0, 5)], 0)
     expect sent[2] == model.slice("heat", extents, [[1, 4, 7], indexes(5, 11), [4]])
     expect counter("reads") == 4
   })
+}
+
+test "lone calls finish beside popular ones that never end, with any number of readers"
+    with scenarios {
+  readers = "{each(1, 3, 8)}"
+  with_server(
+    ["--array", "long:8x2000000000:1x4", "--read-delay", "1s", "--readers", readers],
+    () => {
+      // Together these always want more chunks than there are readers.
+      for crowd in ["a", "b"] {
+        _ = send(crowd, List.filled_by(3, row => "sum {row} 1 long 1 {row} :\n").join(""))
+      }
+
+      commands = ["slice 1 9 heat 3:5 0 0\n", "sum 1 9 heat 2 19 29 :\n"]
+      sent =
+        simulate(only: [], () => tasks.map_index(2, i => call_until_done("lone-{i}", commands[i])))
+      expect sent[0] == model.slice("heat", extents, [[3, 4], [0], [0]])
+      expect sent[1] == model.sum("heat", extents, [[19], [29], indexes(0, 10)], 2)
+      expect counter("calls") == 6
+    },
+  )
 }
 
 test "a client that stops reading holds up nobody, and causes no more reads" with scenarios {

@@ -44,6 +44,17 @@ pub fn Sample.plan(self) -> Plan {
   }
 }
 
+pub fn Sample.touches(self, chunk: ChunkId) -> Bool {
+  for d, (start, stop, step) in @ranges() {
+    side = chunk.array.chunk.sides[d]
+    if not model.indexes(start, stop, step).any(index => index / side == chunk.place[d]) {
+      return false
+    }
+  }
+
+  true
+}
+
 pub fn Sample.expected(self) -> List<Cell> {
   selection = @ranges().map(((start, stop, step)) => model.indexes(start, stop, step))
   model.sum("heat", extents, selection, @summed else return model.slice("heat", extents, selection))

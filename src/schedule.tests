@@ -47,3 +47,18 @@ test "a popular chunk is found among many lone calls that have waited longer" {
 
   expect calls.size > max_finalists and chosen(calls + [rows(8, 8), rows(8, 8)]) == 4
 }
+
+type FewCalls = List<Sample> where 1 <= it.size <= 16
+
+test "among up to 16 calls, none asks for a chunk that more of them need than the chosen one" (
+  drawn: FewCalls,
+) {
+  calls = drawn.map(sample => Call.new(sample.plan(), 1000))
+  var ready = List<Ready>()
+  for i, call in calls { ready.push(Ready { call, room: 1 << 20, waiting_since: i }) }
+  best = choose(ready, :most_wanted, _ => false) else panic("every call lacks a chunk")
+  for next in calls.filter_map(call => call.next_chunk()) {
+    expect drawn.count(sample => sample.touches(next))
+      <= drawn.count(sample => sample.touches(best))
+  }
+}

@@ -23,24 +23,47 @@ pub type Kind = owed | reply
 pub type Outbox {
   pub readonly seat: SeatId,
   socket: net.ConnId,
-  sent: Int = 0,
-  owed_until: Int = 0,
+  pub readonly sent: Int = 0,
+  pub readonly owed_until: Int = 0,
 }
+  claim 0 <= @owed_until <= @sent
 
 pub fn Outbox.new(seat: SeatId, socket: net.ConnId) -> Outbox { Outbox { seat, socket } }
 
-pub fn Outbox.owes(self) -> Bool { @owes_after(Net.bytes_written(@socket)) }
+pub fn Outbox.owes(self) -> Bool {
+  claim last Net.bytes_written returned written
+    and Outbox.owes_after(written: written) returned result
+
+  @owes_after(Net.bytes_written(@socket))
+}
 
 // The hub forgets a call when its end is taken for sending, but that end is owed until the client's
 // system has it. A close could still lose it after it's among the `written` bytes.
 fn Outbox.owes_after(self, written: Int) -> Bool {
   require written >= 0
+  claim last Shared.has_calls(@seat) returned has_calls
+    and if has_calls {
+      result
+    } else {
+      last Net.unacked_bytes returned unacked
+        and result == (@owed_until > 0 and written - unacked < @owed_until)
+    }
 
   Shared.has_calls(@seat) or max(written - Net.unacked_bytes(@socket), 0) < @owed_until
 }
 
 // As with `Connection.send`, some of the bytes may be held back until `flush`.
 pub fn Outbox.send(edit self, edit connection: Connection, kind: Kind, bytes: [u8]) {
+  claim @seat == old @seat
+
+  // Every byte that's owed is counted. A reply neither adds to that nor clears it.
+  claim if succeeds {
+    @sent == old @sent + bytes.size
+      and @owed_until == if kind is :owed and bytes.size > 0 { @sent } else { old @owed_until }
+  }
+
+  claim before Connection.send(open, _) { waits_if_owed(open) }
+
   for part in bytes.chunks(max_write_size) {
     @sent = @sent.checked_add(part.size) else panic("no connection is sent 2^63 bytes")
     if kind is :owed { @owed_until = @sent }
@@ -54,8 +77,14 @@ pub fn Outbox.send(edit self, edit connection: Connection, kind: Kind, bytes: [u
 // Call this before a read that may wait. That would flush too, but whatever is owed, it would give
 // up after `patience`.
 pub fn Outbox.flush(self, edit connection: Connection) {
+  claim before Connection.flush(open) { waits_if_owed(open) }
+
   if Net.bytes_written(@socket) == @sent { return }
   @wait_for_client(edit connection, open => open.flush())
+}
+
+spec fn waits_if_owed(connection: Connection) -> Bool {
+  last Outbox.owes returned false or connection.write_timeout == forever
 }
 
 fn Outbox.wait_for_client(
@@ -76,6 +105,14 @@ unique type Absence { seat: SeatId } cleanup Shared.set_away(seat, false)
 // Runs beside a write that has no time limit, and returns if it should be given up.
 fn Outbox.watch(self, written: Int) {
   require written >= 0
+
+  // It gives up only if it's canceled, or the client has closed or is owed nothing.
+  claim not Shared.set_away called
+    or last Outbox.owes_after returned false
+    or (last Net.wait_for_close returned event and event is not :timed_out)
+  claim before Net.wait_for_close(_) {
+    last Shared.set_away(seat, is_away) returned _ and seat == @seat and is_away
+  }
 
   if tasks.sleep(away_after) is not :woke { return }
   _absence = Absence { seat: @seat }

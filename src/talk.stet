@@ -53,6 +53,15 @@ pub fn handle_connection(edit connection: listener.Connection, arrays: [Frozen<A
 
 // While this waits for a slow client, it holds only that client's own bytes, and no chunk.
 fn send_pieces(edit connection: listener.Connection, edit output: Outbox) {
+  // What's taken from the hub for this client is what's sent to it, once, and it counts as owed.
+  claim before Shared.end_round(asked) { asked == old output.seat }
+  claim before Outbox.send(_, _, kind, bytes) {
+    kind is :owed and last Shared.end_round returned taken and bytes == wire.spelled(taken)
+  }
+
+  claim Shared.end_round.calls.size <= 1
+  claim if succeeds { Outbox.send.calls.size == Shared.end_round.calls.size }
+
   seat = output.seat
   if not Shared.has_news(seat) { return }
   for id in Shared.start_round(seat) {
@@ -66,6 +75,15 @@ fn send_pieces(edit connection: listener.Connection, edit output: Outbox) {
 
 // Returns none if there's news first, or if the client stops being owed anything.
 fn next_line(edit connection: listener.Connection, output: Outbox) -> List<u8>? {
+  claim before listener.Connection.read_line_or(open, _, _, _) {
+    last Outbox.owes returned is_owed
+      and if is_owed {
+        open.evict_when_full is :never and open.read_timeout == forever
+      } else {
+        open.evict_when_full is :any_idle and open.read_timeout == 60s
+      }
+  }
+
   seat = output.seat
   news = hub.news_for(seat)
   is_owed = output.owes()
@@ -125,6 +143,13 @@ fn open(seat: SeatId, id: CallId, credit: Credit, query: Query, arrays: [Frozen<
 
 // A call that has already ended isn't ended again.
 fn stop(seat: SeatId, id: CallId, reason: Str) -> (Kind, Text) {
+  claim last Shared.cancel(seat, id) returned was_open
+    and if was_open {
+      result.0 is :owed and result.1 == "error {id} {reason}\n"
+    } else {
+      result.1 == ""
+    }
+
   if Shared.cancel(seat, id) { (:owed, wire.error_message(id, reason)) } else { (:reply, "") }
 }
 

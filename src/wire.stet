@@ -126,8 +126,12 @@ spec fn spelled_delivery(delivery: Delivery) -> [u8] {
   if delivery.is_last { pieces + "done {delivery.id}\n".bytes } else { pieces }
 }
 
+pub spec fn spelled(deliveries: [Delivery]) -> [u8] {
+  deliveries.flat_map(delivery => spelled_delivery(delivery))
+}
+
 pub fn encode(deliveries: [Delivery]) -> List<u8> {
-  claim result == deliveries.flat_map(delivery => spelled_delivery(delivery))
+  claim result == spelled(deliveries)
 
   var size = 0
   for delivery in deliveries {

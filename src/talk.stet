@@ -29,6 +29,11 @@ pub fn options(connections: ConnectionCount, pool: PoolSize) -> listener.Options
 unique type Member { seat: SeatId } cleanup Shared.leave(seat)
 
 pub fn handle_connection(edit connection: listener.Connection, arrays: [Frozen<Array>]) {
+  // A connection acts only on its own seat, and has just one way to take pieces from the hub.
+  claim before run_command(_, seat, _) { Shared.join returned seat }
+  claim before send_pieces(_, used) { Shared.join returned used.seat }
+  claim never uses Shared.end_round except [send_pieces]
+
   member = Member { seat: Shared.join() }
   var output = Outbox(member.seat, connection.socket)
   loop {
@@ -116,6 +121,17 @@ data IdInUse {}
 // Returns the answer, which is empty if there's none.
 fn run_command(command: Command, seat: SeatId, arrays: [Frozen<Array>]) -> (Kind, Text)
     fails IdInUse {
+  // A call gets the plan and the credit that its client asked for.
+  claim before Shared.grant(used, id, more) { used == seat and command == :grant(id, more) }
+  claim before Shared.open(used, id, planned, credit) {
+    used == seat
+      and any Plan.new(_, query) returned made {
+        planned == made and command == :open(id, credit, query)
+      }
+  }
+
+  claim Shared.grant.calls.size <= 1
+
   match command {
     :list => (:reply, wire.arrays_message(arrays))
     :stats => (:reply, wire.stats_message(Shared.stats()))

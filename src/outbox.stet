@@ -107,14 +107,16 @@ fn Outbox.watch(self, written: Int) {
   require written >= 0
 
   // It gives up only if it's canceled, or the client has closed or is owed nothing.
-  claim not Shared.set_away called
+  claim has_slept(5s) returned false
     or last Outbox.owes_after returned false
     or (last Net.wait_for_close returned event and event is not :timed_out)
+
+  // For as long as it waits after the first 5 s, the hub knows that the client is away.
   claim before Net.wait_for_close(_) {
     last Shared.set_away(seat, is_away) returned _ and seat == @seat and is_away
   }
 
-  if tasks.sleep(away_after) is not :woke { return }
+  if not has_slept(away_after) { return }
   _absence = Absence { seat: @seat }
   Shared.set_away(@seat, true)
 
@@ -127,3 +129,6 @@ fn Outbox.watch(self, written: Int) {
 
   _ = tasks.sleep(patience)
 }
+
+// Returns false if it was canceled. A claim can ask about this, though not about `tasks.sleep`.
+fn has_slept(time: Duration) -> Bool { tasks.sleep(time) is :woke }

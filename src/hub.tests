@@ -1,4 +1,5 @@
 import sim
+import ./catalog
 import ./model { Cell }
 import ./samples { Cut, Sample }
 
@@ -170,6 +171,28 @@ test "credit that comes one value at a time is served from the cache" {
   }
 
   expect bench.clients[0].is_complete() and bench.hub.stats().reads == chunk_count
+}
+
+test "the cached values fit in the cache's share of the budget" {
+  array = Frozen.of(catalog.parse_array("wide:40x10000:1x10000"))
+  fitting = each(0, 1, 7)
+  var hub = Hub.new(0, (fitting + 1) * 40_000 - 1)
+  for row in 0..40 { hub.store(Frozen.of(chunk.read(ChunkId(array, [row, 0])))) }
+  expect hub.stats().cached_chunks == fitting
+}
+
+test "a read that ends without serving a call wakes an idle reader" with Shared = Hub.new(0, 0) {
+  corner = Cut { a: 0, b: 0, step: 0 }
+  Shared.open(Shared.join(), 1, Sample { x: corner, y: corner, z: corner }.plan(), 1)
+  first = Shared.start_read() else panic("the call is ready")
+  (second, _) = tasks.all(
+    () => tasks.limit_waits(1m, () => demand_changed.wait_for_item(() => Shared.start_read())),
+    () => {
+      _ = tasks.sleep(1s)
+      Shared.end_read(first.number)
+    },
+  )
+  expect second is :ok(again) and again.chunk == first.chunk
 }
 
 test "a lone call isn't kept waiting by popular ones" {

@@ -108,6 +108,24 @@ test "lone calls finish beside popular ones that never end, with any number of r
   )
 }
 
+test "just as many chunks are read at once as there are readers" with scenarios {
+  readers = each(1, 2, 5)
+  with_server(["--read-delay", "1h", "--readers", "{readers}"], () => {
+    _ = send("a", "slice 1 9999 heat : : :\n")
+    expect counter("reads") == readers
+  })
+}
+
+test "a chunk that the cache can't hold is read again until its calls have all of it"
+    with scenarios {
+  tight: List<Str> = ["--connections", "2", "--readers", "2", "--memory", "73"]
+  with_server(tight + ["--array", "one:262144:262144"], () => {
+    sent = call_until_done("a", "slice 1 20000 one :20000\n")
+    expect sent == model.slice("one", [262144], [indexes(0, 20000)])
+    expect counter("cached") == 0 and counter("reads") > 1
+  })
+}
+
 test "a client that stops reading holds up nobody, and causes no more reads" with scenarios {
   small: List<Str> = ["--connections", "3", "--memory", "45", "--read-delay", "200ms"]
   with_server(small + ["--array", "wide:100000x8192:1x8192"], () => {
@@ -453,6 +471,22 @@ test "a notebook that's away soon causes no more reads, whatever its calls are" 
     _ = away.catch_up()
     wait(1m)
     expect away.catch_up().lines.has("done 1")
+  })
+}
+
+test "a notebook's return wakes readers that went idle while it was away" with scenarios {
+  with_server(long_array + ["--readers", "1", "--read-delay", "20s"], () => {
+    // This keeps the reader from starting on the notebook's call before it's seen to be away.
+    _ = send("other", "slice 1 1 heat 0 0 0\n")
+    var away = Notebook("slice 1 3 long :3\n")
+    wait(1s)
+    away.send(lists(70))
+    wait(5m)
+    expect counter("reads") == 1
+
+    _ = away.catch_up()
+    wait(1m)
+    expect away.catch_up().of(1) == model.slice("long", [100000], [[0, 1, 2]])
   })
 }
 

@@ -83,6 +83,16 @@ def check_busy_connection():
         assert all(call.error == "canceled" for call in calls[1:])
         assert other.stats()["reads"] == 100000
 
+        # Nor may they hide that their client has closed.
+        for _ in range(MAX_CALLS):
+            busy.sum("line", 0, ":")
+        busy.stats()
+        busy.close()
+        deadline = time.monotonic() + 5
+        while other.stats()["calls"] > 0:
+            assert time.monotonic() < deadline, "a closed client's calls go on"
+            time.sleep(0.1)
+
 
 if not os.path.exists("/proc/self/status"):
     with open(os.environ["SKIP_FILE"], "w") as reason:

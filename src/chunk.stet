@@ -17,7 +17,7 @@ pub spec fn element_of(array: Array, part: [Range], element: Int) -> Int {
 
 // `place` has the chunk's number along each axis. An id holds its array, and not a position in the
 // catalog, so that a reader and a call can't disagree about what it names.
-pub type ChunkId { pub readonly array: Frozen<Array>, pub readonly place: List<Index> }
+pub type ChunkId { pub readonly place: List<Index>, pub readonly array: Frozen<Array> }
   claim has_place(@array.value, @place)
 
 pub spec fn has_place(array: Array, place: [Index]) -> Bool {

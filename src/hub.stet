@@ -58,7 +58,7 @@ pub type Hub {
   pool: PoolSize,
   cache: Lru<ChunkId, Frozen<Chunk>>,
   seated: Map<SeatId, Seat> = Map(),
-  reading: Map<ChunkId, Size> = Map(),  // each with its read's number
+  reading: List<Read> = [],
   read_count: Size = 0,
   now: Size = 0,  // counts events, to tell who has waited longest
 }
@@ -234,7 +234,7 @@ pub fn Hub.end_round(edit self, seat: SeatId) -> List<Delivery> {
 
 // Whether the chunk is in the cache or is being read.
 fn Hub.is_on_hand(self, id: ChunkId) -> Bool {
-  @reading.has(id) or @cache.peek_index(id) is not none
+  @reading.any(started => started.chunk == id) or @cache.peek_index(id) is not none
 }
 
 spec fn Seat.can_cause_reads(self, call: Call) -> Bool {
@@ -309,7 +309,7 @@ spec fn Seat.is_covered_by(self, ready: [Ready]) -> Bool {
 pub fn Hub.start_read(edit self) -> Read? {
   claim if result is some(started) {
     not (old self).is_on_hand(started.chunk)
-      and @reading.get(started.chunk) == started.number
+      and @reading == old @reading + [started]
       and started.number == old @read_count
       and @read_count == started.number + 1
   } else {
@@ -336,10 +336,10 @@ pub fn Hub.start_read(edit self) -> Read? {
 
   priority = schedule.priority_of(@read_count)
   id = try schedule.choose(@ready_calls(), priority, id => @is_on_hand(id))
-  number = @read_count
-  @reading[id] = number
-  @read_count = next(number)
-  Read { number, chunk: id }
+  started = Read { number: @read_count, chunk: id }
+  @reading.push(started)
+  @read_count = next(@read_count)
+  started
 }
 
 pub fn Hub.store(edit self, chunk: Frozen<Chunk>) {
@@ -391,11 +391,11 @@ pub fn Hub.offer(edit self, seat: SeatId, id: CallId, chunk: Frozen<Chunk>) {
 }
 
 pub fn Hub.end_read(edit self, number: Size) {
-  claim every _, other in @reading { other != number }
+  claim @reading == (old @reading).filter(started => started.number != number)
   claim identical(@seated, old @seated)
   claim never panics
 
-  @reading.retain((_, other) => other != number)
+  @reading.retain(started => started.number != number)
   demand_changed.wake_all()
 }
 

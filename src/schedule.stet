@@ -26,6 +26,7 @@ pub fn priority_of(read_number: Size) -> Priority {
   if read_number % 4 == 3 { :longest_waiting } else { :most_wanted }
 }
 
+data Support { votes: Size, waiting_since: Int }
 data Nominee { chunk: ChunkId, votes: Size, waiting_since: Int }
 
 // Whether the call can't go on until its next chunk is chosen.
@@ -79,11 +80,12 @@ fn nominate(ready: [Ready], is_on_hand: fn(ChunkId) -> Bool) -> List<Nominee> {
     }
   }
 
-  var nominees = Map<ChunkId, Nominee>()
+  var nominees = Map<ChunkId, Support>()
+  nominees.reserve(ready.size)
   for i, each in ready {
     invariant every _, nominee in nominees { nominee.votes <= i }
     invariant every chunk, nominee in nominees {
-      nominee.chunk == chunk and any voter in ready {
+      any voter in ready {
         voter.may_nominate(chunk, is_on_hand) and voter.waiting_since == nominee.waiting_since
       }
     }
@@ -96,12 +98,12 @@ fn nominate(ready: [Ready], is_on_hand: fn(ChunkId) -> Bool) -> List<Nominee> {
 
     chunk = first_lacking(each, is_on_hand) else continue
     edit nominee =
-      nominees.get_or_insert(chunk, Nominee { chunk, votes: 0, waiting_since: each.waiting_since })
+      nominees.get_or_insert(chunk, Support { votes: 0, waiting_since: each.waiting_since })
     nominee.votes += 1
     nominee.waiting_since = min(nominee.waiting_since, each.waiting_since)
   }
 
-  nominees.values()
+  nominees.map((chunk, Support { votes, waiting_since }) => Nominee { chunk, votes, waiting_since })
 }
 
 fn first_lacking(ready: Ready, is_on_hand: fn(ChunkId) -> Bool) -> ChunkId? {

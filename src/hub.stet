@@ -261,15 +261,7 @@ fn Hub.ready_calls(self) -> List<Ready> {
   claim every _, seat in @seated { seat.is_covered_by(result) }
 
   var ready = List<Ready>()
-  for _, seat in @seated {
-    invariant every each in ready {
-      any _, other in @seated { other.has_ready(each) }
-    }
-
-    invariant every id, other in @seated { _rest.has(id) or other.is_covered_by(ready) }
-
-    ready.append(seat.ready_calls())
-  }
+  for _, seat in @seated { ready.append(seat.ready_calls()) }
 
   ready
 }

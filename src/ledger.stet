@@ -101,7 +101,6 @@ pub proof fn piece_is_entered(
   } by {
     result_is_in_a_block(plan, point)
     block_has_only_its_results(plan, block, point)
-    prove times_in(made, point) == times_due(plan, before, tally, point)
   }
 }
 
@@ -126,7 +125,6 @@ pub proof fn nothing_is_entered(
     times_in(made, point) == times_due(plan, after, running, point)
   } by {
     result_is_in_a_block(plan, point)
-    prove times_in(made, point) == times_due(plan, before, tally, point)
   }
 }
 
@@ -134,9 +132,6 @@ pub proof fn ends_with_each_once(plan: Plan, progress: Progress, made: [Piece]) 
   require is_balanced(plan, progress, none, made), progress.next_block() is none
   claim every point: List<Int> {
     times_in(made, point) == if contains(plan.result_ranges(), point) { 1 } else { 0 }
-  } by {
-    result_is_in_a_block(plan, point)
-    prove times_in(made, point) == times_due(plan, progress, none, point)
   }
 }
 

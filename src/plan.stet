@@ -225,10 +225,6 @@ pub proof fn chunk_is_recognized(plan: Plan, spot: Spot) {
   require plan.has(spot)
   claim plan.locate(plan.chunk_at(spot)) == spot
 
-  prove every d, axis in plan.axes {
-    axis.run_in(plan.chunk_at(spot).place[d]) == plan.runs(spot)[d]
-  }
-
   if plan.locate(plan.chunk_at(spot)) is some(found) { prove plan.runs(found) == plan.runs(spot) }
 }
 

@@ -39,11 +39,6 @@ pub proof fn each_point_has_a_number(ranges: [Range], point: [Int]) {
   if ranges.last() is some(last) {
     d = ranges.size - 1
     each_point_has_a_number(ranges[..d], point[..d])
-    index_splits(
-      number_of(ranges[..d], point[..d]),
-      (point[d] - last.start) / last.step,
-      last.count,
-    )
   }
 }
 
@@ -71,9 +66,6 @@ pub proof fn thin_axis_keeps_order(ranges: [Range], d: Int, element: Int) {
   last = ranges.size - 1
   if d < last {
     thin_axis_keeps_order(ranges[..last], d, element / ranges[last].count)
-    prove ranges.without(d)[..last - 1] == ranges[..last].without(d)
-  } else {
-    prove ranges.without(d) == ranges[..last]
   }
 }
 
@@ -82,8 +74,5 @@ pub proof fn thin_axis_keeps_size(ranges: [Range], d: Int) {
   claim size_of(ranges.without(d)) == size_of(ranges)
 
   last = ranges.size - 1
-  if d < last {
-    thin_axis_keeps_size(ranges[..last], d)
-    prove ranges.without(d)[..last - 1] == ranges[..last].without(d)
-  }
+  if d < last { thin_axis_keeps_size(ranges[..last], d) }
 }

@@ -27,8 +27,6 @@ pub fn Shape.of(sides: [Extent]) -> Shape? {
   if sides.size > max_rank { return none }
   var volume = 1
   for axis, side in sides {
-    invariant volume == product(sides[..axis]) and volume <= max_volume
-
     proof prefix_is_smaller(sides, axis + 1)
     volume = try volume.checked_mul(side)
     if volume > max_volume { return none }
@@ -75,7 +73,6 @@ pub fn Shape.number_of(self, point: [Int]) -> Int {
     invariant number == row_major(@sides[..axis], point[..axis])
 
     proof prefix_is_smaller(@sides, axis + 1)
-    prove row_major(@sides[..axis + 1], point[..axis + 1]) == number * side + point[axis]
     number = number * side + point[axis]
   }
 

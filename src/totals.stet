@@ -44,13 +44,6 @@ pub proof fn starts_on_track(plan: Plan, tally: Tally) {
   require every sum in tally.sums { sum == 0 }
   require every layer in 0..tally.axis.run_count() { tally.layers.has(layer) }
   claim is_on_track(plan, tally)
-
-  spec count = tally.axis.run_count()
-  prove every i, sum in tally.sums {
-    sum == total_at(plan, tally, i).so_far(tally.layers, count)
-  } by {
-    starts_at_zero(total_at(plan, tally, i), tally.layers, count)
-  }
 }
 
 pub proof fn stays_on_track(plan: Plan, before: Tally, after: Tally, layer: Int, part: [Range]) {
@@ -91,13 +84,6 @@ pub proof fn ends_with_answers(plan: Plan, tally: Tally) {
   } by {
     ends_complete(total_at(plan, tally, i), tally.layers, tally.axis.run_count())
   }
-}
-
-proof fn starts_at_zero(total: Total, layers: Pending, count: Int) {
-  require every layer in 0..count { layers.has(layer) }
-  claim total.so_far(layers, count) == 0
-
-  if count > 0 { starts_at_zero(total, layers, count - 1) }
 }
 
 proof fn grows_by_share(total: Total, before: Pending, after: Pending, layer: Int, count: Int) {

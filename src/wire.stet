@@ -143,12 +143,15 @@ pub fn encode(deliveries: [Delivery]) -> List<u8> {
   // Growing by steps could take twice what the budget allows for.
   var out = List<u8>()
   out.reserve(size)
-  for delivery in deliveries {
-    for piece in delivery.pieces { put_piece(edit out, delivery.id, piece) }
-    if delivery.is_last { out.extend("done {delivery.id}\n") }
-  }
-
+  for delivery in deliveries { put_delivery(edit out, delivery) }
   out
+}
+
+fn put_delivery(edit out: List<u8>, delivery: Delivery) {
+  claim out == old out + spelled_delivery(delivery)
+
+  for piece in delivery.pieces { put_piece(edit out, delivery.id, piece) }
+  if delivery.is_last { out.extend("done {delivery.id}\n") }
 }
 
 fn put_piece(edit out: List<u8>, id: CallId, piece: Piece) {
@@ -171,11 +174,7 @@ fn put_elements(edit out: List<u8>, elements: [i32]) {
 fn put_sums(edit out: List<u8>, sums: [Int]) {
   claim out == old out + sums.flat_map(sum => spelled_i64(sum))
 
-  for at, sum in sums {
-    invariant out == old out + sums[..at].flat_map(each => spelled_i64(each))
-
-    out.put_le64(u64.wrap(sum))
-  }
+  for sum in sums { out.put_le64(u64.wrap(sum)) }
 }
 
 fn ranges_text(ranges: [Range]) -> Text {

@@ -69,6 +69,10 @@ pub type Hub {
   }
   claim every _, found in @seated { found.session.pool == @pool }
 
+  // So nothing else can skip the longest waiting call's turn, or forget a read.
+  claim every method except [start_read] { @read_count == old @read_count }
+  claim every method except [start_read, end_read] { @reading == old @reading }
+
 spec fn Hub.differs_only_in(self, before: Hub, seat: SeatId) -> Bool {
   every other: SeatId {
     other == seat or identical(@seated.get(other), before.seated.get(other))
@@ -126,7 +130,9 @@ pub fn Hub.open(edit self, seat: SeatId, id: CallId, take plan: Plan, credit: Cr
   claim if (old @seated).get(seat) is some(was) and @seated.get(seat) is some(found) {
     found.session.differs_only_in(was.session, id)
       and if succeeds {
-        found.session.call(id) == Call.new(old plan, credit) and found.has_news
+        found.session.streams.get(id)
+            == Stream { call: Call.new(old plan, credit), waiting_since: old @now + 1 }
+          and found.has_news
       } else {
         identical(found, was)
       }
@@ -178,6 +184,8 @@ pub fn Hub.is_open(self, seat: SeatId, id: CallId) -> Bool {
 }
 
 pub fn Hub.has_calls(self, seat: SeatId) -> Bool {
+  claim result or every id: CallId { not @is_open(seat, id) }
+
   @seated.get(seat) is some(found) and not found.session.streams.is_empty()
 }
 
@@ -203,8 +211,9 @@ pub fn Hub.serve_from_cache(edit self, seat: SeatId, id: CallId) {
   claim @keeps_seats(old self, seat)
   claim if (old @seated).get(seat) is some(was) and @seated.get(seat) is some(found) {
     identical(found, was)
-      or (found.has_news
-        and any chunk: ChunkId { found.session.is_after_offer(was.session, id, chunk, @now) })
+      or (found.has_news and any chunk: ChunkId {
+        found.session.is_after_offer(was.session, id, chunk, old @now + 1)
+      })
   }
 
   claim never panics except [next, "deep recursion"]
@@ -262,7 +271,6 @@ fn Hub.ready_calls(self) -> List<Ready> {
 
   var ready = List<Ready>()
   for _, seat in @seated { ready.append(seat.ready_calls()) }
-
   ready
 }
 

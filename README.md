@@ -107,38 +107,60 @@ GB/s of slices to the Python client. Choosing a chunk takes a pass over the read
 
 ## What's proved
 
-These hold for every input, in calls that return.
+These hold for every input, in calls that return. The modules answer, points, totals and ledger have
+only the terms and the reasoning for them, and none of their code runs.
 
-- **Exactly once.** Every selected element is in the part of exactly one chunk, and the parts have
-  nothing else. A slice's piece has the array's values at its label's coordinates. Those results
-  were owed and no longer are, nothing else that's owed changes, and a call finishes only when
-  nothing is owed.
-- **Sums.** One chunk's sums are exact. Running totals take each chunk at most once and can't
-  overflow, and swapping two chunks doesn't change them. That a call puts these together into the
-  right totals, under the right labels, is only tested.
-- **Credit.** Serving a call takes one credit for each value that it queues, and credit never goes
-  below zero.
+- **Right results.** Every value in a piece is the element, or the whole sum, that the formula above
+  gives at the coordinates in its label, for the array that the call named. That holds whichever
+  chunks the call is offered, in any order, and however its credit comes.
+- **Exactly once.** Over a call's life no result is in two pieces, and none that it didn't ask for is
+  in any. A call is `done` only when every result has been in one.
+- **Credit.** The values that a call has made, and the credit that it has left, always add up to the
+  credit that it was given. A command gives only the credit that it names.
+- **Refusals.** A query gets `no_such_array`, `wrong_rank`, `no_such_axis` or `bad_range` just when
+  that's the first thing wrong with it. Otherwise its plan has just the indexes that it asked for.
+- **Sending.** A connection's round takes each of its own calls' queued pieces once, and closes just
+  the calls that have finished. Their bytes, and those of `open`, are as the protocol says. The proof
+  follows a round's bytes as far as the connection's outbox.
 - **No pinning.** A call with no credit isn't ready for any chunk, and holds no values once its
   queued pieces have been taken for sending. An unfinished call that has credit and nothing queued
-  is ready whatever the others hold, and can use the chunk that it asks for.
+  is ready whatever the others hold, and the chunk that it asks for takes it a step on. Nothing that
+  the hub does for one connection changes another's calls.
 - **Memory.** The values that a connection's calls hold fit in its pool and their own 4 KiB each,
   and the budget's shares add up to no more than two thirds of `--memory`.
-- **Choice.** Outside the turn of the longest waiting call, none of the 16 finalists would have
-  served more ready calls than the one that's picked. Finding the ready calls and the finalists is
+- **Sharing.** A chunk isn't chosen while it's in the cache or being read. The hub's list of who to
+  offer it to has every call that could use it then.
+- **Turns.** Say that a call is *stuck* if it's ready, its client isn't away, and its next chunk is
+  neither in the cache nor being read. A reader that asks is never turned away while a call is stuck.
+  Every fourth read is for a call that has waited at least as long as any that's stuck, and a call
+  that's opened or served goes to the back. These are single steps: that every call does finish is
   only tested.
-- **No overflow or bad index** in this program's code, apart from counters that go up by one.
+- **Choice.** Given its finalists, the scheduler picks one that would serve the most ready calls.
+  Finding the finalists, and that the other three reads in four go to that one, are only tested.
+- **Absence.** Every read is of a chunk that's needed by a ready call whose client isn't marked as
+  away, and that mark changes no call. Pieces and `done` count as owed until the system reports that
+  they've arrived. If a client is owed something as a write begins, the write has no time limit, and
+  its watcher gives up only on a cancel, on a close, or once nothing is owed. Nor can such a client be
+  timed out or evicted while the server waits for its next line.
+- **No panic in the hub's changes,** where one would end the server. That leaves out a count that
+  reaches 2^56, and running out of memory or stack. The code recurses only once for each axis.
+- **No overflow or bad index** in this program's code, apart from counters that go up by one. In
+  particular, a chunk is inside its array and covers the part that a call takes from it.
 
 ## What's only tested, or checked as it runs
 
-- The protocol's parsing and encoding, that a call is given chunks of the array that it named, and
-  that queued pieces reach the right client.
-- That calls do finish: the hub, the cache, the wake-ups and the longest waiting call's turn. They're
-  run against a plain model with random orders of reads, credit, cancels and stalls, and as a whole
-  server on a simulated network.
-- That a client that's away keeps its calls and its place and stops causing reads, and that one
-  that's owed nothing makes way. Absences are drawn at random on the simulated network, and
-  test/away.py and slow/lunch.py try real sockets.
-- The process's real memory. test/load.py fills every connection with stalled calls, and compares
-  the peak with `--memory`. The kernel's socket buffers aren't counted.
-- That a chunk covers the part that a call takes from it is checked each time. Only a bug could
-  break that, and it would end the server.
+- Reading commands and options, the other messages, and that the outbox writes what it's given to
+  the socket. The Python client has no proofs either.
+- That calls do finish: the readers, the cache and the wake-ups. They're run against a plain model
+  with random orders of reads, credit, cancels and stalls, beside a crowd of popular calls with up to
+  8 readers, and as a whole server on a simulated network.
+- That a client is marked as away in time and unmarked when it reads, that an `error` which ends a
+  call stays owed, that held-back bytes are written before a wait, and that a client that's owed
+  nothing makes way. So is what the listener and the system do with the limits that they're given.
+  Absences are drawn at random on the simulated network, and test/away.py and slow/lunch.py try real
+  sockets.
+- That the cache and the readers keep to their shares, and the process's real memory. test/load.py
+  fills every connection with stalled calls, and compares the peak with `--memory`. The kernel's
+  socket buffers aren't counted.
+- That a connection's count of bytes, and a batch's, stay below 2^63 is checked each time. A failure
+  would end only that connection.

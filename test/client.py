@@ -1,5 +1,6 @@
 #!/usr/bin/env python3
 """Checks that the Python client stands up to what people do in a notebook."""
+import itertools
 import os
 import signal
 import sys
@@ -27,6 +28,59 @@ def check_interrupted_wait(server):
     assert sum(len(piece.values) for piece in planes.pieces()) == 16 * 512 * 4096
 
 
+class Interrupter:
+    """Sends one SIGINT, once the client has run `count` lines of its code."""
+
+    def __init__(self, count):
+        self.lines_left = count
+        self.was_raised = False
+
+    def trace(self, frame, event, _):
+        if frame.f_globals["__name__"] != "slices":
+            return None
+        if event == "line":
+            self.lines_left -= 1
+            if self.lines_left == -1:
+                signal.raise_signal(signal.SIGINT)
+        return self.trace
+
+    def run(self, cell):
+        """Runs a cell, and runs it again if it was interrupted."""
+        sys.settrace(self.trace)
+        try:
+            return cell()
+        except KeyboardInterrupt:
+            self.was_raised = True
+        finally:
+            sys.settrace(None)
+        return cell()
+
+
+def notebook(server, run):
+    """The windows are small, so a call would hang if any of its credit were lost."""
+    client = server.connect()
+    client.socket.settimeout(10)
+    row = run(lambda: client.slice("heat", "0", "0", "62:67", window=2))
+    totals = run(lambda: client.sum("heat", 0, ":40", "5", "0:2", window=1))
+    pieces = []
+    run(lambda: pieces.extend(row.pieces()))
+    cells = sorted(cell for piece in pieces for cell in piece.cells())
+    answers = [cells, run(client.arrays), sorted(run(client.stats)), run(totals.result)]
+    client.close()
+    return answers
+
+
+def check_interrupt_at_every_line(server):
+    expected = notebook(server, lambda cell: cell())
+    for count in itertools.count():
+        interrupter = Interrupter(count)
+        assert notebook(server, interrupter.run) == expected, count
+        if interrupter.lines_left >= 0:
+            return
+        assert interrupter.was_raised, count
+
+
 signal.signal(signal.SIGINT, signal.default_int_handler)  # A background job starts with it ignored.
 with Server("--array=heat:100000x4096x4096:16x64x64", "--array=fine:2147483648:1") as running:
+    check_interrupt_at_every_line(running)
     check_interrupted_wait(running)

@@ -7,18 +7,40 @@
 
 Calls run side by side. While you wait for one, the others get up to `window` values ahead and then
 pause, so a call that you never look at costs neither side much.
+
+You can interrupt a wait, or give `client.socket` a timeout, and go on with any call afterward.
 """
 import array
 import collections
 import contextlib
 import itertools
 import math
+import selectors
+import signal
 import socket
 import sys
+import threading
 
 
 class CallError(Exception):
     """The server ended a call early. The argument is its reason."""
+
+
+@contextlib.contextmanager
+def uninterrupted():
+    """Puts off a KeyboardInterrupt until the block has ended, so the block mustn't wait."""
+    handler = signal.getsignal(signal.SIGINT)
+    if threading.current_thread() is not threading.main_thread() or not callable(handler):
+        yield
+        return
+    held = []
+    signal.signal(signal.SIGINT, lambda *interrupt: held.append(interrupt))
+    try:
+        yield
+    finally:
+        signal.signal(signal.SIGINT, handler)
+        if held:
+            handler(*held[0])
 
 
 def parse_ranges(words):
@@ -37,27 +59,32 @@ class Piece(collections.namedtuple("Piece", "label offset values")):
 class Call:
     def __init__(self, client, id, window):
         self.client, self.id, self.window = client, id, window
-        self.taken = 0  # values whose credit hasn't been given back
+        self.arrived = 0  # how many values have come
+        self.credited = 0  # how many of those have had their credit given back
         self.ranges = None  # the coordinates of the whole result, once the server has said
-        self.waiting = collections.deque()
+        self.waiting = collections.deque()  # each piece, with what it brought `arrived` up to
         self.is_over = False
         self.error = None
 
     def pieces(self):
-        """Yields pieces as they come, and gives their credit back."""
+        """Yields each piece once, as it comes, and gives its credit back."""
         while self.waiting or not self.is_over:
             if not self.waiting:
                 self.client.receive()
                 continue
-            piece = self.waiting.popleft()
-            self.give_back(len(piece.values))
-            yield piece
+            self.give_back(self.waiting[0][1])
+            yield self.waiting.popleft()[0]
         if self.error:
             raise CallError(self.error)
 
     def result(self):
         """Returns every value, in row-major order."""
-        cells = sorted(cell for piece in self.pieces() for cell in piece.cells())
+        while not self.is_over:
+            self.give_back(self.arrived)
+            self.client.receive()
+        if self.error:
+            raise CallError(self.error)
+        cells = sorted(cell for piece, _ in self.waiting for cell in piece.cells())
         if len(cells) != math.prod(map(len, self.ranges)):
             raise ValueError("some of this call's pieces have already been taken")
         return [value for _, value in cells]
@@ -66,24 +93,28 @@ class Call:
         self.client.send("cancel", self.id)
 
     def give_back(self, count):
-        # The server reads nothing while it waits to write, so a line for each piece could fill the
-        # socket, and leave each side waiting for the other.
-        self.taken += count
-        if self.is_over or 2 * self.taken < self.window:
+        """Gives back the credit for the first `count` values, by half windows."""
+        if self.is_over or 2 * (count - self.credited) < self.window:
             return
+        with uninterrupted():
+            self.client.queue("credit", self.id, count - self.credited)
+            self.credited = count
         # The rest may have arrived before the server closed. If it hasn't, `receive` will say so.
         with contextlib.suppress(ConnectionError):
-            self.client.send("credit", self.id, self.taken)
-        self.taken = 0
+            self.client.flush()
 
 
 class Client:
     def __init__(self, host, port):
         self.socket = socket.create_connection((host, port))
         self.socket.setsockopt(socket.IPPROTO_TCP, socket.TCP_NODELAY, 1)
-        self.input = self.socket.makefile("rb")
+        self.unsent = bytearray()
+        self.received = bytearray()  # the start of a message that hasn't all come
         self.calls = {}
         self.ids = itertools.count(1)
+        self.unanswered = 0  # counts questions, including any that were interrupted
+        self.answer = None  # the latest
+        self.end = None  # why the connection closed
 
     def slice(self, name, *ranges, window=1 << 20):
         return self.open("slice", window, name, *ranges)
@@ -98,7 +129,6 @@ class Client:
         return {name: int(n) for name, n in (word.split("=") for word in self.ask("stats"))}
 
     def close(self):
-        self.input.close()
         self.socket.close()
 
     def open(self, command, window, *words):
@@ -108,36 +138,76 @@ class Client:
         return call
 
     def ask(self, command):
-        self.send(command)
-        while (answer := self.receive()) is None:
-            pass
-        return answer
+        with uninterrupted():
+            self.queue(command)
+            self.unanswered += 1
+        while self.unanswered:
+            self.receive()
+        return self.answer
 
     def send(self, *words):
-        self.socket.sendall(" ".join(map(str, words)).encode() + b"\n")
+        self.queue(*words)
+        self.flush()
+
+    def queue(self, *words):
+        self.unsent += " ".join(map(str, words)).encode() + b"\n"
+
+    def flush(self):
+        while self.unsent:
+            self.wait(selectors.EVENT_WRITE)
+            with uninterrupted():
+                # A socket that's ready takes this much without waiting.
+                del self.unsent[:self.socket.send(self.unsent[:1024])]
 
     def receive(self):
-        """Reads one message. Returns its words if it doesn't belong to a call."""
-        line = self.input.readline()
-        if not line.endswith(b"\n"):
-            raise ConnectionError("the server closed the connection")
-        kind, *words = line.decode().split()
-        if kind == "bye":
-            raise ConnectionError(words[0])
-        if kind in ("arrays", "stats"):
-            return words
+        """Waits for more bytes, and takes the messages that they complete."""
+        with contextlib.suppress(ConnectionError):
+            self.flush()
+        if self.end:
+            raise ConnectionError(self.end)
+        self.wait(selectors.EVENT_READ)
+        with uninterrupted():
+            data = self.socket.recv(1 << 18)
+            if not data:
+                self.end = "the server closed the connection"
+            self.received += data
+            while self.take_message():
+                pass
 
-        call = self.calls[int(words[0])]
-        if kind == "open":
-            call.ranges = parse_ranges(words[1:])
+    def wait(self, events):
+        """The client waits only here, where giving up loses nothing."""
+        with selectors.DefaultSelector() as selector:
+            selector.register(self.socket, events)
+            if not selector.select(self.socket.gettimeout()):
+                raise TimeoutError("timed out")
+
+    def take_message(self):
+        """Returns False if the next one hasn't all come."""
+        size = self.received.find(b"\n") + 1
+        if size == 0:
+            return False
+        kind, *words = self.received[:size].decode().split()
+        if kind == "bye":
+            self.end = words[0]
+        elif kind in ("arrays", "stats"):
+            self.answer = words
+            self.unanswered -= 1
+        elif kind == "open":
+            self.calls[int(words[0])].ranges = parse_ranges(words[1:])
         elif kind == "piece":
             values = array.array({"i32": "i", "i64": "q"}[words[1]])
-            values.fromfile(self.input, int(words[2]))
+            start, size = size, size + int(words[2]) * values.itemsize
+            if len(self.received) < size:
+                return False
+            values.frombytes(self.received[start:size])
             if sys.byteorder == "big":
                 values.byteswap()
-            call.waiting.append(Piece(parse_ranges(words[4:]), int(words[3]), values))
+            call = self.calls[int(words[0])]
+            call.arrived += len(values)
+            call.waiting.append((Piece(parse_ranges(words[4:]), int(words[3]), values), call.arrived))
         else:
+            call = self.calls.pop(int(words[0]))
             call.is_over = True
             call.error = words[1] if kind == "error" else None
-            del self.calls[call.id]
-        return None
+        del self.received[:size]
+        return True

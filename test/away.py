@@ -28,7 +28,7 @@ def check_full_server():
         newcomer.slice("heat", "0", "0", "0", window=0)
         newcomer.stats()
         for _ in range(2):
-            assert server.connect().input.readline() == b"bye full\n"
+            assert server.connect().socket.recv(100) == b"bye full\n"
             time.sleep(6)
 
         for call, side in zip(calls, sides):

@@ -56,7 +56,8 @@ def check(memory, connections, chunk):
         # Now they read in fits and starts, so that batches of every size come and go.
         for _ in range(3):
             for deaf in server.clients[1:]:
-                assert len(deaf.input.read(3 << 20)) == 3 << 20
+                with deaf.socket.makefile("rb") as raw:
+                    assert len(raw.read(3 << 20)) == 3 << 20
 
         # A call beside all of those streams more than the whole budget.
         height = memory * 2**20 // 4 // 100000 + 1

@@ -3,7 +3,9 @@
 import itertools
 import os
 import signal
+import socket
 import sys
+import time
 
 here = os.path.dirname(os.path.abspath(__file__))
 sys.path[:0] = [os.path.join(here, "../client"), os.path.join(here, "support")]
@@ -80,7 +82,27 @@ def check_interrupt_at_every_line(server):
         assert interrupter.was_raised, count
 
 
+def backed_up(server):
+    """Returns a call with so many unread values that the server is waiting to write."""
+    client = server.connect()
+    client.socket.setsockopt(socket.SOL_SOCKET, socket.SO_SNDBUF, 1 << 16)
+    client.socket.settimeout(20)
+    plane = client.slice("heat", "0", ":", ":", window=4096 * 4096)
+    time.sleep(1)
+    return plane
+
+
+def check_many_opens(server):
+    """The calls that don't fit are refused, and the cell that opens them doesn't hang."""
+    plane = backed_up(server)
+    calls = [plane.client.slice("fine", index, window=0) for index in range(30000)]
+    assert sum(len(piece.values) for piece in plane.pieces()) == 4096 * 4096
+    plane.client.stats()
+    assert calls[0].ranges == [range(1)] and calls[-1].error == "too_many_calls"
+
+
 signal.signal(signal.SIGINT, signal.default_int_handler)  # A background job starts with it ignored.
 with Server("--array=heat:100000x4096x4096:16x64x64", "--array=fine:2147483648:1") as running:
     check_interrupt_at_every_line(running)
     check_interrupted_wait(running)
+    check_many_opens(running)

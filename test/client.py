@@ -2,6 +2,7 @@
 """Checks that the Python client stands up to what people do in a notebook."""
 import itertools
 import os
+import random
 import signal
 import socket
 import sys
@@ -101,8 +102,30 @@ def check_many_opens(server):
     assert calls[0].ranges == [range(1)] and calls[-1].error == "too_many_calls"
 
 
+def check_many_commands(server):
+    """No run of commands leaves each side waiting for the other, or costs a call anything."""
+    rng = random.Random(1)
+    plane = backed_up(server)
+    client = plane.client
+    calls = [client.slice("fine", 0, window=0)]
+    commands = [
+        lambda: calls.append(client.slice("fine", rng.randrange(2**31), window=0)),
+        lambda: calls.append(client.sum("missing", 0, ":")),
+        lambda: client.send("credit", rng.choice(calls).id, 0),
+        lambda: rng.choice(calls).cancel(),
+    ]
+    for command in rng.choices(commands, k=40000):
+        command()
+    for call in calls:
+        call.cancel()
+    assert sum(len(piece.values) for piece in plane.pieces()) == 4096 * 4096
+    client.stats()
+    assert not client.calls
+
+
 signal.signal(signal.SIGINT, signal.default_int_handler)  # A background job starts with it ignored.
 with Server("--array=heat:100000x4096x4096:16x64x64", "--array=fine:2147483648:1") as running:
     check_interrupt_at_every_line(running)
     check_interrupted_wait(running)
+    check_many_commands(running)
     check_many_opens(running)

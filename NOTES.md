@@ -28,7 +28,7 @@ These are decisions that the owner may want to change.
 - A canceled call's pieces that haven't been taken for sending are dropped.
 - Closing either side of a connection ends its calls, so keep it open until `done`.
 - The server takes no commands from a client while it waits to write to it. So one that sends more
-  than the sockets hold, without reading, waits until it reads.
+  than the sockets hold, without reading, waits until it reads. The Python client reads for you.
 - A call may be out of credit for any length of time. It keeps one of its connection's 256 places,
   and its connection keeps one of the server's.
 - When the server is full, a new client takes the place of an idle one that's owed nothing.

@@ -70,7 +70,7 @@ class Call:
         """Yields each piece once, as it comes, and gives its credit back."""
         while self.waiting or not self.is_over:
             if not self.waiting:
-                self.client.receive()
+                self.client.exchange()
                 continue
             self.give_back(self.waiting[0][1])
             yield self.waiting.popleft()[0]
@@ -81,7 +81,7 @@ class Call:
         """Returns every value, in row-major order."""
         while not self.is_over:
             self.give_back(self.arrived)
-            self.client.receive()
+            self.client.exchange()
         if self.error:
             raise CallError(self.error)
         cells = sorted(cell for piece, _ in self.waiting for cell in piece.cells())
@@ -99,7 +99,7 @@ class Call:
         with uninterrupted():
             self.client.queue("credit", self.id, count - self.credited)
             self.credited = count
-        # The rest may have arrived before the server closed. If it hasn't, `receive` will say so.
+        # A close is reported only once the pieces that came before it have been taken.
         with contextlib.suppress(ConnectionError):
             self.client.flush()
 
@@ -142,7 +142,7 @@ class Client:
             self.queue(command)
             self.unanswered += 1
         while self.unanswered:
-            self.receive()
+            self.exchange()
         return self.answer
 
     def send(self, *words):
@@ -154,32 +154,42 @@ class Client:
 
     def flush(self):
         while self.unsent:
-            self.wait(selectors.EVENT_WRITE)
-            with uninterrupted():
-                # A socket that's ready takes this much without waiting.
-                del self.unsent[:self.socket.send(self.unsent[:1024])]
+            self.exchange()
 
-    def receive(self):
-        """Waits for more bytes, and takes the messages that they complete."""
-        with contextlib.suppress(ConnectionError):
-            self.flush()
+    def exchange(self):
+        """Waits, and then sends or receives some bytes. The client waits nowhere else."""
         if self.end:
             raise ConnectionError(self.end)
-        self.wait(selectors.EVENT_READ)
-        with uninterrupted():
-            data = self.socket.recv(1 << 18)
-            if not data:
-                self.end = "the server closed the connection"
-            self.received += data
-            while self.take_message():
-                pass
 
-    def wait(self, events):
-        """The client waits only here, where giving up loses nothing."""
+        # The server reads nothing while it waits to write, so never wait only to send.
+        events = selectors.EVENT_READ | (selectors.EVENT_WRITE if self.unsent else 0)
         with selectors.DefaultSelector() as selector:
             selector.register(self.socket, events)
-            if not selector.select(self.socket.gettimeout()):
-                raise TimeoutError("timed out")
+            ready = selector.select(self.socket.gettimeout())
+        if not ready:
+            raise TimeoutError("timed out")
+
+        [(_, events)] = ready
+        with uninterrupted():
+            if events & selectors.EVENT_WRITE:
+                self.write()
+            else:
+                self.read()
+
+    def write(self):
+        try:
+            # A socket that's ready takes this much without waiting.
+            del self.unsent[:self.socket.send(self.unsent[:1024])]
+        except ConnectionError:
+            self.unsent.clear()  # Results may have come before the close, which `read` will find.
+
+    def read(self):
+        data = self.socket.recv(1 << 18)
+        if not data:
+            self.end = "the server closed the connection"
+        self.received += data
+        while self.take_message():
+            pass
 
     def take_message(self):
         """Returns False if the next one hasn't all come."""

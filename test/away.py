@@ -43,7 +43,7 @@ def check_many_waiting_pieces():
         client.socket.settimeout(30)
         thin = client.slice("line", ":", window=90000)
         while len(thin.waiting) < 90000:
-            client.receive()
+            client.exchange()
         client.slice("heat", "0", ":", ":")
         time.sleep(1)
         assert len(thin.result()) == 100000

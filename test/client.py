@@ -12,6 +12,8 @@ here = os.path.dirname(os.path.abspath(__file__))
 sys.path[:0] = [os.path.join(here, "../client"), os.path.join(here, "support")]
 from server import Server
 
+ARRAYS = ["heat:100000x4096x4096:16x64x64", "fine:2147483648:1", "coarse:262144:262144"]
+
 
 def check_interrupted_wait(server):
     """Stopping a cell that waits for one call mustn't cost another its pieces."""
@@ -123,9 +125,24 @@ def check_many_commands(server):
     assert not client.calls
 
 
+def timed(work):
+    """Returns its result, and this process's CPU time, which a busy machine doesn't stretch."""
+    started = time.process_time()
+    return work(), time.process_time() - started
+
+
+def check_small_window(server):
+    """A chunk that comes in many pieces takes about as long to put together as in one."""
+    client = server.connect()
+    whole, usual = timed(client.slice("coarse", ":262144").result)
+    values, seconds = timed(client.slice("coarse", ":262144", window=1000).result)
+    assert values == whole and seconds < 10 * usual, (seconds, usual)
+
+
 signal.signal(signal.SIGINT, signal.default_int_handler)  # A background job starts with it ignored.
-with Server("--array=heat:100000x4096x4096:16x64x64", "--array=fine:2147483648:1") as running:
+with Server(*[f"--array={array}" for array in ARRAYS]) as running:
     check_interrupt_at_every_line(running)
     check_interrupted_wait(running)
     check_many_commands(running)
     check_many_opens(running)
+    check_small_window(running)

@@ -1,6 +1,7 @@
 #!/usr/bin/env python3
 """Checks that the Python client stands up to what people do in a notebook."""
 import itertools
+import math
 import os
 import random
 import signal
@@ -11,6 +12,7 @@ import time
 here = os.path.dirname(os.path.abspath(__file__))
 sys.path[:0] = [os.path.join(here, "../client"), os.path.join(here, "support")]
 from server import Server
+from slices import Piece
 
 ARRAYS = ["heat:100000x4096x4096:16x64x64", "fine:2147483648:1", "coarse:262144:262144"]
 
@@ -139,7 +141,33 @@ def check_small_window(server):
     assert values == whole and seconds < 10 * usual, (seconds, usual)
 
 
+def point_numbered(label, number):
+    point = ()
+    for indexes in reversed(label):
+        number, at = divmod(number, len(indexes))
+        point = (indexes[at], *point)
+    return point
+
+
+def check_drawn_pieces():
+    """A piece's cells are right, and cost only what it holds, wherever it is in a box of any shape."""
+    rng = random.Random(1)
+    total = 0
+    for _ in range(2000):
+        rank = rng.randint(0, 8)
+        steps = rng.choices([1, 2, 7], k=rank)
+        label = [range(9, 9 + step * rng.randint(1, int(2 ** (20 / rank))), step) for step in steps]
+        size = math.prod(map(len, label))
+        offset = rng.choice([0, rng.randrange(size), size - 1])
+        numbers = range(offset, min(offset + rng.randint(1, 30), size))
+        cells, seconds = timed(lambda: list(Piece(label, offset, numbers).cells()))
+        assert cells == [(point_numbered(label, number), number) for number in numbers]
+        total += seconds
+        assert total < 2
+
+
 signal.signal(signal.SIGINT, signal.default_int_handler)  # A background job starts with it ignored.
+check_drawn_pieces()
 with Server(*[f"--array={array}" for array in ARRAYS]) as running:
     check_interrupt_at_every_line(running)
     check_interrupted_wait(running)

@@ -47,13 +47,25 @@ def parse_ranges(words):
     return [range(*map(int, word.split(":"))) for word in words]
 
 
+def points(box, start, stop):
+    """Yields the coordinates of a box's elements from number `start` up to `stop`, in row-major order."""
+    if not box:
+        yield ()
+        return
+    *outer, columns = box
+    width = len(columns)
+    rows = range(start // width, (stop - 1) // width + 1)
+    for row, prefix in zip(rows, points(outer, rows.start, rows.stop)):
+        for column in columns[max(start - row * width, 0):stop - row * width]:
+            yield *prefix, column
+
+
 class Piece(collections.namedtuple("Piece", "label offset values")):
     """A run of the elements of the box `label`, in row-major order from `offset`."""
 
     def cells(self):
         """Yields (coordinates, value) pairs."""
-        points = itertools.islice(itertools.product(*self.label), self.offset, None)
-        return zip(points, self.values)
+        return zip(points(self.label, self.offset, self.offset + len(self.values)), self.values)
 
 
 class Call:

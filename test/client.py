@@ -22,7 +22,6 @@ def check_interrupted_wait(server):
     client = server.connect()
     planes = client.slice("heat", ":16", ":512", ":", window=2**30)
     endless = client.sum("fine", 0, ":")
-    signal.signal(signal.SIGALRM, lambda *_: signal.raise_signal(signal.SIGINT))
     while not planes.is_over:
         try:
             signal.setitimer(signal.ITIMER_REAL, 0.002)
@@ -36,9 +35,10 @@ def check_interrupted_wait(server):
 
 
 class Interrupter:
-    """Sends one SIGINT, once the client has run `count` lines of its code."""
+    """Sends one signal, once the client has run `count` lines of its code."""
 
-    def __init__(self, count):
+    def __init__(self, signal_number, count):
+        self.signal_number = signal_number
         self.lines_left = count
         self.was_raised = False
 
@@ -48,7 +48,7 @@ class Interrupter:
         if event == "line":
             self.lines_left -= 1
             if self.lines_left == -1:
-                signal.raise_signal(signal.SIGINT)
+                signal.raise_signal(self.signal_number)
         return self.trace
 
     def run(self, cell):
@@ -77,10 +77,10 @@ def notebook(server, run):
     return answers
 
 
-def check_interrupt_at_every_line(server):
+def check_interrupt_at_every_line(server, signal_number):
     expected = notebook(server, lambda cell: cell())
     for count in itertools.count():
-        interrupter = Interrupter(count)
+        interrupter = Interrupter(signal_number, count)
         assert notebook(server, interrupter.run) == expected, count
         if interrupter.lines_left >= 0:
             return
@@ -167,9 +167,11 @@ def check_drawn_pieces():
 
 
 signal.signal(signal.SIGINT, signal.default_int_handler)  # A background job starts with it ignored.
+signal.signal(signal.SIGALRM, signal.default_int_handler)
 check_drawn_pieces()
 with Server(*[f"--array={array}" for array in ARRAYS]) as running:
-    check_interrupt_at_every_line(running)
+    check_interrupt_at_every_line(running, signal.SIGINT)
+    check_interrupt_at_every_line(running, signal.SIGALRM)
     check_interrupted_wait(running)
     check_many_commands(running)
     check_many_opens(running)

@@ -25,8 +25,8 @@ print(totals.result())  # [-12345415964, -5548273331]
 For a large result, loop over `call.pieces()`. With NumPy, a piece goes into its box as
 `box.flat[piece.offset:piece.offset + len(piece.values)] = piece.values`.
 
-You can interrupt a cell that's waiting, and go on with any call afterward. As with any iterator,
-`pieces()` doesn't repeat the piece that your loop had just taken.
+You can interrupt a cell that's waiting, by hand or by SIGALRM, and go on with any call afterward. As
+with any iterator, `pieces()` doesn't repeat the piece that your loop had just taken.
 
 | Option | Default | Meaning |
 |-|-|-|

@@ -27,20 +27,27 @@ class CallError(Exception):
 
 
 @contextlib.contextmanager
-def uninterrupted():
-    """Puts off a KeyboardInterrupt until the block has ended, so the block mustn't wait."""
-    handler = signal.getsignal(signal.SIGINT)
+def put_off(signal_number):
+    handler = signal.getsignal(signal_number)
     if threading.current_thread() is not threading.main_thread() or not callable(handler):
         yield
         return
     held = []
-    signal.signal(signal.SIGINT, lambda *interrupt: held.append(interrupt))
+    signal.signal(signal_number, lambda *interrupt: held.append(interrupt))
     try:
         yield
     finally:
-        signal.signal(signal.SIGINT, handler)
+        signal.signal(signal_number, handler)
         if held:
             handler(*held[0])
+
+
+@contextlib.contextmanager
+def uninterrupted():
+    """Puts off an interrupt or an alarm until the block has ended, so the block mustn't wait."""
+    alarm = put_off(signal.SIGALRM) if hasattr(signal, "SIGALRM") else contextlib.nullcontext()
+    with put_off(signal.SIGINT), alarm:
+        yield
 
 
 def parse_ranges(words):

@@ -188,6 +188,14 @@ test "a bad call costs only that call" with scenarios {
   })
 }
 
+test "a notebook that gives Python's sys.maxsize as credit keeps its other calls" with scenarios {
+  with_server([], () => {
+    _ = send("a", "slice 1 0 heat 0 0 0\n")
+    expect send("a", "slice 2 9223372036854775807 heat 0 0 0\n") == "error 2 too_much_credit\n"
+    expect call("a", "credit 1 1\n").lines == ["done 1"]
+  })
+}
+
 test "an id that's in use closes the connection" with scenarios {
   with_server([], () => {
     _ = send("a", "slice 1 0 heat : : :\n")

@@ -196,6 +196,33 @@ test "a notebook that gives Python's sys.maxsize as credit keeps its other calls
   })
 }
 
+test "a number of any size is judged by its value, and costs at most its own call" with scenarios {
+  n = (i128(1) << each(1..=70)) + each(-1, 0, 1)
+  with_server([], () => {
+    _ = send("a", "slice 1 0 heat 0 0 0\n")
+    var tries: List<(Text, Bool, Text)> = [
+      ("slice 2 {n} heat 0 0 0", n <= 1 << 60, "too_much_credit"),
+      ("sum 2 {n} heat 0 0 0 0", n <= 1 << 60, "too_much_credit"),
+      ("slice 2 0 heat 0 0 0\ncredit 2 {n}", n <= 1 << 60, "too_much_credit"),
+    ]
+
+    for k in [n, -n] {
+      tries.push(("slice 2 99 heat {k} 0 0", 0 <= k < 20, "bad_range"))
+      tries.push(("slice 2 99 heat {k}: 0 0", 0 <= k < 20, "bad_range"))
+      tries.push(("slice 2 99 heat :{k} 0 0", 1 <= k <= 20, "bad_range"))
+      tries.push(("slice 2 99 heat ::{k} 0 0", 1 <= k, "bad_range"))
+      tries.push(("sum 2 99 heat {k} 0 0 0", 0 <= k < 3, "no_such_axis"))
+    }
+
+    for (commands, is_allowed, reason) in tries {
+      end = if is_allowed { "done 2" } else { "error 2 {reason}" }
+      expect call("a", "{commands}\n").lines.last() == end
+    }
+
+    expect call("a", "credit 2 {n}\ncredit 1 1\n").lines == ["done 1"]
+  })
+}
+
 test "an id that's in use closes the connection" with scenarios {
   with_server([], () => {
     _ = send("a", "slice 1 0 heat : : :\n")

@@ -34,7 +34,10 @@ These are decisions that the owner may want to change.
 - When the server is full, a new client takes the place of an idle one that's owed nothing.
   If there's none, it's told `bye full`.
 - One read in four goes to the call that has waited longest, of those that lack a chunk.
-- A query with several faults is refused for its array first, then its rank, its axis and its ranges.
+- A query with several faults is refused for its array first, then its rank, its axis, its ranges
+  and its credit.
+- A credit, index, step or axis that's too large costs at most its call. A signed credit, or an id
+  of 2^32 or more, is a `bad_command`.
 - A shutdown doesn't wait for calls. One that hasn't had `done` is incomplete.
 - A call takes a chunk out of order only if it's not partway through another block, and if that
   leaves what it's owed in at most 32 spans. Otherwise it gets that chunk later.

@@ -136,7 +136,7 @@ fn run_command(command: Command, seat: SeatId, arrays: [Frozen<Array>]) -> (Kind
     :list => (:reply, wire.arrays_message(arrays))
     :stats => (:reply, wire.stats_message(Shared.stats()))
     :open(id, credit, query) => (:reply, open(seat, id, credit, query, arrays))
-    :grant(id, more) => if Shared.grant(seat, id, more) {
+    :grant(id, more) => if Credit.of(more) is some(credit) and Shared.grant(seat, id, credit) {
       (:reply, "")
     } else {
       stop(seat, id, "too_much_credit")
@@ -145,10 +145,11 @@ fn run_command(command: Command, seat: SeatId, arrays: [Frozen<Array>]) -> (Kind
   }
 }
 
-fn open(seat: SeatId, id: CallId, credit: Credit, query: Query, arrays: [Frozen<Array>]) -> Text
+fn open(seat: SeatId, id: CallId, offered: Int, query: Query, arrays: [Frozen<Array>]) -> Text
     fails IdInUse {
   if Shared.is_open(seat, id) { fail IdInUse {} }
   planned = Plan.new(arrays, query) catch problem { return wire.error_message(id, problem.name) }
+  credit = Credit.of(offered) else return wire.error_message(id, "too_much_credit")
   reply = wire.open_message(id, planned)
   Shared.open(seat, id, planned, credit) catch problem {
     return wire.error_message(id, problem.name)

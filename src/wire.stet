@@ -1,6 +1,5 @@
 // The protocol's commands and messages, which README.md describes.
 import ./axis { Range }
-import ./call { Credit }
 import ./catalog { Array }
 import ./hub { Stats }
 import ./piece { Piece }
@@ -12,8 +11,8 @@ pub const max_line_size = 1024
 pub type Command =
   | list
   | stats
-  | open(id: CallId, credit: Credit, query: Query)
-  | grant(id: CallId, more: Credit)
+  | open(id: CallId, credit: Int, query: Query)
+  | grant(id: CallId, more: Int)
   | cancel(id: CallId)
 
 pub fn parse_command(line: [u8]) -> Command? {
@@ -26,7 +25,12 @@ pub fn parse_command(line: [u8]) -> Command? {
       :open(try parse_id(id), try parse_credit(credit), query)
     }
     ["sum", id, credit, array, axis, ..] => {
-      query = Query { array, selectors: try parse_selectors(words[5..]), summed: try axis.to_int() }
+      query = Query {
+        array,
+        selectors: try parse_selectors(words[5..]),
+        summed: try parse_number(axis),
+      }
+
       :open(try parse_id(id), try parse_credit(credit), query)
     }
     ["credit", id, more] => :grant(try parse_id(id), try parse_credit(more))
@@ -37,7 +41,18 @@ pub fn parse_command(line: [u8]) -> Command? {
 
 fn parse_id(word: Str) -> CallId? { u32.of(try word.parse_digits(10)) }
 
-fn parse_credit(word: Str) -> Credit? { Credit.of(try word.parse_digits(10)) }
+fn parse_credit(word: Str) -> Int? {
+  if word.bytes.all(byte => byte.is_digit()) { parse_number(word) } else { none }
+}
+
+// Reads any whole number, so that a bad one costs the client only its call, and not its connection.
+// One that doesn't fit becomes the nearest Int, which is past every limit too.
+fn parse_number(word: Str) -> Int? {
+  word.parse_int() catch problem {
+    if problem is :malformed { return none }
+    if word.starts_with("-") { Int.min_value() } else { Int.max_value() }
+  }
+}
 
 fn parse_selectors(words: [Str]) -> List<Selector>? {
   var selectors = List<Selector>()
@@ -45,12 +60,11 @@ fn parse_selectors(words: [Str]) -> List<Selector>? {
   selectors
 }
 
-// Negative numbers are read, so that they cost the client only its call, and not its connection.
 fn parse_selector(word: Str) -> Selector? {
   (start, stop, step) = match word.split(':').list() {
     [index] => {
-      start = try index.to_int()
-      return Selector { start, stop: try start.checked_add(1) }
+      start = try parse_number(index)
+      return Selector { start, stop: start.saturating_add(1) }
     }
     [start, stop] => (start, stop, "")
     [start, stop, step] => (start, stop, step)
@@ -58,9 +72,9 @@ fn parse_selector(word: Str) -> Selector? {
   }
 
   var selector = Selector {}
-  if start != "" { selector.start = try start.to_int() }
-  if stop != "" { selector.stop = try stop.to_int() }
-  if step != "" { selector.step = try step.to_int() }
+  if start != "" { selector.start = try parse_number(start) }
+  if stop != "" { selector.stop = try parse_number(stop) }
+  if step != "" { selector.step = try parse_number(step) }
   selector
 }
 

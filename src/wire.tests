@@ -1,17 +1,18 @@
+import ./call
+
 expect parse_selector(each(":", "::")) == Selector {}
 expect parse_selector("5") == Selector { start: 5, stop: 6 }
 expect parse_selector("2:9:3") == Selector { start: 2, stop: 9, step: 3 }
 expect parse_selector("::4") == Selector { step: 4 }
-expect parse_selector(each("a", "1:2:3:4", "1.5", "9223372036854775807")) is none
+expect parse_selector(each("a", "1:2:3:4", "1.5", "-", "99999999999999999999x")) is none
 
 expect parse_command("sum 1 50 heat 2 :")
   == :open(1, 50, Query { array: "heat", selectors: [Selector {}], summed: 2 })
 
 expect parse_command("credit 4294967295 1152921504606846976") == :grant(4294967295, 1 << 60)
 
-expect parse_command(
-  each("", "cancel 4294967296", "credit 1 -1", "credit 1 1152921504606846977", "slice 1 heat :")
-) is none
+expect parse_command(each("", "cancel 4294967296", "credit 1 -1", "credit 1 +1", "slice 1 heat :"))
+  is none
 
 // Each part of a range may be left out.
 data Typed { start: Int?, stop: Int?, step: Int? }
@@ -22,7 +23,7 @@ fn Typed.text(self) -> Text {
 
 test "a command means what was typed" (
   id: CallId,
-  credit: Credit,
+  credit: call.Credit,
   summed: Int?,
   ranges: List<Typed>,
 ) {

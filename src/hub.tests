@@ -181,6 +181,18 @@ test "the cached values fit in the cache's share of the budget" {
   expect hub.stats().cached_chunks == fitting
 }
 
+test "stats takes no memory for the values that it counts" {
+  array = Frozen.of(catalog.parse_array("one:1000000:1000000"))
+  var hub = Hub.new(session.max_pool, 0)
+  seat = hub.join()
+  query = plan.Query { array: "one", selectors: [plan.Selector {}] }
+  hub.open(seat, 1, Plan.new([array], query), 1_000_000)
+  hub.offer(seat, 1, Frozen.of(chunk.read(ChunkId(array, [0]))))
+
+  stats = tasks.isolated(limits: tasks.Limits { memory: 1 << 20 }, () => hub.stats())
+  expect stats.held_bytes == 4_000_512
+}
+
 test "a read that ends without serving a call wakes an idle reader" with Shared = Hub.new(0, 0) {
   corner = Cut { a: 0, b: 0, step: 0 }
   Shared.open(Shared.join(), 1, Sample { x: corner, y: corner, z: corner }.plan(), 1)

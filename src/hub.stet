@@ -5,6 +5,8 @@
 //
 // Everyone else waits while a method runs, so none serves more than one call from one chunk. A
 // panic in a method that edits would end the server, so each of those claims that it has none.
+// Those that answer a connection's questions never allocate, so they can't copy what the calls
+// hold.
 import lru { Lru }
 import tasks
 import ./call { Call, Credit }
@@ -180,16 +182,23 @@ pub fn Hub.cancel(edit self, seat: SeatId, id: CallId) -> Bool {
 }
 
 pub fn Hub.is_open(self, seat: SeatId, id: CallId) -> Bool {
+  claim never allocates
+
   @seated.get(seat) is some(found) and found.session.streams.has(id)
 }
 
 pub fn Hub.has_calls(self, seat: SeatId) -> Bool {
   claim result or every id: CallId { not @is_open(seat, id) }
+  claim never allocates
 
   @seated.get(seat) is some(found) and not found.session.streams.is_empty()
 }
 
-pub fn Hub.has_news(self, seat: SeatId) -> Bool { @seated.get(seat)?.has_news == true }
+pub fn Hub.has_news(self, seat: SeatId) -> Bool {
+  claim never allocates
+
+  @seated.get(seat)?.has_news == true
+}
 
 // Begins a connection's round, and returns its ready calls whose next chunk is in the cache.
 pub fn Hub.start_round(edit self, seat: SeatId) -> List<CallId> {
@@ -400,6 +409,8 @@ pub fn Hub.end_read(edit self, number: Size) {
 }
 
 pub fn Hub.stats(self) -> Stats {
+  claim never allocates
+
   var calls = 0, held_bytes = 0
   for _, seat in @seated {
     calls += seat.session.streams.size

@@ -50,7 +50,14 @@ pub fn Session.new(pool: PoolSize) -> Session { Session { pool } }
 pub fn Session.held_bytes(self) -> Int {
   claim result <= @pool + max_calls * min_room
 
-  @streams.values().sum(stream => stream.call.held_bytes())
+  var total = 0
+  for at in 0..@streams.size {
+    invariant total == @streams.values()[..at].sum(stream => stream.call.held_bytes())
+
+    total += @streams.value_at(at).call.held_bytes()
+  }
+
+  total
 }
 
 // How many more bytes this call may hold. It's offered half of what's left in the pool, so that a

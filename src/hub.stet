@@ -325,6 +325,12 @@ pub fn Hub.start_read(edit self) -> Read? {
     not (old self).has_call_stuck_before(@now + 1) and identical(self, old self)
   }
 
+  // This spells out `is_on_hand`, so that a slip there can't have a chunk read twice over.
+  claim if result is some(started) {
+    (old @cache).peek_index(started.chunk) is none
+      and every earlier in old @reading { earlier.chunk != started.chunk }
+  }
+
   // Every read is one that a ready call needs, on a connection that isn't away. For one read in
   // four, no call that's stuck has waited longer than that one.
   claim if result is some(started) {

@@ -16,10 +16,6 @@ pub fn options(connections: ConnectionCount, pool: PoolSize) -> listener.Options
     max_connections: connections,
     files_per_connection: 0,
     memory_per_connection: budget.bytes_per_connection(pool),
-
-    // A notebook may be silent for hours, while it waits for a sum or its owner thinks. It only
-    // loses its place if it's owed nothing, and another needs it (see `next_line`).
-    idle_timeout: forever,
     read_timeout: outbox.patience,
     write_timeout: outbox.patience,
   }
@@ -82,6 +78,7 @@ fn send_pieces(edit connection: listener.Connection, edit output: Outbox) {
 fn next_line(edit connection: listener.Connection, output: Outbox) -> List<u8>? {
   claim before listener.Connection.read_line_or(open, _, _, _) {
     last Outbox.owes returned is_owed
+      and open.idle_timeout == forever
       and if is_owed {
         open.evict_when_full is :never and open.read_timeout == forever
       } else {
@@ -92,6 +89,10 @@ fn next_line(edit connection: listener.Connection, output: Outbox) -> List<u8>? 
   seat = output.seat
   news = hub.news_for(seat)
   is_owed = output.owes()
+
+  // A notebook may be silent for hours, while it waits for a sum or its owner thinks. It only loses
+  // its place if it's owed nothing, and another needs it.
+  connection.idle_timeout = forever
   connection.evict_when_full = if is_owed { :never } else { :any_idle }
   connection.read_timeout = if is_owed { forever } else { outbox.patience }
 

@@ -3,10 +3,23 @@
 ## Open questions
 These are decisions that the owner may want to change.
 
+- **Should a sum wait for memory that other running sums hold?** No, so a short sum never waits for a
+  long one. But each then gets less, and reads its chunks many times. With the default options, 16
+  sums at once over 1,600 chunks of 1x1024x1024 took 59,600 reads and 107 s. One after another they
+  took 10,500 reads and 24 s.
+- **Do turns go to calls or to notebooks?** To calls, so one notebook with many can slow the rest.
+  With 5 ms reads, a sum that takes 0.1 s alone took 42 s beside a notebook whose 256 calls shared
+  chunks in pairs. Every fourth read could go to the connection that has waited longest instead.
+- **May paused notebooks fill the server?** Yes, by rule 7. One forgotten call keeps a place for as
+  long as its notebook is open. The alternative is to end the longest paused one for a newcomer.
 - **Is a refusal the end of a call?** No. An `error` for a call that never began is a reply, so a
   client that ignores those can't keep a newcomer out.
 - **Is a client that's owed something cut off for leaving a line unfinished?** No, since it may have
   gone away with part of a command unsent.
+- **Should calls outlast a sleeping laptop?** They don't, since TCP keepalive is left on, so that a
+  machine that has crashed gives up its place.
+- **May one machine take every place?** Only from a private address. The listener can hold a public
+  one to half of `--connections`, which matters if all the notebooks run on one such machine.
 
 ## Rules that must always hold
 1. I get every element that I asked for exactly once, labeled with its right coordinates.

@@ -33,7 +33,7 @@ with any iterator, `pieces()` doesn't repeat the piece that your loop had just t
 | `--listen HOST:PORT` | | Where clients connect |
 | `--array NAME:SHAPE:CHUNK` | | An array to serve, and may be repeated. Up to 8 axes, with 2^31 elements on each and 2^60 in all. A chunk has up to 2^20 |
 | `--memory MIB` | 1024 | The budget. If it's too small, the server says what would do, and exits with 2 |
-| `--connections N` | 32 | How many clients at once. Each may have 256 calls open |
+| `--connections N` | 32 | How many clients at once. Each may have 256 calls open. The log says if the system's limits allow fewer |
 | `--readers N` | 4 | How many chunks are read at once |
 | `--read-delay TIME` | 0s | Extra time for each read, such as `5ms`, to stand in for slow storage |
 
@@ -81,7 +81,9 @@ axis, and each of its values is a finished total.
 A client is *owed* something while it has a call open, and then until its own system has received
 that call's last piece and its `done` or `error`. Such a client may stop reading for any length of
 time, and keeps its place. When it reads again its calls go on, and the commands that it sent
-meanwhile are carried out in order. If it closes, its calls end within seconds.
+meanwhile are carried out in order. If it closes, its calls end within seconds, unless it closes
+only its sending side, behind more commands than the sockets hold. A machine that stops answering,
+such as a sleeping laptop, loses its connection and its calls after some minutes.
 
 The server sees that a client is away when both systems' socket buffers are full, and a write of up
 to 256 KiB has waited for 5 s. Until it reads again, its calls don't count as ready, so no chunk is
@@ -103,6 +105,11 @@ written, for 60 s. If it's idle, it also makes way for a newcomer to a full serv
 - **Memory** (budget, session). The budget is divided at the start among the readers, a cache and
   the connections. Each call has 4 KiB of its own, and borrows more from its connection's pool. An
   empty pool makes pieces smaller, but never makes a call wait for another.
+
+**Wide sums can read their chunks many times, whatever their credit.** A running total takes 8 bytes,
+and a sum gets at most half of what's left in the pool, which by default is 2 to 5 MiB. If a line of
+chunks has more totals than that, and is too long for the cache, it's read again for each part. So run
+such sums one at a time, and raise `--memory` or lower `--connections`, for a pool of up to 16 MiB.
 
 On four cores, the array above gives about 4,000 chunks a second, which is 1 GB/s of sums, or 0.5
 GB/s of slices to the Python client. Choosing a chunk takes a pass over the ready calls, so with
@@ -128,9 +135,10 @@ only the terms and the reasoning for them, and none of their code runs.
 - **No pinning.** A call with no credit isn't ready for any chunk, and holds no values once its
   queued pieces have been taken for sending. An unfinished call that has credit and nothing queued
   is ready whatever the others hold, and the chunk that it asks for takes it a step on. Nothing that
-  the hub does for one connection changes another's calls.
+  the hub does for one connection changes another's calls. How many reads a call takes isn't proved.
 - **Memory.** The values that a connection's calls hold fit in its pool and their own 4 KiB each,
-  and the budget's shares add up to no more than two thirds of `--memory`.
+  and the budget's shares add up to no more than two thirds of `--memory`. Counting those values
+  for `stats` allocates nothing.
 - **Sharing.** A chunk isn't chosen while it's in the cache or being read. The hub's list of who to
   offer it to has every call that could use it then.
 - **Turns.** Say that a call is *stuck* if it's ready, its client isn't away, and its next chunk is
@@ -153,7 +161,8 @@ only the terms and the reasoning for them, and none of their code runs.
 ## What's only tested, or checked as it runs
 
 - Reading commands and options, the other messages, and that the outbox writes what it's given to
-  the socket. The Python client has no proofs either.
+  the socket. The Python client has no proofs either, and test/client.py interrupts a short session
+  at each line that it runs.
 - That calls do finish: the readers, the cache and the wake-ups. They're run against a plain model
   with random orders of reads, credit, cancels and stalls, beside a crowd of popular calls with up to
   8 readers, and as a whole server on a simulated network.

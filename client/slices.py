@@ -92,6 +92,9 @@ class Call:
                 self.client.exchange()
                 continue
             self.give_back(self.waiting[0][1])
+            # A close is reported only once the pieces that came before it have been taken.
+            with contextlib.suppress(ConnectionError):
+                self.client.flush()
             yield self.waiting.popleft()[0]
         if self.error:
             raise CallError(self.error)
@@ -112,15 +115,12 @@ class Call:
         self.client.send("cancel", self.id)
 
     def give_back(self, count):
-        """Gives back the credit for the first `count` values, by half windows."""
+        """Queues the credit for the first `count` values, by half windows."""
         if self.is_over or 2 * (count - self.credited) < self.window:
             return
         with uninterrupted():
             self.client.queue("credit", self.id, count - self.credited)
             self.credited = count
-        # A close is reported only once the pieces that came before it have been taken.
-        with contextlib.suppress(ConnectionError):
-            self.client.flush()
 
 
 class Client:

@@ -12,7 +12,7 @@ import time
 here = os.path.dirname(os.path.abspath(__file__))
 sys.path[:0] = [os.path.join(here, "../client"), os.path.join(here, "support")]
 from server import Server
-from slices import Piece
+from slices import Client, Piece
 
 ARRAYS = ["heat:100000x4096x4096:16x64x64", "fine:2147483648:1", "coarse:262144:262144"]
 
@@ -166,9 +166,25 @@ def check_drawn_pieces():
         assert total < 2
 
 
+def check_end_while_sending():
+    """result() returns when its call ends, even if the server hasn't taken its credit yet."""
+    with socket.create_server(("127.0.0.1", 0)) as listener:
+        client = Client(*listener.getsockname())
+        peer, _ = listener.accept()
+    client.socket.settimeout(10)
+    call = client.slice("fine", ":2", window=2)
+    peer.sendall(b"open 1 0:2:1\npiece 1 i32 2 0 0:2:1\n" + bytes(8))
+    while not call.waiting:
+        client.exchange()
+    client.queue("x" * (32 << 20))  # more than the sockets hold
+    peer.sendall(b"done 1\n")
+    assert call.result() == [0, 0]
+
+
 signal.signal(signal.SIGINT, signal.default_int_handler)  # A background job starts with it ignored.
 signal.signal(signal.SIGALRM, signal.default_int_handler)
 check_drawn_pieces()
+check_end_while_sending()
 with Server(*[f"--array={array}" for array in ARRAYS]) as running:
     check_interrupt_at_every_line(running, signal.SIGINT)
     check_interrupt_at_every_line(running, signal.SIGALRM)

@@ -107,7 +107,7 @@ written, for 60 s. If it's idle, it also makes way for a newcomer to a full serv
   empty pool makes pieces smaller, but never makes a call wait for another.
 
 **Wide sums can read their chunks many times, whatever their credit.** A running total takes 8 bytes,
-and a sum gets at most half of what's left in the pool, which by default is 2 to 5 MiB. If a line of
+and a sum gets at most half of what's left in the pool, which by default is 3 or 4 MiB. If a line of
 chunks has more totals than that, and is too long for the cache, it's read again for each part. So run
 such sums one at a time, and raise `--memory` or lower `--connections`, for a pool of up to 16 MiB.
 

@@ -10,16 +10,6 @@ These are decisions that the owner may want to change.
 - **Do turns go to calls or to notebooks?** To calls, so one notebook with many can slow the rest.
   With 5 ms reads, a sum that takes 0.1 s alone took 42 s beside a notebook whose 256 calls shared
   chunks in pairs. Every fourth read could go to the connection that has waited longest instead.
-- **May paused notebooks fill the server?** Yes, by rule 7. One forgotten call keeps a place for as
-  long as its notebook is open. The alternative is to end the longest paused one for a newcomer.
-- **Is a refusal the end of a call?** No. An `error` for a call that never began is a reply, so a
-  client that ignores those can't keep a newcomer out.
-- **Is a client that's owed something cut off for leaving a line unfinished?** No, since it may have
-  gone away with part of a command unsent.
-- **Should calls outlast a sleeping laptop?** They don't, since TCP keepalive is left on, so that a
-  machine that has crashed gives up its place.
-- **May one machine take every place?** Only from a private address. The listener can hold a public
-  one to half of `--connections`, which matters if all the notebooks run on one such machine.
 
 ## Rules that must always hold
 1. I get every element that I asked for exactly once, labeled with its right coordinates.
@@ -45,7 +35,11 @@ These are decisions that the owner may want to change.
 - A call may be out of credit for any length of time. It keeps one of its connection's 256 places,
   and its connection keeps one of the server's.
 - When the server is full, a new client takes the place of an idle one that's owed nothing.
-  If there's none, it's told `bye full`.
+  If there's none, it's told `bye full`. So paused notebooks may fill the server.
+- A public address may be held to half of `--connections`. A private one may take every place.
+- A refusal is a reply, and isn't owed, so a client that ignores those can't keep a newcomer out.
+- A client that's owed something isn't cut off for leaving a line unfinished.
+- Calls don't outlast a sleeping laptop. TCP keepalive is on, so a silent machine loses its place.
 - One read in four goes to the call that has waited longest, of those that lack a chunk.
 - A query with several faults is refused for its array first, then its rank, its axis, its ranges
   and its credit.

@@ -39,7 +39,8 @@ with any iterator, `pieces()` doesn't repeat the piece that your loop had just t
 
 **Paused clients can fill the server.** A client whose calls are out of credit, or that isn't reading
 its results, keeps its place until it closes, and newcomers are told `bye full`. So set
-`--connections` for all the notebooks that may be left open.
+`--connections` for all the notebooks that may be left open. One public address may be held to half
+of `--connections`, so double it if all the notebooks run on one such machine.
 
 An element is the low 32 bits, signed, of `mix(seed + position)`. There `seed` is the 64-bit FNV-1a
 hash of the array's name, `position` is the element's row-major number, and `mix` is SplitMix64's

@@ -252,7 +252,14 @@ pub fn Hub.end_round(edit self, seat: SeatId) -> List<Delivery> {
 
 // Whether the chunk is in the cache or is being read.
 fn Hub.is_on_hand(self, id: ChunkId) -> Bool {
+  claim result == not @lacks(id)
+
   @reading.any(started => started.chunk == id) or @cache.peek_index(id) is not none
+}
+
+// Claims use this in place of `is_on_hand`, so that a slip there can't change what they say.
+spec fn Hub.lacks(self, id: ChunkId) -> Bool {
+  @cache.peek_index(id) is none and every started in @reading { started.chunk != id }
 }
 
 spec fn Seat.can_cause_reads(self, call: Call) -> Bool {
@@ -266,7 +273,7 @@ spec fn Hub.has_call_stuck_before(self, time: Int) -> Bool {
       stream.waiting_since < time
         and seat.can_cause_reads(stream.call)
         and stream.call.next_chunk() is some(id)
-        and not @is_on_hand(id)
+        and @lacks(id)
     }
   }
 }
@@ -317,18 +324,12 @@ spec fn Seat.is_covered_by(self, ready: [Ready]) -> Bool {
 // Chooses a chunk to read, if any is wanted. It isn't chosen again before `end_read`.
 pub fn Hub.start_read(edit self) -> Read? {
   claim if result is some(started) {
-    not (old self).is_on_hand(started.chunk)
+    (old self).lacks(started.chunk)
       and @reading == old @reading + [started]
       and started.number == old @read_count
       and @read_count == started.number + 1
   } else {
     not (old self).has_call_stuck_before(@now + 1) and identical(self, old self)
-  }
-
-  // This spells out `is_on_hand`, so that a slip there can't have a chunk read twice over.
-  claim if result is some(started) {
-    (old @cache).peek_index(started.chunk) is none
-      and every earlier in old @reading { earlier.chunk != started.chunk }
   }
 
   // Every read is one that a ready call needs, on a connection that isn't away. For one read in
@@ -341,7 +342,7 @@ pub fn Hub.start_read(edit self) -> Read? {
           and (started.number % 4 != 3
             or not (old self).has_call_stuck_before(stream.waiting_since))
           and stream.call.next_chunk() is some(id)
-          and (started.chunk == id or (old self).is_on_hand(id))
+          and (started.chunk == id or not (old self).lacks(id))
       }
     }
   }

@@ -543,3 +543,12 @@ test "a client that reads its results late, and ignores the replies after them, 
     expect knock().starts_with("arrays")
   })
 }
+
+test "one call keeps four readers busy, each with a different chunk" with scenarios {
+  with_huge_array(["--read-delay", "1h"], () => {
+    _ = send("a", "slice 1 1000000 heat : 0 0\n")
+    expect counter("reads") == 4 and counter("cached") == 0
+    wait(1h)
+    expect counter("reads") == 8 and counter("cached") == 4
+  })
+}

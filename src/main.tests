@@ -552,3 +552,44 @@ test "one call keeps four readers busy, each with a different chunk" with scenar
     expect counter("reads") == 8 and counter("cached") == 4
   })
 }
+
+// The first `count` long calls of crowd `number`. They share chunks in pairs.
+fn crowd(number: Int, count: Int = 256) -> Notebook {
+  commands = List.filled_by(count, i => {
+    k = 128 * number + i / 2
+    "sum {i} 1 heat 0 : {64 * (k / 64) + i % 2} {64 * (k % 64)}\n"
+  })
+
+  var notebook = Notebook(commands.join(""))
+  notebook.read_through("open {count - 1} ")
+  notebook
+}
+
+// Returns the first total of call 999, and how many reads the server began before it was done.
+fn total_and_reads(edit notebook: Notebook, command: Str) -> (Int, Int) {
+  before = notebook.count_reads()
+  notebook.send(command)
+  notebook.read_through("open 999 ")
+  some(:piece(piece)) = notebook.next_message() else panic("no total came for ten seconds")
+  notebook.read_through("done 999")
+  (piece.values[0], notebook.count_reads() - before)
+}
+
+test "a notebook gets its turns beside others that have 256 calls each" with scenarios {
+  (count, max_reads) = each((1, 700), (8, 2700))
+  with_huge_array(["--read-delay", "5ms"], () => {
+    _crowds = List.filled_by(count, number => crowd(number))
+    var mine = Notebook("")
+    (total, reads) = total_and_reads(edit mine, "sum 999 1 heat 0 :1024 4095 4095\n")
+    expect total == 28073762747 and reads <= max_reads
+  })
+}
+
+test "a notebook gets its turns even while popular reads serve its other calls" with scenarios {
+  with_huge_array(["--read-delay", "5ms"], () => {
+    _other = crowd(1)
+    var mine = crowd(0, 254)
+    (total, reads) = total_and_reads(edit mine, "sum 999 1 heat 0 :32 4095 4095\n")
+    expect total == 3648343308 and reads <= 5000
+  })
+}

@@ -43,3 +43,10 @@ pub fn Notebook.read_through(edit self, start: Str) {
     if message is :line(line) and line.starts_with(start) { return }
   }
 }
+
+// Asks for `stats`, whose answer has to be the next message.
+pub fn Notebook.count_reads(edit self) -> Int {
+  @send("stats\n")
+  some(:line(line)) = @next_message() else panic("no answer came")
+  line.words().get(1)?.strip_prefix("reads=")?.to_int() else panic("that isn't the answer")
+}

@@ -274,3 +274,65 @@ test "a crowd that never leaves keeps no call waiting long, however many readers
 
   expect bench.clients[1..=lone.size].all(client => client.is_complete())
 }
+
+type SeatNumber = Int where 0 <= it < 3
+
+// What a notebook may do to get ahead of the others.
+type Move = open(sample: Sample, copies: u8, credit: u8) | grant(more: u8) | cancel_all | reconnect
+type Moves = List<(SeatNumber, Move, u8)> where it.size <= 16
+
+// Each notebook keeps to its own chunks along y, so that a read shows whose turn it was.
+fn Bench.make_move(edit self, seat: SeatNumber, move: Move) {
+  own = List
+    .filled_by(@clients.size, id => id)
+    .filter(id => @clients[id].seat == @seats[seat] and not @clients[id].is_over)
+  match move {
+    :open(sample, copies, credit) => for _ in 0..=copies % 6 {
+      @open(seat, Sample { ..sample, y: Cut { a: 3 * seat, b: 3 * seat, step: 0 } }, credit)
+    }
+    :grant(more) => for id in own { @grant(id, more) }
+    :cancel_all => for id in own { _ = @hub.cancel(@seats[seat], u32(id)) }
+    :reconnect => {
+      @hub.leave(@seats[seat])
+      @seats[seat] = @hub.join()
+    }
+  }
+}
+
+// This is for a bench with no cache.
+fn Bench.has_stuck_call(self, seat: Int) -> Bool {
+  calls = @hub.seated[@seats[seat]].session
+  calls.streams.any((id, _) => {
+    calls.next_chunk(id) is some(next) and @reads.all(started => started.chunk != next)
+  })
+}
+
+test "every fourth read goes round the notebooks that are stuck, whatever they do" (
+  moves: Moves,
+  readers: ReaderCount,
+) {
+  var bench = Bench.new(0, 0), round: List<Int> = [0, 1, 2]
+  for seat in reverse 0..3 {
+    bench.make_move(seat, :open(samples.everything, u8(seat), 40))
+  }
+
+  for (mover, move, pause) in moves {
+    bench.make_move(mover, move)
+    if move is :reconnect { round = round.filter(seat => seat != mover) + [mover] }
+    for _ in 0..pause % 16 {
+      if bench.reads.size == readers { bench.finish_read(Sim.below(readers)) }
+      for seat in 0..3 { _ = bench.collect(seat) }
+      due = round.first_where(seat => bench.has_stuck_call(seat))
+      if not bench.start_read() {
+        expect due is none
+        continue
+      }
+
+      started = bench.reads[bench.reads.size - 1]
+      if started.number % 4 == 3 and due is some(first) {
+        expect started.chunk.place[1] == first
+        round = round.filter(seat => seat != first) + [first]
+      }
+    }
+  }
+}

@@ -7,9 +7,6 @@ These are decisions that the owner may want to change.
   long one. But each then gets less, and reads its chunks many times. With the default options, 16
   sums at once over 1,600 chunks of 1x1024x1024 took 59,600 reads and 107 s. One after another they
   took 10,500 reads and 24 s.
-- **Do turns go to calls or to notebooks?** To calls, so one notebook with many can slow the rest.
-  With 5 ms reads, a sum that takes 0.1 s alone took 42 s beside a notebook whose 256 calls shared
-  chunks in pairs. Every fourth read could go to the connection that has waited longest instead.
 
 ## Rules that must always hold
 1. I get every element that I asked for exactly once, labeled with its right coordinates.
@@ -23,6 +20,8 @@ These are decisions that the owner may want to change.
 7. However long I'm away, I get every piece and the end of every call, while the server and my
    connection stay up.
 8. A notebook that's away holds up no other connection's calls, and soon causes no more reads.
+9. While one of my calls is stuck, no other notebook gets two turns before mine gets one, however
+   many calls it has.
 
 ## Other rules that a user would notice
 - A single index keeps its axis, with a length of 1. Only a sum drops an axis.
@@ -40,7 +39,9 @@ These are decisions that the owner may want to change.
 - A refusal is a reply, and isn't owed, so a client that ignores those can't keep a newcomer out.
 - A client that's owed something isn't cut off for leaving a line unfinished.
 - Calls don't outlast a sleeping laptop. TCP keepalive is on, so a silent machine loses its place.
-- One read in four goes to the call that has waited longest, of those that lack a chunk.
+- A call *lacks a chunk* if it's stuck, or could use one read ahead. So a notebook's turn may be a
+  read ahead for a call that has waited longer than its stuck ones.
+- If no call is stuck, a fourth read is nobody's turn. It reads ahead for the longest waiting call.
 - A query with several faults is refused for its array first, then its rank, its axis, its ranges
   and its credit.
 - A credit, index, step or axis that's too large costs at most its call. A signed credit, or an id

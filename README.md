@@ -100,6 +100,10 @@ written, for 60 s. If it's idle, it also makes way for a newcomer to a full serv
 - **Sharing** (schedule, hub, readers). Each ready call nominates the next chunk that it lacks. Of
   the 16 most nominated, the one that the most ready calls can use is read, and offered to all. A
   call can take chunks out of order, so it can join another's scan partway.
+- **Turns** (hub). A call is *stuck* if it's ready, its client isn't away, and its next chunk is
+  neither in the cache nor being read. Every fourth read is a *turn*, and those go round the
+  connections that have a stuck call, one each. There it goes to the call that has waited longest,
+  of those that lack a chunk. A new connection joins at the back, and only a turn moves one.
 - **Credit** (call, progress, tally). A call copies what its credit allows out of a chunk, and keeps
   only its place. A sum starts only as many totals as it has credit to send. With less credit than
   one line of chunks adds up to, it goes along that line several times, so give sums plenty.
@@ -142,11 +146,13 @@ only the terms and the reasoning for them, and none of their code runs.
   for `stats` allocates nothing.
 - **Sharing.** A chunk isn't chosen while it's in the cache or being read. The hub's list of who to
   offer it to has every call that could use it then.
-- **Turns.** Say that a call is *stuck* if it's ready, its client isn't away, and its next chunk is
-  neither in the cache nor being read. A reader that asks is never turned away while a call is stuck.
-  Every fourth read is for a call that has waited at least as long as any that's stuck, and a call
-  that's opened or served goes to the back. These are single steps: that every call does finish is
-  only tested.
+- **Turns.** A reader that asks is never turned away while a call is stuck, and every fourth read is
+  then a turn. It's for the connection that has gone longest without one, of those with a stuck call,
+  and sends that connection to the back. A new one joins at the back, and nothing else moves any. So
+  while one of your calls is stuck, no other connection gets two turns before you get one. Your turn
+  is for a call that has waited at least as long as any of your stuck ones, and a call that's opened
+  or served goes behind the others. These are single steps: that every call does finish is only
+  tested.
 - **Choice.** Given its finalists, the scheduler picks one that would serve the most ready calls.
   Finding the finalists, and that the other three reads in four go to that one, are only tested.
 - **Absence.** Every read is of a chunk that's needed by a ready call whose client isn't marked as

@@ -48,8 +48,12 @@ pub shared port Shared = Hub {
 
 pub type SeatId = Int
 
-// `has_news` is set whenever a round might have something to do.
-type Seat { session: Session, has_news: Bool = false, is_away: Bool = false }
+type Seat {
+  session: Session,
+  last_turn: Size,         // when it last had a turn, or else when it joined
+  has_news: Bool = false,  // set whenever a round might have something to do
+  is_away: Bool = false,
+}
 
 // Reads are numbered from 0, in the order that they start.
 pub data Read { number: Size, chunk: ChunkId }
@@ -65,15 +69,24 @@ pub type Hub {
   now: Size = 0,  // counts events, to tell who has waited longest
 }
   // So a new seat never replaces one, and a call that's opened or served goes behind all the
-  // others.
+  // others. So does a connection that joins or has a turn.
   claim every seat, found in @seated {
-    seat <= @now and every _, stream in found.session.streams { stream.waiting_since <= @now }
+    seat <= @now
+      and found.last_turn <= @now
+      and every _, stream in found.session.streams { stream.waiting_since <= @now }
   }
   claim every _, found in @seated { found.session.pool == @pool }
 
-  // So nothing else can skip the longest waiting call's turn, or forget a read.
+  // So nothing else can skip a turn, or forget a read.
   claim every method except [start_read] { @read_count == old @read_count }
   claim every method except [start_read, end_read] { @reading == old @reading }
+
+  // Only a turn moves a connection, whatever it does with its calls and however they're served.
+  claim every method except [start_read, give_turn] {
+    every seat, found in @seated {
+      found.last_turn == ((old @seated).get(seat)?.last_turn else (old @now + 1))
+    }
+  }
 
 spec fn Hub.differs_only_in(self, before: Hub, seat: SeatId) -> Bool {
   every other: SeatId {
@@ -98,7 +111,7 @@ pub fn Hub.join(edit self) -> SeatId {
   claim never panics except [next]
 
   @now = next(@now)
-  @seated[@now] = Seat { session: Session.new(@pool) }
+  @seated[@now] = Seat { session: Session.new(@pool), last_turn: @now }
   @now
 }
 
@@ -266,16 +279,37 @@ spec fn Seat.can_cause_reads(self, call: Call) -> Bool {
   not @is_away and call.is_ready(@session.room_for(call))
 }
 
-// Whether a call that has waited since before `time` can't go on until its next chunk is chosen.
-spec fn Hub.has_call_stuck_before(self, time: Int) -> Bool {
-  any _, seat in @seated {
-    any _, stream in seat.session.streams {
-      stream.waiting_since < time
-        and seat.can_cause_reads(stream.call)
-        and stream.call.next_chunk() is some(id)
-        and @lacks(id)
-    }
+// Whether the call can't go on until its next chunk is chosen.
+spec fn Hub.is_stuck(self, seat: Seat, stream: Stream) -> Bool {
+  seat.can_cause_reads(stream.call) and stream.call.next_chunk() is some(id) and @lacks(id)
+}
+
+spec fn Hub.has_stuck_call(self, seat: Seat) -> Bool {
+  any _, stream in seat.session.streams { @is_stuck(seat, stream) }
+}
+
+fn Hub.needs_turn(self, seat: Seat) -> Bool {
+  claim result == @has_stuck_call(seat)
+
+  seat.ready_calls().any(each => each.call.next_chunk() is some(id) and not @is_on_hand(id))
+}
+
+// Whether it has a stuck call, and no other that has one has gone longer without a turn.
+spec fn Hub.is_due(self, seat: Seat) -> Bool {
+  @has_stuck_call(seat) and every _, other in @seated {
+    if @has_stuck_call(other) { seat.last_turn <= other.last_turn }
   }
+}
+
+fn Hub.due_seat(self) -> SeatId? {
+  claim if result is some(seat) {
+    @seated.get(seat) is some(found) and @is_due(found)
+  } else {
+    every _, found in @seated { not @has_stuck_call(found) }
+  }
+
+  stuck = @seated.keys().filter(seat => @needs_turn(@seated[seat]))
+  stuck.min_by(seat => @seated[seat].last_turn)
 }
 
 fn Hub.ready_calls(self) -> List<Ready> {
@@ -321,6 +355,52 @@ spec fn Seat.is_covered_by(self, ready: [Ready]) -> Bool {
   }
 }
 
+// Whether a ready call needs this chunk. It's the call's next one, unless that's on hand.
+spec fn Hub.may_read_for(self, seat: Seat, stream: Stream, chunk: ChunkId) -> Bool {
+  seat.can_cause_reads(stream.call)
+    and stream.call.needs(chunk)
+    and stream.call.next_chunk() is some(id)
+    and (chunk == id or not @lacks(id))
+}
+
+// Whether the chunk is for a call that has waited at least as long as any of the seat's stuck ones.
+spec fn Hub.is_for_longest_waiting(self, seat: Seat, chunk: ChunkId) -> Bool {
+  any _, stream in seat.session.streams {
+    @may_read_for(seat, stream, chunk) and every _, other in seat.session.streams {
+      if @is_stuck(seat, other) { stream.waiting_since <= other.waiting_since }
+    }
+  }
+}
+
+// Whether this seat was due, had the chunk chosen for it, and went to the back.
+spec fn Hub.is_after_turn(self, before: Hub, seat: SeatId, chunk: ChunkId) -> Bool {
+  was = before.seated.get(seat) else return false
+  before.is_due(was)
+    and before.is_for_longest_waiting(was, chunk)
+    and @differs_only_in(before, seat)
+    and @seated.get(seat) is some(found)
+    and identical(found, Seat { ..was, last_turn: @now })
+    and @now > before.now
+}
+
+// Chooses a chunk for the connection that's due, if any has a stuck call.
+fn Hub.give_turn(edit self) -> ChunkId? {
+  claim if result is some(id) {
+    (old self).lacks(id) and any seat: SeatId { @is_after_turn(old self, seat, id) }
+  } else {
+    identical(self, old self) and every _, seat in @seated { not @has_stuck_call(seat) }
+  }
+
+  seat = try @due_seat()
+  ready = @seated[seat].ready_calls()
+  id = schedule.choose(ready, :longest_waiting, id => @is_on_hand(id)) else never
+  prove @is_for_longest_waiting(@seated[seat], id)
+  @now = next(@now)
+  @seated[seat].last_turn = @now
+  prove @is_after_turn(old self, seat, id)
+  id
+}
+
 // Chooses a chunk to read, if any is wanted. It isn't chosen again before `end_read`.
 pub fn Hub.start_read(edit self) -> Read? {
   claim if result is some(started) {
@@ -329,29 +409,29 @@ pub fn Hub.start_read(edit self) -> Read? {
       and started.number == old @read_count
       and @read_count == started.number + 1
   } else {
-    not (old self).has_call_stuck_before(@now + 1) and identical(self, old self)
+    identical(self, old self) and every _, seat in @seated { not @has_stuck_call(seat) }
   }
 
-  // Every read is one that a ready call needs, on a connection that isn't away. For one read in
-  // four, no call that's stuck has waited longer than that one.
+  // Every read is one that a ready call needs, on a connection that isn't away.
   claim if result is some(started) {
     any _, seat in old @seated {
-      any _, stream in seat.session.streams {
-        seat.can_cause_reads(stream.call)
-          and stream.call.needs(started.chunk)
-          and (started.number % 4 != 3
-            or not (old self).has_call_stuck_before(stream.waiting_since))
-          and stream.call.next_chunk() is some(id)
-          and (started.chunk == id or not (old self).lacks(id))
-      }
+      any _, stream in seat.session.streams { (old self).may_read_for(seat, stream, started.chunk) }
     }
   }
 
-  claim identical(@seated, old @seated)
+  // While any call is stuck, every fourth read is a turn. No other read moves a connection.
+  claim if old @read_count % 4 == 3
+      and any _, seat in old @seated { (old self).has_stuck_call(seat) } {
+    result is some(started) and any seat: SeatId { @is_after_turn(old self, seat, started.chunk) }
+  } else {
+    identical(@seated, old @seated)
+  }
+
   claim never panics except [next, "deep recursion"]
 
   priority = schedule.priority_of(@read_count)
-  id = try schedule.choose(@ready_calls(), priority, id => @is_on_hand(id))
+  turn = if priority is :longest_waiting { @give_turn() } else { none }
+  id = turn else try schedule.choose(@ready_calls(), priority, id => @is_on_hand(id))
   started = Read { number: @read_count, chunk: id }
   @reading.push(started)
   @read_count = next(@read_count)

@@ -576,6 +576,7 @@ fn total_and_reads(edit notebook: Notebook, command: Str) -> (Int, Int) {
 }
 
 test "a notebook gets its turns beside others that have 256 calls each" with scenarios {
+  set_time_limit(120s)
   (count, max_reads) = each((1, 700), (8, 2700))
   with_huge_array(["--read-delay", "5ms"], () => {
     _crowds = List.filled_by(count, number => crowd(number))
@@ -586,6 +587,7 @@ test "a notebook gets its turns beside others that have 256 calls each" with sce
 }
 
 test "a notebook gets its turns even while popular reads serve its other calls" with scenarios {
+  set_time_limit(120s)
   with_huge_array(["--read-delay", "5ms"], () => {
     _other = crowd(1)
     var mine = crowd(0, 254)

@@ -1,7 +1,7 @@
 import sim
 import ./catalog
 import ./model { Cell }
-import ./samples { Cut, Sample }
+import ./samples { Band, Cut, Sample }
 
 // A hub, with clients and readers that only act when a test tells them to.
 type Bench { hub: Hub, seats: List<SeatId>, clients: List<Client> = [], reads: List<Read> = [] }
@@ -9,7 +9,7 @@ type Bench { hub: Hub, seats: List<SeatId>, clients: List<Client> = [], reads: L
 // One call. Its id is its position in `clients`.
 data Client {
   seat: SeatId,
-  sample: Sample,
+  expected: List<Cell>,
   granted: Int,
   cells: List<Cell> = [],
   is_over: Bool = false,
@@ -22,8 +22,12 @@ fn Bench.new(pool: PoolSize, cache_bytes: Size) -> Bench {
 }
 
 fn Bench.open(edit self, seat: Int, sample: Sample, credit: Credit) {
-  @hub.open(@seats[seat], u32(@clients.size), sample.plan(), credit)
-  @clients.push(Client { seat: @seats[seat], sample, granted: credit })
+  @open_plan(seat, sample.plan(), sample.expected(), credit)
+}
+
+fn Bench.open_plan(edit self, seat: Int, plan: Plan, expected: [Cell], credit: Credit) {
+  @hub.open(@seats[seat], u32(@clients.size), plan, credit)
+  @clients.push(Client { seat: @seats[seat], expected, granted: credit })
 }
 
 fn Bench.grant(edit self, id: Int, more: Credit) {
@@ -71,7 +75,7 @@ fn Bench.settle(edit self, reading: [Int] = [0, 1, 2]) {
   }
 }
 
-fn Client.is_complete(self) -> Bool { @is_over and @cells.sorted() == @sample.expected() }
+fn Client.is_complete(self) -> Bool { @is_over and @cells.sorted() == @expected }
 
 type Step =
   | open(seat: u8, sample: Sample, credit: u8)
@@ -131,7 +135,7 @@ test "whatever happens, a call with enough credit finishes, and is right" (
   expect bench.hub.stats().calls == 0
 }
 
-fn Client.lacking(self) -> Int { max(@sample.expected().size - @granted, 0) }
+fn Client.lacking(self) -> Int { max(@expected.size - @granted, 0) }
 
 const chunk_count = 5 * 3 * 3
 
@@ -335,4 +339,44 @@ test "every fourth read goes round the notebooks that are stuck, whatever they d
       }
     }
   }
+}
+
+// As `settle` does, but with several reads under way at once.
+fn Bench.run(edit self, readers: ReaderCount) {
+  loop {
+    while @collect(0) {}
+    while @reads.size < readers and @start_read() {}
+    if @reads.is_empty() { return }
+    @finish_read(0)
+  }
+}
+
+// A budget that leaves no pool leaves no cache either, and then sums have nothing to compete for.
+type PoolKibibytes = Int where 1 <= it <= 48
+type CachedChunks = Int where 0 <= it <= 24
+type Layers = Int where 9 <= it <= 12
+type Width = Int where 513 <= it <= 4000
+type Copies = Int where 2 <= it <= 6
+
+test "wide sums take at most half as many reads again together as in turn" (
+  rows: Layers,
+  columns: Width,
+  count: Copies,
+  pool: PoolKibibytes,
+  cached: CachedChunks,
+  readers: ReaderCount,
+) {
+  var in_turn = Bench.new(pool << 10, cached * 9100)
+  var together = Bench.new(pool << 10, cached * 9100)
+  for i in 0..count {
+    band = Band { first_row: i * rows, rows, columns }
+    expected = band.expected()
+    together.open_plan(0, band.plan(), expected, columns)
+    in_turn.open_plan(0, band.plan(), expected, columns)
+    in_turn.run(readers)
+  }
+
+  together.run(readers)
+  expect together.clients.all(client => client.is_complete())
+  expect 2 * together.hub.stats().reads <= 3 * in_turn.hub.stats().reads
 }

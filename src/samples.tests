@@ -60,6 +60,25 @@ pub fn Sample.expected(self) -> List<Cell> {
   model.sum("heat", extents, selection, @summed else return model.slice("heat", extents, selection))
 }
 
+// A call on `broad`, whose chunks have more totals than a call's own room holds. It takes the first
+// `columns` of each of its rows, and a sum adds up the rows.
+pub data Band { first_row: Int = 0, rows: Int, columns: Int, is_sum: Bool = true }
+
+pub fn Band.plan(self) -> Plan {
+  array = catalog.parse_array("broad:100x4000:1x2000") catch _ { panic("it's valid") }
+  selectors: List<Selector> =
+    [Selector { start: @first_row, stop: @first_row + @rows }, Selector { stop: @columns }]
+  query = Query { array: "broad", selectors, summed: if @is_sum { 0 } else { none } }
+  Plan.new([Frozen.of(array)], query) catch _ { panic("it fits") }
+}
+
+pub fn Band.expected(self) -> List<Cell> {
+  selection: model.Selection =
+    [model.indexes(@first_row, @first_row + @rows), model.indexes(0, @columns)]
+  if not @is_sum { return model.slice("broad", [100, 4000], selection) }
+  model.sum("broad", [100, 4000], selection, 0)
+}
+
 fn indexes(range: Range) -> List<Int> {
   List.filled_by(range.count, i => range.start + i * range.step)
 }

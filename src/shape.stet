@@ -94,19 +94,15 @@ pub fn Shape.point_at(self, number: Int) -> List<Int> {
   claim is_inside(@sides, result) and row_major(@sides, result) == number
   claim result == point_numbered(@sides, number)
 
-  digits(@sides, number)
-}
+  var point = List<Int>(), rest = number
+  for axis in reverse 0..@sides.size {
+    invariant rest >= 0
+    invariant point_numbered(@sides[..axis], rest) + point == point_numbered(@sides, number)
 
-// allow(deep-input): it recurses once for each axis, and there are at most `max_rank`.
-fn digits(sides: [Extent], number: Int) -> List<Int> {
-  proved require 0 <= number < product(sides)
-  claim is_inside(sides, result) and row_major(sides, result) == number
-  claim result == point_numbered(sides, number)
-  claim terminates
+    point.insert(0, rest % @sides[axis])
+    rest /= @sides[axis]
+  }
 
-  last = sides.last() else return []
-  var point = digits(sides[..sides.size - 1], number / last)
-  point.push(number % last)
   point
 }
 

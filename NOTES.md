@@ -1,19 +1,17 @@
 # Notes
 
 ## Open questions
-These are decisions that the owner may want to change.
-
-- **Should a sum wait for memory that other running sums hold?** No, so a short sum never waits for a
-  long one. But each then gets less, and reads its chunks many times. With the default options, 16
-  sums at once over 1,600 chunks of 1x1024x1024 took 59,600 reads and 107 s. One after another they
-  took 10,500 reads and 24 s.
+- **May a short wide sum wait for all of a long one's block?** Yes. A sum keeps its share until it
+  ends its block, so that a line of chunks that fits in the cache is read only once. So a sum over 20
+  frames can wait as long as one over 60,000 takes. Giving way after each pass would cut that wait to
+  one pass, but lose the cache. On another connection it doesn't wait at all.
 
 ## Rules that must always hold
 1. I get every element that I asked for exactly once, labeled with its right coordinates.
 2. My sums are exact, whatever order the chunks were read in.
 3. I'm never sent more values than I've given credit for.
-4. A stream that's out of credit, or a notebook that has stopped reading, never holds memory that
-   my call needs in order to go on.
+4. A stream that's out of credit, or a notebook that has stopped reading, never holds memory, or a
+   place in a queue, that my call needs in order to go on.
 5. The server stays within its memory budget, however large or many the calls are.
 6. Calls that are ready for the same chunk share one read of it, and the most wanted chunk is read
    first, but no ready call waits forever.
@@ -22,6 +20,9 @@ These are decisions that the owner may want to change.
 8. A notebook that's away holds up no other connection's calls, and soon causes no more reads.
 9. While one of my calls is stuck, no other notebook gets two turns before mine gets one, however
    many calls it has.
+10. Every call that I give its credit and read does finish.
+11. Only wide sums wait for memory, and only for calls on their own connection that will give it
+    back with no more credit. They get it in the order that they began to wait.
 
 ## Other rules that a user would notice
 - A single index keeps its axis, with a length of 1. Only a sum drops an axis.
@@ -49,3 +50,10 @@ These are decisions that the owner may want to change.
 - A shutdown doesn't wait for calls. One that hasn't had `done` is incomplete.
 - A call takes a chunk out of order only if it's not partway through another block, and if that
   leaves what it's owed in at most 32 spans. Otherwise it gets that chunk later.
+- A wide sum's share is what its credit allows of the rest of its next block, less its own 4 KiB. So
+  with credit for at most 448 totals, or blocks that small, it never waits.
+- A share has to leave as much again in the pool, or a quarter of the pool. But if no other sum has
+  one, the first in the queue takes what there is, so small calls can't keep it waiting.
+- A sum that's given more credit partway through a block goes to the back of the queue after its
+  current pass, if it then needs a larger share and that doesn't fit.
+- `held` in `stats` counts values, and not a share that has been set aside but not yet used.

@@ -108,13 +108,33 @@ written, for 60 s. If it's idle, it also makes way for a newcomer to a full serv
   only its place. A sum starts only as many totals as it has credit to send. With less credit than
   one line of chunks adds up to, it goes along that line several times, so give sums plenty.
 - **Memory** (budget, session). The budget is divided at the start among the readers, a cache and
-  the connections. Each call has 4 KiB of its own, and borrows more from its connection's pool. An
-  empty pool makes pieces smaller, but never makes a call wait for another.
+  the connections. Each call has 4 KiB of its own, and borrows more from its connection's pool, which
+  by default is 3 or 4 MiB. For any call but a wide sum, an empty pool only makes its pieces smaller.
 
-**Wide sums can read their chunks many times, whatever their credit.** A running total takes 8 bytes,
-and a sum gets at most half of what's left in the pool, which by default is 3 or 4 MiB. If a line of
-chunks has more totals than that, and is too long for the cache, it's read again for each part. So run
-such sums one at a time, and raise `--memory` or lower `--connections`, for a pool of up to 16 MiB.
+### Wide sums
+
+A sum is *wide* if it has over 512 results, and touches over 8 chunks along its summed axis. **Only a
+wide sum can wait for memory.** For each *block*, which is what one line of chunks adds up to, it needs
+a share of the pool: 8 bytes a total, up to half of the pool. If that doesn't fit beside the shares of
+its connection's other sums, it waits in a queue. So open as many as you like at once, and they take
+about the reads that they would one after another.
+
+A waiting sum gets its `open` at once, and takes credit and a cancel like any call. It holds no running
+totals and causes no reads. A sum gives up its share when it ends a block or runs out of credit, and
+joins the back of the queue when it needs one again.
+
+**Chunks are still read again,** unless they're in the cache, when a sum takes several passes along a
+line because:
+
+- its block's totals need more than half of the pool. By default, a frame of 1024x1024 in one chunk
+  takes six passes. Raise `--memory` or lower `--connections`, for a pool of up to 16 MiB.
+- it has less credit than its block has totals.
+- slices, sums that aren't wide, or pieces that you haven't read were filling the pool as it began.
+
+A sum that waited also reads for itself any chunks that went by meanwhile, even if the sum ahead of it
+used the same ones.
+
+### Speed
 
 On four cores, the array above gives about 4,000 chunks a second, which is 1 GB/s of sums, or 0.5
 GB/s of slices to the Python client. Choosing a chunk takes a pass over the ready calls, so with
@@ -137,10 +157,16 @@ only the terms and the reasoning for them, and none of their code runs.
 - **Sending.** A connection's round takes each of its own calls' queued pieces once, and closes just
   the calls that have finished. Their bytes, and those of `open`, are as the protocol says. The proof
   follows a round's bytes as far as the connection's outbox.
-- **No pinning.** A call with no credit isn't ready for any chunk, and holds no values once its
-  queued pieces have been taken for sending. An unfinished call that has credit and nothing queued
-  is ready whatever the others hold, and the chunk that it asks for takes it a step on. Nothing that
-  the hub does for one connection changes another's calls. How many reads a call takes isn't proved.
+- **No pinning.** A call with no credit isn't ready for any chunk, has no share and no place in the
+  queue, and holds no values once its queued pieces have been taken for sending. An unfinished call
+  that has credit and nothing queued is ready whatever the others hold, unless it's a wide sum that's
+  waiting, and the chunk that it asks for takes it a step on. Nothing that the hub does for one
+  connection changes another's calls. How many reads a call takes isn't proved.
+- **Waiting for memory.** A waiting sum has no running totals, and isn't ready for any chunk. Sums wait
+  only while the first of them would take over half of what the other calls leave of the pool, and an
+  unfinished sum on the same connection has both a share and credit. They join the queue at the back,
+  and leave it from the front unless they're canceled. No sum gets a new share, or keeps one past the
+  end of its block, ahead of one that's waiting.
 - **Memory.** The values that a connection's calls hold fit in its pool and their own 4 KiB each,
   and the budget's shares add up to no more than two thirds of `--memory`. Counting those values
   for `stats` allocates nothing.

@@ -112,6 +112,16 @@ pub fn Call.is_ready(self, room: Int) -> Bool {
   @tally is not none or (@credit > 0 and room >= min_room and not @is_finished())
 }
 
+// The room that a sum needs to begin all that its credit allows of its next block.
+pub fn Call.next_tally_bytes(self) -> Size {
+  claim (result == 0) == (@credit == 0 or @progress.next_block() is none)
+  claim result <= piece_overhead + 8 * @credit
+
+  block = @progress.next_block() else return 0
+  if @credit == 0 { return 0 }
+  piece_overhead + 8 * min(@credit, @plan.label(block).size - (@progress.partial?.taken else 0))
+}
+
 // Returns false, and changes nothing, if the total would be over `max_credit`.
 pub fn Call.grant(edit self, more: Credit) -> Bool {
   claim result == (old @credit + more <= 1 << 60)

@@ -75,7 +75,9 @@ pub type Hub {
       and found.last_turn <= @now
       and every _, stream in found.session.streams { stream.waiting_since <= @now }
   }
-  claim every _, found in @seated { found.session.pool == @pool }
+  claim every _, found in @seated {
+    found.session.pool == @pool and found.session.waits_only_if_short()
+  }
 
   // So nothing else can skip a turn, or forget a read.
   claim every method except [start_read] { @read_count == old @read_count }
@@ -145,8 +147,8 @@ pub fn Hub.open(edit self, seat: SeatId, id: CallId, take plan: Plan, credit: Cr
   claim if (old @seated).get(seat) is some(was) and @seated.get(seat) is some(found) {
     found.session.differs_only_in(was.session, id)
       and if succeeds {
-        found.session.streams.get(id)
-            == Stream { call: Call.new(old plan, credit), waiting_since: old @now + 1 }
+        found.session.call(id) == Call.new(old plan, credit)
+          and found.session.streams.get(id)?.waiting_since == old @now + 1
           and found.has_news
       } else {
         identical(found, was)
@@ -157,7 +159,12 @@ pub fn Hub.open(edit self, seat: SeatId, id: CallId, take plan: Plan, credit: Cr
 
   @now = next(@now)
   edit found = @seated.get(seat) else return
+  spec was = found.session
   found.session.open(id, plan, credit, @now)
+  prove every other, stream in found.session.streams {
+    stream.waiting_since == if other == id { @now } else { was.streams[other].waiting_since }
+  }
+
   found.has_news = true
 }
 
@@ -220,7 +227,7 @@ pub fn Hub.start_round(edit self, seat: SeatId) -> List<CallId> {
     identical(found.session, was.session)
   }
 
-  claim never panics except ["deep recursion"]
+  claim never panics
 
   edit found = @seated.get(seat) else return []
   found.has_news = false
@@ -275,13 +282,13 @@ spec fn Hub.lacks(self, id: ChunkId) -> Bool {
   @cache.peek_index(id) is none and every started in @reading { started.chunk != id }
 }
 
-spec fn Seat.can_cause_reads(self, call: Call) -> Bool {
-  not @is_away and call.is_ready(@session.room_for(call))
+spec fn Seat.can_cause_reads(self, stream: Stream) -> Bool {
+  not @is_away and stream.call.is_ready(@session.room_for(stream))
 }
 
 // Whether the call can't go on until its next chunk is chosen.
 spec fn Hub.is_stuck(self, seat: Seat, stream: Stream) -> Bool {
-  seat.can_cause_reads(stream.call) and stream.call.next_chunk() is some(id) and @lacks(id)
+  seat.can_cause_reads(stream) and stream.call.next_chunk() is some(id) and @lacks(id)
 }
 
 spec fn Hub.has_stuck_call(self, seat: Seat) -> Bool {
@@ -330,7 +337,7 @@ fn Seat.ready_calls(self) -> List<Ready> {
   if @is_away { return [] }
   var ready = List<Ready>()
   for _, stream in @session.streams {
-    room = @session.room_for(stream.call)
+    room = @session.room_for(stream)
     if stream.call.is_ready(room) {
       ready.push(Ready { call: stream.call, room, waiting_since: stream.waiting_since })
     }
@@ -344,12 +351,12 @@ spec fn stands_for(ready: Ready, stream: Stream) -> Bool {
 }
 
 spec fn Seat.has_ready(self, ready: Ready) -> Bool {
-  any _, stream in @session.streams { @can_cause_reads(stream.call) and stands_for(ready, stream) }
+  any _, stream in @session.streams { @can_cause_reads(stream) and stands_for(ready, stream) }
 }
 
 spec fn Seat.is_covered_by(self, ready: [Ready]) -> Bool {
   every _, stream in @session.streams {
-    if @can_cause_reads(stream.call) {
+    if @can_cause_reads(stream) {
       any each in ready { stands_for(each, stream) }
     }
   }
@@ -357,7 +364,7 @@ spec fn Seat.is_covered_by(self, ready: [Ready]) -> Bool {
 
 // Whether a ready call needs this chunk. It's the call's next one, unless that's on hand.
 spec fn Hub.may_read_for(self, seat: Seat, stream: Stream, chunk: ChunkId) -> Bool {
-  seat.can_cause_reads(stream.call)
+  seat.can_cause_reads(stream)
     and stream.call.needs(chunk)
     and stream.call.next_chunk() is some(id)
     and (chunk == id or not @lacks(id))
@@ -427,7 +434,7 @@ pub fn Hub.start_read(edit self) -> Read? {
     identical(@seated, old @seated)
   }
 
-  claim never panics except [next, "deep recursion"]
+  claim never panics except [next]
 
   priority = schedule.priority_of(@read_count)
   turn = if priority is :longest_waiting { @give_turn() } else { none }
@@ -480,7 +487,13 @@ pub fn Hub.offer(edit self, seat: SeatId, id: CallId, chunk: Frozen<Chunk>) {
 
   @now = next(@now)
   edit found = @seated.get(seat) else return
+  spec was = found.session
   if found.session.serve(id, chunk.value, @now) {
+    prove found.session.differs_only_in(was, id)
+    prove every other, stream in found.session.streams {
+      stream.waiting_since == if other == id { @now } else { was.streams[other].waiting_since }
+    }
+
     found.has_news = true
     news_for(seat).wake_all()
   }

@@ -6,7 +6,8 @@
 import ./axis { Axis, Index, Range, index_is_in_one_run }
 import ./catalog { Array, max_chunk_volume }
 import ./chunk { Chunk, ChunkId }
-import ./region { Region, contains, encloses }
+import ./points
+import ./region { Region, contains, encloses, size_of }
 import ./shape { Extent, Shape, is_inside, max_extent, row_major }
 
 // What one chunk is to one call.
@@ -219,6 +220,24 @@ pub spec fn Plan.selects(self, point: [Int]) -> Bool {
 
 // The coordinates of the whole result.
 pub spec fn Plan.result_ranges(self) -> [Range] { @shown(@axes.map(axis => axis.range)) }
+
+// Whether it's a sum that would read many chunks many times, if it had little room for its totals.
+pub spec fn Plan.is_wide(self) -> Bool {
+  @summed is some(d) and @axes[d].run_count() > 8 and size_of(@result_ranges()) > 512
+}
+
+pub fn Plan.may_wait_for_memory(self) -> Bool {
+  claim result == @is_wide()
+
+  d = @summed else return false
+  if @layer_count() <= 8 { return false }
+  var ranges = @axes.map(axis => axis.range)
+  ranges[d] = Range { start: 0, step: 1, count: 1 }
+  proof region.size_by_sides(ranges, @array.shape.sides)
+  proof points.thin_axis_keeps_size(ranges, d)
+  prove ranges.without(d) == @result_ranges()
+  Region.new(ranges).size > 512
+}
 
 // A call recognizes the chunk that it asked for.
 pub proof fn chunk_is_recognized(plan: Plan, spot: Spot) {

@@ -66,15 +66,19 @@ pub data Band { first_row: Int = 0, rows: Int, columns: Int, is_sum: Bool = true
 
 pub fn Band.plan(self) -> Plan {
   array = catalog.parse_array("broad:100x4000:1x2000") catch _ { panic("it's valid") }
-  selectors: List<Selector> =
-    [Selector { start: @first_row, stop: @first_row + @rows }, Selector { stop: @columns }]
+  selectors: List<Selector> = [
+    Selector { start: @first_row, stop: @first_row + @rows },
+    Selector { stop: @columns },
+  ]
   query = Query { array: "broad", selectors, summed: if @is_sum { 0 } else { none } }
   Plan.new([Frozen.of(array)], query) catch _ { panic("it fits") }
 }
 
 pub fn Band.expected(self) -> List<Cell> {
-  selection: model.Selection =
-    [model.indexes(@first_row, @first_row + @rows), model.indexes(0, @columns)]
+  selection: model.Selection = [
+    model.indexes(@first_row, @first_row + @rows),
+    model.indexes(0, @columns),
+  ]
   if not @is_sum { return model.slice("broad", [100, 4000], selection) }
   model.sum("broad", [100, 4000], selection, 0)
 }

@@ -1,8 +1,9 @@
 // The calls of one connection, and the memory that they hold.
 //
 // Each call has `min_room` bytes of its own, and borrows anything more from the connection's pool.
-// So a call never waits for another's memory: an empty pool only makes its pieces smaller. Nothing
-// here is shared between connections.
+// For most calls, an empty pool only makes their pieces smaller. But a wide sum reads a whole line
+// of chunks for each piece, so it reserves its share first, and may queue for that. Nothing here is
+// shared between connections.
 import ./call { Call, Credit, min_room }
 import ./chunk { Chunk, ChunkId }
 import ./piece { Piece }
@@ -14,35 +15,100 @@ pub const max_pool = 16 << 20
 pub type CallId = u32
 pub type PoolSize = Int where 0 <= it <= max_pool
 
+// The part of the pool that a wide sum is waiting for, or that has been set aside for it.
+pub type Share = unneeded | awaited(PoolSize) | reserved(PoolSize)
+
 // `waiting_since` is when it was opened or last served, by the hub's count of events.
-pub data Stream { call: Call, waiting_since: Int }
+pub data Stream { call: Call, waiting_since: Int, share: Share = :unneeded }
 
 // Pieces to send. If `is_last` is set, the call is over.
 pub data Delivery { id: CallId, pieces: List<Piece>, is_last: Bool }
 
 pub type OpenError = id_in_use | too_many_calls
 
-fn borrowed_by(call: Call) -> Size { max(call.held_bytes() - min_room, 0) }
+fn Stream.borrowed(self) -> Size {
+  max(@call.held_bytes() - min_room, if @share is :reserved(bytes) { bytes } else { 0 })
+}
+
+spec fn can_use_share(call: Call) -> Bool {
+  call.plan.is_wide() and call.credit > 0 and not call.is_finished()
+}
 
 pub type Session {
   pub readonly pool: PoolSize,
   pub readonly streams: Map<CallId, Stream> = Map(),
   borrowed: PoolSize = 0,
+  queue: List<CallId> = [],  // the sums that await a share, in the order that they began to
   turn: Size = 0,
 } where streams.size <= max_calls, borrowed <= pool
-  claim @borrowed == @streams.values().sum(stream => borrowed_by(stream.call))
+  claim @borrowed == @streams.values().sum(stream => stream.borrowed())
 
   // So a call that has finished can't be left without its `done`.
   claim every _, stream in @streams {
     if stream.call.is_finished() { stream.call.pieces.size > 0 }
   }
 
+  // A call that's small, or out of credit, has neither a share nor a place in the queue.
+  claim every _, stream in @streams { stream.share is :unneeded or can_use_share(stream.call) }
+  claim every id: CallId {
+    @queue.count(each => each == id) == if @is_waiting(id) { 1 } else { 0 }
+  }
+  claim every _, stream in @streams {
+    if stream.share is :awaited(_) { stream.call.tally is none }
+  }
+
+  // Whatever frees memory also hands it on.
+  claim every method except [set_share, drain_call] {
+    if (old self).waits_only_if_short() { @waits_only_if_short() }
+  }
+
 pub spec fn Session.call(self, id: CallId) -> Call? { @streams.get(id)?.call }
 
-pub spec fn Session.differs_only_in(self, before: Session, id: CallId) -> Bool {
-  @pool == before.pool and every other: CallId {
-    other == id or identical(@streams.get(other), before.streams.get(other))
+spec fn Session.is_waiting(self, id: CallId) -> Bool {
+  @streams.get(id)?.share is some(:awaited(_))
+}
+
+spec fn Session.has_share(self, id: CallId) -> Bool {
+  @streams.get(id)?.share is some(:reserved(_))
+}
+
+// Whether this call is as it was, but for its share.
+spec fn Session.keeps(self, before: Session, id: CallId) -> Bool {
+  if before.streams.get(id) is some(was) {
+    @streams.get(id) is some(stream)
+      and identical(stream.call, was.call)
+      and stream.waiting_since == was.waiting_since
+  } else {
+    not @streams.has(id)
   }
+}
+
+spec fn Session.keeps_calls(self, before: Session) -> Bool {
+  @pool == before.pool and every id: CallId { @keeps(before, id) }
+}
+
+pub spec fn Session.differs_only_in(self, before: Session, id: CallId) -> Bool {
+  @pool == before.pool and every other: CallId { other == id or @keeps(before, other) }
+}
+
+// Whether the first waiting sum, if there is one, would take over half of what the others leave,
+// and is behind a sum that has a share.
+pub spec fn Session.waits_only_if_short(self) -> Bool {
+  first = @queue.first() else return true
+  @streams.get(first)?.share is some(:awaited(wanted))
+    and 2 * wanted > @left_for(first)
+    and any id, _ in @streams { @has_share(id) }
+}
+
+// Whether the queue is `order`, less some from its front.
+spec fn Session.follows(self, order: [CallId]) -> Bool {
+  @queue.size <= order.size and @queue == order[order.size - @queue.size..]
+}
+
+// Whether the queue kept its order, and this call could only get a new share by going through it.
+spec fn Session.keeps_order(self, before: Session, id: CallId) -> Bool {
+  (@follows(before.queue) or @follows(before.queue + [id]))
+    and (not @has_share(id) or before.has_share(id) or before.is_waiting(id) or @queue.is_empty())
 }
 
 pub fn Session.new(pool: PoolSize) -> Session { Session { pool } }
@@ -60,21 +126,153 @@ pub fn Session.held_bytes(self) -> Int {
   total
 }
 
-// How many more bytes this call may hold. It's offered half of what's left in the pool, so that a
-// long sum can't keep all of it.
-pub fn Session.room_for(self, call: Call) -> Size {
-  max(min_room - call.held_bytes(), 0) + (@pool - @borrowed) / 2
+// How many more bytes this call may hold. It's offered half of what's left in the pool, so that it
+// can't keep all of it, or its share if that's more.
+pub fn Session.room_for(self, stream: Stream) -> Size {
+  claim stream.call.held_bytes() + result <= min_room + stream.borrowed() + @pool - @borrowed
+
+  call = stream.call
+  room = max(min_room - call.held_bytes(), 0) + (@pool - @borrowed) / 2
+  match stream.share {
+    :unneeded => room
+    :awaited(_) => 0
+
+    // Running totals need no room. Any that it has lets it read ahead, which is a waste if its next
+    // block will have to wait.
+    :reserved(_) if call.tally is not none => {
+      will_wait = call.progress.partial is none and not @queue.is_empty()
+      if will_wait { 0 } else { room }
+    }
+    :reserved(bytes) if call.pieces.is_empty() => max(room, min_room + bytes)
+
+    // Its unsent pieces are in its share. It waits until they're taken, or it would begin too few.
+    :reserved(bytes) => if room >= min_room + bytes { room } else { 0 }
+  }
 }
 
-// Whatever the other calls hold, one that has credit can go on once its own pieces have been sent.
-pub proof fn nobody_waits_for_memory(session: Session, call: Call) {
-  require call.credit > 0, not call.is_finished(), call.pieces.is_empty()
-  claim call.is_ready(session.room_for(call))
+// Whatever the other calls hold, one that has credit can go on once its own pieces have been sent,
+// unless it's a wide sum in the queue.
+pub proof fn only_wide_sums_wait(session: Session, id: CallId, stream: Stream) {
+  require session.streams.get(id) == stream
+  require stream.call.credit > 0, not stream.call.is_finished(), stream.call.pieces.is_empty()
+  claim stream.call.is_ready(session.room_for(stream))
+    or (stream.call.plan.is_wide() and session.is_waiting(id))
+}
+
+// A waiting sum has no running totals, and is ready for no chunk. It's behind a sum that has credit
+// and isn't waiting, so that one can go on.
+pub proof fn waiting_is_harmless(session: Session, id: CallId, stream: Stream) {
+  require session.waits_only_if_short(), session.streams.get(id) == stream, session.is_waiting(id)
+  claim stream.call.tally is none and not stream.call.is_ready(session.room_for(stream))
+  claim any _, ahead in session.streams {
+    ahead.share is :reserved(_) and can_use_share(ahead.call)
+  }
+}
+
+// Works out what share a call needs for its next totals, and has it queue for that, unless it
+// already has one that can be made that size.
+fn Session.ask_for_share(edit self, id: CallId) {
+  proved require @streams.has(id) and @streams[id].call.tally is none
+  claim @keeps_calls(old self) and @waits_only_if_short() and @keeps_order(old self, id)
+
+  stream = @streams[id]
+  needed = if stream.call.plan.may_wait_for_memory() { stream.call.next_tally_bytes() } else { 0 }
+  wanted = min(needed - min_room, @pool / 2)
+  share: Share = match stream.share {
+    :awaited(before) => :awaited(max(wanted, before))  // More credit doesn't cost it its place.
+    _ if wanted <= 0 => :unneeded
+    :reserved(_) if @reservable(id, wanted) is some(bytes) => :reserved(bytes)
+    else => :awaited(wanted)
+  }
+
+  @set_share(id, share)
+  spec order = @queue
+  prove order == old @queue or order == old @queue + [id]
+  @admit()
+  prove @follows(order)
+  prove @queue.is_empty() or @queue.last() == order.last()
+}
+
+// What the other calls leave of the pool.
+fn Session.left_for(self, id: CallId) -> Int {
+  proved require @streams.has(id)
+
+  @pool - @borrowed + @streams[id].borrowed()
+}
+
+// How much this sum may reserve now, or none if it has to wait. It has to leave as much again, or a
+// quarter of the pool, for calls that don't wait. But those could keep the pool low forever, so if
+// no other sum has a share, it takes what there is.
+fn Session.reservable(self, id: CallId, wanted: PoolSize) -> PoolSize? {
+  proved require @streams.has(id)
+  claim if result is some(bytes) {
+    bytes <= @left_for(id)
+  } else {
+    2 * wanted > @left_for(id) and any other, _ in @streams { @has_share(other) }
+  }
+
+  left = @left_for(id)
+  fits = wanted <= @streams[id].borrowed() or wanted + min(wanted, @pool / 4) <= left
+  if not fits and @streams.any((other, stream) => other != id and stream.share is :reserved(_)) {
+    return none
+  }
+
+  min(wanted, left)
+}
+
+// Gives shares to the waiting sums, in order, until one doesn't fit.
+fn Session.admit(edit self) {
+  claim @keeps_calls(old self) and @waits_only_if_short() and @follows(old @queue)
+  claim every id: CallId {
+    @has_share(id) == (old self).has_share(id) or (old self).is_waiting(id)
+  }
+
+  while @queue.first() is some(id) {
+    invariant @keeps_calls(old self) and @follows(old @queue)
+    invariant every other: CallId {
+      @has_share(other) == (old self).has_share(other) or (old self).is_waiting(other)
+    }
+
+    :awaited(wanted) = @streams[id].share else never
+    @set_share(id, :reserved(@reservable(id, wanted) else return))
+  }
+}
+
+fn Session.set_share(edit self, id: CallId, share: Share) {
+  proved require @call(id) is some(call)
+    and call.tally is none
+    and (share is :unneeded or can_use_share(call))
+  proved require share is not :reserved(bytes) or bytes <= @left_for(id)
+  claim @keeps_calls(old self)
+  claim if (share is :awaited(_)) == (old self).is_waiting(id) {
+    @queue == old @queue
+  } else if share is :awaited(_) {
+    @queue == old @queue + [id]
+  } else {
+    (old @queue).first() != id or @queue == (old @queue)[1..]
+  }
+
+  claim every other: CallId {
+    @streams.get(other)?.share
+      == if other == id { some(share) } else { (old @streams).get(other)?.share }
+  }
+
+  edit stream = @streams[id]
+  match (stream.share, share) {
+    (:awaited(_), :awaited(_)) => {}
+    (:awaited(_), _) => _ = @queue.remove(@queue.find(id) else never)
+    (_, :awaited(_)) => @queue.push(id)
+    else => {}
+  }
+
+  others = @borrowed - stream.borrowed()
+  stream.share = share
+  @borrowed = others + stream.borrowed()
 }
 
 pub fn Session.open(edit self, id: CallId, take plan: Plan, credit: Credit, now: Int)
     fails OpenError {
-  claim @differs_only_in(old self, id)
+  claim @differs_only_in(old self, id) and @keeps_order(old self, id)
   claim if (old @streams).has(id) {
     fails :id_in_use
   } else if old @streams.size == 256 {
@@ -86,21 +284,25 @@ pub fn Session.open(edit self, id: CallId, take plan: Plan, credit: Credit, now:
   claim if fails {
     identical(self, old self)
   } else {
-    @streams.get(id) == Stream { call: Call.new(old plan, credit), waiting_since: now }
+    @call(id) == Call.new(old plan, credit) and @streams.get(id)?.waiting_since == now
   }
 
   if @streams.has(id) { fail :id_in_use }
   if @streams.size >= max_calls { fail :too_many_calls }
   @streams[id] = Stream { call: Call.new(plan, credit), waiting_since: now }
+  @ask_for_share(id)
 }
 
 // Returns false if the call would have too much credit. Credit for a call that isn't open is
 // ignored, because it may have crossed with that call's last piece.
 pub fn Session.grant(edit self, id: CallId, more: Credit) -> Bool {
   claim result == (old self).can_grant(id, more) and @is_after_grant(old self, id, more)
+  claim @keeps_order(old self, id)
 
   edit stream = @streams.get(id) else return true
-  stream.call.grant(more)
+  if not stream.call.grant(more) { return false }
+  if stream.call.tally is none and stream.share is not :reserved(_) { @ask_for_share(id) }
+  true
 }
 
 pub spec fn Session.can_grant(self, id: CallId, more: Int) -> Bool {
@@ -121,9 +323,12 @@ pub spec fn Session.is_after_grant(self, before: Session, id: CallId, more: Int)
 // Returns whether the call was open.
 pub fn Session.cancel(edit self, id: CallId) -> Bool {
   claim result == (old @streams).has(id) and not @streams.has(id) and @differs_only_in(old self, id)
+  claim @follows((old @queue).filter(other => other != id))
 
   stream = @streams.swap_remove(id) else return false
-  @borrowed -= borrowed_by(stream.call)
+  @borrowed -= stream.borrowed()
+  @queue.retain(other => other != id)
+  @admit()
   true
 }
 
@@ -142,16 +347,19 @@ pub fn Session.turn_order(self) -> List<CallId> {
 
 // The chunk that this call would use next, if it's ready for one.
 pub fn Session.next_chunk(self, id: CallId) -> ChunkId? {
-  claim (result is not none) == (@call(id) is some(call) and call.is_ready(@room_for(call)))
+  claim (result is not none)
+    == (@streams.get(id) is some(stream) and stream.call.is_ready(@room_for(stream)))
   claim if result is some(chunk) { @wants(id, chunk) }
 
-  call = (try @streams.get(id)).call
-  if call.is_ready(@room_for(call)) { call.next_chunk() } else { none }
+  stream = try @streams.get(id)
+  if stream.call.is_ready(@room_for(stream)) { stream.call.next_chunk() } else { none }
 }
 
 // Whether this call is ready, and could use the chunk now.
 pub spec fn Session.wants(self, id: CallId, chunk: ChunkId) -> Bool {
-  @call(id) is some(call) and call.is_ready(@room_for(call)) and call.spot_for(chunk) is not none
+  @streams.get(id) is some(stream)
+    and stream.call.is_ready(@room_for(stream))
+    and stream.call.spot_for(chunk) is not none
 }
 
 // The calls to offer this chunk to.
@@ -166,14 +374,31 @@ pub fn Session.takers(self, chunk: ChunkId) -> List<CallId> {
 // Offers a chunk to one call, and returns whether it used any.
 pub fn Session.serve(edit self, id: CallId, chunk: Chunk, now: Int) -> Bool {
   claim result == (old self).wants(id, chunk.id) and @is_after_offer(old self, id, chunk.id, now)
+  claim @keeps_order(old self, id)
 
-  room = @room_for((@streams.get(id) else return false).call)
+  // A sum that has ended a block has a share for the next only if nobody is left waiting.
+  claim if result
+      and @call(id) is some(call)
+      and call.tally is none
+      and call.progress.partial is none {
+    not @has_share(id) or @queue.is_empty()
+  }
+
+  room = @room_for(@streams.get(id) else return false)
   edit stream = @streams[id]
-  others = @borrowed - borrowed_by(stream.call)
-  is_served = stream.call.serve(chunk, room)
-  if is_served { stream.waiting_since = now }
-  @borrowed = others + borrowed_by(stream.call)
-  is_served
+  others = @borrowed - stream.borrowed()
+  if not stream.call.serve(chunk, room) { return false }
+  stream.waiting_since = now
+
+  // A sum keeps its share for the rest of a block, whose chunks may still be in the cache.
+  has_made_piece = stream.call.tally is none
+  if has_made_piece and (stream.call.progress.partial is none or stream.call.credit == 0) {
+    stream.share = :unneeded
+  }
+
+  @borrowed = others + stream.borrowed()
+  if has_made_piece { @ask_for_share(id) }
+  true
 }
 
 pub spec fn Session.is_after_offer(
@@ -222,11 +447,13 @@ pub spec fn Session.is_drained(self, before: Session, id: CallId) -> Bool {
 pub fn Session.drain(edit self) -> List<Delivery> {
   claim (old self).is_delivered_by(result) and @pool == old @pool
   claim every id: CallId { @is_drained(old self, id) }
+  claim @follows(old @queue)
 
   var deliveries = List<Delivery>()
   ids = @streams.keys()
   for at, id in ids {
-    invariant @pool == old @pool
+    invariant @pool == old @pool and @queue == old @queue
+    invariant if deliveries.is_empty() { identical(self, old self) }
     invariant every delivery in deliveries { (old self).delivery_for(delivery.id) == delivery }
     invariant every other: CallId {
       is_due = ids[..at].has(other) and (old self).delivery_for(other) is not none
@@ -234,30 +461,28 @@ pub fn Session.drain(edit self) -> List<Delivery> {
     }
 
     invariant every other: CallId {
-      if ids[..at].has(other) {
-        @is_drained(old self, other)
-      } else {
-        identical(@streams.get(other), (old @streams).get(other))
-      }
+      if ids[..at].has(other) { @is_drained(old self, other) } else { @keeps(old self, other) }
     }
 
     prove not ids[..at].has(id)
     if @drain_call(id) is some(delivery) { deliveries.push(delivery) }
   }
 
+  if not deliveries.is_empty() { @admit() }
   @turn = (@turn + 1) % max(@streams.size, 1)
   deliveries
 }
 
 fn Session.drain_call(edit self, id: CallId) -> Delivery? {
   claim result == (old self).delivery_for(id)
+  claim if result is none { identical(self, old self) }
   claim @is_drained(old self, id) and @differs_only_in(old self, id)
 
   edit stream = try @streams.get(id)
   if stream.call.pieces.is_empty() { return none }
-  others = @borrowed - borrowed_by(stream.call)
+  others = @borrowed - stream.borrowed()
   delivery = Delivery { id, pieces: stream.call.take_pieces(), is_last: stream.call.is_finished() }
-  @borrowed = others + borrowed_by(stream.call)
+  @borrowed = others + stream.borrowed()
   if delivery.is_last { _ = @streams.swap_remove(id) }
   delivery
 }

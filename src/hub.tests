@@ -380,3 +380,85 @@ test "wide sums take at most half as many reads again together as in turn" (
   expect together.clients.all(client => client.is_complete())
   expect 2 * together.hub.stats().reads <= 3 * in_turn.hub.stats().reads
 }
+
+type WideStep =
+  | open(rows: Layers, columns: Width, credit: u16)
+  | open_small(columns: Width, is_sum: Bool, credit: u16)
+  | grant(call: u8, more: u16)
+  | cancel(call: u8)
+  | collect
+  | read(count: u8)
+
+type WideSteps = List<WideStep> where it.size <= 20
+
+test "whatever happens among wide sums, each call gets all that it has credit for" (
+  steps: WideSteps,
+  pool: PoolKibibytes,
+  cached: CachedChunks,
+  readers: ReaderCount,
+) {
+  var bench = Bench.new(pool << 10, cached * 9100), canceled = Set<Int>()
+  first_steps: List<WideStep> = [:open(9, 2000, 1500), :open(9, 2500, 2500)]
+  for step in first_steps + steps {
+    count = bench.clients.size
+    match step {
+      :open(rows, columns, credit) =>
+        bench.open_band(Band { first_row: 3 * count, rows, columns }, credit % 5000)
+      :open_small(columns, is_sum, credit) =>
+        bench.open_band(Band { first_row: count, rows: 2, columns, is_sum }, credit)
+      :grant(call, more) => bench.grant(Int(call) % count, more % 5000)
+      :cancel(call) => {
+        id = Int(call) % count
+        if bench.hub.cancel(bench.seats[0], u32(id)) { canceled.add(id) }
+      }
+      :collect => _ = bench.collect(0)
+      :read(times) => for _ in 0..times % 32 {
+        while bench.reads.size < readers and bench.start_read() {}
+        if not bench.reads.is_empty() { bench.finish_read(Sim.below(bench.reads.size)) }
+      }
+    }
+  }
+
+  // Calls that have run out of credit hold nothing, and have held up nobody.
+  wanted = List.filled_by(bench.clients.size, id => id).filter(id => not canceled.has(id))
+  bench.run(readers)
+  expect bench.hub.stats().held_bytes == 0
+  for id in wanted {
+    expect bench.clients[id].is_over or bench.clients[id].cells.size == bench.clients[id].granted
+  }
+
+  for id in wanted { bench.grant(id, bench.clients[id].lacking()) }
+  bench.run(readers)
+  for id in wanted { expect bench.clients[id].is_complete() }
+}
+
+fn Bench.open_band(edit self, band: Band, credit: Credit) {
+  @open_plan(0, band.plan(), band.expected(), credit)
+}
+
+test "later calls of any kind can't keep a wide sum waiting, even if they never stop coming" {
+  later = Band {
+    first_row: 50,
+    rows: each(2, 9),
+    columns: each(512, 600, 2000),
+    is_sum: each(true, false),
+  }
+
+  var bench = Bench.new(16 << 10, 0)
+  for first_row in [0, 9] {
+    bench.open_band(Band { first_row, rows: 9, columns: 2000 }, 2000)
+  }
+
+  expected = later.expected()
+  while not bench.clients[1].is_over {
+    if bench.hub.stats().calls < 6 { bench.open_plan(0, later.plan(), expected, expected.size) }
+    expect bench.start_read()
+    bench.finish_read(0)
+    _ = bench.collect(0)
+
+    // At worst the two sums take five passes each, and only get every sixth turn.
+    expect bench.hub.stats().reads <= 2 * 5 * 9 * 6 * 4
+  }
+
+  expect bench.clients[1].is_complete()
+}

@@ -595,3 +595,38 @@ test "a notebook gets its turns even while popular reads serve its other calls" 
     expect total == 3648343308 and reads <= 5000
   })
 }
+
+test "notebooks that each open several wide sums at once get all of their totals" with scenarios {
+  tight: List<Str> = ["--connections", "2", "--memory", "39", "--read-delay", "1ms"]
+  expected =
+    List.filled_by(3, i => model.sum("f", [11, 8192], [indexes(i, i + 9), indexes(0, 8192)], 0))
+  with_server(tight + ["--array", "f:11x8192:1x8192"], () => {
+    commands = List.filled_by(3, i => "sum {i} 8192 f 0 {i}:{i + 9} :\n").join("")
+    sent = simulate(only: [], () => tasks.map_index(2, _ => {
+      var notebook = Notebook(commands)
+      notebook.catch_up()
+    }))
+
+    for each in sent {
+      for i in 0..3 {
+        expect each.of(i) == expected[i] and each.lines.has("done {i}")
+      }
+    }
+  })
+}
+
+// test/sums.py compares this with the same sums at once. Its counts vary with the machine's load.
+test "sums of whole frames take at most 2,600 reads one after another" with scenarios {
+  with_server(
+    ["--array", "f:1000000x256x256:1x256x256", "--memory", "64", "--connections", "4"],
+    () => {
+      var notebook = Notebook("")
+      for i in 0..16 {
+        notebook.send("sum {i} 65536 f 0 {20 * i}:{20 * i + 20} : :\n")
+        notebook.read_through("done")
+      }
+
+      expect notebook.count_reads() <= 2600
+    },
+  )
+}

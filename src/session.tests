@@ -1,6 +1,7 @@
 import ./catalog
 import ./chunk
 import ./plan { Query, Selector }
+import ./samples { Band }
 
 // Its one chunk is much larger than a call's own room.
 fn big() -> Frozen<catalog.Array> {
@@ -56,4 +57,84 @@ test "each call takes a turn at borrowing first" {
   expect session.turn_order() == [0, 1, 2]
   _ = session.drain()
   expect session.turn_order() == [1, 2, 0]
+}
+
+// This has two blocks of 2,000 totals, and half of `crowded_pool` gives it room for 1,000.
+const wide = Band { rows: 9, columns: 4000 }
+const crowded_pool = 2 * (512 + 8 * 1000 - min_room)
+
+fn Session.open_band(edit self, id: CallId, band: Band, credit: Credit = 1 << 20) {
+  @open(id, band.plan(), credit, 0)
+}
+
+fn Session.ready_ids(self) -> List<CallId> {
+  @streams.keys().filter(id => @next_chunk(id) is not none).sorted()
+}
+
+// Serves a call until it has made a piece, and takes that for sending.
+fn Session.make_piece(edit self, id: CallId) {
+  while @drain().is_empty() {
+    _ = @serve(id, chunk.read(@next_chunk(id) else panic("it isn't ready")), 1)
+  }
+}
+
+test "only a sum with over 512 results and over 8 layers waits for memory" {
+  band = Band { rows: each(8, 9), columns: each(512, 513), is_sum: each(true, false) }
+  var session = Session.new(1000)
+  session.open_band(1, wide)
+  session.open_band(2, band)
+  expect session.ready_ids().has(2) == (band != Band { rows: 9, columns: 513 })
+}
+
+test "wide sums that fit in the pool together don't wait" {
+  var session = Session.new(1 << 20)
+  for id in 0..64 { session.open_band(u32(id), wide) }
+  expect session.ready_ids().size == 64
+}
+
+test "sums get memory in the order that they began to wait, a block at a time" {
+  var session = Session.new(crowded_pool)
+  session.open_band(4, wide, credit: 0)
+  for id in 1..=3 { session.open_band(u32(id), wide) }
+  expect session.grant(4, 4000) and session.grant(2, 1)
+
+  for pass in 0..16 {
+    id = u32(pass / 2 % 4 + 1)
+    expect session.ready_ids() == [id]
+    session.make_piece(id)
+  }
+
+  expect session.streams.is_empty() and session.borrowed == 0
+}
+
+test "a sum doesn't read ahead into a block that it will have to wait for" {
+  var session = Session.new(crowded_pool)
+  session.open_band(1, wide)
+  session.make_piece(1)
+  expect session.serve(1, chunk.read(session.next_chunk(1) else panic("it's ready")), 1)
+  expect session.room_for(session.streams[1]) > 0
+  session.open_band(2, wide)
+  expect session.room_for(session.streams[1]) == 0 and session.ready_ids() == [1]
+}
+
+test "a sum that runs out of credit gives way, even before its piece has been sent" {
+  var session = Session.new(crowded_pool)
+  session.open_band(1, wide, credit: 1000)
+  session.open_band(2, wide)
+  expect session.ready_ids() == [1]
+  while session.next_chunk(1) is some(next) { _ = session.serve(1, chunk.read(next), 1) }
+  expect session.ready_ids() == [2]
+}
+
+test "small calls that have emptied the pool can't keep a wide sum waiting" {
+  var session = Session.new(crowded_pool)
+  session.open_band(1, wide)
+  session.open_band(2, wide)
+  for id in 3..=20 {
+    session.open_all(u32(id), 20_000, summed: 0)
+    expect session.offer(u32(id), 0)
+  }
+
+  expect not session.ready_ids().has(2)
+  expect session.cancel(1) and session.ready_ids().has(2)
 }

@@ -199,6 +199,9 @@ only the terms and the reasoning for them, and none of their code runs.
 - That calls do finish: the readers, the cache and the wake-ups. They're run against a plain model
   with random orders of reads, credit, cancels and stalls, beside a crowd of popular calls with up to
   8 readers, and as a whole server on a simulated network.
+- That a wide sum asks for a share that's large enough, that it does get one in the end, and that wide
+  sums take at most one and a half times the reads together that they take in turn. Sizes, pools and
+  caches are drawn at random, and test/sums.py tries the real server.
 - That a client is marked as away in time and unmarked when it reads, that an `error` which ends a
   call stays owed, that held-back bytes are written before a wait, and that a client that's owed
   nothing makes way. So is what the listener and the system do with the limits that they're given.

@@ -62,6 +62,13 @@ pub type Session {
     if (old self).waits_only_if_short() { @waits_only_if_short() }
   }
 
+  // No call jumps the queue.
+  claim every method except [set_share] {
+    @queue.is_empty() or every id: CallId {
+      if @has_share(id) { (old self).has_share(id) or (old self).is_waiting(id) }
+    }
+  }
+
 pub spec fn Session.call(self, id: CallId) -> Call? { @streams.get(id)?.call }
 
 spec fn Session.is_waiting(self, id: CallId) -> Bool {
@@ -105,10 +112,9 @@ spec fn Session.follows(self, order: [CallId]) -> Bool {
   @queue.size <= order.size and @queue == order[order.size - @queue.size..]
 }
 
-// Whether the queue kept its order, and this call could only get a new share by going through it.
+// Whether the queue kept its order, and was joined by nobody but this call.
 spec fn Session.keeps_order(self, before: Session, id: CallId) -> Bool {
-  (@follows(before.queue) or @follows(before.queue + [id]))
-    and (not @has_share(id) or before.has_share(id) or before.is_waiting(id) or @queue.is_empty())
+  @follows(before.queue) or @follows(before.queue + [id])
 }
 
 pub fn Session.new(pool: PoolSize) -> Session { Session { pool } }

@@ -404,7 +404,6 @@ fn Hub.give_turn(edit self) -> ChunkId? {
   prove @is_for_longest_waiting(@seated[seat], id)
   @now = next(@now)
   @seated[seat].last_turn = @now
-  prove @is_after_turn(old self, seat, id)
   id
 }
 

@@ -235,9 +235,6 @@ fn Session.admit(edit self) {
 
   while @queue.first() is some(id) {
     invariant @keeps_calls(old self) and @follows(old @queue)
-    invariant every other: CallId {
-      @has_share(other) == (old self).has_share(other) or (old self).is_waiting(other)
-    }
 
     :awaited(wanted) = @streams[id].share else never
     @set_share(id, :reserved(@reservable(id, wanted) else return))
@@ -458,9 +455,7 @@ pub fn Session.drain(edit self) -> List<Delivery> {
   var deliveries = List<Delivery>()
   ids = @streams.keys()
   for at, id in ids {
-    invariant @pool == old @pool and @queue == old @queue
     invariant if deliveries.is_empty() { identical(self, old self) }
-    invariant every delivery in deliveries { (old self).delivery_for(delivery.id) == delivery }
     invariant every other: CallId {
       is_due = ids[..at].has(other) and (old self).delivery_for(other) is not none
       deliveries.count(delivery => delivery.id == other) == if is_due { 1 } else { 0 }

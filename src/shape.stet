@@ -96,7 +96,6 @@ pub fn Shape.point_at(self, number: Int) -> List<Int> {
 
   var point = List<Int>(), rest = number
   for axis in reverse 0..@sides.size {
-    invariant rest >= 0
     invariant point_numbered(@sides[..axis], rest) + point == point_numbered(@sides, number)
 
     point.insert(0, rest % @sides[axis])

@@ -601,6 +601,7 @@ test "notebooks that each open several wide sums at once get all of their totals
   expected =
     List.filled_by(3, i => model.sum("f", [11, 8192], [indexes(i, i + 9), indexes(0, 8192)], 0))
   with_server(tight + ["--array", "f:11x8192:1x8192"], () => {
+    wait(1s)  // The scene's own probes have only just closed, and may still have their places.
     commands = List.filled_by(3, i => "sum {i} 8192 f 0 {i}:{i + 9} :\n").join("")
     sent = simulate(only: [], () => tasks.map_index(2, _ => {
       var notebook = Notebook(commands)

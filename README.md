@@ -117,7 +117,7 @@ A sum is *wide* if it has over 512 results, and touches over 8 chunks along its 
 wide sum can wait for memory.** For each *block*, which is what one line of chunks adds up to, it needs
 a share of the pool: 8 bytes a total, up to half of the pool. If that doesn't fit beside the shares of
 its connection's other sums, it waits in a queue. So open as many as you like at once, and they take
-about the reads that they would one after another.
+about as many passes as they would one after another.
 
 A waiting sum gets its `open` at once, and takes credit and a cancel like any call. It holds no running
 totals and causes no reads. A sum gives up its share when it ends a block or runs out of credit, and
@@ -132,7 +132,8 @@ line because:
 - slices, sums that aren't wide, or pieces that you haven't read were filling the pool as it began.
 
 A sum that waited also reads for itself any chunks that went by meanwhile, even if the sum ahead of it
-used the same ones.
+used the same ones. And all calls share the cache, so a line that stays there when its sum runs alone
+may be pushed out by the calls that run beside it, including wide sums with narrower blocks.
 
 ### Speed
 
@@ -201,7 +202,8 @@ only the terms and the reasoning for them, and none of their code runs.
   8 readers, and as a whole server on a simulated network.
 - That a wide sum asks for a share that's large enough, that it does get one in the end, and that wide
   sums take at most one and a half times the reads together that they take in turn. Sizes, pools and
-  caches are drawn at random, and test/sums.py tries the real server.
+  caches are drawn at random, and test/sums.py tries the real server. For sums whose blocks differ in
+  size, the count in turn is one in which a line doesn't fit in the cache.
 - That a client is marked as away in time and unmarked when it reads, that an `error` which ends a
   call stays owed, that held-back bytes are written before a wait, and that a client that's owed
   nothing makes way. So is what the listener and the system do with the limits that they're given.

@@ -1,18 +1,17 @@
 # Notes
 
 ## Open questions
-- **May a short wide sum wait for all of a long one's block?** Yes. A sum keeps its share until it
-  ends its block, so that a line of chunks that fits in the cache is read only once. So a sum over 20
-  frames can wait as long as one over 60,000 takes. Giving way after each pass would cut that wait to
-  one pass, but lose the cache. On another connection it doesn't wait at all.
+None.
 
 ## Rules that must always hold
-1. I get every element that I asked for exactly once, labeled with its right coordinates.
-2. My sums are exact, whatever order the chunks were read in.
+1. I get every result that I asked for exactly once, labeled with its right coordinates.
+2. My summaries are exact, and the same in any order of reads, with any credit and any chunk shape.
+   Of two equal peaks, I'm pointed to the one with the lower position.
 3. I'm never sent more values than I've given credit for.
 4. A stream that's out of credit, or a notebook that has stopped reading, never holds memory, or a
    place in a queue, that my call needs in order to go on.
-5. The server stays within its memory budget, however large or many the calls are.
+5. The server stays within its memory budget, however large or many the calls are. All that a
+   running result needs counts against it.
 6. Calls that are ready for the same chunk share one read of it, and the most wanted chunk is read
    first, but no ready call waits forever.
 7. However long I'm away, I get every piece and the end of every call, while the server and my
@@ -21,11 +20,14 @@
 9. While one of my calls is stuck, no other notebook gets two turns before mine gets one, however
    many calls it has.
 10. Every call that I give its credit and read does finish.
-11. Only wide sums wait for memory, and only for calls on their own connection that will give it
-    back with no more credit. They get it in the order that they began to wait.
+11. Only wide summaries wait for memory, and only for calls on their own connection that will give
+    it back with no more credit. They get it in the order that they began to wait, whatever their
+    kinds.
+12. A summary starts at once and is never refused for its size. Each result costs one credit, and is
+    sent only once it's final.
 
 ## Other rules that a user would notice
-- A single index keeps its axis, with a length of 1. Only a sum drops an axis.
+- A single index keeps its axis, with a length of 1. Only a summary drops axes.
 - A step over 2^31 selects just its start, and labels give it as 2^31.
 - Credit or a cancel for a call that isn't open is ignored, since it may have crossed with `done`.
 - A canceled call's pieces that haven't been taken for sending are dropped.
@@ -43,17 +45,20 @@
 - A call *lacks a chunk* if it's stuck, or could use one read ahead. So a notebook's turn may be a
   read ahead for a call that has waited longer than its stuck ones.
 - If no call is stuck, a fourth read is nobody's turn. It reads ahead for the longest waiting call.
-- A query with several faults is refused for its array first, then its rank, its axis, its ranges
-  and its credit.
+- A query with several faults is refused for its array first, then its rank, an axis that
+  doesn't exist, an axis that's listed twice, its ranges and its credit.
 - A credit, index, step or axis that's too large costs at most its call. A signed credit, or an id
   of 2^32 or more, is a `bad_command`.
 - A shutdown doesn't wait for calls. One that hasn't had `done` is incomplete.
 - A call takes a chunk out of order only if it's not partway through another block, and if that
   leaves what it's owed in at most 32 spans. Otherwise it gets that chunk later.
-- A wide sum's share is what its credit allows of the rest of its next block, less its own 4 KiB. So
-  with credit for at most 448 totals, or blocks that small, it never waits.
-- A share has to leave as much again in the pool, or a quarter of the pool. But if no other sum has
-  one, the first in the queue takes what there is, so small calls can't keep it waiting.
-- A sum that's given more credit partway through a block goes to the back of the queue after its
+- A wide summary's share is what its credit allows of the rest of its next block, less its own 4 KiB.
+  So with credit for at most 448 results, or blocks that small, it never waits. That's 224 if each
+  result covers over 2^32 elements.
+- A wide summary keeps its share until it ends its block, so a short one may wait for all of a long
+  one's block on the same connection.
+- A share has to leave as much again in the pool, or a quarter of the pool. But if no other summary
+  has one, the first in the queue takes what there is, so small calls can't keep it waiting.
+- A summary that's given more credit partway through a block goes to the back of the queue after its
   current pass, if it then needs a larger share and that doesn't fit.
 - `held` in `stats` counts values, and not a share that has been set aside but not yet used.

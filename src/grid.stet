@@ -1,0 +1,53 @@
+// A box that chunks cut into *tiles*. A tile has one run of each axis, and they're numbered from 0
+// in row-major order.
+import ./axis { Axis, Range }
+import ./region { Region }
+import ./shape { Extent, Shape, point_numbered }
+
+// `points` has the number of indexes along each axis, and `tiles` the number of runs.
+pub type Grid {
+  pub readonly axes: List<Axis>,
+  pub readonly points: Shape,
+  pub readonly tiles: Shape,
+} where points.sides.size == axes.size, tiles.sides.size == axes.size
+  claim every d, axis in @axes {
+    @points.sides[d] == axis.range.count and @tiles.sides[d] == axis.run_count()
+  }
+
+pub fn Grid.new(take axes: List<Axis>, within: Shape) -> Grid {
+  proved require axes.size == within.sides.size
+  proved require every d, axis in axes { axis.range.last() < within.sides[d] }
+  claim result.axes == old axes
+
+  counts: List<Extent> = axes.map(axis => axis.range.count)
+  runs: List<Extent> = axes.map(axis => axis.run_count())
+  Grid { axes, points: within.shrunk_to(counts), tiles: within.shrunk_to(runs) }
+}
+
+pub fn Grid.tile_count(self) -> Int { @tiles.volume }
+
+pub spec fn Grid.ranges(self) -> [Range] { @axes.map(axis => axis.range) }
+
+pub spec fn Grid.box(self, tile: Int) -> [Range] {
+  opaque
+
+  claim result.size == @axes.size
+
+  runs = point_numbered(@tiles.sides, tile)
+  range_list(0, @axes.size).map(d => {
+    if 0 <= runs[d] < @axes[d].run_count() { @axes[d].run(runs[d]) } else { @axes[d].range }
+  })
+}
+
+pub fn Grid.tile(self, tile: Int) -> Region {
+  proved require 0 <= tile < @tile_count()
+  claim result.ranges == @box(tile)
+  claim every d, axis in @axes {
+    result.ranges[d] == axis.run(point_numbered(@tiles.sides, tile)[d])
+  }
+
+  runs = @tiles.point_at(tile)
+  ranges = List.filled_by(@axes.size, d => @axes[d].run(runs[d]))
+  proof region.size_by_sides(ranges, @points.sides)
+  Region.new(ranges)
+}

@@ -6,8 +6,8 @@ import ./axis { Range }
 import ./catalog { Array }
 import ./chunk { element_of }
 import ./plan { Plan }
-import ./points { point_of, with_index }
-import ./region { all_of }
+import ./points { point_of, spread }
+import ./region { all_of, size_of }
 import ./shape { max_volume, row_major }
 
 pub spec fn value_of(array: Array, point: [Int]) -> Int {
@@ -18,18 +18,46 @@ pub spec fn value_of(array: Array, point: [Int]) -> Int {
   i32.wrap(splitmix.mix(fnv.hash_64(array.name) +% u64(at)))
 }
 
-// The sum along axis `d`, over the first `count` indexes of `range`. `point` has the other axes.
-pub spec fn total_of(array: Array, point: [Int], d: Int, range: Range, count: Int) -> Int {
-  if count <= 0 { return 0 }
-  total_of(array, point, d, range, count - 1)
-    + value_of(array, with_index(point, d, range.start + (count - 1) * range.step))
+// The elements that one result covers. They're at `point` along the axes that aren't listed, and
+// anywhere in `across` along those that are. They're numbered from 0 in row-major order.
+pub spec data Cover { array: Array, listed: List<Bool>, point: List<Int>, across: List<Range> }
+
+pub spec fn Cover.size(self) -> Int { size_of(@across) }
+
+pub spec fn Cover.point_at(self, number: Int) -> [Int] {
+  along = point_of(@across, number)
+  range_list(0, @listed.size)
+    .map(d => (if @listed[d] { along.get(d) } else { @point.get(d) }) else 0)
 }
 
-// The right result at these coordinates.
-pub spec fn answer_at(plan: Plan, point: [Int]) -> Int {
-  d = plan.summed else return value_of(plan.array.value, point)
-  range = plan.axes[d].range
-  total_of(plan.array.value, point, d, range, range.count)
+pub spec fn Cover.value_at(self, number: Int) -> Int {
+  opaque
+
+  value_of(@array, @point_at(number))
+}
+
+// The sum of the first `count` elements.
+pub spec fn Cover.total(self, count: Int) -> Int {
+  if count <= 0 { 0 } else { @total(count - 1) + @value_at(count - 1) }
+}
+
+// What the result at these coordinates covers.
+pub spec fn cover_of(plan: Plan, point: [Int]) -> Cover {
+  Cover {
+    array: plan.array.value,
+    listed: plan.listed,
+    point: spread(point, plan.listed),
+    across: plan.layers.ranges(),
+  }
+}
+
+// Whether this is the right result at these coordinates.
+pub spec fn is_answer(plan: Plan, point: [Int], answer: Int) -> Bool {
+  cover = cover_of(plan, point)
+  match plan.kind {
+    none => answer == value_of(plan.array.value, point)
+    some(:sum) => answer == cover.total(cover.size())
+  }
 }
 
 pub proof fn element_is_value(array: Array, part: [Range], element: Int) {

@@ -7,6 +7,8 @@ pub type Index = Int where 0 <= it < max_extent
 pub data Range { start: Index, step: Extent, count: Extent }
   where start + (count - 1) * step < max_extent
 
+pub fn Range.single(index: Index) -> Range { Range { start: index, step: 1, count: 1 } }
+
 pub fn Range.last(self) -> Index { @start + (@count - 1) * @step }
 
 pub spec fn Range.has(self, index: Int) -> Bool {

@@ -3,8 +3,8 @@
 // A call never keeps a chunk. It copies out what its credit and its room allow, and remembers only
 // how far it got, so the chunk can be dropped and read again later. Running sums have to be kept
 // from one chunk to the next, so a call only starts as many as it already has credit to send.
-import ./answer { answer_at }
-import ./chunk { Chunk, ChunkId }
+import ./answer { is_answer }
+import ./chunk { Chunk, ChunkId, Portion }
 import ./ledger
 import ./piece { Piece, piece_overhead, times_in }
 import ./plan { Plan, Spot }
@@ -55,13 +55,15 @@ pub type Call {
   claim @queued_bytes == @pieces.sum(piece => piece.bytes())
   claim @held_bytes() <= max_held
   claim every block: Int {
-    if @progress.has_block(block) { 0 <= block < @plan.blocks.volume }
+    if @progress.has_block(block) { 0 <= block < @plan.block_count() }
   }
   claim if @progress.partial is some(partial) { partial.taken < size_of(@plan.box(partial.block)) }
   claim if @tally is some(tally) {
-    @plan.summed is some(d)
-      and tally.axis == @plan.axes[d]
-      and 0 <= tally.block < @plan.blocks.volume
+    @plan.kind is not none
+      and (every layer: Int {
+        if tally.layers.has(layer) { 0 <= layer < @plan.layer_count() }
+      })
+      and 0 <= tally.block < @plan.block_count()
       and tally.span.to <= size_of(@plan.box(tally.block))
       and not tally.layers.is_empty()
       and totals.is_on_track(@plan, tally)
@@ -86,10 +88,10 @@ pub fn Call.new(take plan: Plan, credit: Credit) -> Call {
   claim result.held_bytes() == 0 and result.credit == credit and result.plan == old plan
   claim result.history == History { granted: credit, sent: [] } and not result.is_finished()
   claim every block: Int, element: Int {
-    result.progress.owes(block, element) == (0 <= block < result.plan.blocks.volume)
+    result.progress.owes(block, element) == (0 <= block < result.plan.block_count())
   }
 
-  progress = Progress.new(plan.blocks.volume)
+  progress = Progress.new(plan.block_count())
   proof ledger.starts_balanced(plan, progress)
   Call { progress, plan, credit, history: proof_only(History { granted: credit, sent: [] }) }
 }
@@ -223,7 +225,7 @@ pub fn Call.serve(edit self, chunk: Chunk, room: Int) -> Bool {
 
   // A slice gets one more piece. It has the array's values at its label, and they are just the
   // results that were owed and no longer are.
-  claim if result and @plan.summed is none {
+  claim if result and @plan.kind is none {
     (old self).spot_for(chunk.id) is some(spot)
       and @pieces.last() is some(piece)
       and @pieces == old @pieces + [piece]
@@ -234,16 +236,16 @@ pub fn Call.serve(edit self, chunk: Chunk, room: Int) -> Bool {
 
   if not @is_ready(room) { return false }
   spot = @spot_for(chunk.id) else return false
-  part = @plan.part(spot).ranges
   proof plan.chunk_covers_part(@plan, chunk, spot)
   label = @plan.label(spot.block)
   spec made = @history.sent + @pieces
 
-  d = @plan.summed else {
+  if @plan.kind is none {
+    spec part = @plan.part(spot).ranges
     prove label.ranges == part
     span = @progress.take_from(spot.block, label.size, min(@credit, (room - piece_overhead) / 4))
     values = chunk.pick(label, span)
-    prove every i, value in values { value == answer_at(@plan, point_of(part, span.from + i)) } by {
+    prove every i, value in values { is_answer(@plan, point_of(part, span.from + i), value) } by {
       answer.element_is_value(@plan.array.value, part, span.from + i)
     }
 
@@ -255,21 +257,19 @@ pub fn Call.serve(edit self, chunk: Chunk, room: Int) -> Bool {
 
   var tally = @tally.take() else {
     span = @progress.take_from(spot.block, label.size, min(@credit, (room - piece_overhead) / 8))
-    fresh = Tally.new(spot.block, span, @plan.axes[d])
-    proof totals.starts_on_track(@plan, fresh)
-    fresh
+    Tally.new(spot.block, span, @plan.layer_count())
   }
 
-  prove label.ranges == region.plane(part, d, 0)
-  spec before = tally
-  tally.add(spot.layer, chunk.sums(part, d, tally.span))
-  proof totals.stays_on_track(@plan, before, tally, spot.layer, part)
+  across = @plan.layers.tile(spot.layer)
+  portion = Portion { listed: @plan.listed, kept: label, across, span: tally.span }
+  tally.add(spot.layer, chunk.sums(portion))
   if tally.layers.is_empty() {
-    proof totals.ends_with_answers(@plan, tally)
-    proof points.thin_axis_keeps_size(label.ranges, d)
-    var kept = copy label.ranges
-    _ = kept.remove(d)
-    piece = Piece { label: kept, offset: tally.span.from, values: :sums(tally.sums) }
+    piece = Piece {
+      label: @plan.show(label.ranges),
+      offset: tally.span.from,
+      values: :sums(tally.sums),
+    }
+
     proof ledger.piece_is_entered(
       @plan,
       old @progress,

@@ -45,7 +45,7 @@ test "credit can't pass its limit" {
 }
 
 test "a sum starts only as many totals as it has credit for, and then holds nothing" {
-  sample = Sample { ..samples.everything, summed: 0 }
+  sample = Sample { ..samples.everything, along: samples.sum_along(0) }
   var call = Call.new(sample.plan(), 5)
   for x in [3, 0, 4, 2] { expect call.offer(samples.chunk_at([x, 1, 2])) }
   expect call.held_bytes() == piece_overhead + 5 * 8 and call.pieces.is_empty()

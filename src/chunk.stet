@@ -1,9 +1,11 @@
 // The chunks of a generated array, and the values in them.
 import fnv
 import splitmix
+import ./answer { Cover }
 import ./axis { Index, Range }
 import ./catalog { Array, max_chunk_volume }
-import ./region { Region, Span, all_of, encloses, plane, position, positions, size_of }
+import ./points { point_of }
+import ./region { Region, Rows, Span, all_of, encloses, position, positions, size_of }
 import ./shape { max_volume }
 
 // The value at a row-major position of the array whose name has the hash `seed`.
@@ -90,55 +92,89 @@ pub fn Chunk.pick(self, part: Region, span: Span) -> List<i32> {
 // The size of the largest value, which is a negative one.
 pub const max_magnitude = 1 << 31
 
-// The sum of the first `count` values along `axis`, for one element of the planes across it.
-pub spec fn sum_of(array: Array, part: [Range], axis: Int, element: Int, count: Int) -> Int {
-  if count <= 0 or not 0 <= axis < part.size { return 0 }
-  index = Index.of(part[axis].start + (count - 1) * part[axis].step) else return 0
-  sum_of(array, part, axis, element, count - 1)
-    + element_of(array, plane(part, axis, index), element)
+// What a summary takes from one chunk: for each result in a span of `kept`, the elements `across`
+// the listed axes. Each of the two has a single index along the other's axes, which is ignored.
+pub data Portion { listed: [Bool], kept: Region, across: Region, span: Span }
+  where kept.ranges.size == listed.size, across.ranges.size == listed.size, span.to <= kept.size
+
+pub spec fn Chunk.has(self, portion: Portion) -> Bool {
+  portion.listed.size == @region.ranges.size and every d, around in @region.ranges {
+    (kept, across) = (portion.kept.ranges[d], portion.across.ranges[d])
+    (taken, ignored) = if portion.listed[d] { (across, kept) } else { (kept, across) }
+    around.start <= taken.start and taken.last() <= around.last() and ignored.count == 1
+  }
 }
 
-// Adds up `part` along one axis, and returns a span of those sums, in row-major order.
-pub fn Chunk.sums(self, part: [Range], axis: Int, span: Span) -> List<Int> {
-  require 0 <= axis < part.size
-  proved require encloses(@region.ranges, part), span.to <= size_of(plane(part, axis, 0))
-  claim result.size == span.size()
-  claim every i, sum in result {
-    sum == sum_of(@id.array.value, part, axis, span.from + i, part[axis].count)
-      and sum.abs() <= part[axis].count * max_magnitude
+// What this chunk has of the portion's result number `i`.
+pub spec fn Chunk.cover(self, portion: Portion, i: Int) -> Cover {
+  Cover {
+    array: @id.array.value,
+    listed: portion.listed,
+    point: point_of(portion.kept.ranges, portion.span.from + i),
+    across: portion.across.ranges,
+  }
+}
+
+// Each result's elements are at its own start, plus each of the shifts.
+fn Chunk.starts_and_shifts(self, portion: Portion) -> (List<Int>, Rows) {
+  proved require @has(portion)
+  claim result.0.size == portion.span.size() and @lays_out(portion, result.0, result.1)
+
+  Portion { listed, kept, across, span } = portion
+  whole = @region.ranges
+  var face = copy kept.ranges, line = copy across.ranges
+  for d, around in whole {
+    if listed[d] {
+      face[d] = Range.single(around.start)
+    } else {
+      line[d] = Range.single(around.start)
+    }
   }
 
-  spec whole = all_of(@id.array.shape)
-  along = part[axis]
-  var first = copy part
-  first[axis] = Range { start: along.start, step: 1, count: 1 }
-  proof region.planes_are_parallel(@region.ranges, part, axis, 0, along.start, 0)
-  starts = positions(@region.ranges, first, span)
-  stride = @region.stride(axis)
+  (positions(whole, face, span), region.rows(whole, line, across.size))
+}
 
+spec fn Chunk.lays_out(self, portion: Portion, starts: [Int], shifts: Rows) -> Bool {
+  shifts.length >= 1
+    and shifts.firsts.size * shifts.length == portion.across.size
+    and every row, first in shifts.firsts {
+      every k in 0..shifts.length {
+        every i, start in starts {
+          at = start + first + k * shifts.step
+          0 <= at < @values.size
+            and @values[at] == @cover(portion, i).value_at(row * shifts.length + k)
+        }
+      }
+    }
+}
+
+// Adds up what the portion has for each of its results.
+pub fn Chunk.sums(self, portion: Portion) -> List<Int> {
+  proved require @has(portion)
+  claim result.size == portion.span.size()
+  claim every i, sum in result { sum == @cover(portion, i).total(portion.across.size) }
+
+  (starts, shifts) = @starts_and_shifts(portion)
+
+  // It's quicker to have the longer loop inside.
+  if starts.size < shifts.length { return starts.map(start => add_rows(@values, start, shifts)) }
   var sums = List.filled(starts.size, 0)
-  for k in 0..along.count {
-    invariant sums.size == starts.size
-    invariant every i, sum in sums {
-      sum == sum_of(@id.array.value, part, axis, span.from + i, k)
-        and sum.abs() <= k * max_magnitude
+  for first in shifts.firsts {
+    for k in 0..shifts.length {
+      add_plane(edit sums, @values, starts, first + k * shifts.step)
     }
-
-    index: Index = along.start + k * along.step
-    shift = (index - along.start) * stride
-    prove every i, start in starts {
-      0 <= start + shift < @values.size
-        and @values[start + shift]
-          == element_of(@id.array.value, plane(part, axis, index), span.from + i)
-    } by {
-      region.planes_are_parallel(@region.ranges, part, axis, along.start, index, span.from + i)
-      region.positions_compose(whole, @region.ranges, plane(part, axis, index), span.from + i)
-    }
-
-    add_plane(edit sums, @values, starts, shift)
   }
 
   sums
+}
+
+fn add_rows(values: [i32], start: Int, shifts: Rows) -> Int {
+  var sum = 0
+  for first in shifts.firsts {
+    for k in 0..shifts.length { sum += values[start + first + k * shifts.step] }
+  }
+
+  sum
 }
 
 fn add_plane(edit sums: [Int], values: [i32], starts: [Int], shift: Int) {

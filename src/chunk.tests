@@ -31,11 +31,21 @@ test "the last element of the largest array" {
   expect last.pick(last.region, Span { from: 3, to: 4 }) == [value_at(seed, (1 << 60) - 1)]
 }
 
-test "a chunk adds up a strided part along each axis" {
+// The whole of `part`, or its results from number `from` on.
+fn portion_of(part: [Range], listed: [Bool], from: Int = 0) -> Portion {
+  kept =
+    Region.new(List.filled_by(part.size, d => if listed[d] { Range.single(0) } else { part[d] }))
+  across =
+    Region.new(List.filled_by(part.size, d => if listed[d] { part[d] } else { Range.single(0) }))
+  Portion { listed, span: Span { from, to: kept.size }, kept, across }
+}
+
+test "a chunk adds up a strided part along each axis, and along both" {
   chunk = read_from("heat:4x6:4x6", [0, 0])
   part: List<Range> = [Range.between(1, 4, 2), Range.between(0, 6, 2)]
   at = List.filled_by(24, i => Int(value_at(seed, i)))
-  expect chunk.sums(part, 0, Span { from: 1, to: 3 }) == [at[8] + at[20], at[10] + at[22]]
-  expect chunk.sums(part, 1, Span { from: 0, to: 2 })
-    == [at[6] + at[8] + at[10], at[18] + at[20] + at[22]]
+  rows = [at[6] + at[8] + at[10], at[18] + at[20] + at[22]]
+  expect chunk.sums(portion_of(part, [true, false], from: 1)) == [at[8] + at[20], at[10] + at[22]]
+  expect chunk.sums(portion_of(part, [false, true])) == rows
+  expect chunk.sums(portion_of(part, [true, true])) == [rows[0] + rows[1]]
 }

@@ -1,8 +1,8 @@
 // A box that chunks cut into *tiles*. A tile has one run of each axis, and they're numbered from 0
 // in row-major order.
-import ./axis { Axis, Range }
+import ./axis { Axis, Index, Range }
 import ./region { Region }
-import ./shape { Extent, Shape, point_numbered }
+import ./shape { Extent, Shape, point_numbered, row_major }
 
 // `points` has the number of indexes along each axis, and `tiles` the number of runs.
 pub type Grid {
@@ -24,8 +24,6 @@ pub fn Grid.new(take axes: List<Axis>, within: Shape) -> Grid {
   Grid { axes, points: within.shrunk_to(counts), tiles: within.shrunk_to(runs) }
 }
 
-pub fn Grid.tile_count(self) -> Int { @tiles.volume }
-
 pub spec fn Grid.ranges(self) -> [Range] { @axes.map(axis => axis.range) }
 
 pub spec fn Grid.box(self, tile: Int) -> [Range] {
@@ -40,7 +38,7 @@ pub spec fn Grid.box(self, tile: Int) -> [Range] {
 }
 
 pub fn Grid.tile(self, tile: Int) -> Region {
-  proved require 0 <= tile < @tile_count()
+  proved require 0 <= tile < @tiles.volume
   claim result.ranges == @box(tile)
   claim every d, axis in @axes {
     result.ranges[d] == axis.run(point_numbered(@tiles.sides, tile)[d])
@@ -50,4 +48,20 @@ pub fn Grid.tile(self, tile: Int) -> Region {
   ranges = List.filled_by(@axes.size, d => @axes[d].run(runs[d]))
   proof region.size_by_sides(ranges, @points.sides)
   Region.new(ranges)
+}
+
+spec fn Grid.runs_of(self, point: [Int]) -> [Int] {
+  range_list(0, @axes.size).map(d => run_of(@axes[d], point.get(d) else 0))
+}
+
+spec fn run_of(axis: Axis, coordinate: Int) -> Int {
+  index = Index.of(coordinate) else return 0
+  axis.run_in(index / axis.side) else 0
+}
+
+// The tile that one of the grid's points is in.
+pub spec fn Grid.tile_of(self, point: [Int]) -> Int {
+  opaque
+
+  row_major(@tiles.sides, @runs_of(point))
 }

@@ -16,7 +16,7 @@ fn strided_grid(step: Extent, side: Extent) -> Grid {
 
 test "the tiles have each of a grid's points once" {
   grid = strided_grid(each(1..5), each(1..5))
-  found = List.filled_by(grid.tile_count(), tile => points_of(grid.tile(tile).ranges)).join([])
+  found = List.filled_by(grid.tiles.volume, tile => points_of(grid.tile(tile).ranges)).join([])
   expect found.sorted() == points_of(grid.axes.map(axis => axis.range))
   expect found.size == grid.points.volume
 }
@@ -24,6 +24,6 @@ test "the tiles have each of a grid's points once" {
 test "the last of 2^60 tiles" {
   whole = Shape.of([1 << 31, 1 << 29]) else panic("it just fits")
   grid = Grid(whole.sides.map(side => Axis { range: Range.between(0, side, 1), side: 1 }), whole)
-  expect grid.tile_count() == 1 << 60
+  expect grid.tiles.volume == 1 << 60
   expect grid.tile((1 << 60) - 1).ranges.map(range => range.start) == [(1 << 31) - 1, (1 << 29) - 1]
 }

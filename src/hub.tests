@@ -1,7 +1,7 @@
 import sim
 import ./catalog
 import ./model { Cell }
-import ./samples { Band, Cut, Sample }
+import ./samples { Along, Band, Cut, Sample, sum_along }
 
 // A hub, with clients and readers that only act when a test tells them to.
 type Bench { hub: Hub, seats: List<SeatId>, clients: List<Client> = [], reads: List<Read> = [] }
@@ -141,9 +141,9 @@ const chunk_count = 5 * 3 * 3
 
 test "calls on different connections share each read, even with no cache" {
   var bench = Bench.new(0, 0)
-  summed = each(none, some(0), some(2))
+  along = each(none, sum_along(0), sum_along(2), some(Along { kind: :sum, first: 2, others: [0] }))
   for seat in 0..3 {
-    bench.open(seat, Sample { ..samples.everything, summed }, 1000)
+    bench.open(seat, Sample { ..samples.everything, along }, 1000)
   }
 
   bench.settle()
@@ -168,7 +168,7 @@ test "a newcomer joins a scan that's under way, and then goes back for what it m
 
 test "credit that comes one value at a time is served from the cache" {
   var bench = Bench.new(0, 1 << 20)
-  bench.open(0, Sample { ..samples.everything, summed: each(none, some(1)) }, 0)
+  bench.open(0, Sample { ..samples.everything, along: each(none, sum_along(1)) }, 0)
   while not bench.clients[0].is_over {
     bench.grant(0, 1)
     bench.settle()
@@ -260,7 +260,7 @@ test "a crowd that never leaves keeps no call waiting long, however many readers
   var last_served = Map<Int, ((Int, Int?), Int)>()
   while bench.clients[1..=lone.size].any(client => not client.is_over) {
     while bench.hub.seated[bench.seats[0]].session.streams.size < crowd_size {
-      bench.open(0, Sample { ..popular, summed: if crowd_sums { 1 } else { none } }, 1000)
+      bench.open(0, Sample { ..popular, along: if crowd_sums { sum_along(1) } else { none } }, 1000)
     }
 
     while bench.reads.size < readers and bench.start_read() {}

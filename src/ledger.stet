@@ -2,39 +2,21 @@
 //
 // A call keeps track of its results by block and number, but a client knows them by coordinates.
 // The two agree because the blocks' labels tile the whole result.
-import ./axis { Index, Range, index_is_in_one_run }
+import ./axis { Range }
 import ./catalog { max_chunk_volume }
 import ./piece { Piece, times_in }
 import ./plan { Plan }
-import ./points { number_of }
+import ./points { number_of, spread }
 import ./progress { Progress }
 import ./region { contains, size_of }
-import ./shape { is_inside, point_numbered, row_major }
 import ./tally { Tally }
 
 spec fn label_of(plan: Plan, block: Int) -> [Range] { plan.shown(plan.box(block)) }
 
-// The run along the array's axis `d` that a result's point is in.
-spec fn run_of(plan: Plan, point: [Int], d: Int) -> Int {
-  if plan.summed == d { return 0 }
-  axis = plan.axes.get(d) else return 0
-  coordinate = point.get(shown_axis(plan, d)) else return 0
-  index = Index.of(coordinate) else return 0
-  axis.run_in(index / axis.side) else 0
-}
-
-spec fn shown_axis(plan: Plan, d: Int) -> Int {
-  if plan.summed is some(summed) and summed < d { d - 1 } else { d }
-}
-
-spec fn runs_of(plan: Plan, point: [Int]) -> [Int] {
-  range_list(0, plan.axes.size).map(d => run_of(plan, point, d))
-}
-
 spec fn block_of(plan: Plan, point: [Int]) -> Int {
   opaque
 
-  row_major(plan.blocks.sides, runs_of(plan, point))
+  plan.blocks.tile_of(spread(point, plan.listed))
 }
 
 // A result is still owed while it's a running sum.
@@ -65,7 +47,7 @@ pub spec fn is_balanced(plan: Plan, progress: Progress, tally: Tally?, made: [Pi
 
 pub proof fn starts_balanced(plan: Plan, progress: Progress) {
   require every block: Int, element: Int {
-    progress.owes(block, element) == (0 <= block < plan.blocks.volume)
+    progress.owes(block, element) == (0 <= block < plan.block_count())
   }
 
   claim is_balanced(plan, progress, none, [])
@@ -85,7 +67,7 @@ pub proof fn piece_is_entered(
   block: Int,
 ) {
   require is_balanced(plan, before, tally, made)
-  require 0 <= block < plan.blocks.volume, piece.label == label_of(plan, block)
+  require 0 <= block < plan.block_count(), piece.label == label_of(plan, block)
   require every other: Int, element: Int {
     if other == block and piece.offset <= element < piece.end() {
       is_owed(before, tally, other, element) and not after.owes(other, element)
@@ -138,72 +120,18 @@ pub proof fn ends_with_each_once(plan: Plan, progress: Progress, made: [Piece]) 
 proof fn result_is_in_a_block(plan: Plan, point: [Int]) {
   spec block = block_of(plan, point)
   claim if contains(plan.result_ranges(), point) {
-    0 <= block < plan.blocks.volume
+    0 <= block < plan.block_count()
       and contains(label_of(plan, block), point)
       and 0
         <= number_of(label_of(plan, block), point)
         < size_of(plan.box(block))
         <= max_chunk_volume
   }
-
-  if contains(plan.result_ranges(), point) {
-    runs = runs_of(plan, point)
-    shown_by_axis(plan, plan.axes.map(axis => axis.range), point)
-    prove every d, axis in plan.axes {
-      if plan.summed != d {
-        0 <= runs[d] < axis.run_count() and axis.run(runs[d]).has(point[shown_axis(plan, d)])
-      }
-    } by {
-      index_is_in_one_run(axis, point[shown_axis(plan, d)])
-    }
-
-    prove is_inside(plan.blocks.sides, runs)
-    shape.numbers_differ(plan.blocks.sides, runs, point_numbered(plan.blocks.sides, block))
-    box_by_axis(plan, block)
-    shown_by_axis(plan, plan.box(block), point)
-    points.each_point_has_a_number(label_of(plan, block), point)
-    region.size_by_sides(plan.box(block), plan.array.chunk.sides)
-    if plan.summed is some(d) { points.thin_axis_keeps_size(plan.box(block), d) }
-  }
 }
 
 proof fn block_has_only_its_results(plan: Plan, block: Int, point: [Int]) {
-  require 0 <= block < plan.blocks.volume
+  require 0 <= block < plan.block_count()
   claim if contains(label_of(plan, block), point) {
     contains(plan.result_ranges(), point) and block_of(plan, point) == block
   }
-
-  if contains(label_of(plan, block), point) {
-    runs = point_numbered(plan.blocks.sides, block)
-    box_by_axis(plan, block)
-    shown_by_axis(plan, plan.box(block), point)
-    prove every d, axis in plan.axes {
-      if plan.summed != d {
-        axis.range.has(point[shown_axis(plan, d)]) and run_of(plan, point, d) == runs[d]
-      }
-    } by {
-      index_is_in_one_run(axis, point[shown_axis(plan, d)])
-    }
-
-    shown_by_axis(plan, plan.axes.map(axis => axis.range), point)
-    prove runs_of(plan, point) == runs
-  }
-}
-
-proof fn box_by_axis(plan: Plan, block: Int) {
-  require 0 <= block < plan.blocks.volume
-  claim every d, range in plan.box(block) {
-    if plan.summed == d {
-      range.count == 1
-    } else {
-      range == plan.axes[d].run(point_numbered(plan.blocks.sides, block)[d])
-    }
-  }
-}
-
-proof fn shown_by_axis(plan: Plan, ranges: [Range], point: [Int]) {
-  require ranges.size == plan.axes.size
-  claim contains(plan.shown(ranges), point)
-    == (point.size == plan.shown(ranges).size
-      and every d, range in ranges { plan.summed == d or range.has(point[shown_axis(plan, d)]) })
 }

@@ -3,6 +3,7 @@ import tasks
 import server/scenarios { checkpoint, close, send_sigterm, wait, write_bytes, write_bytes_until }
 import ./model { indexes }
 import ./notebook { Notebook }
+import ./plan
 import ./transcript { Transcript }
 
 const extents: List<Int> = [20, 30, 10]
@@ -33,7 +34,7 @@ test "a slice and a sum run on one connection" with scenarios {
     expect sent.lines[..2] == ["open 1 3:19:5 0:28:9 4:5:1", "open 2 0:6:1 1:10:4"]
     expect sent.lines[2..].sorted() == ["done 1", "done 2"]
     expect sent.of(1) == model.slice("heat", extents, [[3, 8, 13, 18], [0, 9, 18, 27], [4]])
-    expect sent.of(2) == model.sum("heat", extents, [indexes(0, 6), indexes(2, 30), [1, 5, 9]], 1)
+    expect sent.of(2) == model.sum("heat", extents, [indexes(0, 6), indexes(2, 30), [1, 5, 9]], [1])
   })
 }
 
@@ -44,7 +45,7 @@ test "arrays of the same shape don't share chunks, even in the cache" with scena
       sent = call("a", "slice 1 99 heat : 3 4\nslice 2 99 cold : 3 4\nsum 3 1 cold 0 : 3 4\n")
       expect sent.of(1) == model.slice("heat", extents, selection)
       expect sent.of(2) == model.slice("cold", extents, selection)
-      expect sent.of(3) == model.sum("cold", extents, selection, 0)
+      expect sent.of(3) == model.sum("cold", extents, selection, [0])
       expect counter("reads") == 10
     }
   })
@@ -81,7 +82,8 @@ test "clients that ask at once share reads, and each gets the right answer" with
       simulate(only: [], () => tasks.map_index(3, i => call_until_done("client-{i}", commands[i])))
 
     expect sent[0] == model.slice("heat", extents, [indexes(0, 8), indexes(0, 16), [2]])
-    expect sent[1] == model.sum("heat", extents, [indexes(0, 8), indexes(0, 16), indexes(0, 5)], 0)
+    expect sent[1]
+      == model.sum("heat", extents, [indexes(0, 8), indexes(0, 16), indexes(0, 5)], [0])
     expect sent[2] == model.slice("heat", extents, [[1, 4, 7], indexes(5, 11), [4]])
     expect counter("reads") == 4
   })
@@ -102,7 +104,7 @@ test "lone calls finish beside popular ones that never end, with any number of r
       sent =
         simulate(only: [], () => tasks.map_index(2, i => call_until_done("lone-{i}", commands[i])))
       expect sent[0] == model.slice("heat", extents, [[3, 4], [0], [0]])
-      expect sent[1] == model.sum("heat", extents, [[19], [29], indexes(0, 10)], 2)
+      expect sent[1] == model.sum("heat", extents, [[19], [29], indexes(0, 10)], [2])
       expect counter("calls") == 6
     },
   )
@@ -599,7 +601,7 @@ test "a notebook gets its turns even while popular reads serve its other calls" 
 test "notebooks that each open several wide sums at once get all of their totals" with scenarios {
   tight: List<Str> = ["--connections", "2", "--memory", "39", "--read-delay", "1ms"]
   expected =
-    List.filled_by(3, i => model.sum("f", [11, 8192], [indexes(i, i + 9), indexes(0, 8192)], 0))
+    List.filled_by(3, i => model.sum("f", [11, 8192], [indexes(i, i + 9), indexes(0, 8192)], [0]))
   with_server(tight + ["--array", "f:11x8192:1x8192"], () => {
     wait(1s)  // The scene's own probes have only just closed, and may still have their places.
     commands = List.filled_by(3, i => "sum {i} 8192 f 0 {i}:{i + 9} :\n").join("")
@@ -630,4 +632,30 @@ test "sums of whole frames take at most 2,600 reads one after another" with scen
       expect notebook.count_reads() <= 2600
     },
   )
+}
+
+test "a sum takes several axes, in any order" with scenarios {
+  with_huge_array([], () => {
+    frames = call("a", "sum 1 2 heat {each("1,2", "2,1")} 15:17 :100 :100\n")
+    expect frames.lines == ["open 1 15:17:1", "done 1"]
+    expect frames.of(1) == [([15], -54714018809), ([16], 88724073662)]
+
+    strided = "5:200:7 63:65 1000:1300:3"
+    expect call("a", "sum 1 2 heat 2,0 {strided}\n").of(1)
+      == [([63], 40754035329), ([64], -18793823436)]
+    expect write_bytes("a", "sum 1 2 heat 0,1,2 {strided}\n", 1s).bytes()
+      == concat(["open 1\npiece 1 i64 1 0\n", u64(21960211893).le_bytes(), "done 1\n"])
+  })
+}
+
+test "a bad list of axes is refused" with scenarios {
+  kind = each(plan.Kind.all).name
+  with_huge_array([], () => {
+    expect send("a", "{kind} 1 1 heat 1,1 : : :\n") == "error 1 repeated_axis\n"
+    expect send("a", "{kind} 1 1 heat 1,1 : : 9999\n") == "error 1 repeated_axis\n"
+    expect send("a", "{kind} 1 1 heat 1,1,3 : : :\n") == "error 1 no_such_axis\n"
+    expect send("a", "{kind} 1 1 heat 0,-1 : : :\n") == "error 1 no_such_axis\n"
+    expect send("a", "{kind} 1 1 heat 1,1 : :\n") == "error 1 wrong_rank\n"
+    expect send("a", "{kind} 1 1 heat 1, : : :\n") == "bye bad_command\n"
+  })
 }

@@ -34,13 +34,15 @@ pub fn slice(name: Str, extents: [Int], selection: Selection) -> List<Cell> {
   points(selection).map(point => (point, element(name, extents, point)))
 }
 
-pub fn sum(name: Str, extents: [Int], selection: Selection, axis: Int) -> List<Cell> {
-  points(selection[..axis] + selection[axis + 1..]).map(
-    point => (
-      point,
-      selection[axis].sum(index => element(name, extents, point[..axis] + [index] + point[axis..])),
-    )
-  )
+// For each result, in row-major order, its coordinates and the points that it covers.
+fn groups(selection: Selection, axes: [Int]) -> Map<List<Int>, List<List<Int>>> {
+  kept = indexes(0, selection.size).filter(d => not axes.has(d))
+  points(selection).group_by(point => kept.map(d => point[d]))
+}
+
+pub fn sum(name: Str, extents: [Int], selection: Selection, axes: [Int]) -> List<Cell> {
+  groups(selection, axes)
+    .map((at, covered) => (at, covered.sum(point => element(name, extents, point))))
 }
 
 // Gives a piece's values their coordinates.

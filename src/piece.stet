@@ -1,5 +1,5 @@
 // Some of a call's results, with the label that gives their coordinates.
-import ./answer { answer_at }
+import ./answer { is_answer }
 import ./axis { Range }
 import ./plan { Plan }
 import ./points { number_of, point_of }
@@ -31,10 +31,10 @@ pub spec fn Piece.is_right(self, plan: Plan) -> Bool {
   opaque
 
   0 <= @offset < @end() <= size_of(@label) and match @values {
-    :elements(elements) => plan.summed is none
-      and every i, element in elements { element == answer_at(plan, point_of(@label, @offset + i)) }
-    :sums(sums) => plan.summed is not none
-      and every i, sum in sums { sum == answer_at(plan, point_of(@label, @offset + i)) }
+    :elements(elements) => plan.kind is none
+      and every i, element in elements { is_answer(plan, point_of(@label, @offset + i), element) }
+    :sums(sums) => plan.kind is not none
+      and every i, sum in sums { is_answer(plan, point_of(@label, @offset + i), sum) }
   }
 }
 

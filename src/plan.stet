@@ -1,14 +1,15 @@
 // Works out which chunks a call needs, without ever listing them.
 //
-// A call's results come in *blocks*. For a slice, a block is what one chunk has of it. For a sum,
-// it's what one line of chunks along the summed axis adds up to, and each of those is a *layer*.
-// A slice's blocks have just one layer.
+// A call's results come in *blocks*. For a slice, a block is what one chunk has of it. For a
+// summary, it's what one line of chunks comes to, and each of those is a *layer*. That line runs
+// along all the listed axes. A slice lists none, so its blocks have just one layer.
 import ./axis { Axis, Index, Range, index_is_in_one_run }
 import ./catalog { Array, max_chunk_volume }
 import ./chunk { Chunk, ChunkId }
-import ./points
+import ./grid { Grid }
+import ./points { kept_of }
 import ./region { Region, contains, encloses, size_of }
-import ./shape { Extent, Shape, is_inside, max_extent, row_major }
+import ./shape { Extent, is_inside, max_extent, point_numbered }
 
 // What one chunk is to one call.
 pub data Spot { block: Int, layer: Int }
@@ -16,24 +17,42 @@ pub data Spot { block: Int, layer: Int }
 // Python's start:stop:step, before it has been checked against an array.
 pub data Selector { start: Int = 0, stop: Int? = none, step: Int = 1 }
 
-pub data Query { array: Text, selectors: List<Selector>, summed: Int? = none }
+pub type Kind = sum
 
-pub type BadQuery = no_such_array | wrong_rank | bad_range | no_such_axis
+// `axes` is the list as the client gave it.
+pub data Summary { kind: Kind, axes: List<Int> }
 
+pub data Query { array: Text, selectors: List<Selector>, summary: Summary? = none }
+
+fn Query.listed_axes(self) -> [Int] { (@summary else return []).axes }
+
+pub type BadQuery = no_such_array | wrong_rank | bad_range | no_such_axis | repeated_axis
+
+// `blocks` has just the index 0 along each listed axis, and `layers` has along each of the others.
 pub type Plan {
   pub readonly array: Frozen<Array>,
   pub readonly axes: List<Axis>,
-  pub readonly summed: Size?,
-  pub readonly blocks: Shape,
+  pub readonly kind: Kind?,  // none for a slice
+  pub readonly listed: List<Bool>,
+  pub readonly blocks: Grid,
+  pub readonly layers: Grid,
 }
-  where blocks.sides.size == axes.size,
-    array.chunk.sides.size == axes.size,
-    summed is not some(index) or index < axes.size
+  where array.chunk.sides.size == axes.size,
+    listed.size == axes.size,
+    blocks.axes.size == axes.size,
+    layers.axes.size == axes.size
   claim every d, axis in @axes {
-    axis.side == @array.chunk.sides[d]
-      and axis.range.last() < @array.shape.sides[d]
-      and @blocks.sides[d] == if @summed == d { 1 } else { axis.run_count() }
+    axis.side == @array.chunk.sides[d] and axis.range.last() < @array.shape.sides[d]
   }
+  claim every d, axis in @axes {
+    if @listed[d] {
+      @kind is not none and @blocks.axes[d] == thin and @layers.axes[d] == axis
+    } else {
+      @blocks.axes[d] == axis and @layers.axes[d] == thin
+    }
+  }
+
+const thin = Axis { range: Range { start: 0, step: 1, count: 1 }, side: 1 }
 
 // Whether it stays inside the axis and selects something, which is all that README.md asks.
 spec fn Selector.fits(self, extent: Int) -> Bool {
@@ -43,7 +62,11 @@ spec fn Selector.fits(self, extent: Int) -> Bool {
 // The first thing that's wrong with a query for an array that has these extents.
 spec fn Query.problem(self, extents: [Extent]) -> BadQuery? {
   if @selectors.size != extents.size { return :wrong_rank }
-  if @summed is some(d) and not 0 <= d < extents.size { return :no_such_axis }
+  if @summary is some(Summary { axes, .. }) {
+    if any d in axes { not 0 <= d < extents.size } { return :no_such_axis }
+    if any d in axes { axes.count_of(d) > 1 } { return :repeated_axis }
+  }
+
   if every d, selector in @selectors { selector.fits(extents[d]) } { none } else { :bad_range }
 }
 
@@ -61,11 +84,12 @@ pub fn Plan.new(arrays: [Frozen<Array>], query: Query) -> Plan fails BadQuery {
     array = result.array
     arrays.has(array)
       and array.name == query.array
-      and result.summed == query.summed
+      and result.kind == query.summary?.kind
       and result.axes.size == query.selectors.size
       and every d, axis in result.axes {
         query.selectors[d].range(array.shape.sides[d]) == axis.range
           and axis.side == array.chunk.sides[d]
+          and result.listed[d] == (query.summary is some(summary) and summary.axes.has(d))
       }
   }
 
@@ -73,16 +97,19 @@ pub fn Plan.new(arrays: [Frozen<Array>], query: Query) -> Plan fails BadQuery {
   Array { shape, chunk, .. } = array.value
   rank = shape.sides.size
   if query.selectors.size != rank { fail :wrong_rank }
-  if query.summed is some(d) and not 0 <= d < rank { fail :no_such_axis }
+  numbers = query.listed_axes()
+  if numbers.any(d => not 0 <= d < rank) { fail :no_such_axis }
+  if numbers.any(d => numbers.count(other => other == d) > 1) { fail :repeated_axis }
 
   axes = List.filled_by(rank, d => Axis {
     range: query.selectors[d].range(shape.sides[d]) else fail BadQuery.bad_range,
     side: chunk.sides[d],
   })
 
-  counts: List<Extent> =
-    List.filled_by(rank, d => if query.summed == d { 1 } else { axes[d].run_count() })
-  Plan { array, axes, summed: query.summed, blocks: shape.shrunk_to(counts) }
+  listed = List.filled_by(rank, d => numbers.has(d))
+  blocks = Grid(List.filled_by(rank, d => if listed[d] { thin } else { axes[d] }), shape)
+  layers = Grid(List.filled_by(rank, d => if listed[d] { axes[d] } else { thin }), shape)
+  Plan { array, axes, kind: query.summary?.kind, listed, blocks, layers }
 }
 
 fn Selector.range(self, extent: Extent) -> Range? {
@@ -101,10 +128,11 @@ fn Selector.range(self, extent: Extent) -> Range? {
   Range.between(@start, stop, min(@step, max_extent))
 }
 
-pub fn Plan.layer_count(self) -> Extent { @axes[@summed else return 1].run_count() }
+pub fn Plan.block_count(self) -> Int { @blocks.tiles.volume }
+pub fn Plan.layer_count(self) -> Int { @layers.tiles.volume }
 
 pub spec fn Plan.has(self, spot: Spot) -> Bool {
-  0 <= spot.block < @blocks.volume and 0 <= spot.layer < @layer_count()
+  0 <= spot.block < @block_count() and 0 <= spot.layer < @layer_count()
 }
 
 // Returns none if the call selects nothing in this chunk.
@@ -126,21 +154,14 @@ pub fn Plan.locate(self, chunk: ChunkId) -> Spot? {
 
   if chunk.array != @array { return none }
 
-  var point = List<Int>(), layer = 0
+  var block = List<Int>(), layer = List<Int>()
   for d, axis in @axes {
-    invariant is_inside(@blocks.sides[..d], point) and 0 <= layer < @layer_count()
-    invariant every e in 0..d {
-      @axes[e].run_in(chunk.place[e]) == if @summed == e { layer } else { point[e] }
-    }
-
     run = try axis.run_in(chunk.place[d])
-    if @summed == d { layer = run }
-    point.push(if @summed == d { 0 } else { run })
+    block.push(if @listed[d] { 0 } else { run })
+    layer.push(if @listed[d] { run } else { 0 })
   }
 
-  block = @blocks.number_of(point)
-  proof shape.numbers_differ(@blocks.sides, point, @blocks.point_at(block))
-  Spot { block, layer }
+  Spot { block: @blocks.tiles.number_of(block), layer: @layers.tiles.number_of(layer) }
 }
 
 pub fn Plan.chunk_at(self, spot: Spot) -> ChunkId {
@@ -165,43 +186,29 @@ pub fn Plan.part(self, spot: Spot) -> Region {
   Region.new(ranges)
 }
 
-// The coordinates of a block's results. For a sum, the summed axis has just the index 0.
-pub spec fn Plan.box(self, block: Int) -> [Range] {
-  opaque
+// The coordinates of a block's results, with just the index 0 along each listed axis.
+pub spec fn Plan.box(self, block: Int) -> [Range] { @blocks.box(block) }
 
-  claim result.size == @axes.size
+// A client is never shown the listed axes.
+pub spec fn Plan.shown(self, ranges: [Range]) -> [Range] { kept_of(ranges, @listed) }
 
-  runs = shape.point_numbered(@blocks.sides, block)
-  range_list(0, @axes.size).map(d => {
-    is_kept = @summed != d and 0 <= runs[d] < @axes[d].run_count()
-    if is_kept { @axes[d].run(runs[d]) } else { Range { start: 0, step: 1, count: 1 } }
-  })
-}
+pub fn Plan.show(self, ranges: [Range]) -> List<Range> {
+  require ranges.size == @listed.size
+  claim result == @shown(ranges)
 
-// A client is never shown the summed axis.
-pub spec fn Plan.shown(self, ranges: [Range]) -> [Range] {
-  if @summed is some(d) and d < ranges.size { ranges.without(d) } else { ranges }
+  var kept = List<Range>()
+  for d, range in ranges {
+    if not @listed[d] { kept.push(range) }
+  }
+
+  kept
 }
 
 pub fn Plan.label(self, block: Int) -> Region {
-  proved require 0 <= block < @blocks.volume
-  claim result.ranges == @box(block)
-  claim result.size <= max_chunk_volume and result.ranges.size == @axes.size
-  claim every d, axis in @axes {
-    result.ranges[d]
-      == if @summed == d {
-        Range { start: 0, step: 1, count: 1 }
-      } else {
-        axis.run(@blocks.point_at(block)[d])
-      }
-  }
+  proved require 0 <= block < @block_count()
+  claim result.ranges == @box(block) and result.size <= max_chunk_volume
 
-  part = @part(Spot { block, layer: 0 })
-  d = @summed else return part
-  var ranges = copy part.ranges
-  ranges[d] = Range { start: 0, step: 1, count: 1 }
-  proof region.size_by_sides(ranges, @array.chunk.sides)
-  Region.new(ranges)
+  @blocks.tile(block)
 }
 
 // The spot's run along each axis.
@@ -209,8 +216,17 @@ fn Plan.runs(self, spot: Spot) -> List<Int> {
   proved require @has(spot)
   claim result.size == @axes.size and every d, run in result { 0 <= run < @axes[d].run_count() }
 
-  var runs = @blocks.point_at(spot.block)
-  if @summed is some(d) { runs[d] = spot.layer }
+  var runs = List.filled(@axes.size, 0), block = spot.block, layer = spot.layer
+  for d in reverse 0..@axes.size {
+    if @listed[d] {
+      runs[d] = layer % @layers.tiles.sides[d]
+      layer /= @layers.tiles.sides[d]
+    } else {
+      runs[d] = block % @blocks.tiles.sides[d]
+      block /= @blocks.tiles.sides[d]
+    }
+  }
+
   runs
 }
 
@@ -221,22 +237,18 @@ pub spec fn Plan.selects(self, point: [Int]) -> Bool {
 // The coordinates of the whole result.
 pub spec fn Plan.result_ranges(self) -> [Range] { @shown(@axes.map(axis => axis.range)) }
 
-// Whether it's a sum that would read many chunks many times, if it had little room for its totals.
+// Whether it's a summary that would read many chunks many times, if it had little room for its
+// running results.
 pub spec fn Plan.is_wide(self) -> Bool {
-  @summed is some(d) and @axes[d].run_count() > 8 and size_of(@result_ranges()) > 512
+  chunks: List<Extent> =
+    range_list(0, @axes.size).map(d => if @listed[d] { @axes[d].run_count() } else { 1 })
+  @kind is not none and shape.product(chunks) > 8 and size_of(@result_ranges()) > 512
 }
 
 pub fn Plan.may_wait_for_memory(self) -> Bool {
   claim result == @is_wide()
 
-  d = @summed else return false
-  if @layer_count() <= 8 { return false }
-  var ranges = @axes.map(axis => axis.range)
-  ranges[d] = Range { start: 0, step: 1, count: 1 }
-  proof region.size_by_sides(ranges, @array.shape.sides)
-  proof points.thin_axis_keeps_size(ranges, d)
-  prove ranges.without(d) == @result_ranges()
-  Region.new(ranges).size > 512
+  @layer_count() > 8 and @blocks.points.volume > 512
 }
 
 // A call recognizes the chunk that it asked for.
@@ -277,6 +289,4 @@ pub proof fn parts_do_not_overlap(plan: Plan, a: Spot, b: Spot, point: [Int]) {
   } by {
     index_is_in_one_run(axis, point[d])
   }
-
-  prove plan.blocks.point_at(a.block) == plan.blocks.point_at(b.block)
 }

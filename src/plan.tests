@@ -1,8 +1,9 @@
 import ./catalog
 
-fn plan_for(selectors: List<Selector>, summed: Int? = none) -> Plan {
+fn plan_for(selectors: List<Selector>, axes: [Int] = []) -> Plan {
   arrays = catalog.parse(["line:9:2", "heat:20x30x10:4x8x5"])
-  Plan.new(arrays, Query { array: "heat", selectors, summed })
+  summary = if axes.is_empty() { none } else { Summary { kind: :sum, axes } }
+  Plan.new(arrays, Query { array: "heat", selectors, summary })
 }
 
 test "a plan has a spot for just the chunks in which something is selected" {
@@ -12,9 +13,9 @@ test "a plan has a spot for just the chunks in which something is selected" {
     Selector { start: 6, stop: 7 },
   ]
 
-  plan = plan_for(selectors, each(none, some(0), some(1), some(2)))
+  plan = plan_for(selectors, [2, 0, 1].filter(_ => each(false, true)))
   var places = List<List<Index>>(), size = 0
-  for block in 0..plan.blocks.volume {
+  for block in 0..plan.block_count() {
     for layer in 0..plan.layer_count() {
       spot = Spot { block, layer }
       expect plan.locate(plan.chunk_at(spot)) == spot
@@ -35,7 +36,9 @@ test "a query has to fit its array" {
   all = Selector {}
   expect Plan.new([], Query { array: "heat", selectors: [all] }) fails :no_such_array
   expect plan_for([all, all]) fails :wrong_rank
-  expect plan_for([all, all, all], each(-1, 3)) fails :no_such_axis
+  expect plan_for([all, all, all], [each(-1, 3)]) fails :no_such_axis
+  expect plan_for([all, all, all], [1, 1, 3]) fails :no_such_axis
+  expect plan_for([all, all, Selector { step: 0 }], [1, 0, 1]) fails :repeated_axis
 
   bad = each(
     Selector { start: -1 },

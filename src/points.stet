@@ -53,26 +53,19 @@ pub proof fn position_is_row_major(whole: [Range], sides: [Extent], part: [Range
   }
 }
 
-pub spec fn with_index(point: [Int], d: Int, index: Int) -> [Int] {
-  if 0 <= d <= point.size { point[..d] + [index] + point[d..] } else { point }
+// The ranges of the axes that aren't listed.
+pub spec fn kept_of(ranges: [Range], listed: [Bool]) -> [Range] {
+  if ranges.size == 0 or listed.size != ranges.size { return [] }
+  d = ranges.size - 1
+  kept_of(ranges[..d], listed[..d]) + if listed[d] { [] } else { [ranges[d]] }
 }
 
-// Leaving out an axis that has just one index doesn't change the order of a box's points.
-pub proof fn thin_axis_keeps_order(ranges: [Range], d: Int, element: Int) {
-  require 0 <= d < ranges.size, ranges[d].count == 1
-  claim point_of(ranges, element)
-    == with_index(point_of(ranges.without(d), element), d, ranges[d].start)
+// Puts the listed axes back into a point that leaves them out, each with the index 0.
+pub spec fn spread(point: [Int], listed: [Bool]) -> [Int] {
+  claim result.size == listed.size
 
-  last = ranges.size - 1
-  if d < last {
-    thin_axis_keeps_order(ranges[..last], d, element / ranges[last].count)
-  }
-}
-
-pub proof fn thin_axis_keeps_size(ranges: [Range], d: Int) {
-  require 0 <= d < ranges.size, ranges[d].count == 1
-  claim size_of(ranges.without(d)) == size_of(ranges)
-
-  last = ranges.size - 1
-  if d < last { thin_axis_keeps_size(ranges[..last], d) }
+  is_listed = listed.last() else return []
+  earlier = listed[..listed.size - 1]
+  if is_listed or point.size == 0 { return spread(point, earlier) + [0] }
+  spread(point[..point.size - 1], earlier) + [point[point.size - 1]]
 }

@@ -108,45 +108,38 @@ pub fn positions(outer: [Range], inner: [Range], span: Span) -> List<Int> {
   found
 }
 
-// How far apart two neighbors along this axis are.
-pub fn Region.stride(self, axis: Int) -> Int {
-  require 0 <= axis < @ranges.size
-  claim result == size_of(@ranges[axis + 1..]) and 1 <= result <= @size
+// Positions in rows. Each row has `length` of them, which begin at one of `firsts` and go up by
+// `step`.
+pub data Rows { firsts: List<Int>, length: Int, step: Int }
 
-  proof suffix_is_smaller(@ranges, axis + 1)
-  Region.new(@ranges[axis + 1..]).size
-}
+// Finds all `size` of `inner`'s elements in `outer`, without listing those of each row.
+// allow(deep-input): it recurses once for each axis, and there are at most `max_rank`.
+pub fn rows(outer: [Range], inner: [Range], size: Int) -> Rows {
+  proved require encloses(outer, inner), size_of(outer) <= max_volume, size == size_of(inner)
+  claim result.length >= 1 and result.firsts.size * result.length == size
+  claim 0 <= result.step < size_of(outer)
+  claim every row, first in result.firsts {
+    0 <= first < size_of(outer) and every k in 0..result.length {
+      first + k * result.step == position(outer, inner, row * result.length + k)
+    }
+  }
 
-// The same ranges, but with just one index along this axis.
-pub spec fn plane(ranges: [Range], axis: Int, index: Index) -> [Range] {
-  if 0 <= axis < ranges.size {
-    ranges.with_item_at(axis, Range { start: index, step: 1, count: 1 })
+  claim terminates
+
+  if inner.is_empty() { return Rows { firsts: [0], length: 1, step: 0 } }
+  axis = inner.size - 1
+  around = outer[axis]
+  range = inner[axis]
+  var found = if range.count > 1 {
+    firsts = positions(outer[..axis], inner[..axis], Span { from: 0, to: size / range.count })
+    Rows { firsts, length: range.count, step: range.step }
   } else {
-    ranges
+    Rows { firsts, length, step } = take rows(outer[..axis], inner[..axis], size)
+    Rows { firsts, length, step: step * around.count }
   }
-}
 
-// Two planes have their elements at the same positions, but for a multiple of the stride.
-pub proof fn planes_are_parallel(
-  outer: [Range],
-  inner: [Range],
-  axis: Int,
-  a: Index,
-  b: Index,
-  element: Int,
-) {
-  require outer.size == inner.size, 0 <= axis < inner.size
-  claim size_of(plane(inner, axis, a)) == size_of(plane(inner, axis, b))
-  claim position(outer, plane(inner, axis, b), element)
-    == position(outer, plane(inner, axis, a), element) + (b - a) * size_of(outer[axis + 1..])
-
-  last = inner.size - 1
-  if axis < last {
-    planes_are_parallel(outer[..last], inner[..last], axis, a, b, element / inner[last].count)
-    prove plane(inner, axis, a)[..last] == plane(inner[..last], axis, a)
-    prove plane(inner, axis, b)[..last] == plane(inner[..last], axis, b)
-    prove size_of(outer[axis + 1..]) == size_of(outer[..last][axis + 1..]) * outer[last].count
-  }
+  for edit first in found.firsts { first = first * around.count + (range.start - around.start) }
+  found
 }
 
 // Finding an element in a region, and then finding that place in a larger one, finds the element.
@@ -184,11 +177,4 @@ proof fn prefix_is_smaller(ranges: [Range], rank: Int) {
   claim size_of(ranges[..rank]) <= size_of(ranges)
 
   if rank < ranges.size { prefix_is_smaller(ranges[..ranges.size - 1], rank) }
-}
-
-proof fn suffix_is_smaller(ranges: [Range], from: Int) {
-  require 0 <= from <= ranges.size
-  claim size_of(ranges[from..]) <= size_of(ranges)
-
-  if from < ranges.size { suffix_is_smaller(ranges[..ranges.size - 1], from) }
 }

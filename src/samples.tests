@@ -4,7 +4,7 @@ import ./catalog { Array }
 import ./chunk { ChunkId }
 import ./model { Cell }
 import ./piece { Piece }
-import ./plan { Plan, Query, Selector }
+import ./plan { Kind, Plan, Query, Selector, Summary }
 
 pub const extents: List<Int> = [9, 7, 10]
 
@@ -14,14 +14,25 @@ pub fn heat() -> Frozen<Array> {
 
 pub fn chunk_at(place: [Index]) -> ChunkId { ChunkId(heat(), place) }
 
-type AxisNumber = Int where 0 <= it < 3
 type Small = Int where 0 <= it < 10
 
 // Any range that fits one axis can be made from these.
 pub data Cut { a: Small, b: Small, step: Small }
 
+// Any summary of `heat` can be made from these.
+pub data Along { kind: Kind, first: AxisNumber, others: OtherAxes = [] }
+
+type AxisNumber = Int where 0 <= it < 3
+type OtherAxes = List<AxisNumber> where it.size <= 2
+
+pub fn sum_along(axis: AxisNumber) -> Along? { Along { kind: :sum, first: axis } }
+
+fn Along.summary(self) -> Summary {
+  Summary { kind: @kind, axes: Set.of([@first] + @others).keys() }
+}
+
 // A call on `heat`.
-pub data Sample { x: Cut, y: Cut, z: Cut, summed: AxisNumber? = none }
+pub data Sample { x: Cut, y: Cut, z: Cut, along: Along? = none }
 
 pub const everything = Sample {
   x: Cut { a: 0, b: 8, step: 0 },
@@ -39,7 +50,7 @@ fn Sample.ranges(self) -> List<(Int, Int, Int)> {
 
 pub fn Sample.plan(self) -> Plan {
   selectors = @ranges().map(((start, stop, step)) => Selector { start, stop, step })
-  Plan.new([heat()], Query { array: "heat", selectors, summed: @summed }) catch _ {
+  Plan.new([heat()], Query { array: "heat", selectors, summary: @along?.summary() }) catch _ {
     panic("it fits")
   }
 }
@@ -57,7 +68,8 @@ pub fn Sample.touches(self, chunk: ChunkId) -> Bool {
 
 pub fn Sample.expected(self) -> List<Cell> {
   selection = @ranges().map(((start, stop, step)) => model.indexes(start, stop, step))
-  model.sum("heat", extents, selection, @summed else return model.slice("heat", extents, selection))
+  summary = @along?.summary() else return model.slice("heat", extents, selection)
+  model.sum("heat", extents, selection, summary.axes)
 }
 
 // A call on `broad`, whose chunks have more totals than a call's own room holds. It takes the first
@@ -70,7 +82,8 @@ pub fn Band.plan(self) -> Plan {
     Selector { start: @first_row, stop: @first_row + @rows },
     Selector { stop: @columns },
   ]
-  query = Query { array: "broad", selectors, summed: if @is_sum { 0 } else { none } }
+  summary = if @is_sum { Summary { kind: :sum, axes: [0] } } else { none }
+  query = Query { array: "broad", selectors, summary }
   Plan.new([Frozen.of(array)], query) catch _ { panic("it fits") }
 }
 
@@ -80,7 +93,7 @@ pub fn Band.expected(self) -> List<Cell> {
     model.indexes(0, @columns),
   ]
   if not @is_sum { return model.slice("broad", [100, 4000], selection) }
-  model.sum("broad", [100, 4000], selection, 0)
+  model.sum("broad", [100, 4000], selection, [0])
 }
 
 fn indexes(range: Range) -> List<Int> {

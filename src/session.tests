@@ -1,6 +1,6 @@
 import ./catalog
 import ./chunk
-import ./plan { Query, Selector }
+import ./plan { Query, Selector, Summary }
 import ./samples { Band }
 
 // Its one chunk is much larger than a call's own room.
@@ -8,8 +8,10 @@ fn big() -> Frozen<catalog.Array> {
   Frozen.of(catalog.parse_array("big:2x20000:1x20000")) catch _ { panic("it's valid") }
 }
 
-fn Session.open_all(edit self, id: CallId, credit: Credit, summed: Int? = none) {
-  query = Query { array: "big", selectors: [Selector {}, Selector {}], summed }
+const sum_of_rows = Summary { kind: :sum, axes: [0] }
+
+fn Session.open_all(edit self, id: CallId, credit: Credit, summary: Summary? = none) {
+  query = Query { array: "big", selectors: [Selector {}, Selector {}], summary }
   @open(id, Plan.new([big()], query), credit, 0)
 }
 
@@ -20,7 +22,7 @@ fn Session.offer(edit self, id: CallId, row: Int) -> Bool {
 test "a call goes on in small pieces while sums have emptied the pool" {
   var session = Session.new(64 << 10)
   for id in 1..=20 {
-    session.open_all(u32(id), 20_000, summed: 0)
+    session.open_all(u32(id), 20_000, summary: sum_of_rows)
     expect session.offer(u32(id), 0)
   }
 
@@ -86,6 +88,17 @@ test "only a sum with over 512 results and over 8 layers waits for memory" {
   expect session.ready_ids().has(2) == (band != Band { rows: 9, columns: 513 })
 }
 
+test "the chunks that make a summary wide are counted over all its listed axes" {
+  (x, y) = each((2, 4), (4, 2), (3, 3), (1, 9))
+  array = Frozen.of(catalog.parse_array("cube:20x20x513:2x2x513"))
+  selectors: List<Selector> = [Selector { stop: 2 * x }, Selector { stop: 2 * y }, Selector {}]
+  query = Query { array: "cube", selectors, summary: Summary { kind: :sum, axes: [1, 0] } }
+  var session = Session.new(1000)
+  session.open_band(1, wide)
+  session.open(2, Plan.new([array], query), 513, 0)
+  expect session.ready_ids().has(2) == (x * y == 8)
+}
+
 test "wide sums that fit in the pool together don't wait" {
   var session = Session.new(1 << 20)
   for id in 0..64 { session.open_band(u32(id), wide) }
@@ -131,7 +144,7 @@ test "small calls that have emptied the pool can't keep a wide sum waiting" {
   session.open_band(1, wide)
   session.open_band(2, wide)
   for id in 3..=20 {
-    session.open_all(u32(id), 20_000, summed: 0)
+    session.open_all(u32(id), 20_000, summary: sum_of_rows)
     expect session.offer(u32(id), 0)
   }
 

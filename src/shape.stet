@@ -1,8 +1,6 @@
 // The sizes of a box with any number of axes, and the row-major numbering of its points.
 
 pub const max_rank = 8
-
-// With this limit, a sum of 32-bit values along a whole axis fits in 64 bits.
 pub const max_extent = 1 << 31
 pub const max_volume = 1 << 60
 

@@ -3,7 +3,7 @@ import ./axis { Range }
 import ./catalog { Array }
 import ./hub { Stats }
 import ./piece { Piece }
-import ./plan { Plan, Query, Selector }
+import ./plan { Kind, Plan, Query, Selector, Summary }
 import ./session { CallId, Delivery }
 
 pub const max_line_size = 1024
@@ -24,17 +24,13 @@ pub fn parse_command(line: [u8]) -> Command? {
       query = Query { array, selectors: try parse_selectors(words[4..]) }
       :open(try parse_id(id), try parse_credit(credit), query)
     }
-    ["sum", id, credit, array, axis, ..] => {
-      query = Query {
-        array,
-        selectors: try parse_selectors(words[5..]),
-        summed: try parse_number(axis),
-      }
-
-      :open(try parse_id(id), try parse_credit(credit), query)
-    }
     ["credit", id, more] => :grant(try parse_id(id), try parse_credit(more))
     ["cancel", id] => :cancel(try parse_id(id))
+    [kind, id, credit, array, axes, ..] => {
+      summary = Summary { kind: try Kind.from_name(kind), axes: try parse_axes(axes) }
+      query = Query { array, selectors: try parse_selectors(words[5..]), summary }
+      :open(try parse_id(id), try parse_credit(credit), query)
+    }
     else => none
   }
 }
@@ -52,6 +48,12 @@ fn parse_number(word: Str) -> Int? {
     if problem is :malformed { return none }
     if word.starts_with("-") { Int.min_value() } else { Int.max_value() }
   }
+}
+
+fn parse_axes(word: Str) -> List<Int>? {
+  var axes = List<Int>()
+  for part in word.split(',') { axes.push(try parse_number(part)) }
+  axes
 }
 
 fn parse_selectors(words: [Str]) -> List<Selector>? {
@@ -95,8 +97,7 @@ pub fn stats_message(stats: Stats) -> Text {
 pub fn open_message(id: CallId, plan: Plan) -> Text {
   claim result == "open {id}" + spelled_ranges(plan.result_ranges()) + "\n"
 
-  var ranges = plan.axes.map(axis => axis.range)
-  if plan.summed is some(d) { _ = ranges.remove(d) }
+  ranges = plan.show(plan.axes.map(axis => axis.range))
   "open {id}{ranges_text(ranges)}\n"
 }
 

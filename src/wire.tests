@@ -6,8 +6,13 @@ expect parse_selector("2:9:3") == Selector { start: 2, stop: 9, step: 3 }
 expect parse_selector("::4") == Selector { step: 4 }
 expect parse_selector(each("a", "1:2:3:4", "1.5", "-", "99999999999999999999x")) is none
 
-expect parse_command("sum 1 50 heat 2 :")
-  == :open(1, 50, Query { array: "heat", selectors: [Selector {}], summed: 2 })
+expect parse_command("sum 1 50 heat 2 :") == :open(1, 50, Query {
+  array: "heat",
+  selectors: [Selector {}],
+  summary: Summary { kind: :sum, axes: [2] },
+})
+
+expect parse_axes(each("1,", ",1", "1,,2", "1,x", "1;2", ",")) is none
 
 expect parse_command("credit 4294967295 1152921504606846976") == :grant(4294967295, 1 << 60)
 
@@ -24,12 +29,12 @@ fn Typed.text(self) -> Text {
 test "a command means what was typed" (
   id: CallId,
   credit: call.Credit,
-  summed: Int?,
+  summary: Summary?,
   ranges: List<Typed>,
 ) {
   words = ranges.map(range => " {range.text()}").join("")
-  line = if summed is some(d) {
-    "sum {id} {credit} heat {d}{words}"
+  line = if summary is some(Summary { kind, axes }) {
+    "{kind.name} {id} {credit} heat {axes.map(d => "{d}").join(",")}{words}"
   } else {
     "slice {id} {credit} heat{words}"
   }
@@ -40,7 +45,11 @@ test "a command means what was typed" (
     step: range.step else 1,
   })
 
-  expect parse_command(line) == :open(id, credit, Query { array: "heat", selectors, summed })
+  // An empty list of axes can't be typed.
+  if summary?.axes.is_empty() != true {
+    expect parse_command(line) == :open(id, credit, Query { array: "heat", selectors, summary })
+  }
+
   expect parse_command("credit {id} {credit}") == :grant(id, credit)
   expect parse_command("cancel {id}") == :cancel(id)
 }

@@ -60,6 +60,14 @@ pub spec fn is_answer(plan: Plan, point: [Int], answer: Int) -> Bool {
   }
 }
 
+// The size of each value that a call is sent.
+pub spec fn bits_for(plan: Plan) -> Int {
+  match plan.kind {
+    none => 32
+    some(:sum) => if size_of(plan.layers.ranges()) <= 1 << 32 { 64 } else { 128 }
+  }
+}
+
 pub proof fn element_is_value(array: Array, part: [Range], element: Int) {
   require part.size == array.shape.sides.size
   claim element_of(array, part, element) == value_of(array, point_of(part, element))

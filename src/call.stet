@@ -11,7 +11,7 @@ import ./plan { Plan, Spot }
 import ./points { point_of }
 import ./progress { Progress }
 import ./region { contains, size_of }
-import ./tally { Tally }
+import ./tally { Tally, bytes_per_score }
 import ./totals
 
 pub const max_credit = 1 << 60
@@ -65,6 +65,7 @@ pub type Call {
       })
       and 0 <= tally.block < @plan.block_count()
       and tally.span.to <= size_of(@plan.box(tally.block))
+      and tally.scores.bytes() == tally.span.size() * bytes_per_score(@plan.cover_size())
       and not tally.layers.is_empty()
       and totals.is_on_track(@plan, tally)
       and every element in tally.span.from..tally.span.to {
@@ -82,7 +83,7 @@ pub type Call {
   claim (@history.sent + @pieces).sum(piece => piece.values.size()) + @credit == @history.granted
 
   // Running sums never have to wait for credit.
-  claim if @tally is some(tally) { tally.sums.size <= @credit }
+  claim if @tally is some(tally) { tally.scores.size() <= @credit }
 
 pub fn Call.new(take plan: Plan, credit: Credit) -> Call {
   claim result.held_bytes() == 0 and result.credit == credit and result.plan == old plan
@@ -97,7 +98,7 @@ pub fn Call.new(take plan: Plan, credit: Credit) -> Call {
 }
 
 pub fn Call.held_bytes(self) -> Size {
-  @queued_bytes + if @tally is some(tally) { piece_overhead + 8 * tally.sums.size } else { 0 }
+  @queued_bytes + if @tally is some(tally) { piece_overhead + tally.scores.bytes() } else { 0 }
 }
 
 // Whether the last piece has been made.
@@ -117,11 +118,12 @@ pub fn Call.is_ready(self, room: Int) -> Bool {
 // The room that a sum needs to begin all that its credit allows of its next block.
 pub fn Call.next_tally_bytes(self) -> Size {
   claim (result == 0) == (@credit == 0 or @progress.next_block() is none)
-  claim result <= piece_overhead + 8 * @credit
+  claim result <= piece_overhead + bytes_per_score(@plan.cover_size()) * @credit
 
   block = @progress.next_block() else return 0
   if @credit == 0 { return 0 }
-  piece_overhead + 8 * min(@credit, @plan.label(block).size - (@progress.partial?.taken else 0))
+  count = min(@credit, @plan.label(block).size - (@progress.partial?.taken else 0))
+  piece_overhead + bytes_per_score(@plan.cover_size()) * count
 }
 
 // Returns false, and changes nothing, if the total would be over `max_credit`.
@@ -187,7 +189,7 @@ pub fn Call.upcoming_chunks(self, room: Size, limit: Size) -> List<ChunkId> {
       chunks.push(@plan.chunk_at(Spot { block: tally.block, layer }))
     }
 
-    credit -= tally.sums.size
+    credit -= tally.scores.size()
   }
 
   var reach = min(credit, room / 4)
@@ -249,15 +251,15 @@ pub fn Call.serve(edit self, chunk: Chunk, room: Int) -> Bool {
       answer.element_is_value(@plan.array.value, part, span.from + i)
     }
 
-    piece = Piece { label: label.ranges, offset: span.from, values: :elements(values) }
+    piece = Piece { label: label.ranges, offset: span.from, values: :of_i32(values) }
     proof ledger.piece_is_entered(@plan, old @progress, none, @progress, made, piece, spot.block)
     queue(piece, edit @pieces, edit @queued_bytes, edit @credit)
     return true
   }
 
   var tally = @tally.take() else {
-    span = @progress.take_from(spot.block, label.size, min(@credit, (room - piece_overhead) / 8))
-    Tally.new(spot.block, span, @plan.layer_count())
+    fitting = (room - piece_overhead) / bytes_per_score(@plan.cover_size())
+    Tally.new(@plan, spot.block, @progress.take_from(spot.block, label.size, min(@credit, fitting)))
   }
 
   across = @plan.layers.tile(spot.layer)
@@ -267,7 +269,7 @@ pub fn Call.serve(edit self, chunk: Chunk, room: Int) -> Bool {
     piece = Piece {
       label: @plan.show(label.ranges),
       offset: tally.span.from,
-      values: :sums(tally.sums),
+      values: tally.results(),
     }
 
     proof ledger.piece_is_entered(

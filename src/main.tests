@@ -659,3 +659,12 @@ test "a bad list of axes is refused" with scenarios {
     expect send("a", "{kind} 1 1 heat 1, : : :\n") == "bye bad_command\n"
   })
 }
+
+test "a running result that covers over 2^32 elements counts as 16 bytes" with scenarios {
+  kind = each(plan.Kind.all).name
+  (rows, bytes) = each((65536, 8), (65537, 16))
+  with_server(["--array", "deep:70000x65536x100:1x1x100", "--read-delay", "100ms"], () => {
+    expect send("a", "{kind} 1 70 deep 0,1 :{rows} : :\n") == "open 1 0:100:1\n"
+    expect counter("held") == 512 + 70 * bytes
+  })
+}

@@ -131,6 +131,9 @@ fn Selector.range(self, extent: Extent) -> Range? {
 pub fn Plan.block_count(self) -> Int { @blocks.tiles.volume }
 pub fn Plan.layer_count(self) -> Int { @layers.tiles.volume }
 
+// How many elements each result covers.
+pub fn Plan.cover_size(self) -> Int { @layers.points.volume }
+
 pub spec fn Plan.has(self, spot: Spot) -> Bool {
   0 <= spot.block < @block_count() and 0 <= spot.layer < @layer_count()
 }

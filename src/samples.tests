@@ -103,8 +103,9 @@ fn indexes(range: Range) -> List<Int> {
 pub fn cells(pieces: [Piece]) -> List<Cell> {
   pieces.flat_map(piece => {
     values = match piece.values {
-      :elements(elements) => elements.map(element => Int(element))
-      :sums(sums) => sums
+      :of_i32(elements) => elements.map(element => Int(element))
+      :of_i64(sums) => sums
+      :of_i128(_) => panic("no sample is that large")
     }
 
     model.cells(piece.label.map(indexes), piece.offset, values)

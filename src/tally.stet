@@ -1,42 +1,96 @@
 // Running sums for a span of one block, to which each layer is added once, in any order.
 import ./pending { Pending }
+import ./piece { Values }
+import ./plan { Plan }
 import ./region { Span }
-import ./shape { max_volume }
+
+// A score is at most 2^31 for each element that it covers, so 2^32 of those just fit in 64 bits.
+pub fn bytes_per_score(cover_size: Int) -> Int {
+  if cover_size <= 1 << 32 { 8 } else { 16 }
+}
+
+// A running result for each of the span's places.
+pub type Scores = of_i64(List<Int>) | of_i128(List<i128>)
+
+pub fn Scores.size(self) -> Size {
+  match self {
+    :of_i64(scores) => scores.size
+    :of_i128(scores) => scores.size
+  }
+}
+
+pub fn Scores.at(self, i: Int) -> i128 {
+  require 0 <= i < @size()
+
+  match self {
+    :of_i64(scores) => scores[i]
+    :of_i128(scores) => scores[i]
+  }
+}
+
+pub fn Scores.bytes(self) -> Int {
+  @size() * if self is :of_i64(_) { 8 } else { 16 }
+}
 
 pub type Tally {
   pub readonly block: Int,
   pub readonly span: Span,
   pub readonly layers: Pending,
-  pub readonly sums: List<Int>,
-} where sums.size == span.size()
+  pub readonly scores: Scores,
+} where scores.size() == span.size()
 
-pub fn Tally.new(block: Int, span: Span, layer_count: Int) -> Tally {
-  require span.size() <= 1 << 40, 1 <= layer_count <= max_volume
+pub fn Tally.new(plan: Plan, block: Int, span: Span) -> Tally {
+  require span.size() <= 1 << 40
   claim result.block == block and result.span == span
-  claim result.layers.count() == layer_count
-  claim every sum in result.sums { sum == 0 }
-  claim every layer: Int { result.layers.has(layer) == (0 <= layer < layer_count) }
+  claim result.layers.count() == plan.layer_count()
+  claim every layer: Int {
+    result.layers.has(layer) == (0 <= layer < plan.layer_count())
+  }
 
-  Tally { block, span, layers: Pending.below(layer_count), sums: List.filled(span.size(), 0) }
+  claim result.scores.bytes() == span.size() * bytes_per_score(plan.cover_size())
+
+  scores: Scores = if bytes_per_score(plan.cover_size()) == 8 {
+    :of_i64(List.filled(span.size(), 0))
+  } else {
+    :of_i128(List.filled(span.size(), 0))
+  }
+
+  Tally { block, span, layers: Pending.below(plan.layer_count()), scores }
 }
 
 pub fn Tally.add(edit self, layer: Int, sums: [Int]) {
-  require sums.size == @sums.size
+  require sums.size == @scores.size()
   proved require @layers.can_remove(layer)
-  claim @block == old @block and @span == old @span
-  claim @layers.count() == (old @layers).count() - 1
-  claim every i, sum in @sums { sum == (old @sums)[i] + sums[i] }
-  claim every other: Int {
-    @layers.has(other) == ((old @layers).has(other) and other != layer)
-  }
+  claim @is_after_layer(old self, layer)
+  claim every i, sum in sums { @scores.at(i) == (old @scores).at(i) + sum }
 
   @layers.remove(layer)
-  for i, sum in sums { @sums[i] += sum }
+  match edit @scores {
+    :of_i64(scores) => for i, sum in sums { scores[i] += sum }
+    :of_i128(scores) => for i, sum in sums { scores[i] += sum }
+  }
+}
+
+// Whether this layer is no longer pending, and only the scores have changed otherwise.
+pub spec fn Tally.is_after_layer(self, before: Tally, layer: Int) -> Bool {
+  (@block, @span, @scores.bytes()) == (before.block, before.span, before.scores.bytes())
+    and @layers.count() == before.layers.count() - 1
+    and every other: Int {
+      @layers.has(other) == (before.layers.has(other) and other != layer)
+    }
+}
+
+// The results, once every layer is in.
+pub fn Tally.results(take self) -> Values {
+  match take @scores {
+    :of_i64(sums) => :of_i64(sums)
+    :of_i128(sums) => :of_i128(sums)
+  }
 }
 
 // Swapping two layers changes nothing, and any order can be reached by such swaps.
 pub fn order_is_irrelevant(tally: Tally, a: Int, a_sums: [Int], b: Int, b_sums: [Int]) -> Bool {
-  require a_sums.size == tally.sums.size, b_sums.size == tally.sums.size
+  require a_sums.size == tally.scores.size(), b_sums.size == tally.scores.size()
   claim result
 
   var one = copy tally, other = copy tally
@@ -46,12 +100,5 @@ pub fn order_is_irrelevant(tally: Tally, a: Int, a_sums: [Int], b: Int, b_sums: 
   if not one.layers.can_remove(b) or not other.layers.can_remove(a) { return true }
   one.add(b, b_sums)
   other.add(a, a_sums)
-  one.sums == other.sums
-}
-
-test "the most negative sum fits" {
-  side = 1 << 20
-  var tally = Tally.new(0, Span { from: 0, to: 2 }, 4096)
-  for layer in reverse 0..4096 { tally.add(layer, [-side << 31, side * ((1 << 31) - 1)]) }
-  expect tally.layers.is_empty() and tally.sums == [Int.min_value(), (1 << 63) - (1 << 32)]
+  one.scores == other.scores
 }

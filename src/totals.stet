@@ -31,7 +31,8 @@ spec fn cover_at(plan: Plan, tally: Tally, i: Int) -> Cover {
 pub spec fn is_on_track(plan: Plan, tally: Tally) -> Bool {
   opaque
 
-  every i, sum in tally.sums {
-    sum == so_far(cover_at(plan, tally, i), plan.layers, tally.layers, plan.layers.points.volume)
+  every i in 0..tally.scores.size() {
+    tally.scores.at(i)
+      == so_far(cover_at(plan, tally, i), plan.layers, tally.layers, plan.cover_size())
   }
 }

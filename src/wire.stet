@@ -127,12 +127,21 @@ spec fn spelled_i64(value: Int) -> [u8] {
   u64.wrap(value).le_bytes()
 }
 
+spec fn spelled_i128(value: i128) -> [u8] {
+  claim result.size == 16
+    and result.le_i64(8) is some(high)
+    and high * (1 << 64) + result.load_le64(0) == value
+
+  u64.wrap(value).le_bytes() + u64.wrap(value >> 64).le_bytes()
+}
+
 spec fn spelled_piece(id: CallId, piece: Piece) -> [u8] {
   place = " {piece.values.size()} {piece.offset}".bytes + spelled_ranges(piece.label) + "\n".bytes
   match piece.values {
-    :elements(elements) =>
-      "piece {id} i32".bytes + place + elements.flat_map(element => spelled_i32(element))
-    :sums(sums) => "piece {id} i64".bytes + place + sums.flat_map(sum => spelled_i64(sum))
+    :of_i32(values) => "piece {id} i32".bytes + place + values.flat_map(value => spelled_i32(value))
+    :of_i64(values) => "piece {id} i64".bytes + place + values.flat_map(value => spelled_i64(value))
+    :of_i128(values) =>
+      "piece {id} i128".bytes + place + values.flat_map(value => spelled_i128(value))
   }
 }
 
@@ -172,24 +181,39 @@ fn put_delivery(edit out: List<u8>, delivery: Delivery) {
 fn put_piece(edit out: List<u8>, id: CallId, piece: Piece) {
   claim out == old out + spelled_piece(id, piece)
 
-  kind = if piece.values is :sums(_) { "i64" } else { "i32" }
+  kind = match piece.values {
+    :of_i32(_) => "i32"
+    :of_i64(_) => "i64"
+    :of_i128(_) => "i128"
+  }
+
   out.extend("piece {id} {kind} {piece.values.size()} {piece.offset}{ranges_text(piece.label)}\n")
   match piece.values {
-    :elements(elements) => put_elements(edit out, elements)
-    :sums(sums) => put_sums(edit out, sums)
+    :of_i32(values) => put_i32s(edit out, values)
+    :of_i64(values) => put_i64s(edit out, values)
+    :of_i128(values) => put_i128s(edit out, values)
   }
 }
 
-fn put_elements(edit out: List<u8>, elements: [i32]) {
-  claim out == old out + elements.flat_map(element => spelled_i32(element))
+fn put_i32s(edit out: List<u8>, values: [i32]) {
+  claim out == old out + values.flat_map(value => spelled_i32(value))
 
-  for element in elements { out.put_le32(u32.wrap(element)) }
+  for value in values { out.put_le32(u32.wrap(value)) }
 }
 
-fn put_sums(edit out: List<u8>, sums: [Int]) {
-  claim out == old out + sums.flat_map(sum => spelled_i64(sum))
+fn put_i64s(edit out: List<u8>, values: [Int]) {
+  claim out == old out + values.flat_map(value => spelled_i64(value))
 
-  for sum in sums { out.put_le64(u64.wrap(sum)) }
+  for value in values { out.put_le64(u64.wrap(value)) }
+}
+
+fn put_i128s(edit out: List<u8>, values: [i128]) {
+  claim out == old out + values.flat_map(value => spelled_i128(value))
+
+  for value in values {
+    out.put_le64(u64.wrap(value))
+    out.put_le64(u64.wrap(value >> 64))
+  }
 }
 
 fn ranges_text(ranges: [Range]) -> Text {

@@ -56,17 +56,30 @@ test "a command means what was typed" (
 
 test "a piece is a line and then little-endian values" {
   label: List<Range> = [Range.between(4, 12, 3), Range.between(0, 2, 1)]
-  elements = Piece { label, offset: 3, values: :elements([1, -2]) }
+  elements = Piece { label, offset: 3, values: :of_i32([1, -2]) }
   expect encode([Delivery { id: 7, pieces: [elements], is_last: false }])
     == concat(["piece 7 i32 2 3 4:11:3 0:2:1\n", [1, 0, 0, 0, 254, 255, 255, 255]])
 
-  total = Piece { label: [], offset: 0, values: :sums([-(1 << 40)]) }
+  total = Piece { label: [], offset: 0, values: :of_i64([-(1 << 40)]) }
   expect encode([Delivery { id: 8, pieces: [total], is_last: true }])
     == concat(["piece 8 i64 1 0\n", [0, 0, 0, 0, 0, 255, 255, 255], "done 8\n"])
+
+  huge = Piece { label: [], offset: 0, values: :of_i128([-(1 << 72) + 5]) }
+  expect encode([Delivery { id: 9, pieces: [huge], is_last: false }]) == concat([
+    "piece 9 i128 1 0\n",
+    [5, 0, 0, 0, 0, 0, 0, 0],
+    [0, 255, 255, 255, 255, 255, 255, 255],
+  ])
 }
 
 test "the longest lines fit in what the budget allows a piece" {
   label = List.filled(8, Range { start: 1_000_000_000, step: 1_000_000_000, count: 2 })
-  piece = Piece { label, offset: 1 << 20, values: :sums([0]) }
-  expect encode([Delivery { id: 4294967295, pieces: [piece], is_last: true }]).size <= piece.bytes()
+  longest = Piece {
+    label,
+    offset: 1 << 20,
+    values: each(piece.Values.of_i64([0]), piece.Values.of_i128([0])),
+  }
+
+  expect encode([Delivery { id: 4294967295, pieces: [longest], is_last: true }]).size
+    <= longest.bytes()
 }

@@ -41,6 +41,26 @@ pub spec fn Cover.total(self, count: Int) -> Int {
   if count <= 0 { 0 } else { @total(count - 1) + @value_at(count - 1) }
 }
 
+pub spec fn Cover.place_of(self, number: Int) -> Int {
+  row_major(@array.shape.sides, @point_at(number))
+}
+
+// Whether no element is less than this one, and none that's equal has a lower position.
+pub spec fn Cover.is_least(self, number: Int) -> Bool {
+  every other in 0..@size() {
+    @value_at(number) < @value_at(other)
+      or (@value_at(number) == @value_at(other) and @place_of(number) <= @place_of(other))
+  }
+}
+
+// Whether no element is greater than this one, and none that's equal has a lower position.
+pub spec fn Cover.is_greatest(self, number: Int) -> Bool {
+  every other in 0..@size() {
+    @value_at(number) > @value_at(other)
+      or (@value_at(number) == @value_at(other) and @place_of(number) <= @place_of(other))
+  }
+}
+
 // What the result at these coordinates covers.
 pub spec fn cover_of(plan: Plan, point: [Int]) -> Cover {
   Cover {
@@ -57,13 +77,20 @@ pub spec fn is_answer(plan: Plan, point: [Int], answer: Int) -> Bool {
   match plan.kind {
     none => answer == value_of(plan.array.value, point)
     some(:sum) => answer == cover.total(cover.size())
+    some(:min) => any n in 0..cover.size() { cover.is_least(n) and answer == cover.value_at(n) }
+    some(:max) => any n in 0..cover.size() { cover.is_greatest(n) and answer == cover.value_at(n) }
+    some(:argmin) => any n in 0..cover.size() { cover.is_least(n) and answer == cover.place_of(n) }
+    some(:argmax) => any n in 0..cover.size() {
+      cover.is_greatest(n) and answer == cover.place_of(n)
+    }
   }
 }
 
 // The size of each value that a call is sent.
 pub spec fn bits_for(plan: Plan) -> Int {
   match plan.kind {
-    none => 32
+    none | some(:min | :max) => 32
+    some(:argmin | :argmax) => 64
     some(:sum) => if size_of(plan.layers.ranges()) <= 1 << 32 { 64 } else { 128 }
   }
 }

@@ -1,10 +1,10 @@
 // One call: its credit, what it's still owed, and the pieces that are waiting to be sent.
 //
 // A call never keeps a chunk. It copies out what its credit and its room allow, and remembers only
-// how far it got, so the chunk can be dropped and read again later. Running sums have to be kept
+// how far it got, so the chunk can be dropped and read again later. Running results have to be kept
 // from one chunk to the next, so a call only starts as many as it already has credit to send.
 import ./answer { is_answer }
-import ./chunk { Chunk, ChunkId, Portion }
+import ./chunk { Chunk, ChunkId }
 import ./ledger
 import ./piece { Piece, piece_overhead, times_in }
 import ./plan { Plan, Spot }
@@ -73,7 +73,8 @@ pub type Call {
       }
   }
 
-  // Every element and every sum is right, whichever chunks it was offered, and in whatever order.
+  // Every element and every summary is right, whichever chunks it was offered, and in whatever
+  // order.
   claim every piece in @history.sent + @pieces { piece.is_right(@plan) }
 
   // Each result that was asked for is either still owed or in just one piece. No other is in any.
@@ -82,7 +83,7 @@ pub type Call {
   // It has never made more values than it was given credit for.
   claim (@history.sent + @pieces).sum(piece => piece.values.size()) + @credit == @history.granted
 
-  // Running sums never have to wait for credit.
+  // Running results never have to wait for credit.
   claim if @tally is some(tally) { tally.scores.size() <= @credit }
 
 pub fn Call.new(take plan: Plan, credit: Credit) -> Call {
@@ -115,7 +116,7 @@ pub fn Call.is_ready(self, room: Int) -> Bool {
   @tally is not none or (@credit > 0 and room >= min_room and not @is_finished())
 }
 
-// The room that a sum needs to begin all that its credit allows of its next block.
+// The room that a summary needs to begin all that its credit allows of its next block.
 pub fn Call.next_tally_bytes(self) -> Size {
   claim (result == 0) == (@credit == 0 or @progress.next_block() is none)
   claim result <= piece_overhead + bytes_per_score(@plan.cover_size()) * @credit
@@ -216,7 +217,11 @@ pub fn Call.upcoming_chunks(self, room: Size, limit: Size) -> List<ChunkId> {
 pub fn Call.serve(edit self, chunk: Chunk, room: Int) -> Bool {
   require 0 <= room <= max_held - @held_bytes()
   claim result == ((old self).is_ready(room) and (old self).spot_for(chunk.id) is not none)
-  claim (old self).held_bytes() <= @held_bytes() <= (old self).held_bytes() + room
+  claim @held_bytes() <= (old self).held_bytes() + room
+
+  // It holds less only when running results become a piece, whose values may be smaller.
+  claim (old self).held_bytes() <= @held_bytes()
+    or (old @tally is not none and @tally is none and @plan.kind is not some(:sum))
 
   // Every value that's queued is paid for with credit.
   claim @credit + @pieces.sum(piece => piece.values.size())
@@ -239,10 +244,10 @@ pub fn Call.serve(edit self, chunk: Chunk, room: Int) -> Bool {
   if not @is_ready(room) { return false }
   spot = @spot_for(chunk.id) else return false
   proof plan.chunk_covers_part(@plan, chunk, spot)
-  label = @plan.label(spot.block)
   spec made = @history.sent + @pieces
 
   if @plan.kind is none {
+    label = @plan.label(spot.block)
     spec part = @plan.part(spot).ranges
     prove label.ranges == part
     span = @progress.take_from(spot.block, label.size, min(@credit, (room - piece_overhead) / 4))
@@ -259,17 +264,16 @@ pub fn Call.serve(edit self, chunk: Chunk, room: Int) -> Bool {
 
   var tally = @tally.take() else {
     fitting = (room - piece_overhead) / bytes_per_score(@plan.cover_size())
-    Tally.new(@plan, spot.block, @progress.take_from(spot.block, label.size, min(@credit, fitting)))
+    span = @progress.take_from(spot.block, @plan.label(spot.block).size, min(@credit, fitting))
+    Tally.new(@plan, spot.block, span)
   }
 
-  across = @plan.layers.tile(spot.layer)
-  portion = Portion { listed: @plan.listed, kept: label, across, span: tally.span }
-  tally.add(spot.layer, chunk.sums(portion))
+  tally.take_in(@plan, spot.layer, chunk)
   if tally.layers.is_empty() {
     piece = Piece {
-      label: @plan.show(label.ranges),
+      label: @plan.show(@plan.label(spot.block).ranges),
       offset: tally.span.from,
-      values: tally.results(),
+      values: tally.results(@plan),
     }
 
     proof ledger.piece_is_entered(

@@ -1,4 +1,6 @@
+import ./catalog
 import ./model { Cell }
+import ./plan { Kind, Query, Selector, Summary }
 import ./samples { Sample }
 
 type Step = grant(u8) | offer(x: u8, y: u8, z: u8) | offer_next
@@ -58,4 +60,17 @@ test "a sum starts only as many totals as it has credit for, and then holds noth
   cells = samples.cells(call.take_pieces())
   expect cells.size == 5 and cells.all(cell => sample.expected().has(cell))
   expect call.held_bytes() == 0 and not call.is_ready(max_held)
+}
+
+test "of two equal peaks the lower position wins, whichever chunk comes first" {
+  (kind, rows, columns, place) =
+    each((Kind.argmax, (85, 109), (236, 585), 85585), (Kind.argmin, (69, 117), (668, 740), 69740))
+
+  selectors = [rows, columns].map(((a, b)) => Selector { start: a, stop: b + 1, step: b - a })
+  query = Query { array: "t", selectors, summary: Summary { kind, axes: [0, 1] } }
+  var call =
+    Call.new(Plan(catalog.parse(["t:1000x1000:{each("1000x1", "1x1000", "1x1")}"]), query), 1)
+  chunks = call.upcoming_chunks(min_room, 4)
+  for id in if each(false, true) { chunks.reversed() } else { chunks } { expect call.offer(id) }
+  expect samples.cells(call.take_pieces()) == [([], place)]
 }

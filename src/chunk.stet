@@ -6,6 +6,7 @@ import ./axis { Index, Range }
 import ./catalog { Array, max_chunk_volume }
 import ./points { point_of }
 import ./region { Region, Rows, Span, all_of, encloses, position, positions, size_of }
+import ./scoring { Scoring }
 import ./shape { max_volume }
 
 // The value at a row-major position of the array whose name has the hash `seed`.
@@ -184,4 +185,33 @@ fn add_plane(edit sums: [Int], values: [i32], starts: [Int], shift: Int) {
   claim every i, sum in sums { sum == (old sums)[i] + values[starts[i] + shift] }
 
   for i, start in starts { sums[i] += values[start + shift] }
+}
+
+// The least score that the portion has for each of its results. `numbers` has each element's number
+// among all that a result covers.
+pub fn Chunk.least_scores(self, portion: Portion, scoring: Scoring, numbers: [Int]) -> List<i128> {
+  require numbers.size == portion.across.size
+  proved require @has(portion)
+  claim result.size == portion.span.size()
+
+  (starts, shifts) = @starts_and_shifts(portion)
+  starts.map(start => least_in_rows(@values, start, shifts, scoring, numbers))
+}
+
+fn least_in_rows(
+  values: [i32],
+  start: Int,
+  shifts: Rows,
+  scoring: Scoring,
+  numbers: [Int],
+) -> i128 {
+  var least = scoring.worst()
+  for row, first in shifts.firsts {
+    for k in 0..shifts.length {
+      value = values[start + first + k * shifts.step]
+      least = min(least, scoring.score(value, numbers[row * shifts.length + k]))
+    }
+  }
+
+  least
 }

@@ -1,7 +1,7 @@
 // A box that chunks cut into *tiles*. A tile has one run of each axis, and they're numbered from 0
 // in row-major order.
 import ./axis { Axis, Index, Range }
-import ./region { Region }
+import ./region { Region, Span }
 import ./shape { Extent, Shape, point_numbered, row_major }
 
 // `points` has the number of indexes along each axis, and `tiles` the number of runs.
@@ -48,6 +48,19 @@ pub fn Grid.tile(self, tile: Int) -> Region {
   ranges = List.filled_by(@axes.size, d => @axes[d].run(runs[d]))
   proof region.size_by_sides(ranges, @points.sides)
   Region.new(ranges)
+}
+
+// The number that each of a tile's points has among all of the grid's, in row-major order.
+pub fn Grid.numbers_in(self, tile: Int) -> List<Int> {
+  proved require 0 <= tile < @tiles.volume
+
+  box = @tile(tile)
+  indexes = List.filled_by(@axes.size, d => {
+    (run, range) = (box.ranges[d], @axes[d].range)
+    Range { start: (run.start - range.start) / range.step, step: 1, count: run.count }
+  })
+
+  region.positions(Region.whole(@points).ranges, indexes, Span { from: 0, to: box.size })
 }
 
 spec fn Grid.runs_of(self, point: [Int]) -> [Int] {

@@ -21,6 +21,14 @@ test "the tiles have each of a grid's points once" {
   expect found.size == grid.points.volume
 }
 
+test "a tile's points are numbered as they are in the whole grid" {
+  grid = strided_grid(each(1..5), each(1..5))
+  all = points_of(grid.axes.map(axis => axis.range))
+  for tile in 0..grid.tiles.volume {
+    expect grid.numbers_in(tile).map(number => all[number]) == points_of(grid.tile(tile).ranges)
+  }
+}
+
 test "the last of 2^60 tiles" {
   whole = Shape.of([1 << 31, 1 << 29]) else panic("it just fits")
   grid = Grid(whole.sides.map(side => Axis { range: Range.between(0, side, 1), side: 1 }), whole)

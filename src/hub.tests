@@ -141,7 +141,8 @@ const chunk_count = 5 * 3 * 3
 
 test "calls on different connections share each read, even with no cache" {
   var bench = Bench.new(0, 0)
-  along = each(none, sum_along(0), sum_along(2), some(Along { kind: :sum, first: 2, others: [0] }))
+  along =
+    each(none, sum_along(0), sum_along(2), some(Along { kind: :argmax, first: 2, others: [0] }))
   for seat in 0..3 {
     bench.open(seat, Sample { ..samples.everything, along }, 1000)
   }

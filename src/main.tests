@@ -648,6 +648,37 @@ test "a sum takes several axes, in any order" with scenarios {
   })
 }
 
+test "each extreme is found along several axes, with its place in the whole array" with scenarios {
+  (frames, strided) = ("{each("1,2", "2,1")} 15:17 :100 :100", "5:200:7 63:65 1000:1300:3")
+  tries: List<(Str, Text, Str, List<model.Cell>)> = [
+    ("min", frames, "i32", [([15], -2147328406), ([16], -2147271297)]),
+    ("max", frames, "i32", [([15], 2147266682), ([16], 2146418777)]),
+    ("argmin", frames, "i64", [([15], 251674633), ([16], 268836944)]),
+    ("argmax", frames, "i64", [([15], 251969606), ([16], 268763231)]),
+    ("argmin", "2,0 {strided}", "i64", [([63], 2198074383), ([64], 1023673569)]),
+    ("min", "0,1,2 {strided}", "i32", [([], -2146592421)]),
+    ("argmin", "0,1,2 {strided}", "i64", [([], 1023673569)]),
+  ]
+
+  with_huge_array(
+    [],
+    () => for (kind, query, value_type, expected) in tries {
+      reply = write_bytes("a", "{kind} 1 2 heat {query}\n", 1s).bytes()
+      sent = transcript.parse(reply)
+      expect sent.of(1) == expected and sent.lines.last() == "done 1"
+      expect reply.contains("\npiece 1 {value_type} ")
+      expect (sent.lines[0] == "open 1") == (expected.size == 1)
+    },
+  )
+}
+
+test "of two equal peaks the lower position wins, with any chunk shape" with scenarios {
+  with_server(["--array", "t:1000x1000:{each("1000x1", "1x1000", "1000x1000")}"], () => {
+    expect call("a", "argmax 1 1 t 0,1 85:110:24 236:586:349\n").of(1) == [([], 85585)]
+    expect call("a", "argmin 2 1 t 1,0 69:118:48 668:741:72\n").of(2) == [([], 69740)]
+  })
+}
+
 test "a bad list of axes is refused" with scenarios {
   kind = each(plan.Kind.all).name
   with_huge_array([], () => {

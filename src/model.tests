@@ -24,10 +24,14 @@ pub fn points(selection: [List<Int>]) -> List<List<Int>> {
   found
 }
 
-pub fn element(name: Str, extents: [Int], point: [Int]) -> Int {
+fn position(extents: [Int], point: [Int]) -> Int {
   var at = 0
   for d, index in point { at = at * extents[d] + index }
-  i32.wrap(splitmix.mix(fnv.hash_64(name) +% u64(at)))
+  at
+}
+
+pub fn element(name: Str, extents: [Int], point: [Int]) -> Int {
+  i32.wrap(splitmix.mix(fnv.hash_64(name) +% u64(position(extents, point))))
 }
 
 pub fn slice(name: Str, extents: [Int], selection: Selection) -> List<Cell> {
@@ -40,9 +44,30 @@ fn groups(selection: Selection, axes: [Int]) -> Map<List<Int>, List<List<Int>>> 
   points(selection).group_by(point => kept.map(d => point[d]))
 }
 
+pub fn summary(
+  kind: Str,
+  name: Str,
+  extents: [Int],
+  selection: Selection,
+  axes: [Int],
+) -> List<Cell> {
+  groups(selection, axes).map((at, covered) => {
+    values = covered.map(point => element(name, extents, point))
+    extreme =
+      (if kind.ends_with("min") { values.min() } else { values.max() }) else panic("it's empty")
+    holders = covered.filter(point => element(name, extents, point) == extreme)
+    result = match kind {
+      "sum" => values.sum()
+      "min" | "max" => extreme
+      else => holders.map(point => position(extents, point)).min() else panic("one holds it")
+    }
+
+    (at, result)
+  })
+}
+
 pub fn sum(name: Str, extents: [Int], selection: Selection, axes: [Int]) -> List<Cell> {
-  groups(selection, axes)
-    .map((at, covered) => (at, covered.sum(point => element(name, extents, point))))
+  summary("sum", name, extents, selection, axes)
 }
 
 // Gives a piece's values their coordinates.

@@ -9,6 +9,7 @@ import ./chunk { Chunk, ChunkId }
 import ./grid { Grid }
 import ./points { kept_of }
 import ./region { Region, contains, encloses, size_of }
+import ./scoring { Scoring }
 import ./shape { Extent, is_inside, max_extent, point_numbered }
 
 // What one chunk is to one call.
@@ -17,7 +18,7 @@ pub data Spot { block: Int, layer: Int }
 // Python's start:stop:step, before it has been checked against an array.
 pub data Selector { start: Int = 0, stop: Int? = none, step: Int = 1 }
 
-pub type Kind = sum
+pub type Kind = sum | min | max | argmin | argmax
 
 // `axes` is the list as the client gave it.
 pub data Summary { kind: Kind, axes: List<Int> }
@@ -133,6 +134,10 @@ pub fn Plan.layer_count(self) -> Int { @layers.tiles.volume }
 
 // How many elements each result covers.
 pub fn Plan.cover_size(self) -> Int { @layers.points.volume }
+
+pub fn Plan.scoring(self) -> Scoring {
+  Scoring { seeks_greatest: @kind is some(:max | :argmax), count: @cover_size() }
+}
 
 pub spec fn Plan.has(self, spot: Spot) -> Bool {
   0 <= spot.block < @block_count() and 0 <= spot.layer < @layer_count()

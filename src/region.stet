@@ -108,6 +108,21 @@ pub fn positions(outer: [Range], inner: [Range], span: Span) -> List<Int> {
   found
 }
 
+// Finds just one of `inner`'s elements in `outer`.
+// allow(deep-input): it recurses once for each axis, and there are at most `max_rank`.
+pub fn find(outer: [Range], inner: [Range], element: Int) -> Int {
+  proved require encloses(outer, inner), size_of(outer) <= max_volume, element >= 0
+  claim result == position(outer, inner, element)
+  claim terminates
+
+  if inner.is_empty() { return 0 }
+  axis = inner.size - 1
+  around = outer[axis]
+  range = inner[axis]
+  row = find(outer[..axis], inner[..axis], element / range.count)
+  row * around.count + (range.start + element % range.count * range.step - around.start)
+}
+
 // Positions in rows. Each row has `length` of them, which begin at one of `firsts` and go up by
 // `step`.
 pub data Rows { firsts: List<Int>, length: Int, step: Int }

@@ -69,7 +69,7 @@ pub fn Sample.touches(self, chunk: ChunkId) -> Bool {
 pub fn Sample.expected(self) -> List<Cell> {
   selection = @ranges().map(((start, stop, step)) => model.indexes(start, stop, step))
   summary = @along?.summary() else return model.slice("heat", extents, selection)
-  model.sum("heat", extents, selection, summary.axes)
+  model.summary(summary.kind.name, "heat", extents, selection, summary.axes)
 }
 
 // A call on `broad`, whose chunks have more totals than a call's own room holds. It takes the first

@@ -1,24 +1,46 @@
 import ./catalog
-import ./plan { Query, Selector, Summary }
+import ./plan { Kind, Query, Selector, Summary }
 
-const side = 1 << 20
+const side = 1 << 19
 
-// Two totals, which each cover `side` elements in each of their layers.
-fn tally_over(layer_count: Int) -> Tally {
-  arrays = catalog.parse(["long:5000x1048576x2:1x1048576x1"])
+// Two results, which each cover `side` elements in each of their layers.
+fn plan_over(kind: Kind, layer_count: Int) -> Plan {
+  arrays = catalog.parse(["long:9000x524288x2:1x524288x2"])
   selectors: List<Selector> = [Selector { stop: layer_count }, Selector {}, Selector {}]
-  query = Query { array: "long", selectors, summary: Summary { kind: :sum, axes: [0, 1] } }
-  Tally(Plan(arrays, query), 0, Span { from: 0, to: 2 })
+  Plan(arrays, Query { array: "long", selectors, summary: Summary { kind, axes: [0, 1] } })
 }
 
 test "the most negative sum fits, and takes 128 bits only past 2^32 elements" {
   (count, expected) = each(
-    (2048, Values.of_i64([-(1 << 62), (1 << 62) - (1 << 31)])),
-    (4096, Values.of_i64([-(1 << 63), (1 << 63) - (1 << 32)])),
-    (4097, Values.of_i128([-4097 << 51, (4097 << 51) - (4097 << 20)])),
+    (4096, Values.of_i64([-(1 << 62), (1 << 62) - (1 << 31)])),
+    (8192, Values.of_i64([-(1 << 63), (1 << 63) - (1 << 32)])),
+    (8193, Values.of_i128([-8193 << 50, (8193 << 50) - (8193 << 19)])),
   )
 
-  var tally = tally_over(count)
+  planned = plan_over(:sum, count)
+  var tally = Tally(planned, 0, Span { from: 0, to: 2 })
   for layer in reverse 0..count { tally.add(layer, [-side << 31, side * ((1 << 31) - 1)]) }
-  expect tally.layers.is_empty() and tally.results() == expected
+  expect tally.layers.is_empty() and tally.results(planned) == expected
+}
+
+test "the first and last of about 2^32 elements can be the extreme, with any value" {
+  (kind, count) = (each(Kind.min, Kind.max, Kind.argmin, Kind.argmax), each(8192, 8193))
+  value = each(i32.min_value(), i32.max_value())
+  planned = plan_over(kind, count)
+  scoring = planned.scoring()
+  last = count * side - 1
+
+  // The two results are offered the same value in every layer, but only the first one at its start.
+  var tally = Tally(planned, 0, Span { from: 0, to: 2 })
+  for layer in reverse 0..count {
+    tally.lower(layer, [scoring.score(value, layer * side), scoring.score(value, last)])
+  }
+
+  expected: Values = if kind is :min | :max {
+    :of_i32([value, value])
+  } else {
+    :of_i64([0, 2 * last + 1])
+  }
+
+  expect tally.results(planned) == expected
 }

@@ -3,7 +3,8 @@
     client = Client("127.0.0.1", 7400)
     row = client.slice("heat", "5", "0:4", "7")
     totals = client.sum("heat", 0, "0:1000", "0:2", "7")
-    print(row.result(), totals.result())
+    peak = client.argmax("heat", (1, 2), "5", ":100", ":100")
+    print(row.result(), totals.result(), peak.result())
 
 Calls run side by side. While you wait for one, the others get up to `window` values ahead and then
 pause, so a call that you never look at costs neither side much.
@@ -12,6 +13,7 @@ You can interrupt a wait, or give `client.socket` a timeout, and go on with any 
 """
 import array
 import collections
+import collections.abc
 import contextlib
 import itertools
 import math
@@ -54,6 +56,24 @@ def parse_ranges(words):
     return [range(*map(int, word.split(":"))) for word in words]
 
 
+def parse_values(data, size):
+    """Reads signed little-endian values of `size` bytes each."""
+    if size == 16:
+        return [int.from_bytes(data[at:at + 16], "little", signed=True) for at in range(0, len(data), 16)]
+    values = array.array("i" if size == 4 else "q", data)
+    if sys.byteorder == "big":
+        values.byteswap()
+    return values
+
+
+def coordinates(position, shape):
+    point = ()
+    for extent in reversed(shape):
+        position, index = divmod(position, extent)
+        point = (index, *point)
+    return point
+
+
 def points(box, start, stop):
     """Yields the coordinates of a box's elements from number `start` up to `stop`, in row-major order."""
     if not box:
@@ -76,8 +96,9 @@ class Piece(collections.namedtuple("Piece", "label offset values")):
 
 
 class Call:
-    def __init__(self, client, id, window):
+    def __init__(self, client, id, window, places_in):
         self.client, self.id, self.window = client, id, window
+        self.places_in = places_in  # the array's name, if the values are positions in it
         self.arrived = 0  # how many values have come
         self.credited = 0  # how many of those have had their credit given back
         self.ranges = None  # the coordinates of the whole result, once the server has said
@@ -100,7 +121,7 @@ class Call:
             raise CallError(self.error)
 
     def result(self):
-        """Returns every value, in row-major order."""
+        """Returns every value, in row-major order. A place is given as the array's coordinates."""
         while not self.is_over:
             self.give_back(self.arrived)
             self.client.exchange()
@@ -109,7 +130,11 @@ class Call:
         cells = sorted(cell for piece, _ in self.waiting for cell in piece.cells())
         if len(cells) != math.prod(map(len, self.ranges)):
             raise ValueError("some of this call's pieces have already been taken")
-        return [value for _, value in cells]
+        values = [value for _, value in cells]
+        if self.places_in is None:
+            return values
+        shape = self.client.shapes[self.places_in]
+        return [coordinates(position, shape) for position in values]
 
     def cancel(self):
         self.client.send("cancel", self.id)
@@ -133,13 +158,26 @@ class Client:
         self.ids = itertools.count(1)
         self.unanswered = 0  # counts questions, including any that were interrupted
         self.answer = None  # the latest
+        self.shapes = {}  # each array's, once they've been listed
         self.end = None  # why the connection closed
 
     def slice(self, name, *ranges, window=1 << 20):
         return self.open("slice", window, name, *ranges)
 
-    def sum(self, name, axis, *ranges, window=1 << 20):
-        return self.open("sum", window, name, axis, *ranges)
+    def sum(self, name, axes, *ranges, window=1 << 20):
+        return self.summarize("sum", name, axes, ranges, window)
+
+    def min(self, name, axes, *ranges, window=1 << 20):
+        return self.summarize("min", name, axes, ranges, window)
+
+    def max(self, name, axes, *ranges, window=1 << 20):
+        return self.summarize("max", name, axes, ranges, window)
+
+    def argmin(self, name, axes, *ranges, window=1 << 20):
+        return self.summarize("argmin", name, axes, ranges, window)
+
+    def argmax(self, name, axes, *ranges, window=1 << 20):
+        return self.summarize("argmax", name, axes, ranges, window)
 
     def arrays(self):
         return self.ask("list")
@@ -150,19 +188,33 @@ class Client:
     def close(self):
         self.socket.close()
 
-    def open(self, command, window, *words):
-        call = Call(self, next(self.ids), window)
+    def summarize(self, kind, name, axes, ranges, window):
+        """`axes` is one axis or several."""
+        if isinstance(axes, collections.abc.Iterable) and not isinstance(axes, str):
+            axes = ",".join(map(str, axes))
+        if axes == "":
+            raise ValueError("a summary needs an axis")
+        gives_places = kind in ("argmin", "argmax")
+        if gives_places and not self.shapes:
+            self.queue_question("list")  # Its answer comes before any of the call's.
+        return self.open(kind, window, name, axes, *ranges, places_in=name if gives_places else None)
+
+    def open(self, command, window, *words, places_in=None):
+        call = Call(self, next(self.ids), window, places_in)
         self.calls[call.id] = call
         self.send(command, call.id, window, *words)
         return call
 
     def ask(self, command):
-        with uninterrupted():
-            self.queue(command)
-            self.unanswered += 1
+        self.queue_question(command)
         while self.unanswered:
             self.exchange()
         return self.answer
+
+    def queue_question(self, command):
+        with uninterrupted():
+            self.queue(command)
+            self.unanswered += 1
 
     def send(self, *words):
         self.queue(*words)
@@ -221,16 +273,17 @@ class Client:
         elif kind in ("arrays", "stats"):
             self.answer = words
             self.unanswered -= 1
+            if kind == "arrays":
+                described = (word.split(":") for word in words)
+                self.shapes = {name: [int(n) for n in shape.split("x")] for name, shape, _ in described}
         elif kind == "open":
             self.calls[int(words[0])].ranges = parse_ranges(words[1:])
         elif kind == "piece":
-            values = array.array({"i32": "i", "i64": "q"}[words[1]])
-            start, size = size, size + int(words[2]) * values.itemsize
+            value_size = {"i32": 4, "i64": 8, "i128": 16}[words[1]]
+            start, size = size, size + int(words[2]) * value_size
             if len(self.received) < size:
                 return False
-            values.frombytes(self.received[start:size])
-            if sys.byteorder == "big":
-                values.byteswap()
+            values = parse_values(self.received[start:size], value_size)
             call = self.calls[int(words[0])]
             call.arrived += len(values)
             call.waiting.append((Piece(parse_ranges(words[4:]), int(words[3]), values), call.arrived))

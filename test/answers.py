@@ -15,6 +15,14 @@ ARRAYS = {
     "odd": ([13, 17, 11, 7], [5, 3, 11, 20]),
     "deep": ([128] * 4 + [256] * 4, [2, 3, 1, 2, 3, 1, 2, 3]),  # 8 axes and 2^60 elements
 }
+KINDS = ["sum", "min", "max", "argmin", "argmax"]
+
+
+def position(name, point):
+    at = 0
+    for extent, index in zip(ARRAYS[name][0], point):
+        at = at * extent + index
+    return at
 
 
 def value(name, point):
@@ -22,22 +30,26 @@ def value(name, point):
     seed = 0xCBF29CE484222325
     for byte in name.encode():
         seed = (seed ^ byte) * 0x100000001B3 & mask
-    at = 0
-    for extent, index in zip(ARRAYS[name][0], point):
-        at = at * extent + index
-    z = (seed + at) & mask
+    z = (seed + position(name, point)) & mask
     z = (z ^ z >> 30) * 0xBF58476D1CE4E5B9 & mask
     z = (z ^ z >> 27) * 0x94D049BB133111EB & mask
     return ((z ^ z >> 31) + 2**31) % 2**32 - 2**31
 
 
-def expected(name, ranges, axis):
-    """Returns sorted (coordinates, value) pairs."""
-    totals = {}
+def summary(kind, name, covered):
+    values = [value(name, point) for point in covered]
+    if kind in ("slice", "sum"):
+        return sum(values)
+    extreme = min(values) if kind.endswith("min") else max(values)
+    return covered[values.index(extreme)] if kind.startswith("arg") else extreme
+
+
+def expected(kind, name, ranges, axes):
+    """Returns sorted (coordinates, value) pairs. A place is given as its coordinates."""
+    groups = {}
     for point in itertools.product(*ranges):
-        key = point if axis is None else point[:axis] + point[axis + 1:]
-        totals[key] = totals.get(key, 0) + value(name, point)
-    return sorted(totals.items())
+        groups.setdefault(tuple(index for d, index in enumerate(point) if d not in axes), []).append(point)
+    return sorted((key, summary(kind, name, covered)) for key, covered in groups.items())
 
 
 def random_range(rng, extent, most):
@@ -48,25 +60,32 @@ def random_range(rng, extent, most):
 
 def check_random_calls(server):
     rng = random.Random(1)
-    clients = [server.connect() for _ in range(3)]
+    clients = [server.connect() for _ in range(4)]
     calls = []
-    for _ in range(400):
+    for _ in range(800):
         name = rng.choice(list(ARRAYS))
         extents = ARRAYS[name][0]
         ranges = [random_range(rng, extent, int(6000 ** (1 / len(extents))) + 1) for extent in extents]
         words = [f"{r.start}:{r.stop}:{r.step}" for r in ranges]
-        axis = rng.choice([None, rng.randrange(len(extents))])
+        kind = rng.choice(["slice", "slice", *KINDS])
         client, window = rng.choice(clients), rng.choice([1, 10, 1000, 1 << 20])
-        if axis is None:
+        if kind == "slice":
+            axes = []
             call = client.slice(name, *words, window=window)
         else:
-            call = client.sum(name, axis, *words, window=window)
-        calls.append((call, name, ranges, axis))
+            axes = rng.sample(range(len(extents)), rng.choice([1, rng.randint(1, len(extents))]))
+            call = getattr(client, kind)(name, axes if len(axes) > 1 else axes[0], *words, window=window)
+        calls.append((call, kind, name, ranges, axes))
 
     rng.shuffle(calls)
-    for call, name, ranges, axis in calls:
+    for call, kind, name, ranges, axes in calls:
+        wanted = expected(kind, name, ranges, axes)
+        if rng.random() < 0.5:
+            assert call.result() == [answer for _, answer in wanted], (kind, name, ranges, axes)
+        if kind.startswith("arg"):
+            wanted = [(key, position(name, place)) for key, place in wanted]
         cells = sorted(cell for piece in call.pieces() for cell in piece.cells())
-        assert cells == expected(name, ranges, axis), (name, ranges, axis)
+        assert cells == wanted, (kind, name, ranges, axes)
 
 
 def check_largest_calls(server):

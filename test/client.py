@@ -1,5 +1,6 @@
 #!/usr/bin/env python3
 """Checks that the Python client stands up to what people do in a notebook."""
+import contextlib
 import itertools
 import math
 import os
@@ -69,10 +70,11 @@ def notebook(server, run):
     client.socket.settimeout(10)
     row = run(lambda: client.slice("heat", "0", "0", "62:67", window=2))
     totals = run(lambda: client.sum("heat", 0, ":40", "5", "0:2", window=1))
+    place = run(lambda: client.argmax("heat", (0, 2), ":3", "5", "0:2"))
     pieces = []
     run(lambda: pieces.extend(row.pieces()))
     cells = sorted(cell for piece in pieces for cell in piece.cells())
-    answers = [cells, run(client.arrays), sorted(run(client.stats)), run(totals.result)]
+    answers = [cells, run(client.arrays), sorted(run(client.stats)), run(totals.result), run(place.result)]
     client.close()
     return answers
 
@@ -166,12 +168,43 @@ def check_drawn_pieces():
         assert total < 2
 
 
-def check_end_while_sending():
-    """result() returns when its call ends, even if the server hasn't taken its credit yet."""
+def with_fake_server():
+    """Returns a client, and the other end of its connection."""
     with socket.create_server(("127.0.0.1", 0)) as listener:
         client = Client(*listener.getsockname())
         peer, _ = listener.accept()
     client.socket.settimeout(10)
+    return client, peer
+
+
+def check_huge_sums():
+    client, peer = with_fake_server()
+    sums = [-(2**91), 2**91 - 2**60, 2**63, -1]
+    call = client.sum("big", [1, 0], ":", ":", ":4")
+    assert peer.recv(99) == b"sum 1 1048576 big 1,0 : : :4\n"
+    data = b"".join(total.to_bytes(16, "little", signed=True) for total in sums)
+    peer.sendall(b"open 1 0:4:1\npiece 1 i128 4 0 0:4:1\n" + data + b"done 1\n")
+    assert call.result() == sums
+
+
+def check_places(server):
+    """Places come as coordinates, even when they're looked at after the connection has closed."""
+    client = server.connect()
+    peaks = client.argmax("heat", (1, 2), "15:17", ":100", ":100")
+    missing = client.argmin("missing", 0, ":")
+    assert "reads" in client.stats() and missing.error == "no_such_array"
+    with contextlib.suppress(ValueError):
+        client.max("heat", (), ":", ":", ":")
+        assert False, "an empty list of axes would cost the connection"
+    while not peaks.is_over:
+        client.exchange()
+    client.close()
+    assert peaks.result() == [(15, 76, 70), (16, 80, 95)]
+
+
+def check_end_while_sending():
+    """result() returns when its call ends, even if the server hasn't taken its credit yet."""
+    client, peer = with_fake_server()
     call = client.slice("fine", ":2", window=2)
     peer.sendall(b"open 1 0:2:1\npiece 1 i32 2 0 0:2:1\n" + bytes(8))
     while not call.waiting:
@@ -185,10 +218,12 @@ signal.signal(signal.SIGINT, signal.default_int_handler)  # A background job sta
 signal.signal(signal.SIGALRM, signal.default_int_handler)
 check_drawn_pieces()
 check_end_while_sending()
+check_huge_sums()
 with Server(*[f"--array={array}" for array in ARRAYS]) as running:
     check_interrupt_at_every_line(running, signal.SIGINT)
     check_interrupt_at_every_line(running, signal.SIGALRM)
     check_interrupted_wait(running)
+    check_places(running)
     check_many_commands(running)
     check_many_opens(running)
     check_small_window(running)

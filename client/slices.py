@@ -95,6 +95,39 @@ class Piece(collections.namedtuple("Piece", "label offset values")):
         return zip(points(self.label, self.offset, self.offset + len(self.values)), self.values)
 
 
+def strides(box):
+    return [math.prod(map(len, box[d + 1:])) for d in range(len(box))]
+
+
+def put_box(result, ranges, box, values):
+    """Copies all of a box's values to their places among those of `ranges`, a line at a time."""
+    if not box:
+        result[0] = values[0]
+        return
+
+    # The lines run along the box's longest side, so that there are few of them.
+    along = max(reversed(range(len(box))), key=lambda d: len(box[d]))
+    inner, outer = strides(box), strides(ranges)
+    starts = [(0, sum(whole.index(part[0]) * stride for whole, part, stride in zip(ranges, box, outer)))]
+    for d, part in enumerate(box):
+        if d != along:
+            starts = [(i + k * inner[d], at + k * outer[d]) for i, at in starts for k in range(len(part))]
+    count, step, gap = len(box[along]), inner[along], outer[along]
+    for i, at in starts:
+        result[at:at + count * gap:gap] = values[i:i + count * step:step]
+
+
+def assemble(ranges, pieces):
+    """Returns the values of all of a call's pieces, in row-major order."""
+    boxes = collections.defaultdict(list)
+    for piece in sorted(pieces, key=lambda piece: piece.offset):
+        boxes[tuple(piece.label)].append(piece.values)
+    result = [None] * math.prod(map(len, ranges))
+    for box, runs in boxes.items():
+        put_box(result, ranges, box, list(itertools.chain.from_iterable(runs)))
+    return result
+
+
 class Call:
     def __init__(self, client, id, window, places_in):
         self.client, self.id, self.window = client, id, window
@@ -127,10 +160,10 @@ class Call:
             self.client.exchange()
         if self.error:
             raise CallError(self.error)
-        cells = sorted(cell for piece, _ in self.waiting for cell in piece.cells())
-        if len(cells) != math.prod(map(len, self.ranges)):
+        pieces = [piece for piece, _ in self.waiting]
+        if sum(len(piece.values) for piece in pieces) != math.prod(map(len, self.ranges)):
             raise ValueError("some of this call's pieces have already been taken")
-        values = [value for _, value in cells]
+        values = assemble(self.ranges, pieces)
         if self.places_in is None:
             return values
         shape = self.client.shapes[self.places_in]

@@ -1,6 +1,7 @@
 import sim
 import ./catalog
 import ./model { Cell }
+import ./plan { Kind }
 import ./samples { Along, Band, Cut, Sample, sum_along }
 
 // A hub, with clients and readers that only act when a test tells them to.
@@ -145,6 +146,29 @@ test "calls on different connections share each read, even with no cache" {
     each(none, sum_along(0), sum_along(2), some(Along { kind: :argmax, first: 2, others: [0] }))
   for seat in 0..3 {
     bench.open(seat, Sample { ..samples.everything, along }, 1000)
+  }
+
+  bench.settle()
+  expect bench.clients.all(client => client.is_complete())
+    and bench.hub.stats().reads == chunk_count
+}
+
+test "a summary that's alone reads each of its chunks once, even with no cache" (sample: Sample) {
+  var bench = Bench.new(1 << 20, 0)
+  bench.open(0, sample, 1000)
+  bench.settle()
+  places = model.points([5, 3, 3].map(count => model.indexes(0, count)))
+  touched = places.count(place => sample.touches(samples.chunk_at(place.map(index => index))))
+  expect bench.clients[0].is_complete() and bench.hub.stats().reads == touched
+}
+
+test "a slice and summaries of every kind share each read, whatever their axes" (
+  alongs: List<Along>,
+) {
+  var bench = Bench.new(0, 1 << 20)
+  bench.open(0, samples.everything, 1000)
+  for i, along in alongs.first_items(8) {
+    bench.open(i % 3, Sample { ..samples.everything, along }, 1000)
   }
 
   bench.settle()
@@ -401,8 +425,8 @@ test "a narrow block that runs beside a wide one costs it no more than the cache
 }
 
 type WideStep =
-  | open(rows: Layers, columns: Width, credit: u16)
-  | open_small(columns: Width, is_sum: Bool, credit: u16)
+  | open(kind: Kind, rows: Layers, columns: Width, credit: u16)
+  | open_small(columns: Width, is_slice: Bool, kind: Kind, credit: u16)
   | grant(call: u8, more: u16)
   | cancel(call: u8)
   | collect
@@ -410,21 +434,24 @@ type WideStep =
 
 type WideSteps = List<WideStep> where it.size <= 20
 
-test "whatever happens among wide sums, each call gets all that it has credit for" (
+test "whatever happens among wide summaries, each call gets all that it has credit for" (
+  second: Kind,
   steps: WideSteps,
   pool: PoolKibibytes,
   cached: CachedChunks,
   readers: ReaderCount,
 ) {
   var bench = Bench.new(pool << 10, cached * 9100), canceled = Set<Int>()
-  first_steps: List<WideStep> = [:open(9, 2000, 1500), :open(9, 2500, 2500)]
+  first_steps: List<WideStep> = [:open(:sum, 9, 2000, 1500), :open(second, 9, 2500, 2500)]
   for step in first_steps + steps {
     count = bench.clients.size
     match step {
-      :open(rows, columns, credit) =>
-        bench.open_band(Band { first_row: 3 * count, rows, columns }, credit % 5000)
-      :open_small(columns, is_sum, credit) =>
-        bench.open_band(Band { first_row: count, rows: 2, columns, is_sum }, credit)
+      :open(kind, rows, columns, credit) =>
+        bench.open_band(Band { first_row: 3 * count, rows, columns, kind }, credit % 5000)
+      :open_small(columns, is_slice, kind, credit) => bench.open_band(
+        Band { first_row: count, rows: 2, columns, kind: if is_slice { none } else { kind } },
+        credit,
+      )
       :grant(call, more) => bench.grant(Int(call) % count, more % 5000)
       :cancel(call) => {
         id = Int(call) % count
@@ -460,7 +487,7 @@ test "later calls of any kind can't keep a wide sum waiting, even if they never 
     first_row: 50,
     rows: each(2, 9),
     columns: each(512, 600, 2000),
-    is_sum: each(true, false),
+    kind: each(samples.every_kind),
   }
 
   var bench = Bench.new(16 << 10, 0)

@@ -73,8 +73,8 @@ pub fn Sample.expected(self) -> List<Cell> {
 }
 
 // A call on `broad`, whose chunks have more totals than a call's own room holds. It takes the first
-// `columns` of each of its rows, and a sum adds up the rows.
-pub data Band { first_row: Int = 0, rows: Int, columns: Int, is_sum: Bool = true }
+// `columns` of each of its rows, and a summary runs down the columns.
+pub data Band { first_row: Int = 0, rows: Int, columns: Int, kind: Kind? = some(:sum) }
 
 pub fn Band.plan(self) -> Plan {
   array = catalog.parse_array("broad:100x4000:1x2000") catch _ { panic("it's valid") }
@@ -82,7 +82,7 @@ pub fn Band.plan(self) -> Plan {
     Selector { start: @first_row, stop: @first_row + @rows },
     Selector { stop: @columns },
   ]
-  summary = if @is_sum { Summary { kind: :sum, axes: [0] } } else { none }
+  summary = @kind.map(kind => Summary { kind, axes: [0] })
   query = Query { array: "broad", selectors, summary }
   Plan.new([Frozen.of(array)], query) catch _ { panic("it fits") }
 }
@@ -92,8 +92,8 @@ pub fn Band.expected(self) -> List<Cell> {
     model.indexes(@first_row, @first_row + @rows),
     model.indexes(0, @columns),
   ]
-  if not @is_sum { return model.slice("broad", [100, 4000], selection) }
-  model.sum("broad", [100, 4000], selection, [0])
+  kind = @kind else return model.slice("broad", [100, 4000], selection)
+  model.summary(kind.name, "broad", [100, 4000], selection, [0])
 }
 
 fn indexes(range: Range) -> List<Int> {
@@ -111,3 +111,6 @@ pub fn cells(pieces: [Piece]) -> List<Cell> {
     model.cells(piece.label.map(indexes), piece.offset, values)
   })
 }
+
+// A slice, and then each kind of summary.
+pub const every_kind: List<Kind?> = [none, :sum, :min, :max, :argmin, :argmax]

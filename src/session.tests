@@ -80,12 +80,12 @@ fn Session.make_piece(edit self, id: CallId) {
   }
 }
 
-test "only a sum with over 512 results and over 8 layers waits for memory" {
-  band = Band { rows: each(8, 9), columns: each(512, 513), is_sum: each(true, false) }
+test "only a summary with over 512 results and over 8 layers waits for memory" {
+  band = Band { rows: each(8, 9), columns: each(512, 513), kind: each(samples.every_kind) }
   var session = Session.new(1000)
   session.open_band(1, wide)
   session.open_band(2, band)
-  expect session.ready_ids().has(2) == (band != Band { rows: 9, columns: 513 })
+  expect session.ready_ids().has(2) == (band.kind is none or (band.rows, band.columns) != (9, 513))
 }
 
 test "the chunks that make a summary wide are counted over all its listed axes" {
@@ -105,10 +105,11 @@ test "wide sums that fit in the pool together don't wait" {
   expect session.ready_ids().size == 64
 }
 
-test "sums get memory in the order that they began to wait, a block at a time" {
+test "summaries of all kinds get memory in the order that they began to wait, a block at a time" {
   var session = Session.new(crowded_pool)
   session.open_band(4, wide, credit: 0)
-  for id in 1..=3 { session.open_band(u32(id), wide) }
+  kinds: List<plan.Kind> = each([:sum, :sum, :sum], [:argmax, :min, :argmin])
+  for i, kind in kinds { session.open_band(u32(i + 1), Band { ..wide, kind }) }
   expect session.grant(4, 4000) and session.grant(2, 1)
 
   for pass in 0..16 {

@@ -28,6 +28,14 @@ def wait_until_still(client):
     return now
 
 
+def open_one(client, i, ranges, window):
+    """Half are slices, and the rest are summaries of each kind."""
+    if i % 2:
+        return client.slice("big", *ranges, window=window)
+    summary = [client.sum, client.min, client.max, client.argmin, client.argmax][i % 5]
+    return summary("big", 0 if i % 3 else (0, 2), *ranges, window=window)
+
+
 def check(memory, connections, chunk):
     rows, columns = chunk[0], chunk[1]
     array = f"--array=big:1000000x1000000x1:{rows}x{columns}x1"  # the short last axis is the costliest
@@ -37,7 +45,7 @@ def check(memory, connections, chunk):
         # These run out of credit partway through a chunk or a block, and must then hold nothing.
         for i in range(MAX_CALLS - 2):
             ranges = f"{i % 8 * rows}:{(i % 8 + 2) * rows}", ":", ":"
-            live.slice("big", *ranges, window=100) if i % 2 else live.sum("big", 0, *ranges, window=100)
+            open_one(live, i, ranges, window=100)
         stats = wait_until_still(live)
         assert stats["calls"] == MAX_CALLS - 2 and stats["held"] == 0, stats
 
@@ -48,7 +56,7 @@ def check(memory, connections, chunk):
             for i in range(MAX_CALLS):
                 first = (n * 8 + i % 8) * rows
                 ranges = f"{first}:{first + 2 * rows}", ":", ":"
-                deaf.slice("big", *ranges, window=0) if i % 2 else deaf.sum("big", 0, *ranges, window=0)
+                open_one(deaf, i, ranges, window=0)
             deaf.socket.sendall(b"".join(b"credit %d %d\n" % (id, PLENTY) for id in deaf.calls))
         stats = wait_until_still(live)
         assert stats["calls"] == connections * MAX_CALLS - 2, stats
@@ -64,6 +72,7 @@ def check(memory, connections, chunk):
         stream = live.slice("big", f":{height}", ":100000", ":")
         assert sum(len(piece.values) for piece in stream.pieces()) == height * 100000
         assert len(live.sum("big", 0, ":5000", ":5000", ":").result()) == 5000
+        assert len(live.argmax("big", (0, 1, 2), ":5000", ":5000", ":").result()) == 1
 
         peak = peak_mebibytes(server)
         print(f"chunks of {rows}x{columns}: the peak was {peak:.0f} MiB, of {memory}")

@@ -1,0 +1,95 @@
+#!/usr/bin/env python3
+"""Runs summaries along several axes at their real sizes."""
+import os
+import sys
+import time
+
+here = os.path.dirname(os.path.abspath(__file__))
+sys.path[:0] = [os.path.join(here, "../client"), os.path.join(here, "support")]
+from server import Server
+
+HEAT = "--array=heat:100000x4096x4096:16x64x64"
+FRAME = 256 * 256
+
+
+def counts(client):
+    stats = client.stats()
+    return stats["calls"], stats["held"]
+
+
+def positions(call):
+    while not call.is_over:
+        call.client.exchange()  # This gives no credit.
+    cells = sorted(cell for piece in call.pieces() for cell in piece.cells())
+    assert len({point for point, _ in cells}) == len(cells)
+    return [value for _, value in cells]
+
+
+def check_all_kinds_share_reads():
+    with Server(HEAT) as server:
+        client = server.connect()
+        kinds = [client.sum, client.min, client.max, client.argmin, client.argmax]
+        calls = [kind("heat", (1, 2), ":256", ":1024", ":1024", window=256) for kind in kinds]
+        assert [positions(call)[0] for call in calls] == [-155155062006, -2147481337, 2147482508, 3007079, 62236]
+        assert client.stats()["reads"] <= 4500
+
+
+def check_sums_of_2_to_the_32():
+    with Server(HEAT) as server:
+        client = server.connect()
+        calls = [client.sum("heat", (0, 1, 2), steps, ":", ":", window=1) for steps in ["256:512", "256:513"]]
+        assert [call.result() for call in calls] == [[-17092930327621], [-24572315057039]]
+
+        # The client keeps i64 values in an array, and i128 values in a list.
+        [fitting], [larger] = (call.pieces() for call in calls)
+        assert fitting.values.itemsize == 8 and isinstance(larger.values, list)
+
+
+def tight_server():
+    return Server("--array=g:1000x1000x256x256:1x1x256x256", "--memory=64", "--connections=4")
+
+
+def open_wide(client, i, window=FRAME):
+    return client.argmax("g", (0, 1), f"{4 * i}:{4 * i + 4}", ":5", ":", ":", window=window)
+
+
+def check_wide_summaries():
+    with tight_server() as server:
+        client = server.connect()
+        places = [positions(open_wide(client, i)) for i in range(16)]
+        assert (places[0][0], places[15][0]) == (131137536, 3997827072)
+        reads_in_turn = client.stats()["reads"]
+
+    with tight_server() as server:
+        client = server.connect()
+        calls = [open_wide(client, i) for i in range(16)]
+        assert [positions(call) for call in calls] == places
+        assert client.stats()["reads"] <= 1.5 * reads_in_turn
+
+    with tight_server() as server:
+        client = server.connect()
+        short = [open_wide(client, i, window=5000) for i in range(15)]
+        assert positions(open_wide(client, 15)) == places[15]
+        assert counts(client) == (15, 0) and all(call.arrived == 5000 for call in short)
+        for call in short:
+            client.send("credit", call.id, FRAME - 5000)
+        assert [positions(call) for call in short] == places[:15]
+
+
+def check_2_to_the_60_chunks():
+    with Server("--array=big:2147483648x536870912:1x1") as server:
+        client = server.connect()
+        deadline = time.monotonic() + 2
+        endless = client.sum("big", (0, 1), ":", ":", window=1)
+        client.stats()
+        assert endless.ranges == []
+        assert client.max("big", (0, 1), ":3", ":3", window=1).result() == [max(client.slice("big", ":3", ":3").result())]
+        assert time.monotonic() < deadline
+        endless.cancel()
+        assert counts(client) == (0, 0) and endless.error == "canceled"
+
+
+check_all_kinds_share_reads()
+check_wide_summaries()
+check_2_to_the_60_chunks()
+check_sums_of_2_to_the_32()

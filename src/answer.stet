@@ -5,13 +5,15 @@ import splitmix
 import ./axis { Range }
 import ./catalog { Array }
 import ./chunk { element_of }
-import ./plan { Plan }
-import ./points { point_of, spread }
+import ./plan { Kind, Plan }
+import ./points { merged, point_of, spread }
 import ./region { all_of, size_of }
 import ./shape { max_volume, row_major }
 
 pub spec fn value_of(array: Array, point: [Int]) -> Int {
   opaque
+
+  claim -(1 << 31) <= result < 1 << 31
 
   at = row_major(array.shape.sides, point)
   if not 0 <= at < max_volume { return 0 }  // No point of an array is here.
@@ -25,19 +27,21 @@ pub spec data Cover { array: Array, listed: List<Bool>, point: List<Int>, across
 pub spec fn Cover.size(self) -> Int { size_of(@across) }
 
 pub spec fn Cover.point_at(self, number: Int) -> [Int] {
-  along = point_of(@across, number)
-  range_list(0, @listed.size)
-    .map(d => (if @listed[d] { along.get(d) } else { @point.get(d) }) else 0)
+  merged(@listed, @point, point_of(@across, number))
 }
 
 pub spec fn Cover.value_at(self, number: Int) -> Int {
   opaque
+
+  claim -(1 << 31) <= result < 1 << 31
 
   value_of(@array, @point_at(number))
 }
 
 // The sum of the first `count` elements.
 pub spec fn Cover.total(self, count: Int) -> Int {
+  claim if count >= 0 { -(1 << 31) * count <= result <= ((1 << 31) - 1) * count }
+
   if count <= 0 { 0 } else { @total(count - 1) + @value_at(count - 1) }
 }
 
@@ -61,6 +65,17 @@ pub spec fn Cover.is_greatest(self, number: Int) -> Bool {
   }
 }
 
+// Whether a summary of this kind gives this answer.
+pub spec fn Cover.comes_to(self, kind: Kind, answer: Int) -> Bool {
+  match kind {
+    :sum => answer == @total(@size())
+    :min => any n in 0..@size() { @is_least(n) and answer == @value_at(n) }
+    :max => any n in 0..@size() { @is_greatest(n) and answer == @value_at(n) }
+    :argmin => any n in 0..@size() { @is_least(n) and answer == @place_of(n) }
+    :argmax => any n in 0..@size() { @is_greatest(n) and answer == @place_of(n) }
+  }
+}
+
 // What the result at these coordinates covers.
 pub spec fn cover_of(plan: Plan, point: [Int]) -> Cover {
   Cover {
@@ -73,17 +88,8 @@ pub spec fn cover_of(plan: Plan, point: [Int]) -> Cover {
 
 // Whether this is the right result at these coordinates.
 pub spec fn is_answer(plan: Plan, point: [Int], answer: Int) -> Bool {
-  cover = cover_of(plan, point)
-  match plan.kind {
-    none => answer == value_of(plan.array.value, point)
-    some(:sum) => answer == cover.total(cover.size())
-    some(:min) => any n in 0..cover.size() { cover.is_least(n) and answer == cover.value_at(n) }
-    some(:max) => any n in 0..cover.size() { cover.is_greatest(n) and answer == cover.value_at(n) }
-    some(:argmin) => any n in 0..cover.size() { cover.is_least(n) and answer == cover.place_of(n) }
-    some(:argmax) => any n in 0..cover.size() {
-      cover.is_greatest(n) and answer == cover.place_of(n)
-    }
-  }
+  kind = plan.kind else return answer == value_of(plan.array.value, point)
+  cover_of(plan, point).comes_to(kind, answer)
 }
 
 // The size of each value that a call is sent.

@@ -59,13 +59,7 @@ pub type Call {
   }
   claim if @progress.partial is some(partial) { partial.taken < size_of(@plan.box(partial.block)) }
   claim if @tally is some(tally) {
-    @plan.kind is not none
-      and (every layer: Int {
-        if tally.layers.has(layer) { 0 <= layer < @plan.layer_count() }
-      })
-      and 0 <= tally.block < @plan.block_count()
-      and tally.span.to <= size_of(@plan.box(tally.block))
-      and tally.scores.bytes() == tally.span.size() * bytes_per_score(@plan.cover_size())
+    tally.fits(@plan)
       and not tally.layers.is_empty()
       and totals.is_on_track(@plan, tally)
       and every element in tally.span.from..tally.span.to {
@@ -243,12 +237,13 @@ pub fn Call.serve(edit self, chunk: Chunk, room: Int) -> Bool {
 
   if not @is_ready(room) { return false }
   spot = @spot_for(chunk.id) else return false
-  proof plan.chunk_covers_part(@plan, chunk, spot)
   spec made = @history.sent + @pieces
 
   if @plan.kind is none {
     label = @plan.label(spot.block)
     spec part = @plan.part(spot).ranges
+    proof plan.chunk_covers_part(@plan, chunk, spot)
+    proof plan.part_is_block_and_layer(@plan, spot)
     prove label.ranges == part
     span = @progress.take_from(spot.block, label.size, min(@credit, (room - piece_overhead) / 4))
     values = chunk.pick(label, span)
@@ -257,6 +252,7 @@ pub fn Call.serve(edit self, chunk: Chunk, room: Int) -> Bool {
     }
 
     piece = Piece { label: label.ranges, offset: span.from, values: :of_i32(values) }
+    proof plan.slice_shows_all(@plan, part)
     proof ledger.piece_is_entered(@plan, old @progress, none, @progress, made, piece, spot.block)
     queue(piece, edit @pieces, edit @queued_bytes, edit @credit)
     return true
@@ -270,12 +266,7 @@ pub fn Call.serve(edit self, chunk: Chunk, room: Int) -> Bool {
 
   tally.take_in(@plan, spot.layer, chunk)
   if tally.layers.is_empty() {
-    piece = Piece {
-      label: @plan.show(@plan.label(spot.block).ranges),
-      offset: tally.span.from,
-      values: tally.results(@plan),
-    }
-
+    piece = tally.into_piece(@plan)
     proof ledger.piece_is_entered(
       @plan,
       old @progress,

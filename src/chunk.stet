@@ -90,9 +90,6 @@ pub fn Chunk.pick(self, part: Region, span: Span) -> List<i32> {
   positions(@region.ranges, part.ranges, span).map(at => @values[at])
 }
 
-// The size of the largest value, which is a negative one.
-pub const max_magnitude = 1 << 31
-
 // What a summary takes from one chunk: for each result in a span of `kept`, the elements `across`
 // the listed axes. Each of the two has a single index along the other's axes, which is ignored.
 pub data Portion { listed: [Bool], kept: Region, across: Region, span: Span }
@@ -116,52 +113,88 @@ pub spec fn Chunk.cover(self, portion: Portion, i: Int) -> Cover {
   }
 }
 
+fn Chunk.cover_for_proof(self, portion: Portion, i: Size) -> ProofOnly<Cover> {
+  proof_only(@cover(portion, i))
+}
+
 // Each result's elements are at its own start, plus each of the shifts.
 fn Chunk.starts_and_shifts(self, portion: Portion) -> (List<Int>, Rows) {
   proved require @has(portion)
-  claim result.0.size == portion.span.size() and @lays_out(portion, result.0, result.1)
+  claim result.0.size == portion.span.size() and result.1.size() == portion.across.size
+  claim every i, start in result.0 { is_laid_out(@values, start, result.1, @cover(portion, i)) }
 
   Portion { listed, kept, across, span } = portion
   whole = @region.ranges
   var face = copy kept.ranges, line = copy across.ranges
   for d, around in whole {
-    if listed[d] {
-      face[d] = Range.single(around.start)
-    } else {
-      line[d] = Range.single(around.start)
+    invariant face.size == whole.size and line.size == whole.size
+    invariant every e, range in whole {
+      edge = Range.single(range.start)
+      face[e] == (if e < d and listed[e] { edge } else { kept.ranges[e] })
+        and line[e] == (if e < d and not listed[e] { edge } else { across.ranges[e] })
+    }
+
+    edge = Range.single(around.start)
+    if listed[d] { face[d] = edge } else { line[d] = edge }
+  }
+
+  proof region.size_by_counts(face, kept.ranges)
+  proof region.size_by_counts(line, across.ranges)
+  starts = positions(whole, face, span)
+  shifts = region.rows(whole, line, across.size)
+  prove every i, start in starts { is_laid_out(@values, start, shifts, @cover(portion, i)) } by {
+    prove every j in 0..across.size {
+      0 <= start + shifts.at(j) < @values.size
+        and @values[start + shifts.at(j)] == @cover(portion, i).value_at(j)
+    } by {
+      points.positions_add_up(
+        whole,
+        listed,
+        kept.ranges,
+        across.ranges,
+        face,
+        line,
+        span.from + i,
+        j,
+      )
+      answer.element_is_value(@id.array.value, whole, start + shifts.at(j))
     }
   }
 
-  (positions(whole, face, span), region.rows(whole, line, across.size))
+  (starts, shifts)
 }
 
-spec fn Chunk.lays_out(self, portion: Portion, starts: [Int], shifts: Rows) -> Bool {
-  shifts.length >= 1
-    and shifts.firsts.size * shifts.length == portion.across.size
-    and every row, first in shifts.firsts {
-      every k in 0..shifts.length {
-        every i, start in starts {
-          at = start + first + k * shifts.step
-          0 <= at < @values.size
-            and @values[at] == @cover(portion, i).value_at(row * shifts.length + k)
-        }
-      }
-    }
+spec fn is_laid_out(values: [i32], start: Int, shifts: Rows, cover: Cover) -> Bool {
+  0 <= start < values.size and every j in 0..shifts.size() {
+    0 <= start + shifts.at(j) < values.size and values[start + shifts.at(j)] == cover.value_at(j)
+  }
 }
 
 // Adds up what the portion has for each of its results.
 pub fn Chunk.sums(self, portion: Portion) -> List<Int> {
-  proved require @has(portion)
+  proved require @has(portion), portion.across.size <= max_chunk_volume
   claim result.size == portion.span.size()
   claim every i, sum in result { sum == @cover(portion, i).total(portion.across.size) }
 
   (starts, shifts) = @starts_and_shifts(portion)
 
   // It's quicker to have the longer loop inside.
-  if starts.size < shifts.length { return starts.map(start => add_rows(@values, start, shifts)) }
+  if starts.size < shifts.length {
+    return List.filled_by(starts.size, i => {
+      add_rows(@values, starts[i], shifts, @cover_for_proof(portion, i))
+    })
+  }
+
   var sums = List.filled(starts.size, 0)
-  for first in shifts.firsts {
+  for row, first in shifts.firsts {
+    invariant sums.size == starts.size
+    invariant every i, sum in sums { sum == @cover(portion, i).total(row * shifts.length) }
+
     for k in 0..shifts.length {
+      invariant sums.size == starts.size
+      invariant every i, sum in sums { sum == @cover(portion, i).total(row * shifts.length + k) }
+
+      proof region.place_in_rows(shifts, row, k)
       add_plane(edit sums, @values, starts, first + k * shifts.step)
     }
   }
@@ -169,10 +202,20 @@ pub fn Chunk.sums(self, portion: Portion) -> List<Int> {
   sums
 }
 
-fn add_rows(values: [i32], start: Int, shifts: Rows) -> Int {
+fn add_rows(values: [i32], start: Int, shifts: Rows, cover: ProofOnly<Cover>) -> Int {
+  proved require is_laid_out(values, start, shifts, cover), shifts.size() <= max_chunk_volume
+  claim result == cover.total(shifts.size())
+
   var sum = 0
-  for first in shifts.firsts {
-    for k in 0..shifts.length { sum += values[start + first + k * shifts.step] }
+  for row, first in shifts.firsts {
+    invariant sum == cover.total(row * shifts.length)
+
+    for k in 0..shifts.length {
+      invariant sum == cover.total(row * shifts.length + k)
+
+      proof region.place_in_rows(shifts, row, k)
+      sum += values[start + (first + k * shifts.step)]
+    }
   }
 
   sum
@@ -187,15 +230,34 @@ fn add_plane(edit sums: [Int], values: [i32], starts: [Int], shift: Int) {
   for i, start in starts { sums[i] += values[start + shift] }
 }
 
+// Whether `least` is the least score of the first `count` elements, or the worst if that's less.
+pub spec fn is_least_of(
+  least: Int,
+  cover: Cover,
+  scoring: Scoring,
+  numbers: [Int],
+  count: Int,
+) -> Bool {
+  0 <= count <= numbers.size
+    and least <= scoring.worst()
+    and (every j in 0..count { least <= scoring.exact_score(cover.value_at(j), numbers[j]) })
+    and (least == scoring.worst()
+      or any j in 0..count { least == scoring.exact_score(cover.value_at(j), numbers[j]) })
+}
+
 // The least score that the portion has for each of its results. `numbers` has each element's number
 // among all that a result covers.
 pub fn Chunk.least_scores(self, portion: Portion, scoring: Scoring, numbers: [Int]) -> List<i128> {
-  require numbers.size == portion.across.size
-  proved require @has(portion)
+  proved require @has(portion), numbers.size == portion.across.size
   claim result.size == portion.span.size()
+  claim every i, least in result {
+    is_least_of(least, @cover(portion, i), scoring, numbers, numbers.size)
+  }
 
   (starts, shifts) = @starts_and_shifts(portion)
-  starts.map(start => least_in_rows(@values, start, shifts, scoring, numbers))
+  List.filled_by(starts.size, i => {
+    least_in_rows(@values, starts[i], shifts, scoring, numbers, @cover_for_proof(portion, i))
+  })
 }
 
 fn least_in_rows(
@@ -204,11 +266,20 @@ fn least_in_rows(
   shifts: Rows,
   scoring: Scoring,
   numbers: [Int],
+  cover: ProofOnly<Cover>,
 ) -> i128 {
+  proved require is_laid_out(values, start, shifts, cover), numbers.size == shifts.size()
+  claim is_least_of(result, cover, scoring, numbers, numbers.size)
+
   var least = scoring.worst()
   for row, first in shifts.firsts {
+    invariant is_least_of(least, cover, scoring, numbers, row * shifts.length)
+
     for k in 0..shifts.length {
-      value = values[start + first + k * shifts.step]
+      invariant is_least_of(least, cover, scoring, numbers, row * shifts.length + k)
+
+      proof region.place_in_rows(shifts, row, k)
+      value = values[start + (first + k * shifts.step)]
       least = min(least, scoring.score(value, numbers[row * shifts.length + k]))
     }
   }

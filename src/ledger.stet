@@ -4,8 +4,9 @@
 // The two agree because the blocks' labels tile the whole result.
 import ./axis { Range }
 import ./catalog { max_chunk_volume }
+import ./grid
 import ./piece { Piece, times_in }
-import ./plan { Plan }
+import ./plan { Plan, box_is_thin, results_are_blocks }
 import ./points { number_of, spread }
 import ./progress { Progress }
 import ./region { contains, size_of }
@@ -19,7 +20,7 @@ spec fn block_of(plan: Plan, point: [Int]) -> Int {
   plan.blocks.tile_of(spread(point, plan.listed))
 }
 
-// A result is still owed while it's a running sum.
+// A result is still owed while it's running.
 spec fn is_owed(progress: Progress, tally: Tally?, block: Int, element: Int) -> Bool {
   progress.owes(block, element)
     or (tally is some(running)
@@ -127,11 +128,29 @@ proof fn result_is_in_a_block(plan: Plan, point: [Int]) {
         < size_of(plan.box(block))
         <= max_chunk_volume
   }
+
+  if contains(plan.result_ranges(), point) {
+    results_are_blocks(plan)
+    points.thin_axes_keep_points(plan.blocks.ranges(), plan.listed, point)
+    grid.point_is_in_its_tile(plan.blocks, spread(point, plan.listed))
+    box_is_thin(plan, block)
+    points.thin_axes_keep_points(plan.box(block), plan.listed, point)
+    points.thin_axes_keep_order(plan.box(block), plan.listed, 0)
+    points.each_point_has_a_number(label_of(plan, block), point)
+  }
 }
 
 proof fn block_has_only_its_results(plan: Plan, block: Int, point: [Int]) {
   require 0 <= block < plan.block_count()
   claim if contains(label_of(plan, block), point) {
     contains(plan.result_ranges(), point) and block_of(plan, point) == block
+  }
+
+  if contains(label_of(plan, block), point) {
+    box_is_thin(plan, block)
+    points.thin_axes_keep_points(plan.box(block), plan.listed, point)
+    grid.tile_has_only_its_points(plan.blocks, block, spread(point, plan.listed))
+    results_are_blocks(plan)
+    points.thin_axes_keep_points(plan.blocks.ranges(), plan.listed, point)
   }
 }

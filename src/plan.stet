@@ -7,7 +7,7 @@ import ./axis { Axis, Index, Range, index_is_in_one_run }
 import ./catalog { Array, max_chunk_volume }
 import ./chunk { Chunk, ChunkId }
 import ./grid { Grid }
-import ./points { kept_of }
+import ./points { is_thin_where, kept_of }
 import ./region { Region, contains, encloses, size_of }
 import ./scoring { Scoring }
 import ./shape { Extent, is_inside, max_extent, point_numbered }
@@ -164,12 +164,29 @@ pub fn Plan.locate(self, chunk: ChunkId) -> Spot? {
 
   var block = List<Int>(), layer = List<Int>()
   for d, axis in @axes {
+    invariant is_inside(@blocks.tiles.sides[..d], block)
+      and is_inside(@layers.tiles.sides[..d], layer)
+    invariant every e in 0..d {
+      @axes[e].run_in(chunk.place[e]) == if @listed[e] { layer[e] } else { block[e] }
+    }
+
     run = try axis.run_in(chunk.place[d])
     block.push(if @listed[d] { 0 } else { run })
     layer.push(if @listed[d] { run } else { 0 })
   }
 
-  Spot { block: @blocks.tiles.number_of(block), layer: @layers.tiles.number_of(layer) }
+  spot = Spot { block: @blocks.tiles.number_of(block), layer: @layers.tiles.number_of(layer) }
+  proof shape.numbers_differ(
+    @blocks.tiles.sides,
+    block,
+    point_numbered(@blocks.tiles.sides, spot.block),
+  )
+  proof shape.numbers_differ(
+    @layers.tiles.sides,
+    layer,
+    point_numbered(@layers.tiles.sides, spot.layer),
+  )
+  spot
 }
 
 pub fn Plan.chunk_at(self, spot: Spot) -> ChunkId {
@@ -206,6 +223,8 @@ pub fn Plan.show(self, ranges: [Range]) -> List<Range> {
 
   var kept = List<Range>()
   for d, range in ranges {
+    invariant kept == kept_of(ranges[..d], @listed[..d])
+
     if not @listed[d] { kept.push(range) }
   }
 
@@ -216,16 +235,30 @@ pub fn Plan.label(self, block: Int) -> Region {
   proved require 0 <= block < @block_count()
   claim result.ranges == @box(block) and result.size <= max_chunk_volume
 
+  proof box_is_thin(self, block)
   @blocks.tile(block)
 }
 
 // The spot's run along each axis.
 fn Plan.runs(self, spot: Spot) -> List<Int> {
+  spec in_blocks = point_numbered(@blocks.tiles.sides, spot.block)
+  spec in_layers = point_numbered(@layers.tiles.sides, spot.layer)
+
   proved require @has(spot)
   claim result.size == @axes.size and every d, run in result { 0 <= run < @axes[d].run_count() }
+  claim every d, run in result {
+    run == if @listed[d] { in_layers[d] } else { in_blocks[d] }
+  }
 
   var runs = List.filled(@axes.size, 0), block = spot.block, layer = spot.layer
   for d in reverse 0..@axes.size {
+    invariant runs.size == @axes.size and block >= 0 and layer >= 0
+    invariant point_numbered(@blocks.tiles.sides[..d], block) == in_blocks[..d]
+    invariant point_numbered(@layers.tiles.sides[..d], layer) == in_layers[..d]
+    invariant every e in d..@axes.size {
+      runs[e] == if @listed[e] { in_layers[e] } else { in_blocks[e] }
+    }
+
     if @listed[d] {
       runs[d] = layer % @layers.tiles.sides[d]
       layer /= @layers.tiles.sides[d]
@@ -256,7 +289,67 @@ pub spec fn Plan.is_wide(self) -> Bool {
 pub fn Plan.may_wait_for_memory(self) -> Bool {
   claim result == @is_wide()
 
-  @layer_count() > 8 and @blocks.points.volume > 512
+  proof results_are_blocks(self)
+  proof points.thin_axes_keep_order(@blocks.ranges(), @listed, 0)
+  prove @layers.tiles.sides
+    == range_list(0, @axes.size).map(d => if @listed[d] { @axes[d].run_count() } else { 1 })
+  @kind is not none and @layer_count() > 8 and @blocks.points.volume > 512
+}
+
+pub proof fn slice_shows_all(plan: Plan, ranges: [Range]) {
+  require plan.kind is none, ranges.size == plan.axes.size
+  claim plan.shown(ranges) == ranges
+
+  points.all_are_kept(ranges, plan.listed)
+}
+
+pub proof fn results_are_blocks(plan: Plan) {
+  claim is_thin_where(plan.blocks.ranges(), plan.listed)
+  claim plan.result_ranges() == plan.shown(plan.blocks.ranges())
+
+  points.listed_ranges_are_ignored(
+    plan.axes.map(axis => axis.range),
+    plan.blocks.ranges(),
+    plan.listed,
+  )
+}
+
+pub proof fn box_is_thin(plan: Plan, block: Int) {
+  require 0 <= block < plan.block_count()
+  claim is_thin_where(plan.box(block), plan.listed) and size_of(plan.box(block)) <= max_chunk_volume
+
+  grid.box_by_axis(plan.blocks, block)
+  region.size_by_sides(plan.box(block), plan.array.chunk.sides)
+}
+
+// A spot's part is its block's box along the kept axes, and its layer's along the listed ones.
+pub proof fn part_is_block_and_layer(plan: Plan, spot: Spot) {
+  spec kept = plan.box(spot.block)
+  spec across = plan.layers.box(spot.layer)
+
+  require plan.has(spot)
+
+  claim size_of(across) <= max_chunk_volume
+  claim every d, range in plan.part(spot).ranges {
+    if plan.listed[d] {
+      range == across[d] and kept[d].count == 1
+    } else {
+      range == kept[d] and across[d].count == 1
+    }
+  }
+
+  grid.box_by_axis(plan.blocks, spot.block)
+  grid.box_by_axis(plan.layers, spot.layer)
+  region.size_by_sides(across, plan.array.chunk.sides)
+}
+
+proof fn runs_differ(plan: Plan, a: Spot, b: Spot) {
+  require plan.has(a), plan.has(b), plan.runs(a) == plan.runs(b)
+  claim a == b
+
+  (blocks, layers) = (plan.blocks.tiles.sides, plan.layers.tiles.sides)
+  prove point_numbered(blocks, a.block) == point_numbered(blocks, b.block)
+  prove point_numbered(layers, a.layer) == point_numbered(layers, b.layer)
 }
 
 // A call recognizes the chunk that it asked for.
@@ -264,7 +357,7 @@ pub proof fn chunk_is_recognized(plan: Plan, spot: Spot) {
   require plan.has(spot)
   claim plan.locate(plan.chunk_at(spot)) == spot
 
-  if plan.locate(plan.chunk_at(spot)) is some(found) { prove plan.runs(found) == plan.runs(spot) }
+  if plan.locate(plan.chunk_at(spot)) is some(found) { runs_differ(plan, found, spot) }
 }
 
 // A chunk has all of the part that a call takes from it.
@@ -297,4 +390,6 @@ pub proof fn parts_do_not_overlap(plan: Plan, a: Spot, b: Spot, point: [Int]) {
   } by {
     index_is_in_one_run(axis, point[d])
   }
+
+  runs_differ(plan, a, b)
 }

@@ -112,7 +112,7 @@ pub fn positions(outer: [Range], inner: [Range], span: Span) -> List<Int> {
 // allow(deep-input): it recurses once for each axis, and there are at most `max_rank`.
 pub fn find(outer: [Range], inner: [Range], element: Int) -> Int {
   proved require encloses(outer, inner), size_of(outer) <= max_volume, element >= 0
-  claim result == position(outer, inner, element)
+  claim result == position(outer, inner, element) and 0 <= result < size_of(outer)
   claim terminates
 
   if inner.is_empty() { return 0 }
@@ -120,40 +120,62 @@ pub fn find(outer: [Range], inner: [Range], element: Int) -> Int {
   around = outer[axis]
   range = inner[axis]
   row = find(outer[..axis], inner[..axis], element / range.count)
+  prove 0 <= row * around.count <= max_volume - around.count
   row * around.count + (range.start + element % range.count * range.step - around.start)
 }
 
 // Positions in rows. Each row has `length` of them, which begin at one of `firsts` and go up by
 // `step`.
-pub data Rows { firsts: List<Int>, length: Int, step: Int }
+pub data Rows { firsts: List<Int>, length: Int, step: Int } where length >= 1, step >= 0
+
+pub spec fn Rows.size(self) -> Int { @firsts.size * @length }
+
+pub spec fn Rows.at(self, element: Int) -> Int {
+  opaque
+
+  (@firsts.get(element / @length) else 0) + element % @length * @step
+}
+
+pub proof fn place_in_rows(rows: Rows, row: Int, k: Int) {
+  require 0 <= row < rows.firsts.size, 0 <= k < rows.length
+  claim 0 <= row * rows.length + k < rows.size()
+  claim rows.at(row * rows.length + k) == rows.firsts[row] + k * rows.step
+  claim 0 <= row * rows.length < rows.size() and rows.at(row * rows.length) == rows.firsts[row]
+
+  index_splits(row, k, rows.length)
+  index_splits(row, 0, rows.length)
+}
 
 // Finds all `size` of `inner`'s elements in `outer`, without listing those of each row.
 // allow(deep-input): it recurses once for each axis, and there are at most `max_rank`.
 pub fn rows(outer: [Range], inner: [Range], size: Int) -> Rows {
-  proved require encloses(outer, inner), size_of(outer) <= max_volume, size == size_of(inner)
-  claim result.length >= 1 and result.firsts.size * result.length == size
-  claim 0 <= result.step < size_of(outer)
-  claim every row, first in result.firsts {
-    0 <= first < size_of(outer) and every k in 0..result.length {
-      first + k * result.step == position(outer, inner, row * result.length + k)
-    }
-  }
-
+  proved require encloses(outer, inner), size_of(outer) <= max_volume
+  proved require size == size_of(inner), size <= max_volume
+  claim result.size() == size and result.step < size_of(outer)
+  claim every first in result.firsts { 0 <= first < size_of(outer) }
+  claim every element in 0..size { result.at(element) == position(outer, inner, element) }
   claim terminates
 
   if inner.is_empty() { return Rows { firsts: [0], length: 1, step: 0 } }
   axis = inner.size - 1
   around = outer[axis]
   range = inner[axis]
-  var found = if range.count > 1 {
-    firsts = positions(outer[..axis], inner[..axis], Span { from: 0, to: size / range.count })
-    Rows { firsts, length: range.count, step: range.step }
-  } else {
-    Rows { firsts, length, step } = take rows(outer[..axis], inner[..axis], size)
-    Rows { firsts, length, step: step * around.count }
+  offset = range.start - around.start
+  prove every row in 0..size_of(outer[..axis]) { 0 <= row * around.count + offset < size_of(outer) }
+  if range.count > 1 {
+    prove size / range.count == size_of(inner[..axis])
+    above = positions(outer[..axis], inner[..axis], Span { from: 0, to: size / range.count })
+    firsts = above.map(row => row * around.count + offset)
+    return Rows { firsts, length: range.count, step: range.step }
   }
 
-  for edit first in found.firsts { first = first * around.count + (range.start - around.start) }
+  above = rows(outer[..axis], inner[..axis], size)
+  firsts = above.firsts.map(row => row * around.count + offset)
+  found = Rows { firsts, length: above.length, step: above.step * around.count }
+  prove every element in 0..size {
+    found.at(element) == above.at(element) * around.count + offset
+  }
+
   found
 }
 
@@ -173,6 +195,25 @@ pub proof fn positions_compose(outer: [Range], middle: [Range], inner: [Range], 
       middle[axis].count,
     )
   }
+}
+
+// A later element is at a later position.
+pub proof fn positions_rise(outer: [Range], inner: [Range], a: Int, b: Int) {
+  require encloses(outer, inner), 0 <= a < b < size_of(inner)
+  claim position(outer, inner, a) < position(outer, inner, b)
+
+  axis = inner.size - 1
+  count = inner[axis].count
+  if a / count < b / count {
+    positions_rise(outer[..axis], inner[..axis], a / count, b / count)
+  }
+}
+
+pub proof fn size_by_counts(a: [Range], b: [Range]) {
+  require a.size == b.size, every axis, range in a { range.count == b[axis].count }
+  claim size_of(a) == size_of(b)
+
+  if a.size > 0 { size_by_counts(a[..a.size - 1], b[..a.size - 1]) }
 }
 
 pub proof fn size_by_sides(ranges: [Range], sides: [shape.Extent]) {

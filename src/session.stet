@@ -399,6 +399,7 @@ pub fn Session.serve(edit self, id: CallId, chunk: Chunk, now: Int) -> Bool {
     stream.share = :unneeded
   }
 
+  prove 0 <= others + stream.borrowed() <= @pool
   @borrowed = others + stream.borrowed()
   if has_made_piece { @ask_for_share(id) }
   true

@@ -19,8 +19,12 @@ test "the most negative sum fits, and takes 128 bits only past 2^32 elements" {
 
   planned = plan_over(:sum, count)
   var tally = Tally(planned, 0, Span { from: 0, to: 2 })
-  for layer in reverse 0..count { tally.add(layer, [-side << 31, side * ((1 << 31) - 1)]) }
-  expect tally.layers.is_empty() and tally.results(planned) == expected
+  for layer in reverse 0..count {
+    tally.layers.remove(layer)
+    tally.scores.add([-side << 31, side * ((1 << 31) - 1)])
+  }
+
+  expect tally.layers.is_empty() and tally.into_values(planned) == expected
 }
 
 test "the first and last of about 2^32 elements can be the extreme, with any value" {
@@ -33,7 +37,8 @@ test "the first and last of about 2^32 elements can be the extreme, with any val
   // The two results are offered the same value in every layer, but only the first one at its start.
   var tally = Tally(planned, 0, Span { from: 0, to: 2 })
   for layer in reverse 0..count {
-    tally.lower(layer, [scoring.score(value, layer * side), scoring.score(value, last)])
+    tally.layers.remove(layer)
+    tally.scores.lower([scoring.score(value, layer * side), scoring.score(value, last)])
   }
 
   expected: Values = if kind is :min | :max {
@@ -42,5 +47,5 @@ test "the first and last of about 2^32 elements can be the extreme, with any val
     :of_i64([0, 2 * last + 1])
   }
 
-  expect tally.results(planned) == expected
+  expect tally.into_values(planned) == expected
 }

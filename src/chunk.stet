@@ -187,11 +187,7 @@ pub fn Chunk.sums(self, portion: Portion) -> List<Int> {
 
   var sums = List.filled(starts.size, 0)
   for row, first in shifts.firsts {
-    invariant sums.size == starts.size
-    invariant every i, sum in sums { sum == @cover(portion, i).total(row * shifts.length) }
-
     for k in 0..shifts.length {
-      invariant sums.size == starts.size
       invariant every i, sum in sums { sum == @cover(portion, i).total(row * shifts.length + k) }
 
       proof region.place_in_rows(shifts, row, k)
@@ -273,8 +269,6 @@ fn least_in_rows(
 
   var least = scoring.worst()
   for row, first in shifts.firsts {
-    invariant is_least_of(least, cover, scoring, numbers, row * shifts.length)
-
     for k in 0..shifts.length {
       invariant is_least_of(least, cover, scoring, numbers, row * shifts.length + k)
 

@@ -125,9 +125,7 @@ pub proof fn point_is_in_its_tile(grid: Grid, point: [Int]) {
     index_is_in_one_run(axis, point[d])
   }
 
-  prove is_inside(grid.tiles.sides, runs)
   shape.numbers_differ(grid.tiles.sides, runs, point_numbered(grid.tiles.sides, tile))
-  box_by_axis(grid, tile)
 }
 
 pub proof fn tile_has_only_its_points(grid: Grid, tile: Int, point: [Int]) {
@@ -136,11 +134,6 @@ pub proof fn tile_has_only_its_points(grid: Grid, tile: Int, point: [Int]) {
 
   runs = point_numbered(grid.tiles.sides, tile)
   box_by_axis(grid, tile)
-  prove every d, axis in grid.axes {
-    axis.range.has(point[d]) and run_of(axis, point[d]) == runs[d]
-  } by {
-    index_is_in_one_run(axis, point[d])
-  }
 
   prove grid.runs_of(point) == runs
 }

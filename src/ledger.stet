@@ -134,7 +134,6 @@ proof fn result_is_in_a_block(plan: Plan, point: [Int]) {
     points.thin_axes_keep_points(plan.blocks.ranges(), plan.listed, point)
     grid.point_is_in_its_tile(plan.blocks, spread(point, plan.listed))
     box_is_thin(plan, block)
-    points.thin_axes_keep_points(plan.box(block), plan.listed, point)
     points.thin_axes_keep_order(plan.box(block), plan.listed, 0)
     points.each_point_has_a_number(label_of(plan, block), point)
   }
@@ -147,10 +146,8 @@ proof fn block_has_only_its_results(plan: Plan, block: Int, point: [Int]) {
   }
 
   if contains(label_of(plan, block), point) {
-    box_is_thin(plan, block)
     points.thin_axes_keep_points(plan.box(block), plan.listed, point)
     grid.tile_has_only_its_points(plan.blocks, block, spread(point, plan.listed))
     results_are_blocks(plan)
-    points.thin_axes_keep_points(plan.blocks.ranges(), plan.listed, point)
   }
 }

@@ -291,8 +291,6 @@ pub fn Plan.may_wait_for_memory(self) -> Bool {
 
   proof results_are_blocks(self)
   proof points.thin_axes_keep_order(@blocks.ranges(), @listed, 0)
-  prove @layers.tiles.sides
-    == range_list(0, @axes.size).map(d => if @listed[d] { @axes[d].run_count() } else { 1 })
   @kind is not none and @layer_count() > 8 and @blocks.points.volume > 512
 }
 
@@ -318,7 +316,6 @@ pub proof fn box_is_thin(plan: Plan, block: Int) {
   require 0 <= block < plan.block_count()
   claim is_thin_where(plan.box(block), plan.listed) and size_of(plan.box(block)) <= max_chunk_volume
 
-  grid.box_by_axis(plan.blocks, block)
   region.size_by_sides(plan.box(block), plan.array.chunk.sides)
 }
 

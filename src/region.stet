@@ -141,9 +141,6 @@ pub proof fn place_in_rows(rows: Rows, row: Int, k: Int) {
   claim 0 <= row * rows.length + k < rows.size()
   claim rows.at(row * rows.length + k) == rows.firsts[row] + k * rows.step
   claim 0 <= row * rows.length < rows.size() and rows.at(row * rows.length) == rows.firsts[row]
-
-  index_splits(row, k, rows.length)
-  index_splits(row, 0, rows.length)
 }
 
 // Finds all `size` of `inner`'s elements in `outer`, without listing those of each row.

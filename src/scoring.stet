@@ -37,11 +37,6 @@ fn Scoring.flip(self, value: i32) -> i32 {
   if @seeks_greatest { -1 - value } else { value }
 }
 
-pub proof fn scores_are_bounded(scoring: Scoring, value: Int, number: Int) {
-  require -(1 << 31) <= value < 1 << 31, 0 <= number < scoring.count
-  claim -(1 << 31) * scoring.count <= scoring.exact_score(value, number) <= scoring.worst()
-}
-
 pub proof fn scores_are_ordered(scoring: Scoring, a: Int, at_a: Int, b: Int, at_b: Int) {
   require 0 <= at_a < scoring.count, 0 <= at_b < scoring.count
   claim (scoring.exact_score(a, at_a) <= scoring.exact_score(b, at_b))

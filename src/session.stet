@@ -193,9 +193,7 @@ fn Session.ask_for_share(edit self, id: CallId) {
 
   @set_share(id, share)
   spec order = @queue
-  prove order == old @queue or order == old @queue + [id]
   @admit()
-  prove @follows(order)
   prove @queue.is_empty() or @queue.last() == order.last()
 }
 

@@ -95,7 +95,6 @@ pub fn Tally.new(plan: Plan, block: Int, span: Span) -> Tally {
 
   claim result.fits(plan) and is_on_track(plan, result)
 
-  proof box_is_thin(plan, block)
   start = if plan.kind is some(:sum) { 0 } else { plan.scoring().worst() }
   scores: Scores = if bytes_per_score(plan.cover_size()) == 8 {
     :of_i64(List.filled(span.size(), Int(start)))
@@ -119,15 +118,12 @@ pub fn Tally.take_in(edit self, plan: Plan, layer: Int, chunk: Chunk) {
   }
 
   spec spot = Spot { block: @block, layer }
+
+  // The chunk has all of the spot's part, and that's the portion.
   proof chunk_covers_part(plan, chunk, spot)
   proof part_is_block_and_layer(plan, spot)
   (kept, across) = (plan.label(@block), plan.layers.tile(layer))
   portion = Portion { listed: plan.listed, kept, across, span: @span }
-  prove chunk.has(portion)
-  prove every i in 0..@span.size() {
-    chunk.cover(portion, i)
-      == totals.in_layer(cover_at(plan, @block, @span.from + i), plan.layers, layer)
-  }
 
   @layers.remove(layer)
   if plan.kind is some(:sum) {
@@ -190,7 +186,6 @@ pub fn Tally.into_piece(take self, plan: Plan) -> Piece {
     is_answer(plan, point_of(label, span.from + i), value)
   } by {
     points.thin_axes_keep_order(plan.box(block), plan.listed, span.from + i)
-    prove cover_of(plan, point_of(label, span.from + i)) == cover_at(plan, block, span.from + i)
   }
 
   Piece { label, offset: span.from, values }

@@ -9,7 +9,7 @@ import ./pending { Pending }
 import ./plan { Plan, box_is_thin }
 import ./points { point_of }
 import ./region { all_of, encloses, position, size_of }
-import ./scoring { scores_are_bounded, scores_are_ordered }
+import ./scoring { scores_are_ordered }
 import ./tally { Tally }
 
 // What a block's result number `element` covers.
@@ -102,8 +102,6 @@ proof fn sum_starts_at_zero(cover: Cover, layers: Grid, pending: Pending, count:
 proof fn score_is_bounded(plan: Plan, cover: Cover, number: Int) {
   require 0 <= number < plan.cover_size()
   claim -(1 << 31) * plan.cover_size() <= score_of(plan, cover, number) <= plan.scoring().worst()
-
-  scores_are_bounded(plan.scoring(), cover.value_at(number), number)
 }
 
 // Whether `layer` is all that was pending before and isn't after.
@@ -178,7 +176,6 @@ proof fn sum_grows_by_layer(
       if j > taken { numbers_rise(layers, layer, taken, j) }
     }
 
-    prove layers.tile_numbered(count - 1) != layer
     sum_grows_by_layer(cover, layers, before, after, layer, count - 1, taken)
   }
 }
@@ -216,7 +213,6 @@ pub proof fn least_stays_right(
     if layers.tile_numbered(n) == layer { least <= score_of(plan, cover, n) }
   } by {
     number_is_in_a_tile(layers, n)
-    prove numbers[layers.within_tile(n)] == n
   }
 
   prove every n in 0..plan.cover_size() {
@@ -224,9 +220,6 @@ pub proof fn least_stays_right(
   } by {
     score_is_bounded(plan, cover, n)
   }
-
-  score_is_bounded(plan, cover, 0)
-  prove any n in 0..plan.cover_size() { score_of(plan, cover, n) <= least }
 }
 
 // Whether a score is the whole sum, or else is that of the extreme with the lowest position.
@@ -247,23 +240,13 @@ pub proof fn ends_final(plan: Plan, block: Int, element: Int, pending: Pending, 
 
   claim is_final(plan, cover, score)
 
-  if plan.kind is some(:sum) {
-    sum_ends_complete(cover, plan.layers, pending, plan.cover_size())
-  } else {
-    prove every n in 0..plan.cover_size() { score <= score_of(plan, cover, n) }
+  if plan.kind is not some(:sum) {
     prove every n in 0..plan.cover_size() {
       if score_of(plan, cover, n) <= score { is_final(plan, cover, score) }
     } by {
       least_score_is_final(plan, block, element, n, score)
     }
   }
-}
-
-proof fn sum_ends_complete(cover: Cover, layers: Grid, pending: Pending, count: Int) {
-  require pending.is_empty()
-  claim sum_so_far(cover, layers, pending, count) == cover.total(count)
-
-  if count > 0 { sum_ends_complete(cover, layers, pending, count - 1) }
 }
 
 proof fn least_score_is_final(plan: Plan, block: Int, element: Int, best: Int, score: i128) {
@@ -279,8 +262,6 @@ proof fn least_score_is_final(plan: Plan, block: Int, element: Int, best: Int, s
 
   score_is_bounded(plan, cover, best)
   scores_are_ordered(scoring, value, best, scoring.value_in(score), scoring.number_in(score))
-  scores_are_ordered(scoring, scoring.value_in(score), scoring.number_in(score), value, best)
-  prove scoring.number_in(score) == best and scoring.value_in(score) == value
   prove every n in 0..cover.size() {
     if value == cover.value_at(n) {
       cover.place_of(best) <= cover.place_of(n)
@@ -314,8 +295,6 @@ pub proof fn array_encloses(plan: Plan, block: Int) {
   require 0 <= block < plan.block_count()
 
   claim encloses(whole, plan.box(block)) and encloses(whole, plan.layers.ranges())
-
-  grid.box_by_axis(plan.blocks, block)
 }
 
 pub proof fn place_is_a_sum(plan: Plan, block: Int, element: Int, number: Int) {
@@ -328,7 +307,6 @@ pub proof fn place_is_a_sum(plan: Plan, block: Int, element: Int, number: Int) {
 
   claim cover_at(plan, block, element).place_of(number) == place and place < size_of(whole)
 
-  array_encloses(plan, block)
   box_is_thin(plan, block)
   points.positions_add_up(whole, plan.listed, kept, across, kept, across, element, number)
   points.whole_is_row_major(whole, plan.array.shape.sides, place)

@@ -1,6 +1,6 @@
 # Slices of Huge Arrays
 
-A TCP server that streams strided slices and sums of arrays that are too large to download. A
+A TCP server that streams strided slices and summaries of arrays that are too large to download. A
 notebook opens many calls on one connection, and each has its own credit. Calls share chunk reads,
 across connections too, and the server stays within a fixed memory budget.
 
@@ -21,6 +21,23 @@ totals = client.sum("heat", 0, ":1000", "5", "0:2")          # heat[:1000, 5:6, 
 print(corner.result())  # [-648851351, 659779799, -2131754403, 2051349105]
 print(totals.result())  # [-12345415964, -5548273331]
 ```
+
+The *summaries* are `sum`, `min`, `max`, `argmin` and `argmax`, and each takes one axis or several.
+This gets the total, and the peak's place, for each time step:
+
+```python
+from slices import Client
+
+client = Client("127.0.0.1", 7400)
+totals = client.sum("heat", (1, 2), "15:17", ":100", ":100")
+peaks = client.argmax("heat", (1, 2), "15:17", ":100", ":100")
+print(totals.result())  # [-54714018809, 88724073662]
+print(peaks.result())   # [(15, 76, 70), (16, 80, 95)]
+```
+
+It's proved that the server's totals are exact, and that each position it gives is the peak's, or the
+lowest if several are equal. Reading the command is only tested, and so is the client, which turns
+those positions into coordinates in `result()`. Pieces keep them as positions.
 
 For a large result, loop over `call.pieces()`. With NumPy, a piece goes into its box as
 `box.flat[piece.offset:piece.offset + len(piece.values)] = piece.values`.
@@ -53,29 +70,37 @@ A client sends lines of up to 1024 bytes.
 | Command | Meaning |
 |-|-|
 | `slice ID CREDIT NAME RANGE…` | Opens a call for the elements, with a range for each axis |
-| `sum ID CREDIT NAME AXIS RANGE…` | Opens a call for their sums along `AXIS`, which counts from 0 |
+| `KIND ID CREDIT NAME AXES RANGE…` | Opens a call for a summary of them, of one of the kinds below |
 | `credit ID N` | Lets the call send `N` more values |
 | `cancel ID` | Ends the call early |
 | `list` | Is answered by `arrays NAME:SHAPE:CHUNK…` |
 | `stats` | Is answered by `stats reads=N calls=N held=BYTES cached=CHUNKS`, for the whole server |
 
 - `ID` is a number below 2^32 that the client chooses. It's free again once its call has ended.
-- `CREDIT` counts values, and may be 0. A call can have up to 2^60 unspent.
+- `CREDIT` counts values of any type, and may be 0. A call can have up to 2^60 unspent.
 - `RANGE` is `START:STOP:STEP` as in Python, where any part can be left out, or a single index. It
   has to be inside the array and select something, and nothing in it can be negative.
+- `AXES` is one axis, counted from 0, or several joined by commas in any order. Each result *covers*
+  the selected elements along all of them.
+
+| `KIND` | Each result | Its type |
+|-|-|-|
+| `sum` | The exact total | `i64` if it covers at most 2^32 elements, and otherwise `i128` |
+| `min`, `max` | The least or greatest element | `i32` |
+| `argmin`, `argmax` | That element's row-major position in the whole array. Of equal ones, the lowest | `i64` |
 
 The server sends lines too, and a piece's line is followed by its values.
 
 | Message | Meaning |
 |-|-|
 | `open ID RANGE…` | The call has begun, and these are the coordinates of its whole result |
-| `piece ID TYPE COUNT OFFSET RANGE…` | `COUNT` little-endian values follow, `i32` for a slice and `i64` for a sum. The ranges are a box, in the array's coordinates. The values are that box's, in row-major order, starting from its element number `OFFSET` |
+| `piece ID TYPE COUNT OFFSET RANGE…` | `COUNT` signed little-endian values follow, of 4, 8 or 16 bytes. A slice's are `i32`. The ranges are a box, in the array's coordinates. The values are that box's, in row-major order, starting from its element number `OFFSET` |
 | `done ID` | Every result has been sent |
-| `error ID REASON` | The call has ended early, or never began: `no_such_array`, `wrong_rank`, `bad_range`, `no_such_axis`, `too_many_calls`, `too_much_credit` or `canceled` |
+| `error ID REASON` | The call has ended early, or never began: `no_such_array`, `wrong_rank`, `bad_range`, `no_such_axis`, `repeated_axis`, `too_many_calls`, `too_much_credit` or `canceled` |
 | `bye REASON` | The connection is closing: `bad_command`, `line_too_long`, `id_in_use`, `full`, `timed_out` or `shutting_down` |
 
-Pieces come in any order, and those of different calls are mixed. A sum's ranges leave out the summed
-axis, and each of its values is a finished total.
+Pieces come in any order, and those of different calls are mixed. A summary's ranges leave out the
+listed axes, so with all of them it has one result and no ranges. Each of its values is final.
 
 ### A client that's away
 
@@ -88,14 +113,14 @@ such as a sleeping laptop, loses its connection and its calls after some minutes
 
 The server sees that a client is away when both systems' socket buffers are full, and a write of up
 to 256 KiB has waited for 5 s. Until it reads again, its calls don't count as ready, so no chunk is
-read for them, even for a sum that has begun.
+read for them, even for a summary that has begun.
 
 A client that's owed nothing is cut off if it leaves a line unfinished, or keeps a reply from being
 written, for 60 s. If it's idle, it also makes way for a newcomer to a full server.
 
 ## How it works
 
-- **Chunks** (axis, plan). A call's chunks are worked out by arithmetic and never listed, so a call
+- **Chunks** (axis, grid, plan). A call's chunks are worked out by arithmetic and never listed, so a call
   for all of an array starts at once. A chunk that a stride jumps over isn't read.
 - **Sharing** (schedule, hub, readers). Each ready call nominates the next chunk that it lacks. Of
   the 16 most nominated, the one that the most ready calls can use is read, and offered to all. A
@@ -105,70 +130,77 @@ written, for 60 s. If it's idle, it also makes way for a newcomer to a full serv
   connections that have a stuck call, one each. There it goes to the call that has waited longest,
   of those that lack a chunk. A new connection joins at the back, and only a turn moves one.
 - **Credit** (call, progress, tally). A call copies what its credit allows out of a chunk, and keeps
-  only its place. A sum starts only as many totals as it has credit to send. With less credit than
-  one line of chunks adds up to, it goes along that line several times, so give sums plenty.
+  only its place. A summary starts only as many results as it has credit to send. A *line* is all the
+  chunks that one result draws on, and a *block* is all the results of one line. With less credit than
+  that, it goes along the line several times, so give summaries plenty.
+- **Running results** (tally, scoring). Each takes 8 bytes, or 16 if it covers over 2^32 elements. An
+  extreme is kept as one number, made of its value and its place, so ties go the same way in any order.
 - **Memory** (budget, session). The budget is divided at the start among the readers, a cache and
   the connections. Each call has 4 KiB of its own, and borrows more from its connection's pool, which
-  by default is 3 or 4 MiB. For any call but a wide sum, an empty pool only makes its pieces smaller.
+  by default is 3 or 4 MiB. For any call but a wide summary, an empty pool only makes its pieces
+  smaller.
 
-### Wide sums
+### Wide summaries
 
-A sum is *wide* if it has over 512 results, and touches over 8 chunks along its summed axis. **Only a
-wide sum can wait for memory.** For each *block*, which is what one line of chunks adds up to, it needs
-a share of the pool: 8 bytes a total, up to half of the pool. If that doesn't fit beside the shares of
-its connection's other sums, it waits in a queue. So open as many as you like at once, and they take
-about as many passes as they would one after another.
+A summary is *wide* if it has over 512 results, and each draws on over 8 chunks, counted over all its
+listed axes. **Only a wide summary can wait for memory.** For each block it needs a share of the pool,
+to hold its running results, up to half of the pool. If that doesn't fit beside the shares of its
+connection's other summaries, it waits in their one queue. So open as many as you like at once, and
+they take about as many passes as they would one after another.
 
-A waiting sum gets its `open` at once, and takes credit and a cancel like any call. It holds no running
-totals and causes no reads. A sum gives up its share when it ends a block or runs out of credit, and
-joins the back of the queue when it needs one again.
+A waiting summary gets its `open` at once, and takes credit and a cancel like any call. It holds no
+running results and causes no reads. A summary gives up its share when it ends a block or runs out of
+credit, and joins the back of the queue when it needs one again.
 
-**Chunks are still read again,** unless they're in the cache, when a sum takes several passes along a
-line because:
+**Chunks are still read again,** unless they're in the cache, when a summary takes several passes along
+a line because:
 
-- its block's totals need more than half of the pool. By default, a frame of 1024x1024 in one chunk
+- its block's results need more than half of the pool. By default, a frame of 1024x1024 in one chunk
   takes six passes. Raise `--memory` or lower `--connections`, for a pool of up to 16 MiB.
-- it has less credit than its block has totals.
-- slices, sums that aren't wide, or pieces that you haven't read were filling the pool as it began.
+- it has less credit than its block has results.
+- slices, summaries that aren't wide, or pieces that you haven't read were filling the pool as it began.
 
-A sum that waited also reads for itself any chunks that went by meanwhile, even if the sum ahead of it
-used the same ones. And all calls share the cache, so a line that stays there when its sum runs alone
-may be pushed out by the calls that run beside it, including wide sums with narrower blocks.
+A summary that waited also reads for itself any chunks that went by meanwhile, even if the one ahead of
+it used the same ones. And all calls share the cache, so a line that stays there when its summary runs
+alone may be pushed out by the calls that run beside it, including wide ones with narrower blocks.
 
 ### Speed
 
 On four cores, the array above gives about 4,000 chunks a second, which is 1 GB/s of sums, or 0.5
 GB/s of slices to the Python client. Choosing a chunk takes a pass over the ready calls, so with
-8,000 of them on different chunks that falls to about 500 a second.
+8,000 of them on different chunks that falls to about 500 a second. The client collects a result of
+2048x2048 values in under a second and about 220 MiB, unless they're places.
 
 ## What's proved
 
 These hold for every input, in calls that return. The modules answer, points, totals and ledger have
 only the terms and the reasoning for them, and none of their code runs.
 
-- **Right results.** Every value in a piece is the element, or the whole sum, that the formula above
-  gives at the coordinates in its label, for the array that the call named. That holds whichever
-  chunks the call is offered, in any order, and however its credit comes.
+- **Right results.** Every value in a piece is the element, or the summary of all that it covers,
+  that the formula above gives at the coordinates in its label, for the array that the call named. It
+  has the type in the table above, and of equal extremes it gives the lowest position. That holds for
+  any chunk shape, whichever chunks the call is offered, in any order, and however its credit comes.
 - **Exactly once.** Over a call's life no result is in two pieces, and none that it didn't ask for is
   in any. A call is `done` only when every result has been in one.
 - **Credit.** The values that a call has made, and the credit that it has left, always add up to the
   credit that it was given. A command gives only the credit that it names.
-- **Refusals.** A query gets `no_such_array`, `wrong_rank`, `no_such_axis` or `bad_range` just when
-  that's the first thing wrong with it. Otherwise its plan has just the indexes that it asked for.
+- **Refusals.** A query gets `no_such_array`, `wrong_rank`, `no_such_axis`, `repeated_axis` or
+  `bad_range` just when that's the first thing wrong with it. Otherwise its plan has just the kind,
+  the axes and the indexes that it asked for.
 - **Sending.** A connection's round takes each of its own calls' queued pieces once, and closes just
   the calls that have finished. Their bytes, and those of `open`, are as the protocol says. The proof
   follows a round's bytes as far as the connection's outbox.
 - **No pinning.** A call with no credit isn't ready for any chunk, has no share and no place in the
   queue, and holds no values once its queued pieces have been taken for sending. An unfinished call
-  that has credit and nothing queued is ready whatever the others hold, unless it's a wide sum that's
-  waiting, and the chunk that it asks for takes it a step on. Nothing that the hub does for one
+  that has credit and nothing queued is ready whatever the others hold, unless it's a wide summary
+  that's waiting, and the chunk that it asks for takes it a step on. Nothing that the hub does for one
   connection changes another's calls. How many reads a call takes isn't proved.
-- **Waiting for memory.** A waiting sum has no running totals, and isn't ready for any chunk. Sums wait
-  only while the first of them would take over half of what the other calls leave of the pool, and an
-  unfinished sum on the same connection has both a share and credit. They join the queue at the back,
-  and leave it from the front unless they're canceled. No sum gets a new share, or keeps one past the
-  end of its block, ahead of one that's waiting.
-- **Memory.** The values that a connection's calls hold fit in its pool and their own 4 KiB each,
+- **Waiting for memory.** A waiting summary has no running results, and isn't ready for any chunk.
+  Summaries wait only while the first of them would take over half of what the other calls leave of the
+  pool, and an unfinished one on the same connection has both a share and credit. They join the queue
+  at the back, and leave it from the front unless they're canceled. None gets a new share, or keeps one
+  past the end of its block, ahead of one that's waiting.
+- **Memory.** A connection's calls' values and running results fit in its pool and their own 4 KiB each,
   and the budget's shares add up to no more than two thirds of `--memory`. Counting those values
   for `stats` allocates nothing.
 - **Sharing.** A chunk isn't chosen while it's in the cache or being read. The hub's list of who to
@@ -196,14 +228,17 @@ only the terms and the reasoning for them, and none of their code runs.
 
 - Reading commands and options, the other messages, and that the outbox writes what it's given to
   the socket. The Python client has no proofs either, and test/client.py interrupts a short session
-  at each line that it runs.
+  at each line that it runs. test/frames.py checks its time and memory, and test/readme.py runs the
+  examples above.
 - That calls do finish: the readers, the cache and the wake-ups. They're run against a plain model
   with random orders of reads, credit, cancels and stalls, beside a crowd of popular calls with up to
   8 readers, and as a whole server on a simulated network.
-- That a wide sum asks for a share that's large enough, that it does get one in the end, and that wide
-  sums take at most one and a half times the reads together that they take in turn. Sizes, pools and
-  caches are drawn at random, and test/sums.py tries the real server. For sums whose blocks differ in
-  size, the count in turn is one in which a line doesn't fit in the cache.
+- That a wide summary asks for a share that's large enough, that it does get one in the end, and that
+  wide ones take at most one and a half times the reads together that they take in turn. Sizes, pools
+  and caches are drawn at random, and test/sums.py and test/summaries.py try the real server. For sums
+  whose blocks differ in size, the count in turn is one in which a line doesn't fit in the cache.
+- That a summary starts at once, and that with enough credit and pool it reads each of its chunks once.
+  test/summaries.py and slow/peaks.py also run summaries of over 2^32 elements to their end.
 - That a client is marked as away in time and unmarked when it reads, that an `error` which ends a
   call stays owed, that held-back bytes are written before a wait, and that a client that's owed
   nothing makes way. So is what the listener and the system do with the limits that they're given.

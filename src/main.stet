@@ -10,7 +10,7 @@ import ./hub { Hub, Shared }
 import ./readers
 import ./talk
 
-// Streams slices and sums of large generated arrays.
+// Streams slices and summaries of large generated arrays.
 data Options is cli.Cli {
   listen: net.Address,  // where clients connect
   array: List<Text>,  // an array to serve, as NAME:SHAPE:CHUNK, such as heat:1000x512x512:16x64x64

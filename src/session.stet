@@ -1,9 +1,9 @@
 // The calls of one connection, and the memory that they hold.
 //
 // Each call has `min_room` bytes of its own, and borrows anything more from the connection's pool.
-// For most calls, an empty pool only makes their pieces smaller. But a wide sum reads a whole line
-// of chunks for each piece, so it reserves its share first, and may queue for that. Nothing here is
-// shared between connections.
+// For most calls, an empty pool only makes their pieces smaller. But a wide summary reads a whole
+// line of chunks for each piece, so it reserves its share first, and may queue for that. Nothing
+// here is shared between connections.
 import ./call { Call, Credit, min_room }
 import ./chunk { Chunk, ChunkId }
 import ./piece { Piece }
@@ -15,7 +15,7 @@ pub const max_pool = 16 << 20
 pub type CallId = u32
 pub type PoolSize = Int where 0 <= it <= max_pool
 
-// The part of the pool that a wide sum is waiting for, or that has been set aside for it.
+// The part of the pool that a wide summary is waiting for, or that has been set aside for it.
 pub type Share = unneeded | awaited(PoolSize) | reserved(PoolSize)
 
 // `waiting_since` is when it was opened or last served, by the hub's count of events.
@@ -38,7 +38,7 @@ pub type Session {
   pub readonly pool: PoolSize,
   pub readonly streams: Map<CallId, Stream> = Map(),
   borrowed: PoolSize = 0,
-  queue: List<CallId> = [],  // the sums that await a share, in the order that they began to
+  queue: List<CallId> = [],  // the summaries that await a share, in the order that they began to
   turn: Size = 0,
 } where streams.size <= max_calls, borrowed <= pool
   claim @borrowed == @streams.values().sum(stream => stream.borrowed())
@@ -98,8 +98,8 @@ pub spec fn Session.differs_only_in(self, before: Session, id: CallId) -> Bool {
   @pool == before.pool and every other: CallId { other == id or @keeps(before, other) }
 }
 
-// Whether the first waiting sum, if there is one, would take over half of what the others leave,
-// and is behind a sum that has a share.
+// Whether the first waiting summary, if there is one, would take over half of what the others
+// leave, and is behind a summary that has a share.
 pub spec fn Session.waits_only_if_short(self) -> Bool {
   first = @queue.first() else return true
   @streams.get(first)?.share is some(:awaited(wanted))
@@ -143,8 +143,8 @@ pub fn Session.room_for(self, stream: Stream) -> Size {
     :unneeded => room
     :awaited(_) => 0
 
-    // Running totals need no room. Any that it has lets it read ahead, which is a waste if its next
-    // block will have to wait.
+    // Running results need no room. Any that it has lets it read ahead, which is a waste if its
+    // next block will have to wait.
     :reserved(_) if call.tally is not none => {
       will_wait = call.progress.partial is none and not @queue.is_empty()
       if will_wait { 0 } else { room }
@@ -157,7 +157,7 @@ pub fn Session.room_for(self, stream: Stream) -> Size {
 }
 
 // Whatever the other calls hold, one that has credit can go on once its own pieces have been sent,
-// unless it's a wide sum in the queue.
+// unless it's a wide summary in the queue.
 pub proof fn only_wide_sums_wait(session: Session, id: CallId, stream: Stream) {
   require session.streams.get(id) == stream
   require stream.call.credit > 0, not stream.call.is_finished(), stream.call.pieces.is_empty()
@@ -165,8 +165,8 @@ pub proof fn only_wide_sums_wait(session: Session, id: CallId, stream: Stream) {
     or (stream.call.plan.is_wide() and session.is_waiting(id))
 }
 
-// A waiting sum has no running totals, and is ready for no chunk. It's behind a sum that has credit
-// and isn't waiting, so that one can go on.
+// A waiting summary has no running results, and is ready for no chunk. It's behind a summary that
+// has credit and isn't waiting, so that one can go on.
 pub proof fn waiting_is_harmless(session: Session, id: CallId, stream: Stream) {
   require session.waits_only_if_short(), session.streams.get(id) == stream, session.is_waiting(id)
   claim stream.call.tally is none and not stream.call.is_ready(session.room_for(stream))
@@ -175,7 +175,7 @@ pub proof fn waiting_is_harmless(session: Session, id: CallId, stream: Stream) {
   }
 }
 
-// Works out what share a call needs for its next totals, and has it queue for that, unless it
+// Works out what share a call needs for its next results, and has it queue for that, unless it
 // already has one that can be made that size.
 fn Session.ask_for_share(edit self, id: CallId) {
   proved require @streams.has(id) and @streams[id].call.tally is none
@@ -204,9 +204,9 @@ fn Session.left_for(self, id: CallId) -> Int {
   @pool - @borrowed + @streams[id].borrowed()
 }
 
-// How much this sum may reserve now, or none if it has to wait. It has to leave as much again, or a
-// quarter of the pool, for calls that don't wait. But those could keep the pool low forever, so if
-// no other sum has a share, it takes what there is.
+// How much this summary may reserve now, or none if it has to wait. It has to leave as much again,
+// or a quarter of the pool, for calls that don't wait. But those could keep the pool low forever,
+// so if no other summary has a share, it takes what there is.
 fn Session.reservable(self, id: CallId, wanted: PoolSize) -> PoolSize? {
   proved require @streams.has(id)
   claim if result is some(bytes) {
@@ -224,7 +224,7 @@ fn Session.reservable(self, id: CallId, wanted: PoolSize) -> PoolSize? {
   min(wanted, left)
 }
 
-// Gives shares to the waiting sums, in order, until one doesn't fit.
+// Gives shares to the waiting summaries, in order, until one doesn't fit.
 fn Session.admit(edit self) {
   claim @keeps_calls(old self) and @waits_only_if_short() and @follows(old @queue)
   claim every id: CallId {
@@ -377,7 +377,7 @@ pub fn Session.serve(edit self, id: CallId, chunk: Chunk, now: Int) -> Bool {
   claim result == (old self).wants(id, chunk.id) and @is_after_offer(old self, id, chunk.id, now)
   claim @keeps_order(old self, id)
 
-  // A sum that has ended a block has a share for the next only if nobody is left waiting.
+  // A summary that has ended a block has a share for the next only if nobody is left waiting.
   claim if result
       and @call(id) is some(call)
       and call.tally is none
@@ -391,7 +391,7 @@ pub fn Session.serve(edit self, id: CallId, chunk: Chunk, now: Int) -> Bool {
   if not stream.call.serve(chunk, room) { return false }
   stream.waiting_since = now
 
-  // A sum keeps its share for the rest of a block, whose chunks may still be in the cache.
+  // A summary keeps its share for the rest of a block, whose chunks may still be in the cache.
   has_made_piece = stream.call.tally is none
   if has_made_piece and (stream.call.progress.partial is none or stream.call.credit == 0) {
     stream.share = :unneeded

@@ -1,7 +1,10 @@
 # Notes
 
 ## Open questions
-None.
+- Should a paused summary keep its running results? The ticket doesn't say. Today it drops them, since
+  a call with no credit holds nothing, and it may be resumed with less credit than they need. So a long
+  sum with one result starts over. Those that fit in a call's own 4 KiB could be kept without breaking
+  rule 4, but `held` would then count paused calls.
 
 ## Rules that must always hold
 1. I get every result that I asked for exactly once, labeled with its right coordinates.
@@ -25,11 +28,21 @@ None.
     kinds.
 12. A summary starts at once and is never refused for its size. Each result costs one credit, and is
     sent only once it's final.
+13. After `paused`, I get no values of that call, and no read begins for it, until I give it credit.
+14. At each `paused`, the values that I've been sent and the credit that I've been handed back add up
+    to the credit that I gave before that `pause`.
+15. The answer to a `pause` waits for no read and no other call. The pieces that its call has already
+    made come first, and if they finish it, it gets `done` and no `paused`.
 
 ## Other rules that a user would notice
 - A single index keeps its axis, with a length of 1. Only a summary drops axes.
 - A step over 2^31 selects just its start, and labels give it as 2^31.
-- Credit or a cancel for a call that isn't open is ignored, since it may have crossed with `done`.
+- Credit, a pause or a cancel for a call that isn't open is ignored, since it may have crossed with
+  `done`.
+- A read that began before a pause still ends, and its chunk goes to the cache and to other calls.
+- A summary that's paused partway along a line goes back to that block first when it's resumed.
+- The Python client's `pause()` doesn't wait for its answer. Taking even a piece that had already come
+  resumes the call.
 - A canceled call's pieces that haven't been taken for sending are dropped.
 - Closing either side of a connection ends its calls, so keep it open until `done`.
 - The server takes no commands from a client while it waits to write to it. So one that sends more
@@ -56,7 +69,7 @@ None.
   So with credit for at most 448 results, or blocks that small, it never waits. That's 224 if each
   result covers over 2^32 elements.
 - A wide summary keeps its share until it ends its block, so a short one may wait for all of a long
-  one's block on the same connection.
+  one's block on the same connection, unless that one is paused.
 - A share has to leave as much again in the pool, or a quarter of the pool. But if no other summary
   has one, the first in the queue takes what there is, so small calls can't keep it waiting.
 - A summary that's given more credit partway through a block goes to the back of the queue after its

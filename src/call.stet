@@ -2,7 +2,8 @@
 //
 // A call never keeps a chunk. It copies out what its credit and its room allow, and remembers only
 // how far it got, so the chunk can be dropped and read again later. Running results have to be kept
-// from one chunk to the next, so a call only starts as many as it already has credit to send.
+// from one chunk to the next, so a call only starts as many as it already has credit to send, and
+// drops them if that credit is taken back.
 import ./answer { is_answer }
 import ./chunk { Chunk, ChunkId }
 import ./ledger
@@ -40,8 +41,9 @@ spec fn is_settled(before: Progress, after: Progress, block: Int, piece: Piece, 
     }
 }
 
-// All the credit that a call has been given, and all the pieces that have been taken for sending.
-pub spec data History { granted: Int, sent: List<Piece> }
+// All the credit that a call has been given and has handed back, and all the pieces that have been
+// taken for sending.
+pub spec data History { granted: Int, handed_back: Int, sent: List<Piece> }
 
 pub type Call {
   pub readonly plan: Plan,
@@ -74,22 +76,30 @@ pub type Call {
   // Each result that was asked for is either still owed or in just one piece. No other is in any.
   claim ledger.is_balanced(@plan, @progress, @tally, @history.sent + @pieces)
 
-  // It has never made more values than it was given credit for.
-  claim (@history.sent + @pieces).sum(piece => piece.values.size()) + @credit == @history.granted
+  // It has never made more values than it was given credit for, less what it has handed back.
+  claim (@history.sent + @pieces).sum(piece => piece.values.size()) + @credit + @history.handed_back
+    == @history.granted
+  claim @history.handed_back >= 0
 
   // Running results never have to wait for credit.
   claim if @tally is some(tally) { tally.scores.size() <= @credit }
 
 pub fn Call.new(take plan: Plan, credit: Credit) -> Call {
   claim result.held_bytes() == 0 and result.credit == credit and result.plan == old plan
-  claim result.history == History { granted: credit, sent: [] } and not result.is_finished()
+  claim result.history == History { granted: credit, handed_back: 0, sent: [] }
+    and not result.is_finished()
   claim every block: Int, element: Int {
     result.progress.owes(block, element) == (0 <= block < result.plan.block_count())
   }
 
   progress = Progress.new(plan.block_count())
   proof ledger.starts_balanced(plan, progress)
-  Call { progress, plan, credit, history: proof_only(History { granted: credit, sent: [] }) }
+  Call {
+    progress,
+    plan,
+    credit,
+    history: proof_only(History { granted: credit, handed_back: 0, sent: [] }),
+  }
 }
 
 pub fn Call.held_bytes(self) -> Size {
@@ -136,6 +146,17 @@ pub spec fn Call.is_after_grant(self, before: Call, more: Int) -> Bool {
     and @history == History { ..before.history, granted: before.history.granted + more }
     and (@plan, @progress, @tally, @pieces)
       == (before.plan, before.progress, before.tally, before.pieces)
+}
+
+// Takes back the credit that hasn't been spent on values. Any running results are owed again.
+pub fn Call.take_credit(edit self) -> Credit {
+  claim result == old @credit and @credit == 0 and @tally is none
+  claim @history == History { ..old @history, handed_back: old @history.handed_back + result }
+  claim @plan == old @plan and @pieces == old @pieces and @is_finished() == (old self).is_finished()
+
+  if @tally.take() is some(tally) { @progress.put_back(tally.block, tally.span) }
+  @history = proof_only(History { ..@history, handed_back: @history.handed_back + @credit })
+  replace(edit @credit, 0)
 }
 
 // Returns the chunk's spot if a ready call would use it now.

@@ -3,7 +3,7 @@ import ./model { Cell }
 import ./plan { Kind, Query, Selector, Summary }
 import ./samples { Sample }
 
-type Step = grant(u8) | offer(x: u8, y: u8, z: u8) | offer_next
+type Step = grant(u8) | take_credit | offer(x: u8, y: u8, z: u8) | offer_next
 
 fn Call.offer(edit self, id: ChunkId) -> Bool { @serve(chunk.read(id), min_room) }
 
@@ -14,6 +14,10 @@ test "any order of chunks and credit gives each result once" (sample: Sample, st
       :grant(amount) => {
         expect call.grant(amount % 30)
         granted += amount % 30
+      }
+      :take_credit => {
+        granted -= call.take_credit()
+        expect granted == received.size and call.held_bytes() == 0 and not call.is_ready(max_held)
       }
       :offer(x, y, z) => _ = call.offer(samples.chunk_at([x % 5, y % 3, z % 3]))
       :offer_next => if call.next_chunk() is some(id) { _ = call.offer(id) }
@@ -60,6 +64,23 @@ test "a sum starts only as many totals as it has credit for, and then holds noth
   cells = samples.cells(call.take_pieces())
   expect cells.size == 5 and cells.all(cell => sample.expected().has(cell))
   expect call.held_bytes() == 0 and not call.is_ready(max_held)
+}
+
+test "a summary whose credit is taken back partway along a line goes on with any amount" {
+  sample = Sample { ..samples.everything, along: samples.Along { kind: each(Kind.all), first: 0 } }
+  (made_before, credit, more) = (each(0, 2), each(3, 1000), each(1, 1000))
+  var call = Call.new(sample.plan(), made_before)
+  for x in 0..5 { _ = call.offer(samples.chunk_at([x, 1, 1])) }
+  expect call.grant(credit)
+  for x in [3, 0] { expect call.offer(samples.chunk_at([x, 1, 1])) }
+  expect call.take_credit() == credit and call.tally is none
+
+  while call.next_chunk() is some(id) {
+    if call.credit == 0 { expect call.grant(more) }
+    expect call.offer(id)
+  }
+
+  expect samples.cells(call.take_pieces()).sorted() == sample.expected()
 }
 
 test "of two equal peaks the lower position wins, whichever chunk comes first" {

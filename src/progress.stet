@@ -4,8 +4,8 @@ import ./pending { Pending }
 import ./region { Span }
 import ./shape { max_volume }
 
-// A block whose first `taken` results are no longer owed.
-pub data Partial { block: Int, taken: Int } where 1 <= taken < max_volume
+// A block that has been begun, and whose first `taken` results are no longer owed.
+pub data Partial { block: Int, taken: Int } where 0 <= taken < max_volume
 
 pub type Progress { untouched: Pending, pub readonly partial: Partial? = none }
   claim if @partial is some(partial) { not @untouched.has(partial.block) }
@@ -84,6 +84,29 @@ pub fn Progress.take_from(edit self, block: Int, size: Int, limit: Int) -> Span 
   Span { from, to }
 }
 
+// Undoes the last `take_from`, which returned `span`. The block still counts as begun, since there
+// may be no room for it among the untouched ones.
+pub fn Progress.put_back(edit self, block: Int, span: Span) {
+  proved require @ends_at(block, span.to)
+  claim @partial == Partial { block, taken: span.from }
+  claim every other: Int, element: Int {
+    @owes(other, element)
+      == ((old self).owes(other, element) or (other == block and element >= span.from))
+  }
+
+  claim every other: Int {
+    @has_block(other) == ((old self).has_block(other) or other == block)
+  }
+
+  @partial = Partial { block, taken: span.from }
+}
+
+// Whether this block has been begun, and either none is left partway or it's left at `end`.
+pub spec fn Progress.ends_at(self, block: Int, end: Int) -> Bool {
+  not @untouched.has(block)
+    and (@partial is not some(partial) or (partial.block, partial.taken) == (block, end))
+}
+
 test "a block that's left partway has to be finished before another is begun" {
   var progress = Progress.new(3)
   expect progress.take_from(1, 10, 4) == Span { from: 0, to: 4 }
@@ -94,4 +117,13 @@ test "a block that's left partway has to be finished before another is begun" {
   _ = progress.take_from(2, 5, 5)
   _ = progress.take_from(0, 5, 5)
   expect progress.next_block() is none
+}
+
+test "results that are put back are the next to be taken" {
+  var progress = Progress.new(3)
+  (from, limit) = (each(0, 4), each(2, 99))
+  if from > 0 { _ = progress.take_from(1, 10, from) }
+  progress.put_back(1, progress.take_from(1, 10, limit))
+  expect progress.next_blocks(9) == [1, 0, 2]
+  expect progress.take_from(1, 10, 99) == Span { from, to: 10 }
 }

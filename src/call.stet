@@ -345,6 +345,18 @@ pub spec fn Call.is_after_sending(self, before: Call) -> Bool {
       == (before.plan, before.progress, before.tally, before.credit)
 }
 
+// Whether all of its credit was handed back, and all of its pieces were taken for sending.
+pub spec fn Call.is_after_pause(self, before: Call) -> Bool {
+  @credit == 0
+    and @pieces.is_empty()
+    and @plan == before.plan
+    and @history == History {
+      granted: before.history.granted,
+      handed_back: before.history.handed_back + before.credit,
+      sent: before.history.sent + before.pieces,
+    }
+}
+
 // Over its whole life, a call that has finished made each result once, and made nothing else.
 pub proof fn finished_call_made_each_result_once(call: Call) {
   require call.is_finished()

@@ -13,7 +13,7 @@ import ./call { Call, Credit }
 import ./chunk { Chunk, ChunkId }
 import ./plan { Plan }
 import ./schedule { Ready }
-import ./session { CallId, Delivery, OpenError, PoolSize, Session, Stream }
+import ./session { CallId, Delivery, OpenError, Pause, PoolSize, Session, Stream }
 
 // Readers wait on this for a chunk to be wanted.
 pub const demand_changed = tasks.Notify.new()
@@ -31,6 +31,7 @@ pub shared port Shared = Hub {
   set_away,
   open,
   grant,
+  pause,
   cancel,
   is_open,
   has_calls,
@@ -182,6 +183,20 @@ pub fn Hub.grant(edit self, seat: SeatId, id: CallId, more: Credit) -> Bool {
   edit found = @seated.get(seat) else return true
   found.has_news = true
   found.session.grant(id, more)
+}
+
+// Returns none if the call isn't open.
+pub fn Hub.pause(edit self, seat: SeatId, id: CallId) -> Pause? {
+  claim @keeps_seats(old self, seat)
+  claim if (old @seated).get(seat) is some(was) and @seated.get(seat) is some(found) {
+    found.session.is_after_pause(was.session, id, result) and found.has_news
+  }
+
+  claim never panics
+
+  edit found = try @seated.get(seat)
+  found.has_news = true  // Other calls may have room again.
+  found.session.pause(id)
 }
 
 // Returns whether the call was open.

@@ -7,7 +7,7 @@ import ./samples { Along, Band, Cut, Sample, sum_along }
 // A hub, with clients and readers that only act when a test tells them to.
 type Bench { hub: Hub, seats: List<SeatId>, clients: List<Client> = [], reads: List<Read> = [] }
 
-// One call. Its id is its position in `clients`.
+// One call. Its id is its position in `clients`, and `granted` leaves out what was handed back.
 data Client {
   seat: SeatId,
   expected: List<Cell>,
@@ -40,15 +40,25 @@ fn Bench.grant(edit self, id: Int, more: Credit) {
 fn Bench.collect(edit self, seat: Int) -> Bool {
   if not @hub.has_news(@seats[seat]) { return false }
   for id in @hub.start_round(@seats[seat]) { @hub.serve_from_cache(@seats[seat], id) }
-  for delivery in @hub.end_round(@seats[seat]) {
-    edit client = @clients[delivery.id]
-    if client.is_over or client.seat != @seats[seat] { panic("a stray delivery") }
-    client.cells.append(samples.cells(delivery.pieces))
-    client.is_over = delivery.is_last
-    if client.cells.size > client.granted { panic("more was sent than was granted") }
-  }
-
+  for delivery in @hub.end_round(@seats[seat]) { @receive(@seats[seat], delivery) }
   true
+}
+
+fn Bench.receive(edit self, seat: SeatId, delivery: Delivery) {
+  edit client = @clients[delivery.id]
+  if client.is_over or client.seat != seat { panic("a stray delivery") }
+  client.cells.append(samples.cells(delivery.pieces))
+  client.is_over = delivery.is_last
+  if client.cells.size > client.granted { panic("more was sent than was granted") }
+}
+
+fn Bench.pause(edit self, id: Int) {
+  seat = @clients[id].seat
+  Pause { delivery, unspent } = @hub.pause(seat, u32(id)) else return
+  @receive(seat, delivery)
+  edit client = @clients[id]
+  client.granted -= unspent
+  if client.granted != client.cells.size { panic("the credit doesn't add up") }
 }
 
 fn Bench.start_read(edit self) -> Bool {
@@ -81,6 +91,7 @@ fn Client.is_complete(self) -> Bool { @is_over and @cells.sorted() == @expected 
 type Step =
   | open(seat: u8, sample: Sample, credit: u8)
   | grant(call: u8, more: u8)
+  | pause(call: u8)
   | cancel(call: u8)
   | collect(seat: u8)
   | set_away(seat: u8, is_away: Bool)
@@ -99,6 +110,7 @@ test "whatever happens, a call with enough credit finishes, and is right" (
     match step {
       :open(seat, sample, credit) => bench.open(seat % 3, sample, credit % 40)
       :grant(call, more) => if count > 0 { bench.grant(Int(call) % count, more % 40) }
+      :pause(call) => if count > 0 { bench.pause(Int(call) % count) }
       :cancel(call) => if count > 0 {
         id = Int(call) % count
         edit client = bench.clients[id]
@@ -199,6 +211,20 @@ test "credit that comes one value at a time is served from the cache" {
     bench.settle()
   }
 
+  expect bench.clients[0].is_complete() and bench.hub.stats().reads == chunk_count
+}
+
+test "a paused call takes nothing from the reads that had begun, and causes no more" {
+  var bench = Bench.new(1 << 20, 1 << 20)
+  bench.open(0, Sample { ..samples.everything, along: each(none, sum_along(0)) }, 1000)
+  for _ in 0..4 { expect bench.start_read() }
+  bench.finish_read(0)
+  bench.pause(0)
+  bench.settle()
+  expect bench.hub.stats().reads == 4 and bench.hub.stats().held_bytes == 0
+
+  bench.grant(0, bench.clients[0].lacking())
+  bench.settle()
   expect bench.clients[0].is_complete() and bench.hub.stats().reads == chunk_count
 }
 
@@ -428,6 +454,7 @@ type WideStep =
   | open(kind: Kind, rows: Layers, columns: Width, credit: u16)
   | open_small(columns: Width, is_slice: Bool, kind: Kind, credit: u16)
   | grant(call: u8, more: u16)
+  | pause(call: u8)
   | cancel(call: u8)
   | collect
   | read(count: u8)
@@ -453,6 +480,7 @@ test "whatever happens among wide summaries, each call gets all that it has cred
         credit,
       )
       :grant(call, more) => bench.grant(Int(call) % count, more % 5000)
+      :pause(call) => bench.pause(Int(call) % count)
       :cancel(call) => {
         id = Int(call) % count
         if bench.hub.cancel(bench.seats[0], u32(id)) { canceled.add(id) }

@@ -24,6 +24,9 @@ pub data Stream { call: Call, waiting_since: Int, share: Share = :unneeded }
 // Pieces to send. If `is_last` is set, the call is over.
 pub data Delivery { id: CallId, pieces: List<Piece>, is_last: Bool }
 
+// The pieces that a call had made when it was paused, and the credit that it hadn't spent.
+pub data Pause { delivery: Delivery, unspent: Credit }
+
 pub type OpenError = id_in_use | too_many_calls
 
 fn Stream.borrowed(self) -> Size {
@@ -241,8 +244,7 @@ fn Session.admit(edit self) {
 
 fn Session.set_share(edit self, id: CallId, share: Share) {
   proved require @call(id) is some(call)
-    and call.tally is none
-    and (share is :unneeded or can_use_share(call))
+    and (share is :unneeded or (call.tally is none and can_use_share(call)))
   proved require share is not :reserved(bytes) or bytes <= @left_for(id)
   claim @keeps_calls(old self)
   claim if (share is :awaited(_)) == (old self).is_waiting(id) {
@@ -319,6 +321,38 @@ pub spec fn Session.is_after_grant(self, before: Session, id: CallId, more: Int)
   } else {
     identical(self, before)
   }
+}
+
+// Takes a call's credit and its queued pieces, and closes it if those finish it. Returns none if it
+// isn't open.
+pub fn Session.pause(edit self, id: CallId) -> Pause? {
+  claim @is_after_pause(old self, id, result)
+  claim @follows((old @queue).filter(other => other != id))
+
+  if not @streams.has(id) { return none }
+  @set_share(id, :unneeded)
+  edit stream = @streams[id]
+  others = @borrowed - stream.borrowed()
+  unspent = stream.call.take_credit()
+  @borrowed = others + stream.borrowed()
+  delivery = @drain_call(id) else Delivery { id, pieces: [], is_last: false }
+  @admit()
+  Pause { delivery, unspent }
+}
+
+pub spec fn Session.is_after_pause(self, before: Session, id: CallId, pause: Pause?) -> Bool {
+  was = before.streams.get(id) else return pause is none and identical(self, before)
+  pause is some(Pause { delivery, unspent })
+    and delivery == Delivery { id, pieces: was.call.pieces, is_last: was.call.is_finished() }
+    and unspent == was.call.credit
+    and @differs_only_in(before, id)
+    and if delivery.is_last {
+      not @streams.has(id)
+    } else {
+      @streams.get(id) is some(stream)
+        and stream.call.is_after_pause(was.call)
+        and stream.waiting_since == was.waiting_since
+    }
 }
 
 // Returns whether the call was open.

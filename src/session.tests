@@ -152,3 +152,32 @@ test "small calls that have emptied the pool can't keep a wide sum waiting" {
   expect not session.ready_ids().has(2)
   expect session.cancel(1) and session.ready_ids().has(2)
 }
+
+test "a pause takes only its own call's pieces, and closes the call if they finish it" {
+  var session = Session.new(max_pool)
+  for id in 1..=3 {
+    session.open_all(u32(id), 50_000)
+    expect session.offer(u32(id), 0)
+  }
+
+  expect session.offer(2, 1)
+  (first, second) =
+    (session.pause(1) else panic("it's open"), session.pause(2) else panic("it's open"))
+  expect first.unspent == 30_000 and first.delivery.pieces.size == 1 and not first.delivery.is_last
+  expect second.delivery.pieces.size == 2 and second.delivery.is_last
+  expect session.pause(1)?.unspent == 0 and session.pause(2) is none
+  expect not session.offer(1, 1) and session.drain().map(delivery => delivery.id) == [3]
+}
+
+test "a paused summary gives up its share or its place, and is resumed at the back of the queue" {
+  var session = Session.new(crowded_pool)
+  for id in 1..=4 { session.open_band(u32(id), wide) }
+  if each(false, true) {
+    expect session.serve(1, chunk.read(session.next_chunk(1) else panic("it's ready")), 1)
+  }
+
+  expect session.pause(2)?.unspent == 1 << 20 and session.ready_ids() == [1]
+  expect session.pause(1)?.unspent == 1 << 20 and session.ready_ids() == [3]
+  expect session.held_bytes() == 0
+  expect session.grant(2, 4000) and session.grant(1, 4000) and session.queue == [4, 2, 1]
+}

@@ -72,6 +72,7 @@ A client sends lines of up to 1024 bytes.
 | `slice ID CREDIT NAME RANGE…` | Opens a call for the elements, with a range for each axis |
 | `KIND ID CREDIT NAME AXES RANGE…` | Opens a call for a summary of them, of one of the kinds below |
 | `credit ID N` | Lets the call send `N` more values |
+| `pause ID` | Takes back all the credit that the call hasn't spent on values |
 | `cancel ID` | Ends the call early |
 | `list` | Is answered by `arrays NAME:SHAPE:CHUNK…` |
 | `stats` | Is answered by `stats reads=N calls=N held=BYTES cached=CHUNKS`, for the whole server |
@@ -95,12 +96,25 @@ The server sends lines too, and a piece's line is followed by its values.
 |-|-|
 | `open ID RANGE…` | The call has begun, and these are the coordinates of its whole result |
 | `piece ID TYPE COUNT OFFSET RANGE…` | `COUNT` signed little-endian values follow, of 4, 8 or 16 bytes. A slice's are `i32`. The ranges are a box, in the array's coordinates. The values are that box's, in row-major order, starting from its element number `OFFSET` |
+| `paused ID N` | The answer to `pause`. The call now has no credit, and `N`, which may be 0, is what it had |
 | `done ID` | Every result has been sent |
 | `error ID REASON` | The call has ended early, or never began: `no_such_array`, `wrong_rank`, `bad_range`, `no_such_axis`, `repeated_axis`, `too_many_calls`, `too_much_credit` or `canceled` |
 | `bye REASON` | The connection is closing: `bad_command`, `line_too_long`, `id_in_use`, `full`, `timed_out` or `shutting_down` |
 
 Pieces come in any order, and those of different calls are mixed. A summary's ranges leave out the
 listed axes, so with all of them it has one result and no ranges. Each of its values is final.
+
+### Pausing a call
+
+The pieces that the call has already made come before `paused`. If they finish it, it gets `done` and
+no `paused`. Neither answer waits for a read, or for another call. At each `paused`, the values that
+you've been sent and the credit that you've been handed back add up to the credit that you gave before
+that `pause`. Like `credit`, a `pause` for a call that isn't open is ignored.
+
+The call stays open, but makes no values, causes no more reads and holds no memory. `credit` resumes it,
+by any amount, and `cancel` ends it. **A summary drops its running results,** and their credit is handed
+back too. So when it's resumed, it starts its current pass again. If it has just one result, that's all
+of its work, and it won't finish if you always pause it sooner than that takes.
 
 ### A client that's away
 
@@ -150,7 +164,7 @@ they take about as many passes as they would one after another.
 
 A waiting summary gets its `open` at once, and takes credit and a cancel like any call. It holds no
 running results and causes no reads. A summary gives up its share when it ends a block or runs out of
-credit, and joins the back of the queue when it needs one again.
+credit, and its share or its place when it's paused. It joins the back of the queue when it needs one again.
 
 **Chunks are still read again,** unless they're in the cache, when a summary takes several passes along
 a line because:

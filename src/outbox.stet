@@ -16,7 +16,7 @@ pub const poll_interval = 1s
 const away_after = 5s
 const max_write_size = 256 << 10
 
-// Pieces and the ends of calls are owed. Any other message is a reply.
+// Pieces, `paused` and the ends of calls are owed. Any other message is a reply.
 pub type Kind = owed | reply
 
 // `sent` counts bytes, and the last one that's owed is among the first `owed_until`.

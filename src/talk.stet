@@ -25,10 +25,11 @@ pub fn options(connections: ConnectionCount, pool: PoolSize) -> listener.Options
 unique type Member { seat: SeatId } cleanup Shared.leave(seat)
 
 pub fn handle_connection(edit connection: listener.Connection, arrays: [Frozen<Array>]) {
-  // A connection acts only on its own seat, and has just one way to take pieces from the hub.
+  // A connection acts only on its own seat, and has just two ways to take pieces from the hub.
   claim before run_command(_, seat, _) { Shared.join returned seat }
   claim before send_pieces(_, used) { Shared.join returned used.seat }
   claim never uses Shared.end_round except [send_pieces]
+  claim never uses Shared.pause except [run_command]
 
   member = Member { seat: Shared.join() }
   var output = Outbox(member.seat, connection.socket)
@@ -120,7 +121,7 @@ fn next_line(edit connection: listener.Connection, output: Outbox) -> List<u8>? 
 data IdInUse {}
 
 // Returns the answer, which is empty if there's none.
-fn run_command(command: Command, seat: SeatId, arrays: [Frozen<Array>]) -> (Kind, Text)
+fn run_command(command: Command, seat: SeatId, arrays: [Frozen<Array>]) -> (Kind, List<u8>)
     fails IdInUse {
   // A call gets the plan and the credit that its client asked for.
   claim before Shared.grant(used, id, more) { used == seat and command == :grant(id, more) }
@@ -133,7 +134,20 @@ fn run_command(command: Command, seat: SeatId, arrays: [Frozen<Array>]) -> (Kind
 
   claim Shared.grant.calls.size <= 1
 
-  match command {
+  // Only `pause` pauses a call, and its answer has just what the hub gave up.
+  claim before Shared.pause(used, id) { used == seat and command == :pause(id) }
+  claim Shared.pause.calls.size <= 1
+  claim if succeeds and command is :pause(_) {
+    result.0 is :owed
+      and last Shared.pause returned taken
+      and if taken is some(pause) {
+        result.1 == wire.spelled_pause(pause)
+      } else {
+        result.1.is_empty()
+      }
+  }
+
+  (kind, text): (Kind, Text) = match command {
     :list => (:reply, wire.arrays_message(arrays))
     :stats => (:reply, wire.stats_message(Shared.stats()))
     :open(id, credit, query) => (:reply, open(seat, id, credit, query, arrays))
@@ -142,8 +156,11 @@ fn run_command(command: Command, seat: SeatId, arrays: [Frozen<Array>]) -> (Kind
     } else {
       stop(seat, id, "too_much_credit")
     }
+    :pause(id) => return (:owed, wire.encode_pause(Shared.pause(seat, id) else return (:owed, [])))
     :cancel(id) => stop(seat, id, "canceled")
   }
+
+  (kind, text.into_bytes())
 }
 
 fn open(seat: SeatId, id: CallId, offered: Int, query: Query, arrays: [Frozen<Array>]) -> Text

@@ -4,7 +4,7 @@ import ./catalog { Array }
 import ./hub { Stats }
 import ./piece { Piece }
 import ./plan { Kind, Plan, Query, Selector, Summary }
-import ./session { CallId, Delivery }
+import ./session { CallId, Delivery, Pause }
 
 pub const max_line_size = 1024
 
@@ -13,6 +13,7 @@ pub type Command =
   | stats
   | open(id: CallId, credit: Int, query: Query)
   | grant(id: CallId, more: Int)
+  | pause(id: CallId)
   | cancel(id: CallId)
 
 pub fn parse_command(line: [u8]) -> Command? {
@@ -25,6 +26,7 @@ pub fn parse_command(line: [u8]) -> Command? {
       :open(try parse_id(id), try parse_credit(credit), query)
     }
     ["credit", id, more] => :grant(try parse_id(id), try parse_credit(more))
+    ["pause", id] => :pause(try parse_id(id))
     ["cancel", id] => :cancel(try parse_id(id))
     [kind, id, credit, array, axes, ..] => {
       summary = Summary { kind: try Kind.from_name(kind), axes: try parse_axes(axes) }
@@ -152,6 +154,25 @@ spec fn spelled_delivery(delivery: Delivery) -> [u8] {
 
 pub spec fn spelled(deliveries: [Delivery]) -> [u8] {
   deliveries.flat_map(delivery => spelled_delivery(delivery))
+}
+
+pub spec fn spelled_pause(pause: Pause) -> [u8] {
+  made = spelled_delivery(pause.delivery)
+  if pause.delivery.is_last {
+    made
+  } else {
+    made + "paused {pause.delivery.id} {pause.unspent}\n".bytes
+  }
+}
+
+// The call's pieces, and then `done` or `paused`.
+pub fn encode_pause(take pause: Pause) -> List<u8> {
+  claim result == spelled_pause(old pause)
+
+  (id, is_last) = (pause.delivery.id, pause.delivery.is_last)
+  var out = encode([take pause.delivery])
+  if not is_last { out.extend("paused {id} {pause.unspent}\n") }
+  out
 }
 
 pub fn encode(deliveries: [Delivery]) -> List<u8> {

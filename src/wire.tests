@@ -51,6 +51,7 @@ test "a command means what was typed" (
   }
 
   expect parse_command("credit {id} {credit}") == :grant(id, credit)
+  expect parse_command("pause {id}") == :pause(id)
   expect parse_command("cancel {id}") == :cancel(id)
 }
 
@@ -72,6 +73,13 @@ test "a piece is a line and then little-endian values" {
   ])
 }
 
+test "a pause is answered by its call's pieces, and then `paused` or `done`" {
+  (is_last, end) = each((false, "paused 7 12\n"), (true, "done 7\n"))
+  pieces: List<Piece> = [Piece { label: [], offset: 0, values: :of_i32([1]) }]
+  expect encode_pause(Pause { delivery: Delivery { id: 7, pieces, is_last }, unspent: 12 })
+    == concat(["piece 7 i32 1 0\n", [1, 0, 0, 0], end])
+}
+
 test "the longest lines fit in what the budget allows a piece" {
   label = List.filled(8, Range { start: 1_000_000_000, step: 1_000_000_000, count: 2 })
   longest = Piece {
@@ -82,4 +90,7 @@ test "the longest lines fit in what the budget allows a piece" {
 
   expect encode([Delivery { id: 4294967295, pieces: [longest], is_last: true }]).size
     <= longest.bytes()
+
+  delivery = Delivery { id: 4294967295, pieces: [longest], is_last: false }
+  expect encode_pause(Pause { delivery, unspent: call.max_credit }).size <= longest.bytes()
 }

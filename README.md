@@ -42,6 +42,19 @@ those positions into coordinates in `result()`. Pieces keep them as positions.
 For a large result, loop over `call.pieces()`. With NumPy, a piece goes into its box as
 `box.flat[piece.offset:piece.offset + len(piece.values)] = piece.values`.
 
+To take a quick look at something else, `pause()` your long calls. Each stays paused while you wait for
+others, and goes on with its usual window when you next ask for its results:
+
+```python
+from slices import Client
+
+client = Client("127.0.0.1", 7400)
+probe = client.slice("heat", ":20000", "100", "100")
+probe.pause()
+print(client.slice("heat", "0", "0", ":2").result())  # [1832589508, 1095986668]
+print(sum(probe.result()))                            # 166523611095
+```
+
 You can interrupt a cell that's waiting, by hand or by SIGALRM, and go on with any call afterward. As
 with any iterator, `pieces()` doesn't repeat the piece that your loop had just taken.
 

@@ -7,7 +7,7 @@
     print(row.result(), totals.result(), peak.result())
 
 Calls run side by side. While you wait for one, the others get up to `window` values ahead and then
-pause, so a call that you never look at costs neither side much.
+stop, so a call that you never look at costs neither side much. To stop one sooner, `pause()` it.
 
 You can interrupt a wait, or give `client.socket` a timeout, and go on with any call afterward.
 """
@@ -134,6 +134,8 @@ class Call:
         self.places_in = places_in  # the array's name, if the values are positions in it
         self.arrived = 0  # how many values have come
         self.credited = 0  # how many of those have had their credit given back
+        self.is_paused = False
+        self.unspent = 0  # the credit that pauses have handed back, until it's given again
         self.ranges = None  # the coordinates of the whole result, once the server has said
         self.waiting = collections.deque()  # each piece, with what it brought `arrived` up to
         self.is_over = False
@@ -142,6 +144,7 @@ class Call:
     def pieces(self):
         """Yields each piece once, as it comes, and gives its credit back."""
         while self.waiting or not self.is_over:
+            self.resume()
             if not self.waiting:
                 self.client.exchange()
                 continue
@@ -156,6 +159,7 @@ class Call:
     def result(self):
         """Returns every value, in row-major order. A place is given as the array's coordinates."""
         while not self.is_over:
+            self.resume()
             self.give_back(self.arrived)
             self.client.exchange()
         if self.error:
@@ -169,8 +173,24 @@ class Call:
         shape = self.client.shapes[self.places_in]
         return [coordinates(position, shape) for position in values]
 
+    def pause(self):
+        """Stops the call until you next ask for its results."""
+        with uninterrupted():
+            self.is_paused = True
+            self.client.queue("pause", self.id)
+        self.client.flush()
+
     def cancel(self):
         self.client.send("cancel", self.id)
+
+    def resume(self):
+        """Queues the credit that pauses have handed back."""
+        self.is_paused = False
+        if self.is_over or not self.unspent:
+            return
+        with uninterrupted():
+            self.client.queue("credit", self.id, self.unspent)
+            self.unspent = 0
 
     def give_back(self, count):
         """Queues the credit for the first `count` values, by half windows."""
@@ -320,6 +340,11 @@ class Client:
             call = self.calls[int(words[0])]
             call.arrived += len(values)
             call.waiting.append((Piece(parse_ranges(words[4:]), int(words[3]), values), call.arrived))
+        elif kind == "paused":
+            call = self.calls[int(words[0])]
+            call.unspent += int(words[1])
+            if not call.is_paused:
+                call.resume()  # Its results were asked for before this answer came.
         else:
             call = self.calls.pop(int(words[0]))
             call.is_over = True

@@ -71,6 +71,8 @@ def notebook(server, run):
     row = run(lambda: client.slice("heat", "0", "0", "62:67", window=2))
     totals = run(lambda: client.sum("heat", 0, ":40", "5", "0:2", window=1))
     place = run(lambda: client.argmax("heat", (0, 2), ":3", "5", "0:2"))
+    run(totals.pause)
+    run(row.pause)
     pieces = []
     run(lambda: pieces.extend(row.pieces()))
     cells = sorted(cell for piece in pieces for cell in piece.cells())
@@ -118,6 +120,7 @@ def check_many_commands(server):
         lambda: calls.append(client.slice("fine", rng.randrange(2**31), window=0)),
         lambda: calls.append(client.sum("missing", 0, ":")),
         lambda: client.send("credit", rng.choice(calls).id, 0),
+        lambda: rng.choice(calls).pause(),
         lambda: rng.choice(calls).cancel(),
     ]
     for command in rng.choices(commands, k=40000):

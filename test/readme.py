@@ -14,7 +14,7 @@ with open(os.path.join(here, "../README.md"), encoding="utf-8") as file:
     readme = file.read()
 
 examples = re.findall(r"```python\n(.*?)```", readme, re.DOTALL)
-assert len(examples) == 2
+assert len(examples) == 3
 with Server("--array", re.search(r"--array (\S+)", readme)[1]) as server:
     for example in examples:
         with contextlib.redirect_stdout(io.StringIO()) as printed:

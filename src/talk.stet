@@ -11,6 +11,9 @@ import ./plan { Plan, Query }
 import ./session { CallId, PoolSize }
 import ./wire { Command }
 
+// A round over cached chunks can take seconds, so it looks this often for a `pause`.
+const look_interval = 10ms
+
 pub fn options(connections: ConnectionCount, pool: PoolSize) -> listener.Options {
   listener.Options {
     max_connections: connections,
@@ -66,13 +69,28 @@ fn send_pieces(edit connection: listener.Connection, edit output: Outbox) {
 
   seat = output.seat
   if not Shared.has_news(seat) { return }
+  var looked_at = Clock.monotonic()
   for id in Shared.start_round(seat) {
     Shared.serve_from_cache(seat, id)
     if not tasks.yield_now() { fail listener.EndReason.draining }
+    if Clock.monotonic() - looked_at >= look_interval {
+      output.flush(edit connection)  // An earlier `paused` may have been held back.
+      take_in_commands(edit connection, seat)
+
+      // The pause will be news, so the other calls go on in the next round.
+      if wire.has_pause(connection.buffered()) { break }
+      looked_at = Clock.monotonic()
+    }
   }
 
   batch = wire.encode(Shared.end_round(seat))
   output.send(edit connection, :owed, batch)
+}
+
+// Buffers what the client has sent, without waiting. Call `Outbox.flush` first.
+fn take_in_commands(edit connection: listener.Connection, seat: SeatId) {
+  event = connection.wait_for(hub.news_for(seat), 0s, () => false)
+  if event is :peer_closed { fail listener.EndReason.closed }
 }
 
 // Returns none if there's news first, or if the client stops being owed anything.
@@ -100,8 +118,7 @@ fn next_line(edit connection: listener.Connection, output: Outbox) -> List<u8>? 
   // While there's news, `read_line_or` returns without looking at the socket. Sums over cached
   // chunks can keep that up for minutes, so this takes in any commands that have arrived.
   if Shared.has_news(seat) and not connection.buffered().has('\n') {
-    event = connection.wait_for(news, 0s, () => false)
-    if event is :peer_closed { fail listener.EndReason.closed }
+    take_in_commands(edit connection, seat)
   }
 
   if Shared.has_calls(seat) or not is_owed {

@@ -37,6 +37,12 @@ pub fn parse_command(line: [u8]) -> Command? {
   }
 }
 
+// Whether any whole line of this input begins with the word `pause`.
+pub fn has_pause(input: [u8]) -> Bool {
+  end = input.find_last('\n') else return false
+  input[..end].split('\n').any(line => line.words().first() is some(word) and word == "pause")
+}
+
 fn parse_id(word: Str) -> CallId? { u32.of(try word.parse_digits(10)) }
 
 fn parse_credit(word: Str) -> Int? {

@@ -19,6 +19,9 @@ expect parse_command("credit 4294967295 1152921504606846976") == :grant(42949672
 expect parse_command(each("", "cancel 4294967296", "credit 1 -1", "credit 1 +1", "slice 1 heat :"))
   is none
 
+expect has_pause(each("pause 1\n", "list\n  pause 1\r\ncredit"))
+expect not has_pause(each("", "pause 1", "list\npause 1", "slice 1 1 pause :\n"))
+
 // Each part of a range may be left out.
 data Typed { start: Int?, stop: Int?, step: Int? }
 

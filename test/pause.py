@@ -63,6 +63,36 @@ def check_paused_after_every_piece(server):
         assert sorted(cells) == sorted(cell for piece in whole.pieces() for cell in piece.cells())
 
 
+def check_busy_connection():
+    """The answer doesn't wait for other calls, though they have seconds of work in the cache."""
+    with Server("--array=frame:1024x1024:1024x1024") as server:
+        client = server.connect()
+        peak = client.argmax("frame", (0, 1), ":", ":").result()
+        for is_pause_first in [True, False]:
+            probe = client.slice("frame", ":", ":", window=0)
+            others = [client.argmax("frame", (0, 1), ":", ":", window=0) for _ in range(255)]
+            settle(client)
+
+            probe.is_paused = True
+            pause = b"credit %d 5\npause %d\n" % (probe.id, probe.id)
+            credits = b"".join(b"credit %d 1\n" % call.id for call in others)
+            started = time.monotonic()
+            if is_pause_first:
+                client.socket.sendall(pause + credits)
+            else:
+                client.socket.sendall(credits)
+                time.sleep(0.05)
+                client.socket.sendall(pause)
+            while not probe.unspent:
+                client.exchange()
+            waited = time.monotonic() - started
+            probe.cancel()
+            while client.calls:
+                client.exchange()
+            assert waited < (time.monotonic() - started) / 2, waited
+            assert all(call.result() == peak for call in others)
+
+
 def check_largest_calls():
     """A full connection of endless calls, on the largest chunks, all stop and hold nothing."""
     with Server("--array=big:1048576x1048576x1048576:1x1024x1024") as server:
@@ -86,4 +116,5 @@ check_paused_while_waiting()
 with Server(HEAT, "--read-delay=5ms") as running:
     check_usual_window(running)
     check_paused_after_every_piece(running)
+check_busy_connection()
 check_largest_calls()

@@ -177,7 +177,8 @@ they take about as many passes as they would one after another.
 
 A waiting summary gets its `open` at once, and takes credit and a cancel like any call. It holds no
 running results and causes no reads. A summary gives up its share when it ends a block or runs out of
-credit, and its share or its place when it's paused. It joins the back of the queue when it needs one again.
+credit, and its share or its place when it's paused. It joins the back of the queue when it needs one
+again.
 
 **Chunks are still read again,** unless they're in the cache, when a summary takes several passes along
 a line because:
@@ -209,8 +210,13 @@ only the terms and the reasoning for them, and none of their code runs.
   any chunk shape, whichever chunks the call is offered, in any order, and however its credit comes.
 - **Exactly once.** Over a call's life no result is in two pieces, and none that it didn't ask for is
   in any. A call is `done` only when every result has been in one.
-- **Credit.** The values that a call has made, and the credit that it has left, always add up to the
-  credit that it was given. A command gives only the credit that it names.
+- **Credit.** The values that a call has made, the credit that it has left and the credit that it has
+  handed back always add up to the credit that it was given. A command gives only the credit that it
+  names.
+- **Pausing.** A pause takes all of its call's queued pieces and unspent credit in one step, and closes
+  the call just if those finish it. The answer is those pieces, and then `done`, or `paused` with that
+  credit. The proof follows it as far as the outbox. The call then holds nothing, and can't make a value
+  or cause a read until it has credit. No other call's credit, pieces or running results change.
 - **Refusals.** A query gets `no_such_array`, `wrong_rank`, `no_such_axis`, `repeated_axis` or
   `bad_range` just when that's the first thing wrong with it. Otherwise its plan has just the kind,
   the axes and the indexes that it asked for.
@@ -223,10 +229,10 @@ only the terms and the reasoning for them, and none of their code runs.
   that's waiting, and the chunk that it asks for takes it a step on. Nothing that the hub does for one
   connection changes another's calls. How many reads a call takes isn't proved.
 - **Waiting for memory.** A waiting summary has no running results, and isn't ready for any chunk.
-  Summaries wait only while the first of them would take over half of what the other calls leave of the
-  pool, and an unfinished one on the same connection has both a share and credit. They join the queue
-  at the back, and leave it from the front unless they're canceled. None gets a new share, or keeps one
-  past the end of its block, ahead of one that's waiting.
+  Summaries wait only while the first of them would take over half of what the other calls leave of
+  the pool, and an unfinished one on the same connection has both a share and credit. They join the
+  queue at the back, and leave it from the front unless they're canceled or paused. None gets a new
+  share, or keeps one past the end of its block, ahead of one that's waiting.
 - **Memory.** A connection's calls' values and running results fit in its pool and their own 4 KiB each,
   and the budget's shares add up to no more than two thirds of `--memory`. Counting those values
   for `stats` allocates nothing.
@@ -257,9 +263,11 @@ only the terms and the reasoning for them, and none of their code runs.
   the socket. The Python client has no proofs either, and test/client.py interrupts a short session
   at each line that it runs. test/frames.py checks its time and memory, and test/readme.py runs the
   examples above.
+- That the answer to a `pause` doesn't wait for a read or another call. test/pause.py tries it beside
+  255 calls that have seconds of work in the cache, and checks the client's window across pauses.
 - That calls do finish: the readers, the cache and the wake-ups. They're run against a plain model
-  with random orders of reads, credit, cancels and stalls, beside a crowd of popular calls with up to
-  8 readers, and as a whole server on a simulated network.
+  with random orders of reads, credit, pauses, cancels and stalls, beside a crowd of popular calls
+  with up to 8 readers, and as a whole server on a simulated network.
 - That a wide summary asks for a share that's large enough, that it does get one in the end, and that
   wide ones take at most one and a half times the reads together that they take in turn. Sizes, pools
   and caches are drawn at random, and test/sums.py and test/summaries.py try the real server. For sums

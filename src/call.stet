@@ -69,6 +69,12 @@ pub type Call {
       }
   }
 
+  // Running results are the last that were taken, so they can be put back.
+  claim if @tally is some(tally) {
+    @progress.ends_at(tally.block, tally.span.to)
+      and (@progress.partial is not none or tally.span.to == size_of(@plan.box(tally.block)))
+  }
+
   // Every element and every summary is right, whichever chunks it was offered, and in whatever
   // order.
   claim every piece in @history.sent + @pieces { piece.is_right(@plan) }
@@ -155,6 +161,14 @@ pub fn Call.take_credit(edit self) -> Credit {
   claim @plan == old @plan and @pieces == old @pieces and @is_finished() == (old self).is_finished()
 
   if @tally.take() is some(tally) { @progress.put_back(tally.block, tally.span) }
+  proof ledger.nothing_is_entered(
+    @plan,
+    old @progress,
+    old @tally,
+    @progress,
+    none,
+    @history.sent + @pieces,
+  )
   @history = proof_only(History { ..@history, handed_back: @history.handed_back + @credit })
   replace(edit @credit, 0)
 }

@@ -196,7 +196,13 @@ pub fn Hub.pause(edit self, seat: SeatId, id: CallId) -> Pause? {
 
   edit found = try @seated.get(seat)
   found.has_news = true  // Other calls may have room again.
-  found.session.pause(id)
+  spec was = found.session
+  pause = found.session.pause(id)
+  prove every other, stream in found.session.streams {
+    stream.waiting_since == was.streams[other].waiting_since
+  }
+
+  pause
 }
 
 // Returns whether the call was open.

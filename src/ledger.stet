@@ -92,7 +92,7 @@ pub proof fn nothing_is_entered(
   before: Progress,
   tally: Tally?,
   after: Progress,
-  running: Tally,
+  running: Tally?,
   made: [Piece],
 ) {
   require is_balanced(plan, before, tally, made)

@@ -60,6 +60,7 @@ pub fn Progress.take_from(edit self, block: Int, size: Int, limit: Int) -> Span 
   proved require @can_take_from(block), (@partial?.taken else 0) < size
   claim result.to <= size and result.size() == min(limit, size - result.from)
   claim if @partial is some(partial) { partial.block == block and partial.taken < size }
+  claim @ends_at(block, result.to) and (@partial is none) == (result.to == size)
   claim every other: Int {
     if @has_block(other) { (old self).has_block(other) }
   }

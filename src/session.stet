@@ -244,7 +244,8 @@ fn Session.admit(edit self) {
 
 fn Session.set_share(edit self, id: CallId, share: Share) {
   proved require @call(id) is some(call)
-    and (share is :unneeded or (call.tally is none and can_use_share(call)))
+    and call.tally is none
+    and (share is :unneeded or can_use_share(call))
   proved require share is not :reserved(bytes) or bytes <= @left_for(id)
   claim @keeps_calls(old self)
   claim if (share is :awaited(_)) == (old self).is_waiting(id) {
@@ -329,12 +330,21 @@ pub fn Session.pause(edit self, id: CallId) -> Pause? {
   claim @is_after_pause(old self, id, result)
   claim @follows((old @queue).filter(other => other != id))
 
-  if not @streams.has(id) { return none }
-  @set_share(id, :unneeded)
-  edit stream = @streams[id]
+  // What has been sent and handed back is then all that it was given, and it pins nothing.
+  claim if @streams.get(id) is some(stream) {
+    history = stream.call.history
+    history.sent.sum(piece => piece.values.size()) + history.handed_back == history.granted
+      and stream.call.held_bytes() == 0
+      and stream.share is :unneeded
+      and not stream.call.is_ready(@room_for(stream))
+  }
+
+  edit stream = try @streams.get(id)
   others = @borrowed - stream.borrowed()
   unspent = stream.call.take_credit()
+  stream.share = :unneeded
   @borrowed = others + stream.borrowed()
+  @queue.retain(other => other != id)
   delivery = @drain_call(id) else Delivery { id, pieces: [], is_last: false }
   @admit()
   Pause { delivery, unspent }

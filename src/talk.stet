@@ -34,6 +34,11 @@ pub fn handle_connection(edit connection: listener.Connection, arrays: [Frozen<A
   claim never uses Shared.end_round except [send_pieces]
   claim never uses Shared.pause except [run_command]
 
+  // So the pieces that a pause takes aren't lost.
+  claim after run_command(_, _, _) returned (kind, answer) {
+    Outbox.send(_, _, kind, answer) called
+  }
+
   member = Member { seat: Shared.join() }
   var output = Outbox(member.seat, connection.socket)
   loop {

@@ -201,65 +201,72 @@ GB/s of slices to the Python client. Choosing a chunk takes a pass over the read
 
 ## What's proved
 
-These hold for every input, in calls that return. The modules answer, points, totals and ledger have
-only the terms and the reasoning for them, and none of their code runs.
+These hold for every input, one step of the server at a time. **That a call does finish, and how many
+reads or how long it takes, isn't proved.** Nor is reading your command, or writing to the socket. The
+next section says how those are tested.
+
+A call is *ready* when it has the credit and the memory to use a chunk now. The *hub* is the part of
+the server that holds all the calls and the cache.
 
 - **Right results.** Every value in a piece is the element, or the summary of all that it covers,
   that the formula above gives at the coordinates in its label, for the array that the call named. It
   has the type in the table above, and of equal extremes it gives the lowest position. That holds for
-  any chunk shape, whichever chunks the call is offered, in any order, and however its credit comes.
+  any chunk shape, with chunks in any order, and however the credit comes.
 - **Exactly once.** Over a call's life no result is in two pieces, and none that it didn't ask for is
   in any. A call is `done` only when every result has been in one.
 - **Credit.** The values that a call has made, the credit that it has left and the credit that it has
   handed back always add up to the credit that it was given. A command gives only the credit that it
   names.
-- **Pausing.** A pause takes all of its call's queued pieces and unspent credit in one step, and closes
-  the call just if those finish it. The answer is those pieces, and then `done`, or `paused` with that
-  credit. The proof follows it as far as the outbox. The call then holds nothing, and can't make a value
-  or cause a read until it has credit. No other call's credit, pieces or running results change.
-- **Refusals.** A query gets `no_such_array`, `wrong_rank`, `no_such_axis`, `repeated_axis` or
-  `bad_range` just when that's the first thing wrong with it. Otherwise its plan has just the kind,
-  the axes and the indexes that it asked for.
-- **Sending.** A connection's round takes each of its own calls' queued pieces once, and closes just
-  the calls that have finished. Their bytes, and those of `open`, are as the protocol says. The proof
-  follows a round's bytes as far as the connection's outbox.
-- **No pinning.** A call with no credit isn't ready for any chunk, has no share and no place in the
-  queue, and holds no values once its queued pieces have been taken for sending. An unfinished call
-  that has credit and nothing queued is ready whatever the others hold, unless it's a wide summary
-  that's waiting, and the chunk that it asks for takes it a step on. Nothing that the hub does for one
-  connection changes another's calls. How many reads a call takes isn't proved.
-- **Waiting for memory.** A waiting summary has no running results, and isn't ready for any chunk.
-  Summaries wait only while the first of them would take over half of what the other calls leave of
-  the pool, and an unfinished one on the same connection has both a share and credit. They join the
-  queue at the back, and leave it from the front unless they're canceled or paused. None gets a new
-  share, or keeps one past the end of its block, ahead of one that's waiting.
-- **Memory.** A connection's calls' values and running results fit in its pool and their own 4 KiB each,
-  and the budget's shares add up to no more than two thirds of `--memory`. Counting those values
-  for `stats` allocates nothing.
-- **Sharing.** A chunk isn't chosen while it's in the cache or being read. The hub's list of who to
-  offer it to has every call that could use it then.
-- **Turns.** A reader that asks is never turned away while a call is stuck, and every fourth read is
-  then a turn. It's for the connection that has gone longest without one, of those with a stuck call,
-  and sends that connection to the back. A new one joins at the back, and nothing else moves any. So
-  while one of your calls is stuck, no other connection gets two turns before you get one. Your turn
-  is for a call that has waited at least as long as any of your stuck ones, and a call that's opened
-  or served goes behind the others. These are single steps: that every call does finish is only
-  tested.
-- **Choice.** Given its finalists, the scheduler picks one that would serve the most ready calls.
-  Finding the finalists, and that the other three reads in four go to that one, are only tested.
+- **Pausing.** The answer to a pause is all the pieces that its call has queued, and then `done` if
+  those finish it, or else `paused` with all its unspent credit. The call then holds nothing, and can't
+  make a value or cause a read until it has credit. No other call's credit, pieces or running results
+  change.
+- **Checking a query.** The check finds the first of these that applies, and no other fault:
+  `no_such_array`, `wrong_rank`, `no_such_axis`, `repeated_axis`, `bad_range`. A call that opens has
+  just the kind, the axes and the indexes that were asked for. That you're then sent the `error` or the
+  `open` is only tested.
+- **Sending.** Each queued piece is taken for sending once, on its own connection, unless its call is
+  canceled or the connection ends first. The bytes of pieces, `done`, `paused` and `open` are as the
+  protocol says.
+- **No pinning.** A call with no credit causes no reads, and has no share of the pool and no place in
+  the queue for one. It holds no values once its queued pieces have been taken for sending. An
+  unfinished call that has credit and nothing queued is ready whatever the others hold, unless it's a
+  wide summary that's waiting. Its next chunk then takes it a step on, though that may be a small one.
+  Nothing that the hub does for one connection changes another's calls.
+- **Waiting for memory.** A waiting summary has no running results, and causes no reads. Summaries wait
+  only while the first of them asks for over half of what the other calls leave of the pool, and an
+  unfinished one on the same connection has both a share and credit. They join the queue at the back,
+  and leave it from the front unless they're canceled or paused. None gets a new share, or keeps one
+  past the end of its block, ahead of one that's waiting. That a summary asks for the right amount isn't
+  proved.
+- **Memory.** A connection's queued pieces and running results fit in its pool, plus 4 KiB for each of
+  its 256 places. Counting them for `stats` allocates nothing. The parts of the budget add up to at
+  most two thirds of `--memory`, but some are estimates, so the server's real memory is only tested.
+- **Sharing.** No read of a chunk begins while it's in the cache or being read. The list of calls to
+  offer a chunk to has every ready call whose next chunk it is. That a call also takes chunks out of
+  order, to join another's scan, is only tested.
+- **Choice.** Of the chunks that it compares, the scheduler picks the one that the most ready calls say
+  they can use. That it compares the 16 most nominated, and that three reads in four go to its pick,
+  are only tested.
+- **Turns.** A reader that asks for work is never turned away while a call is stuck, and every fourth
+  read is then a turn. While one of your calls is stuck, no other connection gets two turns before you
+  get one. Your turn is for a call that has waited at least as long as any of your stuck ones, counted
+  from when each was opened or last served.
 - **Absence.** Every read is of a chunk that's needed by a ready call whose client isn't marked as
-  away, and that mark changes no call. Pieces and `done` count as owed until the system reports that
-  they've arrived. If a client is owed something as a write begins, the write has no time limit, and
-  its watcher gives up only on a cancel, on a close, or once nothing is owed. Nor can such a client be
-  timed out or evicted while the server waits for its next line.
+  away, and that mark changes no call. Pieces, `paused` and `done` count as owed until the system
+  reports that they've arrived. If a client is owed something as a write begins, the server waits until
+  the client reads, closes or is owed nothing, or the server stops. Nor is such a client timed out, or
+  dropped for a newcomer, while the server waits for its next line.
 - **No panic in the hub's changes,** where one would end the server. That leaves out a count that
   reaches 2^56, and running out of memory or stack. The code recurses only once for each axis.
-- **No overflow or bad index** in this program's code, apart from counters that go up by one. In
-  particular, a chunk is inside its array and covers the part that a call takes from it.
+- **No overflow or bad index** in this program's code, apart from counters that go up by one.
+
+The modules answer, points, totals and ledger have only the terms and the reasoning for these proofs,
+and none of their code runs.
 
 ## What's only tested, or checked as it runs
 
-- Reading commands and options, the other messages, and that the outbox writes what it's given to
+- Reading commands and options, the other messages, and that the bytes taken for sending reach
   the socket. The Python client has no proofs either, and test/client.py interrupts a short session
   at each line that it runs. test/frames.py checks its time and memory, and test/readme.py runs the
   examples above.

@@ -67,3 +67,83 @@ Each of these was seen, and could hurt a user, but is documented or could be mea
   `--memory 512`. 256 slices of whole frames were no slower at once than in turn.
 - A call resumed after a pause of 70 s finished. A shutdown beside a paused call said
   `bye shutting_down`, and exited with 0.
+
+## 2027-01-08, at b52551e (a second look at the same code)
+
+Two more bugs were found, both in speed. The server sent no wrong value, and didn't panic. The bug above
+is still open.
+
+### Bug 1: one notebook's overlapping summaries stall the other notebooks
+
+Serve `--array heat:100000x4096x4096:16x64x64 --read-delay 5ms`. One notebook asks for a region's peak
+so far, at 256 times. A second later, another asks for a small sum somewhere else:
+
+    calls = [busy.max("heat", (0, 1, 2), f":{300 * (i + 1)}", ":1024", ":1024") for i in range(256)]
+    other.sum("heat", 0, ":1024", "4000", "4000").result()
+
+**The right answer** is that sum in about a second. It takes 0.1 s alone, and 1 s beside 256 such calls
+whose time ranges don't overlap. The owner has already called it a fault that a sum over 64 chunks took
+45 s beside one notebook's 256 calls (abbcbc7, fault 1, "one busy notebook stalls the others").
+README.md gives no warning that calls which share reads can do this.
+
+**The program took 57 s,** with one of four cores busy. That was 504 reads, so the ticket's limit of 700
+is met, and so is rule 9, which counts turns. But the wait grows with the other notebook's calls again.
+
+| The busy notebook's calls | The other's sum |
+|-|-|
+| 256 of `max`, over `300 * i` to `300 * (i + 1)` | 1.0 s |
+| 16 of `max`, as above | 2.6 s |
+| 64 of them | 14 s |
+| 256 of them | 57 s, or 55 s with no read delay, or 53 s with `--readers 16` |
+| 256 of `argmax` | 55 s |
+| 256 of `sum` | 6 s |
+
+With `--array f:100000x1024x1024:1x1024x1024` and the same 256 calls over whole frames, another
+notebook's `sum("f", 0, "90000:90064", "5", "5")` was **unfinished after 280 s**. Such a sum takes 0.4 s
+alone.
+
+### Bug 2: with the `--memory` that the server advises, a plain slice takes minutes
+
+Start it with `--array f:100000x1024x1024:1x1024x1024 --read-delay 5ms --memory 256`. It says
+`--memory has to be at least 401`. Start it with 401, and have its only client ask for 16 frames:
+
+    client.slice("f", ":16", ":", ":").result()
+
+**The right answer** is the frames in about 2 s and 16 reads, as with `--memory 416`. README.md says that
+if the budget is too small "the server says what would do", and that for a slice "an empty pool only
+makes its pieces smaller".
+
+**The program took 155 s and 11,380 reads,** which is 711 for each chunk, and printed no warning. `stats`
+showed `cached=0`, and the process's peak was 27 MiB of its 401. With 410 it took 32 s and 2,277 reads.
+The default budget does the same with `--connections 183`, an option that README.md tells the operator
+to raise: 4 frames took 57 s, against 0.1 s with 180. With the chunks of `heat`, a lone slice at the
+advised budget read each chunk once.
+
+### For the owner to decide
+
+- **Forked workers that share a `Client` can get each other's values, with no error.** A client was made
+  before `multiprocessing.Pool(2)`, whose jobs each asked it for one element. Most of 150 runs raised
+  errors, but 4 had wrong values. In one, all eight jobs succeeded, with steps 0 and 1 swapped. Sharing a
+  socket is the user's slip, but nothing warns of it or refuses it.
+- **Threads can't share a `Client` either,** and nothing says so. With two threads that each waited for
+  their own call, 55 of 200 calls raised `TimeoutError`, `UnicodeDecodeError` or `IndexError`. With four,
+  some hung past the socket's timeout.
+- **Many slices on a slow link read their chunks many times.** At 20 MB/s, 128 frames of `f` took 128
+  reads as one call, and 6,167 as 128 calls with full credit. Both took 27 s, so the cost falls on the
+  shared storage. README.md warns of repeated reads only for summaries.
+- **The client doesn't hold back calls past 256.** Of 365 sums opened in one loop, the last 109 raised
+  `too_many_calls`, but only when their results were asked for. The limit is documented.
+- **`result()` with `window=0` spins at a full core,** and the socket's timeout doesn't end it.
+
+### What else was tried
+
+- 240 shutdowns by SIGTERM or SIGINT, beside slow or absent readers, with pieces of many sizes. A piece
+  that was cut short was never followed by a `bye` that could pass for its values. All exited with 0.
+- A kill, and a restart on the same port, during a large slice. The client raised `ConnectionError` for
+  that call, and still gave the result of one that had finished.
+- Up to ten arrays with different chunk sizes, each filling the cache in turn. The peak was at most
+  700 MiB with `--memory 1024`, and 1,734 MiB with 4096.
+- Floods of `stats`, `list`, `credit` and `pause` beside 5,120 open calls. Another client's sum took 0.03 s.
+- A wide sum beside up to 64 endless slices on its own connection: 5 s, against 2.7 s alone.
+- Odd options, the largest `--memory`, a port in use, a command followed by a half close, and odd text in
+  the client's ranges. Each was accepted or refused as documented.

@@ -33,6 +33,7 @@
     to the credit that I gave before that `pause`.
 15. The answer to a `pause` waits for no read and no other call. The pieces that its call has already
     made come first, and if they finish it, it gets `done` and no `paused`.
+16. The client gives me my own call's values or an error.
 
 ## Other rules that a user would notice
 - A single index keeps its axis, with a length of 1. Only a summary drops axes.
@@ -43,6 +44,8 @@
 - A summary that's paused partway along a line goes back to that block first when it's resumed.
 - The Python client's `pause()` doesn't wait for its answer. Taking even a piece that had already come
   resumes the call.
+- A thread has the Python client only while it's inside one of its methods, so not between two pieces
+  of a loop. `close()` is refused too while another thread has it.
 - A canceled call's pieces that haven't been taken for sending are dropped.
 - Closing either side of a connection ends its calls, so keep it open until `done`.
 - The server takes no commands from a client while it waits to write to it. So one that sends more

@@ -58,6 +58,10 @@ print(sum(probe.result()))                            # 166523611095
 You can interrupt a cell that's waiting, by hand or by SIGALRM, and go on with any call afterward. As
 with any iterator, `pieces()` doesn't repeat the piece that your loop had just taken.
 
+A client belongs to the process that made it, and to one thread at a time. Any other use of it or its
+calls raises `SharingError` at once, and disturbs nothing. So give each worker its own. Closing the
+parent's client in a forked worker is harmless.
+
 | Option | Default | Meaning |
 |-|-|-|
 | `--listen HOST:PORT` | | Where clients connect |
@@ -268,8 +272,8 @@ and none of their code runs.
 
 - Reading commands and options, the other messages, and that the bytes taken for sending reach
   the socket. The Python client has no proofs either, and test/client.py interrupts a short session
-  at each line that it runs. test/frames.py checks its time and memory, and test/readme.py runs the
-  examples above.
+  at each line that it runs. test/owner.py tries each of its methods from a worker and a second thread.
+  test/frames.py checks its time and memory, and test/readme.py runs the examples above.
 - That the answer to a `pause` doesn't wait for a read or another call. test/pause.py tries it beside
   255 calls that have seconds of work in the cache, and checks the client's window across pauses.
 - That calls do finish: the readers, the cache and the wake-ups. They're run against a plain model

@@ -10,13 +10,18 @@ Calls run side by side. While you wait for one, the others get up to `window` va
 stop, so a call that you never look at costs neither side much. To stop one sooner, `pause()` it.
 
 You can interrupt a wait, or give `client.socket` a timeout, and go on with any call afterward.
+
+A client belongs to the process that made it, and to one thread at a time. Any other use of it or its
+calls raises SharingError, so give each worker a client of its own.
 """
 import array
 import collections
 import collections.abc
 import contextlib
+import functools
 import itertools
 import math
+import os
 import selectors
 import signal
 import socket
@@ -26,6 +31,45 @@ import threading
 
 class CallError(Exception):
     """The server ended a call early. The argument is its reason."""
+
+
+class SharingError(RuntimeError):
+    """A client or its call was used by another process, or by two threads at once. Nothing was done."""
+
+
+class Owner:
+    """Who may use a client and its calls."""
+
+    def __init__(self):
+        self.process = os.getpid()
+        self.user = {}  # Unlike a lock, `setdefault` takes the client and says who has it in one step.
+
+    def run(self, work, *arguments, **options):
+        if os.getpid() != self.process:
+            raise SharingError("this client belongs to another process, so make a new one in this worker")
+        thread = threading.get_ident()
+        if self.user.get("thread") == thread:
+            return work(*arguments, **options)
+        try:
+            try:
+                if self.user.setdefault("thread", thread) != thread:
+                    raise SharingError("another thread is using this client, so give each thread its own")
+                return work(*arguments, **options)
+            finally:
+                self.release(thread)
+        finally:
+            self.release(thread)  # The first try may have been interrupted.
+
+    def release(self, thread):
+        if self.user.get("thread") == thread:
+            self.user.clear()
+
+
+def owner_only(method):
+    @functools.wraps(method)
+    def checked(self, *arguments, **options):
+        return self.owner.run(method, self, *arguments, **options)
+    return checked
 
 
 @contextlib.contextmanager
@@ -131,6 +175,7 @@ def assemble(ranges, pieces):
 class Call:
     def __init__(self, client, id, window, places_in):
         self.client, self.id, self.window = client, id, window
+        self.owner = client.owner
         self.places_in = places_in  # the array's name, if the values are positions in it
         self.arrived = 0  # how many values have come
         self.credited = 0  # how many of those have had their credit given back
@@ -141,8 +186,23 @@ class Call:
         self.is_over = False
         self.error = None
 
+    @owner_only
     def pieces(self):
-        """Yields each piece once, as it comes, and gives its credit back."""
+        """Gives each piece once, as it comes, and gives its credit back."""
+        return iter(self.next_piece, None)  # A generator would end for good at a SharingError.
+
+    def next_piece(self):
+        """Returns None after the last."""
+        taken = []
+        try:
+            self.take_piece(taken)
+            return taken.pop()[0] if taken else None
+        except BaseException:
+            self.waiting.extendleft(taken)  # An interrupt may come while the client is being released.
+            raise
+
+    @owner_only
+    def take_piece(self, taken):
         while self.waiting or not self.is_over:
             self.resume()
             if not self.waiting:
@@ -152,10 +212,12 @@ class Call:
             # A close is reported only once the pieces that came before it have been taken.
             with contextlib.suppress(ConnectionError):
                 self.client.flush()
-            yield self.waiting.popleft()[0]
+            taken.append(self.waiting.popleft())
+            return
         if self.error:
             raise CallError(self.error)
 
+    @owner_only
     def result(self):
         """Returns every value, in row-major order. A place is given as the array's coordinates."""
         while not self.is_over:
@@ -173,6 +235,7 @@ class Call:
         shape = self.client.shapes[self.places_in]
         return [coordinates(position, shape) for position in values]
 
+    @owner_only
     def pause(self):
         """Stops the call until you next ask for its results."""
         with uninterrupted():
@@ -203,6 +266,7 @@ class Call:
 
 class Client:
     def __init__(self, host, port):
+        self.owner = Owner()
         self.socket = socket.create_connection((host, port))
         self.socket.setsockopt(socket.IPPROTO_TCP, socket.TCP_NODELAY, 1)
         self.unsent = bytearray()
@@ -239,8 +303,12 @@ class Client:
         return {name: int(n) for name, n in (word.split("=") for word in self.ask("stats"))}
 
     def close(self):
-        self.socket.close()
+        if os.getpid() == self.owner.process:
+            self.owner.run(self.socket.close)
+        else:
+            self.socket.close()  # This closes only the worker's copy.
 
+    @owner_only
     def summarize(self, kind, name, axes, ranges, window):
         """`axes` is one axis or several."""
         if isinstance(axes, collections.abc.Iterable) and not isinstance(axes, str):
@@ -252,12 +320,14 @@ class Client:
             self.queue_question("list")  # Its answer comes before any of the call's.
         return self.open(kind, window, name, axes, *ranges, places_in=name if gives_places else None)
 
+    @owner_only
     def open(self, command, window, *words, places_in=None):
         call = Call(self, next(self.ids), window, places_in)
         self.calls[call.id] = call
         self.send(command, call.id, window, *words)
         return call
 
+    @owner_only
     def ask(self, command):
         self.queue_question(command)
         while self.unanswered:
@@ -269,6 +339,7 @@ class Client:
             self.queue(command)
             self.unanswered += 1
 
+    @owner_only
     def send(self, *words):
         self.queue(*words)
         self.flush()
@@ -280,6 +351,7 @@ class Client:
         while self.unsent:
             self.exchange()
 
+    @owner_only
     def exchange(self):
         """Waits, and then sends or receives some bytes. The client waits nowhere else."""
         if self.end:

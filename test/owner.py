@@ -16,7 +16,7 @@ from slices import Call, Client
 HEAT = "--array=heat:100000x4096x4096:16x64x64"
 
 # Only the client's own methods call these. Any other method is tried, even one that's added later.
-HELPERS = {"resume", "give_back", "queue", "queue_question", "flush", "write", "read", "take_message"}
+HELPERS = {"take_piece", "resume", "give_back", "queue", "queue_question", "flush", "write", "read", "take_message"}
 ARGUMENTS = {
     "slice": ["heat", 1, 0, 0],
     **dict.fromkeys(["sum", "min", "max", "argmin", "argmax"], ["heat", 0, 1, 0, 0]),

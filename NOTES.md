@@ -33,7 +33,7 @@
     to the credit that I gave before that `pause`.
 15. The answer to a `pause` waits for no read and no other call. The pieces that its call has already
     made come first, and if they finish it, it gets `done` and no `paused`.
-16. The client gives me my own call's values or an error.
+16. The client gives me my own call's values or an error, and a slip in one call costs me no other.
 
 ## Other rules that a user would notice
 - A single index keeps its axis, with a length of 1. Only a summary drops axes.
@@ -46,6 +46,8 @@
   resumes the call.
 - A thread has the Python client only while it's inside one of its methods, so not between two pieces
   of a loop. `close()` is refused too while another thread has it.
+- The Python client judges the whole command, as the server does. So `"0 0"` still passes for two ranges.
+  A line break is a line feed or a carriage return.
 - A canceled call's pieces that haven't been taken for sending are dropped.
 - Closing either side of a connection ends its calls, so keep it open until `done`.
 - The server takes no commands from a client while it waits to write to it. So one that sends more

@@ -62,6 +62,11 @@ A client belongs to the process that made it, and to one thread at a time. Any o
 calls raises `SharingError` at once, and disturbs nothing. So give each worker its own. Closing the
 parent's client in a forked worker is harmless.
 
+An argument that the server would answer with `bye`, such as a window of `1e6`, or that holds a line
+break, raises `ValueError` as you open the call, and nothing is sent. The server's other refusals raise
+`CallError` when you ask for the results. A window of 0 opens a call with no credit, so a wait on it
+lasts until the timeout of `client.socket`, if that has one.
+
 | Option | Default | Meaning |
 |-|-|-|
 | `--listen HOST:PORT` | | Where clients connect |
@@ -272,8 +277,9 @@ and none of their code runs.
 
 - Reading commands and options, the other messages, and that the bytes taken for sending reach
   the socket. The Python client has no proofs either, and test/client.py interrupts a short session
-  at each line that it runs. test/owner.py tries each of its methods from a worker and a second thread.
-  test/frames.py checks its time and memory, and test/readme.py runs the examples above.
+  at each line that it runs. test/owner.py tries each of its methods from a worker and a second thread,
+  and test/slips.py compares the arguments that it refuses with the server's answers. test/frames.py
+  checks its time and memory, and test/readme.py runs the examples above.
 - That the answer to a `pause` doesn't wait for a read or another call. test/pause.py tries it beside
   255 calls that have seconds of work in the cache, and checks the client's window across pauses.
 - That calls do finish: the readers, the cache and the wake-ups. They're run against a plain model

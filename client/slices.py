@@ -22,11 +22,22 @@ import functools
 import itertools
 import math
 import os
+import re
 import selectors
 import signal
 import socket
 import sys
 import threading
+
+# What the server accepts in a line that opens a call. For anything else, it closes the connection.
+MAX_LINE_SIZE = 1024
+NUMBER = "[+-]?[0-9]+"
+FORMS = {
+    "a window": re.compile("[0-9]+"),
+    "a name": re.compile(".+"),
+    "an axis or a list of them": re.compile(f"{NUMBER}(,{NUMBER})*"),
+    "a range": re.compile(f"{NUMBER}|({NUMBER})?(:({NUMBER})?){{1,2}}"),
+}
 
 
 class CallError(Exception):
@@ -94,6 +105,20 @@ def uninterrupted():
     alarm = put_off(signal.SIGALRM) if hasattr(signal, "SIGALRM") else contextlib.nullcontext()
     with put_off(signal.SIGINT), alarm:
         yield
+
+
+def check_opening(line):
+    """Raises ValueError unless the server would answer this line with `open` or `error`."""
+    if "\n" in line or "\r" in line:
+        raise ValueError(f"an argument holds a line break: {line!r}")
+    if len(line.encode()) > MAX_LINE_SIZE:
+        raise ValueError(f"the arguments make a command of over {MAX_LINE_SIZE} bytes")
+    kind, _, *words = re.findall("[^ \t\f]+", line)
+    roles = ["a window", "a name"] + ([] if kind == "slice" else ["an axis or a list of them"])
+    for word, role in itertools.zip_longest(words, roles):
+        role = role or "a range"
+        if word is None or not FORMS[role].fullmatch(word):
+            raise ValueError(f"expected {role}, and not {word or ''!r}, in {line!r}")
 
 
 def parse_ranges(words):
@@ -257,7 +282,7 @@ class Call:
 
     def give_back(self, count):
         """Queues the credit for the first `count` values, by half windows."""
-        if self.is_over or 2 * (count - self.credited) < self.window:
+        if self.is_over or count == self.credited or 2 * (count - self.credited) < self.window:
             return
         with uninterrupted():
             self.client.queue("credit", self.id, count - self.credited)
@@ -308,7 +333,6 @@ class Client:
         else:
             self.socket.close()  # This closes only the worker's copy.
 
-    @owner_only
     def summarize(self, kind, name, axes, ranges, window):
         """`axes` is one axis or several."""
         if isinstance(axes, collections.abc.Iterable) and not isinstance(axes, str):
@@ -316,15 +340,17 @@ class Client:
         if axes == "":
             raise ValueError("a summary needs an axis")
         gives_places = kind in ("argmin", "argmax")
-        if gives_places and not self.shapes:
-            self.queue_question("list")  # Its answer comes before any of the call's.
         return self.open(kind, window, name, axes, *ranges, places_in=name if gives_places else None)
 
     @owner_only
     def open(self, command, window, *words, places_in=None):
         call = Call(self, next(self.ids), window, places_in)
+        line = " ".join(map(str, [command, call.id, window, *words]))
+        check_opening(line)
+        if places_in is not None and not self.shapes:
+            self.queue_question("list")  # Its answer comes before any of the call's.
         self.calls[call.id] = call
-        self.send(command, call.id, window, *words)
+        self.send(line)
         return call
 
     @owner_only

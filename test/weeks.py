@@ -1,0 +1,70 @@
+#!/usr/bin/env python3
+"""Opens many short summaries of whole frames, which don't fit in their connection's pool together."""
+import os
+import sys
+import time
+
+here = os.path.dirname(os.path.abspath(__file__))
+sys.path[:0] = [os.path.join(here, "../client"), os.path.join(here, "support")]
+from server import Server
+
+FRAME = 1024 * 1024
+
+
+def fresh_server():
+    return Server("--array=f:100000x1024x1024:1x1024x1024", "--read-delay=5ms")
+
+
+def open_week(summary, week, window=FRAME):
+    return summary("f", 0, f"{7 * week}:{7 * week + 7}", ":", ":", window=window)
+
+
+def corners(call):
+    """Returns the first and last results, and keeps no others."""
+    count = 0
+    for piece in call.pieces():
+        assert piece.offset == count
+        if count == 0:
+            first = piece.values[0]
+        count += len(piece.values)
+    assert count == FRAME
+    return first, piece.values[-1]
+
+
+def check_together(kind, weeks, max_reads):
+    with fresh_server() as server:
+        client, watcher = server.connect(), server.connect()
+        results = []
+        for call in [open_week(getattr(client, kind), week) for week in range(weeks)]:
+            while not call.is_over:
+                client.exchange()
+                assert watcher.stats()["reads"] <= max_reads
+            results.append(corners(call))
+        return results
+
+
+def check_short_of_credit():
+    with fresh_server() as server:
+        client = server.connect()
+        short = [open_week(client.sum, week, window=5000) for week in range(51)]
+        assert corners(open_week(client.sum, 51))[1] == 1519727734
+        stats = client.stats()
+        assert (stats["calls"], stats["held"]) == (51, 0) and all(call.arrived == 5000 for call in short)
+
+
+def check_beside_wide_sums():
+    with fresh_server() as server:
+        client = server.connect()
+        for i in range(16):
+            client.sum("f", 0, f"{5000 * i}:{5000 * i + 5000}", ":", ":")
+        started = time.monotonic()
+        assert corners(client.sum("f", 0, "90000:90007", ":", ":"))[0] == 71319627
+        assert time.monotonic() - started < 2
+
+
+totals = check_together("sum", 52, 546)
+assert (totals[0][0], totals[51][1]) == (1312534162, 1519727734)
+check_together("argmax", 52, 546)
+assert check_together("sum", 104, 1092)[:52] == totals
+check_short_of_credit()
+check_beside_wide_sums()

@@ -450,6 +450,55 @@ test "a narrow block that runs beside a wide one costs it no more than the cache
   check_reads_together(rows: 11, columns: 2001, count: 3, pool: 5, cached: 12, readers: 3)
 }
 
+type ShortLayers = Int where 1 <= it <= 8
+type ManyCopies = Int where 2 <= it <= 12
+
+// As `run` does, but for a client that reads only when the readers have nothing left to do.
+fn Bench.run_slowly(edit self, readers: ReaderCount) {
+  loop {
+    while @reads.size < readers and @start_read() {}
+    if not @reads.is_empty() { @finish_read(0) } else if not @collect(0) { return }
+  }
+}
+
+fn check_short_reads_together(
+  band: Band,
+  count: ManyCopies,
+  pool: PoolKibibytes,
+  cached: CachedChunks,
+  readers: ReaderCount,
+  is_slow: Bool,
+) {
+  var in_turn = Bench.new(pool << 10, cached * 9100)
+  var together = Bench.new(pool << 10, cached * 9100)
+  for i in 0..count {
+    planned = Band { ..band, first_row: i * band.rows }.plan()
+    together.open_plan(0, planned, [], band.columns)
+    in_turn.open_plan(0, planned, [], band.columns)
+    if is_slow { in_turn.run_slowly(readers) } else { in_turn.run(readers) }
+  }
+
+  if is_slow { together.run_slowly(readers) } else { together.run(readers) }
+  for i, client in together.clients {
+    expect client.is_over and client.cells.sorted() == in_turn.clients[i].cells.sorted()
+  }
+
+  expect 2 * together.hub.stats().reads <= 3 * in_turn.hub.stats().reads
+}
+
+test "short summaries take at most half as many reads again together as in turn" (
+  kind: Kind,
+  rows: ShortLayers,
+  columns: Width,
+  count: ManyCopies,
+  pool: PoolKibibytes,
+  cached: CachedChunks,
+  readers: ReaderCount,
+  is_slow: Bool,
+) {
+  check_short_reads_together(Band { rows, columns, kind }, count, pool, cached, readers, is_slow)
+}
+
 type WideStep =
   | open(kind: Kind, rows: Layers, columns: Width, credit: u16)
   | open_small(columns: Width, is_slice: Bool, kind: Kind, credit: u16)

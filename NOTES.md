@@ -23,9 +23,10 @@
 9. While one of my calls is stuck, no other notebook gets two turns before mine gets one, however
    many calls it has.
 10. Every call that I give its credit and read does finish.
-11. Only wide summaries wait for memory, and only for calls on their own connection that will give
-    it back with no more credit. They get it in the order that they began to wait, whatever their
-    kinds.
+11. Only summaries with over 512 results wait for memory, and only for calls on their own connection
+    that will give it back with no more credit. Short ones wait only for short ones, and wide ones for
+    wide ones. In each queue they get it in the order that they began to wait,
+    whatever their kinds.
 12. A summary starts at once and is never refused for its size. Each result costs one credit, and is
     sent only once it's final.
 13. After `paused`, I get no values of that call, and no read begins for it, until I give it credit.
@@ -70,13 +71,15 @@
 - A shutdown doesn't wait for calls. One that hasn't had `done` is incomplete.
 - A call takes a chunk out of order only if it's not partway through another block, and if that
   leaves what it's owed in at most 32 spans. Otherwise it gets that chunk later.
-- A wide summary's share is what its credit allows of the rest of its next block, less its own 4 KiB.
+- A summary's share is what its credit allows of the rest of its next block, less its own 4 KiB.
   So with credit for at most 448 results, or blocks that small, it never waits. That's 224 if each
   result covers over 2^32 elements.
-- A wide summary keeps its share until it ends its block, so a short one may wait for all of a long
-  one's block on the same connection, unless that one is paused.
-- A share has to leave as much again in the pool, or a quarter of the pool. But if no other summary
-  has one, the first in the queue takes what there is, so small calls can't keep it waiting.
-- A summary that's given more credit partway through a block goes to the back of the queue after its
+- A summary keeps its share until it ends its block, so a wide one of 9 chunks may wait for all of a
+  long one's block on the same connection, unless that one is paused. A short one's share doesn't shrink
+  for its last pass.
+- A share has to leave as much again in the pool, or a quarter of the pool. But if no other short
+  summary has one, the first short one takes what there is, so other calls can't keep it waiting. So does
+  the first wide one. Beside a wide one's share, a short one takes half of what there is.
+- A summary that's given more credit partway through a block goes to the back of its queue after its
   current pass, if it then needs a larger share and that doesn't fit.
 - `held` in `stats` counts values, and not a share that has been set aside but not yet used.

@@ -173,20 +173,24 @@ written, for 60 s. If it's idle, it also makes way for a newcomer to a full serv
   extreme is kept as one number, made of its value and its place, so ties go the same way in any order.
 - **Memory** (budget, session). The budget is divided at the start among the readers, a cache and
   the connections. Each call has 4 KiB of its own, and borrows more from its connection's pool, which
-  by default is 3 or 4 MiB. For any call but a wide summary, an empty pool only makes its pieces
-  smaller.
+  by default is 3 or 4 MiB. For a slice, or a summary with at most 512 results, an empty pool only
+  makes its pieces smaller.
+- **Reading ahead** (call, session). A call has up to 8 chunks read ahead. Short summaries on one
+  connection divide those 8 among them, for chunks past their current blocks.
 
-### Wide summaries
+### Summaries that wait for memory
 
-A summary is *wide* if it has over 512 results, and each draws on over 8 chunks, counted over all its
-listed axes. **Only a wide summary can wait for memory.** For each block it needs a share of the pool,
-to hold its running results, up to half of the pool. If that doesn't fit beside the shares of its
-connection's other summaries, it waits in their one queue. So open as many as you like at once, and
-they take about as many passes as they would one after another.
+A summary is *short* if each result draws on at most 8 chunks, counted over all its listed axes. It's
+*wide* if each draws on more, and it has over 512 results. **Only a summary with over 512 results can
+wait for memory.** For each block it needs a share of the pool, to hold its running results, up to half
+of the pool. If that doesn't fit, it waits in a queue. Each connection has one for short summaries and
+one for wide ones, and **a short one never waits for a wide one,** or a wide one for a short one. So
+open as many as you like at once. With credit for all their results, they take about as many passes as
+they would one after another.
 
 A waiting summary gets its `open` at once, and takes credit and a cancel like any call. It holds no
 running results and causes no reads. A summary gives up its share when it ends a block or runs out of
-credit, and its share or its place when it's paused. It joins the back of the queue when it needs one
+credit, and its share or its place when it's paused. It joins the back of its queue when it needs one
 again.
 
 **Chunks are still read again,** unless they're in the cache, when a summary takes several passes along
@@ -195,7 +199,7 @@ a line because:
 - its block's results need more than half of the pool. By default, a frame of 1024x1024 in one chunk
   takes six passes. Raise `--memory` or lower `--connections`, for a pool of up to 16 MiB.
 - it has less credit than its block has results.
-- slices, summaries that aren't wide, or pieces that you haven't read were filling the pool as it began.
+- other calls, or pieces that you haven't read, were filling the pool as it began.
 
 A summary that waited also reads for itself any chunks that went by meanwhile, even if the one ahead of
 it used the same ones. And all calls share the cache, so a line that stays there when its summary runs
@@ -238,16 +242,16 @@ the server that holds all the calls and the cache.
   canceled or the connection ends first. The bytes of pieces, `done`, `paused` and `open` are as the
   protocol says.
 - **No pinning.** A call with no credit causes no reads, and has no share of the pool and no place in
-  the queue for one. It holds no values once its queued pieces have been taken for sending. An
+  a queue for one. It holds no values once its queued pieces have been taken for sending. An
   unfinished call that has credit and nothing queued is ready whatever the others hold, unless it's a
-  wide summary that's waiting. Its next chunk then takes it a step on, though that may be a small one.
-  Nothing that the hub does for one connection changes another's calls.
-- **Waiting for memory.** A waiting summary has no running results, and causes no reads. Summaries wait
-  only while the first of them asks for over half of what the other calls leave of the pool, and an
-  unfinished one on the same connection has both a share and credit. They join the queue at the back,
-  and leave it from the front unless they're canceled or paused. None gets a new share, or keeps one
-  past the end of its block, ahead of one that's waiting. That a summary asks for the right amount isn't
-  proved.
+  summary with over 512 results that's waiting. Its next chunk then takes it a step on, though that may
+  be a small one. Nothing that the hub does for one connection changes another's calls.
+- **Waiting for memory.** A waiting summary has no running results, and causes no reads. Short summaries
+  wait only while the first of them asks for over half of what the other calls leave of the pool, and an
+  unfinished short one on the same connection has both a share and credit. They join their queue at the
+  back, and leave it from the front unless they're canceled or paused. None gets a new share, or keeps
+  one past the end of its block, ahead of a short one that's waiting. The same holds among wide ones.
+  That a summary asks for the right amount isn't proved.
 - **Memory.** A connection's queued pieces and running results fit in its pool, plus 4 KiB for each of
   its 256 places. Counting them for `stats` allocates nothing. The parts of the budget add up to at
   most two thirds of `--memory`, but some are estimates, so the server's real memory is only tested.
@@ -285,10 +289,11 @@ and none of their code runs.
 - That calls do finish: the readers, the cache and the wake-ups. They're run against a plain model
   with random orders of reads, credit, pauses, cancels and stalls, beside a crowd of popular calls
   with up to 8 readers, and as a whole server on a simulated network.
-- That a wide summary asks for a share that's large enough, that it does get one in the end, and that
-  wide ones take at most one and a half times the reads together that they take in turn. Sizes, pools
-  and caches are drawn at random, and test/sums.py and test/summaries.py try the real server. For sums
-  whose blocks differ in size, the count in turn is one in which a line doesn't fit in the cache.
+- That a summary asks for a share that's large enough, that it does get one in the end, and that wide
+  ones, or short ones, take at most one and a half times the reads together that they take in turn. Sizes,
+  pools and caches are drawn at random, for summaries that have no chunks in common. test/sums.py,
+  test/summaries.py and test/weeks.py try the real server. For wide sums whose blocks differ in size, the
+  count in turn is one in which a line doesn't fit in the cache.
 - That a summary starts at once, and that with enough credit and pool it reads each of its chunks once.
   test/summaries.py and slow/peaks.py also run summaries of over 2^32 elements to their end.
 - That a client is marked as away in time and unmarked when it reads, that an `error` which ends a

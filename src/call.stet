@@ -24,6 +24,11 @@ pub type Credit = Int where 0 <= it <= max_credit
 pub const min_room = 4 << 10
 pub const max_held = 1 << 30
 
+// How many chunks ahead one call can keep the readers busy.
+pub const max_read_ahead = 8
+
+pub type Lookahead = Int where 0 <= it <= max_read_ahead
+
 // Whether the piece's results, out of a block of `size`, are the only change to what's owed.
 spec fn is_settled(before: Progress, after: Progress, block: Int, piece: Piece, size: Int) -> Bool {
   end = piece.offset + piece.values.size()
@@ -208,13 +213,14 @@ pub spec fn Call.needs(self, chunk: ChunkId) -> Bool {
     or (@tally is some(tally) and tally.block == spot.block and tally.layers.has(spot.layer))
 }
 
-// The first few chunks that it will need, as far ahead as its credit and its room reach.
-pub fn Call.upcoming_chunks(self, room: Size, limit: Size) -> List<ChunkId> {
+// The first few chunks that it will need, as far ahead as its credit and its room reach. Those
+// of later blocks than its current one have to be among the first `lookahead`.
+pub fn Call.upcoming_chunks(self, room: Size, lookahead: Lookahead) -> List<ChunkId> {
   claim every chunk in result { @needs(chunk) }
 
   var chunks = List<ChunkId>(), credit: Int = @credit
   if @tally is some(tally) {
-    for layer in tally.layers.first_few(limit) {
+    for layer in tally.layers.first_few(max_read_ahead) {
       proof plan.chunk_is_recognized(@plan, Spot { block: tally.block, layer })
       chunks.push(@plan.chunk_at(Spot { block: tally.block, layer }))
     }
@@ -223,7 +229,9 @@ pub fn Call.upcoming_chunks(self, room: Size, limit: Size) -> List<ChunkId> {
   }
 
   var reach = min(credit, room / 4)
-  for block in @progress.next_blocks(limit) {
+  current = @tally?.block else @progress.next_block()
+  for block in @progress.next_blocks(max_read_ahead) {
+    limit = if block == current { max_read_ahead } else { lookahead }
     if reach <= 0 or chunks.size >= limit { break }
     for layer in 0..min(@plan.layer_count(), limit - chunks.size) {
       proof plan.chunk_is_recognized(@plan, Spot { block, layer })

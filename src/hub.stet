@@ -77,7 +77,7 @@ pub type Hub {
       and every _, stream in found.session.streams { stream.waiting_since <= @now }
   }
   claim every _, found in @seated {
-    found.session.pool == @pool and found.session.waits_only_if_short()
+    found.session.pool == @pool and found.session.waits_only_if_crowded()
   }
 
   // So nothing else can skip a turn, or forget a read.
@@ -356,11 +356,13 @@ fn Seat.ready_calls(self) -> List<Ready> {
   claim (every each in result { @has_ready(each) }) and @is_covered_by(result)
 
   if @is_away { return [] }
+  short_summaries = @session.short_summaries()
   var ready = List<Ready>()
   for _, stream in @session.streams {
     room = @session.room_for(stream)
     if stream.call.is_ready(room) {
-      ready.push(Ready { call: stream.call, room, waiting_since: stream.waiting_since })
+      lookahead = @session.lookahead_for(stream, short_summaries)
+      ready.push(Ready { call: stream.call, room, lookahead, waiting_since: stream.waiting_since })
     }
   }
 

@@ -464,7 +464,7 @@ fn Bench.run_slowly(edit self, readers: ReaderCount) {
 fn check_short_reads_together(
   band: Band,
   count: ManyCopies,
-  pool: PoolKibibytes,
+  pool: Int,
   cached: CachedChunks,
   readers: ReaderCount,
   is_slow: Bool,
@@ -499,6 +499,16 @@ test "short summaries take at most half as many reads again together as in turn"
   check_short_reads_together(Band { rows, columns, kind }, count, pool, cached, readers, is_slow)
 }
 
+test "a short summary's last pass isn't pushed out of the cache by the next one" {
+  band = Band { rows: 1, columns: 513 }
+  check_short_reads_together(band, count: 2, pool: 1, cached: 1, readers: 1, is_slow: true)
+}
+
+test "short summaries of many blocks don't fill the cache by reading ahead" {
+  band = Band { rows: 2, columns: 11828 }
+  check_short_reads_together(band, count: 7, pool: 101, cached: 17, readers: 8, is_slow: true)
+}
+
 type WideStep =
   | open(kind: Kind, rows: Layers, columns: Width, credit: u16)
   | open_small(columns: Width, is_slice: Bool, kind: Kind, credit: u16)
@@ -510,7 +520,7 @@ type WideStep =
 
 type WideSteps = List<WideStep> where it.size <= 20
 
-test "whatever happens among wide summaries, each call gets all that it has credit for" (
+test "whatever happens among summaries that wait, each call gets all that it has credit for" (
   second: Kind,
   steps: WideSteps,
   pool: PoolKibibytes,
@@ -559,7 +569,8 @@ fn Bench.open_band(edit self, band: Band, credit: Credit) {
   @open_plan(0, band.plan(), band.expected(), credit)
 }
 
-test "later calls of any kind can't keep a wide sum waiting, even if they never stop coming" {
+test "later calls of any kind can't keep a sum waiting, even if they never stop coming" {
+  rows = each(8, 9)
   later = Band {
     first_row: 50,
     rows: each(2, 9),
@@ -569,7 +580,7 @@ test "later calls of any kind can't keep a wide sum waiting, even if they never 
 
   var bench = Bench.new(16 << 10, 0)
   for first_row in [0, 9] {
-    bench.open_band(Band { first_row, rows: 9, columns: 2000 }, 2000)
+    bench.open_band(Band { first_row, rows, columns: 2000 }, 2000)
   }
 
   expected = later.expected()

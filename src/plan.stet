@@ -20,6 +20,12 @@ pub data Selector { start: Int = 0, stop: Int? = none, step: Int = 1 }
 
 pub type Kind = sum | min | max | argmin | argmax
 
+// Short summaries and wide ones queue for memory apart, since a wide one's block may take hours.
+pub type Lane = short | wide
+
+// The most chunks that a result of a short summary draws on.
+pub const max_short_line = 8
+
 // `axes` is the list as the client gave it.
 pub data Summary { kind: Kind, axes: List<Int> }
 
@@ -278,20 +284,30 @@ pub spec fn Plan.selects(self, point: [Int]) -> Bool {
 // The coordinates of the whole result.
 pub spec fn Plan.result_ranges(self) -> [Range] { @shown(@axes.map(axis => axis.range)) }
 
-// Whether it's a summary that would read many chunks many times, if it had little room for its
+// Whether it's a summary that would read its chunks many times, if it had little room for its
 // running results.
-pub spec fn Plan.is_wide(self) -> Bool {
-  chunks: List<Extent> =
-    range_list(0, @axes.size).map(d => if @listed[d] { @axes[d].run_count() } else { 1 })
-  @kind is not none and shape.product(chunks) > 8 and size_of(@result_ranges()) > 512
+pub spec fn Plan.is_large_summary(self) -> Bool {
+  @kind is not none and size_of(@result_ranges()) > 512
 }
 
 pub fn Plan.may_wait_for_memory(self) -> Bool {
-  claim result == @is_wide()
+  claim result == @is_large_summary()
 
   proof results_are_blocks(self)
   proof points.thin_axes_keep_order(@blocks.ranges(), @listed, 0)
-  @kind is not none and @layer_count() > 8 and @blocks.points.volume > 512
+  @kind is not none and @blocks.points.volume > 512
+}
+
+spec fn Plan.chunks_per_result(self) -> Int {
+  chunks: List<Extent> =
+    range_list(0, @axes.size).map(d => if @listed[d] { @axes[d].run_count() } else { 1 })
+  shape.product(chunks)
+}
+
+pub fn Plan.lane(self) -> Lane {
+  claim (result is :short) == (@chunks_per_result() <= 8)
+
+  if @layer_count() <= max_short_line { :short } else { :wide }
 }
 
 pub proof fn slice_shows_all(plan: Plan, ranges: [Range]) {

@@ -77,7 +77,7 @@ pub fn Sample.expected(self) -> List<Cell> {
 pub data Band { first_row: Int = 0, rows: Int, columns: Int, kind: Kind? = some(:sum) }
 
 pub fn Band.plan(self) -> Plan {
-  array = catalog.parse_array("broad:100x4000:1x2000") catch _ { panic("it's valid") }
+  array = catalog.parse_array("broad:100x12000:1x2000") catch _ { panic("it's valid") }
   selectors: List<Selector> = [
     Selector { start: @first_row, stop: @first_row + @rows },
     Selector { stop: @columns },
@@ -92,8 +92,8 @@ pub fn Band.expected(self) -> List<Cell> {
     model.indexes(@first_row, @first_row + @rows),
     model.indexes(0, @columns),
   ]
-  kind = @kind else return model.slice("broad", [100, 4000], selection)
-  model.summary(kind.name, "broad", [100, 4000], selection, [0])
+  kind = @kind else return model.slice("broad", [100, 12000], selection)
+  model.summary(kind.name, "broad", [100, 12000], selection, [0])
 }
 
 fn indexes(range: Range) -> List<Int> {

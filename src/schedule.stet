@@ -7,17 +7,19 @@
 //
 // This only proposes. A call decides for itself whether to use a chunk, so no choice here can lose
 // or repeat a result.
-import ./call { Call }
+import ./call { Call, Lookahead, max_read_ahead }
 import ./chunk { ChunkId }
-
-// How many chunks ahead one call can keep the readers busy.
-const max_read_ahead = 8
 
 // Scoring takes a pass over the ready calls, so only this many nominees are scored.
 const max_finalists = 16
 
 // A call that could use a chunk now.
-pub data Ready { call: read Call, room: Size, waiting_since: Int }
+pub data Ready {
+  call: read Call,
+  room: Size,
+  lookahead: Lookahead = max_read_ahead,
+  waiting_since: Int,
+}
 
 pub type Priority = most_wanted | longest_waiting
 
@@ -115,7 +117,8 @@ fn first_lacking(ready: Ready, is_on_hand: fn(ChunkId) -> Bool) -> ChunkId? {
 
   next = try ready.call.next_chunk()
   if not is_on_hand(next) { return next }
-  ready.call.upcoming_chunks(ready.room, max_read_ahead).first_where(chunk => not is_on_hand(chunk))
+  ready.call.upcoming_chunks(ready.room, ready.lookahead)
+    .first_where(chunk => not is_on_hand(chunk))
 }
 
 // The first of the chunks that would serve the most calls.

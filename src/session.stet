@@ -1,13 +1,13 @@
 // The calls of one connection, and the memory that they hold.
 //
 // Each call has `min_room` bytes of its own, and borrows anything more from the connection's pool.
-// For most calls, an empty pool only makes their pieces smaller. But a wide summary reads a whole
-// line of chunks for each piece, so it reserves its share first, and may queue for that. Nothing
-// here is shared between connections.
-import ./call { Call, Credit, min_room }
+// For most calls, an empty pool only makes their pieces smaller. But a large summary reads a whole
+// line of chunks for each piece, so it reserves its share first, and may queue for that behind the
+// others in its lane. Nothing here is shared between connections.
+import ./call { Call, Credit, Lookahead, max_read_ahead, min_room }
 import ./chunk { Chunk, ChunkId }
 import ./piece { Piece }
-import ./plan { Plan }
+import ./plan { Lane, Plan }
 
 pub const max_calls = 256
 pub const max_pool = 16 << 20
@@ -15,7 +15,7 @@ pub const max_pool = 16 << 20
 pub type CallId = u32
 pub type PoolSize = Int where 0 <= it <= max_pool
 
-// The part of the pool that a wide summary is waiting for, or that has been set aside for it.
+// The part of the pool that a summary is waiting for, or that has been set aside for it.
 pub type Share = unneeded | awaited(PoolSize) | reserved(PoolSize)
 
 // `waiting_since` is when it was opened or last served, by the hub's count of events.
@@ -33,15 +33,19 @@ fn Stream.borrowed(self) -> Size {
   max(@call.held_bytes() - min_room, if @share is :reserved(bytes) { bytes } else { 0 })
 }
 
+fn Stream.lane(self) -> Lane { @call.plan.lane() }
+
+fn Stream.is_short_summary(self) -> Bool { @call.plan.kind is not none and @lane() is :short }
+
 spec fn can_use_share(call: Call) -> Bool {
-  call.plan.is_wide() and call.credit > 0 and not call.is_finished()
+  call.plan.is_large_summary() and call.credit > 0 and not call.is_finished()
 }
 
 pub type Session {
   pub readonly pool: PoolSize,
   pub readonly streams: Map<CallId, Stream> = Map(),
   borrowed: PoolSize = 0,
-  queue: List<CallId> = [],  // the summaries that await a share, in the order that they began to
+  queues: [List<CallId>; 2] = [[], []],
   turn: Size = 0,
 } where streams.size <= max_calls, borrowed <= pool
   claim @borrowed == @streams.values().sum(stream => stream.borrowed())
@@ -51,10 +55,11 @@ pub type Session {
     if stream.call.is_finished() { stream.call.pieces.size > 0 }
   }
 
-  // A call that's small, or out of credit, has neither a share nor a place in the queue.
+  // A call that's small, or out of credit, has neither a share nor a place in a queue.
   claim every _, stream in @streams { stream.share is :unneeded or can_use_share(stream.call) }
-  claim every id: CallId {
-    @queue.count(each => each == id) == if @is_waiting(id) { 1 } else { 0 }
+  claim every lane: Lane, id: CallId {
+    @queue(lane).count(each => each == id)
+      == if @is_waiting(id) and @is_in(lane, id) { 1 } else { 0 }
   }
   claim every _, stream in @streams {
     if stream.share is :awaited(_) { stream.call.tally is none }
@@ -62,15 +67,22 @@ pub type Session {
 
   // Whatever frees memory also hands it on.
   claim every method except [set_share, drain_call] {
-    if (old self).waits_only_if_short() { @waits_only_if_short() }
+    if (old self).waits_only_if_crowded() { @waits_only_if_crowded() }
   }
 
-  // No call jumps the queue.
+  // No call jumps its queue.
   claim every method except [set_share] {
-    @queue.is_empty() or every id: CallId {
-      if @has_share(id) { (old self).has_share(id) or (old self).is_waiting(id) }
+    every id, stream in @streams {
+      if @has_share(id) and not @queue(stream.lane()).is_empty() {
+        (old self).has_share(id) or (old self).is_waiting(id)
+      }
     }
   }
+
+// The summaries that await a share, in the order that they began to.
+fn Session.queue(self, lane: Lane) -> [CallId] { @queues[Int(lane)] }
+
+spec fn Session.is_in(self, lane: Lane, id: CallId) -> Bool { @streams.get(id)?.lane() == lane }
 
 pub spec fn Session.call(self, id: CallId) -> Call? { @streams.get(id)?.call }
 
@@ -101,23 +113,42 @@ pub spec fn Session.differs_only_in(self, before: Session, id: CallId) -> Bool {
   @pool == before.pool and every other: CallId { other == id or @keeps(before, other) }
 }
 
-// Whether the first waiting summary, if there is one, would take over half of what the others
-// leave, and is behind a summary that has a share.
-pub spec fn Session.waits_only_if_short(self) -> Bool {
-  first = @queue.first() else return true
+// Whether the lane's first waiting summary, if there is one, would take over half of what the
+// others leave, and is behind one in the same lane that has a share.
+spec fn Session.is_settled(self, lane: Lane) -> Bool {
+  first = @queue(lane).first() else return true
   @streams.get(first)?.share is some(:awaited(wanted))
     and 2 * wanted > @left_for(first)
-    and any id, _ in @streams { @has_share(id) }
+    and any id, _ in @streams { @has_share(id) and @is_in(lane, id) }
 }
 
-// Whether the queue is `order`, less some from its front.
-spec fn Session.follows(self, order: [CallId]) -> Bool {
-  @queue.size <= order.size and @queue == order[order.size - @queue.size..]
+pub spec fn Session.waits_only_if_crowded(self) -> Bool {
+  @is_settled(:short) and @is_settled(:wide)
 }
 
-// Whether the queue kept its order, and was joined by nobody but this call.
+// Whether the lane's queue is `order`, less some from its front.
+spec fn Session.follows(self, lane: Lane, order: [CallId]) -> Bool {
+  queue = @queue(lane)
+  queue.size <= order.size and queue == order[order.size - queue.size..]
+}
+
+// Whether the queues kept their order, and were joined by nobody.
+spec fn Session.only_moves_up(self, before: Session) -> Bool {
+  every lane: Lane { @follows(lane, before.queue(lane)) }
+}
+
+// The same, but this call may have joined one.
 spec fn Session.keeps_order(self, before: Session, id: CallId) -> Bool {
-  @follows(before.queue) or @follows(before.queue + [id])
+  every lane: Lane {
+    @follows(lane, before.queue(lane)) or @follows(lane, before.queue(lane) + [id])
+  }
+}
+
+// The same, but this call has left.
+spec fn Session.moves_up_without(self, before: Session, id: CallId) -> Bool {
+  every lane: Lane {
+    @follows(lane, before.queue(lane).filter(other => other != id))
+  }
 }
 
 pub fn Session.new(pool: PoolSize) -> Session { Session { pool } }
@@ -146,12 +177,7 @@ pub fn Session.room_for(self, stream: Stream) -> Size {
     :unneeded => room
     :awaited(_) => 0
 
-    // Running results need no room. Any that it has lets it read ahead, which is a waste if its
-    // next block will have to wait.
-    :reserved(_) if call.tally is not none => {
-      will_wait = call.progress.partial is none and not @queue.is_empty()
-      if will_wait { 0 } else { room }
-    }
+    :reserved(_) if call.tally is not none => room
     :reserved(bytes) if call.pieces.is_empty() => max(room, min_room + bytes)
 
     // Its unsent pieces are in its share. It waits until they're taken, or it would begin too few.
@@ -159,22 +185,35 @@ pub fn Session.room_for(self, stream: Stream) -> Size {
   }
 }
 
+// How many chunks ahead a call may look into its later blocks. It can't use those as they come, so
+// the cache has to keep them. It may not while the call waits for a share, or if many calls do
+// that.
+pub fn Session.lookahead_for(self, stream: Stream, short_summaries: Size) -> Lookahead {
+  if stream.share is not :unneeded and not @queue(stream.lane()).is_empty() { return 0 }
+  if stream.is_short_summary() { max_read_ahead / max(short_summaries, 1) } else { max_read_ahead }
+}
+
+// How many of the calls are short summaries that have credit.
+pub fn Session.short_summaries(self) -> Size {
+  @streams.count((_, stream) => stream.is_short_summary() and stream.call.credit > 0)
+}
+
 // Whatever the other calls hold, one that has credit can go on once its own pieces have been sent,
-// unless it's a wide summary in the queue.
-pub proof fn only_wide_sums_wait(session: Session, id: CallId, stream: Stream) {
+// unless it's a large summary in a queue.
+pub proof fn only_large_summaries_wait(session: Session, id: CallId, stream: Stream) {
   require session.streams.get(id) == stream
   require stream.call.credit > 0, not stream.call.is_finished(), stream.call.pieces.is_empty()
   claim stream.call.is_ready(session.room_for(stream))
-    or (stream.call.plan.is_wide() and session.is_waiting(id))
+    or (stream.call.plan.is_large_summary() and session.is_waiting(id))
 }
 
-// A waiting summary has no running results, and is ready for no chunk. It's behind a summary that
-// has credit and isn't waiting, so that one can go on.
+// A waiting summary has no running results, and is ready for no chunk. It's behind a summary in
+// its own lane that has credit and isn't waiting, so that one can go on.
 pub proof fn waiting_is_harmless(session: Session, id: CallId, stream: Stream) {
-  require session.waits_only_if_short(), session.streams.get(id) == stream, session.is_waiting(id)
+  require session.waits_only_if_crowded(), session.streams.get(id) == stream, session.is_waiting(id)
   claim stream.call.tally is none and not stream.call.is_ready(session.room_for(stream))
   claim any _, ahead in session.streams {
-    ahead.share is :reserved(_) and can_use_share(ahead.call)
+    ahead.share is :reserved(_) and can_use_share(ahead.call) and ahead.lane() == stream.lane()
   }
 }
 
@@ -182,22 +221,23 @@ pub proof fn waiting_is_harmless(session: Session, id: CallId, stream: Stream) {
 // already has one that can be made that size.
 fn Session.ask_for_share(edit self, id: CallId) {
   proved require @streams.has(id) and @streams[id].call.tally is none
-  claim @keeps_calls(old self) and @waits_only_if_short() and @keeps_order(old self, id)
+  claim @keeps_calls(old self) and @waits_only_if_crowded() and @keeps_order(old self, id)
 
   stream = @streams[id]
   needed = if stream.call.plan.may_wait_for_memory() { stream.call.next_tally_bytes() } else { 0 }
   wanted = min(needed - min_room, @pool / 2)
   share: Share = match stream.share {
     :awaited(before) => :awaited(max(wanted, before))  // More credit doesn't cost it its place.
+
+    // If it gave some back for its last pass, the next summary's chunks would push out its own.
+    :reserved(bytes) if stream.lane() is :short and wanted <= bytes => :reserved(bytes)
     _ if wanted <= 0 => :unneeded
     :reserved(_) if @reservable(id, wanted) is some(bytes) => :reserved(bytes)
     else => :awaited(wanted)
   }
 
   @set_share(id, share)
-  spec order = @queue
   @admit()
-  prove @queue.is_empty() or @queue.last() == order.last()
 }
 
 // What the other calls leave of the pool.
@@ -209,33 +249,54 @@ fn Session.left_for(self, id: CallId) -> Int {
 
 // How much this summary may reserve now, or none if it has to wait. It has to leave as much again,
 // or a quarter of the pool, for calls that don't wait. But those could keep the pool low forever,
-// so if no other summary has a share, it takes what there is.
+// so if no other summary in its lane has a share, it takes what there is. A short one takes half of
+// that beside a wide one, or the two would leave nothing for slices.
 fn Session.reservable(self, id: CallId, wanted: PoolSize) -> PoolSize? {
   proved require @streams.has(id)
   claim if result is some(bytes) {
     bytes <= @left_for(id)
   } else {
-    2 * wanted > @left_for(id) and any other, _ in @streams { @has_share(other) }
+    2 * wanted > @left_for(id)
+      and any other, _ in @streams { @has_share(other) and @is_in(@streams[id].lane(), other) }
   }
 
   left = @left_for(id)
-  fits = wanted <= @streams[id].borrowed() or wanted + min(wanted, @pool / 4) <= left
-  if not fits and @streams.any((other, stream) => other != id and stream.share is :reserved(_)) {
-    return none
-  }
-
-  min(wanted, left)
+  if wanted <= @streams[id].borrowed() or wanted + min(wanted, @pool / 4) <= left { return wanted }
+  if @has_other_share(@streams[id].lane(), id) { return none }
+  min(wanted, if @has_other_share(:wide, id) { left / 2 } else { left })
 }
 
-// Gives shares to the waiting summaries, in order, until one doesn't fit.
+// Whether any call in the lane has a share, apart from this one.
+fn Session.has_other_share(self, lane: Lane, id: CallId) -> Bool {
+  @streams.any(
+    (other, stream) => other != id and stream.share is :reserved(_) and stream.lane() == lane
+  )
+}
+
+// Gives shares to the waiting summaries. The wide ones go first, since their passes cost the most.
 fn Session.admit(edit self) {
-  claim @keeps_calls(old self) and @waits_only_if_short() and @follows(old @queue)
+  claim @keeps_calls(old self) and @waits_only_if_crowded() and @only_moves_up(old self)
   claim every id: CallId {
     @has_share(id) == (old self).has_share(id) or (old self).is_waiting(id)
   }
 
-  while @queue.first() is some(id) {
-    invariant @keeps_calls(old self) and @follows(old @queue)
+  @admit_from(:wide)
+  @admit_from(:short)
+}
+
+// Goes through one queue in order, until a summary doesn't fit.
+fn Session.admit_from(edit self, lane: Lane) {
+  claim @keeps_calls(old self) and @is_settled(lane) and @only_moves_up(old self)
+  claim every other: Lane {
+    if (old self).is_settled(other) { @is_settled(other) }
+  }
+
+  claim every id: CallId {
+    @has_share(id) == (old self).has_share(id) or (old self).is_waiting(id)
+  }
+
+  while @queue(lane).first() is some(id) {
+    invariant @keeps_calls(old self) and @only_moves_up(old self)
 
     :awaited(wanted) = @streams[id].share else never
     @set_share(id, :reserved(@reservable(id, wanted) else return))
@@ -248,12 +309,15 @@ fn Session.set_share(edit self, id: CallId, share: Share) {
     and (share is :unneeded or can_use_share(call))
   proved require share is not :reserved(bytes) or bytes <= @left_for(id)
   claim @keeps_calls(old self)
-  claim if (share is :awaited(_)) == (old self).is_waiting(id) {
-    @queue == old @queue
-  } else if share is :awaited(_) {
-    @queue == old @queue + [id]
-  } else {
-    (old @queue).first() != id or @queue == (old @queue)[1..]
+  claim every lane: Lane {
+    before = (old self).queue(lane)
+    if not @is_in(lane, id) or (share is :awaited(_)) == (old self).is_waiting(id) {
+      @queue(lane) == before
+    } else if share is :awaited(_) {
+      @queue(lane) == before + [id]
+    } else {
+      before.first() != id or @queue(lane) == before[1..]
+    }
   }
 
   claim every other: CallId {
@@ -262,10 +326,11 @@ fn Session.set_share(edit self, id: CallId, share: Share) {
   }
 
   edit stream = @streams[id]
+  edit queue = @queues[Int(stream.lane())]
   match (stream.share, share) {
     (:awaited(_), :awaited(_)) => {}
-    (:awaited(_), _) => _ = @queue.remove(@queue.find(id) else never)
-    (_, :awaited(_)) => @queue.push(id)
+    (:awaited(_), _) => _ = queue.remove(queue.find(id) else never)
+    (_, :awaited(_)) => queue.push(id)
     else => {}
   }
 
@@ -328,7 +393,7 @@ pub spec fn Session.is_after_grant(self, before: Session, id: CallId, more: Int)
 // isn't open.
 pub fn Session.pause(edit self, id: CallId) -> Pause? {
   claim @is_after_pause(old self, id, result)
-  claim @follows((old @queue).filter(other => other != id))
+  claim @moves_up_without(old self, id)
 
   // What has been sent and handed back is then all that it was given, and it pins nothing.
   claim if @streams.get(id) is some(stream) {
@@ -344,7 +409,7 @@ pub fn Session.pause(edit self, id: CallId) -> Pause? {
   unspent = stream.call.take_credit()
   stream.share = :unneeded
   @borrowed = others + stream.borrowed()
-  @queue.retain(other => other != id)
+  @queues[Int(stream.lane())].retain(other => other != id)
   delivery = @drain_call(id) else Delivery { id, pieces: [], is_last: false }
   @admit()
   Pause { delivery, unspent }
@@ -368,11 +433,11 @@ pub spec fn Session.is_after_pause(self, before: Session, id: CallId, pause: Pau
 // Returns whether the call was open.
 pub fn Session.cancel(edit self, id: CallId) -> Bool {
   claim result == (old @streams).has(id) and not @streams.has(id) and @differs_only_in(old self, id)
-  claim @follows((old @queue).filter(other => other != id))
+  claim @moves_up_without(old self, id)
 
   stream = @streams.swap_remove(id) else return false
   @borrowed -= stream.borrowed()
-  @queue.retain(other => other != id)
+  @queues[Int(stream.lane())].retain(other => other != id)
   @admit()
   true
 }
@@ -426,7 +491,7 @@ pub fn Session.serve(edit self, id: CallId, chunk: Chunk, now: Int) -> Bool {
       and @call(id) is some(call)
       and call.tally is none
       and call.progress.partial is none {
-    not @has_share(id) or @queue.is_empty()
+    not @has_share(id) or @queue(call.plan.lane()).is_empty()
   }
 
   room = @room_for(@streams.get(id) else return false)
@@ -493,7 +558,7 @@ pub spec fn Session.is_drained(self, before: Session, id: CallId) -> Bool {
 pub fn Session.drain(edit self) -> List<Delivery> {
   claim (old self).is_delivered_by(result) and @pool == old @pool
   claim every id: CallId { @is_drained(old self, id) }
-  claim @follows(old @queue)
+  claim @only_moves_up(old self)
 
   var deliveries = List<Delivery>()
   ids = @streams.keys()

@@ -8,10 +8,8 @@ fn big() -> Frozen<catalog.Array> {
   Frozen.of(catalog.parse_array("big:2x20000:1x20000")) catch _ { panic("it's valid") }
 }
 
-const sum_of_rows = Summary { kind: :sum, axes: [0] }
-
-fn Session.open_all(edit self, id: CallId, credit: Credit, summary: Summary? = none) {
-  query = Query { array: "big", selectors: [Selector {}, Selector {}], summary }
+fn Session.open_all(edit self, id: CallId, credit: Credit) {
+  query = Query { array: "big", selectors: [Selector {}, Selector {}] }
   @open(id, Plan.new([big()], query), credit, 0)
 }
 
@@ -19,20 +17,26 @@ fn Session.offer(edit self, id: CallId, row: Int) -> Bool {
   @serve(id, chunk.read(ChunkId(big(), [row, 0])), 1)
 }
 
+// Begins a sum that's as large as one can be and never wait. It borrows up to 512 bytes.
+fn Session.begin_small_sum(edit self, id: CallId) {
+  @open_band(id, Band { rows: 2, columns: 512 })
+  @take_next_chunk(id)
+}
+
+fn Session.take_next_chunk(edit self, id: CallId) {
+  expect @serve(id, chunk.read(@next_chunk(id) else panic("it isn't ready")), 1)
+}
+
 test "a call goes on in small pieces while sums have emptied the pool" {
   var session = Session.new(64 << 10)
-  for id in 1..=20 {
-    session.open_all(u32(id), 20_000, summary: sum_of_rows)
-    expect session.offer(u32(id), 0)
-  }
-
+  for id in 1..=140 { session.begin_small_sum(u32(id)) }
   expect session.borrowed >= session.pool - 32
   session.open_all(0, 40_000)
   expect session.offer(0, 0) and not session.offer(0, 0)
   expect session.drain().map(delivery => delivery.id) == [0]
   expect session.offer(0, 0)
 
-  for id in 0..=20 { expect session.cancel(u32(id)) }
+  for id in 0..=140 { expect session.cancel(u32(id)) }
   expect session.borrowed == 0 and session.held_bytes() == 0
 }
 
@@ -61,8 +65,9 @@ test "each call takes a turn at borrowing first" {
   expect session.turn_order() == [1, 2, 0]
 }
 
-// This has two blocks of 2,000 totals, and half of `crowded_pool` gives it room for 1,000.
+// These have two blocks of 2,000 totals, and half of `crowded_pool` gives one room for 1,000.
 const wide = Band { rows: 9, columns: 4000 }
+const short = Band { ..wide, rows: 8 }
 const crowded_pool = 2 * (512 + 8 * 1000 - min_room)
 
 fn Session.open_band(edit self, id: CallId, band: Band, credit: Credit = 1 << 20) {
@@ -75,17 +80,38 @@ fn Session.ready_ids(self) -> List<CallId> {
 
 // Serves a call until it has made a piece, and takes that for sending.
 fn Session.make_piece(edit self, id: CallId) {
-  while @drain().is_empty() {
-    _ = @serve(id, chunk.read(@next_chunk(id) else panic("it isn't ready")), 1)
-  }
+  while @drain().is_empty() { @take_next_chunk(id) }
 }
 
-test "only a summary with over 512 results and over 8 layers waits for memory" {
+test "only a summary with over 512 results and over 8 layers waits for a wide one" {
   band = Band { rows: each(8, 9), columns: each(512, 513), kind: each(samples.every_kind) }
   var session = Session.new(1000)
   session.open_band(1, wide)
   session.open_band(2, band)
   expect session.ready_ids().has(2) == (band.kind is none or (band.rows, band.columns) != (9, 513))
+}
+
+test "only a summary with over 512 results and at most 8 layers waits for a short one" {
+  band = Band { rows: each(1, 8, 9), columns: each(512, 513), kind: each(samples.every_kind) }
+  var session = Session.new(1000)
+  session.open_band(1, short)
+  session.open_band(2, band)
+  expect session.ready_ids().has(2) == (band.kind is none or band.rows == 9 or band.columns == 512)
+}
+
+test "short summaries go in order past the wide ones, and leave some of the pool for slices" {
+  var session = Session.new(crowded_pool)
+  for id in 1..=4 {
+    session.open_band(u32(id), if id <= 2 { wide } else { short })
+  }
+
+  for id in [u32(3), 4, 3, 4] {
+    expect session.ready_ids() == [1, id] and session.borrowed <= session.pool * 3 / 4
+    session.make_piece(id)
+    while session.streams.get(id)?.call.progress.partial is not none { session.make_piece(id) }
+  }
+
+  expect session.streams.keys().sorted() == [1, 2] and session.ready_ids() == [1]
 }
 
 test "the chunks that make a summary wide are counted over all its listed axes" {
@@ -126,9 +152,9 @@ test "a sum doesn't read ahead into a block that it will have to wait for" {
   session.open_band(1, wide)
   session.make_piece(1)
   expect session.serve(1, chunk.read(session.next_chunk(1) else panic("it's ready")), 1)
-  expect session.room_for(session.streams[1]) > 0
+  expect session.lookahead_for(session.streams[1], 0) > 0
   session.open_band(2, wide)
-  expect session.room_for(session.streams[1]) == 0 and session.ready_ids() == [1]
+  expect session.lookahead_for(session.streams[1], 0) == 0 and session.ready_ids() == [1]
 }
 
 test "a sum that runs out of credit gives way, even before its piece has been sent" {
@@ -144,11 +170,8 @@ test "small calls that have emptied the pool can't keep a wide sum waiting" {
   var session = Session.new(crowded_pool)
   session.open_band(1, wide)
   session.open_band(2, wide)
-  for id in 3..=20 {
-    session.open_all(u32(id), 20_000, summary: sum_of_rows)
-    expect session.offer(u32(id), 0)
-  }
-
+  for id in 3..=20 { session.begin_small_sum(u32(id)) }
+  expect session.borrowed >= session.pool - 32
   expect not session.ready_ids().has(2)
   expect session.cancel(1) and session.ready_ids().has(2)
 }
@@ -179,5 +202,5 @@ test "a paused summary gives up its share or its place, and is resumed at the ba
   expect session.pause(2)?.unspent == 1 << 20 and session.ready_ids() == [1]
   expect session.pause(1)?.unspent == 1 << 20 and session.ready_ids() == [3]
   expect session.held_bytes() == 0
-  expect session.grant(2, 4000) and session.grant(1, 4000) and session.queue == [4, 2, 1]
+  expect session.grant(2, 4000) and session.grant(1, 4000) and session.queue(:wide) == [4, 2, 1]
 }

@@ -1,6 +1,8 @@
 #!/usr/bin/env python3
 """Times one notebook's work beside another that has piled its calls onto the same chunks."""
+import itertools
 import os
+import random
 import sys
 import time
 
@@ -56,10 +58,48 @@ def check_large_chunks():
         assert total.result() == [-12083450376]
 
 
+def wait_beside(count, kind, options, is_cached, first_frame, limit):
+    """Returns how long a sum over 8 frames takes, beside `count` calls that all begin at frame 0."""
+    with Server(FRAMES, DELAY, *options) as server:
+        crowd, mine = server.connect(), server.connect()
+        if is_cached:
+            crowd.sum("f", 0, ":32", 0, 0).result()
+        calls = [getattr(crowd, kind)("f", (0, 1, 2), ":", f"{i}:", ":", window=0) for i in range(count)]
+        crowd.socket.sendall(b"".join(b"credit %d 1\n" % call.id for call in calls))
+        time.sleep(0.2)
+        return finish(server, mine.sum("f", 0, f"{first_frame}:{first_frame + 8}", 5, 5), limit)
+
+
+def check_any_pile():
+    """However the chunks are read and kept, a wait beside 256 calls is about as long as beside 8."""
+    rng = random.Random(1)
+    for cache, first_frame in itertools.product(["none", "cold", "warm"], [0, 90000]):
+        for readers in [1, rng.choice([2, 4, 8])]:
+            # This is the least that starts, and leaves no room for a chunk in the cache.
+            memory = 161 + 48 * (readers + 1) if cache == "none" else 1024
+            case = rng.choice(["sum", "min", "argmax"]), [f"--readers={readers}", f"--memory={memory}"]
+            print(*case, cache, first_frame)
+            few = wait_beside(8, *case, cache == "warm", first_frame, 5)
+            wait_beside(256, *case, cache == "warm", first_frame, 2 * few + 0.75)
+
+
+def check_shared_reads():
+    """Alone, the calls share one read of each chunk, even with no cache."""
+    with Server(FRAMES, DELAY, "--memory=401") as server:
+        crowd = server.connect()
+        calls = [crowd.argmax("f", (0, 1, 2), ":6", f"{i}:", ":", window=0) for i in range(32)]
+        crowd.socket.sendall(b"".join(b"credit %d 1\n" % call.id for call in calls))
+        for call in calls:
+            call.result()
+        assert crowd.stats()["reads"] == 6
+
+
 if not os.path.exists("/proc/self/task"):
     with open(os.environ["SKIP_FILE"], "w") as reason:
         reason.write("the server's CPU time is read from /proc")
     sys.exit()
 
+check_shared_reads()
+check_any_pile()
 check_small_chunks()
 check_large_chunks()

@@ -15,8 +15,9 @@
    place in a queue, that my call needs in order to go on.
 5. The server stays within its memory budget, however large or many the calls are. All that a
    running result needs counts against it.
-6. Calls that are ready for the same chunk share one read of it, and the most wanted chunk is read
-   first, but no ready call waits forever.
+6. Calls that are ready for the same chunk share one read of it, unless that would break rule 17 and
+   the cache doesn't keep it for them. The most wanted chunk is read first, but no ready call waits
+   forever.
 7. However long I'm away, I get every piece and the end of every call, while the server and my
    connection stay up.
 8. A notebook that's away holds up no other connection's calls, and soon causes no more reads.
@@ -35,6 +36,7 @@
 15. The answer to a `pause` waits for no read and no other call. The pieces that its call has already
     made come first, and if they finish it, it gets `done` and no `paused`.
 16. The client gives me my own call's values or an error, and a slip in one call costs me no other.
+17. Another notebook can't stall mine by piling calls onto the same chunks, whether they're cached or not.
 
 ## Other rules that a user would notice
 - A single index keeps its axis, with a length of 1. Only a summary drops axes.

@@ -161,6 +161,11 @@ written, for 60 s. If it's idle, it also makes way for a newcomer to a full serv
 - **Sharing** (schedule, hub, readers). Each ready call nominates the next chunk that it lacks. Of
   the 16 most nominated, the one that the most ready calls can use is read, and offered to all. A
   call can take chunks out of order, so it can join another's scan partway.
+- **Giving way** (readers). A reader offers its chunk to all the connections side by side, and on each
+  to the longest waiting call first. After each 2 ms of work for one, it stops if another has a stuck
+  call. So your wait doesn't grow with how many of another notebook's calls use a chunk. The calls that
+  were left find it in the cache when it's their next, or else have it read again. A notebook that's
+  alone always shares its reads.
 - **Turns** (hub). A call is *stuck* if it's ready, its client isn't away, and its next chunk is
   neither in the cache nor being read. Every fourth read is a *turn*, and those go round the
   connections that have a stuck call, one each. There it goes to the call that has waited longest,
@@ -256,8 +261,9 @@ the server that holds all the calls and the cache.
   its 256 places. Counting them for `stats` allocates nothing. The parts of the budget add up to at
   most two thirds of `--memory`, but some are estimates, so the server's real memory is only tested.
 - **Sharing.** No read of a chunk begins while it's in the cache or being read. The list of calls to
-  offer a chunk to has every ready call whose next chunk it is. That a call also takes chunks out of
-  order, to join another's scan, is only tested.
+  offer a chunk to has every ready call whose next chunk it is. That a reader goes through that
+  list unless it gives way, and that a call also takes chunks out of order, to join another's scan, are
+  only tested.
 - **Choice.** Of the chunks that it compares, the scheduler picks the one that the most ready calls say
   they can use. That it compares the 16 most nominated, and that three reads in four go to its pick,
   are only tested.
@@ -286,6 +292,8 @@ and none of their code runs.
   checks its time and memory, and test/readme.py runs the examples above.
 - That the answer to a `pause` doesn't wait for a read or another call. test/pause.py tries it beside
   255 calls that have seconds of work in the cache, and checks the client's window across pauses.
+- That a wait doesn't grow with another notebook's calls on the same chunks. test/crowds.py compares
+  8 of them with 256, with and without a cache.
 - That calls do finish: the readers, the cache and the wake-ups. They're run against a plain model
   with random orders of reads, credit, pauses, cancels and stalls, beside a crowd of popular calls
   with up to 8 readers, and as a whole server on a simulated network.

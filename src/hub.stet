@@ -43,6 +43,7 @@ pub shared port Shared = Hub {
   store,
   takers,
   offer,
+  is_another_stuck,
   end_read,
   stats,
 }
@@ -66,6 +67,7 @@ pub type Hub {
   cache: Lru<ChunkId, Frozen<Chunk>>,
   seated: Map<SeatId, Seat> = Map(),
   reading: List<Read> = [],
+  in_hand: List<Frozen<Chunk>> = [],  // those that readers are offering, which may not be cached
   read_count: Size = 0,
   now: Size = 0,  // counts events, to tell who has waited longest
 }
@@ -241,7 +243,7 @@ pub fn Hub.has_news(self, seat: SeatId) -> Bool {
   @seated.get(seat)?.has_news == true
 }
 
-// Begins a connection's round, and returns its ready calls whose next chunk is in the cache.
+// Begins a connection's round, and returns its ready calls whose next chunk is in memory.
 pub fn Hub.start_round(edit self, seat: SeatId) -> List<CallId> {
   claim @keeps_seats(old self, seat)
   claim if (old @seated).get(seat) is some(was) and @seated.get(seat) is some(found) {
@@ -253,7 +255,8 @@ pub fn Hub.start_round(edit self, seat: SeatId) -> List<CallId> {
   edit found = @seated.get(seat) else return []
   found.has_news = false
   found.session.turn_order().filter(id => {
-    found.session.next_chunk(id) is some(chunk_id) and @cache.peek_index(chunk_id) is not none
+    found.session.next_chunk(id) is some(chunk_id)
+      and (@cache.peek_index(chunk_id) is not none or @in_hand.any(chunk => chunk.id == chunk_id))
   })
 }
 
@@ -269,8 +272,8 @@ pub fn Hub.serve_from_cache(edit self, seat: SeatId, id: CallId) {
   claim never panics except [next, "deep recursion"]
 
   chunk_id = @seated.get(seat)?.session.next_chunk(id) else return
-  chunk = @cache.get(chunk_id) else return
-  @offer(seat, id, chunk)
+  chunk = @cache.get(chunk_id) else @in_hand.first_where(each => each.id == chunk_id) else return
+  _ = @offer(seat, id, chunk)
 }
 
 // Ends a round, and takes all that's ready to send.
@@ -320,6 +323,12 @@ fn Hub.needs_turn(self, seat: Seat) -> Bool {
   claim result == @has_stuck_call(seat)
 
   seat.ready_calls().any(each => each.call.next_chunk() is some(id) and not @is_on_hand(id))
+}
+
+pub fn Hub.is_another_stuck(self, seat: SeatId) -> Bool {
+  claim result == any other, found in @seated { other != seat and @has_stuck_call(found) }
+
+  @seated.any((other, found) => other != seat and @needs_turn(found))
 }
 
 // Whether it has a stuck call, and no other that has one has gone longer without a turn.
@@ -473,52 +482,48 @@ pub fn Hub.store(edit self, chunk: Frozen<Chunk>) {
 
   weight = chunk_overhead + 4 * chunk.region.size
   _ = @cache.put(chunk.id, copy chunk, weight)
+  @in_hand.push(chunk)
 }
 
-// The calls to offer this chunk to.
-pub fn Hub.takers(self, chunk_id: ChunkId) -> List<(SeatId, CallId)> {
-  // One read serves every call that's ready for it, on every connection.
+// The calls to offer this chunk to, by connection.
+pub fn Hub.takers(self, chunk_id: ChunkId) -> List<(SeatId, List<CallId>)> {
+  // Every call that's ready for it is listed, on every connection.
   claim every seat, found in @seated {
     every id, _ in found.session.streams {
-      if found.session.wants(id, chunk_id) { result.has((seat, id)) }
-    }
-  }
-
-  var takers = List<(SeatId, CallId)>()
-  for seat, found in @seated {
-    invariant every other, done in @seated {
-      _rest.has(other) or every id, _ in done.session.streams {
-        if done.session.wants(id, chunk_id) { takers.has((other, id)) }
+      if found.session.wants(id, chunk_id) {
+        any each in result { each.0 == seat and each.1.has(id) }
       }
     }
-
-    takers.append(found.session.takers(chunk_id).map(id => (seat, id)))
   }
 
-  takers
+  @seated
+    .map((seat, found) => (seat, found.session.takers(chunk_id)))
+    .filter(each => not each.1.is_empty())
 }
 
-pub fn Hub.offer(edit self, seat: SeatId, id: CallId, chunk: Frozen<Chunk>) {
+// Returns whether the call used any of the chunk.
+pub fn Hub.offer(edit self, seat: SeatId, id: CallId, chunk: Frozen<Chunk>) -> Bool {
   claim @keeps_seats(old self, seat)
   claim if (old @seated).get(seat) is some(was) and @seated.get(seat) is some(found) {
     found.session.is_after_offer(was.session, id, chunk.id, old @now + 1)
-      and found.has_news == (was.has_news or was.session.wants(id, chunk.id))
+      and result == was.session.wants(id, chunk.id)
+      and found.has_news == (was.has_news or result)
   }
 
   claim never panics except [next, "deep recursion"]
 
   @now = next(@now)
-  edit found = @seated.get(seat) else return
+  edit found = @seated.get(seat) else return false
   spec was = found.session
-  if found.session.serve(id, chunk.value, @now) {
-    prove found.session.differs_only_in(was, id)
-    prove every other, stream in found.session.streams {
-      stream.waiting_since == if other == id { @now } else { was.streams[other].waiting_since }
-    }
-
-    found.has_news = true
-    news_for(seat).wake_all()
+  if not found.session.serve(id, chunk.value, @now) { return false }
+  prove found.session.differs_only_in(was, id)
+  prove every other, stream in found.session.streams {
+    stream.waiting_since == if other == id { @now } else { was.streams[other].waiting_since }
   }
+
+  found.has_news = true
+  news_for(seat).wake_all()
+  true
 }
 
 pub fn Hub.end_read(edit self, number: Size) {
@@ -527,6 +532,7 @@ pub fn Hub.end_read(edit self, number: Size) {
   claim never panics
 
   @reading.retain(started => started.number != number)
+  @in_hand.retain(chunk => @reading.any(started => started.chunk == chunk.id))
   demand_changed.wake_all()
 }
 

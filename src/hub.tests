@@ -66,11 +66,17 @@ fn Bench.start_read(edit self) -> Bool {
   true
 }
 
-fn Bench.finish_read(edit self, at: Int) {
+// A hasty reader gives way as soon as it may.
+fn Bench.finish_read(edit self, at: Int, is_hasty: Bool = false) {
   Read { number, chunk: id } = @reads.remove(at)
   loaded = Frozen.of(chunk.read(id))
   @hub.store(loaded)
-  for (seat, call_id) in @hub.takers(id) { @hub.offer(seat, call_id, loaded) }
+  for (seat, calls) in @hub.takers(id) {
+    for call_id in calls {
+      if @hub.offer(seat, call_id, loaded) and is_hasty and @hub.is_another_stuck(seat) { break }
+    }
+  }
+
   @hub.end_read(number)
 }
 
@@ -96,7 +102,7 @@ type Step =
   | collect(seat: u8)
   | set_away(seat: u8, is_away: Bool)
   | start_read
-  | finish_read(u8)
+  | finish_read(at: u8, is_hasty: Bool)
 
 test "whatever happens, a call with enough credit finishes, and is right" (
   steps: List<Step>,
@@ -121,7 +127,9 @@ test "whatever happens, a call with enough credit finishes, and is right" (
       :collect(seat) => _ = bench.collect(seat % 3)
       :set_away(seat, is_away) => bench.hub.set_away(bench.seats[seat % 3], is_away)
       :start_read => _ = bench.start_read()
-      :finish_read(at) => if bench.reads.size > 0 { bench.finish_read(Int(at) % bench.reads.size) }
+      :finish_read(at, is_hasty) => if bench.reads.size > 0 {
+        bench.finish_read(Int(at) % bench.reads.size, is_hasty)
+      }
     }
   }
 
@@ -242,7 +250,7 @@ test "stats takes no memory for the values that it counts" {
   seat = hub.join()
   query = plan.Query { array: "one", selectors: [plan.Selector {}] }
   hub.open(seat, 1, Plan.new([array], query), 1_000_000)
-  hub.offer(seat, 1, Frozen.of(chunk.read(ChunkId(array, [0]))))
+  expect hub.offer(seat, 1, Frozen.of(chunk.read(ChunkId(array, [0]))))
 
   stats = tasks.isolated(limits: tasks.Limits { memory: 1 << 20 }, () => hub.stats())
   expect stats.held_bytes == 4_000_512
@@ -260,6 +268,44 @@ test "a read that ends without serving a call wakes an idle reader" with Shared 
     },
   )
   expect second is :ok(again) and again.chunk == first.chunk
+}
+
+test "a call needn't wait for a reader that's offering its chunk to others, even with no cache" {
+  var bench = Bench.new(0, 0)
+  corner = Cut { a: 0, b: 0, step: 0 }
+  bench.open(0, Sample { x: corner, y: corner, z: corner }, 1)
+  expect bench.start_read()
+  bench.hub.store(Frozen.of(chunk.read(bench.reads[0].chunk)))
+  bench.open(1, Sample { x: corner, y: corner, z: corner }, 1)
+  expect bench.collect(1) and bench.clients[1].is_complete()
+
+  bench.hub.end_read(0)
+  expect bench.hub.in_hand.is_empty()
+}
+
+test "piled calls all finish though every reader gives way, and share their reads by the cache" (
+  first: Sample,
+  second: Sample,
+  readers: ReaderCount,
+  has_cache: Bool,
+) {
+  var bench = Bench.new(0, if has_cache { 1 << 20 } else { 0 })
+  for _ in 0..3 {
+    for seat, sample in [first, second] { bench.open(seat, sample, 1000) }
+  }
+
+  while bench.clients.any(client => not client.is_over) {
+    while bench.reads.size < readers and bench.start_read() {}
+    has_read = not bench.reads.is_empty()
+    if has_read {
+      bench.finish_read(Sim.below(bench.reads.size), is_hasty: true)
+    }
+
+    expect [bench.collect(0), bench.collect(1), has_read].has(true)
+  }
+
+  expect bench.clients.all(client => client.is_complete())
+  expect not has_cache or bench.hub.stats().reads <= chunk_count
 }
 
 test "a lone call isn't kept waiting by popular ones" {

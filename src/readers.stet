@@ -1,8 +1,12 @@
 // The tasks that read chunks, and offer each to every call.
 import cores
 import tasks
-import ./chunk
-import ./hub { Read, Shared }
+import ./chunk { Chunk }
+import ./hub { Read, SeatId, Shared }
+import ./session { CallId }
+
+// How much work a reader does for one connection before it looks for another that needs a read.
+const time_slice = 2ms
 
 // However a read ends, its chunk can then be chosen again.
 unique type Reading { number: Size } cleanup Shared.end_read(number)
@@ -23,9 +27,27 @@ fn read_and_offer(started: Read, delay: Duration) {
   loaded = cores.compute(() => Frozen.of(chunk.read(id))) else return
   Shared.store(loaded)
 
-  // Thousands of calls may want it, so other tasks get to run between them.
-  for (seat, call_id) in Shared.takers(id) {
-    Shared.offer(seat, call_id, loaded)
+  // No connection waits for another's calls to take it in. A task costs more than a tiny chunk
+  // does.
+  takers = Shared.takers(id)
+  if takers is [(seat, calls)] { return offer(seat, calls, loaded) }
+  _ = tasks.map(takers, ((seat, calls)) => offer(seat, calls, loaded))
+}
+
+// Hundreds of calls may want a chunk, which could keep this reader for seconds. So it gives way to
+// another connection that's stuck. The calls that are left then find the chunk in the cache, in
+// their own connection's next round, or else have it read again.
+fn offer(seat: SeatId, calls: [CallId], loaded: Frozen<Chunk>) {
+  // Some call has been served by then, so a read is never wasted, and the connection has news.
+  var worked = 0s
+  for id in calls {
+    started = Clock.monotonic()
+    if Shared.offer(seat, id, loaded) { worked += Clock.monotonic() - started }
+    if worked >= time_slice {
+      if Shared.is_another_stuck(seat) { return }
+      worked = 0s
+    }
+
     if not tasks.yield_now() { return }
   }
 }

@@ -472,13 +472,16 @@ pub spec fn Session.wants(self, id: CallId, chunk: ChunkId) -> Bool {
     and stream.call.spot_for(chunk) is not none
 }
 
-// The calls to offer this chunk to.
+// The calls to offer this chunk to. The longest waiting are first, since a reader may not get to
+// them all, and one that was always first would run ahead of the cache.
 pub fn Session.takers(self, chunk: ChunkId) -> List<CallId> {
   claim every id, _ in @streams {
     if @wants(id, chunk) { result.has(id) }
   }
 
-  @turn_order().filter(id => @streams.get(id)?.call.spot_for(chunk) is not none)
+  @streams.keys()
+    .filter(id => @streams[id].call.spot_for(chunk) is not none)
+    .sorted_by(id => @streams[id].waiting_since)
 }
 
 // Offers a chunk to one call, and returns whether it used any.

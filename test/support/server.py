@@ -7,13 +7,14 @@ from slices import Client
 
 
 class Server:
-    def __init__(self, *options):
+    def __init__(self, *options, log=None):
         self.port = int(os.environ["PORT"])
         self.command = [os.environ["PROGRAM"], "--listen", f"127.0.0.1:{self.port}", *options]
+        self.log = log  # a file for its standard error
         self.clients = []
 
     def __enter__(self):
-        self.process = subprocess.Popen(self.command, stdout=subprocess.PIPE)
+        self.process = subprocess.Popen(self.command, stdout=subprocess.PIPE, stderr=self.log)
         assert self.process.stdout.readline().startswith(b"listening on")
         return self
 

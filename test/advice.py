@@ -1,0 +1,54 @@
+#!/usr/bin/env python3
+"""Takes the server's advice on --memory, and counts the reads of a lone call."""
+import os
+import re
+import subprocess
+import sys
+import tempfile
+
+here = os.path.dirname(os.path.abspath(__file__))
+sys.path[:0] = [os.path.join(here, "../client"), os.path.join(here, "support")]
+from server import Server
+
+FRAMES = ["--array=f:100000x1024x1024:1x1024x1024", "--read-delay=5ms"]
+
+
+def number_in(message):
+    [number] = re.findall(r"\d+", message)
+    return int(number)
+
+
+def advice_for(*options):
+    refusal = subprocess.run(Server(*options).command, capture_output=True, text=True, timeout=30)
+    assert refusal.returncode == 2
+    return number_in(refusal.stderr)
+
+
+def warning_for(*options):
+    with tempfile.TemporaryFile("w+") as log, Server(*options, log=log):
+        log.seek(0)
+        return "".join(line for line in log if "--memory" in line)
+
+
+def check_reads(memory):
+    with Server(*FRAMES, f"--memory={memory}") as server:
+        client = server.connect()
+        for piece in client.slice("f", ":16", ":", ":", window=2**24).pieces():
+            assert client.stats()["reads"] <= 16
+            if piece.label[0][0] == 15:
+                last = piece.values[-1]
+        assert last == -1228369300 and client.stats()["reads"] == 16
+
+    with Server(*FRAMES, f"--memory={memory}") as server:
+        client = server.connect()
+        assert client.sum("f", 0, ":8", ":", ":").result()[0] == 59928847
+        assert client.stats()["reads"] == 8
+
+
+advised = advice_for(*FRAMES, "--memory=256")
+assert advised <= 600
+check_reads(advised)
+assert not warning_for(*FRAMES) and not warning_for(*FRAMES, f"--memory={advised}")
+for memory in [401, advised - 1]:
+    assert number_in(warning_for(*FRAMES, f"--memory={memory}")) == advised
+assert number_in(warning_for(*FRAMES, "--connections=183")) == advice_for(*FRAMES, "--connections=183", "--memory=1")

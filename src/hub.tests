@@ -1,4 +1,5 @@
 import sim
+import ./budget { ConnectionCount, Load }
 import ./catalog
 import ./model { Cell }
 import ./plan { Kind }
@@ -553,6 +554,52 @@ test "a short summary's last pass isn't pushed out of the cache by the next one"
 test "short summaries of many blocks don't fill the cache by reading ahead" {
   band = Band { rows: 2, columns: 11828 }
   check_short_reads_together(band, count: 7, pool: 101, cached: 17, readers: 8, is_slow: true)
+}
+
+// How many of the largest chunks fit in the cache, at the budget that the server advises.
+fn advised_chunks(connections: ConnectionCount, readers: ReaderCount) -> Int {
+  load = Load { connections, readers, largest_chunk: 1 << 20 }
+  _ = budget.divide(1, load) catch short {
+    return budget.divide(short.needed, load).cache_bytes / (chunk_overhead + (4 << 20))
+  }
+
+  panic("no server starts with 1 MiB")
+}
+
+// How many other things may happen for each time that the client reads.
+type Slowness = Int where 1 <= it <= 40
+
+test "at the advised budget, a lone slice or short summary reads each chunk once" (
+  kind: Kind?,
+  rows: ShortLayers,
+  connections: ConnectionCount,
+  pool: PoolKibibytes,
+  readers: ReaderCount,
+  slowness: Slowness,
+) {
+  array = Frozen.of(catalog.parse_array("lone:8x18000:1x600"))
+  selectors: List<plan.Selector> = [plan.Selector { stop: rows }, plan.Selector {}]
+  summary = kind.map(each => plan.Summary { kind: each, axes: [0] })
+  cache_bytes = advised_chunks(connections, readers) * (chunk_overhead + 4 * 600)
+  var bench = Bench.new(pool << 10, cache_bytes)
+  bench.open_plan(
+    0,
+    Plan.new([array], plan.Query { array: "lone", selectors, summary }),
+    [],
+    1 << 20,
+  )
+
+  // Reads end in any order, and the client reads at any time.
+  while not bench.clients[0].is_over {
+    while bench.reads.size < readers and bench.start_read() {}
+    if bench.reads.is_empty() or Sim.below(slowness + 1) == slowness {
+      expect bench.collect(0) or not bench.reads.is_empty()
+    } else {
+      bench.finish_read(Sim.below(bench.reads.size))
+    }
+  }
+
+  expect bench.hub.stats().reads == 30 * rows
 }
 
 type WideStep =

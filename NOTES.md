@@ -37,6 +37,8 @@
     made come first, and if they finish it, it gets `done` and no `paused`.
 16. The client gives me my own call's values or an error, and a slip in one call costs me no other.
 17. Another notebook can't stall mine by piling calls onto the same chunks, whether they're cached or not.
+18. At the budget that the server advises, my lone slice or short summary reads each chunk once, if it has
+    credit for all its results. Below that budget, the server warns.
 
 ## Other rules that a user would notice
 - A single index keeps its axis, with a length of 1. Only a summary drops axes.

@@ -71,10 +71,15 @@ lasts until the timeout of `client.socket`, if that has one.
 |-|-|-|
 | `--listen HOST:PORT` | | Where clients connect |
 | `--array NAME:SHAPE:CHUNK` | | An array to serve, and may be repeated. Up to 8 axes, with 2^31 elements on each and 2^60 in all. A chunk has up to 2^20 |
-| `--memory MIB` | 1024 | The budget. If it's too small, the server says what would do, and exits with 2 |
+| `--memory MIB` | 1024 | The budget. If it's too small to start, the server gives the advised budget, and exits with 2 |
 | `--connections N` | 32 | How many clients at once. Each may have 256 calls open. The log says if the system's limits allow fewer |
 | `--readers N` | 4 | How many chunks are read at once |
 | `--read-delay TIME` | 0s | Extra time for each read, such as `5ms`, to stand in for slow storage |
+
+**The advised budget** is one at which a lone slice or short summary, with credit for all its results,
+reads each chunk once. It leaves room in the cache for 16 of the largest chunks. The server may start with
+less, but then prints a warning on standard error that gives the advised number. More connections or
+readers raise it.
 
 **Paused clients can fill the server.** A client whose calls are out of credit, or that isn't reading
 its results, keeps its place until it closes, and newcomers are told `bye full`. So set
@@ -180,8 +185,9 @@ written, for 60 s. If it's idle, it also makes way for a newcomer to a full serv
   the connections. Each call has 4 KiB of its own, and borrows more from its connection's pool, which
   by default is 3 or 4 MiB. For a slice, or a summary with at most 512 results, an empty pool only
   makes its pieces smaller.
-- **Reading ahead** (call, session). A call has up to 8 chunks read ahead. Short summaries on one
-  connection divide those 8 among them, for chunks past their current blocks.
+- **Reading ahead** (call, session). A call has up to 8 chunks read ahead. Past its current block, they
+  have to be within half a cache of the first that it still needs, or within 8 if that's more. A
+  connection's short summaries divide that distance among them.
 
 ### Summaries that wait for memory
 
@@ -260,6 +266,7 @@ the server that holds all the calls and the cache.
 - **Memory.** A connection's queued pieces and running results fit in its pool, plus 4 KiB for each of
   its 256 places. Counting them for `stats` allocates nothing. The parts of the budget add up to at
   most two thirds of `--memory`, but some are estimates, so the server's real memory is only tested.
+  The advised budget, or any larger one, is accepted and leaves the cache room for 16 of the largest chunks.
 - **Sharing.** No read of a chunk begins while it's in the cache or being read. The list of calls to
   offer a chunk to has every ready call whose next chunk it is. That a reader goes through that
   list unless it gives way, and that a call also takes chunks out of order, to join another's scan, are
@@ -302,6 +309,8 @@ and none of their code runs.
   pools and caches are drawn at random, for summaries that have no chunks in common. test/sums.py,
   test/summaries.py and test/weeks.py try the real server. For wide sums whose blocks differ in size, the
   count in turn is one in which a line doesn't fit in the cache.
+- That at the advised budget a lone slice or short summary reads each chunk once, with reads that end in
+  any order and a client of any speed. test/advice.py tries the real server, and its warning.
 - That a summary starts at once, and that with enough credit and pool it reads each of its chunks once.
   test/summaries.py and slow/peaks.py also run summaries of over 2^32 elements to their end.
 - That a client is marked as away in time and unmarked when it reads, that an `error` which ends a

@@ -1,6 +1,7 @@
 // Divides the memory budget once, at the start, so that no part can grow at another's expense.
-import ./call { min_room }
+import ./call { max_read_ahead, min_room }
 import ./catalog { max_chunk_volume }
+import ./chunk
 import ./session { PoolSize, max_calls, max_pool }
 
 pub type Mebibytes = Int where 1 <= it <= 1 << 20
@@ -19,7 +20,7 @@ pub data Load { connections: ConnectionCount, readers: ReaderCount, largest_chun
 // Each connection gets a `pool` of its own.
 pub data Budget { pool: PoolSize, cache_bytes: Size }
 
-pub data TooSmall { needed: Int }  // in mebibytes
+pub data TooSmall { advised: Int }  // in mebibytes
 
 // The most that one connection can hold. While one batch of pieces is being written, its calls may
 // fill their room again.
@@ -37,6 +38,16 @@ fn Load.bytes(self, pool: PoolSize) -> Size {
 // The allocator rounds sizes up, and keeps blocks that have been freed. A third is left for that.
 fn usable_bytes(memory: Mebibytes) -> Size { (memory << 20) * 2 / 3 }
 
+// A call may always read `max_read_ahead` chunks from the first that it still needs. So while it
+// needs one, it may use almost that many on each side of it, and the cache has to hold them all.
+const lone_call_chunks = 2 * max_read_ahead
+
+// A budget, in mebibytes, at which a lone slice or short summary reads each chunk once.
+pub fn Load.advised(self) -> Int {
+  spare = 2 * lone_call_chunks * chunk.cached_bytes(@largest_chunk)
+  ((@bytes(0) + spare) * 3).ceil_div(2 << 20)
+}
+
 // After the fixed costs, up to half goes to the pools, and the rest to the cache.
 pub fn divide(memory: Mebibytes, load: Load) -> Budget fails TooSmall {
   claim fails == (load.bytes(0) > usable_bytes(memory))
@@ -44,10 +55,13 @@ pub fn divide(memory: Mebibytes, load: Load) -> Budget fails TooSmall {
     load.bytes(result.pool) + result.cache_bytes <= (memory << 20) * 2 / 3
   }
 
-  spare = usable_bytes(memory) - load.bytes(0)
-  if spare < 0 {
-    fail TooSmall { needed: (load.bytes(0) * 3).ceil_div(2 << 20) }
+  // The advised budget starts, and its cache has room for 16 of the largest chunks.
+  claim if memory >= load.advised() {
+    succeeds and result.cache_bytes >= 16 * chunk.cached_bytes(load.largest_chunk)
   }
+
+  spare = usable_bytes(memory) - load.bytes(0)
+  if spare < 0 { fail TooSmall { advised: load.advised() } }
 
   pool = min(spare / 2 / (2 * (load.connections + 1)), max_pool)
   Budget { pool, cache_bytes: usable_bytes(memory) - load.bytes(pool) }
@@ -61,6 +75,6 @@ test "the usual budget leaves room for many chunks in each pool" {
 }
 
 test "a budget that's too small says what would do" {
-  expect divide(175, usual) fails TooSmall { needed: 176 }
+  expect divide(175, usual) fails TooSmall { advised: 188 }
   expect divide(176, usual).pool == 4633
 }

@@ -27,8 +27,6 @@ pub const max_held = 1 << 30
 // How many chunks ahead one call can keep the readers busy.
 pub const max_read_ahead = 8
 
-pub type Lookahead = Int where 0 <= it <= max_read_ahead
-
 // Whether the piece's results, out of a block of `size`, are the only change to what's owed.
 spec fn is_settled(before: Progress, after: Progress, block: Int, piece: Piece, size: Int) -> Bool {
   end = piece.offset + piece.values.size()
@@ -213,9 +211,8 @@ pub spec fn Call.needs(self, chunk: ChunkId) -> Bool {
     or (@tally is some(tally) and tally.block == spot.block and tally.layers.has(spot.layer))
 }
 
-// The first few chunks that it will need, as far ahead as its credit and its room reach. Those
-// of later blocks than its current one have to be among the first `lookahead`.
-pub fn Call.upcoming_chunks(self, room: Size, lookahead: Lookahead) -> List<ChunkId> {
+// The first few chunks that it will need, as far ahead as its credit and its room reach.
+pub fn Call.upcoming_chunks(self, room: Size, lookahead: Size) -> List<ChunkId> {
   claim every chunk in result { @needs(chunk) }
 
   var chunks = List<ChunkId>(), credit: Int = @credit
@@ -229,11 +226,11 @@ pub fn Call.upcoming_chunks(self, room: Size, lookahead: Lookahead) -> List<Chun
   }
 
   var reach = min(credit, room / 4)
-  current = @tally?.block else @progress.next_block()
-  for block in @progress.next_blocks(max_read_ahead) {
-    limit = if block == current { max_read_ahead } else { lookahead }
-    if reach <= 0 or chunks.size >= limit { break }
-    for layer in 0..min(@plan.layer_count(), limit - chunks.size) {
+  blocks = @progress.next_blocks(max_read_ahead)
+  for block in blocks {
+    count = min(@layers_in_sight(block, blocks, lookahead), max_read_ahead - chunks.size)
+    if reach <= 0 or count <= 0 { break }
+    for layer in 0..count {
       proof plan.chunk_is_recognized(@plan, Spot { block, layer })
       chunks.push(@plan.chunk_at(Spot { block, layer }))
     }
@@ -248,6 +245,29 @@ pub fn Call.upcoming_chunks(self, room: Size, lookahead: Lookahead) -> List<Chun
   }
 
   chunks
+}
+
+// How many layers of one of its next blocks may be read ahead. Outside its current block, they have
+// to be within `lookahead` chunks of the first that it needs, counting any that it has had. Or it
+// could run on out of order until the cache had dropped that one.
+fn Call.layers_in_sight(self, block: Int, next_blocks: [Int], lookahead: Size) -> Int {
+  claim result <= @plan.layer_count()
+
+  length = @plan.layer_count()
+  if block == (@tally?.block else next_blocks.first()) { return length }
+
+  // Chunks are numbered here a line at a time.
+  var first_needed = i128(next_blocks.min() else block) * length
+  if @tally is some(tally) and tally.layers.first() is some(layer) {
+    first_needed = min(first_needed, i128(tally.block) * length + layer)
+  }
+
+  in_sight = first_needed + lookahead - i128(block) * length
+  if in_sight >= length { return length }
+
+  // Any block but the next may be begun out of order, and then has to be finished.
+  is_next = block == next_blocks.first_where(each => @progress.partial?.block != each)
+  if is_next and in_sight > 0 { Int(in_sight) } else { 0 }
 }
 
 // Uses what it can of a chunk, and returns whether that was anything.

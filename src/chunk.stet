@@ -50,6 +50,11 @@ pub type Chunk { pub readonly id: ChunkId, pub readonly region: Region, values: 
   claim encloses(all_of(@id.array.shape), @region.ranges)
   claim every i, value in @values { value == element_of(@id.array.value, @region.ranges, i) }
 
+// What a cached chunk costs beside its values.
+pub const chunk_overhead = 1 << 10
+
+pub fn cached_bytes(volume: Size) -> Int { chunk_overhead + 4 * volume }
+
 // Generates a chunk.
 pub fn read(id: ChunkId) -> Chunk {
   claim result.id == id

@@ -10,7 +10,7 @@
 import lru { Lru }
 import tasks
 import ./call { Call, Credit }
-import ./chunk { Chunk, ChunkId }
+import ./chunk { Chunk, ChunkId, cached_bytes, chunk_overhead }
 import ./plan { Plan }
 import ./schedule { Ready }
 import ./session { CallId, Delivery, OpenError, Pause, PoolSize, Session, Stream }
@@ -21,9 +21,6 @@ const news = tasks.Notify.new()
 
 // A connection waits on this for `has_news`.
 pub fn news_for(seat: SeatId) -> tasks.Notify { news.derive(seat) }
-
-// What a cached chunk costs beside its values.
-const chunk_overhead = 1 << 10
 
 pub shared port Shared = Hub {
   join,
@@ -322,7 +319,8 @@ spec fn Hub.has_stuck_call(self, seat: Seat) -> Bool {
 fn Hub.needs_turn(self, seat: Seat) -> Bool {
   claim result == @has_stuck_call(seat)
 
-  seat.ready_calls().any(each => each.call.next_chunk() is some(id) and not @is_on_hand(id))
+  seat.ready_calls(@cache.max_weight)
+    .any(each => each.call.next_chunk() is some(id) and not @is_on_hand(id))
 }
 
 pub fn Hub.is_another_stuck(self, seat: SeatId) -> Bool {
@@ -357,11 +355,11 @@ fn Hub.ready_calls(self) -> List<Ready> {
   claim every _, seat in @seated { seat.is_covered_by(result) }
 
   var ready = List<Ready>()
-  for _, seat in @seated { ready.append(seat.ready_calls()) }
+  for _, seat in @seated { ready.append(seat.ready_calls(@cache.max_weight)) }
   ready
 }
 
-fn Seat.ready_calls(self) -> List<Ready> {
+fn Seat.ready_calls(self, cache_bytes: Size) -> List<Ready> {
   claim (every each in result { @has_ready(each) }) and @is_covered_by(result)
 
   if @is_away { return [] }
@@ -370,7 +368,7 @@ fn Seat.ready_calls(self) -> List<Ready> {
   for _, stream in @session.streams {
     room = @session.room_for(stream)
     if stream.call.is_ready(room) {
-      lookahead = @session.lookahead_for(stream, short_summaries)
+      lookahead = @session.lookahead_for(stream, cache_bytes, short_summaries)
       ready.push(Ready { call: stream.call, room, lookahead, waiting_since: stream.waiting_since })
     }
   }
@@ -431,7 +429,7 @@ fn Hub.give_turn(edit self) -> ChunkId? {
   }
 
   seat = try @due_seat()
-  ready = @seated[seat].ready_calls()
+  ready = @seated[seat].ready_calls(@cache.max_weight)
   id = schedule.choose(ready, :longest_waiting, id => @is_on_hand(id)) else never
   prove @is_for_longest_waiting(@seated[seat], id)
   @now = next(@now)
@@ -480,7 +478,7 @@ pub fn Hub.store(edit self, chunk: Frozen<Chunk>) {
   claim identical(@seated, old @seated)
   claim never panics
 
-  weight = chunk_overhead + 4 * chunk.region.size
+  weight = cached_bytes(chunk.region.size)
   _ = @cache.put(chunk.id, copy chunk, weight)
   @in_hand.push(chunk)
 }

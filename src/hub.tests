@@ -560,7 +560,7 @@ test "short summaries of many blocks don't fill the cache by reading ahead" {
 fn advised_chunks(connections: ConnectionCount, readers: ReaderCount) -> Int {
   load = Load { connections, readers, largest_chunk: 1 << 20 }
   _ = budget.divide(1, load) catch short {
-    return budget.divide(short.needed, load).cache_bytes / (chunk_overhead + (4 << 20))
+    return budget.divide(short.advised, load).cache_bytes / cached_bytes(1 << 20)
   }
 
   panic("no server starts with 1 MiB")
@@ -569,18 +569,19 @@ fn advised_chunks(connections: ConnectionCount, readers: ReaderCount) -> Int {
 // How many other things may happen for each time that the client reads.
 type Slowness = Int where 1 <= it <= 40
 
-test "at the advised budget, a lone slice or short summary reads each chunk once" (
+test "from the advised budget up, a lone slice or short summary reads each chunk once" (
   kind: Kind?,
   rows: ShortLayers,
   connections: ConnectionCount,
   pool: PoolKibibytes,
   readers: ReaderCount,
   slowness: Slowness,
+  more_chunks: u8,
 ) {
   array = Frozen.of(catalog.parse_array("lone:8x18000:1x600"))
   selectors: List<plan.Selector> = [plan.Selector { stop: rows }, plan.Selector {}]
   summary = kind.map(each => plan.Summary { kind: each, axes: [0] })
-  cache_bytes = advised_chunks(connections, readers) * (chunk_overhead + 4 * 600)
+  cache_bytes = (advised_chunks(connections, readers) + more_chunks % 32) * cached_bytes(600)
   var bench = Bench.new(pool << 10, cache_bytes)
   bench.open_plan(
     0,

@@ -28,12 +28,16 @@ fn Options.budget(self, arrays: [Frozen<Array>]) -> Budget {
   largest =
     arrays.max_by(array => array.chunk.volume) else fail cli.invalid("slices", "--array is needed")
   load = Load { connections: @connections, readers: @readers, largest_chunk: largest.chunk.volume }
-  budget.divide(@memory, load) catch short {
-    fail cli.invalid(
-      "slices",
-      "--memory has to be at least {short.needed} for these connections, readers and chunks",
-    )
+  divided = budget.divide(@memory, load) catch short {
+    fail cli.invalid("slices", advice(short.advised))
   }
+
+  if @memory < load.advised() { Log.line("warning: {advice(load.advised())}") }
+  divided
+}
+
+fn advice(mebibytes: Int) -> LogLine {
+  "--memory has to be at least {mebibytes} for these connections, readers and chunks, or even a lone call may read its chunks many times"
 }
 
 // The exit code is 2 for a bad option, and 1 for any other failure.

@@ -7,19 +7,14 @@
 //
 // This only proposes. A call decides for itself whether to use a chunk, so no choice here can lose
 // or repeat a result.
-import ./call { Call, Lookahead, max_read_ahead }
+import ./call { Call, max_read_ahead }
 import ./chunk { ChunkId }
 
 // Scoring takes a pass over the ready calls, so only this many nominees are scored.
 const max_finalists = 16
 
 // A call that could use a chunk now.
-pub data Ready {
-  call: read Call,
-  room: Size,
-  lookahead: Lookahead = max_read_ahead,
-  waiting_since: Int,
-}
+pub data Ready { call: read Call, room: Size, lookahead: Size = max_read_ahead, waiting_since: Int }
 
 pub type Priority = most_wanted | longest_waiting
 

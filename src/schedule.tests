@@ -34,6 +34,15 @@ test "reading ahead stops where the credit does" {
   expect chosen([]) is none
 }
 
+test "the lookahead counts from the first chunk that's needed, though later ones have been had" {
+  var call = Call.new(samples.everything.plan(), 1000)
+  for id in call.upcoming_chunks(1 << 20, max_read_ahead)[1..] {
+    expect call.serve(chunk.read(id), 1 << 20)
+  }
+
+  expect call.upcoming_chunks(1 << 20, max_read_ahead) == [samples.chunk_at([0, 0, 0])]
+}
+
 test "a popular chunk is found among many lone calls that have waited longer" {
   var calls = List<Call>()
   for y in [0, 3, 6] {

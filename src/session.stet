@@ -4,8 +4,8 @@
 // For most calls, an empty pool only makes their pieces smaller. But a large summary reads a whole
 // line of chunks for each piece, so it reserves its share first, and may queue for that behind the
 // others in its lane. Nothing here is shared between connections.
-import ./call { Call, Credit, Lookahead, max_read_ahead, min_room }
-import ./chunk { Chunk, ChunkId }
+import ./call { Call, Credit, max_read_ahead, min_room }
+import ./chunk { Chunk, ChunkId, cached_bytes }
 import ./piece { Piece }
 import ./plan { Lane, Plan }
 
@@ -185,12 +185,19 @@ pub fn Session.room_for(self, stream: Stream) -> Size {
   }
 }
 
-// How many chunks ahead a call may look into its later blocks. It can't use those as they come, so
-// the cache has to keep them. It may not while the call waits for a share, or if many calls do
-// that.
-pub fn Session.lookahead_for(self, stream: Stream, short_summaries: Size) -> Lookahead {
+// How many chunks ahead a call may look into its later blocks. The cache has to keep those until
+// they're used, and as many again may go by meanwhile. So a call gets half of the cache, and short
+// summaries divide that. One whose next block will have to wait for a share gets none.
+pub fn Session.lookahead_for(
+  self,
+  stream: Stream,
+  cache_bytes: Size,
+  short_summaries: Size,
+) -> Size {
   if stream.share is not :unneeded and not @queue(stream.lane()).is_empty() { return 0 }
-  if stream.is_short_summary() { max_read_ahead / max(short_summaries, 1) } else { max_read_ahead }
+  fitting = cache_bytes / cached_bytes(stream.call.plan.array.chunk.volume)
+  chunks = max(fitting / 2, max_read_ahead)
+  if stream.is_short_summary() { chunks / max(short_summaries, 1) } else { chunks }
 }
 
 // How many of the calls are short summaries that have credit.

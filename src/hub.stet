@@ -61,6 +61,7 @@ pub data Stats { reads: Int, calls: Int, held_bytes: Int, cached_chunks: Int }
 
 pub type Hub {
   pool: PoolSize,
+  cache_bytes: Size,
   cache: Lru<ChunkId, Frozen<Chunk>>,
   seated: Map<SeatId, Seat> = Map(),
   reading: List<Read> = [],
@@ -102,7 +103,7 @@ spec fn Hub.keeps_seats(self, before: Hub, seat: SeatId) -> Bool {
 }
 
 pub fn Hub.new(pool: PoolSize, cache_bytes: Size) -> Hub {
-  Hub { pool, cache: Lru.new(cache_bytes / chunk_overhead, cache_bytes) }
+  Hub { pool, cache_bytes, cache: Lru.new(cache_bytes / chunk_overhead, cache_bytes) }
 }
 
 pub fn Hub.join(edit self) -> SeatId {
@@ -319,7 +320,7 @@ spec fn Hub.has_stuck_call(self, seat: Seat) -> Bool {
 fn Hub.needs_turn(self, seat: Seat) -> Bool {
   claim result == @has_stuck_call(seat)
 
-  seat.ready_calls(@cache.max_weight)
+  seat.ready_calls(@cache_bytes)
     .any(each => each.call.next_chunk() is some(id) and not @is_on_hand(id))
 }
 
@@ -355,7 +356,7 @@ fn Hub.ready_calls(self) -> List<Ready> {
   claim every _, seat in @seated { seat.is_covered_by(result) }
 
   var ready = List<Ready>()
-  for _, seat in @seated { ready.append(seat.ready_calls(@cache.max_weight)) }
+  for _, seat in @seated { ready.append(seat.ready_calls(@cache_bytes)) }
   ready
 }
 
@@ -429,7 +430,7 @@ fn Hub.give_turn(edit self) -> ChunkId? {
   }
 
   seat = try @due_seat()
-  ready = @seated[seat].ready_calls(@cache.max_weight)
+  ready = @seated[seat].ready_calls(@cache_bytes)
   id = schedule.choose(ready, :longest_waiting, id => @is_on_hand(id)) else never
   prove @is_for_longest_waiting(@seated[seat], id)
   @now = next(@now)

@@ -66,7 +66,7 @@ pub type Session {
   }
 
   // Whatever frees memory also hands it on.
-  claim every method except [set_share, drain_call] {
+  claim every method except [set_share, admit_from, drain_call] {
     if (old self).waits_only_if_crowded() { @waits_only_if_crowded() }
   }
 
@@ -134,7 +134,7 @@ spec fn Session.follows(self, lane: Lane, order: [CallId]) -> Bool {
 
 // Whether the queues kept their order, and were joined by nobody.
 spec fn Session.only_moves_up(self, before: Session) -> Bool {
-  every lane: Lane { @follows(lane, before.queue(lane)) }
+  @follows(:short, before.queue(:short)) and @follows(:wide, before.queue(:wide))
 }
 
 // The same, but this call may have joined one.
@@ -176,7 +176,6 @@ pub fn Session.room_for(self, stream: Stream) -> Size {
   match stream.share {
     :unneeded => room
     :awaited(_) => 0
-
     :reserved(_) if call.tally is not none => room
     :reserved(bytes) if call.pieces.is_empty() => max(room, min_room + bytes)
 
@@ -244,7 +243,10 @@ fn Session.ask_for_share(edit self, id: CallId) {
   }
 
   @set_share(id, share)
+  spec lane = @streams[id].lane()
+  spec order = @queue(lane)
   @admit()
+  prove @queue(lane).is_empty() or @queue(lane).last() == order.last()
 }
 
 // What the other calls leave of the pool.
@@ -293,17 +295,24 @@ fn Session.admit(edit self) {
 
 // Goes through one queue in order, until a summary doesn't fit.
 fn Session.admit_from(edit self, lane: Lane) {
-  claim @keeps_calls(old self) and @is_settled(lane) and @only_moves_up(old self)
-  claim every other: Lane {
-    if (old self).is_settled(other) { @is_settled(other) }
-  }
+  spec other = if lane is :short { Lane.wide } else { Lane.short }
 
+  claim @keeps_calls(old self) and @is_settled(lane) and @follows(lane, (old self).queue(lane))
+  claim @queue(other) == (old self).queue(other) and @borrowed >= old @borrowed
   claim every id: CallId {
-    @has_share(id) == (old self).has_share(id) or (old self).is_waiting(id)
+    @streams.get(id)?.share == (old @streams).get(id)?.share
+      or ((old self).is_waiting(id) and @is_in(lane, id))
   }
 
   while @queue(lane).first() is some(id) {
-    invariant @keeps_calls(old self) and @only_moves_up(old self)
+    invariant @keeps_calls(old self) and @follows(lane, (old self).queue(lane))
+    invariant @queue(other) == (old self).queue(other) and @borrowed >= old @borrowed
+    invariant every each: CallId {
+      @streams.get(each)?.share == (old @streams).get(each)?.share
+        or ((old self).is_waiting(each) and @is_in(lane, each))
+    }
+
+    prove @is_waiting(id) and @is_in(lane, id)
 
     :awaited(wanted) = @streams[id].share else never
     @set_share(id, :reserved(@reservable(id, wanted) else return))
@@ -327,6 +336,7 @@ fn Session.set_share(edit self, id: CallId, share: Share) {
     }
   }
 
+  claim @left_for(id) == (old self).left_for(id)
   claim every other: CallId {
     @streams.get(other)?.share
       == if other == id { some(share) } else { (old @streams).get(other)?.share }
@@ -416,7 +426,19 @@ pub fn Session.pause(edit self, id: CallId) -> Pause? {
   unspent = stream.call.take_credit()
   stream.share = :unneeded
   @borrowed = others + stream.borrowed()
+  spec lane = stream.lane()
   @queues[Int(stream.lane())].retain(other => other != id)
+  prove every each: Lane {
+    @queue(each) == (old self).queue(each).filter(other => other != id)
+  } by {
+    cases each == lane
+  }
+
+  prove every each: Lane, other: CallId { @is_in(each, other) == (old self).is_in(each, other) }
+  prove every other: CallId {
+    @is_waiting(other) == (other != id and (old self).is_waiting(other))
+  }
+
   delivery = @drain_call(id) else Delivery { id, pieces: [], is_last: false }
   @admit()
   Pause { delivery, unspent }
@@ -486,9 +508,8 @@ pub fn Session.takers(self, chunk: ChunkId) -> List<CallId> {
     if @wants(id, chunk) { result.has(id) }
   }
 
-  @streams.keys()
-    .filter(id => @streams[id].call.spot_for(chunk) is not none)
-    .sorted_by(id => @streams[id].waiting_since)
+  takers = @streams.keys().filter(id => @streams[id].call.spot_for(chunk) is not none)
+  takers.sorted_by(id => @streams[id].waiting_since)
 }
 
 // Offers a chunk to one call, and returns whether it used any.

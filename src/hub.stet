@@ -182,7 +182,13 @@ pub fn Hub.grant(edit self, seat: SeatId, id: CallId, more: Credit) -> Bool {
 
   edit found = @seated.get(seat) else return true
   found.has_news = true
-  found.session.grant(id, more)
+  spec was = found.session
+  is_granted = found.session.grant(id, more)
+  prove every other, stream in found.session.streams {
+    stream.waiting_since == was.streams[other].waiting_since
+  }
+
+  is_granted
 }
 
 // Returns none if the call isn't open.
@@ -219,7 +225,13 @@ pub fn Hub.cancel(edit self, seat: SeatId, id: CallId) -> Bool {
 
   edit found = @seated.get(seat) else return false
   found.has_news = true
-  found.session.cancel(id)
+  spec was = found.session
+  was_open = found.session.cancel(id)
+  prove every other, stream in found.session.streams {
+    stream.waiting_since == was.streams[other].waiting_since
+  }
+
+  was_open
 }
 
 pub fn Hub.is_open(self, seat: SeatId, id: CallId) -> Bool {

@@ -1,10 +1,12 @@
 # Notes
 
 ## Open questions
-- Should a paused summary keep its running results? The ticket doesn't say. Today it drops them, since
-  a call with no credit holds nothing, and it may be resumed with less credit than they need. So a long
-  sum with one result starts over. Those that fit in a call's own 4 KiB could be kept without breaking
-  rule 4, but `held` would then count paused calls.
+- May a short summary keep its share for more than one block? Today it gives it up after each, as the
+  rules of waiting say. That can break the limit of one and a half times the reads, for summaries of
+  several large blocks whose later blocks are each other's earlier ones. With
+  `g:100000x2x1024x1024:1x1x1024x1024`, 40 sums along axis 1 of the frames `i:i+4` take 320 reads together.
+  In turn they take 86, since each finds most of its chunks in the cache. If it kept its share to its end,
+  they would take 86, but a very long one would then hold up the rest.
 
 ## Rules that must always hold
 1. I get every result that I asked for exactly once, labeled with its right coordinates.
@@ -33,8 +35,9 @@
 13. After `paused`, I get no values of that call, and no read begins for it, until I give it credit.
 14. At each `paused`, the values that I've been sent and the credit that I've been handed back add up
     to the credit that I gave before that `pause`.
-15. The answer to a `pause` waits for no read and no other call. The pieces that its call has already
-    made come first, and if they finish it, it gets `done` and no `paused`.
+15. The answer to a `pause` waits for no read and no other call, though it follows any bytes that are
+    already on their way. The pieces that its call has already made come first, and if they finish it, it
+    gets `done` and no `paused`.
 16. The client gives me my own call's values or an error, and a slip in one call costs me no other.
 17. Another notebook can't stall mine by piling calls onto the same chunks, whether they're cached or not.
 18. At the budget that the server advises, my lone slice or short summary reads each chunk once, if it has

@@ -67,6 +67,9 @@ break, raises `ValueError` as you open the call, and nothing is sent. The server
 `CallError` when you ask for the results. A window of 0 opens a call with no credit, so a wait on it
 lasts until the timeout of `client.socket`, if that has one.
 
+The client doesn't hold back calls past 256. Those are refused with `too_many_calls`, which you see when
+you ask for their results.
+
 | Option | Default | Meaning |
 |-|-|-|
 | `--listen HOST:PORT` | | Where clients connect |
@@ -134,9 +137,10 @@ listed axes, so with all of them it has one result and no ranges. Each of its va
 ### Pausing a call
 
 The pieces that the call has already made come before `paused`. If they finish it, it gets `done` and
-no `paused`. Neither answer waits for a read, or for another call. At each `paused`, the values that
-you've been sent and the credit that you've been handed back add up to the credit that you gave before
-that `pause`. Like `credit`, a `pause` for a call that isn't open is ignored.
+no `paused`. Neither answer waits for a read, or for another call's work. But it follows any bytes that
+are already on their way, including other calls'. At each `paused`, the values that you've been sent and
+the credit that you've been handed back add up to the credit that you gave before that `pause`. Like
+`credit`, a `pause` for a call that isn't open is ignored.
 
 The call stays open, but makes no values, causes no more reads and holds no memory. `credit` resumes it,
 by any amount, and `cancel` ends it. **A summary drops its running results,** and their credit is handed
@@ -215,6 +219,9 @@ a line because:
 A summary that waited also reads for itself any chunks that went by meanwhile, even if the one ahead of
 it used the same ones. And all calls share the cache, so a line that stays there when its summary runs
 alone may be pushed out by the calls that run beside it, including wide ones with narrower blocks.
+
+**Many slices at once may read chunks again too,** most of all on a slow link. Each takes only what fits
+in the pool, and its chunk may have left the cache before it can take more.
 
 ### Speed
 

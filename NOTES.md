@@ -28,8 +28,7 @@
 10. Every call that I give its credit and read does finish.
 11. Only summaries with over 512 results wait for memory, and only for calls on their own connection
     that will give it back with no more credit. Short ones wait only for short ones, and wide ones for
-    wide ones. In each queue they get it in the order that they began to wait,
-    whatever their kinds.
+    wide ones. In each queue they get it in the order that they began to wait, whatever their kinds.
 12. A summary starts at once and is never refused for its size. Each result costs one credit, and is
     sent only once it's final.
 13. After `paused`, I get no values of that call, and no read begins for it, until I give it credit.

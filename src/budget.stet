@@ -57,7 +57,7 @@ pub fn divide(memory: Mebibytes, load: Load) -> Budget fails TooSmall {
 
   // The advised budget starts, and its cache has room for 16 of the largest chunks.
   claim if memory >= load.advised() {
-    succeeds and result.cache_bytes >= 16 * chunk.cached_bytes(load.largest_chunk)
+    succeeds and result.cache_bytes >= 16 * (1024 + 4 * load.largest_chunk)
   }
 
   spare = usable_bytes(memory) - load.bytes(0)

@@ -27,8 +27,8 @@ fn read_and_offer(started: Read, delay: Duration) {
   loaded = cores.compute(() => Frozen.of(chunk.read(id))) else return
   Shared.store(loaded)
 
-  // No connection waits for another's calls to take it in. A task costs more than a tiny chunk
-  // does.
+  // Each connection is offered it in a task of its own, so that none waits for another's calls.
+  // With just one, a task would only slow down the reading of tiny chunks.
   takers = Shared.takers(id)
   if takers is [(seat, calls)] { return offer(seat, calls, loaded) }
   _ = tasks.map(takers, ((seat, calls)) => offer(seat, calls, loaded))
@@ -38,7 +38,8 @@ fn read_and_offer(started: Read, delay: Duration) {
 // another connection that's stuck. The calls that are left then find the chunk in the cache, in
 // their own connection's next round, or else have it read again.
 fn offer(seat: SeatId, calls: [CallId], loaded: Frozen<Chunk>) {
-  // Some call has been served by then, so a read is never wasted, and the connection has news.
+  // Only offers that were taken count. So when it gives way, the read has served a call, and the
+  // connection has news.
   var worked = 0s
   for id in calls {
     started = Clock.monotonic()

@@ -58,6 +58,18 @@ def check_large_chunks():
         assert total.result() == [-12083450376]
 
 
+def check_new_crowd():
+    """Work that takes some milliseconds isn't put off until a new connection has had its run."""
+    with Server(FRAMES, DELAY) as server:
+        mine = server.connect()
+        mine.sum("f", 0, "90000:90002", 5, 5).result()
+        crowd = server.connect()
+        for i in range(256):
+            crowd.argmax("f", (0, 1, 2), ":", f"{i}:", ":", window=1)
+        time.sleep(0.05)
+        finish(server, mine.argmax("f", (0, 1, 2), "90000:90002", ":", ":"), 0.2)
+
+
 def wait_beside(count, kind, options, is_cached, first_frame, limit):
     """Returns how long a sum over 8 frames takes, beside `count` calls that all begin at frame 0."""
     with Server(FRAMES, DELAY, *options) as server:
@@ -101,5 +113,6 @@ if not os.path.exists("/proc/self/task"):
 
 check_shared_reads()
 check_any_pile()
+check_new_crowd()
 check_small_chunks()
 check_large_chunks()

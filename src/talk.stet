@@ -21,6 +21,9 @@ pub fn options(connections: ConnectionCount, pool: PoolSize) -> listener.Options
     memory_per_connection: budget.bytes_per_connection(pool),
     read_timeout: outbox.patience,
     write_timeout: outbox.patience,
+
+    // By default, new connections with heavy work run one after another, and not side by side.
+    queues_new_callers: false,
   }
 }
 

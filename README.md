@@ -87,7 +87,8 @@ readers raise it.
 **Paused clients can fill the server.** A client whose calls are out of credit, or that isn't reading
 its results, keeps its place until it closes, and newcomers are told `bye full`. So set
 `--connections` for all the notebooks that may be left open. One public address may be held to half
-of `--connections`, so double it if all the notebooks run on one such machine.
+of `--connections`, so double it if all the notebooks run on one such machine. A private address may take
+every place.
 
 An element is the low 32 bits, signed, of `mix(seed + position)`. There `seed` is the 64-bit FNV-1a
 hash of the array's name, `position` is the element's row-major number, and `mix` is SplitMix64's
@@ -107,7 +108,8 @@ A client sends lines of up to 1024 bytes.
 | `list` | Is answered by `arrays NAME:SHAPE:CHUNK…` |
 | `stats` | Is answered by `stats reads=N calls=N held=BYTES cached=CHUNKS`, for the whole server |
 
-- `ID` is a number below 2^32 that the client chooses. It's free again once its call has ended.
+- `ID` is a number below 2^32 that the client chooses. It's free again once its call has ended. A
+  `credit`, `pause` or `cancel` for a call that isn't open is ignored, since it may have crossed with `done`.
 - `CREDIT` counts values of any type, and may be 0. A call can have up to 2^60 unspent.
 - `RANGE` is `START:STOP:STEP` as in Python, where any part can be left out, or a single index. It
   has to be inside the array and select something, and nothing in it can be negative.
@@ -139,12 +141,11 @@ listed axes, so with all of them it has one result and no ranges. Each of its va
 The pieces that the call has already made come before `paused`. If they finish it, it gets `done` and
 no `paused`. Neither answer waits for a read, or for another call's work. But it follows any bytes that
 are already on their way, including other calls'. At each `paused`, the values that you've been sent and
-the credit that you've been handed back add up to the credit that you gave before that `pause`. Like
-`credit`, a `pause` for a call that isn't open is ignored.
+the credit that you've been handed back add up to the credit that you gave before that `pause`.
 
 The call stays open, but makes no values, causes no more reads and holds no memory. `credit` resumes it,
 by any amount, and `cancel` ends it. **A summary drops its running results,** and their credit is handed
-back too. So when it's resumed, it starts its current pass again. If it has just one result, that's all
+back too. So when it's resumed, it first does its current pass again. If it has just one result, that's all
 of its work, and it won't finish if you always pause it sooner than that takes.
 
 ### A client that's away
@@ -152,9 +153,10 @@ of its work, and it won't finish if you always pause it sooner than that takes.
 A client is *owed* something while it has a call open, and then until its own system has received
 that call's last piece and its `done` or `error`. Such a client may stop reading for any length of
 time, and keeps its place. When it reads again its calls go on, and the commands that it sent
-meanwhile are carried out in order. If it closes, its calls end within seconds, unless it closes
-only its sending side, behind more commands than the sockets hold. A machine that stops answering,
-such as a sleeping laptop, loses its connection and its calls after some minutes.
+meanwhile are carried out in order. If it closes either side of its connection, its calls end within
+seconds, so keep it open until `done`. The exception is a close of only its sending side, behind more
+commands than the sockets hold. A machine that stops answering, such as a sleeping laptop, loses its
+connection and its calls after some minutes.
 
 The server sees that a client is away when both systems' socket buffers are full, and a write of up
 to 256 KiB has waited for 5 s. Until it reads again, its calls don't count as ready, so no chunk is
@@ -219,6 +221,12 @@ a line because:
 A summary that waited also reads for itself any chunks that went by meanwhile, even if the one ahead of
 it used the same ones. And all calls share the cache, so a line that stays there when its summary runs
 alone may be pushed out by the calls that run beside it, including wide ones with narrower blocks.
+
+**Short summaries of several blocks that use each other's chunks can take over one and a half times the
+reads together** that they take in turn. Each gives up its share after each block, and by the time that it
+has one again, the chunks that the others read may have left the cache. For example, with
+`g:100000x2x1024x1024:1x1x1024x1024`, 40 sums along axis 1 of the frames `i:i+4` take 320 reads together,
+and 86 in turn.
 
 **Many slices at once may read chunks again too,** most of all on a slow link. Each takes only what fits
 in the pool, and its chunk may have left the cache before it can take more.

@@ -879,3 +879,38 @@ test "notebooks that share reads pause at any time, and their credit always adds
     }
   })
 }
+
+test "a step over 2^31 selects just its start, and is labeled as 2^31" with scenarios {
+  with_huge_array([], () => {
+    ranges = "5:6:2147483648 0:1:1 0:1:1"
+    expect write_bytes("a", "slice 1 1 heat 5::99999999999 0 0\n", 1s).bytes() == concat([
+      "open 1 {ranges}\npiece 1 i32 1 0 {ranges}\n",
+      u32(158406468).le_bytes(),
+      "done 1\n",
+    ])
+  })
+}
+
+test "a call is refused for its ranges, then its credit, and only then for lack of a place"
+    with scenarios {
+  with_huge_array([], () => {
+    _ = send("a", List.filled_by(256, id => "slice {id} 0 heat 0 0 0\n").join(""))
+    expect send("a", "slice 256 1152921504606846977 heat 0 0 4096\n") == "error 256 bad_range\n"
+    expect send("a", "slice 256 1152921504606846977 heat 0 0 0\n") == "error 256 too_much_credit\n"
+    expect send("a", "slice 256 1 heat 0 0 0\n") == "error 256 too_many_calls\n"
+
+    expect call("a", "credit 0 1\n").lines == ["done 0"]
+    sent = call("a", "slice 256 1 heat 0 0 0\n")
+    expect sent.of(256) == [([0, 0, 0], 1832589508)] and sent.lines.last() == "done 256"
+  })
+}
+
+test "a line may have tabs, extra spaces and a carriage return, and up to 1024 bytes"
+    with scenarios {
+  with_huge_array([], () => {
+    sent = call("a", "slice\t1  2 heat 0 0 :2\r\n")
+    expect values_of(sent) == [1832589508, 1095986668] and sent.lines.last() == "done 1"
+    expect send("a", "{"list".pad_end(1024)}\n") == "arrays heat:100000x4096x4096:16x64x64\n"
+    expect send("a", "{"list".pad_end(1025)}\n") == "bye line_too_long\n"
+  })
+}

@@ -217,16 +217,47 @@ def check_end_while_sending():
     assert call.result() == [0, 0]
 
 
+def check_result_and_pieces(server):
+    """result() takes no piece, but it needs them all."""
+    call = server.connect().slice("heat", 0, 0, "63:65")
+    assert call.result() == call.result() == [105797191, -925025189]
+    first = next(call.pieces())
+    with contextlib.suppress(ValueError):
+        call.result()
+        assert False, "a piece is missing from this result"
+    [other] = call.pieces()
+    assert sorted([*first.cells(), *other.cells()]) == [((0, 0, 63), 105797191), ((0, 0, 64), -925025189)]
+
+
+def check_shutdown():
+    """A call that had finished keeps its result, and one that hadn't is told why it won't."""
+    with Server(f"--array={ARRAYS[0]}") as server:
+        client = server.connect()
+        finished, unfinished = client.slice("heat", 0, 0, ":2"), client.slice("heat", 0, 0, ":2", window=0)
+        finished.result()
+        client.stats()
+        server.process.send_signal(signal.SIGTERM)
+        assert server.process.wait(30) == 0
+        try:
+            unfinished.result()
+            assert False, "it had no credit"
+        except ConnectionError as error:
+            assert error.args == ("shutting_down",)
+        assert finished.result() == [1832589508, 1095986668]
+
+
 signal.signal(signal.SIGINT, signal.default_int_handler)  # A background job starts with it ignored.
 signal.signal(signal.SIGALRM, signal.default_int_handler)
 check_drawn_pieces()
 check_end_while_sending()
 check_huge_sums()
+check_shutdown()
 with Server(*[f"--array={array}" for array in ARRAYS]) as running:
     check_interrupt_at_every_line(running, signal.SIGINT)
     check_interrupt_at_every_line(running, signal.SIGALRM)
     check_interrupted_wait(running)
     check_places(running)
+    check_result_and_pieces(running)
     check_many_commands(running)
     check_many_opens(running)
     check_small_window(running)

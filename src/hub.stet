@@ -264,7 +264,7 @@ pub fn Hub.start_round(edit self, seat: SeatId) -> List<CallId> {
 
   edit found = @seated.get(seat) else return []
   found.has_news = false
-  found.session.turn_order().filter(id => {
+  found.session.borrowing_order().filter(id => {
     found.session.next_chunk(id) is some(chunk_id)
       and (@cache.peek_index(chunk_id) is not none or @in_hand.any(chunk => chunk.id == chunk_id))
   })

@@ -20,11 +20,12 @@ pub data Selector { start: Int = 0, stop: Int? = none, step: Int = 1 }
 
 pub type Kind = sum | min | max | argmin | argmax
 
-// Short summaries and wide ones queue for memory apart, since a wide one's block may take hours.
+// A queue for memory. Short summaries and wide ones wait apart, since a wide one's block may take
+// hours.
 pub type Lane = short | wide
 
 // The most chunks that a result of a short summary draws on.
-pub const max_short_line = 8
+const max_short_line = 8
 
 // `axes` is the list as the client gave it.
 pub data Summary { kind: Kind, axes: List<Int> }
@@ -290,24 +291,27 @@ pub spec fn Plan.is_large_summary(self) -> Bool {
   @kind is not none and size_of(@result_ranges()) > 512
 }
 
-pub fn Plan.may_wait_for_memory(self) -> Bool {
-  claim result == @is_large_summary()
-
-  proof results_are_blocks(self)
-  proof points.thin_axes_keep_order(@blocks.ranges(), @listed, 0)
-  @kind is not none and @blocks.points.volume > 512
-}
-
 spec fn Plan.chunks_per_result(self) -> Int {
   chunks: List<Extent> =
     range_list(0, @axes.size).map(d => if @listed[d] { @axes[d].run_count() } else { 1 })
   shape.product(chunks)
 }
 
-pub fn Plan.lane(self) -> Lane {
-  claim (result is :short) == (@chunks_per_result() <= 8)
+pub fn Plan.is_short_summary(self) -> Bool {
+  claim result == (@kind is not none and @chunks_per_result() <= 8)
 
-  if @layer_count() <= max_short_line { :short } else { :wide }
+  @kind is not none and @layer_count() <= max_short_line
+}
+
+// The queue in which it may have to wait for memory. Only a large summary has one.
+pub fn Plan.lane(self) -> Lane? {
+  claim (result is not none) == @is_large_summary()
+  claim if result is some(lane) { (lane is :short) == (@chunks_per_result() <= 8) }
+
+  proof results_are_blocks(self)
+  proof points.thin_axes_keep_order(@blocks.ranges(), @listed, 0)
+  if @kind is none or @blocks.points.volume <= 512 { return none }
+  if @is_short_summary() { :short } else { :wide }
 }
 
 pub proof fn slice_shows_all(plan: Plan, ranges: [Range]) {

@@ -1,4 +1,5 @@
 import ./catalog
+import ./samples
 
 fn plan_for(selectors: List<Selector>, axes: [Int] = []) -> Plan {
   arrays = catalog.parse(["line:9:2", "heat:20x30x10:4x8x5"])
@@ -54,4 +55,18 @@ test "a step that's longer than any axis selects just its start" {
   step = each(1 << 31, (1 << 31) + 1, Int.max_value())
   range = plan_for([Selector { start: 3, step }, Selector {}, Selector {}]).axes[0].range
   expect range.start == 3 and range.count == 1
+}
+
+test "only a summary is short, and only one with over 512 results has a lane" {
+  sum = some(Kind.sum)
+  (kind, rows, columns, is_short, lane): (Kind?, Int, Int, Bool, Lane?) = each(
+    (none, 8, 513, false, none),
+    (sum, 8, 512, true, none),
+    (sum, 8, 513, true, some(Lane.short)),
+    (sum, 9, 512, false, none),
+    (sum, 9, 513, false, some(Lane.wide)),
+  )
+
+  planned = samples.Band { rows, columns, kind }.plan()
+  expect planned.is_short_summary() == is_short and planned.lane() == lane
 }

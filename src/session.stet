@@ -33,9 +33,7 @@ fn Stream.borrowed(self) -> Size {
   max(@call.held_bytes() - min_room, if @share is :reserved(bytes) { bytes } else { 0 })
 }
 
-fn Stream.lane(self) -> Lane { @call.plan.lane() }
-
-fn Stream.is_short_summary(self) -> Bool { @call.plan.kind is not none and @lane() is :short }
+fn Stream.lane(self) -> Lane? { @call.plan.lane() }
 
 spec fn can_use_share(call: Call) -> Bool {
   call.plan.is_large_summary() and call.credit > 0 and not call.is_finished()
@@ -46,7 +44,7 @@ pub type Session {
   pub readonly streams: Map<CallId, Stream> = Map(),
   borrowed: PoolSize = 0,
   queues: [List<CallId>; 2] = [[], []],
-  turn: Size = 0,
+  first_borrower: Size = 0,  // a position in `streams`
 } where streams.size <= max_calls, borrowed <= pool
   claim @borrowed == @streams.values().sum(stream => stream.borrowed())
 
@@ -73,7 +71,7 @@ pub type Session {
   // No call jumps its queue.
   claim every method except [set_share] {
     every id, stream in @streams {
-      if @has_share(id) and not @queue(stream.lane()).is_empty() {
+      if @has_share(id) and @has_waiting(stream.lane()) {
         (old self).has_share(id) or (old self).is_waiting(id)
       }
     }
@@ -81,6 +79,11 @@ pub type Session {
 
 // The summaries that await a share, in the order that they began to.
 fn Session.queue(self, lane: Lane) -> [CallId] { @queues[Int(lane)] }
+
+// Whether any summary is waiting in this lane, if it is one.
+fn Session.has_waiting(self, lane: Lane?) -> Bool {
+  lane is some(queued) and not @queue(queued).is_empty()
+}
 
 spec fn Session.is_in(self, lane: Lane, id: CallId) -> Bool { @streams.get(id)?.lane() == lane }
 
@@ -115,7 +118,7 @@ pub spec fn Session.differs_only_in(self, before: Session, id: CallId) -> Bool {
 
 // Whether the lane's first waiting summary, if there is one, would take over half of what the
 // others leave, and is behind one in the same lane that has a share.
-spec fn Session.is_settled(self, lane: Lane) -> Bool {
+spec fn Session.is_empty_or_crowded(self, lane: Lane) -> Bool {
   first = @queue(lane).first() else return true
   @streams.get(first)?.share is some(:awaited(wanted))
     and 2 * wanted > @left_for(first)
@@ -123,7 +126,7 @@ spec fn Session.is_settled(self, lane: Lane) -> Bool {
 }
 
 pub spec fn Session.waits_only_if_crowded(self) -> Bool {
-  @is_settled(:short) and @is_settled(:wide)
+  @is_empty_or_crowded(:short) and @is_empty_or_crowded(:wide)
 }
 
 // Whether the lane's queue is `order`, less some from its front.
@@ -193,15 +196,15 @@ pub fn Session.lookahead_for(
   cache_bytes: Size,
   short_summaries: Size,
 ) -> Size {
-  if stream.share is not :unneeded and not @queue(stream.lane()).is_empty() { return 0 }
+  if stream.share is not :unneeded and @has_waiting(stream.lane()) { return 0 }
   fitting = cache_bytes / cached_bytes(stream.call.plan.array.chunk.volume)
   chunks = max(fitting / 2, max_read_ahead)
-  if stream.is_short_summary() { chunks / max(short_summaries, 1) } else { chunks }
+  if stream.call.plan.is_short_summary() { chunks / max(short_summaries, 1) } else { chunks }
 }
 
 // How many of the calls are short summaries that have credit.
 pub fn Session.short_summaries(self) -> Size {
-  @streams.count((_, stream) => stream.is_short_summary() and stream.call.credit > 0)
+  @streams.count((_, stream) => stream.call.plan.is_short_summary() and stream.call.credit > 0)
 }
 
 // Whatever the other calls hold, one that has credit can go on once its own pieces have been sent,
@@ -230,20 +233,20 @@ fn Session.ask_for_share(edit self, id: CallId) {
   claim @keeps_calls(old self) and @waits_only_if_crowded() and @keeps_order(old self, id)
 
   stream = @streams[id]
-  needed = if stream.call.plan.may_wait_for_memory() { stream.call.next_tally_bytes() } else { 0 }
+  needed = if stream.lane() is none { 0 } else { stream.call.next_tally_bytes() }
   wanted = min(needed - min_room, @pool / 2)
   share: Share = match stream.share {
     :awaited(before) => :awaited(max(wanted, before))  // More credit doesn't cost it its place.
 
     // If it gave some back for its last pass, the next summary's chunks would push out its own.
-    :reserved(bytes) if stream.lane() is :short and wanted <= bytes => :reserved(bytes)
+    :reserved(bytes) if stream.lane() is some(:short) and wanted <= bytes => :reserved(bytes)
     _ if wanted <= 0 => :unneeded
     :reserved(_) if @reservable(id, wanted) is some(bytes) => :reserved(bytes)
     else => :awaited(wanted)
   }
 
   @set_share(id, share)
-  spec lane = @streams[id].lane()
+  spec lane = @streams[id].lane() else :short
   spec order = @queue(lane)
   @admit()
   prove @queue(lane).is_empty() or @queue(lane).last() == order.last()
@@ -265,8 +268,9 @@ fn Session.reservable(self, id: CallId, wanted: PoolSize) -> PoolSize? {
   claim if result is some(bytes) {
     bytes <= @left_for(id)
   } else {
-    2 * wanted > @left_for(id)
-      and any other, _ in @streams { @has_share(other) and @is_in(@streams[id].lane(), other) }
+    2 * wanted > @left_for(id) and any other, stream in @streams {
+      @has_share(other) and stream.lane() == @streams[id].lane()
+    }
   }
 
   left = @left_for(id)
@@ -276,7 +280,7 @@ fn Session.reservable(self, id: CallId, wanted: PoolSize) -> PoolSize? {
 }
 
 // Whether any call in the lane has a share, apart from this one.
-fn Session.has_other_share(self, lane: Lane, id: CallId) -> Bool {
+fn Session.has_other_share(self, lane: Lane?, id: CallId) -> Bool {
   @streams.any(
     (other, stream) => other != id and stream.share is :reserved(_) and stream.lane() == lane
   )
@@ -297,7 +301,9 @@ fn Session.admit(edit self) {
 fn Session.admit_from(edit self, lane: Lane) {
   spec other = if lane is :short { Lane.wide } else { Lane.short }
 
-  claim @keeps_calls(old self) and @is_settled(lane) and @follows(lane, (old self).queue(lane))
+  claim @keeps_calls(old self)
+    and @is_empty_or_crowded(lane)
+    and @follows(lane, (old self).queue(lane))
   claim @queue(other) == (old self).queue(other) and @borrowed >= old @borrowed
   claim every id: CallId {
     @streams.get(id)?.share == (old @streams).get(id)?.share
@@ -343,12 +349,14 @@ fn Session.set_share(edit self, id: CallId, share: Share) {
   }
 
   edit stream = @streams[id]
-  edit queue = @queues[Int(stream.lane())]
-  match (stream.share, share) {
-    (:awaited(_), :awaited(_)) => {}
-    (:awaited(_), _) => _ = queue.remove(queue.find(id) else never)
-    (_, :awaited(_)) => queue.push(id)
-    else => {}
+  if stream.lane() is some(lane) {
+    edit queue = @queues[Int(lane)]
+    match (stream.share, share) {
+      (:awaited(_), :awaited(_)) => {}
+      (:awaited(_), _) => _ = queue.remove(queue.find(id) else never)
+      (_, :awaited(_)) => queue.push(id)
+      else => {}
+    }
   }
 
   others = @borrowed - stream.borrowed()
@@ -427,7 +435,7 @@ pub fn Session.pause(edit self, id: CallId) -> Pause? {
   stream.share = :unneeded
   @borrowed = others + stream.borrowed()
   spec lane = stream.lane()
-  @queues[Int(stream.lane())].retain(other => other != id)
+  if stream.lane() is some(own) { @queues[Int(own)].retain(other => other != id) }
   prove every each: Lane {
     @queue(each) == (old self).queue(each).filter(other => other != id)
   } by {
@@ -466,19 +474,19 @@ pub fn Session.cancel(edit self, id: CallId) -> Bool {
 
   stream = @streams.swap_remove(id) else return false
   @borrowed -= stream.borrowed()
-  @queues[Int(stream.lane())].retain(other => other != id)
+  if stream.lane() is some(own) { @queues[Int(own)].retain(other => other != id) }
   @admit()
   true
 }
 
-// The order in which calls get to borrow. It rotates, so that each takes its turn at being first.
-pub fn Session.turn_order(self) -> List<CallId> {
+// The order in which calls get to borrow. It rotates, so that each is first as often.
+pub fn Session.borrowing_order(self) -> List<CallId> {
   claim result.size == @streams.size and every id, _ in @streams { result.has(id) }
 
   count = @streams.size
-  order = List.filled_by(count, i => @streams.key_at((@turn + i) % count))
+  order = List.filled_by(count, i => @streams.key_at((@first_borrower + i) % count))
   prove every at in 0..count {
-    order[(at + count - @turn % count) % count] == @streams.key_at(at)
+    order[(at + count - @first_borrower % count) % count] == @streams.key_at(at)
   }
 
   order
@@ -522,7 +530,7 @@ pub fn Session.serve(edit self, id: CallId, chunk: Chunk, now: Int) -> Bool {
       and @call(id) is some(call)
       and call.tally is none
       and call.progress.partial is none {
-    not @has_share(id) or @queue(call.plan.lane()).is_empty()
+    not @has_share(id) or not @has_waiting(call.plan.lane())
   }
 
   room = @room_for(@streams.get(id) else return false)
@@ -609,7 +617,7 @@ pub fn Session.drain(edit self) -> List<Delivery> {
   }
 
   if not deliveries.is_empty() { @admit() }
-  @turn = (@turn + 1) % max(@streams.size, 1)
+  @first_borrower = (@first_borrower + 1) % max(@streams.size, 1)
   deliveries
 }
 

@@ -57,12 +57,12 @@ test "ids are distinct, and calls are limited" {
   expect session.open_all(max_calls, 0) fails OpenError.too_many_calls
 }
 
-test "each call takes a turn at borrowing first" {
+test "each call gets to borrow first" {
   var session = Session.new(0)
   for id in 0..3 { session.open_all(u32(id), 0) }
-  expect session.turn_order() == [0, 1, 2]
+  expect session.borrowing_order() == [0, 1, 2]
   _ = session.drain()
-  expect session.turn_order() == [1, 2, 0]
+  expect session.borrowing_order() == [1, 2, 0]
 }
 
 // These have two blocks of 2,000 totals, and half of `crowded_pool` gives one room for 1,000.

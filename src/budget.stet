@@ -2,7 +2,8 @@
 import ./call { max_read_ahead, min_room }
 import ./catalog { max_chunk_volume }
 import ./chunk
-import ./session { PoolSize, max_calls, max_pool }
+import ./pool { PoolSize, max_pool }
+import ./session { max_calls }
 
 pub type Mebibytes = Int where 1 <= it <= 1 << 20
 pub type ConnectionCount = Int where 1 <= it <= 1024

@@ -13,7 +13,9 @@ import ./call { Call, Credit }
 import ./chunk { Chunk, ChunkId, cached_bytes, chunk_overhead }
 import ./plan { Plan }
 import ./schedule { Ready }
-import ./session { CallId, Delivery, OpenError, Pause, PoolSize, Session, Stream }
+import ./pool { PoolSize }
+import ./session { Delivery, OpenError, Pause, Session }
+import ./stream { CallId, Stream }
 
 // Readers wait on this for a chunk to be wanted.
 pub const demand_changed = tasks.Notify.new()
@@ -77,7 +79,7 @@ pub type Hub {
       and every _, stream in found.session.streams { stream.waiting_since <= @now }
   }
   claim every _, found in @seated {
-    found.session.pool == @pool and found.session.waits_only_if_crowded()
+    found.session.pool.size == @pool and found.session.waits_only_if_crowded()
   }
 
   // So nothing else can skip a turn, or forget a read.
@@ -317,7 +319,7 @@ spec fn Hub.lacks(self, id: ChunkId) -> Bool {
 }
 
 spec fn Seat.can_cause_reads(self, stream: Stream) -> Bool {
-  not @is_away and stream.call.is_ready(@session.room_for(stream))
+  not @is_away and stream.call.is_ready(@session.pool.room_for(stream))
 }
 
 // Whether the call can't go on until its next chunk is chosen.
@@ -379,7 +381,7 @@ fn Seat.ready_calls(self, cache_bytes: Size) -> List<Ready> {
   short_summaries = @session.short_summaries()
   var ready = List<Ready>()
   for _, stream in @session.streams {
-    room = @session.room_for(stream)
+    room = @session.pool.room_for(stream)
     if stream.call.is_ready(room) {
       lookahead = @session.lookahead_for(stream, cache_bytes, short_summaries)
       ready.push(Ready { call: stream.call, room, lookahead, waiting_since: stream.waiting_since })

@@ -3,6 +3,7 @@ import ./budget { ConnectionCount, Load }
 import ./catalog
 import ./model { Cell }
 import ./plan { Kind }
+import ./pool { max_pool }
 import ./samples { Along, Band, Cut, Sample, sum_along }
 
 // A hub, with clients and readers that only act when a test tells them to.
@@ -247,7 +248,7 @@ test "the cached values fit in the cache's share of the budget" {
 
 test "stats takes no memory for the values that it counts" {
   array = Frozen.of(catalog.parse_array("one:1000000:1000000"))
-  var hub = Hub.new(session.max_pool, 0)
+  var hub = Hub.new(max_pool, 0)
   seat = hub.join()
   query = plan.Query { array: "one", selectors: [plan.Selector {}] }
   hub.open(seat, 1, Plan.new([array], query), 1_000_000)

@@ -3,7 +3,7 @@ import cores
 import tasks
 import ./chunk { Chunk }
 import ./hub { Read, SeatId, Shared }
-import ./session { CallId }
+import ./stream { CallId }
 
 // How much work a reader does for one connection before it looks for another that needs a read.
 const time_slice = 2ms

@@ -8,18 +8,10 @@ import ./call { Call, Credit, max_read_ahead, min_room }
 import ./chunk { Chunk, ChunkId, cached_bytes }
 import ./piece { Piece }
 import ./plan { Lane, Plan }
+import ./pool { Pool, PoolSize }
+import ./stream { CallId, Share, Stream }
 
 pub const max_calls = 256
-pub const max_pool = 16 << 20
-
-pub type CallId = u32
-pub type PoolSize = Int where 0 <= it <= max_pool
-
-// The part of the pool that a summary is waiting for, or that has been set aside for it.
-pub type Share = unneeded | awaited(PoolSize) | reserved(PoolSize)
-
-// `waiting_since` is when it was opened or last served, by the hub's count of events.
-pub data Stream { call: Call, waiting_since: Int, share: Share = :unneeded }
 
 // Pieces to send. If `is_last` is set, the call is over.
 pub data Delivery { id: CallId, pieces: List<Piece>, is_last: Bool }
@@ -29,24 +21,16 @@ pub data Pause { delivery: Delivery, unspent: Credit }
 
 pub type OpenError = id_in_use | too_many_calls
 
-fn Stream.borrowed(self) -> Size {
-  max(@call.held_bytes() - min_room, if @share is :reserved(bytes) { bytes } else { 0 })
-}
-
-fn Stream.lane(self) -> Lane? { @call.plan.lane() }
-
 spec fn can_use_share(call: Call) -> Bool {
   call.plan.is_large_summary() and call.credit > 0 and not call.is_finished()
 }
 
 pub type Session {
-  pub readonly pool: PoolSize,
+  pub readonly pool: Pool,
   pub readonly streams: Map<CallId, Stream> = Map(),
-  borrowed: PoolSize = 0,
-  queues: [List<CallId>; 2] = [[], []],
   first_borrower: Size = 0,  // a position in `streams`
-} where streams.size <= max_calls, borrowed <= pool
-  claim @borrowed == @streams.values().sum(stream => stream.borrowed())
+} where streams.size <= max_calls
+  claim @pool.lent == @streams.values().sum(stream => stream.borrowed())
 
   // So a call that has finished can't be left without its `done`.
   claim every _, stream in @streams {
@@ -56,7 +40,7 @@ pub type Session {
   // A call that's small, or out of credit, has neither a share nor a place in a queue.
   claim every _, stream in @streams { stream.share is :unneeded or can_use_share(stream.call) }
   claim every lane: Lane, id: CallId {
-    @queue(lane).count(each => each == id)
+    @pool.queue(lane).count(each => each == id)
       == if @is_waiting(id) and @is_in(lane, id) { 1 } else { 0 }
   }
   claim every _, stream in @streams {
@@ -71,19 +55,11 @@ pub type Session {
   // No call jumps its queue.
   claim every method except [set_share] {
     every id, stream in @streams {
-      if @has_share(id) and @has_waiting(stream.lane()) {
+      if @has_share(id) and stream.lane() is some(lane) and not @pool.queue(lane).is_empty() {
         (old self).has_share(id) or (old self).is_waiting(id)
       }
     }
   }
-
-// The summaries that await a share, in the order that they began to.
-fn Session.queue(self, lane: Lane) -> [CallId] { @queues[Int(lane)] }
-
-// Whether any summary is waiting in this lane, if it is one.
-fn Session.has_waiting(self, lane: Lane?) -> Bool {
-  lane is some(queued) and not @queue(queued).is_empty()
-}
 
 spec fn Session.is_in(self, lane: Lane, id: CallId) -> Bool { @streams.get(id)?.lane() == lane }
 
@@ -109,17 +85,17 @@ spec fn Session.keeps(self, before: Session, id: CallId) -> Bool {
 }
 
 spec fn Session.keeps_calls(self, before: Session) -> Bool {
-  @pool == before.pool and every id: CallId { @keeps(before, id) }
+  @pool.size == before.pool.size and every id: CallId { @keeps(before, id) }
 }
 
 pub spec fn Session.differs_only_in(self, before: Session, id: CallId) -> Bool {
-  @pool == before.pool and every other: CallId { other == id or @keeps(before, other) }
+  @pool.size == before.pool.size and every other: CallId { other == id or @keeps(before, other) }
 }
 
 // Whether the lane's first waiting summary, if there is one, would take over half of what the
 // others leave, and is behind one in the same lane that has a share.
 spec fn Session.is_empty_or_crowded(self, lane: Lane) -> Bool {
-  first = @queue(lane).first() else return true
+  first = @pool.queue(lane).first() else return true
   @streams.get(first)?.share is some(:awaited(wanted))
     and 2 * wanted > @left_for(first)
     and any id, _ in @streams { @has_share(id) and @is_in(lane, id) }
@@ -131,33 +107,33 @@ pub spec fn Session.waits_only_if_crowded(self) -> Bool {
 
 // Whether the lane's queue is `order`, less some from its front.
 spec fn Session.follows(self, lane: Lane, order: [CallId]) -> Bool {
-  queue = @queue(lane)
+  queue = @pool.queue(lane)
   queue.size <= order.size and queue == order[order.size - queue.size..]
 }
 
 // Whether the queues kept their order, and were joined by nobody.
 spec fn Session.only_moves_up(self, before: Session) -> Bool {
-  @follows(:short, before.queue(:short)) and @follows(:wide, before.queue(:wide))
+  @follows(:short, before.pool.queue(:short)) and @follows(:wide, before.pool.queue(:wide))
 }
 
 // The same, but this call may have joined one.
 spec fn Session.keeps_order(self, before: Session, id: CallId) -> Bool {
   every lane: Lane {
-    @follows(lane, before.queue(lane)) or @follows(lane, before.queue(lane) + [id])
+    @follows(lane, before.pool.queue(lane)) or @follows(lane, before.pool.queue(lane) + [id])
   }
 }
 
 // The same, but this call has left.
 spec fn Session.moves_up_without(self, before: Session, id: CallId) -> Bool {
   every lane: Lane {
-    @follows(lane, before.queue(lane).filter(other => other != id))
+    @follows(lane, before.pool.queue(lane).filter(other => other != id))
   }
 }
 
-pub fn Session.new(pool: PoolSize) -> Session { Session { pool } }
+pub fn Session.new(size: PoolSize) -> Session { Session { pool: Pool.new(size) } }
 
 pub fn Session.held_bytes(self) -> Int {
-  claim result <= @pool + max_calls * min_room
+  claim result <= @pool.size + max_calls * min_room
 
   var total = 0
   for at in 0..@streams.size {
@@ -169,24 +145,6 @@ pub fn Session.held_bytes(self) -> Int {
   total
 }
 
-// How many more bytes this call may hold. It's offered half of what's left in the pool, so that it
-// can't keep all of it, or its share if that's more.
-pub fn Session.room_for(self, stream: Stream) -> Size {
-  claim stream.call.held_bytes() + result <= min_room + stream.borrowed() + @pool - @borrowed
-
-  call = stream.call
-  room = max(min_room - call.held_bytes(), 0) + (@pool - @borrowed) / 2
-  match stream.share {
-    :unneeded => room
-    :awaited(_) => 0
-    :reserved(_) if call.tally is not none => room
-    :reserved(bytes) if call.pieces.is_empty() => max(room, min_room + bytes)
-
-    // Its unsent pieces are in its share. It waits until they're taken, or it would begin too few.
-    :reserved(bytes) => if room >= min_room + bytes { room } else { 0 }
-  }
-}
-
 // How many chunks ahead a call may look into its later blocks. The cache has to keep those until
 // they're used, and as many again may go by meanwhile. So a call gets half of the cache, and short
 // summaries divide that. One whose next block will have to wait for a share gets none.
@@ -196,7 +154,7 @@ pub fn Session.lookahead_for(
   cache_bytes: Size,
   short_summaries: Size,
 ) -> Size {
-  if stream.share is not :unneeded and @has_waiting(stream.lane()) { return 0 }
+  if stream.share is not :unneeded and @pool.has_queue_for(stream) { return 0 }
   fitting = cache_bytes / cached_bytes(stream.call.plan.array.chunk.volume)
   chunks = max(fitting / 2, max_read_ahead)
   if stream.call.plan.is_short_summary() { chunks / max(short_summaries, 1) } else { chunks }
@@ -212,7 +170,7 @@ pub fn Session.short_summaries(self) -> Size {
 pub proof fn only_large_summaries_wait(session: Session, id: CallId, stream: Stream) {
   require session.streams.get(id) == stream
   require stream.call.credit > 0, not stream.call.is_finished(), stream.call.pieces.is_empty()
-  claim stream.call.is_ready(session.room_for(stream))
+  claim stream.call.is_ready(session.pool.room_for(stream))
     or (stream.call.plan.is_large_summary() and session.is_waiting(id))
 }
 
@@ -220,7 +178,7 @@ pub proof fn only_large_summaries_wait(session: Session, id: CallId, stream: Str
 // its own lane that has credit and isn't waiting, so that one can go on.
 pub proof fn waiting_is_harmless(session: Session, id: CallId, stream: Stream) {
   require session.waits_only_if_crowded(), session.streams.get(id) == stream, session.is_waiting(id)
-  claim stream.call.tally is none and not stream.call.is_ready(session.room_for(stream))
+  claim stream.call.tally is none and not stream.call.is_ready(session.pool.room_for(stream))
   claim any _, ahead in session.streams {
     ahead.share is :reserved(_) and can_use_share(ahead.call) and ahead.lane() == stream.lane()
   }
@@ -234,7 +192,7 @@ fn Session.ask_for_share(edit self, id: CallId) {
 
   stream = @streams[id]
   needed = if stream.lane() is none { 0 } else { stream.call.next_tally_bytes() }
-  wanted = min(needed - min_room, @pool / 2)
+  wanted = min(needed - min_room, @pool.size / 2)
   share: Share = match stream.share {
     :awaited(before) => :awaited(max(wanted, before))  // More credit doesn't cost it its place.
 
@@ -247,16 +205,16 @@ fn Session.ask_for_share(edit self, id: CallId) {
 
   @set_share(id, share)
   spec lane = @streams[id].lane() else :short
-  spec order = @queue(lane)
+  spec order = @pool.queue(lane)
   @admit()
-  prove @queue(lane).is_empty() or @queue(lane).last() == order.last()
+  prove @pool.queue(lane).is_empty() or @pool.queue(lane).last() == order.last()
 }
 
 // What the other calls leave of the pool.
 fn Session.left_for(self, id: CallId) -> Int {
   proved require @streams.has(id)
 
-  @pool - @borrowed + @streams[id].borrowed()
+  @pool.free() + @streams[id].borrowed()
 }
 
 // How much this summary may reserve now, or none if it has to wait. It has to leave as much again,
@@ -274,7 +232,10 @@ fn Session.reservable(self, id: CallId, wanted: PoolSize) -> PoolSize? {
   }
 
   left = @left_for(id)
-  if wanted <= @streams[id].borrowed() or wanted + min(wanted, @pool / 4) <= left { return wanted }
+  if wanted <= @streams[id].borrowed() or wanted + min(wanted, @pool.size / 4) <= left {
+    return wanted
+  }
+
   if @has_other_share(@streams[id].lane(), id) { return none }
   min(wanted, if @has_other_share(:wide, id) { left / 2 } else { left })
 }
@@ -303,16 +264,16 @@ fn Session.admit_from(edit self, lane: Lane) {
 
   claim @keeps_calls(old self)
     and @is_empty_or_crowded(lane)
-    and @follows(lane, (old self).queue(lane))
-  claim @queue(other) == (old self).queue(other) and @borrowed >= old @borrowed
+    and @follows(lane, (old @pool).queue(lane))
+  claim @pool.queue(other) == (old @pool).queue(other) and @pool.lent >= old @pool.lent
   claim every id: CallId {
     @streams.get(id)?.share == (old @streams).get(id)?.share
       or ((old self).is_waiting(id) and @is_in(lane, id))
   }
 
-  while @queue(lane).first() is some(id) {
-    invariant @keeps_calls(old self) and @follows(lane, (old self).queue(lane))
-    invariant @queue(other) == (old self).queue(other) and @borrowed >= old @borrowed
+  while @pool.queue(lane).first() is some(id) {
+    invariant @keeps_calls(old self) and @follows(lane, (old @pool).queue(lane))
+    invariant @pool.queue(other) == (old @pool).queue(other) and @pool.lent >= old @pool.lent
     invariant every each: CallId {
       @streams.get(each)?.share == (old @streams).get(each)?.share
         or ((old self).is_waiting(each) and @is_in(lane, each))
@@ -332,13 +293,13 @@ fn Session.set_share(edit self, id: CallId, share: Share) {
   proved require share is not :reserved(bytes) or bytes <= @left_for(id)
   claim @keeps_calls(old self)
   claim every lane: Lane {
-    before = (old self).queue(lane)
+    before = (old @pool).queue(lane)
     if not @is_in(lane, id) or (share is :awaited(_)) == (old self).is_waiting(id) {
-      @queue(lane) == before
+      @pool.queue(lane) == before
     } else if share is :awaited(_) {
-      @queue(lane) == before + [id]
+      @pool.queue(lane) == before + [id]
     } else {
-      before.first() != id or @queue(lane) == before[1..]
+      before.first() != id or @pool.queue(lane) == before[1..]
     }
   }
 
@@ -348,20 +309,23 @@ fn Session.set_share(edit self, id: CallId, share: Share) {
       == if other == id { some(share) } else { (old @streams).get(other)?.share }
   }
 
-  edit stream = @streams[id]
-  if stream.lane() is some(lane) {
-    edit queue = @queues[Int(lane)]
-    match (stream.share, share) {
-      (:awaited(_), :awaited(_)) => {}
-      (:awaited(_), _) => _ = queue.remove(queue.find(id) else never)
-      (_, :awaited(_)) => queue.push(id)
-      else => {}
+  prove every lane: Lane {
+    if @pool.queue(lane).first() == id {
+      @pool.queue(lane).filter(other => other != id) == @pool.queue(lane)[1..]
     }
+  } by {
+    if @pool.queue(lane).first() == id { only_the_first_goes(@pool.queue(lane), id) }
   }
 
-  others = @borrowed - stream.borrowed()
-  stream.share = share
-  @borrowed = others + stream.borrowed()
+  @pool.track(id, edit @streams[id], stream => { stream.share = share })
+}
+
+proof fn only_the_first_goes(queue: [CallId], id: CallId) {
+  require queue.first() == id, queue.count(each => each == id) <= 1
+  claim queue.filter(other => other != id) == queue[1..]
+
+  prove queue == [id] + queue[1..]
+  prove not queue[1..].has(id)
 }
 
 pub fn Session.open(edit self, id: CallId, take plan: Plan, credit: Credit, now: Int)
@@ -426,20 +390,13 @@ pub fn Session.pause(edit self, id: CallId) -> Pause? {
     history.sent.sum(piece => piece.values.size()) + history.handed_back == history.granted
       and stream.call.held_bytes() == 0
       and stream.share is :unneeded
-      and not stream.call.is_ready(@room_for(stream))
+      and not stream.call.is_ready(@pool.room_for(stream))
   }
 
-  edit stream = try @streams.get(id)
-  others = @borrowed - stream.borrowed()
-  unspent = stream.call.take_credit()
-  stream.share = :unneeded
-  @borrowed = others + stream.borrowed()
-  spec lane = stream.lane()
-  if stream.lane() is some(own) { @queues[Int(own)].retain(other => other != id) }
+  edit paused = try @streams.get(id)
+  unspent = @pool.track(id, edit paused, stream => stream.pause())
   prove every each: Lane {
-    @queue(each) == (old self).queue(each).filter(other => other != id)
-  } by {
-    cases each == lane
+    @pool.queue(each) == (old @pool).queue(each).filter(other => other != id)
   }
 
   prove every each: Lane, other: CallId { @is_in(each, other) == (old self).is_in(each, other) }
@@ -473,8 +430,7 @@ pub fn Session.cancel(edit self, id: CallId) -> Bool {
   claim @moves_up_without(old self, id)
 
   stream = @streams.swap_remove(id) else return false
-  @borrowed -= stream.borrowed()
-  if stream.lane() is some(own) { @queues[Int(own)].retain(other => other != id) }
+  @pool.release(id, stream)
   @admit()
   true
 }
@@ -495,17 +451,17 @@ pub fn Session.borrowing_order(self) -> List<CallId> {
 // The chunk that this call would use next, if it's ready for one.
 pub fn Session.next_chunk(self, id: CallId) -> ChunkId? {
   claim (result is not none)
-    == (@streams.get(id) is some(stream) and stream.call.is_ready(@room_for(stream)))
+    == (@streams.get(id) is some(stream) and stream.call.is_ready(@pool.room_for(stream)))
   claim if result is some(chunk) { @wants(id, chunk) }
 
   stream = try @streams.get(id)
-  if stream.call.is_ready(@room_for(stream)) { stream.call.next_chunk() } else { none }
+  if stream.call.is_ready(@pool.room_for(stream)) { stream.call.next_chunk() } else { none }
 }
 
 // Whether this call is ready, and could use the chunk now.
 pub spec fn Session.wants(self, id: CallId, chunk: ChunkId) -> Bool {
   @streams.get(id) is some(stream)
-    and stream.call.is_ready(@room_for(stream))
+    and stream.call.is_ready(@pool.room_for(stream))
     and stream.call.spot_for(chunk) is not none
 }
 
@@ -530,24 +486,13 @@ pub fn Session.serve(edit self, id: CallId, chunk: Chunk, now: Int) -> Bool {
       and @call(id) is some(call)
       and call.tally is none
       and call.progress.partial is none {
-    not @has_share(id) or not @has_waiting(call.plan.lane())
+    not @has_share(id) or (call.plan.lane() is some(lane) and @pool.queue(lane).is_empty())
   }
 
-  room = @room_for(@streams.get(id) else return false)
-  edit stream = @streams[id]
-  others = @borrowed - stream.borrowed()
-  if not stream.call.serve(chunk, room) { return false }
-  stream.waiting_since = now
-
-  // A summary keeps its share for the rest of a block, whose chunks may still be in the cache.
-  has_made_piece = stream.call.tally is none
-  if has_made_piece and (stream.call.progress.partial is none or stream.call.credit == 0) {
-    stream.share = :unneeded
-  }
-
-  prove 0 <= others + stream.borrowed() <= @pool
-  @borrowed = others + stream.borrowed()
-  if has_made_piece { @ask_for_share(id) }
+  edit offered = @streams.get(id) else return false
+  room = @pool.room_for(offered)
+  if not @pool.track(id, edit offered, stream => stream.serve(chunk, room, now)) { return false }
+  if offered.call.tally is none { @ask_for_share(id) }
   true
 }
 
@@ -595,7 +540,7 @@ pub spec fn Session.is_drained(self, before: Session, id: CallId) -> Bool {
 
 // Takes every queued piece, whatever credit is left, and closes the calls that have finished.
 pub fn Session.drain(edit self) -> List<Delivery> {
-  claim (old self).is_delivered_by(result) and @pool == old @pool
+  claim (old self).is_delivered_by(result) and @pool.size == old @pool.size
   claim every id: CallId { @is_drained(old self, id) }
   claim @only_moves_up(old self)
 
@@ -603,6 +548,8 @@ pub fn Session.drain(edit self) -> List<Delivery> {
   ids = @streams.keys()
   for at, id in ids {
     invariant if deliveries.is_empty() { identical(self, old self) }
+    invariant @pool.queues == old @pool.queues
+    invariant every other, stream in @streams { stream.share == (old @streams).get(other)?.share }
     invariant every other: CallId {
       is_due = ids[..at].has(other) and (old self).delivery_for(other) is not none
       deliveries.count(delivery => delivery.id == other) == if is_due { 1 } else { 0 }
@@ -625,12 +572,15 @@ fn Session.drain_call(edit self, id: CallId) -> Delivery? {
   claim result == (old self).delivery_for(id)
   claim if result is none { identical(self, old self) }
   claim @is_drained(old self, id) and @differs_only_in(old self, id)
+  claim @pool.queues == old @pool.queues
+  claim every other: CallId {
+    @streams.get(other)?.share == (old @streams).get(other)?.share or not @streams.has(other)
+  }
 
-  edit stream = try @streams.get(id)
-  if stream.call.pieces.is_empty() { return none }
-  others = @borrowed - stream.borrowed()
-  delivery = Delivery { id, pieces: stream.call.take_pieces(), is_last: stream.call.is_finished() }
-  @borrowed = others + stream.borrowed()
+  edit drained = try @streams.get(id)
+  if drained.call.pieces.is_empty() { return none }
+  pieces = @pool.track(id, edit drained, stream => stream.call.take_pieces())
+  delivery = Delivery { id, pieces, is_last: drained.call.is_finished() }
   if delivery.is_last { _ = @streams.swap_remove(id) }
   delivery
 }

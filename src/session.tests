@@ -1,6 +1,7 @@
 import ./catalog
 import ./chunk
 import ./plan { Query, Selector, Summary }
+import ./pool { max_pool }
 import ./samples { Band }
 
 // Its one chunk is much larger than a call's own room.
@@ -30,14 +31,14 @@ fn Session.take_next_chunk(edit self, id: CallId) {
 test "a call goes on in small pieces while sums have emptied the pool" {
   var session = Session.new(64 << 10)
   for id in 1..=140 { session.begin_small_sum(u32(id)) }
-  expect session.borrowed >= session.pool - 32
+  expect session.pool.free() <= 32
   session.open_all(0, 40_000)
   expect session.offer(0, 0) and not session.offer(0, 0)
   expect session.drain().map(delivery => delivery.id) == [0]
   expect session.offer(0, 0)
 
   for id in 0..=140 { expect session.cancel(u32(id)) }
-  expect session.borrowed == 0 and session.held_bytes() == 0
+  expect session.pool.lent == 0 and session.held_bytes() == 0
 }
 
 test "a call is closed with its last piece" {
@@ -106,7 +107,7 @@ test "short summaries go in order past the wide ones, and leave some of the pool
   }
 
   for id in [u32(3), 4, 3, 4] {
-    expect session.ready_ids() == [1, id] and session.borrowed <= session.pool * 3 / 4
+    expect session.ready_ids() == [1, id] and session.pool.lent <= session.pool.size * 3 / 4
     session.make_piece(id)
     while session.streams.get(id)?.call.progress.partial is not none { session.make_piece(id) }
   }
@@ -144,7 +145,7 @@ test "summaries of all kinds get memory in the order that they began to wait, a 
     session.make_piece(id)
   }
 
-  expect session.streams.is_empty() and session.borrowed == 0
+  expect session.streams.is_empty() and session.pool.lent == 0
 }
 
 test "a sum doesn't read ahead into a block that it will have to wait for" {
@@ -171,7 +172,7 @@ test "small calls that have emptied the pool can't keep a wide sum waiting" {
   session.open_band(1, wide)
   session.open_band(2, wide)
   for id in 3..=20 { session.begin_small_sum(u32(id)) }
-  expect session.borrowed >= session.pool - 32
+  expect session.pool.free() <= 32
   expect not session.ready_ids().has(2)
   expect session.cancel(1) and session.ready_ids().has(2)
 }
@@ -202,5 +203,7 @@ test "a paused summary gives up its share or its place, and is resumed at the ba
   expect session.pause(2)?.unspent == 1 << 20 and session.ready_ids() == [1]
   expect session.pause(1)?.unspent == 1 << 20 and session.ready_ids() == [3]
   expect session.held_bytes() == 0
-  expect session.grant(2, 4000) and session.grant(1, 4000) and session.queue(:wide) == [4, 2, 1]
+  expect session.grant(2, 4000)
+    and session.grant(1, 4000)
+    and session.pool.queue(:wide) == [4, 2, 1]
 }

@@ -8,7 +8,8 @@ import ./catalog { Array }
 import ./hub { SeatId, Shared }
 import ./outbox { Kind, Outbox }
 import ./plan { Plan, Query }
-import ./session { CallId, PoolSize }
+import ./pool { PoolSize }
+import ./stream { CallId }
 import ./wire { Command }
 
 // A round over cached chunks can take seconds, so it looks this often for a `pause`.

@@ -4,7 +4,8 @@ import ./catalog { Array }
 import ./hub { Stats }
 import ./piece { Piece }
 import ./plan { Kind, Plan, Query, Selector, Summary }
-import ./session { CallId, Delivery, Pause }
+import ./session { Delivery, Pause }
+import ./stream { CallId }
 
 pub const max_line_size = 1024
 

@@ -1,8 +1,9 @@
 // Divides the memory budget once, at the start, so that no part can grow at another's expense.
-import ./call { max_read_ahead, min_room }
+import ./call { min_room }
 import ./catalog { max_chunk_volume }
 import ./chunk
 import ./pool { PoolSize, max_pool }
+import ./read_ahead { lone_call_chunks }
 import ./session { max_calls }
 
 pub type Mebibytes = Int where 1 <= it <= 1 << 20
@@ -38,10 +39,6 @@ fn Load.bytes(self, pool: PoolSize) -> Size {
 
 // The allocator rounds sizes up, and keeps blocks that have been freed. A third is left for that.
 fn usable_bytes(memory: Mebibytes) -> Size { (memory << 20) * 2 / 3 }
-
-// A call may always read `max_read_ahead` chunks from the first that it still needs. So while it
-// needs one, it may use almost that many on each side of it, and the cache has to hold them all.
-const lone_call_chunks = 2 * max_read_ahead
 
 // A budget, in mebibytes, at which a lone slice or short summary reads each chunk once.
 pub fn Load.advised(self) -> Int {

@@ -24,9 +24,6 @@ pub type Credit = Int where 0 <= it <= max_credit
 pub const min_room = 4 << 10
 pub const max_held = 1 << 30
 
-// How many chunks ahead one call can keep the readers busy.
-pub const max_read_ahead = 8
-
 // Whether the piece's results, out of a block of `size`, are the only change to what's owed.
 spec fn is_settled(before: Progress, after: Progress, block: Int, piece: Piece, size: Int) -> Bool {
   end = piece.offset + piece.values.size()
@@ -209,65 +206,6 @@ pub spec fn Call.needs(self, chunk: ChunkId) -> Bool {
   spot = @plan.locate(chunk) else return false
   @progress.has_block(spot.block)
     or (@tally is some(tally) and tally.block == spot.block and tally.layers.has(spot.layer))
-}
-
-// The first few chunks that it will need, as far ahead as its credit and its room reach.
-pub fn Call.upcoming_chunks(self, room: Size, lookahead: Size) -> List<ChunkId> {
-  claim every chunk in result { @needs(chunk) }
-
-  var chunks = List<ChunkId>(), credit: Int = @credit
-  if @tally is some(tally) {
-    for layer in tally.layers.first_few(max_read_ahead) {
-      proof plan.chunk_is_recognized(@plan, Spot { block: tally.block, layer })
-      chunks.push(@plan.chunk_at(Spot { block: tally.block, layer }))
-    }
-
-    credit -= tally.scores.size()
-  }
-
-  var reach = min(credit, room / 4)
-  blocks = @progress.next_blocks(max_read_ahead)
-  for block in blocks {
-    count = min(@layers_in_sight(block, blocks, lookahead), max_read_ahead - chunks.size)
-    if reach <= 0 or count <= 0 { break }
-    for layer in 0..count {
-      proof plan.chunk_is_recognized(@plan, Spot { block, layer })
-      chunks.push(@plan.chunk_at(Spot { block, layer }))
-    }
-
-    taken = if @progress.partial is some(partial) and partial.block == block {
-      partial.taken
-    } else {
-      0
-    }
-
-    reach -= @plan.label(block).size - taken
-  }
-
-  chunks
-}
-
-// How many layers of one of its next blocks may be read ahead. Outside its current block, they have
-// to be within `lookahead` chunks of the first that it needs, counting any that it has had. Or it
-// could run on out of order until the cache had dropped that one.
-fn Call.layers_in_sight(self, block: Int, next_blocks: [Int], lookahead: Size) -> Int {
-  claim result <= @plan.layer_count()
-
-  length = @plan.layer_count()
-  if block == (@tally?.block else next_blocks.first()) { return length }
-
-  // Chunks are numbered here a line at a time.
-  var first_needed = i128(next_blocks.min() else block) * length
-  if @tally is some(tally) and tally.layers.first() is some(layer) {
-    first_needed = min(first_needed, i128(tally.block) * length + layer)
-  }
-
-  in_sight = first_needed + lookahead - i128(block) * length
-  if in_sight >= length { return length }
-
-  // Any block but the next may be begun out of order, and then has to be finished.
-  is_next = block == next_blocks.first_where(each => @progress.partial?.block != each)
-  if is_next and in_sight > 0 { Int(in_sight) } else { 0 }
 }
 
 // Uses what it can of a chunk, and returns whether that was anything.

@@ -1,6 +1,7 @@
 import ./catalog
 import ./model { Cell }
 import ./plan { Kind, Query, Selector, Summary }
+import ./read_ahead { lone_horizon }
 import ./samples { Sample }
 
 type Step = grant(u8) | take_credit | offer(x: u8, y: u8, z: u8) | offer_next
@@ -91,7 +92,7 @@ test "of two equal peaks the lower position wins, whichever chunk comes first" {
   query = Query { array: "t", selectors, summary: Summary { kind, axes: [0, 1] } }
   var call =
     Call.new(Plan(catalog.parse(["t:1000x1000:{each("1000x1", "1x1000", "1x1")}"]), query), 1)
-  chunks = call.upcoming_chunks(min_room, 4)
+  chunks = lone_horizon.chunks_for(call)
   for id in if each(false, true) { chunks.reversed() } else { chunks } { expect call.offer(id) }
   expect samples.cells(call.take_pieces()) == [([], place)]
 }

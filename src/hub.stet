@@ -12,6 +12,7 @@ import tasks
 import ./call { Call, Credit }
 import ./chunk { Chunk, ChunkId, cached_bytes, chunk_overhead }
 import ./plan { Plan }
+import ./read_ahead { Allowance }
 import ./schedule { Ready }
 import ./pool { PoolSize }
 import ./session { Delivery, OpenError, Pause, Session }
@@ -334,8 +335,11 @@ spec fn Hub.has_stuck_call(self, seat: Seat) -> Bool {
 fn Hub.needs_turn(self, seat: Seat) -> Bool {
   claim result == @has_stuck_call(seat)
 
-  seat.ready_calls(@cache_bytes)
-    .any(each => each.call.next_chunk() is some(id) and not @is_on_hand(id))
+  not seat.is_away and seat.session.streams.any((_, stream) => {
+    stream.call.is_ready(seat.session.pool.room_for(stream))
+      and stream.call.next_chunk() is some(id)
+      and not @is_on_hand(id)
+  })
 }
 
 pub fn Hub.is_another_stuck(self, seat: SeatId) -> Bool {
@@ -378,13 +382,13 @@ fn Seat.ready_calls(self, cache_bytes: Size) -> List<Ready> {
   claim (every each in result { @has_ready(each) }) and @is_covered_by(result)
 
   if @is_away { return [] }
-  short_summaries = @session.short_summaries()
+  allowance = Allowance.new(@session, cache_bytes)
   var ready = List<Ready>()
   for _, stream in @session.streams {
     room = @session.pool.room_for(stream)
     if stream.call.is_ready(room) {
-      lookahead = @session.lookahead_for(stream, cache_bytes, short_summaries)
-      ready.push(Ready { call: stream.call, room, lookahead, waiting_since: stream.waiting_since })
+      horizon = allowance.horizon(@session.pool, stream, room)
+      ready.push(Ready { call: stream.call, horizon, waiting_since: stream.waiting_since })
     }
   }
 

@@ -24,11 +24,6 @@ pub fn Pool.free(self) -> PoolSize { @size - @lent }
 // The summaries that await a share, in the order that they began to.
 pub fn Pool.queue(self, lane: Lane) -> [CallId] { @queues[Int(lane)] }
 
-// Whether any summary is waiting in this call's lane.
-pub fn Pool.has_queue_for(self, stream: Stream) -> Bool {
-  stream.lane() is some(lane) and not @queue(lane).is_empty()
-}
-
 // How many more bytes this call may hold. It's offered half of what's left in the pool, so that it
 // can't keep all of it, or its share if that's more.
 pub fn Pool.room_for(self, stream: Stream) -> Size {

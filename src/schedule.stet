@@ -7,14 +7,15 @@
 //
 // This only proposes. A call decides for itself whether to use a chunk, so no choice here can lose
 // or repeat a result.
-import ./call { Call, max_read_ahead }
+import ./call { Call }
 import ./chunk { ChunkId }
+import ./read_ahead { Horizon }
 
 // Scoring takes a pass over the ready calls, so only this many nominees are scored.
 const max_finalists = 16
 
 // A call that could use a chunk now.
-pub data Ready { call: read Call, room: Size, lookahead: Size = max_read_ahead, waiting_since: Int }
+pub data Ready { call: read Call, horizon: Horizon, waiting_since: Int }
 
 pub type Priority = most_wanted | longest_waiting
 
@@ -112,8 +113,7 @@ fn first_lacking(ready: Ready, is_on_hand: fn(ChunkId) -> Bool) -> ChunkId? {
 
   next = try ready.call.next_chunk()
   if not is_on_hand(next) { return next }
-  ready.call.upcoming_chunks(ready.room, ready.lookahead)
-    .first_where(chunk => not is_on_hand(chunk))
+  ready.horizon.chunks_for(ready.call).first_where(chunk => not is_on_hand(chunk))
 }
 
 // The first of the chunks that would serve the most calls.

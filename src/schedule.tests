@@ -1,3 +1,4 @@
+import ./read_ahead { lone_horizon }
 import ./samples { Cut, Sample }
 
 // A call for these rows of the first line of chunks. Chunk x has rows 2x and 2x + 1.
@@ -9,7 +10,10 @@ fn rows(first: Int, last: Int, credit: Int = 1000) -> Call {
 // The calls are in order, with the longest waiting first.
 fn chosen(calls: [Call], priority: Priority = :most_wanted, on_hand: [Int] = []) -> Int? {
   var ready = List<Ready>()
-  for i, call in calls { ready.push(Ready { call, room: 1 << 20, waiting_since: i }) }
+  for i, call in calls {
+    ready.push(Ready { call, horizon: lone_horizon, waiting_since: i })
+  }
+
   choose(ready, priority, chunk => on_hand.has(chunk.place[0])).map(chunk => chunk.place[0])
 }
 
@@ -34,15 +38,6 @@ test "reading ahead stops where the credit does" {
   expect chosen([]) is none
 }
 
-test "the lookahead counts from the first chunk that's needed, though later ones have been had" {
-  var call = Call.new(samples.everything.plan(), 1000)
-  for id in call.upcoming_chunks(1 << 20, max_read_ahead)[1..] {
-    expect call.serve(chunk.read(id), 1 << 20)
-  }
-
-  expect call.upcoming_chunks(1 << 20, max_read_ahead) == [samples.chunk_at([0, 0, 0])]
-}
-
 test "a popular chunk is found among many lone calls that have waited longer" {
   var calls = List<Call>()
   for y in [0, 3, 6] {
@@ -64,7 +59,10 @@ test "among up to 16 calls, none asks for a chunk that more of them need than th
 ) {
   calls = drawn.map(sample => Call.new(sample.plan(), 1000))
   var ready = List<Ready>()
-  for i, call in calls { ready.push(Ready { call, room: 1 << 20, waiting_since: i }) }
+  for i, call in calls {
+    ready.push(Ready { call, horizon: lone_horizon, waiting_since: i })
+  }
+
   best = choose(ready, :most_wanted, _ => false) else panic("every call lacks a chunk")
   for next in calls.filter_map(call => call.next_chunk()) {
     expect drawn.count(sample => sample.touches(next))

@@ -4,8 +4,8 @@
 // The pool keeps count of what the calls borrow, and shares.stet decides which summaries wait.
 part shares
 
-import ./call { Call, Credit, max_read_ahead, min_room }
-import ./chunk { Chunk, ChunkId, cached_bytes }
+import ./call { Call, Credit, min_room }
+import ./chunk { Chunk, ChunkId }
 import ./piece { Piece }
 import ./plan { Lane, Plan }
 import ./pool { Pool, PoolSize }
@@ -91,26 +91,6 @@ pub fn Session.held_bytes(self) -> Int {
   }
 
   total
-}
-
-// How many chunks ahead a call may look into its later blocks. The cache has to keep those until
-// they're used, and as many again may go by meanwhile. So a call gets half of the cache, and short
-// summaries divide that. One whose next block will have to wait for a share gets none.
-pub fn Session.lookahead_for(
-  self,
-  stream: Stream,
-  cache_bytes: Size,
-  short_summaries: Size,
-) -> Size {
-  if stream.share is not :unneeded and @pool.has_queue_for(stream) { return 0 }
-  fitting = cache_bytes / cached_bytes(stream.call.plan.array.chunk.volume)
-  chunks = max(fitting / 2, max_read_ahead)
-  if stream.call.plan.is_short_summary() { chunks / max(short_summaries, 1) } else { chunks }
-}
-
-// How many of the calls are short summaries that have credit.
-pub fn Session.short_summaries(self) -> Size {
-  @streams.count((_, stream) => stream.call.plan.is_short_summary() and stream.call.credit > 0)
 }
 
 pub fn Session.open(edit self, id: CallId, take plan: Plan, credit: Credit, now: Int)

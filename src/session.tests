@@ -2,6 +2,7 @@ import ./catalog
 import ./chunk
 import ./plan { Query, Selector, Summary }
 import ./pool { max_pool }
+import ./read_ahead { distance_for }
 import ./samples { Band }
 
 // Its one chunk is much larger than a call's own room.
@@ -153,9 +154,9 @@ test "a sum doesn't read ahead into a block that it will have to wait for" {
   session.open_band(1, wide)
   session.make_piece(1)
   expect session.serve(1, chunk.read(session.next_chunk(1) else panic("it's ready")), 1)
-  expect session.lookahead_for(session.streams[1], 0, 0) > 0
+  expect distance_for(session, 1, 0) > 0
   session.open_band(2, wide)
-  expect session.lookahead_for(session.streams[1], 0, 0) == 0 and session.ready_ids() == [1]
+  expect distance_for(session, 1, 0) == 0 and session.ready_ids() == [1]
 }
 
 test "a sum that runs out of credit gives way, even before its piece has been sent" {

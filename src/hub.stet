@@ -37,7 +37,7 @@ pub shared port Shared = Hub {
   has_calls,
   has_news,
   start_round,
-  serve_from_cache,
+  serve_from_memory,
   end_round,
   start_read,
   store,
@@ -60,6 +60,10 @@ type Seat {
 // Reads are numbered from 0, in the order that they start.
 pub data Read { number: Size, chunk: ChunkId }
 
+// A read that's under way. Once it's `loaded`, its reader is offering the chunk to calls, and the
+// cache may not have kept it.
+data Reading { started: Read, loaded: Frozen<Chunk>? = none }
+
 pub data Stats { reads: Int, calls: Int, held_bytes: Int, cached_chunks: Int }
 
 pub type Hub {
@@ -67,8 +71,7 @@ pub type Hub {
   cache_bytes: Size,
   cache: Lru<ChunkId, Frozen<Chunk>>,
   seated: Map<SeatId, Seat> = Map(),
-  reading: List<Read> = [],
-  in_hand: List<Frozen<Chunk>> = [],  // those that readers are offering, which may not be cached
+  reading: List<Reading> = [],
   read_count: Size = 0,
   now: Size = 0,  // counts events, to tell who has waited longest
 }
@@ -85,7 +88,7 @@ pub type Hub {
 
   // So nothing else can skip a turn, or forget a read.
   claim every method except [start_read] { @read_count == old @read_count }
-  claim every method except [start_read, end_read] { @reading == old @reading }
+  claim every method except [start_read, end_read] { @reads() == (old self).reads() }
 
   // Only a turn moves a connection, whatever it does with its calls and however they're served.
   claim every method except [start_read, give_turn] {
@@ -93,6 +96,8 @@ pub type Hub {
       found.last_turn == ((old @seated).get(seat)?.last_turn else (old @now + 1))
     }
   }
+
+spec fn Hub.reads(self) -> [Read] { @reading.map(each => each.started) }
 
 spec fn Hub.differs_only_in(self, before: Hub, seat: SeatId) -> Bool {
   every other: SeatId {
@@ -267,13 +272,14 @@ pub fn Hub.start_round(edit self, seat: SeatId) -> List<CallId> {
 
   edit found = @seated.get(seat) else return []
   found.has_news = false
-  found.session.borrowing_order().filter(id => {
-    found.session.next_chunk(id) is some(chunk_id)
-      and (@cache.peek_index(chunk_id) is not none or @in_hand.any(chunk => chunk.id == chunk_id))
+  session = @seated[seat].session
+  session.borrowing_order().filter(id => {
+    session.next_chunk(id) is some(chunk_id)
+      and @in_memory(chunk_id, @cache.peek_index(chunk_id)) is not none
   })
 }
 
-pub fn Hub.serve_from_cache(edit self, seat: SeatId, id: CallId) {
+pub fn Hub.serve_from_memory(edit self, seat: SeatId, id: CallId) {
   claim @keeps_seats(old self, seat)
   claim if (old @seated).get(seat) is some(was) and @seated.get(seat) is some(found) {
     identical(found, was)
@@ -285,7 +291,8 @@ pub fn Hub.serve_from_cache(edit self, seat: SeatId, id: CallId) {
   claim never panics except [next, "deep recursion"]
 
   chunk_id = @seated.get(seat)?.session.next_chunk(id) else return
-  chunk = @cache.get(chunk_id) else @in_hand.first_where(each => each.id == chunk_id) else return
+  cached_at = @cache.find_index(chunk_id)
+  chunk = copy (@in_memory(chunk_id, cached_at) else return)
   _ = @offer(seat, id, chunk)
 }
 
@@ -307,16 +314,25 @@ pub fn Hub.end_round(edit self, seat: SeatId) -> List<Delivery> {
   deliveries
 }
 
+// The chunk, if it's in the cache or a reader has loaded it. The caller searches the cache, since
+// only one that's going to use the chunk should mark it as recently used.
+fn Hub.in_memory(self, id: ChunkId, cached_at: Int?) -> read Frozen<Chunk>? {
+  proved require cached_at is not some(at) or 0 <= at < @cache.size()
+
+  if cached_at is some(at) { return @cache.value(at) }
+  (try @reading.first_where(each => each.started.chunk == id)).loaded
+}
+
 // Whether the chunk is in the cache or is being read.
 fn Hub.is_on_hand(self, id: ChunkId) -> Bool {
   claim result == not @lacks(id)
 
-  @reading.any(started => started.chunk == id) or @cache.peek_index(id) is not none
+  @reading.any(each => each.started.chunk == id) or @cache.peek_index(id) is not none
 }
 
 // Claims use this in place of `is_on_hand`, so that a slip there can't change what they say.
 spec fn Hub.lacks(self, id: ChunkId) -> Bool {
-  @cache.peek_index(id) is none and every started in @reading { started.chunk != id }
+  @cache.peek_index(id) is none and every each in @reading { each.started.chunk != id }
 }
 
 spec fn Seat.can_cause_reads(self, stream: Stream) -> Bool {
@@ -460,7 +476,7 @@ fn Hub.give_turn(edit self) -> ChunkId? {
 pub fn Hub.start_read(edit self) -> Read? {
   claim if result is some(started) {
     (old self).lacks(started.chunk)
-      and @reading == old @reading + [started]
+      and @reads() == (old self).reads() + [started]
       and started.number == old @read_count
       and @read_count == started.number + 1
   } else {
@@ -488,7 +504,7 @@ pub fn Hub.start_read(edit self) -> Read? {
   turn = if priority is :longest_waiting { @give_turn() } else { none }
   id = turn else try schedule.choose(@ready_calls(), priority, id => @is_on_hand(id))
   started = Read { number: @read_count, chunk: id }
-  @reading.push(started)
+  @reading.push(Reading { started })
   @read_count = next(@read_count)
   started
 }
@@ -499,7 +515,9 @@ pub fn Hub.store(edit self, chunk: Frozen<Chunk>) {
 
   weight = cached_bytes(chunk.region.size)
   _ = @cache.put(chunk.id, copy chunk, weight)
-  @in_hand.push(chunk)
+  if edit @reading.first_where(each => each.started.chunk == chunk.id) is some(found) {
+    found.loaded = chunk
+  }
 }
 
 // The calls to offer this chunk to, by connection.
@@ -544,12 +562,11 @@ pub fn Hub.offer(edit self, seat: SeatId, id: CallId, chunk: Frozen<Chunk>) -> B
 }
 
 pub fn Hub.end_read(edit self, number: Size) {
-  claim @reading == (old @reading).filter(started => started.number != number)
+  claim @reading == (old @reading).filter(each => each.started.number != number)
   claim identical(@seated, old @seated)
   claim never panics
 
-  @reading.retain(started => started.number != number)
-  @in_hand.retain(chunk => @reading.any(started => started.chunk == chunk.id))
+  @reading.retain(each => each.started.number != number)
   demand_changed.wake_all()
 }
 

@@ -41,7 +41,7 @@ fn Bench.grant(edit self, id: Int, more: Credit) {
 // As a connection does, this only collects when it's told that there's news.
 fn Bench.collect(edit self, seat: Int) -> Bool {
   if not @hub.has_news(@seats[seat]) { return false }
-  for id in @hub.start_round(@seats[seat]) { @hub.serve_from_cache(@seats[seat], id) }
+  for id in @hub.start_round(@seats[seat]) { @hub.serve_from_memory(@seats[seat], id) }
   for delivery in @hub.end_round(@seats[seat]) { @receive(@seats[seat], delivery) }
   true
 }
@@ -282,7 +282,7 @@ test "a call needn't wait for a reader that's offering its chunk to others, even
   expect bench.collect(1) and bench.clients[1].is_complete()
 
   bench.hub.end_read(0)
-  expect bench.hub.in_hand.is_empty()
+  expect bench.hub.reading.is_empty()
 }
 
 test "piled calls all finish though every reader gives way, and share their reads by the cache" (

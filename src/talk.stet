@@ -80,7 +80,7 @@ fn send_pieces(edit connection: listener.Connection, edit output: Outbox) {
   if not Shared.has_news(seat) { return }
   var looked_at = Clock.monotonic()
   for id in Shared.start_round(seat) {
-    Shared.serve_from_cache(seat, id)
+    Shared.serve_from_memory(seat, id)
     if not tasks.yield_now() { fail listener.EndReason.draining }
     if Clock.monotonic() - looked_at >= look_interval {
       output.flush(edit connection)  // An earlier `paused` may have been held back.

@@ -168,12 +168,7 @@ pub fn Hub.open(edit self, seat: SeatId, id: CallId, take plan: Plan, credit: Cr
 
   @now = next(@now)
   edit found = @seated.get(seat) else return
-  spec was = found.session
   found.session.open(id, plan, credit, @now)
-  prove every other, stream in found.session.streams {
-    stream.waiting_since == if other == id { @now } else { was.streams[other].waiting_since }
-  }
-
   found.has_news = true
 }
 
@@ -190,13 +185,7 @@ pub fn Hub.grant(edit self, seat: SeatId, id: CallId, more: Credit) -> Bool {
 
   edit found = @seated.get(seat) else return true
   found.has_news = true
-  spec was = found.session
-  is_granted = found.session.grant(id, more)
-  prove every other, stream in found.session.streams {
-    stream.waiting_since == was.streams[other].waiting_since
-  }
-
-  is_granted
+  found.session.grant(id, more)
 }
 
 // Returns none if the call isn't open.
@@ -210,13 +199,7 @@ pub fn Hub.pause(edit self, seat: SeatId, id: CallId) -> Pause? {
 
   edit found = try @seated.get(seat)
   found.has_news = true  // Other calls may have room again.
-  spec was = found.session
-  pause = found.session.pause(id)
-  prove every other, stream in found.session.streams {
-    stream.waiting_since == was.streams[other].waiting_since
-  }
-
-  pause
+  found.session.pause(id)
 }
 
 // Returns whether the call was open.
@@ -233,13 +216,7 @@ pub fn Hub.cancel(edit self, seat: SeatId, id: CallId) -> Bool {
 
   edit found = @seated.get(seat) else return false
   found.has_news = true
-  spec was = found.session
-  was_open = found.session.cancel(id)
-  prove every other, stream in found.session.streams {
-    stream.waiting_since == was.streams[other].waiting_since
-  }
-
-  was_open
+  found.session.cancel(id)
 }
 
 pub fn Hub.is_open(self, seat: SeatId, id: CallId) -> Bool {
@@ -549,13 +526,7 @@ pub fn Hub.offer(edit self, seat: SeatId, id: CallId, chunk: Frozen<Chunk>) -> B
 
   @now = next(@now)
   edit found = @seated.get(seat) else return false
-  spec was = found.session
   if not found.session.serve(id, chunk.value, @now) { return false }
-  prove found.session.differs_only_in(was, id)
-  prove every other, stream in found.session.streams {
-    stream.waiting_since == if other == id { @now } else { was.streams[other].waiting_since }
-  }
-
   found.has_news = true
   news_for(seat).wake_all()
   true

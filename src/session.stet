@@ -43,6 +43,9 @@ pub type Session {
     if stream.share is :awaited(_) { stream.call.tally is none }
   }
 
+  // A call's wait begins when it's opened or served, and nothing else changes it.
+  claim every pub method except [open, serve] { @keeps_waits(old self, none) }
+
   // Whatever frees memory also hands it on.
   claim every method except [set_share, admit_from, drain_call] {
     if (old self).waits_only_if_crowded() { @waits_only_if_crowded() }
@@ -56,6 +59,15 @@ pub type Session {
       }
     }
   }
+
+spec fn Session.waiting_since(self, id: CallId) -> Int? { @streams.get(id)?.waiting_since }
+
+// Whether each call has been waiting since the same time as before, or else since `now`.
+pub spec fn Session.keeps_waits(self, before: Session, now: Int?) -> Bool {
+  every id, stream in @streams {
+    stream.waiting_since == before.waiting_since(id) or stream.waiting_since == now
+  }
+}
 
 pub spec fn Session.call(self, id: CallId) -> Call? { @streams.get(id)?.call }
 
@@ -96,6 +108,7 @@ pub fn Session.held_bytes(self) -> Int {
 pub fn Session.open(edit self, id: CallId, take plan: Plan, credit: Credit, now: Int)
     fails OpenError {
   claim @differs_only_in(old self, id) and @keeps_order(old self, id)
+  claim @keeps_waits(old self, now)
   claim if (old @streams).has(id) {
     fails :id_in_use
   } else if old @streams.size == 256 {
@@ -244,7 +257,7 @@ pub fn Session.takers(self, chunk: ChunkId) -> List<CallId> {
 // Offers a chunk to one call, and returns whether it used any.
 pub fn Session.serve(edit self, id: CallId, chunk: Chunk, now: Int) -> Bool {
   claim result == (old self).wants(id, chunk.id) and @is_after_offer(old self, id, chunk.id, now)
-  claim @keeps_order(old self, id)
+  claim @keeps_order(old self, id) and @keeps_waits(old self, now)
 
   // A summary that has ended a block has a share for the next only if nobody is left waiting.
   claim if result

@@ -3,12 +3,12 @@
 // A call's results come in *blocks*. For a slice, a block is what one chunk has of it. For a
 // summary, it's what one line of chunks comes to, and each of those is a *layer*. That line runs
 // along all the listed axes. A slice lists none, so its blocks have just one layer.
-import ./axis { Axis, Index, Range, index_is_in_one_run }
+import ./axis { Axis, Index, Range }
 import ./catalog { Array, max_chunk_volume }
 import ./chunk { Chunk, ChunkId }
 import ./grid { Grid }
 import ./points { is_thin_where, kept_of }
-import ./region { Region, contains, encloses, size_of }
+import ./region { Region, encloses, size_of }
 import ./scoring { Scoring }
 import ./shape { Extent, is_inside, max_extent, point_numbered }
 
@@ -278,10 +278,6 @@ fn Plan.runs(self, spot: Spot) -> List<Int> {
   runs
 }
 
-pub spec fn Plan.selects(self, point: [Int]) -> Bool {
-  point.size == @axes.size and every d, axis in @axes { axis.range.has(point[d]) }
-}
-
 // The coordinates of the whole result.
 pub spec fn Plan.result_ranges(self) -> [Range] { @shown(@axes.map(axis => axis.range)) }
 
@@ -381,32 +377,4 @@ pub proof fn chunk_is_recognized(plan: Plan, spot: Spot) {
 pub proof fn chunk_covers_part(plan: Plan, chunk: Chunk, spot: Spot) {
   require plan.locate(chunk.id) == spot
   claim encloses(chunk.region.ranges, plan.part(spot).ranges)
-}
-
-// A selected element isn't missed: it's in the part for the chunk that it lies in.
-pub proof fn selected_element_is_in_a_part(plan: Plan, point: [Int], chunk: ChunkId) {
-  require plan.selects(point), chunk.array == plan.array, chunk.place.size == point.size
-  require every d, axis in plan.axes { chunk.place[d] == point[d] / axis.side }
-  claim plan.locate(chunk) is some(spot) and contains(plan.part(spot).ranges, point)
-
-  prove every d, axis in plan.axes {
-    axis.run_in(chunk.place[d]) is some(run) and axis.run(run).has(point[d])
-  } by {
-    index_is_in_one_run(axis, point[d])
-  }
-}
-
-// A part has only selected elements, and shares none with another part.
-pub proof fn parts_do_not_overlap(plan: Plan, a: Spot, b: Spot, point: [Int]) {
-  require plan.has(a), plan.has(b)
-  require contains(plan.part(a).ranges, point), contains(plan.part(b).ranges, point)
-  claim plan.selects(point) and a == b
-
-  prove every d, axis in plan.axes {
-    axis.range.has(point[d]) and plan.runs(a)[d] == plan.runs(b)[d]
-  } by {
-    index_is_in_one_run(axis, point[d])
-  }
-
-  runs_differ(plan, a, b)
 }

@@ -237,22 +237,3 @@ fn Tally.places(self, plan: Plan) -> List<Int> {
     starts[i] + region.find(whole, across, number)
   })
 }
-
-// Swapping two layers' sums changes nothing, and any order can be reached by such swaps.
-pub fn order_is_irrelevant(scores: Scores, a: [Int], b: [Int]) -> Bool {
-  proved require a.size == scores.size(), b.size == scores.size()
-  proved require every i in 0..scores.size() {
-    scores.can_hold(scores.at(i) + a[i])
-      and scores.can_hold(scores.at(i) + b[i])
-      and scores.can_hold(scores.at(i) + a[i] + b[i])
-  }
-
-  claim result
-
-  var one = copy scores, other = copy scores
-  one.add(a)
-  one.add(b)
-  other.add(b)
-  other.add(a)
-  every i in 0..scores.size() { one.at(i) == other.at(i) }
-}

@@ -1,35 +1,17 @@
 // These tests run the real main on a simulated network and clock.
 import tasks
-import server/scenarios { checkpoint, close, send_sigterm, wait, write_bytes, write_bytes_until }
+import server/scenarios { checkpoint, close, send_sigterm, wait, write_bytes }
 import ./model { indexes }
 import ./notebook { Notebook }
 import ./plan
-import ./transcript { Transcript }
-
-const extents: List<Int> = [20, 30, 10]
-
-fn with_server(settings: [Str], scenario: fn()) {
-  usual: List<Str> = ["--listen", "127.0.0.1:8090", "--array", "heat:20x30x10:4x8x5"]
-  scenarios.run(main, settings: usual + settings, scenario)
+import ./scenes/stage {
+  call, call_until_done, counter, extents, lists, long_array, send, small_sum, small_sum_cells,
+  values_of, with_server,
 }
-
-// Sends text on the named connection, which stays open, and returns what arrives within a second.
-fn send(connection: Str, text: Str) -> Text {
-  write_bytes(connection, text, 1s).bytes().utf8_lossy()
-}
-
-fn call(connection: Str, text: Str) -> Transcript {
-  transcript.parse(write_bytes(connection, text, 1s).bytes())
-}
-
-// Returns what call 1 was sent, once it's done or a minute has passed.
-fn call_until_done(connection: Str, text: Str) -> List<model.Cell> {
-  reply = write_bytes_until(connection, text, 1m, so_far => so_far.bytes().ends_with("done 1\n"))
-  transcript.parse(reply.bytes()).of(1)
-}
+import ./transcript
 
 test "a slice and a sum run on one connection" with scenarios {
-  with_server([], () => {
+  with_server(:small, [], () => {
     sent = call("a", "slice 1 9999 heat 3:19:5 ::9 4\nsum 2 9999 heat 1 :6 2: 1::4\n")
     expect sent.lines[..2] == ["open 1 3:19:5 0:28:9 4:5:1", "open 2 0:6:1 1:10:4"]
     expect sent.lines[2..].sorted() == ["done 1", "done 2"]
@@ -39,7 +21,7 @@ test "a slice and a sum run on one connection" with scenarios {
 }
 
 test "arrays of the same shape don't share chunks, even in the cache" with scenarios {
-  with_server(["--array", "cold:20x30x10:4x8x5"], () => {
+  with_server(:small, ["--array", "cold:20x30x10:4x8x5"], () => {
     selection: model.Selection = [indexes(0, 20), [3], [4]]
     for _ in 0..2 {
       sent = call("a", "slice 1 99 heat : 3 4\nslice 2 99 cold : 3 4\nsum 3 1 cold 0 : 3 4\n")
@@ -51,13 +33,8 @@ test "arrays of the same shape don't share chunks, even in the cache" with scena
   })
 }
 
-fn counter(name: Str) -> Int {
-  words = send("watcher", "stats\n").words().map(word => copy word)
-  words.filter_map(word => word.strip_prefix("{name}=")?.to_int()).first() else panic("no {name}")
-}
-
 test "each call keeps its own credit" with scenarios {
-  with_server([], () => {
+  with_server(:small, [], () => {
     first = call("a", "slice 1 7 heat : 0 0\nsum 2 0 heat 0 : : 0\nslice 3 30 heat 0 : 0\n")
     expect first.of(1).size == 7 and first.of(2).size == 0 and first.lines.last() == "done 3"
     expect counter("calls") == 2 and counter("held") == 0
@@ -72,7 +49,7 @@ test "each call keeps its own credit" with scenarios {
 }
 
 test "clients that ask at once share reads, and each gets the right answer" with scenarios {
-  with_server(["--read-delay", "10ms"], () => {
+  with_server(:small, ["--read-delay", "10ms"], () => {
     commands = [
       "slice 1 999 heat :8 :16 2\n",
       "sum 1 999 heat 0 :8 :16 :5\n",
@@ -93,6 +70,7 @@ test "lone calls finish beside popular ones that never end, with any number of r
     with scenarios {
   readers = "{each(1, 3, 8)}"
   with_server(
+    :small,
     ["--array", "long:8x2000000000:1x4", "--read-delay", "1s", "--readers", readers],
     () => {
       // Together these always want more chunks than there are readers.
@@ -112,7 +90,7 @@ test "lone calls finish beside popular ones that never end, with any number of r
 
 test "just as many chunks are read at once as there are readers" with scenarios {
   readers = each(1, 2, 5)
-  with_server(["--read-delay", "1h", "--readers", "{readers}"], () => {
+  with_server(:small, ["--read-delay", "1h", "--readers", "{readers}"], () => {
     _ = send("a", "slice 1 9999 heat : : :\n")
     expect counter("reads") == readers
   })
@@ -121,7 +99,7 @@ test "just as many chunks are read at once as there are readers" with scenarios 
 test "a chunk that the cache can't hold is read again until its calls have all of it"
     with scenarios {
   tight: List<Str> = ["--connections", "2", "--readers", "2", "--memory", "73"]
-  with_server(tight + ["--array", "one:262144:262144"], () => {
+  with_server(:small, tight + ["--array", "one:262144:262144"], () => {
     sent = call_until_done("a", "slice 1 20000 one :20000\n")
     expect sent == model.slice("one", [262144], [indexes(0, 20000)])
     expect counter("cached") == 0 and counter("reads") > 1
@@ -130,7 +108,7 @@ test "a chunk that the cache can't hold is read again until its calls have all o
 
 test "a client that stops reading holds up nobody, and causes no more reads" with scenarios {
   small: List<Str> = ["--connections", "3", "--memory", "45", "--read-delay", "200ms"]
-  with_server(small + ["--array", "wide:100000x8192:1x8192"], () => {
+  with_server(:small, small + ["--array", "wide:100000x8192:1x8192"], () => {
     // The delay lets this return before the first piece, and it reads nothing afterward.
     expect send("slow", "slice 1 999999999 wide : :\n").starts_with("open 1")
     wait(5s)
@@ -151,7 +129,7 @@ test "a client that stops reading holds up nobody, and causes no more reads" wit
 }
 
 test "a canceled call ends once, and its id can be used again" with scenarios {
-  with_server(["--read-delay", "1m"], () => {
+  with_server(:small, ["--read-delay", "1m"], () => {
     expect send("a", "sum 1 9 heat 0 : 0 0\n") == "open 1 0:1:1 0:1:1\n"
     expect send("a", "cancel 1\ncancel 1\ncredit 1 5\n") == "error 1 canceled\n"
     _ = send("a", "slice 1 9 heat 19 29 9\n")
@@ -163,7 +141,7 @@ test "a canceled call ends once, and its id can be used again" with scenarios {
 }
 
 test "a client that leaves takes its calls with it" with scenarios {
-  with_server(["--array", "long:2000000000:4", "--read-delay", "100ms"], () => {
+  with_server(:small, ["--array", "long:2000000000:4", "--read-delay", "100ms"], () => {
     expect send("a", "sum 1 1 long 0 :\n") == "open 1\n"
     expect counter("held") > 0
     close("a")
@@ -175,7 +153,7 @@ test "a client that leaves takes its calls with it" with scenarios {
 }
 
 test "a bad call costs only that call" with scenarios {
-  with_server([], () => {
+  with_server(:small, [], () => {
     expect send("a", "slice 1 0 cold : : :\n") == "error 1 no_such_array\n"
     expect send("a", "slice 1 0 heat : :\n") == "error 1 wrong_rank\n"
     expect send("a", "slice 1 0 heat :21 : :\n") == "error 1 bad_range\n"
@@ -191,7 +169,7 @@ test "a bad call costs only that call" with scenarios {
 }
 
 test "a notebook that gives Python's sys.maxsize as credit keeps its other calls" with scenarios {
-  with_server([], () => {
+  with_server(:small, [], () => {
     _ = send("a", "slice 1 0 heat 0 0 0\n")
     expect send("a", "slice 2 9223372036854775807 heat 0 0 0\n") == "error 2 too_much_credit\n"
     expect call("a", "credit 1 1\n").lines == ["done 1"]
@@ -200,7 +178,7 @@ test "a notebook that gives Python's sys.maxsize as credit keeps its other calls
 
 test "a number of any size is judged by its value, and costs at most its own call" with scenarios {
   n = (i128(1) << each(1..=70)) + each(-1, 0, 1)
-  with_server([], () => {
+  with_server(:small, [], () => {
     _ = send("a", "slice 1 0 heat 0 0 0\n")
     var tries: List<(Text, Bool, Text)> = [
       ("slice 2 {n} heat 0 0 0", n <= 1 << 60, "too_much_credit"),
@@ -226,7 +204,7 @@ test "a number of any size is judged by its value, and costs at most its own cal
 }
 
 test "an id that's in use closes the connection" with scenarios {
-  with_server([], () => {
+  with_server(:small, [], () => {
     _ = send("a", "slice 1 0 heat : : :\n")
     reply = write_bytes("a", "slice 1 0 {each("heat", "cold")} : : :\n", 1s)
     expect reply.bytes() == "bye id_in_use\n" and reply.is_closed()
@@ -234,7 +212,7 @@ test "an id that's in use closes the connection" with scenarios {
 }
 
 test "a full server gives up a connection only if it has no calls" with scenarios {
-  with_server(["--connections", "2"], () => {
+  with_server(:small, ["--connections", "2"], () => {
     _ = send("paused", "slice 1 0 heat 0 0 0\n")
     _ = send("idle", "list\n")
     wait(1m)
@@ -248,7 +226,7 @@ test "a full server gives up a connection only if it has no calls" with scenario
 }
 
 test "a shutdown tells a client that its calls won't finish" with scenarios {
-  with_server(["--read-delay", "1h"], () => {
+  with_server(:small, ["--read-delay", "1h"], () => {
     _ = send("a", "slice 1 9 heat : : :\n")
     since = checkpoint()
     send_sigterm()
@@ -258,13 +236,13 @@ test "a shutdown tells a client that its calls won't finish" with scenarios {
 }
 
 test "a client lists the arrays" with scenarios {
-  with_server(["--array", "line:100:7"], () => {
+  with_server(:small, ["--array", "line:100:7"], () => {
     expect send("a", "list\n") == "arrays heat:20x30x10:4x8x5 line:100:7\n"
   })
 }
 
 test "a bad line closes the connection" with scenarios {
-  with_server([], () => {
+  with_server(:small, [], () => {
     reply = write_bytes("a", "eat pears\nlist\n", 1s)
     expect reply.bytes() == "bye bad_command\n" and reply.is_closed()
     expect send("b", "list{" ".repeat(2000)}\n") == "bye line_too_long\n"
@@ -272,7 +250,7 @@ test "a bad line closes the connection" with scenarios {
 }
 
 test "a shutdown doesn't wait for an idle client" with scenarios {
-  with_server([], () => {
+  with_server(:small, [], () => {
     _ = send("a", "list\n")
     since = checkpoint()
     send_sigterm()
@@ -282,15 +260,8 @@ test "a shutdown doesn't wait for an idle client" with scenarios {
   })
 }
 
-fn with_huge_array(settings: [Str], scenario: fn()) {
-  usual: List<Str> = ["--listen", "127.0.0.1:8090", "--array", "heat:100000x4096x4096:16x64x64"]
-  scenarios.run(main, settings: usual + settings, scenario)
-}
-
 const side = 4096
 const whole_plane = "slice 1 16777216 heat 0 : :\n"
-const small_sum = "sum 2 2 heat 0 :1000 5 0:2\n"
-const small_sum_cells: List<model.Cell> = [([5, 0], -12345415964), ([5, 1], -5548273331)]
 
 // Reads call 1, which is part of heat[0], and checks that each value is right and comes only once.
 // Returns how many came, and the line that followed them.
@@ -316,7 +287,7 @@ fn read_plane(edit notebook: Notebook) -> (Int, Text) {
 }
 
 test "a notebook that's away for 70 seconds gets its slice" with scenarios {
-  with_huge_array([], () => {
+  with_server(:huge, [], () => {
     var away = Notebook("slice 1 1048576 heat 0 :512 :512\n")
     wait(70s)
     sent = away.catch_up()
@@ -328,7 +299,7 @@ test "a notebook that's away for 70 seconds gets its slice" with scenarios {
 }
 
 test "a slice that's forgotten while away doesn't cost a later sum" with scenarios {
-  with_huge_array([], () => {
+  with_server(:huge, [], () => {
     var away = Notebook("slice 1 1048576 heat 0 : :\n")
     wait(70s)
     away.send(small_sum)
@@ -337,7 +308,7 @@ test "a slice that's forgotten while away doesn't cost a later sum" with scenari
 }
 
 test "a notebook that's away for hours holds up nobody, and then gets everything" with scenarios {
-  with_huge_array([], () => {
+  with_server(:huge, [], () => {
     var away = Notebook(whole_plane)
     wait(1m)
     expect call("other", small_sum).of(2) == small_sum_cells
@@ -349,7 +320,7 @@ test "a notebook that's away for hours holds up nobody, and then gets everything
 }
 
 test "a notebook that's away keeps its place in a full server" with scenarios {
-  with_huge_array(["--connections", "2"], () => {
+  with_server(:huge, ["--connections", "2"], () => {
     var away = Notebook(whole_plane)
     _ = send("paused", "slice 1 0 heat 0 0 0\n")
     wait(5m)
@@ -359,7 +330,7 @@ test "a notebook that's away keeps its place in a full server" with scenarios {
 }
 
 test "commands that were sent while away are carried out in order" with scenarios {
-  with_huge_array([], () => {
+  with_server(:huge, [], () => {
     var away = Notebook(whole_plane)
     wait(5m)
     away.send("cancel 1\n{small_sum}")
@@ -373,7 +344,7 @@ test "commands that were sent while away are carried out in order" with scenario
 
 test "a notebook that closes while away frees its calls, memory and place" with scenarios {
   is_half_close = each(false, true)
-  with_huge_array(["--connections", "2"], () => {
+  with_server(:huge, ["--connections", "2"], () => {
     away = Notebook(whole_plane)
     wait(5m)
     expect counter("calls") == 1
@@ -385,7 +356,7 @@ test "a notebook that closes while away frees its calls, memory and place" with 
 }
 
 test "a shutdown doesn't wait long for a notebook that's away" with scenarios {
-  with_huge_array([], () => {
+  with_server(:huge, [], () => {
     _away = Notebook(whole_plane)
     wait(5m)
     expect counter("calls") == 1
@@ -405,15 +376,10 @@ type Backlog = pieces | pieces_beside_paused_call | replies_beside_paused_call
 type Meanwhile = nothing | grants | cancels | asks | sends_half_a_line | newcomer_knocks
 type Absence = List<Meanwhile> where it.size <= 4
 
-const long_array: List<Str> = ["--array", "long:100000:8192"]
-
-// Each reply is 44 bytes.
-fn lists(kibibytes: Int) -> Text { "list\n".repeat(kibibytes * 24) }
-
 fn knock() -> Text { write_bytes("newcomer", "list\n", 10s).bytes().utf8_lossy() }
 
 fn check_absence(backlog: Backlog, size: Kibibytes, absence: Absence) {
-  with_server(long_array + ["--connections", "1"], () => {
+  with_server(:small, long_array + ["--connections", "1"], () => {
     (paused, flowing) = ("slice 1 0 long :3\n", "slice 2 999999 long :{size * 256}\n")
     var away = Notebook(match backlog {
       :pieces => flowing
@@ -466,7 +432,7 @@ type Present = silent | half_a_line | ignores_replies | ignores_refusals
 
 test "a connection that's owed nothing can't keep a newcomer out" with scenarios {
   (past, present) = (each(Past.all), each(Present.all))
-  with_server(long_array + ["--connections", "1"], () => {
+  with_server(:small, long_array + ["--connections", "1"], () => {
     (commands, end) = match past {
       :no_calls => ("stats\n", "stats")
       :read_at_once | :read_late => ("slice 1 12000 long :12000\n", "done 1")
@@ -497,7 +463,7 @@ test "a notebook that's away soon causes no more reads, whatever its calls are" 
   command = each("sum 1 1 fine 0 :", "sum 1 9999 tall 0 : :", "slice 1 9999 fine :")
   backlog = if each(true, false) { "slice 2 20000 long :20000\n" } else { lists(70) }
   arrays: List<Str> = ["--array", "fine:1000:1", "--array", "tall:250x4:1x1"]
-  with_server(long_array + arrays + ["--read-delay", "200ms"], () => {
+  with_server(:small, long_array + arrays + ["--read-delay", "200ms"], () => {
     var away = Notebook("{command}\n{backlog}")
     wait(10s)
     reads = counter("reads")
@@ -512,7 +478,7 @@ test "a notebook that's away soon causes no more reads, whatever its calls are" 
 }
 
 test "a notebook's return wakes readers that went idle while it was away" with scenarios {
-  with_server(long_array + ["--readers", "1", "--read-delay", "20s"], () => {
+  with_server(:small, long_array + ["--readers", "1", "--read-delay", "20s"], () => {
     // This keeps the reader from starting on the notebook's call before it's seen to be away.
     _ = send("other", "slice 1 1 heat 0 0 0\n")
     var away = Notebook("slice 1 3 long :3\n")
@@ -530,7 +496,7 @@ test "a notebook's return wakes readers that went idle while it was away" with s
 test "a client that reads its results late, and ignores the replies after them, makes way"
     with scenarios {
   (count, replies) = (each(8300, 12000), each(0..16) * 2 + 1)
-  with_server(long_array + ["--connections", "1"], () => {
+  with_server(:small, long_array + ["--connections", "1"], () => {
     var idler = Notebook("slice 1 {count} long :{count}\n")
     for commands in [lists(replies), lists(200)] {
       wait(1s)
@@ -547,7 +513,7 @@ test "a client that reads its results late, and ignores the replies after them, 
 }
 
 test "one call keeps four readers busy, each with a different chunk" with scenarios {
-  with_huge_array(["--read-delay", "1h"], () => {
+  with_server(:huge, ["--read-delay", "1h"], () => {
     _ = send("a", "slice 1 1000000 heat : 0 0\n")
     expect counter("reads") == 4 and counter("cached") == 0
     wait(1h)
@@ -580,7 +546,7 @@ fn total_and_reads(edit notebook: Notebook, command: Str) -> (Int, Int) {
 test "a notebook gets its turns beside others that have 256 calls each" with scenarios {
   set_time_limit(120s)
   (count, max_reads) = each((1, 700), (8, 2700))
-  with_huge_array(["--read-delay", "5ms"], () => {
+  with_server(:huge, ["--read-delay", "5ms"], () => {
     _crowds = List.filled_by(count, number => crowd(number))
     var mine = Notebook("")
     (total, reads) = total_and_reads(edit mine, "sum 999 1 heat 0 :1024 4095 4095\n")
@@ -590,7 +556,7 @@ test "a notebook gets its turns beside others that have 256 calls each" with sce
 
 test "a notebook gets its turns even while popular reads serve its other calls" with scenarios {
   set_time_limit(120s)
-  with_huge_array(["--read-delay", "5ms"], () => {
+  with_server(:huge, ["--read-delay", "5ms"], () => {
     _other = crowd(1)
     var mine = crowd(0, 254)
     (total, reads) = total_and_reads(edit mine, "sum 999 1 heat 0 :32 4095 4095\n")
@@ -602,7 +568,7 @@ test "notebooks that each open several wide sums at once get all of their totals
   tight: List<Str> = ["--connections", "2", "--memory", "39", "--read-delay", "1ms"]
   expected =
     List.filled_by(3, i => model.sum("f", [11, 8192], [indexes(i, i + 9), indexes(0, 8192)], [0]))
-  with_server(tight + ["--array", "f:11x8192:1x8192"], () => {
+  with_server(:small, tight + ["--array", "f:11x8192:1x8192"], () => {
     wait(1s)  // The scene's own probes have only just closed, and may still have their places.
     commands = List.filled_by(3, i => "sum {i} 8192 f 0 {i}:{i + 9} :\n").join("")
     sent = simulate(only: [], () => tasks.map_index(2, _ => {
@@ -621,6 +587,7 @@ test "notebooks that each open several wide sums at once get all of their totals
 // test/sums.py compares this with the same sums at once. Its counts vary with the machine's load.
 test "sums of whole frames take at most 2,600 reads one after another" with scenarios {
   with_server(
+    :small,
     ["--array", "f:1000000x256x256:1x256x256", "--memory", "64", "--connections", "4"],
     () => {
       var notebook = Notebook("")
@@ -635,7 +602,7 @@ test "sums of whole frames take at most 2,600 reads one after another" with scen
 }
 
 test "a sum takes several axes, in any order" with scenarios {
-  with_huge_array([], () => {
+  with_server(:huge, [], () => {
     frames = call("a", "sum 1 2 heat {each("1,2", "2,1")} 15:17 :100 :100\n")
     expect frames.lines == ["open 1 15:17:1", "done 1"]
     expect frames.of(1) == [([15], -54714018809), ([16], 88724073662)]
@@ -660,7 +627,8 @@ test "each extreme is found along several axes, with its place in the whole arra
     ("argmin", "0,1,2 {strided}", "i64", [([], 1023673569)]),
   ]
 
-  with_huge_array(
+  with_server(
+    :huge,
     [],
     () => for (kind, query, value_type, expected) in tries {
       reply = write_bytes("a", "{kind} 1 2 heat {query}\n", 1s).bytes()
@@ -673,7 +641,7 @@ test "each extreme is found along several axes, with its place in the whole arra
 }
 
 test "of two equal peaks the lower position wins, with any chunk shape" with scenarios {
-  with_server(["--array", "t:1000x1000:{each("1000x1", "1x1000", "1000x1000")}"], () => {
+  with_server(:small, ["--array", "t:1000x1000:{each("1000x1", "1x1000", "1000x1000")}"], () => {
     expect call("a", "argmax 1 1 t 0,1 85:110:24 236:586:349\n").of(1) == [([], 85585)]
     expect call("a", "argmin 2 1 t 1,0 69:118:48 668:741:72\n").of(2) == [([], 69740)]
   })
@@ -681,7 +649,7 @@ test "of two equal peaks the lower position wins, with any chunk shape" with sce
 
 test "a bad list of axes is refused" with scenarios {
   kind = each(plan.Kind.all).name
-  with_huge_array([], () => {
+  with_server(:huge, [], () => {
     expect send("a", "{kind} 1 1 heat 1,1 : : :\n") == "error 1 repeated_axis\n"
     expect send("a", "{kind} 1 1 heat 1,1 : : 9999\n") == "error 1 repeated_axis\n"
     expect send("a", "{kind} 1 1 heat 1,1,3 : : :\n") == "error 1 no_such_axis\n"
@@ -694,16 +662,14 @@ test "a bad list of axes is refused" with scenarios {
 test "a running result that covers over 2^32 elements counts as 16 bytes" with scenarios {
   kind = each(plan.Kind.all).name
   (rows, bytes) = each((65536, 8), (65537, 16))
-  with_server(["--array", "deep:70000x65536x100:1x1x100", "--read-delay", "100ms"], () => {
+  with_server(:small, ["--array", "deep:70000x65536x100:1x1x100", "--read-delay", "100ms"], () => {
     expect send("a", "{kind} 1 70 deep 0,1 :{rows} : :\n") == "open 1 0:100:1\n"
     expect counter("held") == 512 + 70 * bytes
   })
 }
 
-fn values_of(sent: Transcript) -> List<Int> { sent.of(1).map(cell => cell.1) }
-
 test "a pause is answered without waiting for a read, and credit resumes the call" with scenarios {
-  with_huge_array(["--read-delay", "2s"], () => {
+  with_server(:huge, ["--read-delay", "2s"], () => {
     expect send("a", "slice 1 100 heat 0:100000:50000 5 0:2\npause 1\n")
       == "open 1 0:50001:50000 5:6:1 0:2:1\npaused 1 100\n"
     wait(5s)
@@ -719,7 +685,7 @@ test "a pause is answered without waiting for a read, and credit resumes the cal
 }
 
 test "a call that's out of credit can be paused, again and again" with scenarios {
-  with_huge_array([], () => {
+  with_server(:huge, [], () => {
     expect values_of(call("a", "slice 1 3 heat 0 0 :10\n")) == [1832589508, 1095986668, -1156696544]
     for _ in 0..2 { expect send("a", "pause 1\n") == "paused 1 0\n" }
     rest = call("a", "credit 1 7\n")
@@ -753,7 +719,7 @@ fn pause_probe(edit notebook: Notebook) -> List<Int> {
 }
 
 test "a call that's paused in full flow causes no more reads, and loses nothing" with scenarios {
-  with_huge_array(["--read-delay", "5ms"], () => {
+  with_server(:huge, ["--read-delay", "5ms"], () => {
     var notebook = Notebook(probe)
     var values = pause_probe(edit notebook)
     reads = notebook.count_reads()
@@ -769,7 +735,7 @@ test "a call that's paused in full flow causes no more reads, and loses nothing"
 }
 
 test "a pause leaves another connection's call with the same id alone" with scenarios {
-  with_huge_array(["--read-delay", "5ms"], () => {
+  with_server(:huge, ["--read-delay", "5ms"], () => {
     var pausing = Notebook(probe), other = Notebook(probe), values = List<Int>()
     _ = pause_probe(edit pausing)
     expect collect(edit other, edit values) == "done 1"
@@ -780,7 +746,7 @@ test "a pause leaves another connection's call with the same id alone" with scen
 
 test "a paused call can be canceled, and a pause for one that isn't open is ignored"
     with scenarios {
-  with_huge_array([], () => {
+  with_server(:huge, [], () => {
     expect send("a", "sum 1 0 heat 0 :1000 5 0:2\npause 1\n") == "open 1 5:6:1 0:2:1\npaused 1 0\n"
     expect send("a", "cancel 1\n") == "error 1 canceled\n"
     expect send("a", "pause 1\nlist\n") == "arrays heat:100000x4096x4096:16x64x64\n"
@@ -791,7 +757,7 @@ test "a paused call can be canceled, and a pause for one that isn't open is igno
 }
 
 test "the most credit that a call can have is handed back, and can be given again" with scenarios {
-  with_huge_array(["--read-delay", "2s"], () => {
+  with_server(:huge, ["--read-delay", "2s"], () => {
     expect send("a", "slice 1 1152921504606846976 heat 0 0 0\npause 1\n")
       == "open 1 0:1:1 0:1:1 0:1:1\npaused 1 1152921504606846976\n"
     expect call_until_done("a", "credit 1 1152921504606846976\n") == [([0, 0, 0], 1832589508)]
@@ -801,7 +767,7 @@ test "the most credit that a call can have is handed back, and can be given agai
 
 test "a sum that's paused partway along a line holds nothing, and takes less credit"
     with scenarios {
-  with_huge_array(["--read-delay", "100ms"], () => {
+  with_server(:huge, ["--read-delay", "100ms"], () => {
     _ = send("a", small_sum.replace("sum 2", "sum 1"))
     expect counter("held") > 0
     expect send("a", "pause 1\n") == "paused 1 2\n" and counter("held") == 0
@@ -819,7 +785,7 @@ test "a sum that's paused partway along a line holds nothing, and takes less cre
 test "pieces that were made while a write was waiting come before `paused`, or end with `done`"
     with scenarios {
   (credit, end) = each((2, "paused 1 0"), (9, "done 1"))
-  with_server(long_array + ["--read-delay", "1s"], () => {
+  with_server(:small, long_array + ["--read-delay", "1s"], () => {
     // The pause is behind more replies than the sockets hold, and the chunk comes meanwhile.
     var away = Notebook("slice 1 {credit} long :3\n")
     wait(100ms)
@@ -872,7 +838,7 @@ test "notebooks that share reads pause at any time, and their credit always adds
     model.summary(kind.name, "heat", extents, selection, [1]),
   ]
 
-  with_server(["--read-delay", "10ms", "--readers", "2"], () => {
+  with_server(:small, ["--read-delay", "10ms", "--readers", "2"], () => {
     sent = tasks.map_index(3, i => run_in_bursts(commands[i], [first, second, third][i]))
     for i in 0..3 {
       expect sent[i].sorted() == expected[i].map(cell => cell.1).sorted()
@@ -881,7 +847,7 @@ test "notebooks that share reads pause at any time, and their credit always adds
 }
 
 test "a step over 2^31 selects just its start, and is labeled as 2^31" with scenarios {
-  with_huge_array([], () => {
+  with_server(:huge, [], () => {
     ranges = "5:6:2147483648 0:1:1 0:1:1"
     expect write_bytes("a", "slice 1 1 heat 5::99999999999 0 0\n", 1s).bytes() == concat([
       "open 1 {ranges}\npiece 1 i32 1 0 {ranges}\n",
@@ -893,7 +859,7 @@ test "a step over 2^31 selects just its start, and is labeled as 2^31" with scen
 
 test "a call is refused for its ranges, then its credit, and only then for lack of a place"
     with scenarios {
-  with_huge_array([], () => {
+  with_server(:huge, [], () => {
     _ = send("a", List.filled_by(256, id => "slice {id} 0 heat 0 0 0\n").join(""))
     expect send("a", "slice 256 1152921504606846977 heat 0 0 4096\n") == "error 256 bad_range\n"
     expect send("a", "slice 256 1152921504606846977 heat 0 0 0\n") == "error 256 too_much_credit\n"
@@ -907,7 +873,7 @@ test "a call is refused for its ranges, then its credit, and only then for lack 
 
 test "a line may have tabs, extra spaces and a carriage return, and up to 1024 bytes"
     with scenarios {
-  with_huge_array([], () => {
+  with_server(:huge, [], () => {
     sent = call("a", "slice\t1  2 heat 0 0 :2\r\n")
     expect values_of(sent) == [1832589508, 1095986668] and sent.lines.last() == "done 1"
     expect send("a", "{"list".pad_end(1024)}\n") == "arrays heat:100000x4096x4096:16x64x64\n"

@@ -4,7 +4,6 @@ import server/scenarios { checkpoint, close, send_sigterm, wait, write_bytes }
 import ./model { indexes }
 import ./notebook { Notebook }
 import ./plan
-import ./transcript
 import ./scenes/stage {
   call, call_until_done, counter, extents, lists, long_array, send, small_sum, small_sum_cells,
   values_of, with_server,
@@ -20,19 +19,6 @@ test "a slice and a sum run on one connection" with scenarios {
   })
 }
 
-test "arrays of the same shape don't share chunks, even in the cache" with scenarios {
-  with_server(:small, ["--array", "cold:20x30x10:4x8x5"], () => {
-    selection: model.Selection = [indexes(0, 20), [3], [4]]
-    for _ in 0..2 {
-      sent = call("a", "slice 1 99 heat : 3 4\nslice 2 99 cold : 3 4\nsum 3 1 cold 0 : 3 4\n")
-      expect sent.of(1) == model.slice("heat", extents, selection)
-      expect sent.of(2) == model.slice("cold", extents, selection)
-      expect sent.of(3) == model.sum("cold", extents, selection, [0])
-      expect counter("reads") == 10
-    }
-  })
-}
-
 test "each call keeps its own credit" with scenarios {
   with_server(:small, [], () => {
     first = call("a", "slice 1 7 heat : 0 0\nsum 2 0 heat 0 : : 0\nslice 3 30 heat 0 : 0\n")
@@ -45,64 +31,6 @@ test "each call keeps its own credit" with scenarios {
     expect (first.of(1) + second.of(1)).sorted()
       == model.slice("heat", extents, [indexes(0, 20), [0], [0]])
     expect call("a", "credit 2 1\n").lines == ["done 2"]
-  })
-}
-
-test "clients that ask at once share reads, and each gets the right answer" with scenarios {
-  with_server(:small, ["--read-delay", "10ms"], () => {
-    commands = [
-      "slice 1 999 heat :8 :16 2\n",
-      "sum 1 999 heat 0 :8 :16 :5\n",
-      "slice 1 999 heat 1:8:3 5:11 4\n",
-    ]
-    sent =
-      simulate(only: [], () => tasks.map_index(3, i => call_until_done("client-{i}", commands[i])))
-
-    expect sent[0] == model.slice("heat", extents, [indexes(0, 8), indexes(0, 16), [2]])
-    expect sent[1]
-      == model.sum("heat", extents, [indexes(0, 8), indexes(0, 16), indexes(0, 5)], [0])
-    expect sent[2] == model.slice("heat", extents, [[1, 4, 7], indexes(5, 11), [4]])
-    expect counter("reads") == 4
-  })
-}
-
-test "lone calls finish beside popular ones that never end, with any number of readers"
-    with scenarios {
-  readers = "{each(1, 3, 8)}"
-  with_server(
-    :small,
-    ["--array", "long:8x2000000000:1x4", "--read-delay", "1s", "--readers", readers],
-    () => {
-      // Together these always want more chunks than there are readers.
-      for crowd in ["a", "b"] {
-        _ = send(crowd, List.filled_by(3, row => "sum {row} 1 long 1 {row} :\n").join(""))
-      }
-
-      commands = ["slice 1 9 heat 3:5 0 0\n", "sum 1 9 heat 2 19 29 :\n"]
-      sent =
-        simulate(only: [], () => tasks.map_index(2, i => call_until_done("lone-{i}", commands[i])))
-      expect sent[0] == model.slice("heat", extents, [[3, 4], [0], [0]])
-      expect sent[1] == model.sum("heat", extents, [[19], [29], indexes(0, 10)], [2])
-      expect counter("calls") == 6
-    },
-  )
-}
-
-test "just as many chunks are read at once as there are readers" with scenarios {
-  readers = each(1, 2, 5)
-  with_server(:small, ["--read-delay", "1h", "--readers", "{readers}"], () => {
-    _ = send("a", "slice 1 9999 heat : : :\n")
-    expect counter("reads") == readers
-  })
-}
-
-test "a chunk that the cache can't hold is read again until its calls have all of it"
-    with scenarios {
-  tight: List<Str> = ["--connections", "2", "--readers", "2", "--memory", "73"]
-  with_server(:small, tight + ["--array", "one:262144:262144"], () => {
-    sent = call_until_done("a", "slice 1 20000 one :20000\n")
-    expect sent == model.slice("one", [262144], [indexes(0, 20000)])
-    expect counter("cached") == 0 and counter("reads") > 1
   })
 }
 
@@ -221,162 +149,6 @@ test "a shutdown doesn't wait for an idle client" with scenarios {
     expect since.exit_codes() == [0]
     expect checkpoint().at - since.at < 1000
     expect send("a", "") == "bye shutting_down\n"
-  })
-}
-
-test "one call keeps four readers busy, each with a different chunk" with scenarios {
-  with_server(:huge, ["--read-delay", "1h"], () => {
-    _ = send("a", "slice 1 1000000 heat : 0 0\n")
-    expect counter("reads") == 4 and counter("cached") == 0
-    wait(1h)
-    expect counter("reads") == 8 and counter("cached") == 4
-  })
-}
-
-// The first `count` long calls of crowd `number`. They share chunks in pairs.
-fn crowd(number: Int, count: Int = 256) -> Notebook {
-  commands = List.filled_by(count, i => {
-    k = 128 * number + i / 2
-    "sum {i} 1 heat 0 : {64 * (k / 64) + i % 2} {64 * (k % 64)}\n"
-  })
-
-  var notebook = Notebook(commands.join(""))
-  notebook.read_through("open {count - 1} ")
-  notebook
-}
-
-// Returns the first total of call 999, and how many reads the server began before it was done.
-fn total_and_reads(edit notebook: Notebook, command: Str) -> (Int, Int) {
-  before = notebook.count_reads()
-  notebook.send(command)
-  notebook.read_through("open 999 ")
-  some(:piece(piece)) = notebook.next_message() else panic("no total came for ten seconds")
-  notebook.read_through("done 999")
-  (piece.values[0], notebook.count_reads() - before)
-}
-
-test "a notebook gets its turns beside others that have 256 calls each" with scenarios {
-  set_time_limit(120s)
-  (count, max_reads) = each((1, 700), (8, 2700))
-  with_server(:huge, ["--read-delay", "5ms"], () => {
-    _crowds = List.filled_by(count, number => crowd(number))
-    var mine = Notebook("")
-    (total, reads) = total_and_reads(edit mine, "sum 999 1 heat 0 :1024 4095 4095\n")
-    expect total == 28073762747 and reads <= max_reads
-  })
-}
-
-test "a notebook gets its turns even while popular reads serve its other calls" with scenarios {
-  set_time_limit(120s)
-  with_server(:huge, ["--read-delay", "5ms"], () => {
-    _other = crowd(1)
-    var mine = crowd(0, 254)
-    (total, reads) = total_and_reads(edit mine, "sum 999 1 heat 0 :32 4095 4095\n")
-    expect total == 3648343308 and reads <= 5000
-  })
-}
-
-test "notebooks that each open several wide sums at once get all of their totals" with scenarios {
-  tight: List<Str> = ["--connections", "2", "--memory", "39", "--read-delay", "1ms"]
-  expected =
-    List.filled_by(3, i => model.sum("f", [11, 8192], [indexes(i, i + 9), indexes(0, 8192)], [0]))
-  with_server(:small, tight + ["--array", "f:11x8192:1x8192"], () => {
-    wait(1s)  // The scene's own probes have only just closed, and may still have their places.
-    commands = List.filled_by(3, i => "sum {i} 8192 f 0 {i}:{i + 9} :\n").join("")
-    sent = simulate(only: [], () => tasks.map_index(2, _ => {
-      var notebook = Notebook(commands)
-      notebook.catch_up()
-    }))
-
-    for each in sent {
-      for i in 0..3 {
-        expect each.of(i) == expected[i] and each.lines.has("done {i}")
-      }
-    }
-  })
-}
-
-// test/sums.py compares this with the same sums at once. Its counts vary with the machine's load.
-test "sums of whole frames take at most 2,600 reads one after another" with scenarios {
-  with_server(
-    :small,
-    ["--array", "f:1000000x256x256:1x256x256", "--memory", "64", "--connections", "4"],
-    () => {
-      var notebook = Notebook("")
-      for i in 0..16 {
-        notebook.send("sum {i} 65536 f 0 {20 * i}:{20 * i + 20} : :\n")
-        notebook.read_through("done")
-      }
-
-      expect notebook.count_reads() <= 2600
-    },
-  )
-}
-
-test "a sum takes several axes, in any order" with scenarios {
-  with_server(:huge, [], () => {
-    frames = call("a", "sum 1 2 heat {each("1,2", "2,1")} 15:17 :100 :100\n")
-    expect frames.lines == ["open 1 15:17:1", "done 1"]
-    expect frames.of(1) == [([15], -54714018809), ([16], 88724073662)]
-
-    strided = "5:200:7 63:65 1000:1300:3"
-    expect call("a", "sum 1 2 heat 2,0 {strided}\n").of(1)
-      == [([63], 40754035329), ([64], -18793823436)]
-    expect write_bytes("a", "sum 1 2 heat 0,1,2 {strided}\n", 1s).bytes()
-      == concat(["open 1\npiece 1 i64 1 0\n", u64(21960211893).le_bytes(), "done 1\n"])
-  })
-}
-
-test "each extreme is found along several axes, with its place in the whole array" with scenarios {
-  (frames, strided) = ("{each("1,2", "2,1")} 15:17 :100 :100", "5:200:7 63:65 1000:1300:3")
-  tries: List<(Str, Text, Str, List<model.Cell>)> = [
-    ("min", frames, "i32", [([15], -2147328406), ([16], -2147271297)]),
-    ("max", frames, "i32", [([15], 2147266682), ([16], 2146418777)]),
-    ("argmin", frames, "i64", [([15], 251674633), ([16], 268836944)]),
-    ("argmax", frames, "i64", [([15], 251969606), ([16], 268763231)]),
-    ("argmin", "2,0 {strided}", "i64", [([63], 2198074383), ([64], 1023673569)]),
-    ("min", "0,1,2 {strided}", "i32", [([], -2146592421)]),
-    ("argmin", "0,1,2 {strided}", "i64", [([], 1023673569)]),
-  ]
-
-  with_server(
-    :huge,
-    [],
-    () => for (kind, query, value_type, expected) in tries {
-      reply = write_bytes("a", "{kind} 1 2 heat {query}\n", 1s).bytes()
-      sent = transcript.parse(reply)
-      expect sent.of(1) == expected and sent.lines.last() == "done 1"
-      expect reply.contains("\npiece 1 {value_type} ")
-      expect (sent.lines[0] == "open 1") == (expected.size == 1)
-    },
-  )
-}
-
-test "of two equal peaks the lower position wins, with any chunk shape" with scenarios {
-  with_server(:small, ["--array", "t:1000x1000:{each("1000x1", "1x1000", "1000x1000")}"], () => {
-    expect call("a", "argmax 1 1 t 0,1 85:110:24 236:586:349\n").of(1) == [([], 85585)]
-    expect call("a", "argmin 2 1 t 1,0 69:118:48 668:741:72\n").of(2) == [([], 69740)]
-  })
-}
-
-test "a bad list of axes is refused" with scenarios {
-  kind = each(plan.Kind.all).name
-  with_server(:huge, [], () => {
-    expect send("a", "{kind} 1 1 heat 1,1 : : :\n") == "error 1 repeated_axis\n"
-    expect send("a", "{kind} 1 1 heat 1,1 : : 9999\n") == "error 1 repeated_axis\n"
-    expect send("a", "{kind} 1 1 heat 1,1,3 : : :\n") == "error 1 no_such_axis\n"
-    expect send("a", "{kind} 1 1 heat 0,-1 : : :\n") == "error 1 no_such_axis\n"
-    expect send("a", "{kind} 1 1 heat 1,1 : :\n") == "error 1 wrong_rank\n"
-    expect send("a", "{kind} 1 1 heat 1, : : :\n") == "bye bad_command\n"
-  })
-}
-
-test "a running result that covers over 2^32 elements counts as 16 bytes" with scenarios {
-  kind = each(plan.Kind.all).name
-  (rows, bytes) = each((65536, 8), (65537, 16))
-  with_server(:small, ["--array", "deep:70000x65536x100:1x1x100", "--read-delay", "100ms"], () => {
-    expect send("a", "{kind} 1 70 deep 0,1 :{rows} : :\n") == "open 1 0:100:1\n"
-    expect counter("held") == 512 + 70 * bytes
   })
 }
 

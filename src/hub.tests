@@ -4,7 +4,7 @@ import ./catalog
 import ./model { Cell }
 import ./plan { Kind }
 import ./pool { max_pool }
-import ./samples { Along, Band, Cut, Sample, sum_along }
+import ./samples { Along, Band, Cut, Sample, band_chunk_bytes, heat_chunk_bytes, sum_along }
 
 // A hub, with clients and readers that only act when a test tells them to.
 type Bench { hub: Hub, seats: List<SeatId>, clients: List<Client> = [], reads: List<Read> = [] }
@@ -82,16 +82,71 @@ fn Bench.finish_read(edit self, at: Int, is_hasty: Bool = false) {
   @hub.end_read(number)
 }
 
-// Runs until nothing is left to do. Only the connections in `reading` take what's sent to them.
-fn Bench.settle(edit self, reading: [Int] = [0, 1, 2]) {
-  loop {
-    while not @reads.is_empty() { @finish_read(0) }
-    for seat in reading {
-      while @collect(seat) {}
-    }
+// The server allows more, but one call can keep only this many busy.
+type FewReaders = Int where 1 <= it <= 8
 
-    if not @start_read() { return }
+// Which of the reads that are under way end in a step.
+type Ending = oldest | any_one | all_in_any_order
+
+// How many other things may happen for each time that a client reads.
+type Slowness = Int where 1 <= it <= 40
+
+// When the clients collect what there is to send.
+type Habit =
+  | eager              // all of it, before any read begins
+  | steady             // one round, after the reads have ended
+  | slow               // only when the readers have nothing left to do
+  | erratic(Slowness)  // then, and also at random
+
+// How the readers and the clients go about their work. Only the clients in `seats` collect.
+data Pace {
+  readers: FewReaders = 1,
+  ending: Ending = :oldest,
+  is_hasty: Bool = false,
+  habit: Habit = :eager,
+  seats: List<Int> = [0, 1, 2],
+}
+
+// Runs until nothing is left to do.
+fn Bench.run(edit self, pace: Pace = Pace {}) {
+  while @step(pace) {}
+}
+
+// Begins all the reads that it can, and then lets the readers and the clients act. Returns false if
+// none had anything to do.
+fn Bench.step(edit self, pace: Pace) -> Bool {
+  while pace.habit is :eager and @collect_from(pace.seats) {}
+  while @reads.size < pace.readers and @start_read() {}
+  match pace.habit {
+    :eager => @finish_reads(pace)
+    :steady => {
+      has_read = @finish_reads(pace)
+      @collect_from(pace.seats) or has_read
+    }
+    :erratic(slowness) if Sim.below(slowness + 1) == slowness =>
+      @collect_from(pace.seats) or not @reads.is_empty()
+    :slow | :erratic(_) => @finish_reads(pace) or @collect_from(pace.seats)
   }
+}
+
+// Returns false if none was under way.
+fn Bench.finish_reads(edit self, pace: Pace) -> Bool {
+  if @reads.is_empty() { return false }
+  for _ in 0..if pace.ending is :all_in_any_order { @reads.size } else { 1 } {
+    @finish_read(if pace.ending is :oldest { 0 } else { Sim.below(@reads.size) }, pace.is_hasty)
+  }
+
+  true
+}
+
+// Gives each of these connections a round, and returns whether any had news.
+fn Bench.collect_from(edit self, seats: [Int]) -> Bool {
+  var had_news = false
+  for seat in seats {
+    if @collect(seat) { had_news = true }
+  }
+
+  had_news
 }
 
 fn Client.is_complete(self) -> Bool { @is_over and @cells.sorted() == @expected }
@@ -112,7 +167,7 @@ test "whatever happens, a call with enough credit finishes, and is right" (
   cached: u8,
 ) {
   pool = if has_pool { 16 << 10 } else { 0 }
-  var bench = Bench.new(pool, Int(cached % 8) * 1200), canceled = Set<Int>()
+  var bench = Bench.new(pool, Int(cached % 8) * heat_chunk_bytes), canceled = Set<Int>()
   for step in steps {
     count = bench.clients.size
     match step {
@@ -139,21 +194,21 @@ test "whatever happens, a call with enough credit finishes, and is right" (
   wanted = List.filled_by(bench.clients.size, id => id).filter(id => not canceled.has(id))
   for id in wanted.filter(id => id % 2 == 0) { bench.grant(id, bench.clients[id].lacking()) }
   for seat in 0..2 { bench.hub.set_away(bench.seats[seat], false) }
-  bench.settle([0, 1])
+  bench.run(Pace { seats: [0, 1] })
   for id in wanted.filter(id => id % 2 == 0 and bench.clients[id].seat != bench.seats[2]) {
     expect bench.clients[id].is_complete()
   }
 
   // The stalled calls have used all of their credit, and hold nothing.
   bench.hub.set_away(bench.seats[2], false)
-  bench.settle()
+  bench.run()
   expect bench.hub.stats().held_bytes == 0
   for id in wanted {
     expect bench.clients[id].is_over or bench.clients[id].cells.size == bench.clients[id].granted
   }
 
   for id in wanted { bench.grant(id, bench.clients[id].lacking()) }
-  bench.settle()
+  bench.run()
   for id in wanted { expect bench.clients[id].is_complete() }
   expect bench.hub.stats().calls == 0
 }
@@ -170,7 +225,7 @@ test "calls on different connections share each read, even with no cache" {
     bench.open(seat, Sample { ..samples.everything, along }, 1000)
   }
 
-  bench.settle()
+  bench.run()
   expect bench.clients.all(client => client.is_complete())
     and bench.hub.stats().reads == chunk_count
 }
@@ -178,7 +233,7 @@ test "calls on different connections share each read, even with no cache" {
 test "a summary that's alone reads each of its chunks once, even with no cache" (sample: Sample) {
   var bench = Bench.new(1 << 20, 0)
   bench.open(0, sample, 1000)
-  bench.settle()
+  bench.run()
   places = model.points([5, 3, 3].map(count => model.indexes(0, count)))
   touched = places.count(place => sample.touches(samples.chunk_at(place.map(index => index))))
   expect bench.clients[0].is_complete() and bench.hub.stats().reads == touched
@@ -193,7 +248,7 @@ test "a slice and summaries of every kind share each read, whatever their axes" 
     bench.open(i % 3, Sample { ..samples.everything, along }, 1000)
   }
 
-  bench.settle()
+  bench.run()
   expect bench.clients.all(client => client.is_complete())
     and bench.hub.stats().reads == chunk_count
 }
@@ -201,14 +256,11 @@ test "a slice and summaries of every kind share each read, whatever their axes" 
 test "a newcomer joins a scan that's under way, and then goes back for what it missed" {
   var bench = Bench.new(0, 0)
   bench.open(0, samples.everything, 1000)
-  for _ in 0..10 {
-    expect bench.start_read()
-    bench.finish_read(0)
-    expect bench.collect(0)
-  }
+  for _ in 0..10 { expect bench.step(Pace { habit: :steady }) }
+  expect bench.hub.stats().reads == 10
 
   bench.open(1, samples.everything, 1000)
-  bench.settle()
+  bench.run()
   expect bench.clients.all(client => client.is_complete())
   expect bench.hub.stats().reads == chunk_count + 10
 }
@@ -218,7 +270,7 @@ test "credit that comes one value at a time is served from the cache" {
   bench.open(0, Sample { ..samples.everything, along: each(none, sum_along(1)) }, 0)
   while not bench.clients[0].is_over {
     bench.grant(0, 1)
-    bench.settle()
+    bench.run()
   }
 
   expect bench.clients[0].is_complete() and bench.hub.stats().reads == chunk_count
@@ -230,11 +282,11 @@ test "a paused call takes nothing from the reads that had begun, and causes no m
   for _ in 0..4 { expect bench.start_read() }
   bench.finish_read(0)
   bench.pause(0)
-  bench.settle()
+  bench.run()
   expect bench.hub.stats().reads == 4 and bench.hub.stats().held_bytes == 0
 
   bench.grant(0, bench.clients[0].lacking())
-  bench.settle()
+  bench.run()
   expect bench.clients[0].is_complete() and bench.hub.stats().reads == chunk_count
 }
 
@@ -288,7 +340,7 @@ test "a call needn't wait for a reader that's offering its chunk to others, even
 test "piled calls all finish though every reader gives way, and share their reads by the cache" (
   first: Sample,
   second: Sample,
-  readers: ReaderCount,
+  readers: FewReaders,
   has_cache: Bool,
 ) {
   var bench = Bench.new(0, if has_cache { 1 << 20 } else { 0 })
@@ -296,16 +348,7 @@ test "piled calls all finish though every reader gives way, and share their read
     for seat, sample in [first, second] { bench.open(seat, sample, 1000) }
   }
 
-  while bench.clients.any(client => not client.is_over) {
-    while bench.reads.size < readers and bench.start_read() {}
-    has_read = not bench.reads.is_empty()
-    if has_read {
-      bench.finish_read(Sim.below(bench.reads.size), is_hasty: true)
-    }
-
-    expect [bench.collect(0), bench.collect(1), has_read].has(true)
-  }
-
+  bench.run(Pace { readers, ending: :any_one, is_hasty: true, habit: :steady })
   expect bench.clients.all(client => client.is_complete())
   expect not has_cache or bench.hub.stats().reads <= chunk_count
 }
@@ -315,16 +358,10 @@ test "a lone call isn't kept waiting by popular ones" {
   for _ in 0..5 { bench.open(0, samples.everything, 1000) }
   last = Cut { a: 8, b: 8, step: 0 }
   bench.open(1, Sample { x: last, y: last, z: last }, 1)
-  for _ in 0..4 {
-    expect bench.start_read()
-    bench.finish_read(0)
-    for seat in 0..2 { _ = bench.collect(seat) }
-  }
-
-  expect bench.clients[5].is_complete()
+  for _ in 0..4 { expect bench.step(Pace { habit: :steady }) }
+  expect bench.clients[5].is_complete() and bench.hub.stats().reads == 4
 }
 
-type ReaderCount = Int where 1 <= it <= 8
 type LoneCalls = List<Sample> where 1 <= it.size <= 3
 
 // The crowd keeps to rows 0 to 3 and the lone calls to rows 4 to 8, so they share no chunk.
@@ -343,11 +380,11 @@ fn Bench.progress_of(self, id: Int) -> (Int, Int?) {
 
 test "a crowd that never leaves keeps no call waiting long, however many readers there are" (
   lone: LoneCalls,
-  readers: ReaderCount,
+  readers: FewReaders,
   cached: u8,
   crowd_sums: Bool,
 ) {
-  var bench = Bench.new(0, Int(cached % 8) * 1200)
+  var bench = Bench.new(0, Int(cached % 8) * heat_chunk_bytes)
 
   // This one waits longest of all, but mustn't take the turns.
   bench.open(2, samples.everything, 1000)
@@ -362,10 +399,7 @@ test "a crowd that never leaves keeps no call waiting long, however many readers
       bench.open(0, Sample { ..popular, along: if crowd_sums { sum_along(1) } else { none } }, 1000)
     }
 
-    while bench.reads.size < readers and bench.start_read() {}
-    while not bench.reads.is_empty() { bench.finish_read(Sim.below(bench.reads.size)) }
-    for seat in 0..2 { _ = bench.collect(seat) }
-
+    expect bench.step(Pace { readers, ending: :all_in_any_order, habit: :steady, seats: [0, 1] })
     reads = bench.hub.stats().reads
     for id in 1..bench.clients.size {
       if bench.clients[id].is_over { continue }
@@ -412,7 +446,7 @@ fn Bench.has_stuck_call(self, seat: Int) -> Bool {
 
 test "every fourth read goes round the notebooks that are stuck, whatever they do" (
   moves: Moves,
-  readers: ReaderCount,
+  readers: FewReaders,
 ) {
   var bench = Bench.new(0, 0), round: List<Int> = [0, 1, 2]
   for seat in reverse 0..3 {
@@ -422,9 +456,11 @@ test "every fourth read goes round the notebooks that are stuck, whatever they d
   for (mover, move, pause) in moves {
     bench.make_move(mover, move)
     if move is :reconnect { round = round.filter(seat => seat != mover) + [mover] }
+
+    // This looks at each read as it begins, so it can't take whole steps.
     for _ in 0..pause % 16 {
       if bench.reads.size == readers { bench.finish_read(Sim.below(readers)) }
-      for seat in 0..3 { _ = bench.collect(seat) }
+      _ = bench.collect_from([0, 1, 2])
       due = round.first_where(seat => bench.has_stuck_call(seat))
       if not bench.start_read() {
         expect due is none
@@ -437,16 +473,6 @@ test "every fourth read goes round the notebooks that are stuck, whatever they d
         round = round.filter(seat => seat != first) + [first]
       }
     }
-  }
-}
-
-// As `settle` does, but with several reads under way at once.
-fn Bench.run(edit self, readers: ReaderCount) {
-  loop {
-    while @collect(0) {}
-    while @reads.size < readers and @start_read() {}
-    if @reads.is_empty() { return }
-    @finish_read(0)
   }
 }
 
@@ -463,22 +489,22 @@ fn check_reads_together(
   count: Copies,
   pool: PoolKibibytes,
   cached: CachedChunks,
-  readers: ReaderCount,
+  readers: FewReaders,
 ) {
   // A narrow second block needs little memory, so it runs beside the next sum, and may push that
   // one's line out of the cache. So those sums are compared with ones whose lines don't fit in it.
   cached_in_turn = if 2000 < columns < 4000 { min(cached, rows - 1) } else { cached }
-  var in_turn = Bench.new(pool << 10, cached_in_turn * 9100)
-  var together = Bench.new(pool << 10, cached * 9100)
+  var in_turn = Bench.new(pool << 10, cached_in_turn * band_chunk_bytes)
+  var together = Bench.new(pool << 10, cached * band_chunk_bytes)
   for i in 0..count {
     band = Band { first_row: i * rows, rows, columns }
     expected = band.expected()
     together.open_plan(0, band.plan(), expected, columns)
     in_turn.open_plan(0, band.plan(), expected, columns)
-    in_turn.run(readers)
+    in_turn.run(Pace { readers })
   }
 
-  together.run(readers)
+  together.run(Pace { readers })
   expect together.clients.all(client => client.is_complete())
   expect 2 * together.hub.stats().reads <= 3 * in_turn.hub.stats().reads
 }
@@ -489,7 +515,7 @@ test "wide sums take at most half as many reads again together as in turn" (
   count: Copies,
   pool: PoolKibibytes,
   cached: CachedChunks,
-  readers: ReaderCount,
+  readers: FewReaders,
 ) {
   check_reads_together(rows, columns, count, pool, cached, readers)
 }
@@ -501,32 +527,25 @@ test "a narrow block that runs beside a wide one costs it no more than the cache
 type ShortLayers = Int where 1 <= it <= 8
 type ManyCopies = Int where 2 <= it <= 12
 
-// As `run` does, but for a client that reads only when the readers have nothing left to do.
-fn Bench.run_slowly(edit self, readers: ReaderCount) {
-  loop {
-    while @reads.size < readers and @start_read() {}
-    if not @reads.is_empty() { @finish_read(0) } else if not @collect(0) { return }
-  }
-}
-
 fn check_short_reads_together(
   band: Band,
   count: ManyCopies,
   pool: Int,
   cached: CachedChunks,
-  readers: ReaderCount,
+  readers: FewReaders,
   is_slow: Bool,
 ) {
-  var in_turn = Bench.new(pool << 10, cached * 9100)
-  var together = Bench.new(pool << 10, cached * 9100)
+  pace = Pace { readers, habit: if is_slow { :slow } else { :eager } }
+  var in_turn = Bench.new(pool << 10, cached * band_chunk_bytes)
+  var together = Bench.new(pool << 10, cached * band_chunk_bytes)
   for i in 0..count {
     planned = Band { ..band, first_row: i * band.rows }.plan()
     together.open_plan(0, planned, [], band.columns)
     in_turn.open_plan(0, planned, [], band.columns)
-    if is_slow { in_turn.run_slowly(readers) } else { in_turn.run(readers) }
+    in_turn.run(pace)
   }
 
-  if is_slow { together.run_slowly(readers) } else { together.run(readers) }
+  together.run(pace)
   for i, client in together.clients {
     expect client.is_over and client.cells.sorted() == in_turn.clients[i].cells.sorted()
   }
@@ -541,7 +560,7 @@ test "short summaries take at most half as many reads again together as in turn"
   count: ManyCopies,
   pool: PoolKibibytes,
   cached: CachedChunks,
-  readers: ReaderCount,
+  readers: FewReaders,
   is_slow: Bool,
 ) {
   check_short_reads_together(Band { rows, columns, kind }, count, pool, cached, readers, is_slow)
@@ -558,7 +577,7 @@ test "short summaries of many blocks don't fill the cache by reading ahead" {
 }
 
 // How many of the largest chunks fit in the cache, at the budget that the server advises.
-fn advised_chunks(connections: ConnectionCount, readers: ReaderCount) -> Int {
+fn advised_chunks(connections: ConnectionCount, readers: FewReaders) -> Int {
   load = Load { connections, readers, largest_chunk: 1 << 20 }
   _ = budget.divide(1, load) catch short {
     return budget.divide(short.advised, load).cache_bytes / cached_bytes(1 << 20)
@@ -567,15 +586,12 @@ fn advised_chunks(connections: ConnectionCount, readers: ReaderCount) -> Int {
   panic("no server starts with 1 MiB")
 }
 
-// How many other things may happen for each time that the client reads.
-type Slowness = Int where 1 <= it <= 40
-
 test "from the advised budget up, a lone slice or short summary reads each chunk once" (
   kind: Kind?,
   rows: ShortLayers,
   connections: ConnectionCount,
   pool: PoolKibibytes,
-  readers: ReaderCount,
+  readers: FewReaders,
   slowness: Slowness,
   more_chunks: u8,
 ) {
@@ -591,17 +607,8 @@ test "from the advised budget up, a lone slice or short summary reads each chunk
     1 << 20,
   )
 
-  // Reads end in any order, and the client reads at any time.
-  while not bench.clients[0].is_over {
-    while bench.reads.size < readers and bench.start_read() {}
-    if bench.reads.is_empty() or Sim.below(slowness + 1) == slowness {
-      expect bench.collect(0) or not bench.reads.is_empty()
-    } else {
-      bench.finish_read(Sim.below(bench.reads.size))
-    }
-  }
-
-  expect bench.hub.stats().reads == 30 * rows
+  bench.run(Pace { readers, ending: :any_one, habit: :erratic(slowness) })
+  expect bench.clients[0].is_over and bench.hub.stats().reads == 30 * rows
 }
 
 type WideStep =
@@ -620,9 +627,9 @@ test "whatever happens among summaries that wait, each call gets all that it has
   steps: WideSteps,
   pool: PoolKibibytes,
   cached: CachedChunks,
-  readers: ReaderCount,
+  readers: FewReaders,
 ) {
-  var bench = Bench.new(pool << 10, cached * 9100), canceled = Set<Int>()
+  var bench = Bench.new(pool << 10, cached * band_chunk_bytes), canceled = Set<Int>()
   first_steps: List<WideStep> = [:open(:sum, 9, 2000, 1500), :open(second, 9, 2500, 2500)]
   for step in first_steps + steps {
     count = bench.clients.size
@@ -641,22 +648,21 @@ test "whatever happens among summaries that wait, each call gets all that it has
       }
       :collect => _ = bench.collect(0)
       :read(times) => for _ in 0..times % 32 {
-        while bench.reads.size < readers and bench.start_read() {}
-        if not bench.reads.is_empty() { bench.finish_read(Sim.below(bench.reads.size)) }
+        _ = bench.step(Pace { readers, ending: :any_one, seats: [] })
       }
     }
   }
 
   // Calls that have run out of credit hold nothing, and have held up nobody.
   wanted = List.filled_by(bench.clients.size, id => id).filter(id => not canceled.has(id))
-  bench.run(readers)
+  bench.run(Pace { readers })
   expect bench.hub.stats().held_bytes == 0
   for id in wanted {
     expect bench.clients[id].is_over or bench.clients[id].cells.size == bench.clients[id].granted
   }
 
   for id in wanted { bench.grant(id, bench.clients[id].lacking()) }
-  bench.run(readers)
+  bench.run(Pace { readers })
   for id in wanted { expect bench.clients[id].is_complete() }
 }
 
@@ -681,9 +687,8 @@ test "later calls of any kind can't keep a sum waiting, even if they never stop 
   expected = later.expected()
   while not bench.clients[1].is_over {
     if bench.hub.stats().calls < 6 { bench.open_plan(0, later.plan(), expected, expected.size) }
-    expect bench.start_read()
-    bench.finish_read(0)
-    _ = bench.collect(0)
+    reads = bench.hub.stats().reads
+    expect bench.step(Pace { habit: :steady }) and bench.hub.stats().reads == reads + 1
 
     // At worst the two sums take five passes each, and only get every sixth turn.
     expect bench.hub.stats().reads <= 2 * 5 * 9 * 6 * 4

@@ -10,7 +10,7 @@ test "the distance counts from the first chunk that's needed, though later ones 
 }
 
 pub fn distance_for(session: Session, id: u32, cached_chunks: Size) -> Size {
-  allowance = Allowance.new(session, cached_chunks * cached_bytes(2000))
+  allowance = Allowance.new(session, cached_chunks * samples.band_chunk_bytes)
   allowance.horizon(session.pool, session.streams[id], 0).distance
 }
 

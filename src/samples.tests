@@ -1,7 +1,7 @@
 // Small arrays and calls that several modules' tests share.
 import ./axis { Index, Range }
 import ./catalog { Array }
-import ./chunk { ChunkId }
+import ./chunk { ChunkId, cached_bytes }
 import ./model { Cell }
 import ./piece { Piece }
 import ./plan { Kind, Plan, Query, Selector, Summary }
@@ -11,6 +11,9 @@ pub const extents: List<Int> = [9, 7, 10]
 pub fn heat() -> Frozen<Array> {
   Frozen.of(catalog.parse_array("heat:9x7x10:2x3x4")) catch _ { panic("it's valid") }
 }
+
+// What a whole chunk of `heat` takes in the cache.
+pub const heat_chunk_bytes = cached_bytes(2 * 3 * 4)
 
 pub fn chunk_at(place: [Index]) -> ChunkId { ChunkId(heat(), place) }
 
@@ -75,6 +78,9 @@ pub fn Sample.expected(self) -> List<Cell> {
 // A call on `broad`, whose chunks have more totals than a call's own room holds. It takes the first
 // `columns` of each of its rows, and a summary runs down the columns.
 pub data Band { first_row: Int = 0, rows: Int, columns: Int, kind: Kind? = some(:sum) }
+
+// What a chunk of `broad` takes in the cache.
+pub const band_chunk_bytes = cached_bytes(2000)
 
 pub fn Band.plan(self) -> Plan {
   array = catalog.parse_array("broad:100x12000:1x2000") catch _ { panic("it's valid") }

@@ -16,11 +16,12 @@ data Client {
   granted: Int,
   cells: List<Cell> = [],
   is_over: Bool = false,
+  is_canceled: Bool = false,
 }
 
-fn Bench.new(pool: PoolSize, cache_bytes: Size) -> Bench {
+fn Bench.new(pool: PoolSize, cache_bytes: Size, connections: Int = 3) -> Bench {
   var hub = Hub.new(pool, cache_bytes)
-  seats = List.filled_by(3, _ => hub.join())
+  seats = List.filled_by(connections, _ => hub.join())
   Bench { hub, seats }
 }
 
@@ -63,6 +64,16 @@ fn Bench.pause(edit self, id: Int) {
   if client.granted != client.cells.size { panic("the credit doesn't add up") }
 }
 
+fn Bench.cancel(edit self, id: Int) {
+  edit client = @clients[id]
+  if @hub.cancel(client.seat, u32(id)) == client.is_over {
+    panic("the hub has lost track of a call")
+  }
+
+  if not client.is_over { client.is_canceled = true }
+  client.is_over = true
+}
+
 fn Bench.start_read(edit self) -> Bool {
   @reads.push(@hub.start_read() else return false)
   true
@@ -98,13 +109,14 @@ type Habit =
   | slow               // only when the readers have nothing left to do
   | erratic(Slowness)  // then, and also at random
 
-// How the readers and the clients go about their work. Only the clients in `seats` collect.
+// How the readers and the clients go about their work. The clients at the `deaf` seats never
+// collect.
 data Pace {
   readers: FewReaders = 1,
   ending: Ending = :oldest,
   is_hasty: Bool = false,
   habit: Habit = :eager,
-  seats: List<Int> = [0, 1, 2],
+  deaf: List<Int> = [],
 }
 
 // Runs until nothing is left to do.
@@ -115,17 +127,17 @@ fn Bench.run(edit self, pace: Pace = Pace {}) {
 // Begins all the reads that it can, and then lets the readers and the clients act. Returns false if
 // none had anything to do.
 fn Bench.step(edit self, pace: Pace) -> Bool {
-  while pace.habit is :eager and @collect_from(pace.seats) {}
+  while pace.habit is :eager and @collect_all(pace.deaf) {}
   while @reads.size < pace.readers and @start_read() {}
   match pace.habit {
     :eager => @finish_reads(pace)
     :steady => {
       has_read = @finish_reads(pace)
-      @collect_from(pace.seats) or has_read
+      @collect_all(pace.deaf) or has_read
     }
     :erratic(slowness) if Sim.below(slowness + 1) == slowness =>
-      @collect_from(pace.seats) or not @reads.is_empty()
-    :slow | :erratic(_) => @finish_reads(pace) or @collect_from(pace.seats)
+      @collect_all(pace.deaf) or not @reads.is_empty()
+    :slow | :erratic(_) => @finish_reads(pace) or @collect_all(pace.deaf)
   }
 }
 
@@ -139,11 +151,11 @@ fn Bench.finish_reads(edit self, pace: Pace) -> Bool {
   true
 }
 
-// Gives each of these connections a round, and returns whether any had news.
-fn Bench.collect_from(edit self, seats: [Int]) -> Bool {
+// Gives each connection that isn't deaf a round, and returns whether any had news.
+fn Bench.collect_all(edit self, deaf: [Int] = []) -> Bool {
   var had_news = false
-  for seat in seats {
-    if @collect(seat) { had_news = true }
+  for seat in 0..@seats.size {
+    if not deaf.has(seat) and @collect(seat) { had_news = true }
   }
 
   had_news
@@ -151,66 +163,122 @@ fn Bench.collect_from(edit self, seats: [Int]) -> Bool {
 
 fn Client.is_complete(self) -> Bool { @is_over and @cells.sorted() == @expected }
 
-type Step =
-  | open(seat: u8, sample: Sample, credit: u8)
-  | grant(call: u8, more: u8)
+// What may happen next, among calls that are drawn as a T. A number picks a call, a seat or a read.
+type Step<T> =
+  | open(T)
+  | grant(call: u8, more: u16)
   | pause(call: u8)
   | cancel(call: u8)
   | collect(seat: u8)
   | set_away(seat: u8, is_away: Bool)
   | start_read
   | finish_read(at: u8, is_hasty: Bool)
+  | keep_reading(times: u8)
 
-test "whatever happens, a call with enough credit finishes, and is right" (
-  steps: List<Step>,
-  has_pool: Bool,
-  cached: u8,
+// Each grant is below `credit_limit`, so that calls often run out.
+fn Bench.play<T>(
+  edit self,
+  step: Step<T>,
+  open: fn(edit Bench, T) fails OpenError,
+  credit_limit: Int,
+  readers: FewReaders,
 ) {
-  pool = if has_pool { 16 << 10 } else { 0 }
-  var bench = Bench.new(pool, Int(cached % 8) * heat_chunk_bytes), canceled = Set<Int>()
-  for step in steps {
-    count = bench.clients.size
-    match step {
-      :open(seat, sample, credit) => bench.open(seat % 3, sample, credit % 40)
-      :grant(call, more) => if count > 0 { bench.grant(Int(call) % count, more % 40) }
-      :pause(call) => if count > 0 { bench.pause(Int(call) % count) }
-      :cancel(call) => if count > 0 {
-        id = Int(call) % count
-        edit client = bench.clients[id]
-        expect bench.hub.cancel(client.seat, u32(id)) == not client.is_over
-        if not client.is_over { canceled.add(id) }
-        client.is_over = true
-      }
-      :collect(seat) => _ = bench.collect(seat % 3)
-      :set_away(seat, is_away) => bench.hub.set_away(bench.seats[seat % 3], is_away)
-      :start_read => _ = bench.start_read()
-      :finish_read(at, is_hasty) => if bench.reads.size > 0 {
-        bench.finish_read(Int(at) % bench.reads.size, is_hasty)
-      }
+  count = @clients.size
+  match step {
+    :open(call) => open(edit self, call)
+    :grant(call, more) => if count > 0 { @grant(Int(call) % count, Int(more) % credit_limit) }
+    :pause(call) => if count > 0 { @pause(Int(call) % count) }
+    :cancel(call) => if count > 0 { @cancel(Int(call) % count) }
+    :collect(seat) => _ = @collect(Int(seat) % @seats.size)
+    :set_away(seat, is_away) => @hub.set_away(@seats[Int(seat) % @seats.size], is_away)
+    :start_read => _ = @start_read()
+    :finish_read(at, is_hasty) => if not @reads.is_empty() {
+      @finish_read(Int(at) % @reads.size, is_hasty)
+    }
+    :keep_reading(times) => for _ in 0..times % 32 {
+      _ = @step(Pace { readers, ending: :any_one, deaf: [0, 1, 2] })
     }
   }
+}
+
+fn Bench.wanted(self) -> List<Int> {
+  List.filled_by(@clients.size, id => id).filter(id => not @clients[id].is_canceled)
+}
+
+fn Bench.check_all_can_finish(edit self, readers: FewReaders) {
+  // The calls that stall have used all of their credit, hold nothing, and have held up nobody.
+  for seat in @seats { @hub.set_away(seat, false) }
+  @run(Pace { readers })
+  expect @hub.stats().held_bytes == 0
+  expect @clients.all(client => client.is_over or client.cells.size == client.granted)
+
+  for id in @wanted() { @grant(id, @clients[id].lacking()) }
+  @run(Pace { readers })
+  expect @wanted().all(id => @clients[id].is_complete()) and @hub.stats().calls == 0
+}
+
+data SampleCall { seat: u8, sample: Sample, credit: u8 }
+
+fn open_sample_call(edit bench: Bench, call: SampleCall) {
+  bench.open(call.seat % 3, call.sample, call.credit % 40)
+}
+
+test "whatever happens, a call with enough credit finishes, and is right" (
+  steps: List<Step<SampleCall>>,
+  has_pool: Bool,
+  cached: u8,
+  readers: FewReaders,
+) {
+  pool = if has_pool { 16 << 10 } else { 0 }
+  var bench = Bench.new(pool, Int(cached % 8) * heat_chunk_bytes)
+  for step in steps { bench.play(step, open_sample_call, 40, readers) }
 
   // Every other call gets just the credit that it lacks. The rest stall, and so does connection 2.
-  wanted = List.filled_by(bench.clients.size, id => id).filter(id => not canceled.has(id))
-  for id in wanted.filter(id => id % 2 == 0) { bench.grant(id, bench.clients[id].lacking()) }
+  favored = bench.wanted().filter(id => id % 2 == 0)
+  for id in favored { bench.grant(id, bench.clients[id].lacking()) }
   for seat in 0..2 { bench.hub.set_away(bench.seats[seat], false) }
-  bench.run(Pace { seats: [0, 1] })
-  for id in wanted.filter(id => id % 2 == 0 and bench.clients[id].seat != bench.seats[2]) {
-    expect bench.clients[id].is_complete()
+  bench.run(Pace { readers, deaf: [2] })
+  for id in favored {
+    expect bench.clients[id].is_complete() or bench.clients[id].seat == bench.seats[2]
   }
 
-  // The stalled calls have used all of their credit, and hold nothing.
-  bench.hub.set_away(bench.seats[2], false)
-  bench.run()
-  expect bench.hub.stats().held_bytes == 0
-  for id in wanted {
-    expect bench.clients[id].is_over or bench.clients[id].cells.size == bench.clients[id].granted
-  }
+  bench.check_all_can_finish(readers)
+}
 
-  for id in wanted { bench.grant(id, bench.clients[id].lacking()) }
-  bench.run()
-  for id in wanted { expect bench.clients[id].is_complete() }
-  expect bench.hub.stats().calls == 0
+type BandCall =
+  | wide(kind: Kind, rows: Layers, columns: Width, credit: u16)
+  | small(is_slice: Bool, kind: Kind, columns: Width, credit: u16)
+
+type BandCalls = List<BandCall> where 1 <= it.size <= 3
+type BandSteps = List<Step<BandCalls>> where it.size <= 26
+
+fn open_band_calls(edit bench: Bench, calls: BandCalls) {
+  for call in calls {
+    count = bench.clients.size
+    match call {
+      // The array has 100 rows.
+      :wide(kind, rows, columns, credit) =>
+        bench.open_band(Band { first_row: 3 * count % 88, rows, columns, kind }, credit % 5000)
+      :small(is_slice, kind, columns, credit) => bench.open_band(
+        Band { first_row: count, rows: 2, columns, kind: if is_slice { none } else { kind } },
+        credit,
+      )
+    }
+  }
+}
+
+test "whatever happens among summaries that wait, each call gets all that it has credit for" (
+  second: Kind,
+  steps: BandSteps,
+  pool: PoolKibibytes,
+  cached: CachedChunks,
+  readers: FewReaders,
+) {
+  var bench = Bench.new(pool << 10, cached * band_chunk_bytes, connections: 1)
+  bench.open_band(Band { rows: 9, columns: 2000 }, 1500)
+  bench.open_band(Band { first_row: 3, rows: 9, columns: 2500, kind: second }, 2500)
+  for step in steps { bench.play(step, open_band_calls, 5000, readers) }
+  bench.check_all_can_finish(readers)
 }
 
 fn Client.lacking(self) -> Int { max(@expected.size - @granted, 0) }
@@ -399,7 +467,7 @@ test "a crowd that never leaves keeps no call waiting long, however many readers
       bench.open(0, Sample { ..popular, along: if crowd_sums { sum_along(1) } else { none } }, 1000)
     }
 
-    expect bench.step(Pace { readers, ending: :all_in_any_order, habit: :steady, seats: [0, 1] })
+    expect bench.step(Pace { readers, ending: :all_in_any_order, habit: :steady, deaf: [2] })
     reads = bench.hub.stats().reads
     for id in 1..bench.clients.size {
       if bench.clients[id].is_over { continue }
@@ -428,7 +496,7 @@ fn Bench.make_move(edit self, seat: SeatNumber, move: Move) {
       @open(seat, Sample { ..sample, y: Cut { a: 3 * seat, b: 3 * seat, step: 0 } }, credit)
     }
     :grant(more) => for id in own { @grant(id, more) }
-    :cancel_all => for id in own { _ = @hub.cancel(@seats[seat], u32(id)) }
+    :cancel_all => for id in own { @cancel(id) }
     :reconnect => {
       @hub.leave(@seats[seat])
       @seats[seat] = @hub.join()
@@ -460,7 +528,7 @@ test "every fourth read goes round the notebooks that are stuck, whatever they d
     // This looks at each read as it begins, so it can't take whole steps.
     for _ in 0..pause % 16 {
       if bench.reads.size == readers { bench.finish_read(Sim.below(readers)) }
-      _ = bench.collect_from([0, 1, 2])
+      _ = bench.collect_all()
       due = round.first_where(seat => bench.has_stuck_call(seat))
       if not bench.start_read() {
         expect due is none
@@ -482,30 +550,28 @@ type CachedChunks = Int where 0 <= it <= 24
 type Layers = Int where 9 <= it <= 12
 type Width = Int where 513 <= it <= 4000
 type Copies = Int where 2 <= it <= 6
+type ShortLayers = Int where 1 <= it <= 8
+type ManyCopies = Int where 2 <= it <= 12
 
-fn check_reads_together(
-  rows: Layers,
-  columns: Width,
-  count: Copies,
-  pool: PoolKibibytes,
-  cached: CachedChunks,
-  readers: FewReaders,
-) {
-  // A narrow second block needs little memory, so it runs beside the next sum, and may push that
-  // one's line out of the cache. So those sums are compared with ones whose lines don't fit in it.
-  cached_in_turn = if 2000 < columns < 4000 { min(cached, rows - 1) } else { cached }
+// Runs `count` summaries like this one, each on rows of its own, both together and in turn.
+fn check_reads_together(band: Band, count: Int, pool: Int, cached: CachedChunks, pace: Pace) {
+  // A wide sum's narrow second block needs little memory, so it runs beside the next sum, and may
+  // push that one's line out of the cache. So those are compared with ones whose lines don't fit in
+  // it.
+  has_narrow_block = band.rows > 8 and 2000 < band.columns < 4000
+  cached_in_turn = if has_narrow_block { min(cached, band.rows - 1) } else { cached }
   var in_turn = Bench.new(pool << 10, cached_in_turn * band_chunk_bytes)
   var together = Bench.new(pool << 10, cached * band_chunk_bytes)
   for i in 0..count {
-    band = Band { first_row: i * rows, rows, columns }
-    expected = band.expected()
-    together.open_plan(0, band.plan(), expected, columns)
-    in_turn.open_plan(0, band.plan(), expected, columns)
-    in_turn.run(Pace { readers })
+    own = Band { ..band, first_row: i * band.rows }
+    expected = own.expected()
+    together.open_plan(0, own.plan(), expected, band.columns)
+    in_turn.open_plan(0, own.plan(), expected, band.columns)
+    in_turn.run(pace)
   }
 
-  together.run(Pace { readers })
-  expect together.clients.all(client => client.is_complete())
+  together.run(pace)
+  expect (together.clients + in_turn.clients).all(client => client.is_complete())
   expect 2 * together.hub.stats().reads <= 3 * in_turn.hub.stats().reads
 }
 
@@ -517,40 +583,12 @@ test "wide sums take at most half as many reads again together as in turn" (
   cached: CachedChunks,
   readers: FewReaders,
 ) {
-  check_reads_together(rows, columns, count, pool, cached, readers)
+  check_reads_together(Band { rows, columns }, count, pool, cached, Pace { readers })
 }
 
 test "a narrow block that runs beside a wide one costs it no more than the cache" {
-  check_reads_together(rows: 11, columns: 2001, count: 3, pool: 5, cached: 12, readers: 3)
-}
-
-type ShortLayers = Int where 1 <= it <= 8
-type ManyCopies = Int where 2 <= it <= 12
-
-fn check_short_reads_together(
-  band: Band,
-  count: ManyCopies,
-  pool: Int,
-  cached: CachedChunks,
-  readers: FewReaders,
-  is_slow: Bool,
-) {
-  pace = Pace { readers, habit: if is_slow { :slow } else { :eager } }
-  var in_turn = Bench.new(pool << 10, cached * band_chunk_bytes)
-  var together = Bench.new(pool << 10, cached * band_chunk_bytes)
-  for i in 0..count {
-    planned = Band { ..band, first_row: i * band.rows }.plan()
-    together.open_plan(0, planned, [], band.columns)
-    in_turn.open_plan(0, planned, [], band.columns)
-    in_turn.run(pace)
-  }
-
-  together.run(pace)
-  for i, client in together.clients {
-    expect client.is_over and client.cells.sorted() == in_turn.clients[i].cells.sorted()
-  }
-
-  expect 2 * together.hub.stats().reads <= 3 * in_turn.hub.stats().reads
+  band = Band { rows: 11, columns: 2001 }
+  check_reads_together(band, count: 3, pool: 5, cached: 12, pace: Pace { readers: 3 })
 }
 
 test "short summaries take at most half as many reads again together as in turn" (
@@ -563,17 +601,21 @@ test "short summaries take at most half as many reads again together as in turn"
   readers: FewReaders,
   is_slow: Bool,
 ) {
-  check_short_reads_together(Band { rows, columns, kind }, count, pool, cached, readers, is_slow)
+  pace = Pace { readers, habit: if is_slow { :slow } else { :eager } }
+  check_reads_together(Band { rows, columns, kind }, count, pool, cached, pace)
 }
 
 test "a short summary's last pass isn't pushed out of the cache by the next one" {
   band = Band { rows: 1, columns: 513 }
-  check_short_reads_together(band, count: 2, pool: 1, cached: 1, readers: 1, is_slow: true)
+  check_reads_together(band, count: 2, pool: 1, cached: 1, pace: Pace { habit: :slow })
 }
 
 test "short summaries of many blocks don't fill the cache by reading ahead" {
   band = Band { rows: 2, columns: 11828 }
-  check_short_reads_together(band, count: 7, pool: 101, cached: 17, readers: 8, is_slow: true)
+  check_reads_together(band, count: 7, pool: 101, cached: 17, pace: Pace {
+    readers: 8,
+    habit: :slow,
+  })
 }
 
 // How many of the largest chunks fit in the cache, at the budget that the server advises.
@@ -609,61 +651,6 @@ test "from the advised budget up, a lone slice or short summary reads each chunk
 
   bench.run(Pace { readers, ending: :any_one, habit: :erratic(slowness) })
   expect bench.clients[0].is_over and bench.hub.stats().reads == 30 * rows
-}
-
-type WideStep =
-  | open(kind: Kind, rows: Layers, columns: Width, credit: u16)
-  | open_small(columns: Width, is_slice: Bool, kind: Kind, credit: u16)
-  | grant(call: u8, more: u16)
-  | pause(call: u8)
-  | cancel(call: u8)
-  | collect
-  | read(count: u8)
-
-type WideSteps = List<WideStep> where it.size <= 20
-
-test "whatever happens among summaries that wait, each call gets all that it has credit for" (
-  second: Kind,
-  steps: WideSteps,
-  pool: PoolKibibytes,
-  cached: CachedChunks,
-  readers: FewReaders,
-) {
-  var bench = Bench.new(pool << 10, cached * band_chunk_bytes), canceled = Set<Int>()
-  first_steps: List<WideStep> = [:open(:sum, 9, 2000, 1500), :open(second, 9, 2500, 2500)]
-  for step in first_steps + steps {
-    count = bench.clients.size
-    match step {
-      :open(kind, rows, columns, credit) =>
-        bench.open_band(Band { first_row: 3 * count, rows, columns, kind }, credit % 5000)
-      :open_small(columns, is_slice, kind, credit) => bench.open_band(
-        Band { first_row: count, rows: 2, columns, kind: if is_slice { none } else { kind } },
-        credit,
-      )
-      :grant(call, more) => bench.grant(Int(call) % count, more % 5000)
-      :pause(call) => bench.pause(Int(call) % count)
-      :cancel(call) => {
-        id = Int(call) % count
-        if bench.hub.cancel(bench.seats[0], u32(id)) { canceled.add(id) }
-      }
-      :collect => _ = bench.collect(0)
-      :read(times) => for _ in 0..times % 32 {
-        _ = bench.step(Pace { readers, ending: :any_one, seats: [] })
-      }
-    }
-  }
-
-  // Calls that have run out of credit hold nothing, and have held up nobody.
-  wanted = List.filled_by(bench.clients.size, id => id).filter(id => not canceled.has(id))
-  bench.run(Pace { readers })
-  expect bench.hub.stats().held_bytes == 0
-  for id in wanted {
-    expect bench.clients[id].is_over or bench.clients[id].cells.size == bench.clients[id].granted
-  }
-
-  for id in wanted { bench.grant(id, bench.clients[id].lacking()) }
-  bench.run(Pace { readers })
-  for id in wanted { expect bench.clients[id].is_complete() }
 }
 
 fn Bench.open_band(edit self, band: Band, credit: Credit) {

@@ -1,287 +1,10 @@
+// How the hub shares reads, uses its cache and gives turns.
 import sim
-import ./budget { ConnectionCount, Load }
+import ./bench { Bench, FewReaders, Pace }
 import ./catalog
-import ./model { Cell }
-import ./plan { Kind }
+import ./model
 import ./pool { max_pool }
-import ./samples { Along, Band, Cut, Sample, band_chunk_bytes, heat_chunk_bytes, sum_along }
-
-// A hub, with clients and readers that only act when a test tells them to.
-type Bench { hub: Hub, seats: List<SeatId>, clients: List<Client> = [], reads: List<Read> = [] }
-
-// One call. Its id is its position in `clients`, and `granted` leaves out what was handed back.
-data Client {
-  seat: SeatId,
-  expected: List<Cell>,
-  granted: Int,
-  cells: List<Cell> = [],
-  is_over: Bool = false,
-  is_canceled: Bool = false,
-}
-
-fn Bench.new(pool: PoolSize, cache_bytes: Size, connections: Int = 3) -> Bench {
-  var hub = Hub.new(pool, cache_bytes)
-  seats = List.filled_by(connections, _ => hub.join())
-  Bench { hub, seats }
-}
-
-fn Bench.open(edit self, seat: Int, sample: Sample, credit: Credit) {
-  @open_plan(seat, sample.plan(), sample.expected(), credit)
-}
-
-fn Bench.open_plan(edit self, seat: Int, plan: Plan, expected: [Cell], credit: Credit) {
-  @hub.open(@seats[seat], u32(@clients.size), plan, credit)
-  @clients.push(Client { seat: @seats[seat], expected, granted: credit })
-}
-
-fn Bench.grant(edit self, id: Int, more: Credit) {
-  @clients[id].granted += more
-  if not @hub.grant(@clients[id].seat, u32(id), more) { panic("too much credit") }
-}
-
-// As a connection does, this only collects when it's told that there's news.
-fn Bench.collect(edit self, seat: Int) -> Bool {
-  if not @hub.has_news(@seats[seat]) { return false }
-  for id in @hub.start_round(@seats[seat]) { @hub.serve_from_memory(@seats[seat], id) }
-  for delivery in @hub.end_round(@seats[seat]) { @receive(@seats[seat], delivery) }
-  true
-}
-
-fn Bench.receive(edit self, seat: SeatId, delivery: Delivery) {
-  edit client = @clients[delivery.id]
-  if client.is_over or client.seat != seat { panic("a stray delivery") }
-  client.cells.append(samples.cells(delivery.pieces))
-  client.is_over = delivery.is_last
-  if client.cells.size > client.granted { panic("more was sent than was granted") }
-}
-
-fn Bench.pause(edit self, id: Int) {
-  seat = @clients[id].seat
-  Pause { delivery, unspent } = @hub.pause(seat, u32(id)) else return
-  @receive(seat, delivery)
-  edit client = @clients[id]
-  client.granted -= unspent
-  if client.granted != client.cells.size { panic("the credit doesn't add up") }
-}
-
-fn Bench.cancel(edit self, id: Int) {
-  edit client = @clients[id]
-  if @hub.cancel(client.seat, u32(id)) == client.is_over {
-    panic("the hub has lost track of a call")
-  }
-
-  if not client.is_over { client.is_canceled = true }
-  client.is_over = true
-}
-
-fn Bench.start_read(edit self) -> Bool {
-  @reads.push(@hub.start_read() else return false)
-  true
-}
-
-// A hasty reader gives way as soon as it may.
-fn Bench.finish_read(edit self, at: Int, is_hasty: Bool = false) {
-  Read { number, chunk: id } = @reads.remove(at)
-  loaded = Frozen.of(chunk.read(id))
-  @hub.store(loaded)
-  for (seat, calls) in @hub.takers(id) {
-    for call_id in calls {
-      if @hub.offer(seat, call_id, loaded) and is_hasty and @hub.is_another_stuck(seat) { break }
-    }
-  }
-
-  @hub.end_read(number)
-}
-
-// The server allows more, but one call can keep only this many busy.
-type FewReaders = Int where 1 <= it <= 8
-
-// Which of the reads that are under way end in a step.
-type Ending = oldest | any_one | all_in_any_order
-
-// How many other things may happen for each time that a client reads.
-type Slowness = Int where 1 <= it <= 40
-
-// When the clients collect what there is to send.
-type Habit =
-  | eager              // all of it, before any read begins
-  | steady             // one round, after the reads have ended
-  | slow               // only when the readers have nothing left to do
-  | erratic(Slowness)  // then, and also at random
-
-// How the readers and the clients go about their work. The clients at the `deaf` seats never
-// collect.
-data Pace {
-  readers: FewReaders = 1,
-  ending: Ending = :oldest,
-  is_hasty: Bool = false,
-  habit: Habit = :eager,
-  deaf: List<Int> = [],
-}
-
-// Runs until nothing is left to do.
-fn Bench.run(edit self, pace: Pace = Pace {}) {
-  while @step(pace) {}
-}
-
-// Begins all the reads that it can, and then lets the readers and the clients act. Returns false if
-// none had anything to do.
-fn Bench.step(edit self, pace: Pace) -> Bool {
-  while pace.habit is :eager and @collect_all(pace.deaf) {}
-  while @reads.size < pace.readers and @start_read() {}
-  match pace.habit {
-    :eager => @finish_reads(pace)
-    :steady => {
-      has_read = @finish_reads(pace)
-      @collect_all(pace.deaf) or has_read
-    }
-    :erratic(slowness) if Sim.below(slowness + 1) == slowness =>
-      @collect_all(pace.deaf) or not @reads.is_empty()
-    :slow | :erratic(_) => @finish_reads(pace) or @collect_all(pace.deaf)
-  }
-}
-
-// Returns false if none was under way.
-fn Bench.finish_reads(edit self, pace: Pace) -> Bool {
-  if @reads.is_empty() { return false }
-  for _ in 0..if pace.ending is :all_in_any_order { @reads.size } else { 1 } {
-    @finish_read(if pace.ending is :oldest { 0 } else { Sim.below(@reads.size) }, pace.is_hasty)
-  }
-
-  true
-}
-
-// Gives each connection that isn't deaf a round, and returns whether any had news.
-fn Bench.collect_all(edit self, deaf: [Int] = []) -> Bool {
-  var had_news = false
-  for seat in 0..@seats.size {
-    if not deaf.has(seat) and @collect(seat) { had_news = true }
-  }
-
-  had_news
-}
-
-fn Client.is_complete(self) -> Bool { @is_over and @cells.sorted() == @expected }
-
-// What may happen next, among calls that are drawn as a T. A number picks a call, a seat or a read.
-type Step<T> =
-  | open(T)
-  | grant(call: u8, more: u16)
-  | pause(call: u8)
-  | cancel(call: u8)
-  | collect(seat: u8)
-  | set_away(seat: u8, is_away: Bool)
-  | start_read
-  | finish_read(at: u8, is_hasty: Bool)
-  | keep_reading(times: u8)
-
-// Each grant is below `credit_limit`, so that calls often run out.
-fn Bench.play<T>(
-  edit self,
-  step: Step<T>,
-  open: fn(edit Bench, T) fails OpenError,
-  credit_limit: Int,
-  readers: FewReaders,
-) {
-  count = @clients.size
-  match step {
-    :open(call) => open(edit self, call)
-    :grant(call, more) => if count > 0 { @grant(Int(call) % count, Int(more) % credit_limit) }
-    :pause(call) => if count > 0 { @pause(Int(call) % count) }
-    :cancel(call) => if count > 0 { @cancel(Int(call) % count) }
-    :collect(seat) => _ = @collect(Int(seat) % @seats.size)
-    :set_away(seat, is_away) => @hub.set_away(@seats[Int(seat) % @seats.size], is_away)
-    :start_read => _ = @start_read()
-    :finish_read(at, is_hasty) => if not @reads.is_empty() {
-      @finish_read(Int(at) % @reads.size, is_hasty)
-    }
-    :keep_reading(times) => for _ in 0..times % 32 {
-      _ = @step(Pace { readers, ending: :any_one, deaf: [0, 1, 2] })
-    }
-  }
-}
-
-fn Bench.wanted(self) -> List<Int> {
-  List.filled_by(@clients.size, id => id).filter(id => not @clients[id].is_canceled)
-}
-
-fn Bench.check_all_can_finish(edit self, readers: FewReaders) {
-  // The calls that stall have used all of their credit, hold nothing, and have held up nobody.
-  for seat in @seats { @hub.set_away(seat, false) }
-  @run(Pace { readers })
-  expect @hub.stats().held_bytes == 0
-  expect @clients.all(client => client.is_over or client.cells.size == client.granted)
-
-  for id in @wanted() { @grant(id, @clients[id].lacking()) }
-  @run(Pace { readers })
-  expect @wanted().all(id => @clients[id].is_complete()) and @hub.stats().calls == 0
-}
-
-data SampleCall { seat: u8, sample: Sample, credit: u8 }
-
-fn open_sample_call(edit bench: Bench, call: SampleCall) {
-  bench.open(call.seat % 3, call.sample, call.credit % 40)
-}
-
-test "whatever happens, a call with enough credit finishes, and is right" (
-  steps: List<Step<SampleCall>>,
-  has_pool: Bool,
-  cached: u8,
-  readers: FewReaders,
-) {
-  pool = if has_pool { 16 << 10 } else { 0 }
-  var bench = Bench.new(pool, Int(cached % 8) * heat_chunk_bytes)
-  for step in steps { bench.play(step, open_sample_call, 40, readers) }
-
-  // Every other call gets just the credit that it lacks. The rest stall, and so does connection 2.
-  favored = bench.wanted().filter(id => id % 2 == 0)
-  for id in favored { bench.grant(id, bench.clients[id].lacking()) }
-  for seat in 0..2 { bench.hub.set_away(bench.seats[seat], false) }
-  bench.run(Pace { readers, deaf: [2] })
-  for id in favored {
-    expect bench.clients[id].is_complete() or bench.clients[id].seat == bench.seats[2]
-  }
-
-  bench.check_all_can_finish(readers)
-}
-
-type BandCall =
-  | wide(kind: Kind, rows: Layers, columns: Width, credit: u16)
-  | small(is_slice: Bool, kind: Kind, columns: Width, credit: u16)
-
-type BandCalls = List<BandCall> where 1 <= it.size <= 3
-type BandSteps = List<Step<BandCalls>> where it.size <= 26
-
-fn open_band_calls(edit bench: Bench, calls: BandCalls) {
-  for call in calls {
-    count = bench.clients.size
-    match call {
-      // The array has 100 rows.
-      :wide(kind, rows, columns, credit) =>
-        bench.open_band(Band { first_row: 3 * count % 88, rows, columns, kind }, credit % 5000)
-      :small(is_slice, kind, columns, credit) => bench.open_band(
-        Band { first_row: count, rows: 2, columns, kind: if is_slice { none } else { kind } },
-        credit,
-      )
-    }
-  }
-}
-
-test "whatever happens among summaries that wait, each call gets all that it has credit for" (
-  second: Kind,
-  steps: BandSteps,
-  pool: PoolKibibytes,
-  cached: CachedChunks,
-  readers: FewReaders,
-) {
-  var bench = Bench.new(pool << 10, cached * band_chunk_bytes, connections: 1)
-  bench.open_band(Band { rows: 9, columns: 2000 }, 1500)
-  bench.open_band(Band { first_row: 3, rows: 9, columns: 2500, kind: second }, 2500)
-  for step in steps { bench.play(step, open_band_calls, 5000, readers) }
-  bench.check_all_can_finish(readers)
-}
-
-fn Client.lacking(self) -> Int { max(@expected.size - @granted, 0) }
+import ./samples { Along, Band, Cut, Sample, heat_chunk_bytes, sum_along }
 
 const chunk_count = 5 * 3 * 3
 
@@ -542,119 +265,6 @@ test "every fourth read goes round the notebooks that are stuck, whatever they d
       }
     }
   }
-}
-
-// A budget that leaves no pool leaves no cache either, and then sums have nothing to compete for.
-type PoolKibibytes = Int where 1 <= it <= 48
-type CachedChunks = Int where 0 <= it <= 24
-type Layers = Int where 9 <= it <= 12
-type Width = Int where 513 <= it <= 4000
-type Copies = Int where 2 <= it <= 6
-type ShortLayers = Int where 1 <= it <= 8
-type ManyCopies = Int where 2 <= it <= 12
-
-// Runs `count` summaries like this one, each on rows of its own, both together and in turn.
-fn check_reads_together(band: Band, count: Int, pool: Int, cached: CachedChunks, pace: Pace) {
-  // A wide sum's narrow second block needs little memory, so it runs beside the next sum, and may
-  // push that one's line out of the cache. So those are compared with ones whose lines don't fit in
-  // it.
-  has_narrow_block = band.rows > 8 and 2000 < band.columns < 4000
-  cached_in_turn = if has_narrow_block { min(cached, band.rows - 1) } else { cached }
-  var in_turn = Bench.new(pool << 10, cached_in_turn * band_chunk_bytes)
-  var together = Bench.new(pool << 10, cached * band_chunk_bytes)
-  for i in 0..count {
-    own = Band { ..band, first_row: i * band.rows }
-    expected = own.expected()
-    together.open_plan(0, own.plan(), expected, band.columns)
-    in_turn.open_plan(0, own.plan(), expected, band.columns)
-    in_turn.run(pace)
-  }
-
-  together.run(pace)
-  expect (together.clients + in_turn.clients).all(client => client.is_complete())
-  expect 2 * together.hub.stats().reads <= 3 * in_turn.hub.stats().reads
-}
-
-test "wide sums take at most half as many reads again together as in turn" (
-  rows: Layers,
-  columns: Width,
-  count: Copies,
-  pool: PoolKibibytes,
-  cached: CachedChunks,
-  readers: FewReaders,
-) {
-  check_reads_together(Band { rows, columns }, count, pool, cached, Pace { readers })
-}
-
-test "a narrow block that runs beside a wide one costs it no more than the cache" {
-  band = Band { rows: 11, columns: 2001 }
-  check_reads_together(band, count: 3, pool: 5, cached: 12, pace: Pace { readers: 3 })
-}
-
-test "short summaries take at most half as many reads again together as in turn" (
-  kind: Kind,
-  rows: ShortLayers,
-  columns: Width,
-  count: ManyCopies,
-  pool: PoolKibibytes,
-  cached: CachedChunks,
-  readers: FewReaders,
-  is_slow: Bool,
-) {
-  pace = Pace { readers, habit: if is_slow { :slow } else { :eager } }
-  check_reads_together(Band { rows, columns, kind }, count, pool, cached, pace)
-}
-
-test "a short summary's last pass isn't pushed out of the cache by the next one" {
-  band = Band { rows: 1, columns: 513 }
-  check_reads_together(band, count: 2, pool: 1, cached: 1, pace: Pace { habit: :slow })
-}
-
-test "short summaries of many blocks don't fill the cache by reading ahead" {
-  band = Band { rows: 2, columns: 11828 }
-  check_reads_together(band, count: 7, pool: 101, cached: 17, pace: Pace {
-    readers: 8,
-    habit: :slow,
-  })
-}
-
-// How many of the largest chunks fit in the cache, at the budget that the server advises.
-fn advised_chunks(connections: ConnectionCount, readers: FewReaders) -> Int {
-  load = Load { connections, readers, largest_chunk: 1 << 20 }
-  _ = budget.divide(1, load) catch short {
-    return budget.divide(short.advised, load).cache_bytes / cached_bytes(1 << 20)
-  }
-
-  panic("no server starts with 1 MiB")
-}
-
-test "from the advised budget up, a lone slice or short summary reads each chunk once" (
-  kind: Kind?,
-  rows: ShortLayers,
-  connections: ConnectionCount,
-  pool: PoolKibibytes,
-  readers: FewReaders,
-  slowness: Slowness,
-  more_chunks: u8,
-) {
-  array = Frozen.of(catalog.parse_array("lone:8x18000:1x600"))
-  selectors: List<plan.Selector> = [plan.Selector { stop: rows }, plan.Selector {}]
-  summary = kind.map(each => plan.Summary { kind: each, axes: [0] })
-  cache_bytes = (advised_chunks(connections, readers) + more_chunks % 32) * cached_bytes(600)
-  var bench = Bench.new(pool << 10, cache_bytes)
-  bench.open_plan(
-    0,
-    Plan.new([array], plan.Query { array: "lone", selectors, summary }),
-    [],
-    1 << 20,
-  )
-
-  bench.run(Pace { readers, ending: :any_one, habit: :erratic(slowness) })
-  expect bench.clients[0].is_over and bench.hub.stats().reads == 30 * rows
-}
-
-fn Bench.open_band(edit self, band: Band, credit: Credit) {
-  @open_plan(0, band.plan(), band.expected(), credit)
 }
 
 test "later calls of any kind can't keep a sum waiting, even if they never stop coming" {

@@ -79,6 +79,11 @@ pub fn Sample.expected(self) -> List<Cell> {
 // `columns` of each of its rows, and a summary runs down the columns.
 pub data Band { first_row: Int = 0, rows: Int, columns: Int, kind: Kind? = some(:sum) }
 
+// The rows of a short summary and of a wide one, and enough columns for either to wait.
+pub type ShortLayers = Int where 1 <= it <= 8
+pub type WideLayers = Int where 9 <= it <= 12
+pub type Width = Int where 513 <= it <= 4000
+
 // What a chunk of `broad` takes in the cache.
 pub const band_chunk_bytes = cached_bytes(2000)
 

@@ -9,9 +9,8 @@ import socket
 import sys
 import time
 
-here = os.path.dirname(os.path.abspath(__file__))
-sys.path[:0] = [os.path.join(here, "../client"), os.path.join(here, "../test/support")]
-from server import Server
+sys.path.insert(0, os.path.join(os.path.dirname(os.path.abspath(__file__)), "../test"))
+from support.server import HEAT, Server
 
 PLANE = 4096 * 4096
 SUMS = [-12345415964, -5548273331]
@@ -21,7 +20,7 @@ def small_sum(client):
     return client.sum("heat", 0, ":1000", "5", "0:2")
 
 
-with Server("--array=heat:100000x4096x4096:16x64x64") as server:
+with Server(HEAT) as server:
     watcher = server.connect()
     corner = server.connect().slice("heat", "0", ":512", ":512")
     forgotten = server.connect().slice("heat", "0", ":", ":")

@@ -6,11 +6,10 @@
 import os
 import sys
 
-here = os.path.dirname(os.path.abspath(__file__))
-sys.path[:0] = [os.path.join(here, "../client"), os.path.join(here, "../test/support")]
-from server import Server
+sys.path.insert(0, os.path.join(os.path.dirname(os.path.abspath(__file__)), "../test"))
+from support.server import HEAT, Server
 
-with Server("--array=heat:100000x4096x4096:16x64x64") as server:
+with Server(HEAT) as server:
     client = server.connect()
     client.socket.settimeout(900)
     kinds = [client.min, client.argmin, client.max, client.argmax]

@@ -1,16 +1,9 @@
 #!/usr/bin/env python3
 """Takes the server's advice on --memory, and counts the reads of a lone call."""
-import os
 import re
-import subprocess
-import sys
 import tempfile
 
-here = os.path.dirname(os.path.abspath(__file__))
-sys.path[:0] = [os.path.join(here, "../client"), os.path.join(here, "support")]
-from server import Server
-
-FRAMES = ["--array=f:100000x1024x1024:1x1024x1024", "--read-delay=5ms"]
+from support.server import DELAY, FRAMES, Server
 
 
 def number_in(message):
@@ -19,7 +12,7 @@ def number_in(message):
 
 
 def advice_for(*options):
-    refusal = subprocess.run(Server(*options).command, capture_output=True, text=True, timeout=30)
+    refusal = Server(*options).run_to_exit()
     assert refusal.returncode == 2
     return number_in(refusal.stderr)
 
@@ -31,7 +24,7 @@ def warning_for(*options):
 
 
 def check_reads(memory):
-    with Server(*FRAMES, f"--memory={memory}") as server:
+    with Server(FRAMES, DELAY, f"--memory={memory}") as server:
         client = server.connect()
         for piece in client.slice("f", ":16", ":", ":", window=2**24).pieces():
             assert client.stats()["reads"] <= 16
@@ -39,16 +32,16 @@ def check_reads(memory):
                 last = piece.values[-1]
         assert last == -1228369300 and client.stats()["reads"] == 16
 
-    with Server(*FRAMES, f"--memory={memory}") as server:
+    with Server(FRAMES, DELAY, f"--memory={memory}") as server:
         client = server.connect()
         assert client.sum("f", 0, ":8", ":", ":").result()[0] == 59928847
         assert client.stats()["reads"] == 8
 
 
-advised = advice_for(*FRAMES, "--memory=256")
+advised = advice_for(FRAMES, DELAY, "--memory=256")
 assert advised <= 600
 check_reads(advised)
-assert not warning_for(*FRAMES) and not warning_for(*FRAMES, f"--memory={advised}")
+assert not warning_for(FRAMES, DELAY) and not warning_for(FRAMES, DELAY, f"--memory={advised}")
 for memory in [401, advised - 1]:
-    assert number_in(warning_for(*FRAMES, f"--memory={memory}")) == advised
-assert number_in(warning_for(*FRAMES, "--connections=183")) == advice_for(*FRAMES, "--connections=183", "--memory=1")
+    assert number_in(warning_for(FRAMES, DELAY, f"--memory={memory}")) == advised
+assert number_in(warning_for(FRAMES, DELAY, "--connections=183")) == advice_for(FRAMES, DELAY, "--connections=183", "--memory=1")

@@ -1,12 +1,9 @@
 #!/usr/bin/env python3
 """Checks the built server's answers against the formula in README.md, through the Python client."""
 import itertools
-import os
 import random
-import sys
 
-sys.path[:0] = [os.path.join(os.path.dirname(os.path.abspath(__file__)), folder) for folder in ("../client", "support")]
-from server import Server
+from support.server import Server
 from slices import CallError
 
 ARRAYS = {

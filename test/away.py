@@ -1,15 +1,9 @@
 #!/usr/bin/env python3
 """Checks on real sockets that the Python client gets its results when it comes back."""
-import os
 import socket
-import sys
 import time
 
-here = os.path.dirname(os.path.abspath(__file__))
-sys.path[:0] = [os.path.join(here, "../client"), os.path.join(here, "support")]
-from server import Server
-
-HEAT = "--array=heat:100000x4096x4096:16x64x64"
+from support.server import HEAT, Server
 
 
 def check_full_server():

@@ -1,21 +1,16 @@
 #!/usr/bin/env python3
 """Checks that the Python client stands up to what people do in a notebook."""
-import contextlib
 import itertools
 import math
-import os
 import random
 import signal
 import socket
 import sys
 import time
 
-here = os.path.dirname(os.path.abspath(__file__))
-sys.path[:0] = [os.path.join(here, "../client"), os.path.join(here, "support")]
-from server import Server
-from slices import Client, Piece
-
-ARRAYS = ["heat:100000x4096x4096:16x64x64", "fine:2147483648:1", "coarse:262144:262144"]
+from support.checks import raised, wait_until_over
+from support.server import HEAT, Server, with_fake_server
+from slices import Piece
 
 
 def check_interrupted_wait(server):
@@ -171,15 +166,6 @@ def check_drawn_pieces():
         assert total < 2
 
 
-def with_fake_server():
-    """Returns a client, and the other end of its connection."""
-    with socket.create_server(("127.0.0.1", 0)) as listener:
-        client = Client(*listener.getsockname())
-        peer, _ = listener.accept()
-    client.socket.settimeout(10)
-    return client, peer
-
-
 def check_huge_sums():
     client, peer = with_fake_server()
     sums = [-(2**91), 2**91 - 2**60, 2**63, -1]
@@ -196,11 +182,8 @@ def check_places(server):
     peaks = client.argmax("heat", (1, 2), "15:17", ":100", ":100")
     missing = client.argmin("missing", 0, ":")
     assert "reads" in client.stats() and missing.error == "no_such_array"
-    with contextlib.suppress(ValueError):
-        client.max("heat", (), ":", ":", ":")
-        assert False, "an empty list of axes would cost the connection"
-    while not peaks.is_over:
-        client.exchange()
+    assert raised(ValueError, lambda: client.max("heat", (), ":", ":", ":")), "this would cost the connection"
+    wait_until_over(peaks)
     client.close()
     assert peaks.result() == [(15, 76, 70), (16, 80, 95)]
 
@@ -222,27 +205,21 @@ def check_result_and_pieces(server):
     call = server.connect().slice("heat", 0, 0, "63:65")
     assert call.result() == call.result() == [105797191, -925025189]
     first = next(call.pieces())
-    with contextlib.suppress(ValueError):
-        call.result()
-        assert False, "a piece is missing from this result"
+    assert raised(ValueError, call.result)
     [other] = call.pieces()
     assert sorted([*first.cells(), *other.cells()]) == [((0, 0, 63), 105797191), ((0, 0, 64), -925025189)]
 
 
 def check_shutdown():
     """A call that had finished keeps its result, and one that hadn't is told why it won't."""
-    with Server(f"--array={ARRAYS[0]}") as server:
+    with Server(HEAT) as server:
         client = server.connect()
         finished, unfinished = client.slice("heat", 0, 0, ":2"), client.slice("heat", 0, 0, ":2", window=0)
         finished.result()
         client.stats()
         server.process.send_signal(signal.SIGTERM)
         assert server.process.wait(30) == 0
-        try:
-            unfinished.result()
-            assert False, "it had no credit"
-        except ConnectionError as error:
-            assert error.args == ("shutting_down",)
+        assert raised(ConnectionError, unfinished.result).args == ("shutting_down",)
         assert finished.result() == [1832589508, 1095986668]
 
 
@@ -252,7 +229,7 @@ check_drawn_pieces()
 check_end_while_sending()
 check_huge_sums()
 check_shutdown()
-with Server(*[f"--array={array}" for array in ARRAYS]) as running:
+with Server(HEAT, "--array=fine:2147483648:1", "--array=coarse:262144:262144") as running:
     check_interrupt_at_every_line(running, signal.SIGINT)
     check_interrupt_at_every_line(running, signal.SIGALRM)
     check_interrupted_wait(running)

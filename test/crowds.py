@@ -3,16 +3,10 @@
 import itertools
 import os
 import random
-import sys
 import time
 
-here = os.path.dirname(os.path.abspath(__file__))
-sys.path[:0] = [os.path.join(here, "../client"), os.path.join(here, "support")]
-from server import Server
-
-HEAT = "--array=heat:100000x4096x4096:16x64x64"
-FRAMES = "--array=f:100000x1024x1024:1x1024x1024"
-DELAY = "--read-delay=5ms"
+from support.checks import skip_without_proc
+from support.server import DELAY, FRAMES, HEAT, Server
 
 
 def busy_seconds(server):
@@ -106,11 +100,7 @@ def check_shared_reads():
         assert crowd.stats()["reads"] == 6
 
 
-if not os.path.exists("/proc/self/task"):
-    with open(os.environ["SKIP_FILE"], "w") as reason:
-        reason.write("the server's CPU time is read from /proc")
-    sys.exit()
-
+skip_without_proc("the server's CPU time is read from /proc")
 check_shared_reads()
 check_any_pile()
 check_new_crowd()

@@ -1,13 +1,10 @@
 #!/usr/bin/env python3
 """Collects whole frames of 2048x2048 values, and checks the client's time and memory."""
-import os
 import resource
 import sys
 import time
 
-here = os.path.dirname(os.path.abspath(__file__))
-sys.path[:0] = [os.path.join(here, "../client"), os.path.join(here, "support")]
-from server import Server
+from support.server import HEAT, Server
 
 FRAME = ":2048", ":2048"
 
@@ -22,8 +19,8 @@ def collect(call):
 
 
 # The arrays have the same name, and so the same values. Thin chunks give the most rows to copy.
-for chunk in ["16x64x64", "2x2048x1"]:
-    with Server(f"--array=heat:100000x4096x4096:{chunk}") as server:
+for array in [HEAT, HEAT.replace("16x64x64", "2x2048x1")]:
+    with Server(array) as server:
         client = server.connect()
         greatest = collect(client.max("heat", 0, ":2", *FRAME))
         least = collect(client.min("heat", 0, ":2", *FRAME))

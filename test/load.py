@@ -1,12 +1,9 @@
 #!/usr/bin/env python3
 """Fills every connection with the largest calls, and checks progress and the real peak memory."""
-import os
-import sys
 import time
 
-here = os.path.dirname(os.path.abspath(__file__))
-sys.path[:0] = [os.path.join(here, "../client"), os.path.join(here, "support")]
-from server import Server
+from support.checks import skip_without_proc
+from support.server import Server
 
 MAX_CALLS = 256
 PLENTY = 2**59
@@ -104,11 +101,7 @@ def check_busy_connection():
             time.sleep(0.1)
 
 
-if not os.path.exists("/proc/self/status"):
-    with open(os.environ["SKIP_FILE"], "w") as reason:
-        reason.write("peak memory is read from /proc")
-    sys.exit()
-
+skip_without_proc("peak memory is read from /proc")
 check_busy_connection()
 
 # Chunks just over a power of two waste the most in the allocator.

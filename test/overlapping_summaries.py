@@ -3,12 +3,7 @@
 
 The results come to over a gigabyte, so this reads the socket itself and keeps only two of them.
 """
-import os
-import sys
-
-here = os.path.dirname(os.path.abspath(__file__))
-sys.path[:0] = [os.path.join(here, "../client"), os.path.join(here, "support")]
-from server import Server
+from support.server import Server
 
 CALLS = 40
 FRAME = 1024 * 1024

@@ -3,17 +3,13 @@
 import contextlib
 import itertools
 import multiprocessing
-import os
 import sys
 import time
 from concurrent.futures import ThreadPoolExecutor
 
-here = os.path.dirname(os.path.abspath(__file__))
-sys.path[:0] = [os.path.join(here, "../client"), os.path.join(here, "support")]
-from server import Server
+from support.server import HEAT, Server
 from slices import Call, Client
 
-HEAT = "--array=heat:100000x4096x4096:16x64x64"
 
 # Only the client's own methods call these. Any other method is tried, even one that's added later.
 HELPERS = {"take_piece", "resume", "give_back", "queue", "queue_question", "flush", "write", "read", "take_message"}

@@ -1,15 +1,9 @@
 #!/usr/bin/env python3
 """Pauses calls on the built server, through the Python client."""
-import os
 import random
-import sys
 import time
 
-here = os.path.dirname(os.path.abspath(__file__))
-sys.path[:0] = [os.path.join(here, "../client"), os.path.join(here, "support")]
-from server import Server
-
-HEAT = "--array=heat:100000x4096x4096:16x64x64"
+from support.server import DELAY, HEAT, Server
 
 
 def settle(client):
@@ -19,7 +13,7 @@ def settle(client):
 
 
 def check_paused_while_waiting():
-    with Server(HEAT, "--read-delay=5ms") as server:
+    with Server(HEAT, DELAY) as server:
         client = server.connect()
         probe = client.slice("heat", ":20000", "100", "100")
         probe.pause()
@@ -113,7 +107,7 @@ def check_largest_calls():
 
 
 check_paused_while_waiting()
-with Server(HEAT, "--read-delay=5ms") as running:
+with Server(HEAT, DELAY) as running:
     check_usual_window(running)
     check_paused_after_every_piece(running)
 check_busy_connection()

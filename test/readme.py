@@ -4,13 +4,11 @@ import contextlib
 import io
 import os
 import re
-import sys
 
-here = os.path.dirname(os.path.abspath(__file__))
-sys.path[:0] = [os.path.join(here, "../client"), os.path.join(here, "support")]
-from server import Server
+from support import PROJECT
+from support.server import Server
 
-with open(os.path.join(here, "../README.md"), encoding="utf-8") as file:
+with open(os.path.join(PROJECT, "README.md"), encoding="utf-8") as file:
     readme = file.read()
 
 examples = re.findall(r"```python\n(.*?)```", readme, re.DOTALL)

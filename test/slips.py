@@ -1,28 +1,17 @@
 #!/usr/bin/env python3
 """Checks that a slip in one call's arguments costs no other call."""
-import os
 import random
 import select
 import socket
-import sys
 import time
 
-here = os.path.dirname(os.path.abspath(__file__))
-sys.path[:0] = [os.path.join(here, "../client"), os.path.join(here, "support")]
-from server import Server
-from slices import CallError, Client
+from support.checks import raised
+from support.server import DELAY, HEAT, Server, with_fake_server
+from slices import CallError
 
 KINDS = ["slice", "sum", "min", "max", "argmin", "argmax"]
 ODD_VALUES = [None, True, 1.0, 1e6, -1, 10**30, -10**30, b"0", slice(0, 2), range(2), [], (0, 1), (0, 1.0), ""]
 SCRAPS = [*"0019::::,,+- \t\f\v\r\n\0_.eé٣²\xa0\x1c\x85\u2028\ud800", "9" * 30, "heat"]
-
-
-def raised(kind, work):
-    try:
-        work()
-    except kind as error:
-        return error
-    return None
 
 
 def check_slips(client):
@@ -50,12 +39,6 @@ def check_no_window(client):
         assert raised(TimeoutError, wait)
         assert 0.9 < time.monotonic() - started < 3 and time.process_time() - used < 0.1
     client.socket.settimeout(120)
-
-
-def with_silent_server():
-    """Returns a client, and the other end of its connection."""
-    with socket.create_server(("127.0.0.1", 0)) as listener:
-        return Client(*listener.getsockname()), listener.accept()[0]
 
 
 def draw_call(rng):
@@ -93,7 +76,7 @@ def check_drawn_arguments(server):
         has_no_axis = kind != "slice" and words[2] in ("", [])
         is_slip = has_no_axis or b"\r" in line or b"\n" in line[:-1] or says_bye(server, line)
 
-        client, peer = with_silent_server()
+        client, peer = with_fake_server()
         error = raised(ValueError, lambda: getattr(client, kind)(*words[1:], window=words[0]))
         assert bool(error) == is_slip, line
         assert not error or not (client.calls or client.unanswered or client.unsent), line
@@ -105,7 +88,7 @@ def check_drawn_arguments(server):
 def check_waits_are_quiet():
     """While nothing comes, a wait sends nothing and times out, whatever the window."""
     for window in [0, 1, 2, 3, 2**60]:
-        client, peer = with_silent_server()
+        client, peer = with_fake_server()
         client.socket.settimeout(0.05)
         call = client.slice("heat", 0, 0, 0, window=window)
         peer.recv(99)
@@ -114,7 +97,7 @@ def check_waits_are_quiet():
 
 
 check_waits_are_quiet()
-with Server("--array=heat:100000x4096x4096:16x64x64", "--read-delay=5ms") as server:
+with Server(HEAT, DELAY) as server:
     notebook = server.connect()
     probe = notebook.slice("heat", ":20000", "100", "100")
     probe.pause()

@@ -1,25 +1,15 @@
 #!/usr/bin/env python3
 """Runs summaries along several axes at their real sizes."""
-import os
-import sys
 import time
 
-here = os.path.dirname(os.path.abspath(__file__))
-sys.path[:0] = [os.path.join(here, "../client"), os.path.join(here, "support")]
-from server import Server
+from support.checks import counts, wait_until_over
+from support.server import HEAT, Server
 
-HEAT = "--array=heat:100000x4096x4096:16x64x64"
 FRAME = 256 * 256
 
 
-def counts(client):
-    stats = client.stats()
-    return stats["calls"], stats["held"]
-
-
 def positions(call):
-    while not call.is_over:
-        call.client.exchange()  # This gives no credit.
+    wait_until_over(call)
     cells = sorted(cell for piece in call.pieces() for cell in piece.cells())
     assert len({point for point, _ in cells}) == len(cells)
     return [value for _, value in cells]

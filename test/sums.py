@@ -1,12 +1,9 @@
 #!/usr/bin/env python3
 """Opens sums of whole frames that don't fit in their connection's pool together."""
-import os
-import sys
 import time
 
-here = os.path.dirname(os.path.abspath(__file__))
-sys.path[:0] = [os.path.join(here, "../client"), os.path.join(here, "support")]
-from server import Server
+from support.checks import counts, wait_until_over
+from support.server import Server
 
 FRAME = 256 * 256
 SHORT = [f"{20 * i}:{20 * i + 20}" for i in range(16)]
@@ -46,11 +43,6 @@ def prompt_result(call):
     return call.result()
 
 
-def counts(client):
-    stats = client.stats()
-    return stats["calls"], stats["held"]
-
-
 def check_calls_that_never_wait():
     with fresh_server() as server:
         client = server.connect()
@@ -71,8 +63,7 @@ def check_cancels(totals):
         assert kept.ranges and dropped.ranges
         for call in [dropped, *ahead]:
             call.cancel()
-        while not kept.is_over:
-            client.exchange()  # Unlike `result`, this gives no credit.
+        wait_until_over(kept)
         assert all(call.error == "canceled" for call in [dropped, *ahead])
         assert kept.result() == totals[0] and counts(client) == (0, 0)
 

@@ -1,18 +1,14 @@
 #!/usr/bin/env python3
 """Opens many short summaries of whole frames, which don't fit in their connection's pool together."""
-import os
-import sys
 import time
 
-here = os.path.dirname(os.path.abspath(__file__))
-sys.path[:0] = [os.path.join(here, "../client"), os.path.join(here, "support")]
-from server import Server
+from support.server import DELAY, FRAMES, Server
 
 FRAME = 1024 * 1024
 
 
 def fresh_server():
-    return Server("--array=f:100000x1024x1024:1x1024x1024", "--read-delay=5ms")
+    return Server(FRAMES, DELAY)
 
 
 def open_week(summary, week, window=FRAME):

@@ -14,7 +14,7 @@ def number_in(message):
 def advice_for(*options):
     refusal = Server(*options).run_to_exit()
     assert refusal.returncode == 2
-    return number_in(refusal.stderr)
+    return number_in(refusal.stderr.splitlines()[0])  # A development build goes on with a trace.
 
 
 def warning_for(*options):
@@ -44,4 +44,5 @@ check_reads(advised)
 assert not warning_for(FRAMES, DELAY) and not warning_for(FRAMES, DELAY, f"--memory={advised}")
 for memory in [401, advised - 1]:
     assert number_in(warning_for(FRAMES, DELAY, f"--memory={memory}")) == advised
-assert number_in(warning_for(FRAMES, DELAY, "--connections=183")) == advice_for(FRAMES, DELAY, "--connections=183", "--memory=1")
+crowded = [FRAMES, DELAY, "--connections=183"]
+assert number_in(warning_for(*crowded)) == advice_for(*crowded, "--memory=1")

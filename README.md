@@ -310,7 +310,7 @@ and none of their code runs.
 - Reading commands and options, the other messages, and that the bytes taken for sending reach
   the socket. The Python client has no proofs either, and test/client.py interrupts a short session
   at each line that it runs. test/owner.py tries each of its methods from a worker and a second thread,
-  and test/slips.py compares the arguments that it refuses with the server's answers. test/frames.py
+  and test/slips.py compares the arguments that it refuses with the server's answers. test/client_time_and_memory.py
   checks its time and memory, and test/readme.py runs the examples above.
 - That the answer to a `pause` doesn't wait for a read or another call. test/pause.py tries it beside
   255 calls that have seconds of work in the cache, and checks the client's window across pauses.
@@ -321,8 +321,8 @@ and none of their code runs.
   with up to 8 readers, and as a whole server on a simulated network.
 - That a summary asks for a share that's large enough, that it does get one in the end, and that wide
   ones, or short ones, take at most one and a half times the reads together that they take in turn. Sizes,
-  pools and caches are drawn at random, for summaries that have no chunks in common. test/sums.py,
-  test/summaries.py and test/weeks.py try the real server. For wide sums whose blocks differ in size, the
+  pools and caches are drawn at random, for summaries that have no chunks in common.
+  test/wide_summaries_wait.py and test/short_summaries_wait.py try the real server. For wide sums whose blocks differ in size, the
   count in turn is one in which a line doesn't fit in the cache.
 - That at the advised budget a lone slice or short summary reads each chunk once, with reads that end in
   any order and a client of any speed. test/advice.py tries the real server, and its warning.

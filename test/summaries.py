@@ -1,11 +1,9 @@
 #!/usr/bin/env python3
-"""Runs summaries along several axes at their real sizes."""
+"""Checks summaries along several axes at their real sizes, for their values and their reads."""
 import time
 
 from support.checks import counts, wait_until_over
 from support.server import HEAT, Server
-
-FRAME = 256 * 256
 
 
 def positions(call):
@@ -35,37 +33,6 @@ def check_sums_of_2_to_the_32():
         assert fitting.values.itemsize == 8 and isinstance(larger.values, list)
 
 
-def tight_server():
-    return Server("--array=g:1000x1000x256x256:1x1x256x256", "--memory=64", "--connections=4")
-
-
-def open_wide(client, i, window=FRAME):
-    return client.argmax("g", (0, 1), f"{4 * i}:{4 * i + 4}", ":5", ":", ":", window=window)
-
-
-def check_wide_summaries():
-    with tight_server() as server:
-        client = server.connect()
-        places = [positions(open_wide(client, i)) for i in range(16)]
-        assert (places[0][0], places[15][0]) == (131137536, 3997827072)
-        reads_in_turn = client.stats()["reads"]
-
-    with tight_server() as server:
-        client = server.connect()
-        calls = [open_wide(client, i) for i in range(16)]
-        assert [positions(call) for call in calls] == places
-        assert client.stats()["reads"] <= 1.5 * reads_in_turn
-
-    with tight_server() as server:
-        client = server.connect()
-        short = [open_wide(client, i, window=5000) for i in range(15)]
-        assert positions(open_wide(client, 15)) == places[15]
-        assert counts(client) == (15, 0) and all(call.arrived == 5000 for call in short)
-        for call in short:
-            client.send("credit", call.id, FRAME - 5000)
-        assert [positions(call) for call in short] == places[:15]
-
-
 def check_2_to_the_60_chunks():
     with Server("--array=big:2147483648x536870912:1x1") as server:
         client = server.connect()
@@ -80,6 +47,5 @@ def check_2_to_the_60_chunks():
 
 
 check_all_kinds_share_reads()
-check_wide_summaries()
 check_2_to_the_60_chunks()
 check_sums_of_2_to_the_32()

@@ -94,7 +94,8 @@ test "notebooks that each open several wide sums at once get all of their totals
   })
 }
 
-// test/sums.py compares this with the same sums at once. Its counts vary with the machine's load.
+// test/wide_summaries_wait.py compares this with the same sums at once. Its counts vary with the
+// machine's load.
 test "sums of whole frames take at most 2,600 reads one after another" with scenarios {
   with_server(
     :small,

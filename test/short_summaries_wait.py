@@ -1,18 +1,16 @@
 #!/usr/bin/env python3
-"""Opens many short summaries of whole frames, which don't fit in their connection's pool together."""
+"""Checks that short summaries which don't fit in their connection's pool together wait for it, and
+only for each other. Each is of a week of whole frames."""
 import time
 
+from support.checks import check_beside_stalled_calls
 from support.server import DELAY, FRAMES, Server
 
 FRAME = 1024 * 1024
 
 
-def fresh_server():
-    return Server(FRAMES, DELAY)
-
-
-def open_week(summary, week, window=FRAME):
-    return summary("f", 0, f"{7 * week}:{7 * week + 7}", ":", ":", window=window)
+def open_week(client, week, window=FRAME, kind="sum"):
+    return getattr(client, kind)("f", 0, f"{7 * week}:{7 * week + 7}", ":", ":", window=window)
 
 
 def corners(call):
@@ -28,10 +26,10 @@ def corners(call):
 
 
 def check_together(kind, weeks, max_reads):
-    with fresh_server() as server:
+    with Server(FRAMES, DELAY) as server:
         client, watcher = server.connect(), server.connect()
         results = []
-        for call in [open_week(getattr(client, kind), week) for week in range(weeks)]:
+        for call in [open_week(client, week, kind=kind) for week in range(weeks)]:
             while not call.is_over:
                 client.exchange()
                 assert watcher.stats()["reads"] <= max_reads
@@ -39,17 +37,14 @@ def check_together(kind, weeks, max_reads):
         return results
 
 
-def check_short_of_credit():
-    with fresh_server() as server:
-        client = server.connect()
-        short = [open_week(client.sum, week, window=5000) for week in range(51)]
-        assert corners(open_week(client.sum, 51))[1] == 1519727734
-        stats = client.stats()
-        assert (stats["calls"], stats["held"]) == (51, 0) and all(call.arrived == 5000 for call in short)
+def check_out_of_credit():
+    with Server(FRAMES, DELAY) as server:
+        _, last = check_beside_stalled_calls(server.connect(), open_week, 52)
+        assert corners(last)[1] == 1519727734
 
 
 def check_beside_wide_sums():
-    with fresh_server() as server:
+    with Server(FRAMES, DELAY) as server:
         client = server.connect()
         for i in range(16):
             client.sum("f", 0, f"{5000 * i}:{5000 * i + 5000}", ":", ":")
@@ -62,5 +57,5 @@ totals = check_together("sum", 52, 546)
 assert (totals[0][0], totals[51][1]) == (1312534162, 1519727734)
 check_together("argmax", 52, 546)
 assert check_together("sum", 104, 1092)[:52] == totals
-check_short_of_credit()
+check_out_of_credit()
 check_beside_wide_sums()

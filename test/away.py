@@ -36,8 +36,8 @@ def check_many_waiting_pieces():
         client.socket.setsockopt(socket.SOL_SOCKET, socket.SO_SNDBUF, 1 << 16)
         client.socket.settimeout(30)
         thin = client.slice("line", ":", window=90000)
-        while len(thin.waiting) < 90000:
-            client.exchange()
+        while len(thin._waiting) < 90000:
+            client._connection.exchange()
         client.slice("heat", "0", ":", ":")
         time.sleep(1)
         assert len(thin.result()) == 100000

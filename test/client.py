@@ -10,7 +10,7 @@ import time
 
 from support.checks import raised, wait_until_over
 from support.server import HEAT, Server, with_fake_server
-from slices import Piece
+from slices import Call, Client, Piece
 
 
 def check_interrupted_wait(server):
@@ -114,7 +114,7 @@ def check_many_commands(server):
     commands = [
         lambda: calls.append(client.slice("fine", rng.randrange(2**31), window=0)),
         lambda: calls.append(client.sum("missing", 0, ":")),
-        lambda: client.send("credit", rng.choice(calls).id, 0),
+        lambda: client._connection.send("credit", rng.choice(calls).id, 0),
         lambda: rng.choice(calls).pause(),
         lambda: rng.choice(calls).cancel(),
     ]
@@ -124,7 +124,7 @@ def check_many_commands(server):
         call.cancel()
     assert sum(len(piece.values) for piece in plane.pieces()) == 4096 * 4096
     client.stats()
-    assert not client.calls
+    assert not client._connection.calls
 
 
 def timed(work):
@@ -193,11 +193,21 @@ def check_end_while_sending():
     client, peer = with_fake_server()
     call = client.slice("fine", ":2", window=2)
     peer.sendall(b"open 1 0:2:1\npiece 1 i32 2 0 0:2:1\n" + bytes(8))
-    while not call.waiting:
-        client.exchange()
-    client.queue("x" * (32 << 20))  # more than the sockets hold
+    while not call._waiting:
+        client._connection.exchange()
+    client._connection.queue("x" * (32 << 20))  # more than the sockets hold
     peer.sendall(b"done 1\n")
     assert call.result() == [0, 0]
+
+
+def check_help():
+    """A notebook's help() shows only the methods that are for users, and describes each."""
+    for kind, expected in [
+        (Client, "slice sum min max argmin argmax arrays stats close"),
+        (Call, "result pieces pause cancel"),
+    ]:
+        shown = [name for name in vars(kind) if not name.startswith("_")]
+        assert shown == expected.split() and all(getattr(kind, name).__doc__ for name in shown)
 
 
 def check_result_and_pieces(server):
@@ -227,6 +237,7 @@ signal.signal(signal.SIGINT, signal.default_int_handler)  # A background job sta
 signal.signal(signal.SIGALRM, signal.default_int_handler)
 check_drawn_pieces()
 check_end_while_sending()
+check_help()
 check_huge_sums()
 check_shutdown()
 with Server(HEAT, "--array=fine:2147483648:1", "--array=coarse:262144:262144") as running:

@@ -54,7 +54,7 @@ def check(memory, connections, chunk):
                 first = (n * 8 + i % 8) * rows
                 ranges = f"{first}:{first + 2 * rows}", ":", ":"
                 open_one(deaf, i, ranges, window=0)
-            deaf.socket.sendall(b"".join(b"credit %d %d\n" % (id, PLENTY) for id in deaf.calls))
+            deaf.socket.sendall(b"".join(b"credit %d %d\n" % (id, PLENTY) for id in deaf._connection.calls))
         stats = wait_until_still(live)
         assert stats["calls"] == connections * MAX_CALLS - 2, stats
 

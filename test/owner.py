@@ -10,16 +10,9 @@ from concurrent.futures import ThreadPoolExecutor
 from support.server import HEAT, Server
 from slices import Call, Client
 
-
-# Only the client's own methods call these. Any other method is tried, even one that's added later.
-HELPERS = {"take_piece", "resume", "give_back", "queue", "queue_question", "flush", "write", "read", "take_message"}
 ARGUMENTS = {
     "slice": ["heat", 1, 0, 0],
     **dict.fromkeys(["sum", "min", "max", "argmin", "argmax"], ["heat", 0, 1, 0, 0]),
-    "summarize": ["argmax", "heat", 0, [1, 0, 0], 1],
-    "open": ["slice", 1, "heat", 1, 0, 0],
-    "ask": ["list"],
-    "send": ["list"],
 }
 
 
@@ -66,19 +59,24 @@ def check_second_thread(server):
 
 
 def every_use(call, pieces):
+    """Every method that's for users is tried, even one that's added later."""
     uses = {"next": lambda: next(pieces)}
     for owner, kind in [(call.client, Client), (call, Call)]:
         for name in vars(kind):
-            if not name.startswith("_") and name not in HELPERS:
+            if not name.startswith("_"):
                 uses[name] = lambda method=getattr(owner, name), name=name: method(*ARGUMENTS.get(name, []))
     return uses
 
 
+def state_of(call):
+    return repr([vars(call.client), vars(call.client._connection), vars(call)])
+
+
 def check_all_are_refused(call, uses):
-    before = repr([vars(call.client), vars(call)])
+    before = state_of(call)
     for name, use in uses.items():
         assert is_refused(use), name
-        assert repr([vars(call.client), vars(call)]) == before, name
+        assert state_of(call) == before, name
 
 
 def check_every_use_in_a_worker(server):
@@ -98,7 +96,7 @@ def at_each_line(visit):
         if frame.f_globals["__name__"] != "slices":
             return None
         if event == "line":
-            visit(frame.f_code.co_name)
+            visit(frame)
         return trace
 
     sys.settrace(trace)
@@ -108,6 +106,11 @@ def at_each_line(visit):
         sys.settrace(None)
 
 
+def is_at_work(frame):
+    """Whether this is anywhere but in the code that takes and releases the client."""
+    return frame.f_code.co_name not in ("checked", "_next_piece", "run", "release")
+
+
 def check_every_use_at_every_line(server):
     """Wherever one thread is in its work, another's tries cost it nothing, even in a loop over pieces."""
     client = server.connect()
@@ -115,8 +118,8 @@ def check_every_use_at_every_line(server):
     pieces = row.pieces()
     uses = every_use(row, pieces)
     with ThreadPoolExecutor(1) as other:
-        def intrude(function):
-            if function in HELPERS | {"exchange", "assemble"}:
+        def intrude(frame):
+            if is_at_work(frame):
                 other.submit(check_all_are_refused, row, uses).result()
 
         with at_each_line(intrude):

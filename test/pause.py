@@ -36,13 +36,13 @@ def check_usual_window(server):
             action()
         next(pieces)
         settle(client)
-        assert call.unspent == 0
+        assert call._unspent == 0
         call.pause()
         settle(client)
-        assert call.unspent + call.arrived - call.credited == window and not call.is_over
-        arrived = call.arrived
+        assert call._unspent + call._arrived - call._credited == window and not call.is_over
+        arrived = call._arrived
         assert len(client.slice("heat", ":2000", "100", "100").result()) == 2000
-        assert call.arrived == arrived
+        assert call._arrived == arrived
         call.cancel()
 
 
@@ -67,7 +67,7 @@ def check_busy_connection():
             others = [client.argmax("frame", (0, 1), ":", ":", window=0) for _ in range(255)]
             settle(client)
 
-            probe.is_paused = True
+            probe._is_paused = True
             pause = b"credit %d 5\npause %d\n" % (probe.id, probe.id)
             credits = b"".join(b"credit %d 1\n" % call.id for call in others)
             started = time.monotonic()
@@ -77,12 +77,12 @@ def check_busy_connection():
                 client.socket.sendall(credits)
                 time.sleep(0.05)
                 client.socket.sendall(pause)
-            while not probe.unspent:
-                client.exchange()
+            while not probe._unspent:
+                client._connection.exchange()
             waited = time.monotonic() - started
             probe.cancel()
-            while client.calls:
-                client.exchange()
+            while client._connection.calls:
+                client._connection.exchange()
             assert waited < (time.monotonic() - started) / 2, waited
             assert all(call.result() == peak for call in others)
 
@@ -94,14 +94,14 @@ def check_largest_calls():
         kinds = [client.sum, client.min, client.max, client.argmin, client.argmax]
         calls = [kinds[i % 5]("big", 0 if i % 2 else (0, 1), ":", ":", ":", window=2**60) for i in range(255)]
         calls.append(client.slice("big", ":", ":", ":", window=2**60))
-        while not calls[-1].arrived:
-            client.exchange()
+        while not calls[-1]._arrived:
+            client._connection.exchange()
         assert client.stats()["held"] > 0
         for call in calls:
             call.pause()
         stats = settle(client)
         assert (stats["calls"], stats["held"]) == (256, 0), stats
-        assert all(call.arrived + call.unspent == 2**60 for call in calls)
+        assert all(call._arrived + call._unspent == 2**60 for call in calls)
         time.sleep(1)
         assert client.stats()["reads"] == stats["reads"]
 

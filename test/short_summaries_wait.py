@@ -31,7 +31,7 @@ def check_together(kind, weeks, max_reads):
         results = []
         for call in [open_week(client, week, kind=kind) for week in range(weeks)]:
             while not call.is_over:
-                client.exchange()
+                client._connection.exchange()
                 assert watcher.stats()["reads"] <= max_reads
             results.append(corners(call))
         return results

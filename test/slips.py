@@ -79,7 +79,8 @@ def check_drawn_arguments(server):
         client, peer = with_fake_server()
         error = raised(ValueError, lambda: getattr(client, kind)(*words[1:], window=words[0]))
         assert bool(error) == is_slip, line
-        assert not error or not (client.calls or client.unanswered or client.unsent), line
+        connection = client._connection
+        assert not error or not (connection.calls or connection.unanswered or connection.unsent), line
         client.close()
         with peer, peer.makefile("rb") as commands:
             assert commands.read().removeprefix(b"" if error else b"list\n") == (b"" if error else line)

@@ -64,14 +64,14 @@ def check_out_of_credit(open_call, results):
         stalled, last = check_beside_stalled_calls(client, open_call, CALLS)
         assert values(last) == results[-1]
         for call in stalled:
-            client.send("credit", call.id, FRAME - call.window)
+            client._connection.send("credit", call.id, FRAME - call.window)
         assert [values(call) for call in stalled] == results[:-1]
 
 
 def prompt_result(call):
     deadline = time.monotonic() + 2
     while not call.is_over:
-        call.client.exchange()
+        call.client._connection.exchange()
         assert time.monotonic() < deadline, "a call waited for the long sums"
     return call.result()
 

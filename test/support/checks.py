@@ -21,7 +21,7 @@ def counts(client):
 def wait_until_over(call):
     """Unlike `result`, this gives no credit."""
     while not call.is_over:
-        call.client.exchange()
+        call.client._connection.exchange()
 
 
 def check_beside_stalled_calls(client, open_call, count):
@@ -30,7 +30,7 @@ def check_beside_stalled_calls(client, open_call, count):
     stalled = [open_call(client, number, window=5000) for number in range(count - 1)]
     last = open_call(client, count - 1)
     wait_until_over(last)
-    assert counts(client) == (count - 1, 0) and all(call.arrived == 5000 for call in stalled)
+    assert counts(client) == (count - 1, 0) and all(call._arrived == 5000 for call in stalled)
     return stalled, last
 
 

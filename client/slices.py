@@ -234,6 +234,19 @@ class Call:
             raise CallError(self.error)
         return False
 
+    def _receive(self, piece):
+        self._arrived += len(piece.values)
+        self._waiting.append((piece, self._arrived))
+
+    def _take_back(self, credit):
+        """Keeps the credit that a pause has handed back."""
+        self._unspent += credit
+        if not self._is_paused:
+            self._resume()  # Its results were asked for before this answer came.
+
+    def _end(self, error):
+        self.is_over, self.error = True, error
+
     def _resume(self):
         """Queues the credit that pauses have handed back."""
         self._is_paused = False
@@ -332,45 +345,32 @@ class Connection:
         if not data:
             self.end = "the server closed the connection"
         self.received += data
-        while self.take_message():
-            pass
+        while message := first_message(self.received):
+            kind, words, values, size = message
+            self.act_on(kind, words, values)
+            del self.received[:size]
 
-    def take_message(self):
-        """Returns False if the next one hasn't all come."""
-        size = self.received.find(b"\n") + 1
-        if size == 0:
-            return False
-        kind, *words = self.received[:size].decode().split()
-        if kind == "bye":
-            self.end = words[0]
+    def act_on(self, kind, words, values):
+        if kind == "piece":
+            id, _, _, offset, *label = words
+            self.calls[int(id)]._receive(Piece(parse_ranges(label), int(offset), values))
+        elif kind == "open":
+            self.calls[int(words[0])].ranges = parse_ranges(words[1:])
+        elif kind == "paused":
+            self.calls[int(words[0])]._take_back(int(words[1]))
+        elif kind == "done":
+            self.calls.pop(int(words[0]))._end(error=None)
+        elif kind == "error":
+            self.calls.pop(int(words[0]))._end(error=words[1])
         elif kind in ("arrays", "stats"):
             self.answer = words
             self.unanswered -= 1
             if kind == "arrays":
-                described = (word.split(":") for word in words)
-                self.shapes = {name: [int(n) for n in shape.split("x")] for name, shape, _ in described}
-        elif kind == "open":
-            self.calls[int(words[0])].ranges = parse_ranges(words[1:])
-        elif kind == "piece":
-            value_size = {"i32": 4, "i64": 8, "i128": 16}[words[1]]
-            start, size = size, size + int(words[2]) * value_size
-            if len(self.received) < size:
-                return False
-            values = parse_values(self.received[start:size], value_size)
-            call = self.calls[int(words[0])]
-            call._arrived += len(values)
-            call._waiting.append((Piece(parse_ranges(words[4:]), int(words[3]), values), call._arrived))
-        elif kind == "paused":
-            call = self.calls[int(words[0])]
-            call._unspent += int(words[1])
-            if not call._is_paused:
-                call._resume()  # Its results were asked for before this answer came.
+                self.shapes = parse_shapes(words)
+        elif kind == "bye":
+            self.end = words[0]
         else:
-            call = self.calls.pop(int(words[0]))
-            call.is_over = True
-            call.error = words[1] if kind == "error" else None
-        del self.received[:size]
-        return True
+            raise ValueError(f"the server sent a message of an unknown kind, {kind!r}")
 
 
 class Owner:
@@ -448,6 +448,26 @@ def check_opening(line):
         role = role or "a range"
         if word is None or not FORMS[role].fullmatch(word):
             raise ValueError(f"expected {role}, and not {word or ''!r}, in {line!r}")
+
+
+def first_message(received):
+    """Returns its kind, its other words, any values and its size in bytes, or None if it hasn't all come."""
+    line_size = received.find(b"\n") + 1
+    if line_size == 0:
+        return None
+    kind, *words = received[:line_size].decode().split()
+    if kind != "piece":
+        return kind, words, None, line_size
+    value_size = {"i32": 4, "i64": 8, "i128": 16}[words[1]]
+    size = line_size + int(words[2]) * value_size
+    if len(received) < size:
+        return None
+    return kind, words, parse_values(received[line_size:size], value_size), size
+
+
+def parse_shapes(words):
+    described = (word.split(":") for word in words)
+    return {name: [int(n) for n in shape.split("x")] for name, shape, _ in described}
 
 
 def parse_ranges(words):

@@ -1,16 +1,24 @@
 # Slices of Huge Arrays
 
-A TCP server that streams strided slices and summaries of arrays that are too large to download. A
-notebook opens many calls on one connection, and each has its own credit. Calls share chunk reads,
-across connections too, and the server stays within a fixed memory budget.
+This is a server for researchers whose arrays are too large to download. From a notebook, you ask it
+for a thin slice of an array, or for a summary such as a sum along an axis, and the results stream back
+over TCP. The server reads only the parts that you need, shares those reads among everyone who needs
+them, and stays within a fixed memory budget. Its arrays are generated by a formula, which stands in for
+real storage.
+
+It's proved that the values that the server works out are right, and that it makes each just once.
+Speed, the reading of commands and the Python client are only tested. [What's proved](#whats-proved) and
+[What's only tested](#whats-only-tested) say exactly where that line falls.
 
 ## Run it
+
+Build the server and start it. There's no sign-in, so listen only where you trust everyone.
 
     stet build
     tmp/main --listen 127.0.0.1:7400 --array heat:100000x4096x4096:16x64x64
 
-That serves a generated array of 6.7 TB, in chunks of 16x64x64. There's no sign-in, so listen only
-where you trust everyone. Then, from the folder client/:
+That serves an array of 6.7 TB named `heat`. Leave it running, and run this Python in the folder client/.
+It needs nothing but the standard library.
 
 ```python
 from slices import Client
@@ -22,8 +30,27 @@ print(corner.result())  # [-648851351, 659779799, -2131754403, 2051349105]
 print(totals.result())  # [-12345415964, -5548273331]
 ```
 
-The *summaries* are `sum`, `min`, `max`, `argmin` and `argmax`, and each takes one axis or several.
-This gets the total, and the peak's place, for each time step:
+## The main ideas
+
+- An array is kept in *chunks*, and the server always reads a whole one. Those of `heat` are 16x64x64.
+  It keeps the ones that it used last in a *cache*.
+- A *call* is one request for a slice or a summary. A notebook can have 256 open at once on its
+  connection. Each call's results come in *pieces*, which are labeled with their coordinates.
+- A *summary* is a `sum`, `min`, `max`, `argmin` or `argmax` along one axis or several. It's *short* if
+  each of its results draws on at most 8 chunks, counted over all those axes. It's *wide* if each draws on
+  more, and it has over 512 results.
+- A call's *credit* is how many more values the server may send for it. A call that runs out simply
+  stops until it's given more, and it holds up no other.
+- The Python client gives credit for you. A call starts with one *window* of it, which is 2^20 values
+  unless you pass `window=`. The client gives more as you take the results.
+
+## Using the Python client
+
+In a notebook, `help(Client)` describes each method, and so does `help(call)` for a call.
+
+### Summaries along several axes
+
+This gets the total, and the peak's place, for each of two time steps:
 
 ```python
 from slices import Client
@@ -35,12 +62,16 @@ print(totals.result())  # [-54714018809, 88724073662]
 print(peaks.result())   # [(15, 76, 70), (16, 80, 95)]
 ```
 
-It's proved that the server's totals are exact, and that each position it gives is the peak's, or the
-lowest if several are equal. Reading the command is only tested, and so is the client, which turns
-those positions into coordinates in `result()`. Pieces keep them as positions.
+Of two equal peaks, you get the one that's first in row-major order. `result()` gives its place as
+coordinates, while a piece gives it as a row-major position in the whole array.
 
-For a large result, loop over `call.pieces()`. With NumPy, a piece goes into its box as
-`box.flat[piece.offset:piece.offset + len(piece.values)] = piece.values`.
+### Large results
+
+For a result that's too large to keep as a list, loop over `call.pieces()`. With NumPy, a piece goes into
+the box that its label names as `box.flat[piece.offset:piece.offset + len(piece.values)] = piece.values`.
+You can ask for `result()` again and again, but it raises `ValueError` once a piece has been taken.
+
+### Pausing and interrupting
 
 To take a quick look at something else, `pause()` your long calls. Each stays paused while you wait for
 others, and goes on with its usual window when you next ask for its results:
@@ -58,17 +89,21 @@ print(sum(probe.result()))                            # 166523611095
 You can interrupt a cell that's waiting, by hand or by SIGALRM, and go on with any call afterward. As
 with any iterator, `pieces()` doesn't repeat the piece that your loop had just taken.
 
-A client belongs to the process that made it, and to one thread at a time. Any other use of it or its
-calls raises `SharingError` at once, and disturbs nothing. So give each worker its own. Closing the
-parent's client in a forked worker is harmless.
+### Errors
 
-An argument that the server would answer with `bye`, such as a window of `1e6`, or that holds a line
-break, raises `ValueError` as you open the call, and nothing is sent. The server's other refusals raise
-`CallError` when you ask for the results. A window of 0 opens a call with no credit, so a wait on it
-lasts until the timeout of `client.socket`, if that has one.
+- A malformed argument raises `ValueError` as you open the call, and nothing is sent. That's one that
+  holds a line break, or for which the server would close the connection, such as a window of `1e6`.
+- The server's other refusals raise `CallError` when you ask for the results. The client doesn't hold
+  back calls past 256, so that's when you see those refused with `too_many_calls`.
+- If the connection ends, a call that hadn't finished raises `ConnectionError` with the reason. One that
+  had finished still gives its results.
+- A window of 0 opens a call with no credit, so a wait on it lasts until the timeout of `client.socket`,
+  if that has one.
+- A client belongs to the process that made it, and to one thread at a time. Any other use of it or its
+  calls raises `SharingError` at once, and disturbs nothing. So give each worker its own. Closing the
+  parent's client in a forked worker is harmless.
 
-The client doesn't hold back calls past 256. Those are refused with `too_many_calls`, which you see when
-you ask for their results.
+## Running the server
 
 | Option | Default | Meaning |
 |-|-|-|
@@ -78,6 +113,9 @@ you ask for their results.
 | `--connections N` | 32 | How many clients at once. Each may have 256 calls open. The log says if the system's limits allow fewer |
 | `--readers N` | 4 | How many chunks are read at once |
 | `--read-delay TIME` | 0s | Extra time for each read, such as `5ms`, to stand in for slow storage |
+
+The server exits with 2 for a bad option, and says why on standard error. It exits with 1 for any other
+failure, such as a port that's in use, and with 0 after SIGTERM.
 
 **The advised budget** is one at which a lone slice or short summary, with credit for all its results,
 reads each chunk once. It leaves room in the cache for 16 of the largest chunks. The server may start with
@@ -89,6 +127,8 @@ its results, keeps its place until it closes, and newcomers are told `bye full`.
 `--connections` for all the notebooks that may be left open. One public address may be held to half
 of `--connections`, so double it if all the notebooks run on one such machine. A private address may take
 every place.
+
+### The formula for the arrays
 
 An element is the low 32 bits, signed, of `mix(seed + position)`. There `seed` is the 64-bit FNV-1a
 hash of the array's name, `position` is the element's row-major number, and `mix` is SplitMix64's
@@ -167,11 +207,14 @@ written, for 60 s. If it's idle, it also makes way for a newcomer to a full serv
 
 ## How it works
 
+The names in brackets are files in src/.
+
 - **Chunks** (axis, grid, plan). A call's chunks are worked out by arithmetic and never listed, so a call
   for all of an array starts at once. A chunk that a stride jumps over isn't read.
-- **Sharing** (schedule, hub, readers). Each ready call nominates the next chunk that it lacks. Of
-  the 16 most nominated, the one that the most ready calls can use is read, and offered to all. A
-  call can take chunks out of order, so it can join another's scan partway.
+- **Sharing** (schedule, hub, readers). A call is *ready* when it has the credit and the memory to use a
+  chunk now. Each ready call nominates the next chunk that it lacks. Of the 16 most nominated, the one
+  that the most ready calls can use is read, and offered to all. A call can take chunks out of order, so
+  it can join another's scan partway.
 - **Giving way** (readers). A reader offers its chunk to all the connections side by side, and on each
   to the longest waiting call first. After each 2 ms of work for one, it stops if another has a stuck
   call. So your wait doesn't grow with how many of another notebook's calls use a chunk. The calls that
@@ -181,29 +224,27 @@ written, for 60 s. If it's idle, it also makes way for a newcomer to a full serv
   neither in the cache nor being read. Every fourth read is a *turn*, and those go round the
   connections that have a stuck call, one each. There it goes to the call that has waited longest,
   of those that lack a chunk. A new connection joins at the back, and only a turn moves one.
-- **Credit** (call, progress, tally). A call copies what its credit allows out of a chunk, and keeps
+- **Credit** (session, call, progress). A call copies what its credit allows out of a chunk, and keeps
   only its place. A summary starts only as many results as it has credit to send. A *line* is all the
   chunks that one result draws on, and a *block* is all the results of one line. With less credit than
-  that, it goes along the line several times, so give summaries plenty.
+  that, it makes several *passes* along the line, so give summaries plenty.
 - **Running results** (tally, scoring). Each takes 8 bytes, or 16 if it covers over 2^32 elements. An
   extreme is kept as one number, made of its value and its place, so ties go the same way in any order.
-- **Memory** (budget, session). The budget is divided at the start among the readers, a cache and
-  the connections. Each call has 4 KiB of its own, and borrows more from its connection's pool, which
+- **Memory** (budget, pool, shares). The budget is divided at the start among the readers, a cache and
+  the connections. Each call has 4 KiB of its own, and borrows more from its connection's *pool*, which
   by default is 3 or 4 MiB. For a slice, or a summary with at most 512 results, an empty pool only
   makes its pieces smaller.
-- **Reading ahead** (call, session). A call has up to 8 chunks read ahead. Past its current block, they
+- **Reading ahead** (read_ahead). A call has up to 8 chunks read ahead. Past its current block, they
   have to be within half a cache of the first that it still needs, or within 8 if that's more. A
   connection's short summaries divide that distance among them.
 
 ### Summaries that wait for memory
 
-A summary is *short* if each result draws on at most 8 chunks, counted over all its listed axes. It's
-*wide* if each draws on more, and it has over 512 results. **Only a summary with over 512 results can
-wait for memory.** For each block it needs a share of the pool, to hold its running results, up to half
-of the pool. If that doesn't fit, it waits in a queue. Each connection has one for short summaries and
-one for wide ones, and **a short one never waits for a wide one,** or a wide one for a short one. So
-open as many as you like at once. With credit for all their results, they take about as many passes as
-they would one after another.
+**Only a summary with over 512 results can wait for memory.** For each block it needs a *share* of the
+pool, to hold its running results, up to half of the pool. If that doesn't fit, it waits in a queue. Each
+connection has one for short summaries and one for wide ones, and **a short one never waits for a wide
+one,** or a wide one for a short one. So open as many as you like at once. With credit for all their
+results, they take about as many passes as they would one after another.
 
 A waiting summary gets its `open` at once, and takes credit and a cancel like any call. It holds no
 running results and causes no reads. A summary gives up its share when it ends a block or runs out of
@@ -244,8 +285,8 @@ These hold for every input, one step of the server at a time. **That a call does
 reads or how long it takes, isn't proved.** Nor is reading your command, or writing to the socket. The
 next section says how those are tested.
 
-A call is *ready* when it has the credit and the memory to use a chunk now. The *hub* is the part of
-the server that holds all the calls and the cache.
+The *hub* is the part of the server that holds all the calls and the cache. The first three promises
+rest on the claims below the type `Call`, in src/call.stet.
 
 - **Right results.** Every value in a piece is the element, or the summary of all that it covers,
   that the formula above gives at the coordinates in its label, for the array that the call named. It
@@ -283,9 +324,10 @@ the server that holds all the calls and the cache.
   most two thirds of `--memory`, but some are estimates, so the server's real memory is only tested.
   The advised budget, or any larger one, is accepted and leaves the cache room for 16 of the largest chunks.
 - **Sharing.** No read of a chunk begins while it's in the cache or being read. The list of calls to
-  offer a chunk to has every ready call whose next chunk it is. That a reader goes through that
-  list unless it gives way, and that a call also takes chunks out of order, to join another's scan, are
-  only tested.
+  offer a chunk to has every ready call whose next chunk it is. **That proof rests on an assumed
+  claim about sorting,** which Stet's library makes without proving it, since the list is sorted by how
+  long each call has waited. That a reader goes through the list unless it gives way, and that a call also
+  takes chunks out of order, to join another's scan, are only tested.
 - **Choice.** Of the chunks that it compares, the scheduler picks the one that the most ready calls say
   they can use. That it compares the 16 most nominated, and that three reads in four go to its pick,
   are only tested.
@@ -298,43 +340,54 @@ the server that holds all the calls and the cache.
   reports that they've arrived. If a client is owed something as a write begins, the server waits until
   the client reads, closes or is owed nothing, or the server stops. Nor is such a client timed out, or
   dropped for a newcomer, while the server waits for its next line.
-- **No panic in the hub's changes,** where one would end the server. That leaves out a count that
+- **Panics.** No change to the hub can panic, which would end the server. That leaves out a count that
   reaches 2^56, and running out of memory or stack. The code recurses only once for each axis.
-- **No overflow or bad index** in this program's code, apart from counters that go up by one.
+- **Arithmetic.** This program's code has no overflow or bad index, apart from counters that go up by one.
 
 The modules answer, points, totals and ledger have only the terms and the reasoning for these proofs,
 and none of their code runs.
 
-## What's only tested, or checked as it runs
+## What's only tested
 
-- Reading commands and options, the other messages, and that the bytes taken for sending reach
-  the socket. The Python client has no proofs either, and test/client.py interrupts a short session
-  at each line that it runs. test/owner.py tries each of its methods from a worker and a second thread,
-  and test/slips.py compares the arguments that it refuses with the server's answers. test/client_time_and_memory.py
-  checks its time and memory, and test/readme.py runs the examples above.
-- That the answer to a `pause` doesn't wait for a read or another call. test/pause.py tries it beside
-  255 calls that have seconds of work in the cache, and checks the client's window across pauses.
-- That a wait doesn't grow with another notebook's calls on the same chunks. test/crowds.py compares
-  8 of them with 256, with and without a cache.
-- That calls do finish: the readers, the cache and the wake-ups. They're run against a plain model
-  with random orders of reads, credit, pauses, cancels and stalls, beside a crowd of popular calls
-  with up to 8 readers, and as a whole server on a simulated network.
-- That a summary asks for a share that's large enough, that it does get one in the end, and that wide
-  ones, or short ones, take at most one and a half times the reads together that they take in turn. Sizes,
-  pools and caches are drawn at random, for summaries that have no chunks in common.
-  test/wide_summaries_wait.py and test/short_summaries_wait.py try the real server. For wide sums whose blocks differ in size, the
-  count in turn is one in which a line doesn't fit in the cache.
-- That at the advised budget a lone slice or short summary reads each chunk once, with reads that end in
-  any order and a client of any speed. test/advice.py tries the real server, and its warning.
-- That a summary starts at once, and that with enough credit and pool it reads each of its chunks once.
-  test/summaries.py and slow/peaks.py also run summaries of over 2^32 elements to their end.
-- That a client is marked as away in time and unmarked when it reads, that an `error` which ends a
-  call stays owed, that held-back bytes are written before a wait, and that a client that's owed
-  nothing makes way. So is what the listener and the system do with the limits that they're given.
-  Absences are drawn at random on the simulated network, and test/away.py and slow/lunch.py try real
-  sockets.
-- That the cache and the readers keep to their shares, and the process's real memory. test/load.py
-  fills every connection with stalled calls, and compares the peak with `--memory`. The kernel's
-  socket buffers aren't counted.
-- That a connection's count of bytes, and a batch's, stay below 2^63 is checked each time. A failure
-  would end only that connection.
+`stet prove --thorough` checks the proofs, and `stet test --thorough --scripts` runs the tests. The two
+scripts in slow/ are run by hand.
+
+- **The protocol.** Tests cover reading commands and options, the messages that aren't named above, and
+  that the bytes taken for sending reach the socket. src/main.tests and src/scenes/ run the whole server on
+  a simulated network. test/startup.py checks how it ends when it can't start, and test/answers.py compares
+  its answers with the formula.
+- **The Python client.** It has no proofs, so turning positions into coordinates is only tested too.
+  test/client.py interrupts a short session at each line that it runs. test/owner.py tries each of its
+  methods from a worker and a second thread, and test/slips.py compares the arguments that it refuses with
+  the server's answers. test/client_time_and_memory.py collects large results, and test/readme.py runs the
+  examples above.
+- **Finishing.** That calls do finish depends on the readers, the cache and the wake-ups. Those are run
+  against a plain model with random orders of reads, credit, pauses, cancels and stalls, and beside a crowd
+  of popular calls with up to 8 readers.
+- **Pausing.** test/pause.py checks that the answer to a `pause` doesn't wait for a read or another call,
+  beside 255 calls that have seconds of work in the cache. It also checks the client's window across pauses.
+- **Crowds.** test/crowds.py checks that a wait doesn't grow with another notebook's calls on the same
+  chunks. It compares 8 of them with 256, with and without a cache.
+- **Waiting for memory.** Tests check that a summary asks for a share that's large enough, and that it does
+  get one in the end. They check that wide ones, or short ones, take at most one and a half times the reads
+  together that they take in turn, if they have no chunks in common. Sizes, pools and caches are drawn at
+  random. For wide sums whose blocks differ in size, the count in turn is one in which a line doesn't fit
+  in the cache. test/wide_summaries_wait.py and test/short_summaries_wait.py try the real server, and
+  test/overlapping_summaries.py holds the 40 sums above that do share chunks to 400 reads.
+- **Reading ahead.** Tests check how far a call reads ahead. They check that at the advised budget a lone
+  slice or short summary reads each chunk once, with reads that end in any order and a client of any speed.
+  test/advice.py tries the real server, and its warning.
+- **Large summaries.** Tests check that a summary starts at once, and that with enough credit and pool it
+  reads each of its chunks once. test/summaries.py and slow/peaks.py also run summaries of over 2^32
+  elements to their end.
+- **Absence.** Tests check that a client is marked as away in time and unmarked when it reads, that an
+  `error` which ends a call stays owed, that held-back bytes are written before a wait, and that a client
+  that's owed nothing makes way. They also cover what the listener and the system do with the limits that
+  they're given. Absences are drawn at random on the simulated network, and test/away.py and slow/lunch.py
+  try real sockets.
+- **Real memory.** Tests check that the cache and the readers keep to their parts of the budget.
+  test/load.py fills every connection with stalled calls, and compares the process's peak with `--memory`.
+  The kernel's socket buffers aren't counted.
+
+One rule is checked as the server runs. A connection's count of bytes, and a batch's, have to stay below
+2^63, and a failure would end only that connection.

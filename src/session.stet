@@ -326,7 +326,6 @@ pub fn Session.drain(edit self) -> List<Delivery> {
   ids = @streams.keys()
   for at, id in ids {
     invariant if deliveries.is_empty() { identical(self, old self) }
-    invariant @pool.queues == old @pool.queues
     invariant every other, stream in @streams { stream.share == (old @streams).get(other)?.share }
     invariant every other: CallId {
       is_due = ids[..at].has(other) and (old self).delivery_for(other) is not none

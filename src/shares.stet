@@ -134,19 +134,9 @@ fn Session.set_share(edit self, id: CallId, share: Share) {
     if @pool.queue(lane).first() == id {
       @pool.queue(lane).filter(other => other != id) == @pool.queue(lane)[1..]
     }
-  } by {
-    if @pool.queue(lane).first() == id { only_the_first_goes(@pool.queue(lane), id) }
   }
 
   @pool.track(id, edit @streams[id], stream => { stream.share = share })
-}
-
-proof fn only_the_first_goes(queue: [CallId], id: CallId) {
-  require queue.first() == id, queue.count(each => each == id) <= 1
-  claim queue.filter(other => other != id) == queue[1..]
-
-  prove queue == [id] + queue[1..]
-  prove not queue[1..].has(id)
 }
 
 spec fn can_use_share(call: Call) -> Bool {

@@ -27,8 +27,15 @@ fn Session.ask_for_share(edit self, id: CallId) {
   @set_share(id, share)
   spec lane = @streams[id].lane() else :short
   spec order = @pool.queue(lane)
+  spec has_joined = share is :awaited(_) and not (old self).is_waiting(id)
+  prove if has_joined { @is_in(lane, id) and order.last() == id }
   @admit()
+
+  // Summaries are admitted from the front, so one that has just joined is the last to be.
   prove @pool.queue(lane).is_empty() or @pool.queue(lane).last() == order.last()
+  prove if has_joined and not @pool.queue(lane).is_empty() {
+    @pool.queue(lane).has(id) and @is_waiting(id)
+  }
 }
 
 // What the other calls leave of the pool.
